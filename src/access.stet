@@ -3,8 +3,36 @@
 import error
 import server/http { Request, Response, SignedIn }
 import server/saved_state { Tx }
-import ./roles
+import ./roles { Action }
 import ./state { database, State }
+
+// Reads the maker's data, for an administrator or one of the maker's own people.
+pub fn read<T: Copy + Owned>(
+  request: Request,
+  caller: SignedIn<Text>,
+  view: pure fn(State) -> T fails error.Error,
+) -> T {
+  database.read(request, state => {
+    if caller.role < roles.administrator_rank and not state.allows(caller.id, :see) {
+      fail not_allowed()
+    }
+
+    view(state)
+  })
+}
+
+// Makes a change, if the caller's role allows `action` when the change gets its turn.
+pub fn write(
+  request: Request,
+  caller: SignedIn<Text>,
+  action: Action,
+  change: fn(edit State, edit Tx) -> Response fails error.Error,
+) -> Response {
+  database.write(request, caller, (state, tx) => {
+    if not state.allows(tx.user_id, action) { fail not_allowed() }
+    change(edit state, edit tx)
+  })
+}
 
 // Makes a change, if the caller is an administrator when the change gets its turn.
 pub fn administer(

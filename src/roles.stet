@@ -6,3 +6,13 @@ pub const administrator_rank = 1
 
 pub type Role = engineer | planner | purchasing | quality
 pub Role is Json
+
+// What the maker's own people do. `see` is reading anything at all.
+pub type Action = see | design | buy
+
+pub table may(role: Role, action: Action) -> Bool {
+  _           | :see    => true
+  :engineer   | :design => true
+  :purchasing | :buy    => true
+  _           | _       => false
+}

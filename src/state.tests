@@ -15,3 +15,32 @@ test "only an administrator gives roles" {
   expect broken_rule(State {}, "ann", state => state.roles.put("ann", :quality))
     == "only an administrator gives roles"
 }
+
+const part = Part { terms: factory.Terms { unit_cost: 1, lead_days: 0 } }
+
+fn catalog() -> State {
+  var state = State {}
+  state.parts.put("OLD", part)
+  state.modules.put("TH", Module { parts: Map.of_pairs([("OLD", 1)]) })
+  state
+}
+
+test "nothing that a row can refer to is removed" {
+  rule = "nothing that a row can refer to is removed"
+  expect broken_rule(catalog(), "ann", state => state.parts.remove("OLD")) == rule
+  expect broken_rule(catalog(), "ann", state => state.modules.remove("TH")) == rule
+}
+
+test "a module's parts change only by a changeover" {
+  other = Module { parts: Map.of_pairs([("OLD", 2)]) }
+  expect broken_rule(catalog(), "ann", state => state.modules.put("PR", other)) == ""
+  expect broken_rule(catalog(), "ann", state => state.modules.put("TH", other))
+    == "a module's parts change only by a changeover"
+}
+
+test "the tables are within their quotas" {
+  expect broken_rule(State {}, "ann", state => for n in 0..20_000 { state.parts.put("{n}", part) })
+    == ""
+  expect broken_rule(State {}, "ann", state => for n in 0..=20_000 { state.parts.put("{n}", part) })
+    == "That table is full."
+}

@@ -1,0 +1,76 @@
+// The routes for parts, and for the modules that are made of them.
+import error
+import json { Json }
+import server/http { Request, Response, SignedIn }
+import server/verbs { Verbs }
+import ./access
+import ./factory { Code, Module, Part, PerModule, Stock, Terms }
+import ./listing { Entry, Listing, Wanted }
+
+const max_parts_in_module = 200
+
+pub fn add_routes(edit router: http.Router<Text>) {
+  router.read("GET /parts", list_parts)
+  router.write("PUT /parts/:part", put_terms)
+  router.write("PUT /parts/:part/stock", count_stock)
+  router.read("GET /modules", list_modules)
+  router.write("PUT /modules/:module", add_module)
+}
+
+fn list_parts(caller: SignedIn<Text>, request: Request, wanted: Wanted) -> Listing<Entry<Part>> {
+  access.read(request, caller, state => listing.page_of(state.parts, wanted))
+}
+
+// The stock has a route of its own, so that a new price can't bring an old count back with it.
+fn put_terms(caller: SignedIn<Text>, request: Request, part: Code, terms: Terms) -> Response {
+  access.write(request, caller, :buy, (state, _) => {
+    saved = if state.parts.get(part) is some(known) {
+      Part { ..known, terms }
+    } else {
+      Part { terms }
+    }
+
+    state.parts.put(part, saved)
+    http.json_of(200, listing.entry(part, saved))
+  })
+}
+
+data Count is Json { stock: Stock }
+
+fn count_stock(caller: SignedIn<Text>, request: Request, part: Code, count: Count) -> Response {
+  access.write(request, caller, :buy, (state, _) => {
+    counted = Part { ..error.found(state.parts.get(part)), stock: count.stock }
+    state.parts.put(part, counted)
+    http.json_of(200, listing.entry(part, counted))
+  })
+}
+
+fn list_modules(
+  caller: SignedIn<Text>,
+  request: Request,
+  wanted: Wanted,
+) -> Listing<Entry<Module>> {
+  access.read(request, caller, state => listing.page_of(state.modules, wanted))
+}
+
+data NewModule is Json { parts: Map<Code, PerModule> }
+
+fn add_module(caller: SignedIn<Text>, request: Request, module: Code, new: NewModule) -> Response {
+  design = Module { parts: new.parts }
+  access.write(request, caller, :design, (state, _) => {
+    if not (1 <= design.parts.size <= max_parts_in_module) {
+      fail error.with_field(
+        error.bad_request("must have 1 to {max_parts_in_module} parts"),
+        "parts",
+      )
+    }
+
+    for part, _ in design.parts { state.check_part(part, field: "parts.{part}") }
+    if state.modules.get(module) is some(current) and current != design {
+      fail error.conflict("a module's parts change only by a changeover", code: "needs_changeover")
+    }
+
+    state.modules.put(module, design)
+    http.json_of(200, listing.entry(module, design))
+  })
+}

@@ -1,0 +1,51 @@
+import server/scenarios
+import ./scenes { hire, join, ok, with_server }
+
+with scenarios
+
+test "purchasing keeps a part's terms and its stock apart" {
+  with_server(() => {
+    buyer = hire("purchasing")
+    terms = `{"unit_cost":0.0035,"lead_days":14}`
+    expect buyer.put("/parts/R1/stock", `{"stock":5}`).status() == 404
+    expect buyer.put("/parts/R1", terms).int_at("stock") == 0
+    ok(buyer.put("/parts/R1/stock", `{"stock":5}`))
+    ok(buyer.put("/parts/R1", `{"unit_cost":0.004,"lead_days":14}`))
+    expect buyer.get("/parts").json_at("items.0")
+      == `{"code":"R1","terms":{"unit_cost":0.0040,"lead_days":14,"pack_size":1},"stock":5}`
+
+    for stock in ["-1", "1.5", "1000000001"] {
+      expect buyer.put("/parts/R1/stock", "\{\"stock\":{stock}}").status() == 400
+    }
+
+    expect buyer.put("/parts/R%201", terms).status() == 404
+    expect hire("engineer").put("/parts/R1", terms).status() == 403
+    expect join("stranger").0.get("/parts").status() == 403
+  })
+}
+
+test "a list comes a page at a time" {
+  with_server(() => {
+    buyer = hire("purchasing")
+    for part in ["C", "A", "B"] {
+      ok(buyer.put("/parts/{part}", `{"unit_cost":1,"lead_days":1}`))
+    }
+
+    first = buyer.get("/parts?limit=2")
+    expect first.int_at("items.size") == 2
+    expect buyer.get("/parts?from={first.text_at("next")}").text_at("items.0.code") == "C"
+  })
+}
+
+test "a module is made of known parts, and can't be overwritten" {
+  with_server(() => {
+    engineer = hire("engineer")
+    ok(hire("purchasing").put("/parts/R1", `{"unit_cost":1,"lead_days":1}`))
+    expect engineer.put("/modules/TH", `{"parts":{"R2":1}}`).text_at("field") == "parts.R2"
+    expect engineer.put("/modules/TH", `{"parts":{}}`).status() == 400
+    expect engineer.put("/modules/TH", `{"parts":{"R1":0}}`).status() == 400
+    for _ in 0..2 { ok(engineer.put("/modules/TH", `{"parts":{"R1":2}}`)) }
+    expect engineer.put("/modules/TH", `{"parts":{"R1":3}}`).status() == 409
+    expect engineer.get("/modules").int_at("items.0.parts.R1") == 2
+  })
+}

@@ -1,0 +1,41 @@
+// What the factory knows about its parts and products.
+import json { Json }
+import time { Date }
+
+// The maker's own name for something, such as a part number. It's safe to put in a path.
+pub type Code = Text
+  where is_code(it), "must be 1 to 40 letters, digits, - _ or ., and start with a letter or digit"
+
+const code_characters =
+  ascii_set_where(c => { c is 'a'..='z' | 'A'..='Z' | '0'..='9' | '-' | '_' | '.' })
+
+fn is_code(text: Str) -> Bool {
+  1 <= text.size <= 40
+    and (text[0].is_letter() or text[0].is_digit())
+    and text.bytes.all(c => code_characters.has(c))
+}
+
+pub const max_units = 1_000_000_000
+pub const max_per_module = 1_000
+
+pub type Stock = Int where 0 <= it <= max_units
+pub type Units = Int where 1 <= it <= max_units
+pub type PerModule = Int where 1 <= it <= max_per_module
+pub type LeadDays = Int where 0 <= it <= 3_650
+
+// It has four places because a resistor costs less than a fen.
+pub type Yuan = Decimal(4)
+pub type UnitCost = Yuan where 0 <= it <= 1_000_000
+
+// How a part is bought. The supplier takes no order after `last_order_date`.
+pub data Terms is Json {
+  unit_cost: UnitCost,
+  lead_days: LeadDays,
+  pack_size: Units = 1,
+  last_order_date: Date? = none,
+}
+
+pub data Part is Json { terms: Terms, stock: Stock = 0 }
+
+// A bill of materials: how many of each part go into one module.
+pub data Module is Json { parts: Map<Code, PerModule> }
