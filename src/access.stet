@@ -34,6 +34,15 @@ pub fn write(
   })
 }
 
+pub fn read_as_administrator<T: Copy + Owned>(
+  request: Request,
+  caller: SignedIn<Text>,
+  view: pure fn(State) -> T fails error.Error,
+) -> T {
+  if caller.role < roles.administrator_rank { fail not_allowed() }
+  database.read(request, view)
+}
+
 // Makes a change, if the caller is an administrator when the change gets its turn.
 pub fn administer(
   request: Request,

@@ -39,3 +39,10 @@ pub data Part is Json { terms: Terms, stock: Stock = 0 }
 
 // A bill of materials: how many of each part go into one module.
 pub data Module is Json { parts: Map<Code, PerModule> }
+
+// What a customer has to do before they're assigned a module that has been changed: nothing, sign
+// for the change, or sign for it having approved samples.
+pub type Requirement = notice | signature | samples
+
+// The modules that a customer buys, and what each requires.
+pub data Contract is Json { modules: Map<Code, Requirement> }

@@ -12,6 +12,7 @@ import server/members
 import server/saved_state
 import ./accounts
 import ./catalog
+import ./customers
 import ./people
 import ./roles
 import ./state { database }
@@ -20,6 +21,7 @@ fn add_routes(edit router: http.Router<Text>) {
   accounts.add_routes(edit router)
   people.add_routes(edit router)
   catalog.add_routes(edit router)
+  customers.add_routes(edit router)
   router.health("/healthz", () => true)
 }
 
@@ -31,7 +33,10 @@ pub fn main() {
   system.private_file_modes()  // so that this machine's other users can't read what it saves
   host = settings.host("HOST") else "127.0.0.1"
   port = settings.port("PORT") else 8080
-  http_config = http.Config { max_body: 65_536, logged_params: ["id", "part", "module"] }
+  http_config = http.Config {
+    max_body: 65_536,
+    logged_params: ["id", "part", "module", "customer"],
+  }
 
   // Check the settings first, since opening the data may upgrade it, and that can't be undone.
   http_config.validate(host)

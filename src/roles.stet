@@ -1,18 +1,20 @@
 // The jobs that people do.
 import json { Json }
+import ./factory { Code }
 
 // An administrator isn't given a Role. They're a member with this rank in server/members.
 pub const administrator_rank = 1
 
-pub type Role = engineer | planner | purchasing | quality
+pub type Role = engineer | planner | purchasing | quality | customer(Code)
 pub Role is Json
 
 // What the maker's own people do. `see` is reading anything at all.
 pub type Action = see | design | buy
 
 pub table may(role: Role, action: Action) -> Bool {
-  _           | :see    => true
-  :engineer   | :design => true
-  :purchasing | :buy    => true
-  _           | _       => false
+  :customer(_) | _       => false
+  _            | :see    => true
+  :engineer    | :design => true
+  :purchasing  | :buy    => true
+  _            | _       => false
 }

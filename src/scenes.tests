@@ -1,5 +1,6 @@
 // What the scenes share. They run the real server on a simulated network, disk and clock, which
 // starts on 2027-03-01.
+import json
 import server/scenarios { Reply, TestClient, anonymous, as_user }
 import ./main
 
@@ -28,4 +29,51 @@ pub fn hire(role: Str) -> TestClient {
   (member, id) = join(role)
   ok(log_in("admin").put("/people/{id}/role", "\{\"role\":\"{role}\"}"))
   member
+}
+
+// Returns a new member who speaks for a customer.
+pub fn representative(name: Str, customer: Str) -> TestClient {
+  (member, id) = join(name)
+  ok(log_in("admin").put("/people/{id}/role", "\{\"role\":\{\"customer\":\"{customer}\"}}"))
+  member
+}
+
+pub data Team {
+  admin: TestClient,
+  engineer: TestClient,
+  planner: TestClient,
+  purchasing: TestClient,
+  quality: TestClient,
+  acme: TestClient,
+  bolt: TestClient,
+  core: TestClient,
+}
+
+// The factory makes two modules: TH, which has one OLD, and PR, which has one CHIP. It has 250 of
+// OLD, which cost 2 yuan each and come in packs of 40 after 10 days.
+// For TH, ACME has to approve samples, BOLT has to sign, and CORE only has to be told.
+pub fn in_factory(scene: fn(Team)) {
+  with_server(() => {
+    (admin, engineer, purchasing) = (log_in("admin"), hire("engineer"), hire("purchasing"))
+    for (part, stock) in [("OLD", 250), ("NEW", 1_000), ("CHIP", 1_000)] {
+      ok(purchasing.put("/parts/{part}", `{"unit_cost":2,"lead_days":10,"pack_size":40}`))
+      ok(purchasing.put("/parts/{part}/stock", json.object().put("stock", stock).finish()))
+    }
+
+    ok(engineer.put("/modules/TH", `{"parts":{"OLD":1}}`))
+    ok(engineer.put("/modules/PR", `{"parts":{"CHIP":1}}`))
+    ok(admin.put("/customers/ACME", `{"modules":{"TH":"samples"}}`))
+    ok(admin.put("/customers/BOLT", `{"modules":{"TH":"signature"}}`))
+    ok(admin.put("/customers/CORE", `{"modules":{"TH":"notice","PR":"notice"}}`))
+    scene(Team {
+      admin,
+      engineer,
+      planner: hire("planner"),
+      purchasing,
+      quality: hire("quality"),
+      acme: representative("acme", "ACME"),
+      bolt: representative("bolt", "BOLT"),
+      core: representative("core", "CORE"),
+    })
+  })
 }

@@ -2,13 +2,14 @@
 import error
 import server/saved_state { Tx }
 import server/store
-import ./factory { Module, Part }
+import ./factory { Contract, Module, Part }
 import ./roles { Action, Role }
 
 pub type State {
   pub roles: store.Table<Text, Role> = store.Table(),  // by member id
   pub parts: store.Table<Text, Part> = store.Table(),  // by code, as are the rest
   pub modules: store.Table<Text, Module> = store.Table(),
+  pub contracts: store.Table<Text, Contract> = store.Table(),
 }
 
 pub State is store.Tables
@@ -26,26 +27,38 @@ pub fn State.check_part(self, part: Str, field: Str) {
   }
 }
 
+pub fn State.check_module(self, module: Str, field: Str) {
+  if not @modules.has(module) {
+    fail error.with_field(error.bad_request("no such module"), field)
+  }
+}
+
 pub State is saved_state.Stored {
   keeps_members = true
 
   fn rules(before: State, after: State, edit tx: Tx) {
     // A new table won't compile until it's listed here.
-    State { roles: given_roles, parts, modules } = after
+    State { roles: given_roles, parts, modules, contracts } = after
 
     roles_by_administrator =
       given_roles.all_changes(before.roles, (_, _, _) => { tx.role >= roles.administrator_rank })
 
     tx.guard_rule("only an administrator gives roles", roles_by_administrator)
 
+    contracts_by_administrator =
+      contracts.all_changes(before.contracts, (_, _, _) => { tx.role >= roles.administrator_rank })
+
+    tx.guard_rule("only an administrator records a contract", contracts_by_administrator)
+
     never_removed = parts.all_changes(before.parts, (_, _, part) => part is not none)
       and modules.all_changes(before.modules, (_, _, module) => module is not none)
+      and contracts.all_changes(before.contracts, (_, _, contract) => contract is not none)
     tx.guard_rule("nothing that a row can refer to is removed", never_removed)
 
     designs_are_fixed = modules.all_old_rows(before.modules, _ => false)
     tx.guard_rule("a module's parts change only by a changeover", designs_are_fixed)
 
-    within_quotas = parts.size() <= 20_000 and modules.size() <= 2_000
+    within_quotas = parts.size() <= 20_000 and modules.size() <= 2_000 and contracts.size() <= 2_000
     tx.guard_rule(
       "the tables are within their quotas",
       within_quotas,

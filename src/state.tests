@@ -44,3 +44,10 @@ test "the tables are within their quotas" {
   expect broken_rule(State {}, "ann", state => for n in 0..=20_000 { state.parts.put("{n}", part) })
     == "That table is full."
 }
+
+test "only an administrator records a contract" {
+  contract = Contract { modules: Map.of_pairs([("TH", :notice)]) }
+  expect broken_rule(catalog(), "admin", state => state.contracts.put("ACME", contract)) == ""
+  expect broken_rule(catalog(), "ann", state => state.contracts.put("ACME", contract))
+    == "only an administrator records a contract"
+}

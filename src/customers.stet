@@ -1,0 +1,34 @@
+// The routes for customers' contracts.
+import json { Json }
+import server/http { Request, Response, SignedIn }
+import server/verbs { Verbs }
+import ./access
+import ./factory { Code, Contract, Requirement }
+import ./listing { Entry, Listing, Wanted }
+
+pub fn add_routes(edit router: http.Router<Text>) {
+  router.read("GET /customers", list)
+  router.write("PUT /customers/:customer", put_contract)
+}
+
+fn list(caller: SignedIn<Text>, request: Request, wanted: Wanted) -> Listing<Entry<Contract>> {
+  access.read(request, caller, state => listing.page_of(state.contracts, wanted))
+}
+
+data NewContract is Json { modules: Map<Code, Requirement> }
+
+// A looser contract would get round a customer's consent, so this is for an administrator, who has
+// no part in a changeover.
+fn put_contract(
+  caller: SignedIn<Text>,
+  request: Request,
+  customer: Code,
+  new: NewContract,
+) -> Response {
+  access.administer(request, caller, (state, _) => {
+    for module, _ in new.modules { state.check_module(module, field: "modules.{module}") }
+    contract = Contract { modules: new.modules }
+    state.contracts.put(customer, contract)
+    http.json_of(200, listing.entry(customer, contract))
+  })
+}
