@@ -1,4 +1,5 @@
 // The routes for customers' contracts.
+import error
 import json { Json }
 import server/http { Request, Response, SignedIn }
 import server/verbs { Verbs }
@@ -27,6 +28,13 @@ fn put_contract(
 ) -> Response {
   access.administer(request, caller, (state, _) => {
     for module, _ in new.modules { state.check_module(module, field: "modules.{module}") }
+    for row in state.batches.all() {
+      batch = row.value()
+      if batch.customers.has(customer) and not new.modules.has(batch.module) {
+        fail error.conflict("it leaves out a module that's planned for them", code: "has_batches")
+      }
+    }
+
     contract = Contract { modules: new.modules }
     state.contracts.put(customer, contract)
     http.json_of(200, listing.entry(customer, contract))

@@ -1,4 +1,4 @@
-// What the factory knows about its parts and products.
+// What the factory knows about its parts, products, customers and schedule.
 import json { Json }
 import time { Date }
 
@@ -46,3 +46,14 @@ pub type Requirement = notice | signature | samples
 
 // The modules that a customer buys, and what each requires.
 pub data Contract is Json { modules: Map<Code, Requirement> }
+
+pub type BatchSize = Int where 1 <= it <= 10_000_000
+
+// A batch has to name who will get it, or nobody's consent could be checked.
+pub type Customers = List<Code> where 1 <= it.size <= 20, "must name 1 to 20 customers"
+
+// A batch takes all of its parts from stock on its date.
+pub data Batch is Json { module: Code, date: Date, quantity: BatchSize, customers: Customers }
+
+// A delivery can be used by the batches of its own day.
+pub data Delivery is Json { part: Code, date: Date, quantity: Units }

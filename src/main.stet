@@ -13,7 +13,9 @@ import server/saved_state
 import ./accounts
 import ./catalog
 import ./customers
+import ./deliveries
 import ./people
+import ./production
 import ./roles
 import ./state { database }
 
@@ -22,6 +24,8 @@ fn add_routes(edit router: http.Router<Text>) {
   people.add_routes(edit router)
   catalog.add_routes(edit router)
   customers.add_routes(edit router)
+  production.add_routes(edit router)
+  deliveries.add_routes(edit router)
   router.health("/healthz", () => true)
 }
 
@@ -35,7 +39,7 @@ pub fn main() {
   port = settings.port("PORT") else 8080
   http_config = http.Config {
     max_body: 65_536,
-    logged_params: ["id", "part", "module", "customer"],
+    logged_params: ["id", "part", "module", "customer", "batch", "delivery"],
   }
 
   // Check the settings first, since opening the data may upgrade it, and that can't be undone.

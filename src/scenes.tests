@@ -38,6 +38,19 @@ pub fn representative(name: Str, customer: Str) -> TestClient {
   member
 }
 
+pub fn batch_body(date: Str, quantity: Int, customer: Str, module: Str = "TH") -> Text {
+  json.object()
+    .put("module", module)
+    .put("date", date)
+    .put("quantity", quantity)
+    .put("customers", [customer])
+    .finish()
+}
+
+pub fn delivery_body(part: Str, date: Str, quantity: Int) -> Text {
+  json.object().put("part", part).put("date", date).put("quantity", quantity).finish()
+}
+
 pub data Team {
   admin: TestClient,
   engineer: TestClient,
@@ -52,6 +65,7 @@ pub data Team {
 // The factory makes two modules: TH, which has one OLD, and PR, which has one CHIP. It has 250 of
 // OLD, which cost 2 yuan each and come in packs of 40 after 10 days.
 // For TH, ACME has to approve samples, BOLT has to sign, and CORE only has to be told.
+// Four batches of 100 TH are planned: B1 for CORE, B2 for ACME, B3 for BOLT and B4 for CORE.
 pub fn in_factory(scene: fn(Team)) {
   with_server(() => {
     (admin, engineer, purchasing) = (log_in("admin"), hire("engineer"), hire("purchasing"))
@@ -65,10 +79,15 @@ pub fn in_factory(scene: fn(Team)) {
     ok(admin.put("/customers/ACME", `{"modules":{"TH":"samples"}}`))
     ok(admin.put("/customers/BOLT", `{"modules":{"TH":"signature"}}`))
     ok(admin.put("/customers/CORE", `{"modules":{"TH":"notice","PR":"notice"}}`))
+    planner = hire("planner")
+    ok(planner.put("/batches/B1", batch_body("2027-03-05", 100, "CORE")))
+    ok(planner.put("/batches/B2", batch_body("2027-03-20", 100, "ACME")))
+    ok(planner.put("/batches/B3", batch_body("2027-04-05", 100, "BOLT")))
+    ok(planner.put("/batches/B4", batch_body("2027-04-20", 100, "CORE")))
     scene(Team {
       admin,
       engineer,
-      planner: hire("planner"),
+      planner,
       purchasing,
       quality: hire("quality"),
       acme: representative("acme", "ACME"),

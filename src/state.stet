@@ -1,15 +1,24 @@
 // The stored data, and the rules that every change to it has to pass.
 import error
+import time { Date }
 import server/saved_state { Tx }
 import server/store
-import ./factory { Contract, Module, Part }
+import ./factory { Batch, Contract, Delivery, Module, Part }
 import ./roles { Action, Role }
+
+pub data BatchIndexes { production_order: store.Index<(Date, Text)> }
+
+pub BatchIndexes is store.Indexes<Text, Batch> {
+  fn add_keys(edit self, code: Text, batch: Batch) { @production_order.add((batch.date, code)) }
+}
 
 pub type State {
   pub roles: store.Table<Text, Role> = store.Table(),  // by member id
   pub parts: store.Table<Text, Part> = store.Table(),  // by code, as are the rest
   pub modules: store.Table<Text, Module> = store.Table(),
   pub contracts: store.Table<Text, Contract> = store.Table(),
+  pub batches: store.Table<Text, Batch, store.InMemory, BatchIndexes> = store.Table(),
+  pub deliveries: store.Table<Text, Delivery> = store.Table(),
 }
 
 pub State is store.Tables
@@ -38,7 +47,7 @@ pub State is saved_state.Stored {
 
   fn rules(before: State, after: State, edit tx: Tx) {
     // A new table won't compile until it's listed here.
-    State { roles: given_roles, parts, modules, contracts } = after
+    State { roles: given_roles, parts, modules, contracts, batches, deliveries } = after
 
     roles_by_administrator =
       given_roles.all_changes(before.roles, (_, _, _) => { tx.role >= roles.administrator_rank })
@@ -58,7 +67,11 @@ pub State is saved_state.Stored {
     designs_are_fixed = modules.all_old_rows(before.modules, _ => false)
     tx.guard_rule("a module's parts change only by a changeover", designs_are_fixed)
 
-    within_quotas = parts.size() <= 20_000 and modules.size() <= 2_000 and contracts.size() <= 2_000
+    within_quotas = parts.size() <= 20_000
+      and modules.size() <= 2_000
+      and contracts.size() <= 2_000
+      and batches.size() <= 2_000
+      and deliveries.size() <= 5_000
     tx.guard_rule(
       "the tables are within their quotas",
       within_quotas,

@@ -1,0 +1,54 @@
+// The routes for parts that are on their way.
+import error
+import json { Json }
+import time { Date }
+import server/http { Request, Response, SignedIn }
+import server/verbs { Verbs }
+import ./access
+import ./factory { Code, Delivery, Stock, Units }
+import ./listing { Entry, Listing, Wanted }
+
+pub fn add_routes(edit router: http.Router<Text>) {
+  router.read("GET /deliveries", list)
+  router.write("PUT /deliveries/:delivery", put)
+  router.write("DELETE /deliveries/:delivery", cancel)
+  router.write("POST /deliveries/:delivery/receive", receive)
+}
+
+fn list(caller: SignedIn<Text>, request: Request, wanted: Wanted) -> Listing<Entry<Delivery>> {
+  access.read(request, caller, state => listing.page_of(state.deliveries, wanted))
+}
+
+data NewDelivery is Json { part: Code, date: Date, quantity: Units }
+
+fn put(caller: SignedIn<Text>, request: Request, delivery: Code, new: NewDelivery) -> Response {
+  access.write(request, caller, :buy, (state, _) => {
+    state.check_part(new.part, field: "part")
+    expected = Delivery { part: new.part, date: new.date, quantity: new.quantity }
+    state.deliveries.put(delivery, expected)
+    http.json_of(200, listing.entry(delivery, expected))
+  })
+}
+
+fn cancel(caller: SignedIn<Text>, request: Request, delivery: Code) -> Response {
+  access.write(request, caller, :buy, (state, _) => {
+    _ = error.found(state.deliveries.get(delivery))
+    state.deliveries.remove(delivery)
+    http.empty(204)
+  })
+}
+
+// Moves a delivery into stock, in one change so that it's never counted twice or not at all.
+fn receive(caller: SignedIn<Text>, request: Request, delivery: Code) -> Response {
+  access.write(request, caller, :buy, (state, _) => {
+    arrived = error.found(state.deliveries.get(delivery))
+    var part = state.parts.get(arrived.part) else panic("a part is never removed")
+    part.stock = Stock.of(part.stock + arrived.quantity) else fail error.conflict(
+      "the stock would be over {factory.max_units}",
+      code: "too_much_stock",
+    )
+    state.parts.put(arrived.part, part)
+    state.deliveries.remove(delivery)
+    http.json_of(200, listing.entry(arrived.part, part))
+  })
+}
