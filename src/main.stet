@@ -18,6 +18,7 @@ import ./people
 import ./production
 import ./roles
 import ./state { database }
+import ./submission
 
 fn add_routes(edit router: http.Router<Text>) {
   accounts.add_routes(edit router)
@@ -26,6 +27,7 @@ fn add_routes(edit router: http.Router<Text>) {
   customers.add_routes(edit router)
   production.add_routes(edit router)
   deliveries.add_routes(edit router)
+  submission.add_routes(edit router)
   router.health("/healthz", () => true)
 }
 

@@ -2,6 +2,8 @@
 // starts on 2027-03-01.
 import json
 import server/scenarios { Reply, TestClient, anonymous, as_user }
+import ./changeover { Change, Fitting }
+import ./factory { Code }
 import ./main
 
 pub fn with_server(scene: fn()) {
@@ -95,4 +97,20 @@ pub fn in_factory(scene: fn(Team)) {
       core: representative("core", "CORE"),
     })
   })
+}
+
+// A changeover that swaps one of `old_part` for one of `new_part`.
+pub fn swap_body(module: Code, old_part: Code, new_part: Code, after: [Text] = []) -> Text {
+  change = Change {
+    module,
+    remove: Fitting { part: old_part, quantity: 1 },
+    add: Fitting { part: new_part, quantity: 1 },
+  }
+
+  json.object().put("title", "New sensor").put("changes", [change]).put("after", after).finish()
+}
+
+// Submits the swap of OLD for NEW in TH, and returns its id.
+pub fn submit_swap(team: Team) -> Text {
+  team.engineer.post("/changeovers", swap_body("TH", "OLD", "NEW")).text_at("id")
 }

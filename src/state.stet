@@ -3,6 +3,7 @@ import error
 import time { Date }
 import server/saved_state { Tx }
 import server/store
+import ./changeover { Changeover }
 import ./factory { Batch, Contract, Delivery, Module, Part }
 import ./roles { Action, Role }
 
@@ -19,6 +20,7 @@ pub type State {
   pub contracts: store.Table<Text, Contract> = store.Table(),
   pub batches: store.Table<Text, Batch, store.InMemory, BatchIndexes> = store.Table(),
   pub deliveries: store.Table<Text, Delivery> = store.Table(),
+  pub changeovers: store.Table<Text, Changeover> = store.Table(),  // by id
 }
 
 pub State is store.Tables
@@ -47,7 +49,8 @@ pub State is saved_state.Stored {
 
   fn rules(before: State, after: State, edit tx: Tx) {
     // A new table won't compile until it's listed here.
-    State { roles: given_roles, parts, modules, contracts, batches, deliveries } = after
+    State { roles: given_roles, parts, modules, contracts, batches, deliveries, changeovers } =
+      after
 
     roles_by_administrator =
       given_roles.all_changes(before.roles, (_, _, _) => { tx.role >= roles.administrator_rank })
@@ -67,11 +70,19 @@ pub State is saved_state.Stored {
     designs_are_fixed = modules.all_old_rows(before.modules, _ => false)
     tx.guard_rule("a module's parts change only by a changeover", designs_are_fixed)
 
+    content_is_fixed = changeovers.all_changes(before.changeovers, (_, was, now) => {
+      earlier = was else return true
+      now is some(later) and later.changes == earlier.changes and later.after == earlier.after
+    })
+
+    tx.guard_rule("what was submitted is never edited or removed", content_is_fixed)
+
     within_quotas = parts.size() <= 20_000
       and modules.size() <= 2_000
       and contracts.size() <= 2_000
       and batches.size() <= 2_000
       and deliveries.size() <= 5_000
+      and changeovers.size() <= 20_000
     tx.guard_rule(
       "the tables are within their quotas",
       within_quotas,

@@ -51,3 +51,25 @@ test "only an administrator records a contract" {
   expect broken_rule(catalog(), "ann", state => state.contracts.put("ACME", contract))
     == "only an administrator records a contract"
 }
+
+const swap = Changeover {
+  title: "New sensor",
+  engineer: "eve",
+  changes: [
+    changeover.Change {
+      module: "TH",
+      remove: changeover.Fitting { part: "OLD", quantity: 1 },
+      add: changeover.Fitting { part: "NEW", quantity: 1 },
+    },
+  ],
+  after: [],
+}
+
+test "what was submitted is never edited or removed" {
+  rule = "what was submitted is never edited or removed"
+  var before = catalog()
+  before.changeovers.put("swap", swap)
+  edited = Changeover { ..swap, changes: [changeover.Change { ..swap.changes[0], add: none }] }
+  expect broken_rule(before, "eve", state => state.changeovers.put("swap", edited)) == rule
+  expect broken_rule(before, "eve", state => state.changeovers.remove("swap")) == rule
+}

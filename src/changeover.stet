@@ -1,0 +1,35 @@
+// A changeover is one or more changes that have to begin together.
+import json { Json }
+import ./factory { Code, PerModule }
+
+pub type Title = Text
+  where not it.is_blank() and it.char_count() <= 200, "must have 1 to 200 characters"
+
+pub data Fitting is Json { part: Code, quantity: PerModule }
+
+// A change usually swaps one part for another, but it may only remove one, or only add one.
+pub data Change is Json { module: Code, remove: Fitting? = none, add: Fitting? = none }
+  where remove?.part != add?.part, "must remove a part, add one, or swap one for another"
+
+pub type Changes = List<Change> where 1 <= it.size <= 50, "must have 1 to 50 changes"
+pub type Dependencies = List<Code> where it.size <= 20, "may name up to 20 changeovers"
+
+pub type Status = open | withdrawn
+
+// `after` has the ids of the changeovers that have to begin first, or with the same batch. They
+// were all submitted earlier, so there can't be a cycle.
+pub data Changeover {
+  title: Title,
+  engineer: Text,
+  changes: Changes,
+  after: Dependencies,
+  status: Status = :open,
+}
+
+// The parts that a change removes or adds.
+pub fn Change.parts(self) -> List<Code> {
+  var parts = List<Code>()
+  if @remove is some(fitting) { parts.push(fitting.part) }
+  if @add is some(fitting) { parts.push(fitting.part) }
+  parts
+}

@@ -1,0 +1,67 @@
+// The routes by which engineers submit changeovers, and the maker's people follow them.
+import error
+import json { Json }
+import server/http { Created, Reply, Request, Response, SignedIn }
+import server/verbs { Verbs }
+import ./access
+import ./changeover { Changeover, Changes, Dependencies, Status, Title }
+import ./listing { Listing, Wanted }
+import ./report
+
+pub fn add_routes(edit router: http.Router<Text>) {
+  router.read("GET /changeovers", list)
+  router.read("GET /changeovers/:id", show)
+  router.write("POST /changeovers", submit)
+  router.write("POST /changeovers/:id/withdraw", withdraw)
+}
+
+data Summary is Json { id: Text, title: Text, status: Status }
+
+fn list(caller: SignedIn<Text>, request: Request, wanted: Wanted) -> Listing<Summary> {
+  access.read(request, caller, state => {
+    page = state.changeovers.all().reversed().page(wanted.from, wanted.limit, (id, row) => {
+      Summary { id, title: row.title, status: row.status }
+    })
+
+    Listing { items: page.items, next: page.next }
+  })
+}
+
+fn show(caller: SignedIn<Text>, request: Request, id: Str) -> report.Report {
+  access.read(request, caller, state => report.of(state, id))
+}
+
+data Submission is Json { title: Title, changes: Changes, after: Dependencies = [] }
+
+fn submit(caller: SignedIn<Text>, request: Request, new: Submission) -> Response {
+  access.write(request, caller, :design, (state, tx) => {
+    for at, change in new.changes {
+      state.check_module(change.module, field: "changes[{at}].module")
+      for part in change.parts() { state.check_part(part, field: "changes[{at}]") }
+    }
+
+    for at, earlier in new.after {
+      if not (state.changeovers.get(earlier) is some(found) and found.status is not :withdrawn) {
+        fail error.with_field(error.bad_request("is unknown or withdrawn"), "after[{at}]")
+      }
+    }
+
+    id = tx.new_id()
+    state.changeovers.insert(id, Changeover {
+      title: new.title,
+      engineer: tx.user_id,
+      changes: new.changes,
+      after: new.after,
+    })
+
+    Created(report.of(state, id)).respond()
+  })
+}
+
+fn withdraw(caller: SignedIn<Text>, request: Request, id: Str) -> Response {
+  access.write(request, caller, :design, (state, _) => {
+    found = error.found(state.changeovers.get(id))
+    state.changeovers.put(id, Changeover { ..found, status: :withdrawn })
+    http.json_of(200, report.of(state, id))
+  })
+}
