@@ -34,6 +34,26 @@ pub fn write(
   })
 }
 
+// Passes `view` the customer that the caller speaks for. It has to show nobody else's business.
+pub fn read_as_customer<T: Copy + Owned>(
+  request: Request,
+  caller: SignedIn<Text>,
+  view: pure fn(State, Str) -> T fails error.Error,
+) -> T {
+  database.read(request, state => view(state, state.customer_of(caller.id) else fail not_allowed()))
+}
+
+pub fn write_as_customer(
+  request: Request,
+  caller: SignedIn<Text>,
+  change: fn(edit State, edit Tx, Str) -> Response fails error.Error,
+) -> Response {
+  database.write(request, caller, (state, tx) => {
+    customer = state.customer_of(tx.user_id) else fail not_allowed()
+    change(edit state, edit tx, customer)
+  })
+}
+
 pub fn read_as_administrator<T: Copy + Owned>(
   request: Request,
   caller: SignedIn<Text>,

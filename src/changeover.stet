@@ -1,6 +1,6 @@
 // A changeover is one or more changes that have to begin together.
 import json { Json }
-import ./factory { Code, PerModule }
+import ./factory { Code, Contract, PerModule, Requirement }
 
 pub type Title = Text
   where not it.is_blank() and it.char_count() <= 200, "must have 1 to 200 characters"
@@ -32,4 +32,11 @@ pub fn Change.parts(self) -> List<Code> {
   if @remove is some(fitting) { parts.push(fitting.part) }
   if @add is some(fitting) { parts.push(fitting.part) }
   parts
+}
+
+// The most that a contract requires for any of the changed modules. It's none if it has none of
+// them.
+pub fn Changeover.requirement_under(self, contract: Contract) -> Requirement? {
+  requirements = @changes.filter_map(change => contract.modules.get(change.module))
+  requirements.max_by(requirement => Int(requirement))
 }

@@ -41,7 +41,7 @@ pub data Part is Json { terms: Terms, stock: Stock = 0 }
 pub data Module is Json { parts: Map<Code, PerModule> }
 
 // What a customer has to do before they're assigned a module that has been changed: nothing, sign
-// for the change, or sign for it having approved samples.
+// for the change, or sign for it having approved samples. They go from least to most strict.
 pub type Requirement = notice | signature | samples
 
 // The modules that a customer buys, and what each requires.

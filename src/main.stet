@@ -14,6 +14,7 @@ import ./accounts
 import ./catalog
 import ./customers
 import ./deliveries
+import ./notices
 import ./people
 import ./production
 import ./roles
@@ -28,6 +29,7 @@ fn add_routes(edit router: http.Router<Text>) {
   production.add_routes(edit router)
   deliveries.add_routes(edit router)
   submission.add_routes(edit router)
+  notices.add_routes(edit router)
   router.health("/healthz", () => true)
 }
 

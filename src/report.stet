@@ -2,6 +2,8 @@
 import error
 import json { Json }
 import ./changeover { Change, Status }
+import ./consent { Answer }
+import ./factory { Code }
 import ./state { State }
 
 pub data Report is Json {
@@ -11,6 +13,8 @@ pub data Report is Json {
   changes: List<Change>,
   after: List<Text>,
   status: Status,
+  samples_sent: Map<Text, Code>,
+  answers: Map<Text, Answer>,
 }
 
 // Fails with 404 if there's no such changeover.
@@ -23,5 +27,10 @@ pub fn of(state: State, id: Str) -> Report {
     changes: found.changes,
     after: found.after.map(earlier => "{earlier}"),
     status: found.status,
+    samples_sent: Map.of(
+      state.samples.all().under(id).to_list(),
+      (((_, customer), lot)) => (customer, lot),
+    ),
+    answers: state.answers_to(id),
   }
 }

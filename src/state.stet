@@ -4,7 +4,8 @@ import time { Date }
 import server/saved_state { Tx }
 import server/store
 import ./changeover { Changeover }
-import ./factory { Batch, Contract, Delivery, Module, Part }
+import ./consent { Answer }
+import ./factory { Batch, Code, Contract, Delivery, Module, Part }
 import ./roles { Action, Role }
 
 pub data BatchIndexes { production_order: store.Index<(Date, Text)> }
@@ -21,6 +22,8 @@ pub type State {
   pub batches: store.Table<Text, Batch, store.InMemory, BatchIndexes> = store.Table(),
   pub deliveries: store.Table<Text, Delivery> = store.Table(),
   pub changeovers: store.Table<Text, Changeover> = store.Table(),  // by id
+  pub samples: store.Table<(Text, Text), Code> = store.Table(),    // by changeover and customer
+  pub answers: store.Table<(Text, Text), Answer> = store.Table(),  // the same
 }
 
 pub State is store.Tables
@@ -29,6 +32,16 @@ pub const database = saved_state.Database<State>.new()
 
 pub fn State.allows(self, member_id: Str, action: Action) -> Bool {
   @roles.get(member_id) is some(role) and roles.may(role, action)
+}
+
+// The customer that a member speaks for, if any.
+pub fn State.customer_of(self, member_id: Str) -> Text? {
+  if @roles.get(member_id) is some(:customer(customer)) { "{customer}" } else { none }
+}
+
+// Each customer's answer to a changeover.
+pub fn State.answers_to(self, id: Str) -> Map<Text, Answer> {
+  Map.of(@answers.all().under(id).to_list(), (((_, customer), answer)) => (customer, answer))
 }
 
 // Fails with 400 unless the request's `field` names a part that exists.
@@ -49,8 +62,17 @@ pub State is saved_state.Stored {
 
   fn rules(before: State, after: State, edit tx: Tx) {
     // A new table won't compile until it's listed here.
-    State { roles: given_roles, parts, modules, contracts, batches, deliveries, changeovers } =
-      after
+    State {
+      roles: given_roles,
+      parts,
+      modules,
+      contracts,
+      batches,
+      deliveries,
+      changeovers,
+      samples,
+      answers,
+    } = after
 
     roles_by_administrator =
       given_roles.all_changes(before.roles, (_, _, _) => { tx.role >= roles.administrator_rank })
@@ -76,6 +98,18 @@ pub State is saved_state.Stored {
     })
 
     tx.guard_rule("what was submitted is never edited or removed", content_is_fixed)
+
+    own_answers = answers.all_changes(before.answers, ((_, customer), _, _) => {
+      before.roles.get(tx.user_id) is some(:customer(own)) and own == customer
+    })
+
+    tx.guard_rule("only a customer's own people answer for it", own_answers)
+
+    samples_were_sent = answers.all_changes(before.answers, (key, _, answer) => {
+      answer?.samples is none or answer?.samples == samples.get(key)
+    })
+
+    tx.guard_rule("a customer approves only the samples that they were sent", samples_were_sent)
 
     within_quotas = parts.size() <= 20_000
       and modules.size() <= 2_000

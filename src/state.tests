@@ -73,3 +73,20 @@ test "what was submitted is never edited or removed" {
   expect broken_rule(before, "eve", state => state.changeovers.put("swap", edited)) == rule
   expect broken_rule(before, "eve", state => state.changeovers.remove("swap")) == rule
 }
+
+const signed = Answer { agrees: true, samples: none, from: none, by: "ann", at: Moment.epoch() }
+
+test "only a customer's own people answer for it, about samples that they were sent" {
+  var before = catalog()
+  before.roles.put("ann", :customer("ACME"))
+  before.roles.put("quinn", :quality)
+  expect broken_rule(before, "ann", state => state.answers.put(("swap", "ACME"), signed)) == ""
+  for member in ["ann", "quinn", "admin"] {
+    expect broken_rule(before, member, state => state.answers.put(("swap", "BOLT"), signed))
+      == "only a customer's own people answer for it"
+  }
+
+  unsent = Answer { ..signed, samples: "LOT" }
+  expect broken_rule(before, "ann", state => state.answers.put(("swap", "ACME"), unsent))
+    == "a customer approves only the samples that they were sent"
+}

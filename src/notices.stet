@@ -1,0 +1,113 @@
+// The routes by which customers hear of a changeover, get samples and answer.
+import error
+import json { Json }
+import time { Date }
+import server/http { Request, Response, SignedIn }
+import server/verbs { Verbs }
+import ./access
+import ./changeover { Change, Changeover }
+import ./consent { Answer }
+import ./factory { Code, Requirement }
+import ./listing { Listing, Wanted }
+import ./state { State }
+
+pub fn add_routes(edit router: http.Router<Text>) {
+  router.write("PUT /changeovers/:id/samples/:customer", send_samples)
+  router.read("GET /notices", list)
+  router.read("GET /notices/:id", show)
+  router.write("PUT /notices/:id/answer", give_answer)
+}
+
+// All that a customer is told: the changes to the modules that they buy, and their own part in it.
+data Notice is Json {
+  id: Text,
+  title: Text,
+  status: Text,
+  changes: List<Change>,
+  requires: Requirement,
+  samples_sent: Code?,
+  answer: Answer?,
+}
+
+// Returns none if the changeover doesn't affect this customer.
+fn notice_for(state: State, customer: Str, id: Str, found: Changeover) -> Notice? {
+  contract = try state.contracts.get(customer)
+  Notice {
+    id,
+    title: found.title,
+    status: found.status.name,
+    changes: found.changes.filter(change => contract.modules.has(change.module)),
+    requires: try found.requirement_under(contract),
+    samples_sent: state.samples.get((id, customer)),
+    answer: state.answers.get((id, customer)),
+  }
+}
+
+// A changeover that doesn't affect the customer gets 404, as if it didn't exist.
+fn find_notice(state: State, customer: Str, id: Str) -> Notice {
+  error.found(notice_for(state, customer, id, error.found(state.changeovers.get(id))))
+}
+
+fn check_not_withdrawn(state: State, id: Str) {
+  if state.changeovers.get(id)?.status is some(:withdrawn) {
+    fail error.conflict("it has been withdrawn", code: "withdrawn")
+  }
+}
+
+fn list(caller: SignedIn<Text>, request: Request, wanted: Wanted) -> Listing<Notice> {
+  access.read_as_customer(request, caller, (state, customer) => {
+    page = state.changeovers.all()
+      .reversed()
+      .page(wanted.from, wanted.limit, (id, found) => { notice_for(state, customer, id, found) })
+
+    Listing { items: page.items, next: page.next }
+  })
+}
+
+fn show(caller: SignedIn<Text>, request: Request, id: Str) -> Notice {
+  access.read_as_customer(request, caller, (state, customer) => find_notice(state, customer, id))
+}
+
+data Samples is Json { lot: Code }
+
+fn send_samples(
+  caller: SignedIn<Text>,
+  request: Request,
+  id: Str,
+  customer: Code,
+  sent: Samples,
+) -> Response {
+  access.write(request, caller, :inspect, (state, _) => {
+    _ = find_notice(state, customer, id)
+    check_not_withdrawn(state, id)
+    state.samples.put((id, customer), sent.lot)
+    http.json_of(200, sent)
+  })
+}
+
+data NewAnswer is Json { agrees: Bool, samples: Code? = none, from: Date? = none }
+
+fn give_answer(caller: SignedIn<Text>, request: Request, id: Str, new: NewAnswer) -> Response {
+  access.write_as_customer(request, caller, (state, tx, customer) => {
+    notice = find_notice(state, customer, id)
+    check_not_withdrawn(state, id)
+    if new.samples is not none and new.samples != notice.samples_sent {
+      fail error.conflict("that isn't the lot that you were last sent", code: "wrong_samples")
+    }
+
+    if new.agrees and notice.requires is :samples and new.samples is none {
+      fail error.conflict("your contract has you approve samples first", code: "needs_samples")
+    }
+
+    answer = Answer {
+      agrees: new.agrees,
+      samples: new.samples,
+      from: new.from,
+      by: tx.user_id,
+      at: tx.now,
+    }
+
+    state.answers.put((id, customer), answer)
+    http.json_of(200, find_notice(state, customer, id))
+  })
+}
