@@ -1,6 +1,7 @@
 // The routes for parts, and for the modules that are made of them.
 import error
 import json { Json }
+import time { Date }
 import server/http { Request, Response, SignedIn }
 import server/verbs { Verbs }
 import ./access
@@ -13,6 +14,7 @@ pub fn add_routes(edit router: http.Router<Text>) {
   router.read("GET /parts", list_parts)
   router.write("PUT /parts/:part", put_terms)
   router.write("PUT /parts/:part/stock", count_stock)
+  router.read("GET /parts/:part/projection", project)
   router.read("GET /modules", list_modules)
   router.write("PUT /modules/:module", add_module)
 }
@@ -42,6 +44,22 @@ fn count_stock(caller: SignedIn<Text>, request: Request, part: Code, count: Coun
     counted = Part { ..error.found(state.parts.get(part)), stock: count.stock }
     state.parts.put(part, counted)
     http.json_of(200, listing.entry(part, counted))
+  })
+}
+
+data Level is Json { batch: Text, date: Date, stock: Int }
+data Projection is Json { stock: Int, after: List<Level> }
+
+fn project(caller: SignedIn<Text>, request: Request, part: Code) -> Projection {
+  access.read(request, caller, state => {
+    var projection = Projection { stock: error.found(state.parts.get(part)).stock, after: [] }
+    plan = state.plan()
+    for at, stock in plan.project(part) {
+      planned = plan.batches[at]
+      projection.after.push(Level { batch: planned.code, date: planned.batch.date, stock })
+    }
+
+    projection
   })
 }
 

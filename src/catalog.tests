@@ -1,5 +1,5 @@
 import server/scenarios
-import ./scenes { hire, join, ok, with_server }
+import ./scenes { delivery_body, hire, in_factory, join, ok, with_server }
 
 with scenarios
 
@@ -47,5 +47,14 @@ test "a module is made of known parts, and can't be overwritten" {
     for _ in 0..2 { ok(engineer.put("/modules/TH", `{"parts":{"R1":2}}`)) }
     expect engineer.put("/modules/TH", `{"parts":{"R1":3}}`).status() == 409
     expect engineer.get("/modules").int_at("items.0.parts.R1") == 2
+  })
+}
+
+test "a projection walks through the batches and deliveries" {
+  in_factory(team => {
+    ok(team.purchasing.put("/deliveries/D1", delivery_body("OLD", "2027-04-05", 60)))
+    projection = team.planner.get("/parts/OLD/projection")
+    expect [0, 1, 2, 3].map(at => projection.int_at("after.{at}.stock")) == [150, 50, 10, -90]
+    expect team.planner.get("/parts/XX/projection").status() == 404
   })
 }

@@ -40,3 +40,10 @@ pub fn Changeover.requirement_under(self, contract: Contract) -> Requirement? {
   requirements = @changes.filter_map(change => contract.modules.get(change.module))
   requirements.max_by(requirement => Int(requirement))
 }
+
+// How many more of a part go into each module. It's negative for a part that's removed.
+pub fn Change.extra(self, part: Str) -> Int {
+  if @add is some(added) and added.part == part { return added.quantity }
+  if @remove is some(removed) and removed.part == part { return -removed.quantity }
+  0
+}

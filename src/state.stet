@@ -6,6 +6,7 @@ import server/store
 import ./changeover { Changeover }
 import ./consent { Answer }
 import ./factory { Batch, Code, Contract, Delivery, Module, Part }
+import ./plan { Plan, Planned }
 import ./roles { Action, Role }
 
 pub data BatchIndexes { production_order: store.Index<(Date, Text)> }
@@ -42,6 +43,17 @@ pub fn State.customer_of(self, member_id: Str) -> Text? {
 // Each customer's answer to a changeover.
 pub fn State.answers_to(self, id: Str) -> Map<Text, Answer> {
   Map.of(@answers.all().under(id).to_list(), (((_, customer), answer)) => (customer, answer))
+}
+
+pub fn State.plan(self) -> Plan {
+  in_order = @batches.all_by(it => it.production_order).to_list()
+  Plan {
+    parts: @parts.all().to_map(),
+    modules: @modules.all().to_map(),
+    batches: in_order.map(((code, batch)) => Planned { code, batch }),
+    deliveries: @deliveries.all().values(),
+    approved: [],
+  }
 }
 
 // Fails with 400 unless the request's `field` names a part that exists.

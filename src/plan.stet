@@ -1,0 +1,108 @@
+// The factory's future as one plain value, and the stock that it leads to.
+import ./changeover { Change }
+import ./factory { Batch, Delivery, Module, Part }
+import ./promises
+
+pub data Planned { code: Text, batch: Batch }
+
+// A changeover that applies to the batch at position `start`, and to every later one.
+pub data Scheduled { id: Text, start: Size, changes: List<Change> }
+
+// `batches` are in the order that they'll be built. `modules` has them as they're built today,
+// before any of the `approved` changeovers.
+pub data Plan {
+  parts: Map<Text, Part>,
+  modules: Map<Text, Module>,
+  batches: List<Planned>,
+  deliveries: List<Delivery>,
+  approved: List<Scheduled>,
+}
+
+// From the batch at `start`, each `module` takes `extra` more of some part, or fewer if it's
+// negative.
+data Step { start: Size, module: Text, extra: Int }
+
+fn Step.extra_at(self, module: Str, at: Int) -> Int {
+  if @start <= at and @module == module { @extra } else { 0 }
+}
+
+// The approved changes to one part. Finding them once saves a search for each batch.
+fn Plan.steps_for(self, part: Str) -> List<Step> {
+  claim every module: Text, at: Int {
+    result.sum(step => step.extra_at(module, at))
+      == @approved.sum(scheduled => promises.effect_at(scheduled, module, part, at))
+  }
+
+  var steps = List<Step>()
+  for done, scheduled in @approved {
+    invariant every module: Text, at: Int {
+      steps.sum(step => step.extra_at(module, at))
+        == @approved[..done].sum(earlier => promises.effect_at(earlier, module, part, at))
+    }
+
+    steps.append(scheduled.steps_for(part))
+  }
+
+  steps
+}
+
+fn Scheduled.steps_for(self, part: Str) -> List<Step> {
+  claim every module: Text, at: Int {
+    result.sum(step => step.extra_at(module, at)) == promises.effect_at(self, module, part, at)
+  }
+
+  var steps = List<Step>()
+  for done, change in @changes {
+    invariant every module: Text, at: Int {
+      steps.sum(step => step.extra_at(module, at))
+        == if @start <= at {
+          @changes[..done].sum(earlier => promises.effect(earlier, module, part))
+        } else {
+          0
+        }
+    }
+
+    extra = change.extra(part)
+    if extra != 0 {
+      steps.push(Step { start: @start, module: change.module, extra })
+    }
+  }
+
+  steps
+}
+
+// How many of a part go into a module as it's built today.
+fn Plan.fitted(self, module: Str, part: Str) -> Int {
+  design = @modules.get(module) else return 0
+  design.parts.get(part) else 0
+}
+
+// The stock of a part just after each batch.
+pub fn Plan.project(self, part: Str) -> List<Int> {
+  claim result.size == @batches.size
+  claim every at in 0..@batches.size { result[at] == promises.stock_after(self, part, at) }
+
+  steps = @steps_for(part)
+  incoming = @deliveries.filter(delivery => delivery.part == part)
+  on_hand: Int = @parts.get(part)?.stock else 0
+  var levels = List<Int>(), used = 0
+  for at, planned in @batches {
+    invariant levels.size == at
+    invariant used == range_list(0, at).sum(earlier => promises.used_by(self, part, earlier))
+    invariant every earlier in 0..at {
+      levels[earlier] == promises.stock_after(self, part, earlier)
+    }
+
+    batch = planned.batch
+    per_module = @fitted(batch.module, part) + steps.sum(step => step.extra_at(batch.module, at))
+    prove per_module == promises.per_module(self, batch.module, part, at)
+    used += batch.quantity * per_module
+    prove used == range_list(0, at + 1).sum(earlier => promises.used_by(self, part, earlier))
+    arrived =
+      incoming.sum(delivery => if delivery.date <= batch.date { Int(delivery.quantity) } else { 0 })
+    prove on_hand + arrived - used == promises.stock_after(self, part, at)
+    levels.push(on_hand + arrived - used)
+  }
+
+  levels
+}
