@@ -1,7 +1,8 @@
 // Plans for the tests that need no server.
 import time { Date }
 import ./changeover { Change, Fitting }
-import ./factory { Batch, BatchSize, Code, Delivery, Module, Part, Stock, Terms, Units }
+import ./consent { Answer }
+import ./factory { Batch, BatchSize, Code, Contract, Delivery, Module, Part, Stock, Terms, Units }
 import ./plan { Plan, Planned, Scheduled }
 
 // Day 0 is 2027-03-01.
@@ -31,8 +32,10 @@ pub fn swap(module: Code, old_part: Code, new_part: Code) -> Change {
 }
 
 pub fn scheduled(id: Str, start: Size, change: Change = swap("TH", "OLD", "NEW")) -> Scheduled {
-  Scheduled { id, start, changes: [change] }
+  Scheduled { id, start, changes: [change], after: [], answers: Map() }
 }
+
+pub const signed = Answer { agrees: true, samples: none, from: none, by: "ann", at: Moment.epoch() }
 
 // The same factory as in scenes.tests.
 pub fn small_plan() -> Plan {
@@ -41,6 +44,11 @@ pub fn small_plan() -> Plan {
     modules: Map.of_pairs([
       ("TH", Module { parts: Map.of_pairs([("OLD", 1)]) }),
       ("PR", Module { parts: Map.of_pairs([("CHIP", 1)]) }),
+    ]),
+    contracts: Map.of_pairs([
+      ("ACME", Contract { modules: Map.of_pairs([("TH", :samples)]) }),
+      ("BOLT", Contract { modules: Map.of_pairs([("TH", :signature)]) }),
+      ("CORE", Contract { modules: Map.of_pairs([("TH", :notice), ("PR", :notice)]) }),
     ]),
     batches: [
       batch("B1", "TH", 4, 100, "CORE"),

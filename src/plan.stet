@@ -1,21 +1,50 @@
 // The factory's future as one plain value, and the stock that it leads to.
 import ./changeover { Change }
-import ./factory { Batch, Delivery, Module, Part }
+import ./consent { Answer }
+import ./factory { Batch, Contract, Delivery, Module, Part }
 import ./promises
 
 pub data Planned { code: Text, batch: Batch }
 
-// A changeover that applies to the batch at position `start`, and to every later one.
-pub data Scheduled { id: Text, start: Size, changes: List<Change> }
+// A changeover that applies to the batch at position `start`, and to every later one. `after`
+// has those that it depends on and that haven't begun, and `answers` is by customer.
+pub data Scheduled {
+  id: Text,
+  start: Size,
+  changes: List<Change>,
+  after: List<Text>,
+  answers: Map<Text, Answer>,
+}
+
+pub fn Scheduled.alters(self, module: Str) -> Bool {
+  @changes.any(change => change.module == module)
+}
 
 // `batches` are in the order that they'll be built. `modules` has them as they're built today,
 // before any of the `approved` changeovers.
 pub data Plan {
   parts: Map<Text, Part>,
   modules: Map<Text, Module>,
+  contracts: Map<Text, Contract>,
   batches: List<Planned>,
   deliveries: List<Delivery>,
   approved: List<Scheduled>,
+}
+
+// Whether a changeover is approved to start no later than the batch at position `at`.
+pub fn Plan.has_started(self, id: Str, at: Int) -> Bool {
+  claim result == promises.starts_by(self, id, at)
+
+  @approved.any(scheduled => scheduled.id == id and scheduled.start <= at)
+}
+
+// Whether a customer may have this batch, if it includes the changeover that got these answers.
+pub fn Plan.may_assign(self, batch: Batch, customer: Str, answers: Map<Text, Answer>) -> Bool {
+  claim result == promises.consents(self, batch, customer, answers)
+
+  contract = @contracts.get(customer) else return false
+  requirement = contract.modules.get(batch.module) else return false
+  consent.is_given(requirement, answers.get(customer), batch.date)
 }
 
 // From the batch at `start`, each `module` takes `extra` more of some part, or fewer if it's
@@ -75,6 +104,13 @@ fn Scheduled.steps_for(self, part: Str) -> List<Step> {
 fn Plan.fitted(self, module: Str, part: Str) -> Int {
   design = @modules.get(module) else return 0
   design.parts.get(part) else 0
+}
+
+// How many of a part go into a module at the time of the batch at position `at`.
+pub fn Plan.per_module(self, module: Str, part: Str, at: Int) -> Int {
+  claim result == promises.per_module(self, module, part, at)
+
+  @fitted(module, part) + @steps_for(part).sum(step => step.extra_at(module, at))
 }
 
 // The stock of a part just after each batch.

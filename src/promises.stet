@@ -1,7 +1,83 @@
 // What SPEC.md promises, written as plainly as possible. None of this runs: the code is proved to
 // agree with it, so it mustn't call the code's helpers.
 import ./changeover { Change }
+import ./consent { Answer }
+import ./factory { Batch }
 import ./plan { Plan, Scheduled }
+
+pub spec fn are_kept(plan: Plan) -> Bool {
+  (every at in 0..plan.batches.size { has_all_consent(plan, at) })
+    and (every scheduled in plan.approved { starts_well(plan, scheduled) })
+    and (every scheduled in plan.approved { is_supplied(plan, scheduled) })
+}
+
+// ## No customer is assigned a changed module before giving any consent their contract requires
+
+pub spec fn has_all_consent(plan: Plan, at: Int) -> Bool {
+  planned = plan.batches.get(at) else return true
+  every scheduled in plan.approved {
+    if scheduled.start <= at
+        and (any change in scheduled.changes { change.module == planned.batch.module }) {
+      all_consent(plan, planned.batch, scheduled.answers)
+    }
+  }
+}
+
+pub spec fn all_consent(plan: Plan, batch: Batch, answers: Map<Text, Answer>) -> Bool {
+  every customer in batch.customers { consents(plan, batch, customer, answers) }
+}
+
+pub spec fn consents(plan: Plan, batch: Batch, customer: Str, answers: Map<Text, Answer>) -> Bool {
+  contract = plan.contracts.get(customer) else return false
+  has_signed = answers.get(customer) is some(answer)
+    and answer.agrees
+    and (answer.from else batch.date) <= batch.date
+  match contract.modules.get(batch.module) {
+    none => false
+    some(:notice) => true
+    some(:signature) => has_signed
+    some(:samples) => has_signed and answers.get(customer)?.samples is not none
+  }
+}
+
+// ## Changes that depend on one another start in a compatible order
+
+// It starts with a batch that it changes, and no earlier than what it depends on. Nor does it
+// remove a part that isn't there by then, which is a dependency whether or not anyone declared it.
+pub spec fn starts_well(plan: Plan, scheduled: Scheduled) -> Bool {
+  first = plan.batches.get(scheduled.start) else return false
+  (any change in scheduled.changes { change.module == first.batch.module })
+    and (every id in scheduled.after { starts_by(plan, id, scheduled.start) })
+    and (every change in scheduled.changes { fits(plan, change, scheduled.start) })
+}
+
+pub spec fn starts_by(plan: Plan, id: Str, at: Int) -> Bool {
+  any other in plan.approved { other.id == id and other.start <= at }
+}
+
+pub spec fn fits(plan: Plan, change: Change, at: Int) -> Bool {
+  (if change.remove is some(fitting) {
+    0 <= per_module(plan, change.module, fitting.part, at) <= 1_000
+  })
+    and (if change.add is some(fitting) {
+      0 <= per_module(plan, change.module, fitting.part, at) <= 1_000
+    })
+}
+
+// ## An approved changeover never leaves a component's projected whole-unit stock below zero
+
+pub spec fn is_supplied(plan: Plan, scheduled: Scheduled) -> Bool {
+  every change in scheduled.changes { has_stock(plan, change) }
+}
+
+pub spec fn has_stock(plan: Plan, change: Change) -> Bool {
+  (if change.remove is some(fitting) { never_runs_out(plan, fitting.part) })
+    and (if change.add is some(fitting) { never_runs_out(plan, fitting.part) })
+}
+
+pub spec fn never_runs_out(plan: Plan, part: Str) -> Bool {
+  every at in 0..plan.batches.size { stock_after(plan, part, at) >= 0 }
+}
 
 // How many more of a part go into a module because of one change.
 pub spec fn effect(change: Change, module: Str, part: Str) -> Int {

@@ -50,6 +50,7 @@ pub fn State.plan(self) -> Plan {
   Plan {
     parts: @parts.all().to_map(),
     modules: @modules.all().to_map(),
+    contracts: @contracts.all().to_map(),
     batches: in_order.map(((code, batch)) => Planned { code, batch }),
     deliveries: @deliveries.all().values(),
     approved: [],

@@ -1,5 +1,6 @@
 // These tests break each rule in `State.rules` on purpose. The routes never do, so nothing else
 // would notice if a rule were weakened or removed.
+import ./examples { signed }
 
 // Returns the name of the rule that refuses this edit, or "" if none does.
 fn broken_rule(before: State, member_id: Str, make_edit: fn(edit State)) -> Text {
@@ -73,8 +74,6 @@ test "what was submitted is never edited or removed" {
   expect broken_rule(before, "eve", state => state.changeovers.put("swap", edited)) == rule
   expect broken_rule(before, "eve", state => state.changeovers.remove("swap")) == rule
 }
-
-const signed = Answer { agrees: true, samples: none, from: none, by: "ann", at: Moment.epoch() }
 
 test "only a customer's own people answer for it, about samples that they were sent" {
   var before = catalog()
