@@ -20,6 +20,11 @@ pub fn Scheduled.alters(self, module: Str) -> Bool {
   @changes.any(change => change.module == module)
 }
 
+// How many more of a part go into each of a module.
+pub fn Scheduled.extra(self, module: Str, part: Str) -> Int {
+  @changes.sum(change => if change.module == module { change.extra(part) } else { 0 })
+}
+
 // `batches` are in the order that they'll be built. `modules` has them as they're built today,
 // before any of the `approved` changeovers.
 pub data Plan {
@@ -111,6 +116,16 @@ pub fn Plan.per_module(self, module: Str, part: Str, at: Int) -> Int {
   claim result == promises.per_module(self, module, part, at)
 
   @fitted(module, part) + @steps_for(part).sum(step => step.extra_at(module, at))
+}
+
+// Whether a module with a planned batch has this part once all of the approved changeovers have
+// begun, and `wanted` too.
+pub fn Plan.still_uses(self, part: Str, wanted: Scheduled) -> Bool {
+  steps = @steps_for(part) + wanted.steps_for(part)
+  @batches.any(planned => {
+    module = planned.batch.module
+    @fitted(module, part) + steps.sum(step => step.extra_at(module, @batches.size)) > 0
+  })
 }
 
 // The stock of a part just after each batch.

@@ -1,0 +1,63 @@
+import ./examples { batch, day, delivery, scheduled, small_plan, swap }
+
+// What the swap of OLD for NEW in TH does to a part.
+fn outcome_of(plan: Plan, part: Code, start: Size, today: Int = 0) -> Outcome {
+  Supply(plan, scheduled("swap", 0), part).outcome(plan, start, day(today))
+}
+
+test "an early start scraps what's left, with whatever is still to arrive" {
+  var plan = small_plan()
+  expect outcome_of(plan, "OLD", 1)
+    == Outcome { scrap: Scrap { part: "OLD", quantity: 150, value: 300 } }
+  plan.deliveries = [delivery("OLD", 50, 1), delivery("OLD", 51, 2)]
+  expect outcome_of(plan, "OLD", 1).scrap?.quantity == 153
+  expect outcome_of(plan, "NEW", 1) == Outcome {}
+}
+
+test "a late start needs a final purchase, in whole packs" {
+  expect outcome_of(small_plan(), "OLD", 3) == Outcome {
+    purchase: Purchase {
+      part: "OLD",
+      quantity: 80,
+      cost: 160,
+      order_by: day(25),
+      needed_by: day(35),
+    },
+    scrap: Scrap { part: "OLD", quantity: 30, value: 60 },
+  }
+}
+
+test "it's a shortage once it's too late to order" {
+  short = Outcome { shortfall: Shortfall { part: "OLD", batch: "B3", units: 50 } }
+  var plan = small_plan()
+  expect outcome_of(plan, "OLD", 3, today: 25).purchase is not none
+  expect outcome_of(plan, "OLD", 3, today: 26) == short
+
+  plan.parts["OLD"].terms.last_order_date = day(5)
+  expect outcome_of(plan, "OLD", 3, today: 5).purchase?.order_by == day(5)
+  expect outcome_of(plan, "OLD", 3, today: 6) == short
+}
+
+test "a new part is never bought for you" {
+  var plan = small_plan()
+  plan.parts["NEW"].stock = 150
+  expect outcome_of(plan, "NEW", 1)
+    == Outcome { shortfall: Shortfall { part: "NEW", batch: "B3", units: 150 } }
+}
+
+test "a part isn't scrap while another planned module uses it" {
+  var plan = small_plan()
+  plan.modules["PR"].parts["OLD"] = 1
+  expect outcome_of(plan, "OLD", 1).scrap is not none
+  plan.batches.push(batch("P1", "PR", 60, 10, "CORE"))
+  expect outcome_of(plan, "OLD", 1).scrap is none
+  plan.approved = [scheduled("other", 4, swap("PR", "OLD", "NEW"))]
+  expect outcome_of(plan, "OLD", 1).scrap?.quantity == 150
+}
+
+test "a value that's too large to hold is refused" {
+  var plan = small_plan()
+  plan.parts["OLD"].terms.unit_cost = 1_000_000
+  plan.parts["OLD"].stock = 1_000_000_000
+  expect outcome_of(plan, "OLD", 0) fails error.Error { status: 422, .. }
+}
