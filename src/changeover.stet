@@ -1,4 +1,5 @@
 // A changeover is one or more changes that have to begin together.
+import error
 import json { Json }
 import ./factory { Code, Contract, PerModule, Requirement }
 
@@ -46,4 +47,11 @@ pub fn Change.extra(self, part: Str) -> Int {
   if @add is some(added) and added.part == part { return added.quantity }
   if @remove is some(removed) and removed.part == part { return -removed.quantity }
   0
+}
+
+// Fails with 409 unless its start has still to be settled.
+pub fn Changeover.check_undecided(self) {
+  if @status is not :open {
+    fail error.conflict("it's already {@status}", code: "decided")
+  }
 }

@@ -7,10 +7,12 @@ import ./factory { Code, Requirement }
 // they'll take the change.
 pub data Answer is Json { agrees: Bool, samples: Code?, from: Date?, by: Text, at: Moment }
 
+// Whether they've said yes to a batch of this date.
+pub fn Answer.allows(self, date: Date) -> Bool { @agrees and (@from else date) <= date }
+
 // Whether a customer may be assigned a changed module from a batch of this date.
 pub fn is_given(requirement: Requirement, answer: Answer?, date: Date) -> Bool {
   if requirement is :notice { return true }
   given = answer else return false
-  if given.from is some(earliest) and date < earliest { return false }
-  given.agrees and (requirement is :signature or given.samples is not none)
+  given.allows(date) and (requirement is :signature or given.samples is not none)
 }

@@ -57,3 +57,6 @@ pub data Batch is Json { module: Code, date: Date, quantity: BatchSize, customer
 
 // A delivery can be used by the batches of its own day.
 pub data Delivery is Json { part: Code, date: Date, quantity: Units }
+
+// The date in Shenzhen, which is 8 hours ahead of UTC all year.
+pub fn date_at(now: Moment) -> Date { time.date(now + 8h) }

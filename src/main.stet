@@ -18,6 +18,7 @@ import ./notices
 import ./people
 import ./production
 import ./roles
+import ./starts
 import ./state { database }
 import ./submission
 
@@ -30,6 +31,7 @@ fn add_routes(edit router: http.Router<Text>) {
   deliveries.add_routes(edit router)
   submission.add_routes(edit router)
   notices.add_routes(edit router)
+  starts.add_routes(edit router)
   router.health("/healthz", () => true)
 }
 

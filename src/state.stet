@@ -6,7 +6,7 @@ import server/store
 import ./changeover { Changeover }
 import ./consent { Answer }
 import ./factory { Batch, Code, Contract, Delivery, Module, Part }
-import ./plan { Plan, Planned }
+import ./plan { Plan, Planned, Scheduled }
 import ./roles { Action, Role }
 
 pub data BatchIndexes { production_order: store.Index<(Date, Text)> }
@@ -55,6 +55,12 @@ pub fn State.plan(self) -> Plan {
     deliveries: @deliveries.all().values(),
     approved: [],
   }
+}
+
+// A changeover as it would be in the plan, if it started with the batch at position `start`.
+pub fn State.scheduled(self, id: Str, row: Changeover, start: Size) -> Scheduled {
+  after = row.after.map(earlier => "{earlier}")
+  Scheduled { id, start, changes: row.changes, after, answers: @answers_to(id) }
 }
 
 // Fails with 400 unless the request's `field` names a part that exists.

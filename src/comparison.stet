@@ -1,0 +1,164 @@
+// Compares the batches at which a changeover could start. It only advises: safety.stet decides
+// whether a start can be approved.
+import format { Flat }
+import json { Json }
+import time { Date }
+import ./factory { Code, Yuan }
+import ./plan { Plan, Scheduled }
+import ./supply { Purchase, Scrap, Shortfall, Supply }
+
+// What purchasing and quality sign for, and the planner is given.
+pub data Choice is Json {
+  batch: Text,
+  date: Date,
+  final_purchases: List<Purchase> = [],
+  purchase_cost: Yuan = 0,
+  scrap: List<Scrap> = [],
+  scrap_value: Yuan = 0,
+}
+
+pub data Place { module: Code, part: Code }
+
+// What rules a start out.
+// - `refused_by`: customers who've said no, or not so soon, and who would get a changed batch.
+// - `must_follow`: the changeovers that it depends on, and that aren't approved to start by then.
+// - `misfits`: where it would remove a part that isn't there, or add too many.
+pub data Obstacles is Json {
+  shortages: List<Shortfall> = [],
+  refused_by: List<Text> = [],
+  must_follow: List<Text> = [],
+  misfits: List<Place> = [],
+}
+
+// `awaits` has the customers who haven't yet given the consent that this start needs.
+pub data Start { choice: Choice, obstacles: Obstacles, awaits: List<Text> }
+
+pub fn Start.is_possible(self) -> Bool { @obstacles == Obstacles {} }
+
+// All that doesn't depend on the starting batch. Each Map has the position of the last batch that
+// has that trouble, since a start at or before it has it too.
+pub type Comparison {
+  plan: read Plan,
+  wanted: read Scheduled,
+  today: Date,
+  supplies: List<Supply> = [],
+  last_refused: Map<Text, Int> = Map(),
+  last_without_consent: Map<Text, Int> = Map(),
+  last_misfit: Map<Place, Int> = Map(),
+}
+
+// `wanted` is a changeover that isn't in the plan. Its `start` is ignored.
+pub fn Comparison.new(plan: Plan, wanted: Scheduled, today: Date) -> Comparison {
+  var comparison = Comparison { plan, wanted, today }, parts = Set<Code>()
+  if plan.batches.is_empty() { return comparison }
+
+  for change in wanted.changes {
+    for part in change.parts() {
+      if parts.add(part) { comparison.supplies.push(Supply(plan, wanted, part)) }
+      place = Place { module: change.module, part }
+      if last_misfit(plan, wanted, place) is some(at) { comparison.last_misfit[place] = at }
+    }
+  }
+
+  for at, planned in plan.batches {
+    if not wanted.alters(planned.batch.module) { continue }
+    for customer in planned.batch.customers {
+      if plan.may_assign(planned.batch, customer, wanted.answers) { continue }
+      comparison.last_without_consent[customer] = at
+      if wanted.answers.get(customer) is some(answer) and not answer.allows(planned.batch.date) {
+        comparison.last_refused[customer] = at
+      }
+    }
+  }
+
+  comparison
+}
+
+// A module's parts stay the same between the starts of its changeovers, so it's enough to look just
+// before each of those, and at the end.
+fn last_misfit(plan: Plan, wanted: Scheduled, place: Place) -> Int? {
+  extra = wanted.extra(place.module, place.part)
+  others = plan.approved.filter(other => other.extra(place.module, place.part) != 0)
+  ends = others.map(other => other.start - 1) + [plan.batches.size - 1]
+  ends
+    .filter(at => {
+      not (0 <= plan.per_module(place.module, place.part, at) + extra <= factory.max_per_module)
+    })
+    .max()
+}
+
+// What it would mean to start with the batch at position `at`.
+pub fn Comparison.start_at(self, at: Size) -> Start {
+  first = @plan.batches[at]
+  var choice = Choice { batch: first.code, date: first.batch.date }
+  var obstacles = Obstacles {
+    must_follow: @wanted.after.filter(id => not @plan.has_started(id, at)).map(id => "{id}"),
+    misfits: @last_misfit.filter_map((place, last) => if last >= at { place } else { none }),
+  }
+
+  for stock in @supplies {
+    outcome = stock.outcome(@plan, at, @today)
+    if outcome.shortfall is some(shortfall) { obstacles.shortages.push(shortfall) }
+    if outcome.purchase is some(purchase) {
+      choice.final_purchases.push(purchase)
+      choice.purchase_cost = add(choice.purchase_cost, purchase.cost)
+    }
+
+    if outcome.scrap is some(scrap) {
+      choice.scrap.push(scrap)
+      choice.scrap_value = add(choice.scrap_value, scrap.value)
+    }
+  }
+
+  var awaits = List<Text>()
+  for customer, last in @last_without_consent {
+    if @last_refused.get(customer) is some(refused) and refused >= at {
+      obstacles.refused_by.push(customer)
+    } else if last >= at {
+      awaits.push(customer)
+    }
+  }
+
+  Start { choice, obstacles, awaits }
+}
+
+fn add(a: Yuan, b: Yuan) -> Yuan { a.checked_add(b) else fail supply.too_much_money() }
+
+// The positions of the batches that it could start with, best first. Those that are possible lead.
+// Then it goes by the units short, the value scrapped, the cost of final purchases and the date.
+pub fn Comparison.ranking(self) -> List<Size> {
+  var ranks = List<(Bool, Int, Int, Int, Size)>()
+  for at, planned in @plan.batches {
+    if not @wanted.alters(planned.batch.module) { continue }
+    start = @start_at(at)
+    units_short = start.obstacles.shortages.sum(shortfall => shortfall.units)
+    ranks.push(
+      (
+        not start.is_possible(),
+        units_short,
+        start.choice.scrap_value.units,
+        start.choice.purchase_cost.units,
+        at,
+      )
+    )
+  }
+
+  ranks.sorted().map(rank => rank.4)
+}
+
+// A Start as it's sent.
+pub data StartReport is Json {
+  choice: Flat<Choice>,
+  is_possible: Bool,
+  obstacles: Flat<Obstacles>,
+  awaits: List<Text>,
+}
+
+pub fn Start.report(self) -> StartReport {
+  StartReport {
+    choice: Flat(@choice),
+    is_possible: @is_possible(),
+    obstacles: Flat(@obstacles),
+    awaits: @awaits,
+  }
+}

@@ -1,0 +1,29 @@
+// The route that compares the batches at which a changeover could start.
+import error
+import json { Json }
+import server/http { Request, SignedIn }
+import server/verbs { Verbs }
+import ./access
+import ./comparison { Comparison, StartReport }
+import ./factory
+import ./listing { PageSize }
+
+pub fn add_routes(edit router: http.Router<Text>) {
+  router.read("GET /changeovers/:id/starts", compare)
+}
+
+data Wanted is http.Query { skip: Size = 0, limit: PageSize = 20 }
+data Starts is Json { total: Int, starts: List<StartReport> }
+
+fn compare(caller: SignedIn<Text>, request: Request, id: Str, wanted: Wanted) -> Starts {
+  today = factory.date_at(Clock.now())
+  access.read(request, caller, state => {
+    found = error.found(state.changeovers.get(id))
+    found.check_undecided()
+    (plan, scheduled) = (state.plan(), state.scheduled(id, found, 0))
+    comparison = Comparison(plan, scheduled, today)
+    ranking = comparison.ranking()
+    shown = ranking[min(wanted.skip, ranking.size)..].first_items(wanted.limit)
+    Starts { total: ranking.size, starts: shown.map(at => comparison.start_at(at).report()) }
+  })
+}
