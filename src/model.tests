@@ -1,0 +1,204 @@
+// Tries the comparison on many small factories, against a slow model that lives through each day,
+// and against the proved check in safety.stet.
+import random
+import ./changeover { Change, Fitting }
+import ./comparison { Comparison, Start }
+import ./consent { Answer }
+import ./examples { batch, day, delivery, signed }
+import ./factory { Code, Contract, Module, Part, Requirement, Terms, Yuan }
+import ./plan { Plan, Scheduled }
+import ./safety
+
+const parts: List<Code> = ["A", "B", "C"]
+const modules: List<Code> = ["M", "N"]
+const customers: List<Code> = ["X", "Y"]
+const days = 10
+const today = 1
+
+fn pick<T: Copy>(edit rng: random.Rng, choices: [T]) -> T { choices[rng.below(choices.size)] }
+
+fn draw_plan(edit rng: random.Rng) -> Plan {
+  var plan = Plan {
+    parts: Map(),
+    modules: Map(),
+    contracts: Map(),
+    batches: [],
+    deliveries: [],
+    approved: [],
+  }
+
+  for part in parts {
+    terms = Terms {
+      unit_cost: Yuan.units(rng.below(4)),
+      lead_days: rng.below(4),
+      pack_size: 1 + rng.below(4),
+      last_order_date: if rng.below(3) == 0 { day(rng.below(4)) } else { none },
+    }
+
+    plan.parts[part] = Part { terms, stock: rng.below(16) }
+  }
+
+  for module in modules {
+    plan.modules[module] = Module {
+      parts: Map.of_pairs([("A", 1 + rng.below(2)), (pick(edit rng, parts), 1)]),
+    }
+  }
+
+  for customer in customers {
+    var contract = Contract { modules: Map() }
+    for module in modules { contract.modules[module] = pick(edit rng, Requirement.all) }
+    plan.contracts[customer] = contract
+  }
+
+  for number in 0..rng.below(7) {
+    plan.batches.push(
+      batch(
+        "{number}",
+        pick(edit rng, modules),
+        rng.below(days),
+        1 + rng.below(3),
+        pick(edit rng, customers),
+      )
+    )
+  }
+
+  plan.batches.sort_by(planned => planned.batch.date)
+  for _ in 0..rng.below(4) {
+    plan.deliveries.push(delivery(pick(edit rng, parts), rng.below(days), 1 + rng.below(6)))
+  }
+
+  plan
+}
+
+fn draw_changeover(edit rng: random.Rng, id: Str, earlier: [Text]) -> Scheduled {
+  var wanted = Scheduled { id, start: 0, changes: [], after: [], answers: Map() }
+  for _ in 0..=rng.below(2) {
+    old_part = pick(edit rng, parts + ["A"])
+    new_part = pick(edit rng, parts.filter(part => part != old_part))
+    kind = rng.below(8)
+    wanted.changes.push(Change {
+      module: pick(edit rng, modules),
+      remove: if kind == 0 { none } else { Fitting { part: old_part, quantity: 1 } },
+      add: if kind == 1 { none } else { Fitting { part: new_part, quantity: 1 + rng.below(2) } },
+    })
+  }
+
+  if not earlier.is_empty() and rng.below(3) == 0 { wanted.after.push(pick(edit rng, earlier)) }
+  for customer in customers {
+    if rng.below(5) == 0 { continue }
+    wanted.answers[customer] = Answer {
+      ..signed,
+      agrees: rng.below(5) > 0,
+      samples: if rng.below(5) > 0 { "LOT" } else { none },
+      from: if rng.below(4) == 0 { day(rng.below(days)) } else { none },
+    }
+  }
+
+  wanted
+}
+
+data Lived { lowest: Int = 0, first_short: Text? = none, left: Int, is_still_used: Bool = false }
+
+// Receives each day's deliveries, and then builds its batches, changing the designs on the way.
+fn live_through(plan: Plan, part: Code) -> Lived {
+  var fitted = Map.of(modules, module => (module, Int(plan.modules[module].parts.get(part) else 0)))
+  var lived = Lived { left: plan.parts[part].stock }
+  for number in 0..days {
+    for arrival in plan.deliveries {
+      if arrival.part == part and arrival.date == day(number) { lived.left += arrival.quantity }
+    }
+
+    for at, planned in plan.batches {
+      if planned.batch.date != day(number) { continue }
+      for change in plan.approved
+          .filter(other => other.start == at)
+          .flat_map(other => copy other.changes) {
+        if change.remove is some(out) and out.part == part { fitted[change.module] -= out.quantity }
+        if change.add is some(into) and into.part == part { fitted[change.module] += into.quantity }
+      }
+
+      lived.left -= planned.batch.quantity * fitted[planned.batch.module]
+      lived.lowest = min(lived.lowest, lived.left)
+      if lived.left < 0 and lived.first_short is none { lived.first_short = planned.code }
+    }
+  }
+
+  lived.is_still_used = plan.batches.any(planned => fitted[planned.batch.module] > 0)
+  lived
+}
+
+fn with_start(plan: Plan, wanted: Scheduled, at: Size) -> Plan {
+  Plan { ..plan, approved: plan.approved + [Scheduled { ..wanted, start: at }] }
+}
+
+fn with_purchases(plan: Plan, start: Start) -> Plan {
+  bought = start.choice.final_purchases.map(purchase => {
+    factory.Delivery { part: purchase.part, date: purchase.needed_by, quantity: purchase.quantity }
+  })
+
+  Plan { ..plan, deliveries: plan.deliveries + bought }
+}
+
+fn check_stock(plan: Plan, wanted: Scheduled, at: Size, start: Start) {
+  changed = with_start(plan, wanted, at)
+  var scrap_value = 0
+  for part in parts {
+    is_old = wanted.changes.any(change => change.remove?.part == part)
+    if not is_old and not wanted.changes.any(change => change.add?.part == part) { continue }
+
+    (unbought, bought) =
+      (live_through(changed, part), live_through(with_purchases(changed, start), part))
+    terms = plan.parts[part].terms
+    can_order = is_old
+      and day(today) <= (terms.last_order_date else day(today))
+      and plan.batches.any(planned => {
+        unbought.first_short == planned.code and day(today + terms.lead_days) <= planned.batch.date
+      })
+
+    purchase = start.choice.final_purchases.first_where(found => found.part == part)
+    expect (purchase is not none) == can_order
+    if purchase is some(order) {
+      expect order.quantity % terms.pack_size == 0
+      expect 0 <= order.quantity + unbought.lowest < terms.pack_size
+      expect bought.lowest == 0
+    }
+
+    shortfall = start.obstacles.shortages.first_where(found => found.part == part)
+    expect (shortfall?.units else 0) == -bought.lowest and shortfall?.batch == bought.first_short
+    if is_old and not bought.is_still_used {
+      scrap_value += max(bought.left, 0) * terms.unit_cost.units
+    }
+  }
+
+  expect start.choice.scrap_value.units == scrap_value
+}
+
+test "every start agrees with the model, and is offered exactly when it keeps the promises" {
+  var rng = random.new(1), approvals = 0, purchases = 0, dependents = 0
+  for _ in 0..3_000 {
+    var plan = draw_plan(edit rng), earlier = List<Text>()
+    for id in ["first", "second", "third", "fourth"] {
+      wanted = draw_changeover(edit rng, id, earlier)
+      earlier.push(id)
+      comparison = Comparison(plan, wanted, day(today))
+      var sound_plans = List<Plan>()
+      for at in comparison.ranking() {
+        start = comparison.start_at(at)
+        if start.obstacles.misfits.is_empty() { check_stock(plan, wanted, at, start) }
+        approved = with_purchases(with_start(plan, wanted, at), start)
+        is_ready = start.is_possible() and start.awaits.is_empty()
+        expect is_ready == (safety.find_breach(approved) is none)
+        if not is_ready { continue }
+        sound_plans.push(approved)
+        approvals += 1
+        purchases += start.choice.final_purchases.size
+        dependents += wanted.after.size
+      }
+
+      if not sound_plans.is_empty() { plan = pick(edit rng, sound_plans) }
+    }
+  }
+
+  // The factories aren't so hopeless that nothing was tried.
+  expect approvals > 1_000 and purchases > 100 and dependents > 100
+}
