@@ -1,6 +1,7 @@
 // A changeover is one or more changes that have to begin together.
 import error
 import json { Json }
+import ./comparison { Choice }
 import ./factory { Code, Contract, PerModule, Requirement }
 
 pub type Title = Text
@@ -15,7 +16,18 @@ pub data Change is Json { module: Code, remove: Fitting? = none, add: Fitting? =
 pub type Changes = List<Change> where 1 <= it.size <= 50, "must have 1 to 50 changes"
 pub type Dependencies = List<Code> where it.size <= 20, "may name up to 20 changeovers"
 
-pub type Status = open | withdrawn
+pub data Signature is Json { by: Text, at: Moment }
+
+// A start that has been put up for signing.
+pub data Proposal is Json {
+  id: Text,
+  by: Text,
+  choice: Choice,
+  purchasing: Signature? = none,
+  quality: Signature? = none,
+}
+
+pub type Status = open | proposed | withdrawn
 
 // `after` has the ids of the changeovers that have to begin first, or with the same batch. They
 // were all submitted earlier, so there can't be a cycle.
@@ -25,7 +37,8 @@ pub data Changeover {
   changes: Changes,
   after: Dependencies,
   status: Status = :open,
-}
+  proposal: Proposal? = none,
+} where (proposal is none) == (status is :open | :withdrawn)
 
 // The parts that a change removes or adds.
 pub fn Change.parts(self) -> List<Code> {
@@ -51,7 +64,7 @@ pub fn Change.extra(self, part: Str) -> Int {
 
 // Fails with 409 unless its start has still to be settled.
 pub fn Changeover.check_undecided(self) {
-  if @status is not :open {
+  if not (@status is :open | :proposed) {
     fail error.conflict("it's already {@status}", code: "decided")
   }
 }

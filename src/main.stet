@@ -18,6 +18,7 @@ import ./notices
 import ./people
 import ./production
 import ./roles
+import ./signing
 import ./starts
 import ./state { database }
 import ./submission
@@ -32,6 +33,7 @@ fn add_routes(edit router: http.Router<Text>) {
   submission.add_routes(edit router)
   notices.add_routes(edit router)
   starts.add_routes(edit router)
+  signing.add_routes(edit router)
   router.health("/healthz", () => true)
 }
 

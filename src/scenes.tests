@@ -114,3 +114,13 @@ pub fn swap_body(module: Code, old_part: Code, new_part: Code, after: [Text] = [
 pub fn submit_swap(team: Team) -> Text {
   team.engineer.post("/changeovers", swap_body("TH", "OLD", "NEW")).text_at("id")
 }
+
+// Returns the proposal's id.
+pub fn propose(team: Team, id: Str, batch: Str) -> Text {
+  body = json.object().put("batch", batch).finish()
+  team.planner.post("/changeovers/{id}/proposal", body).text_at("proposal.id")
+}
+
+pub fn sign(signer: TestClient, id: Str, proposal: Str) -> Reply {
+  signer.post("/changeovers/{id}/signatures", json.object().put("proposal", proposal).finish())
+}

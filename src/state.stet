@@ -118,8 +118,26 @@ pub State is saved_state.Stored {
 
     tx.guard_rule("what was submitted is never edited or removed", content_is_fixed)
 
+    role = before.roles.get(tx.user_id)
+    signatures_are_true = changeovers.all_changes(before.changeovers, (_, was, now) => {
+      (earlier, later) = (was?.proposal, now?.proposal)
+      if earlier?.id != later?.id or earlier?.choice != later?.choice {
+        return later?.purchasing is none and later?.quality is none
+      }
+
+      (later?.purchasing == earlier?.purchasing
+          or (role == :purchasing and later?.purchasing?.by == tx.user_id))
+        and (later?.quality == earlier?.quality
+          or (role == :quality and later?.quality?.by == tx.user_id))
+    })
+
+    tx.guard_rule(
+      "a signature is its department's own, for that very proposal",
+      signatures_are_true,
+    )
+
     own_answers = answers.all_changes(before.answers, ((_, customer), _, _) => {
-      before.roles.get(tx.user_id) is some(:customer(own)) and own == customer
+      role is some(:customer(own)) and own == customer
     })
 
     tx.guard_rule("only a customer's own people answer for it", own_answers)

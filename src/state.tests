@@ -1,6 +1,8 @@
 // These tests break each rule in `State.rules` on purpose. The routes never do, so nothing else
 // would notice if a rule were weakened or removed.
-import ./examples { signed }
+import ./changeover { Change, Fitting, Proposal, Signature }
+import ./comparison { Choice }
+import ./examples { day, signed }
 
 // Returns the name of the rule that refuses this edit, or "" if none does.
 fn broken_rule(before: State, member_id: Str, make_edit: fn(edit State)) -> Text {
@@ -57,10 +59,10 @@ const swap = Changeover {
   title: "New sensor",
   engineer: "eve",
   changes: [
-    changeover.Change {
+    Change {
       module: "TH",
-      remove: changeover.Fitting { part: "OLD", quantity: 1 },
-      add: changeover.Fitting { part: "NEW", quantity: 1 },
+      remove: Fitting { part: "OLD", quantity: 1 },
+      add: Fitting { part: "NEW", quantity: 1 },
     },
   ],
   after: [],
@@ -70,7 +72,7 @@ test "what was submitted is never edited or removed" {
   rule = "what was submitted is never edited or removed"
   var before = catalog()
   before.changeovers.put("swap", swap)
-  edited = Changeover { ..swap, changes: [changeover.Change { ..swap.changes[0], add: none }] }
+  edited = Changeover { ..swap, changes: [Change { ..swap.changes[0], add: none }] }
   expect broken_rule(before, "eve", state => state.changeovers.put("swap", edited)) == rule
   expect broken_rule(before, "eve", state => state.changeovers.remove("swap")) == rule
 }
@@ -88,4 +90,34 @@ test "only a customer's own people answer for it, about samples that they were s
   unsent = Answer { ..signed, samples: "LOT" }
   expect broken_rule(before, "ann", state => state.answers.put(("swap", "ACME"), unsent))
     == "a customer approves only the samples that they were sent"
+}
+
+fn signature(by: Str) -> Signature { Signature { by, at: Moment.epoch() } }
+
+const unsigned = Proposal { id: "1", by: "pat", choice: Choice { batch: "B1", date: day(4) } }
+
+fn put_proposal(edit state: State, proposal: Proposal) {
+  state.changeovers.put("swap", Changeover { ..swap, status: :proposed, proposal })
+}
+
+test "a signature is its department's own, for that very proposal" {
+  rule = "a signature is its department's own, for that very proposal"
+  var before = catalog()
+  before.roles.put("quinn", :quality)
+  before.roles.put("bea", :purchasing)
+  put_proposal(edit before, unsigned)
+  by_quinn = Proposal { ..unsigned, quality: signature("quinn") }
+  expect broken_rule(before, "quinn", state => put_proposal(edit state, by_quinn)) == ""
+  for (member, forged) in [
+    ("bea", Proposal { ..unsigned, quality: signature("bea") }),
+    ("quinn", Proposal { ..unsigned, purchasing: signature("quinn") }),
+    ("quinn", Proposal { ..unsigned, quality: signature("other") }),
+    ("bea", Proposal { ..unsigned, purchasing: signature("other") }),
+  ] {
+    expect broken_rule(before, member, state => put_proposal(edit state, forged)) == rule
+  }
+
+  put_proposal(edit before, by_quinn)
+  moved = Proposal { ..by_quinn, choice: Choice { batch: "B2", date: day(4) } }
+  expect broken_rule(before, "quinn", state => put_proposal(edit state, moved)) == rule
 }

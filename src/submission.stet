@@ -5,6 +5,7 @@ import server/http { Created, Reply, Request, Response, SignedIn }
 import server/verbs { Verbs }
 import ./access
 import ./changeover { Changeover, Changes, Dependencies, Status, Title }
+import ./factory
 import ./listing { Listing, Wanted }
 import ./report
 
@@ -28,7 +29,8 @@ fn list(caller: SignedIn<Text>, request: Request, wanted: Wanted) -> Listing<Sum
 }
 
 fn show(caller: SignedIn<Text>, request: Request, id: Str) -> report.Report {
-  access.read(request, caller, state => report.of(state, id))
+  today = factory.date_at(Clock.now())
+  access.read(request, caller, state => report.of(state, id, today))
 }
 
 data Submission is Json { title: Title, changes: Changes, after: Dependencies = [] }
@@ -54,14 +56,15 @@ fn submit(caller: SignedIn<Text>, request: Request, new: Submission) -> Response
       after: new.after,
     })
 
-    Created(report.of(state, id)).respond()
+    Created(report.of(state, id, factory.date_at(tx.now))).respond()
   })
 }
 
 fn withdraw(caller: SignedIn<Text>, request: Request, id: Str) -> Response {
-  access.write(request, caller, :design, (state, _) => {
+  access.write(request, caller, :design, (state, tx) => {
     found = error.found(state.changeovers.get(id))
-    state.changeovers.put(id, Changeover { ..found, status: :withdrawn })
-    http.json_of(200, report.of(state, id))
+    found.check_undecided()
+    state.changeovers.put(id, Changeover { ..found, status: :withdrawn, proposal: none })
+    http.json_of(200, report.of(state, id, factory.date_at(tx.now)))
   })
 }

@@ -1,0 +1,61 @@
+// How a changeover gets from a proposed start to an approved one.
+import error
+import time { Date }
+import server/saved_state { Tx }
+import ./changeover { Changeover, Proposal, Signature }
+import ./comparison { Comparison, Start }
+import ./factory
+import ./state { State }
+
+// What it would mean to start with this batch today. It's none unless that's a planned batch of a
+// changed module.
+pub fn assess(state: State, id: Str, row: Changeover, batch: Str, today: Date) -> Start? {
+  (plan, wanted) = (state.plan(), state.scheduled(id, row, 0))
+  at = try plan.batches.find_where(
+    planned => planned.code == batch and wanted.alters(planned.batch.module)
+  )
+  Comparison(plan, wanted, today).start_at(at)
+}
+
+// Returns the batch of the best start, if any is possible.
+pub fn best_batch(state: State, id: Str, row: Changeover, today: Date) -> Text? {
+  (plan, wanted) = (state.plan(), state.scheduled(id, row, 0))
+  comparison = Comparison(plan, wanted, today)
+  best = comparison.start_at(try comparison.ranking().first())
+  if best.is_possible() { best.choice.batch } else { none }
+}
+
+// Returns the proposed start, unless the proposal has gone stale: the start has become impossible,
+// or its date, purchases or scrap are no longer the ones that were put up for signing.
+pub fn proposed_start(state: State, id: Str, row: Changeover, today: Date) -> Start? {
+  choice = try row.proposal?.choice
+  start = try assess(state, id, row, choice.batch, today)
+  if start.is_possible() and start.choice == choice { start } else { none }
+}
+
+// The signer names the proposal that they read, so that they can't sign its replacement unseen.
+pub fn sign(edit state: State, tx: Tx, id: Str, proposal_id: Str) {
+  row = error.found(state.changeovers.get(id))
+  row.check_undecided()
+  var proposal = row.proposal else fail error.conflict("no start is proposed", code: "no_proposal")
+  if proposal.id != proposal_id {
+    fail error.conflict("that isn't the latest proposal", code: "wrong_proposal")
+  }
+
+  if proposed_start(state, id, row, factory.date_at(tx.now)) is none {
+    fail error.conflict("the plan has changed, so propose a start again", code: "stale_proposal")
+  }
+
+  signature = Signature { by: tx.user_id, at: tx.now }
+  match state.roles.get(tx.user_id) {
+    some(:purchasing) => proposal.purchasing = signature
+    some(:quality) => proposal.quality = signature
+    else => panic("only purchasing and quality may sign")
+  }
+
+  if proposal.purchasing?.by == proposal.quality?.by {
+    fail error.conflict("it takes two different people to sign", code: "same_signer")
+  }
+
+  state.changeovers.put(id, Changeover { ..row, proposal })
+}
