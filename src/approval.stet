@@ -4,7 +4,7 @@ import time { Date }
 import server/saved_state { Tx }
 import ./changeover { Changeover, Proposal, Signature }
 import ./comparison { Comparison, Start }
-import ./factory
+import ./factory { Delivery }
 import ./state { State }
 
 // What it would mean to start with this batch today. It's none unless that's a planned batch of a
@@ -34,7 +34,7 @@ pub fn proposed_start(state: State, id: Str, row: Changeover, today: Date) -> St
 }
 
 // The signer names the proposal that they read, so that they can't sign its replacement unseen.
-pub fn sign(edit state: State, tx: Tx, id: Str, proposal_id: Str) {
+pub fn sign(edit state: State, edit tx: Tx, id: Str, proposal_id: Str) {
   row = error.found(state.changeovers.get(id))
   row.check_undecided()
   var proposal = row.proposal else fail error.conflict("no start is proposed", code: "no_proposal")
@@ -58,4 +58,28 @@ pub fn sign(edit state: State, tx: Tx, id: Str, proposal_id: Str) {
   }
 
   state.changeovers.put(id, Changeover { ..row, proposal })
+  approve_if_ready(edit state, edit tx, id)
+}
+
+// Approves a changeover if it has every signature and consent that it needs. Its final purchases
+// become expected deliveries, so that the stock it relies on is in the plan from then on.
+pub fn approve_if_ready(edit state: State, edit tx: Tx, id: Str) {
+  row = error.found(state.changeovers.get(id))
+  if not (row.status is :proposed and row.proposal is some(proposal) and proposal.is_signed()) {
+    return
+  }
+
+  start = proposed_start(state, id, row, factory.date_at(tx.now)) else return
+  if not start.awaits.is_empty() { return }
+
+  for purchase in start.choice.final_purchases {
+    state.deliveries.insert("final-{tx.new_id()}", Delivery {
+      part: purchase.part,
+      date: purchase.needed_by,
+      quantity: purchase.quantity,
+      final_purchase_for: id,
+    })
+  }
+
+  state.changeovers.put(id, Changeover { ..row, status: :approved })
 }

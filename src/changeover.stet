@@ -27,7 +27,11 @@ pub data Proposal is Json {
   quality: Signature? = none,
 }
 
-pub type Status = open | proposed | withdrawn
+pub fn Proposal.is_signed(self) -> Bool {
+  @purchasing is some(buyer) and @quality is some(inspector) and buyer.by != inspector.by
+}
+
+pub type Status = open | proposed | approved | withdrawn
 
 // `after` has the ids of the changeovers that have to begin first, or with the same batch. They
 // were all submitted earlier, so there can't be a cycle.
@@ -38,7 +42,12 @@ pub data Changeover {
   after: Dependencies,
   status: Status = :open,
   proposal: Proposal? = none,
-} where (proposal is none) == (status is :open | :withdrawn)
+}
+  where match status {
+    :open | :withdrawn => proposal is none
+    :proposed => proposal is not none
+    :approved => proposal is some(chosen) and chosen.is_signed()
+  }
 
 // The parts that a change removes or adds.
 pub fn Change.parts(self) -> List<Code> {

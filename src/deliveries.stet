@@ -24,7 +24,14 @@ data NewDelivery is Json { part: Code, date: Date, quantity: Units }
 fn put(caller: SignedIn<Text>, request: Request, delivery: Code, new: NewDelivery) -> Response {
   access.write(request, caller, :buy, (state, _) => {
     state.check_part(new.part, field: "part")
-    expected = Delivery { part: new.part, date: new.date, quantity: new.quantity }
+    final_purchase_for = state.deliveries.get(delivery)?.final_purchase_for
+    expected = Delivery {
+      part: new.part,
+      date: new.date,
+      quantity: new.quantity,
+      final_purchase_for,
+    }
+
     state.deliveries.put(delivery, expected)
     http.json_of(200, listing.entry(delivery, expected))
   })

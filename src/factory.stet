@@ -55,8 +55,14 @@ pub type Customers = List<Code> where 1 <= it.size <= 20, "must name 1 to 20 cus
 // A batch takes all of its parts from stock on its date.
 pub data Batch is Json { module: Code, date: Date, quantity: BatchSize, customers: Customers }
 
-// A delivery can be used by the batches of its own day.
-pub data Delivery is Json { part: Code, date: Date, quantity: Units }
+// A delivery can be used by the batches of its own day. `final_purchase_for` is the changeover
+// whose approval added it.
+pub data Delivery is Json {
+  part: Code,
+  date: Date,
+  quantity: Units,
+  final_purchase_for: Text? = none,
+}
 
 // The date in Shenzhen, which is 8 hours ahead of UTC all year.
 pub fn date_at(now: Moment) -> Date { time.date(now + 8h) }

@@ -14,6 +14,7 @@ import ./accounts
 import ./catalog
 import ./customers
 import ./deliveries
+import ./instructions
 import ./notices
 import ./people
 import ./production
@@ -34,6 +35,7 @@ fn add_routes(edit router: http.Router<Text>) {
   notices.add_routes(edit router)
   starts.add_routes(edit router)
   signing.add_routes(edit router)
+  instructions.add_routes(edit router)
   router.health("/healthz", () => true)
 }
 

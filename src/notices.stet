@@ -5,6 +5,7 @@ import time { Date }
 import server/http { Request, Response, SignedIn }
 import server/verbs { Verbs }
 import ./access
+import ./approval
 import ./changeover { Change, Changeover }
 import ./consent { Answer }
 import ./factory { Code, Requirement }
@@ -108,6 +109,7 @@ fn give_answer(caller: SignedIn<Text>, request: Request, id: Str, new: NewAnswer
     }
 
     state.answers.put((id, customer), answer)
+    approval.approve_if_ready(edit state, edit tx, id)
     http.json_of(200, find_notice(state, customer, id))
   })
 }

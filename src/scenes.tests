@@ -124,3 +124,10 @@ pub fn propose(team: Team, id: Str, batch: Str) -> Text {
 pub fn sign(signer: TestClient, id: Str, proposal: Str) -> Reply {
   signer.post("/changeovers/{id}/signatures", json.object().put("proposal", proposal).finish())
 }
+
+// Proposes a start, has both departments sign it, and returns the changeover's status.
+pub fn approve(team: Team, id: Str, batch: Str) -> Text {
+  proposal = propose(team, id, batch)
+  ok(sign(team.quality, id, proposal))
+  sign(team.purchasing, id, proposal).text_at("status")
+}

@@ -61,7 +61,7 @@ data NewSignature is Json { proposal: Code }
 
 fn add_signature(caller: SignedIn<Text>, request: Request, id: Str, new: NewSignature) -> Response {
   access.write(request, caller, :sign, (state, tx) => {
-    approval.sign(edit state, tx, id, new.proposal)
+    approval.sign(edit state, edit tx, id, new.proposal)
     http.json_of(200, report.of(state, id, factory.date_at(tx.now)))
   })
 }

@@ -3,16 +3,23 @@ import error
 import time { Date }
 import server/saved_state { Tx }
 import server/store
-import ./changeover { Changeover }
+import ./changeover { Changeover, Status }
 import ./consent { Answer }
 import ./factory { Batch, Code, Contract, Delivery, Module, Part }
 import ./plan { Plan, Planned, Scheduled }
 import ./roles { Action, Role }
+import ./safety
 
 pub data BatchIndexes { production_order: store.Index<(Date, Text)> }
 
 pub BatchIndexes is store.Indexes<Text, Batch> {
   fn add_keys(edit self, code: Text, batch: Batch) { @production_order.add((batch.date, code)) }
+}
+
+pub data ChangeoverIndexes { status: store.Index<Text> }
+
+pub ChangeoverIndexes is store.Indexes<Text, Changeover> {
+  fn add_keys(edit self, _id: Text, row: Changeover) { @status.add(row.status.name) }
 }
 
 pub type State {
@@ -22,7 +29,8 @@ pub type State {
   pub contracts: store.Table<Text, Contract> = store.Table(),
   pub batches: store.Table<Text, Batch, store.InMemory, BatchIndexes> = store.Table(),
   pub deliveries: store.Table<Text, Delivery> = store.Table(),
-  pub changeovers: store.Table<Text, Changeover> = store.Table(),  // by id
+  // by id
+  pub changeovers: store.Table<Text, Changeover, store.InMemory, ChangeoverIndexes> = store.Table(),
   pub samples: store.Table<(Text, Text), Code> = store.Table(),    // by changeover and customer
   pub answers: store.Table<(Text, Text), Answer> = store.Table(),  // the same
 }
@@ -45,15 +53,26 @@ pub fn State.answers_to(self, id: Str) -> Map<Text, Answer> {
   Map.of(@answers.all().under(id).to_list(), (((_, customer), answer)) => (customer, answer))
 }
 
+pub fn State.with_status(self, status: Status) -> List<(Text, Changeover)> {
+  @changeovers.all_with_key(it => it.status, status.name).to_list()
+}
+
 pub fn State.plan(self) -> Plan {
   in_order = @batches.all_by(it => it.production_order).to_list()
+  approved = @with_status(:approved).map(((id, row)) => {
+    // If its batch is gone, it starts past the end, which safety.stet reports as a breach.
+    start =
+      in_order.find_where(((code, _)) => row.proposal?.choice.batch == code) else in_order.size
+    @scheduled(id, row, start)
+  })
+
   Plan {
     parts: @parts.all().to_map(),
     modules: @modules.all().to_map(),
     contracts: @contracts.all().to_map(),
     batches: in_order.map(((code, batch)) => Planned { code, batch }),
     deliveries: @deliveries.all().values(),
-    approved: [],
+    approved,
   }
 }
 
@@ -147,6 +166,19 @@ pub State is saved_state.Stored {
     })
 
     tx.guard_rule("a customer approves only the samples that they were sent", samples_were_sent)
+
+    // An edit of any of these may break a promise, and a login, say, needn't pay for the search.
+    plan_is_unchanged = parts.all_changes(before.parts, (_, _, _) => false)
+      and modules.all_changes(before.modules, (_, _, _) => false)
+      and contracts.all_changes(before.contracts, (_, _, _) => false)
+      and batches.all_changes(before.batches, (_, _, _) => false)
+      and deliveries.all_changes(before.deliveries, (_, _, _) => false)
+      and changeovers.all_changes(before.changeovers, (_, _, _) => false)
+      and answers.all_changes(before.answers, (_, _, _) => false)
+    tx.guard_rule(
+      "the plan keeps the promises",
+      plan_is_unchanged or safety.find_breach(after.plan()) is none,
+    )
 
     within_quotas = parts.size() <= 20_000
       and modules.size() <= 2_000

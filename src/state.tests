@@ -121,3 +121,45 @@ test "a signature is its department's own, for that very proposal" {
   moved = Proposal { ..by_quinn, choice: Choice { batch: "B2", date: day(4) } }
   expect broken_rule(before, "quinn", state => put_proposal(edit state, moved)) == rule
 }
+
+const fully_signed = Proposal {
+  ..unsigned,
+  purchasing: signature("bea"),
+  quality: signature("quinn"),
+}
+
+const only_batch = Batch { module: "TH", date: day(4), quantity: 10, customers: ["ACME"] }
+
+// The swap is approved from B1. It needs ACME's consent, and all of the stock and the delivery of
+// NEW.
+fn approved() -> State {
+  var state = catalog()
+  state.roles.put("ann", :customer("ACME"))
+  state.parts.put("NEW", Part { ..part, stock: 5 })
+  state.deliveries.put("D1", Delivery { part: "NEW", date: day(4), quantity: 5 })
+  state.contracts.put("ACME", Contract { modules: Map.of_pairs([("TH", :signature)]) })
+  state.batches.put("B1", only_batch)
+  state.answers.put(("swap", "ACME"), signed)
+  state.changeovers.put("swap", Changeover { ..swap, status: :approved, proposal: fully_signed })
+  state
+}
+
+test "no table can be edited so that the plan breaks a promise" {
+  (rule, before) = ("the plan keeps the promises", approved())
+  stricter = Contract { modules: Map.of_pairs([("TH", :samples)]) }
+  expect broken_rule(before, "bea", state => state.parts.put("NEW", Part { ..part, stock: 6 }))
+    == ""
+  expect broken_rule(before, "bea", state => state.parts.put("NEW", Part { ..part, stock: 4 }))
+    == rule
+  expect broken_rule(before, "bea", state => state.deliveries.remove("D1")) == rule
+  expect broken_rule(before, "pat", state => state.batches.put("B2", only_batch)) == rule
+  expect broken_rule(before, "pat", state => state.batches.remove("B1")) == rule
+  expect broken_rule(before, "admin", state => state.contracts.put("ACME", stricter)) == rule
+  expect broken_rule(before, "ann", state => state.answers.remove(("swap", "ACME"))) == rule
+
+  var unanswered = approved()
+  unanswered.answers.remove(("swap", "ACME"))
+  put_proposal(edit unanswered, fully_signed)
+  row = Changeover { ..swap, status: :approved, proposal: fully_signed }
+  expect broken_rule(unanswered, "bea", state => state.changeovers.put("swap", row)) == rule
+}

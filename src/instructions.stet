@@ -1,0 +1,59 @@
+// The route that tells the planner what has been approved.
+import json { Json }
+import time { Date }
+import server/http { Request, SignedIn }
+import server/verbs { Verbs }
+import ./access
+import ./changeover { Change }
+import ./plan { Plan, Scheduled }
+import ./state { State }
+import ./supply { Purchase }
+
+pub fn add_routes(edit router: http.Router<Text>) { router.read("GET /instructions", list) }
+
+// The changeover starts with `batch`, and `first_batches` has the first changed batch of each
+// module that has one planned. `date` follows the batch if it's moved. The purchases are as they
+// were signed.
+data Instruction {
+  changeover: Text,
+  title: Text,
+  changes: List<Change>,
+  batch: Text,
+  date: Date,
+  first_batches: Map<Text, Text>,
+  final_purchases: List<Purchase>,
+}
+
+data Instructions is Json { items: List<Instruction> }
+
+// Lists the approved changeovers that haven't begun, soonest first.
+fn list(caller: SignedIn<Text>, request: Request) -> Instructions {
+  access.read(request, caller, state => {
+    plan = state.plan()
+    in_order = plan.approved.sorted_by(scheduled => scheduled.start)
+    Instructions { items: in_order.map(scheduled => instruction_for(state, plan, scheduled)) }
+  })
+}
+
+fn instruction_for(state: State, plan: Plan, scheduled: Scheduled) -> Instruction {
+  row = state.changeovers.get(scheduled.id) else panic("the plan was made from this state")
+  proposal = row.proposal else panic("an approved changeover has a proposal")
+  var first_batches = Map<Text, Text>()
+  for planned in plan.batches[scheduled.start..] {
+    module = planned.batch.module
+    if scheduled.alters(module) and not first_batches.has(module) {
+      first_batches[module] = planned.code
+    }
+  }
+
+  first = plan.batches[scheduled.start]
+  Instruction {
+    changeover: scheduled.id,
+    title: row.title,
+    changes: row.changes,
+    batch: first.code,
+    date: first.batch.date,
+    first_batches,
+    final_purchases: proposal.choice.final_purchases,
+  }
+}
