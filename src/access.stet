@@ -1,9 +1,11 @@
 // Who may do what. Handlers reach the data through these functions, and don't test the caller
 // themselves.
 import error
+import json { Json }
 import server/http { Request, Response, SignedIn }
 import server/saved_state { Tx }
 import ./roles { Action }
+import ./safety { Breach }
 import ./state { database, State }
 
 // Reads the maker's data, for an administrator or one of the maker's own people.
@@ -30,7 +32,7 @@ pub fn write(
 ) -> Response {
   database.write(request, caller, (state, tx) => {
     if not state.allows(tx.user_id, action) { fail not_allowed() }
-    change(edit state, edit tx)
+    explaining_breach(edit state, edit tx, change)
   })
 }
 
@@ -50,7 +52,18 @@ pub fn write_as_customer(
 ) -> Response {
   database.write(request, caller, (state, tx) => {
     customer = state.customer_of(tx.user_id) else fail not_allowed()
-    change(edit state, edit tx, customer)
+    before = copy state
+    response = change(edit state, edit tx, customer)
+
+    // A customer isn't shown the breach, which is about the maker's plan.
+    if state.breach_since(before) is not none {
+      fail error.conflict(
+        "your planned batches rely on that consent, so ask the maker to replan them",
+        code: "consent_relied_on",
+      )
+    }
+
+    response
   })
 }
 
@@ -71,8 +84,23 @@ pub fn administer(
 ) -> Response {
   database.write(request, caller, (state, tx) => {
     if tx.role < roles.administrator_rank { fail not_allowed() }
-    change(edit state, edit tx)
+    explaining_breach(edit state, edit tx, change)
   })
+}
+
+data Refusal is Json { error: Text, message: Text, breach: Breach }
+
+// `State.rules` would refuse a change that breaks a promise, but couldn't say where it's broken.
+fn explaining_breach(
+  edit state: State,
+  edit tx: Tx,
+  change: fn(edit State, edit Tx) -> Response fails error.Error,
+) -> Response {
+  before = copy state
+  response = change(edit state, edit tx)
+  breach = state.breach_since(before) else return response
+  message = "that would break an approved changeover"
+  http.json(409, json.encode(Refusal { error: "breaks_changeover", message, breach }))
 }
 
 fn not_allowed() -> error.Error {

@@ -5,6 +5,8 @@ import server/http { Request, SignedIn }
 import server/verbs { Verbs }
 import ./access
 import ./changeover { Change }
+import ./factory { Delivery }
+import ./listing { Entry }
 import ./plan { Plan, Scheduled }
 import ./state { State }
 import ./supply { Purchase }
@@ -14,6 +16,7 @@ pub fn add_routes(edit router: http.Router<Text>) { router.read("GET /instructio
 // The changeover starts with `batch`, and `first_batches` has the first changed batch of each
 // module that has one planned. `date` follows the batch if it's moved. The purchases are as they
 // were signed.
+// `still_to_arrive` has their deliveries, and any from before the changeover was reopened.
 data Instruction {
   changeover: Text,
   title: Text,
@@ -22,6 +25,7 @@ data Instruction {
   date: Date,
   first_batches: Map<Text, Text>,
   final_purchases: List<Purchase>,
+  still_to_arrive: List<Entry<Delivery>>,
 }
 
 data Instructions is Json { items: List<Instruction> }
@@ -46,6 +50,7 @@ fn instruction_for(state: State, plan: Plan, scheduled: Scheduled) -> Instructio
     }
   }
 
+  bought = state.deliveries.all_with_key(it => it.changeover, scheduled.id).to_list()
   first = plan.batches[scheduled.start]
   Instruction {
     changeover: scheduled.id,
@@ -55,5 +60,6 @@ fn instruction_for(state: State, plan: Plan, scheduled: Scheduled) -> Instructio
     date: first.batch.date,
     first_batches,
     final_purchases: proposal.choice.final_purchases,
+    still_to_arrive: bought.map(((code, delivery)) => listing.entry(code, delivery)),
   }
 }

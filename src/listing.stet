@@ -16,8 +16,8 @@ pub Listing<T: Json> is Json
 
 pub fn entry<T: Copy + Owned>(code: Str, row: T) -> Entry<T> { Entry { code, row: Flat(row) } }
 
-pub fn page_of<T: store.Row + Copy + Owned>(
-  rows: store.Table<Text, T>,
+pub fn page_of<T: store.Row + Copy + Owned, By: store.Indexes<Text, T>>(
+  rows: store.Table<Text, T, store.InMemory, By>,
   wanted: Wanted,
 ) -> Listing<Entry<T>> {
   page = rows.all().page(wanted.from, wanted.limit, (code, row) => entry(code, row))

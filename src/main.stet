@@ -18,6 +18,7 @@ import ./instructions
 import ./notices
 import ./people
 import ./production
+import ./reopening
 import ./roles
 import ./signing
 import ./starts
@@ -36,6 +37,7 @@ fn add_routes(edit router: http.Router<Text>) {
   starts.add_routes(edit router)
   signing.add_routes(edit router)
   instructions.add_routes(edit router)
+  reopening.add_routes(edit router)
   router.health("/healthz", () => true)
 }
 

@@ -8,12 +8,20 @@ import ./consent { Answer }
 import ./factory { Batch, Code, Contract, Delivery, Module, Part }
 import ./plan { Plan, Planned, Scheduled }
 import ./roles { Action, Role }
-import ./safety
+import ./safety { Breach }
 
 pub data BatchIndexes { production_order: store.Index<(Date, Text)> }
 
 pub BatchIndexes is store.Indexes<Text, Batch> {
   fn add_keys(edit self, code: Text, batch: Batch) { @production_order.add((batch.date, code)) }
+}
+
+pub data DeliveryIndexes { changeover: store.Index<Text> }
+
+pub DeliveryIndexes is store.Indexes<Text, Delivery> {
+  fn add_keys(edit self, _code: Text, delivery: Delivery) {
+    if delivery.final_purchase_for is some(id) { @changeover.add(id) }
+  }
 }
 
 pub data ChangeoverIndexes { status: store.Index<Text> }
@@ -28,7 +36,7 @@ pub type State {
   pub modules: store.Table<Text, Module> = store.Table(),
   pub contracts: store.Table<Text, Contract> = store.Table(),
   pub batches: store.Table<Text, Batch, store.InMemory, BatchIndexes> = store.Table(),
-  pub deliveries: store.Table<Text, Delivery> = store.Table(),
+  pub deliveries: store.Table<Text, Delivery, store.InMemory, DeliveryIndexes> = store.Table(),
   // by id
   pub changeovers: store.Table<Text, Changeover, store.InMemory, ChangeoverIndexes> = store.Table(),
   pub samples: store.Table<(Text, Text), Code> = store.Table(),    // by changeover and customer
@@ -74,6 +82,31 @@ pub fn State.plan(self) -> Plan {
     deliveries: @deliveries.all().values(),
     approved,
   }
+}
+
+// Finds a promise that the plan breaks after a change. It isn't searched if none of the tables that
+// it's made from were edited, so that a login, say, is quick.
+pub fn State.breach_since(self, before: State) -> Breach? {
+  State {
+    parts,
+    modules,
+    contracts,
+    batches,
+    deliveries,
+    changeovers,
+    answers,
+    roles: _,
+    samples: _,
+  } = self
+
+  is_unchanged = parts.all_changes(before.parts, (_, _, _) => false)
+    and modules.all_changes(before.modules, (_, _, _) => false)
+    and contracts.all_changes(before.contracts, (_, _, _) => false)
+    and batches.all_changes(before.batches, (_, _, _) => false)
+    and deliveries.all_changes(before.deliveries, (_, _, _) => false)
+    and changeovers.all_changes(before.changeovers, (_, _, _) => false)
+    and answers.all_changes(before.answers, (_, _, _) => false)
+  if is_unchanged { none } else { safety.find_breach(@plan()) }
 }
 
 // A changeover as it would be in the plan, if it started with the batch at position `start`.
@@ -167,18 +200,7 @@ pub State is saved_state.Stored {
 
     tx.guard_rule("a customer approves only the samples that they were sent", samples_were_sent)
 
-    // An edit of any of these may break a promise, and a login, say, needn't pay for the search.
-    plan_is_unchanged = parts.all_changes(before.parts, (_, _, _) => false)
-      and modules.all_changes(before.modules, (_, _, _) => false)
-      and contracts.all_changes(before.contracts, (_, _, _) => false)
-      and batches.all_changes(before.batches, (_, _, _) => false)
-      and deliveries.all_changes(before.deliveries, (_, _, _) => false)
-      and changeovers.all_changes(before.changeovers, (_, _, _) => false)
-      and answers.all_changes(before.answers, (_, _, _) => false)
-    tx.guard_rule(
-      "the plan keeps the promises",
-      plan_is_unchanged or safety.find_breach(after.plan()) is none,
-    )
+    tx.guard_rule("the plan keeps the promises", after.breach_since(before) is none)
 
     within_quotas = parts.size() <= 20_000
       and modules.size() <= 2_000

@@ -1,0 +1,36 @@
+// The route that takes back a proposal or an approval.
+import error
+import server/http { Request, Response, SignedIn }
+import server/verbs { Verbs }
+import ./access
+import ./changeover { Changeover }
+import ./factory
+import ./report
+
+pub fn add_routes(edit router: http.Router<Text>) {
+  router.write("POST /changeovers/:id/reopen", reopen)
+}
+
+// Two changeovers can each rely on stock that the other frees, and then neither can go alone.
+data Others is http.Query { also: List<Text> = [] }
+
+// A final purchase stays among the deliveries, since the supplier may already have the order.
+fn reopen(caller: SignedIn<Text>, request: Request, id: Str, others: Others) -> Response {
+  access.write(request, caller, :reopen, (state, tx) => {
+    var ids = Set.of(others.also)
+    ids.add(id)
+    for each_id in ids {
+      row = error.found(state.changeovers.get(each_id))
+      if not (row.status is :proposed | :approved) {
+        fail error.conflict(
+          "a changeover that's {row.status} can't be reopened",
+          code: "cannot_reopen",
+        )
+      }
+
+      state.changeovers.put(each_id, Changeover { ..row, status: :open, proposal: none })
+    }
+
+    http.json_of(200, report.of(state, id, factory.date_at(tx.now)))
+  })
+}
