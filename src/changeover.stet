@@ -2,7 +2,7 @@
 import error
 import json { Json }
 import ./comparison { Choice }
-import ./factory { Code, Contract, PerModule, Requirement }
+import ./factory { Code, Contract, Module, PerModule, Requirement }
 
 pub type Title = Text
   where not it.is_blank() and it.char_count() <= 200, "must have 1 to 200 characters"
@@ -31,7 +31,7 @@ pub fn Proposal.is_signed(self) -> Bool {
   @purchasing is some(buyer) and @quality is some(inspector) and buyer.by != inspector.by
 }
 
-pub type Status = open | proposed | approved | withdrawn
+pub type Status = open | proposed | approved | begun | withdrawn
 
 // `after` has the ids of the changeovers that have to begin first, or with the same batch. They
 // were all submitted earlier, so there can't be a cycle.
@@ -46,7 +46,7 @@ pub data Changeover {
   where match status {
     :open | :withdrawn => proposal is none
     :proposed => proposal is not none
-    :approved => proposal is some(chosen) and chosen.is_signed()
+    :approved | :begun => proposal is some(chosen) and chosen.is_signed()
   }
 
 // The parts that a change removes or adds.
@@ -55,6 +55,25 @@ pub fn Change.parts(self) -> List<Code> {
   if @remove is some(fitting) { parts.push(fitting.part) }
   if @add is some(fitting) { parts.push(fitting.part) }
   parts
+}
+
+// Returns a module with those of `changes` that are for it. They have to fit.
+pub fn redesign(module: Str, design: Module, changes: [Change]) -> Module {
+  var counts = Map<Code, Int>()
+  for part, count in design.parts { counts[part] = count }
+  for change in changes {
+    if change.module != module { continue }
+    for part in change.parts() { counts.get_or_insert(part, 0) += change.extra(part) }
+  }
+
+  var parts = Map<Code, PerModule>()
+  for part, count in counts {
+    if count != 0 {
+      parts[part] = PerModule.of(count) else panic("an approved change fits")
+    }
+  }
+
+  Module { parts }
 }
 
 // The most that a contract requires for any of the changed modules. It's none if it has none of

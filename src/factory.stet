@@ -55,6 +55,9 @@ pub type Customers = List<Code> where 1 <= it.size <= 20, "must name 1 to 20 cus
 // A batch takes all of its parts from stock on its date.
 pub data Batch is Json { module: Code, date: Date, quantity: BatchSize, customers: Customers }
 
+// `began` has the ids of the changeovers that began with this batch.
+pub data Built is Json { batch: Batch, began: List<Text>, by: Text, at: Moment }
+
 // A delivery can be used by the batches of its own day. `final_purchase_for` is the changeover
 // whose approval added it.
 pub data Delivery is Json {

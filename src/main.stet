@@ -11,6 +11,7 @@ import server/http
 import server/members
 import server/saved_state
 import ./accounts
+import ./building
 import ./catalog
 import ./customers
 import ./deliveries
@@ -38,6 +39,7 @@ fn add_routes(edit router: http.Router<Text>) {
   signing.add_routes(edit router)
   instructions.add_routes(edit router)
   reopening.add_routes(edit router)
+  building.add_routes(edit router)
   router.health("/healthz", () => true)
 }
 

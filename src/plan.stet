@@ -25,6 +25,9 @@ pub fn Scheduled.extra(self, module: Str, part: Str) -> Int {
   @changes.sum(change => if change.module == module { change.extra(part) } else { 0 })
 }
 
+// A changeover that has begun. Its parts are in the design by now, but its consent still counts.
+pub data Begun { id: Text, answers: Map<Text, Answer> }
+
 // `batches` are in the order that they'll be built. `modules` has them as they're built today,
 // before any of the `approved` changeovers.
 pub data Plan {
@@ -34,6 +37,7 @@ pub data Plan {
   batches: List<Planned>,
   deliveries: List<Delivery>,
   approved: List<Scheduled>,
+  begun: Map<Text, List<Begun>> = Map(),  // by module
 }
 
 // Whether a changeover is approved to start no later than the batch at position `at`.

@@ -5,8 +5,8 @@ import server/saved_state { Tx }
 import server/store
 import ./changeover { Changeover, Status }
 import ./consent { Answer }
-import ./factory { Batch, Code, Contract, Delivery, Module, Part }
-import ./plan { Plan, Planned, Scheduled }
+import ./factory { Batch, Built, Code, Contract, Delivery, Module, Part }
+import ./plan { Begun, Plan, Planned, Scheduled }
 import ./roles { Action, Role }
 import ./safety { Breach }
 
@@ -24,10 +24,14 @@ pub DeliveryIndexes is store.Indexes<Text, Delivery> {
   }
 }
 
-pub data ChangeoverIndexes { status: store.Index<Text> }
+pub data ChangeoverIndexes { status: store.Index<Text>, begun_in: store.Index<Text> }
 
 pub ChangeoverIndexes is store.Indexes<Text, Changeover> {
-  fn add_keys(edit self, _id: Text, row: Changeover) { @status.add(row.status.name) }
+  fn add_keys(edit self, _id: Text, row: Changeover) {
+    @status.add(row.status.name)
+    if row.status is not :begun { return }
+    for module in Set.of(row.changes.map(change => change.module)) { @begun_in.add(module) }
+  }
 }
 
 pub type State {
@@ -36,6 +40,7 @@ pub type State {
   pub modules: store.Table<Text, Module> = store.Table(),
   pub contracts: store.Table<Text, Contract> = store.Table(),
   pub batches: store.Table<Text, Batch, store.InMemory, BatchIndexes> = store.Table(),
+  pub built: store.Table<Text, Built> = store.Table(),
   pub deliveries: store.Table<Text, Delivery, store.InMemory, DeliveryIndexes> = store.Table(),
   // by id
   pub changeovers: store.Table<Text, Changeover, store.InMemory, ChangeoverIndexes> = store.Table(),
@@ -65,6 +70,11 @@ pub fn State.with_status(self, status: Status) -> List<(Text, Changeover)> {
   @changeovers.all_with_key(it => it.status, status.name).to_list()
 }
 
+// The code of the batch that's due to be built next.
+pub fn State.next_batch(self) -> Text? {
+  @batches.all_by(it => it.production_order).limit(1).keys().first()
+}
+
 pub fn State.plan(self) -> Plan {
   in_order = @batches.all_by(it => it.production_order).to_list()
   approved = @with_status(:approved).map(((id, row)) => {
@@ -74,6 +84,7 @@ pub fn State.plan(self) -> Plan {
     @scheduled(id, row, start)
   })
 
+  planned_modules = Set.of(in_order.map(((_, batch)) => batch.module))
   Plan {
     parts: @parts.all().to_map(),
     modules: @modules.all().to_map(),
@@ -81,7 +92,13 @@ pub fn State.plan(self) -> Plan {
     batches: in_order.map(((code, batch)) => Planned { code, batch }),
     deliveries: @deliveries.all().values(),
     approved,
+    begun: Map.of(planned_modules.keys(), module => ("{module}", @begun_in(module))),
   }
+}
+
+fn State.begun_in(self, module: Str) -> List<Begun> {
+  ids = @changeovers.all_with_key(it => it.begun_in, module).keys()
+  ids.map(id => Begun { id, answers: @answers_to(id) })
 }
 
 // Finds a promise that the plan breaks after a change. It isn't searched if none of the tables that
@@ -97,6 +114,7 @@ pub fn State.breach_since(self, before: State) -> Breach? {
     answers,
     roles: _,
     samples: _,
+    built: _,
   } = self
 
   is_unchanged = parts.all_changes(before.parts, (_, _, _) => false)
@@ -111,7 +129,10 @@ pub fn State.breach_since(self, before: State) -> Breach? {
 
 // A changeover as it would be in the plan, if it started with the batch at position `start`.
 pub fn State.scheduled(self, id: Str, row: Changeover, start: Size) -> Scheduled {
-  after = row.after.map(earlier => "{earlier}")
+  after = row.after.filter_map(earlier => {
+    if @changeovers.get(earlier)?.status == :begun { none } else { "{earlier}" }
+  })
+
   Scheduled { id, start, changes: row.changes, after, answers: @answers_to(id) }
 }
 
@@ -143,6 +164,7 @@ pub State is saved_state.Stored {
       changeovers,
       samples,
       answers,
+      built,
     } = after
 
     roles_by_administrator =
@@ -160,8 +182,34 @@ pub State is saved_state.Stored {
       and contracts.all_changes(before.contracts, (_, _, contract) => contract is not none)
     tx.guard_rule("nothing that a row can refer to is removed", never_removed)
 
-    designs_are_fixed = modules.all_old_rows(before.modules, _ => false)
-    tx.guard_rule("a module's parts change only by a changeover", designs_are_fixed)
+    begun_changes = before.with_status(:approved)
+      .filter(((id, _)) => changeovers.get(id)?.status == :begun)
+      .flat_map(((_, row)) => copy row.changes)
+    designs_follow = modules.all_changes(before.modules, (code, was, now) => {
+      design = was else return true
+      now == changeover.redesign(code, design, begun_changes)
+    })
+
+    tx.guard_rule("a module's parts change only by a changeover", designs_follow)
+
+    begins_in_turn = changeovers.all_changes(before.changeovers, (_, was, now) => {
+      if was?.status is some(:begun | :withdrawn) { return was == now }
+      if now?.status != :begun { return true }
+      was?.status == :approved
+        and now?.proposal is some(proposal)
+        and built.has(proposal.choice.batch)
+    })
+
+    tx.guard_rule(
+      "a changeover begins when its approved batch is built, and for good",
+      begins_in_turn,
+    )
+
+    built_as_planned = built.all_changes(before.built, (code, was, now) => {
+      was is none and before.next_batch() == code and now?.batch == before.batches.get(code)
+    })
+
+    tx.guard_rule("only the next batch is built, as planned and for good", built_as_planned)
 
     content_is_fixed = changeovers.all_changes(before.changeovers, (_, was, now) => {
       earlier = was else return true
@@ -207,6 +255,7 @@ pub State is saved_state.Stored {
       and contracts.size() <= 2_000
       and batches.size() <= 2_000
       and deliveries.size() <= 5_000
+      and built.size() <= 500_000
       and changeovers.size() <= 20_000
     tx.guard_rule(
       "the tables are within their quotas",

@@ -163,3 +163,36 @@ test "no table can be edited so that the plan breaks a promise" {
   row = Changeover { ..swap, status: :approved, proposal: fully_signed }
   expect broken_rule(unanswered, "bea", state => state.changeovers.put("swap", row)) == rule
 }
+
+const first_built = Built { batch: only_batch, began: ["swap"], by: "pat", at: Moment.epoch() }
+
+fn begin_swap(edit state: State) {
+  state.changeovers.put("swap", Changeover { ..swap, status: :begun, proposal: fully_signed })
+  state.modules.put("TH", Module { parts: Map.of_pairs([("NEW", 1)]) })
+}
+
+fn build_first(edit state: State) {
+  begin_swap(edit state)
+  state.batches.remove("B1")
+  state.built.put("B1", first_built)
+}
+
+test "a changeover begins when its approved batch is built, and for good" {
+  rule = "a changeover begins when its approved batch is built, and for good"
+  var before = approved()
+  expect broken_rule(before, "pat", state => build_first(edit state)) == ""
+  expect broken_rule(before, "pat", state => begin_swap(edit state)) == rule
+  build_first(edit before)
+  expect broken_rule(before, "pat", state => state.changeovers.put("swap", swap)) == rule
+}
+
+test "only the next batch is built, as planned and for good" {
+  rule = "only the next batch is built, as planned and for good"
+  var before = catalog()
+  for code in ["B1", "B2"] { before.batches.put(code, only_batch) }
+  for_another = Built { ..first_built, batch: Batch { ..only_batch, customers: ["BOLT"] } }
+  expect broken_rule(before, "pat", state => state.built.put("B2", first_built)) == rule
+  expect broken_rule(before, "pat", state => state.built.put("B1", for_another)) == rule
+  before.built.put("B0", first_built)
+  expect broken_rule(before, "pat", state => state.built.remove("B0")) == rule
+}

@@ -1,0 +1,69 @@
+// The routes that record a batch as built, which is when a changeover really begins.
+import error
+import server/http { Request, Response, SignedIn }
+import server/verbs { Verbs }
+import ./access
+import ./changeover { Changeover }
+import ./factory { Batch, Built, Code, Stock }
+import ./listing { Entry, Listing, Wanted }
+import ./state { State }
+
+pub fn add_routes(edit router: http.Router<Text>) {
+  router.write("POST /batches/:batch/build", build)
+  router.read("GET /built", list)
+}
+
+fn list(caller: SignedIn<Text>, request: Request, wanted: Wanted) -> Listing<Entry<Built>> {
+  access.read(request, caller, state => listing.page_of(state.built, wanted))
+}
+
+// The promises were checked for the planned order and dates, so a batch that's built out of turn or
+// early has to be moved first.
+fn build(caller: SignedIn<Text>, request: Request, batch: Code) -> Response {
+  access.write(request, caller, :plan, (state, tx) => {
+    planned = error.found(state.batches.get(batch))
+    if state.next_batch() != batch {
+      fail error.conflict("an earlier batch hasn't been built", code: "out_of_turn")
+    }
+
+    if planned.date > factory.date_at(tx.now) {
+      fail error.conflict("it's planned for a later day", code: "too_early")
+    }
+
+    began = begin_changeovers(edit state, batch)
+    use_parts(edit state, planned)
+    built = Built { batch: planned, began, by: tx.user_id, at: tx.now }
+    state.batches.remove(batch)
+    state.built.insert(batch, built)
+    http.json_of(200, listing.entry(batch, built))
+  })
+}
+
+// Begins the changeovers that start with this batch, and returns their ids. Their changes are made
+// together, since one may remove a part that another adds.
+fn begin_changeovers(edit state: State, batch: Str) -> List<Text> {
+  starting = state.with_status(:approved).filter(((_, row)) => row.proposal?.choice.batch == batch)
+  changes = starting.flat_map(((_, row)) => copy row.changes)
+  for module in Set.of(changes.map(change => change.module)) {
+    design = state.modules.get(module) else panic("a module is never removed")
+    state.modules.put(module, changeover.redesign(module, design, changes))
+  }
+
+  for (id, row) in starting {
+    state.changeovers.put(id, Changeover { ..row, status: :begun })
+  }
+
+  starting.map(((id, _)) => id)
+}
+
+fn use_parts(edit state: State, batch: Batch) {
+  design = state.modules.get(batch.module) else panic("a module is never removed")
+  for code, per_module in design.parts {
+    var part = state.parts.get(code) else panic("a part is never removed")
+    part.stock = Stock.of(part.stock - batch.quantity * per_module) else fail error.with_field(
+      error.conflict("too few are in stock", code: "too_few"),
+      "parts.{code}",
+    )
+    state.parts.put(code, part)
+  }
+}
