@@ -26,9 +26,9 @@ pub fn ok(reply: Reply) {
   if reply.status() >= 300 { panic("refused with {reply.status()}: {reply.body}") }
 }
 
-// Returns a new member, whose name is their role.
-pub fn hire(role: Str) -> TestClient {
-  (member, id) = join(role)
+// Returns a new member, whose name is their role and the suffix.
+pub fn hire(role: Str, suffix: Str = "") -> TestClient {
+  (member, id) = join("{role}{suffix}")
   ok(log_in("admin").put("/people/{id}/role", "\{\"role\":\"{role}\"}"))
   member
 }
