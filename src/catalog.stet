@@ -74,7 +74,7 @@ fn list_modules(
 data NewModule is Json { parts: Map<Code, PerModule> }
 
 fn add_module(caller: SignedIn<Text>, request: Request, module: Code, new: NewModule) -> Response {
-  design = Module { parts: new.parts }
+  design = Module { parts: Frozen.of(new.parts) }
   access.write(request, caller, :design, (state, _) => {
     if not (1 <= design.parts.size <= max_parts_in_module) {
       fail error.with_field(

@@ -73,7 +73,7 @@ pub fn redesign(module: Str, design: Module, changes: [Change]) -> Module {
     }
   }
 
-  Module { parts }
+  Module { parts: Frozen.of(parts) }
 }
 
 // The most that a contract requires for any of the changed modules. It's none if it has none of

@@ -35,7 +35,7 @@ fn put_contract(
       }
     }
 
-    contract = Contract { modules: new.modules }
+    contract = Contract { modules: Frozen.of(new.modules) }
     state.contracts.put(customer, contract)
     http.json_of(200, listing.entry(customer, contract))
   })

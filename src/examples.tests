@@ -2,7 +2,10 @@
 import time { Date }
 import ./changeover { Change, Fitting }
 import ./consent { Answer }
-import ./factory { Batch, BatchSize, Code, Contract, Delivery, Module, Part, Stock, Terms, Units }
+import ./factory {
+  Batch, BatchSize, Code, Contract, Delivery, Module, Part, PerModule, Requirement, Stock, Terms,
+  Units,
+}
 import ./plan { Plan, Planned, Scheduled }
 
 // Day 0 is 2027-03-01.
@@ -13,6 +16,14 @@ pub fn day(number: Int) -> Date {
 // A part that costs 2 yuan, and comes in packs of 40 after 10 days.
 pub fn part(stock: Stock) -> Part {
   Part { terms: Terms { unit_cost: 2, lead_days: 10, pack_size: 40 }, stock }
+}
+
+pub fn made_of(parts: [(Code, PerModule)]) -> Module {
+  Module { parts: Frozen.of(Map.of_pairs(parts)) }
+}
+
+pub fn contract_for(modules: [(Code, Requirement)]) -> Contract {
+  Contract { modules: Frozen.of(Map.of_pairs(modules)) }
 }
 
 pub fn batch(code: Str, module: Code, on: Int, quantity: BatchSize, customer: Code) -> Planned {
@@ -41,14 +52,11 @@ pub const signed = Answer { agrees: true, samples: none, from: none, by: "ann", 
 pub fn small_plan() -> Plan {
   Plan {
     parts: Map.of_pairs([("OLD", part(250)), ("NEW", part(1_000)), ("CHIP", part(1_000))]),
-    modules: Map.of_pairs([
-      ("TH", Module { parts: Map.of_pairs([("OLD", 1)]) }),
-      ("PR", Module { parts: Map.of_pairs([("CHIP", 1)]) }),
-    ]),
+    modules: Map.of_pairs([("TH", made_of([("OLD", 1)])), ("PR", made_of([("CHIP", 1)]))]),
     contracts: Map.of_pairs([
-      ("ACME", Contract { modules: Map.of_pairs([("TH", :samples)]) }),
-      ("BOLT", Contract { modules: Map.of_pairs([("TH", :signature)]) }),
-      ("CORE", Contract { modules: Map.of_pairs([("TH", :notice), ("PR", :notice)]) }),
+      ("ACME", contract_for([("TH", :samples)])),
+      ("BOLT", contract_for([("TH", :signature)])),
+      ("CORE", contract_for([("TH", :notice), ("PR", :notice)])),
     ]),
     batches: [
       batch("B1", "TH", 4, 100, "CORE"),

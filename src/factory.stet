@@ -37,15 +37,16 @@ pub data Terms is Json {
 
 pub data Part is Json { terms: Terms, stock: Stock = 0 }
 
-// A bill of materials: how many of each part go into one module.
-pub data Module is Json { parts: Map<Code, PerModule> }
+// A bill of materials: how many of each part go into one module. This and a contract's list are
+// Frozen because each edit of the plan gathers all of them to check it.
+pub data Module is Json { parts: Frozen<Map<Code, PerModule>> }
 
 // What a customer has to do before they're assigned a module that has been changed: nothing, sign
 // for the change, or sign for it having approved samples. They go from least to most strict.
 pub type Requirement = notice | signature | samples
 
 // The modules that a customer buys, and what each requires.
-pub data Contract is Json { modules: Map<Code, Requirement> }
+pub data Contract is Json { modules: Frozen<Map<Code, Requirement>> }
 
 pub type BatchSize = Int where 1 <= it <= 10_000_000
 

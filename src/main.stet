@@ -53,6 +53,7 @@ pub fn main() {
   port = settings.port("PORT") else 8080
   http_config = http.Config {
     max_body: 65_536,
+    cpu: 5s,  // An edit is checked against the whole plan.
     logged_params: ["id", "part", "module", "customer", "batch", "delivery"],
   }
 

@@ -39,15 +39,13 @@ fn draw_plan(edit rng: random.Rng) -> Plan {
   }
 
   for module in modules {
-    plan.modules[module] = Module {
-      parts: Map.of_pairs([("A", 1 + rng.below(2)), (pick(edit rng, parts), 1)]),
-    }
+    plan.modules[module] = examples.made_of([("A", 1 + rng.below(2)), (pick(edit rng, parts), 1)])
   }
 
   for customer in customers {
-    var contract = Contract { modules: Map() }
-    for module in modules { contract.modules[module] = pick(edit rng, Requirement.all) }
-    plan.contracts[customer] = contract
+    var required = List<(Code, Requirement)>()
+    for module in modules { required.push((module, pick(edit rng, Requirement.all))) }
+    plan.contracts[customer] = examples.contract_for(required)
   }
 
   for number in 0..rng.below(7) {

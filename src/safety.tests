@@ -23,7 +23,7 @@ test "a changed batch needs the consent of each of its customers" {
   plan.approved[0].answers["ACME"] = Answer { ..signed, samples: "LOT", from: day(50) }
   expect find_breach(plan) is none
 
-  plan.contracts["ACME"].modules = Map()
+  plan.contracts["ACME"] = examples.contract_for([])
   expect find_breach(plan) == missing
 }
 

@@ -250,6 +250,15 @@ pub State is saved_state.Stored {
 
     tx.guard_rule("the plan keeps the promises", after.breach_since(before) is none)
 
+    // The time that it takes to check the plan goes by these, so they're counted from the proposal
+    // on. Then the quota can't refuse the answer that completes an approval.
+    in_play = after.with_status(:proposed) + after.with_status(:approved)
+    tx.guard_rule(
+      "at most 500 changes are proposed or approved",
+      in_play.sum(((_, row)) => row.changes.size) <= 500,
+      message: "Too many changes are waiting to begin.",
+    )
+
     within_quotas = parts.size() <= 20_000
       and modules.size() <= 2_000
       and contracts.size() <= 2_000

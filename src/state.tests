@@ -24,7 +24,7 @@ const part = Part { terms: factory.Terms { unit_cost: 1, lead_days: 0 } }
 fn catalog() -> State {
   var state = State {}
   state.parts.put("OLD", part)
-  state.modules.put("TH", Module { parts: Map.of_pairs([("OLD", 1)]) })
+  state.modules.put("TH", examples.made_of([("OLD", 1)]))
   state
 }
 
@@ -35,7 +35,7 @@ test "nothing that a row can refer to is removed" {
 }
 
 test "a module's parts change only by a changeover" {
-  other = Module { parts: Map.of_pairs([("OLD", 2)]) }
+  other = examples.made_of([("OLD", 2)])
   expect broken_rule(catalog(), "ann", state => state.modules.put("PR", other)) == ""
   expect broken_rule(catalog(), "ann", state => state.modules.put("TH", other))
     == "a module's parts change only by a changeover"
@@ -49,7 +49,7 @@ test "the tables are within their quotas" {
 }
 
 test "only an administrator records a contract" {
-  contract = Contract { modules: Map.of_pairs([("TH", :notice)]) }
+  contract = examples.contract_for([("TH", :notice)])
   expect broken_rule(catalog(), "admin", state => state.contracts.put("ACME", contract)) == ""
   expect broken_rule(catalog(), "ann", state => state.contracts.put("ACME", contract))
     == "only an administrator records a contract"
@@ -137,7 +137,7 @@ fn approved() -> State {
   state.roles.put("ann", :customer("ACME"))
   state.parts.put("NEW", Part { ..part, stock: 5 })
   state.deliveries.put("D1", Delivery { part: "NEW", date: day(4), quantity: 5 })
-  state.contracts.put("ACME", Contract { modules: Map.of_pairs([("TH", :signature)]) })
+  state.contracts.put("ACME", examples.contract_for([("TH", :signature)]))
   state.batches.put("B1", only_batch)
   state.answers.put(("swap", "ACME"), signed)
   state.changeovers.put("swap", Changeover { ..swap, status: :approved, proposal: fully_signed })
@@ -146,7 +146,7 @@ fn approved() -> State {
 
 test "no table can be edited so that the plan breaks a promise" {
   (rule, before) = ("the plan keeps the promises", approved())
-  stricter = Contract { modules: Map.of_pairs([("TH", :samples)]) }
+  stricter = examples.contract_for([("TH", :samples)])
   expect broken_rule(before, "bea", state => state.parts.put("NEW", Part { ..part, stock: 6 }))
     == ""
   expect broken_rule(before, "bea", state => state.parts.put("NEW", Part { ..part, stock: 4 }))
@@ -168,7 +168,7 @@ const first_built = Built { batch: only_batch, began: ["swap"], by: "pat", at: M
 
 fn begin_swap(edit state: State) {
   state.changeovers.put("swap", Changeover { ..swap, status: :begun, proposal: fully_signed })
-  state.modules.put("TH", Module { parts: Map.of_pairs([("NEW", 1)]) })
+  state.modules.put("TH", examples.made_of([("NEW", 1)]))
 }
 
 fn build_first(edit state: State) {
@@ -195,4 +195,16 @@ test "only the next batch is built, as planned and for good" {
   expect broken_rule(before, "pat", state => state.built.put("B1", for_another)) == rule
   before.built.put("B0", first_built)
   expect broken_rule(before, "pat", state => state.built.remove("B0")) == rule
+}
+
+fn add_proposals(edit state: State, count: Int) {
+  for n in 0..count {
+    state.changeovers.put("{n}", Changeover { ..swap, status: :proposed, proposal: unsigned })
+  }
+}
+
+test "at most 500 changes are proposed or approved" {
+  expect broken_rule(approved(), "pat", state => add_proposals(edit state, 499)) == ""
+  expect broken_rule(approved(), "pat", state => add_proposals(edit state, 500))
+    == "Too many changes are waiting to begin."
 }

@@ -47,7 +47,7 @@ test "a new part is never bought for you" {
 
 test "a part isn't scrap while another planned module uses it" {
   var plan = small_plan()
-  plan.modules["PR"].parts["OLD"] = 1
+  plan.modules["PR"] = examples.made_of([("CHIP", 1), ("OLD", 1)])
   expect outcome_of(plan, "OLD", 1).scrap is not none
   plan.batches.push(batch("P1", "PR", 60, 10, "CORE"))
   expect outcome_of(plan, "OLD", 1).scrap is none
