@@ -73,7 +73,7 @@ fn set_up_customer(name: Str) -> Customer {
   Customer {
     people: [buyer],
     staff: [admin, engineer, planner, purchasing, quality],
-    staff_only: ["/* except /notices/* /join /login /logout /healthz"],
+    staff_only: ["/* except /notices/* /join /login /logout /password /healthz"],
     leavers: [(spare, admin.new_request("DELETE", "/people/{spare_id}/role", ""))],
   }
 }
