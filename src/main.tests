@@ -30,6 +30,11 @@ test "whatever fails at the last signature, a retry approves it with one final p
 
 // A customer with a module of their own, which has one changeover begun and another approved.
 fn set_up_customer(name: Str) -> Customer {
+  passwords = json.object()
+    .put("old_password", "visitor-{name} password")
+    .put("new_password", "a better secret")
+  ok(scenes.join("visitor-{name}").0.post("/password", passwords.finish()))
+
   (admin, engineer, planner) =
     (log_in("admin"), scenes.hire("engineer", name), scenes.hire("planner", name))
   (purchasing, quality) = (scenes.hire("purchasing", name), scenes.hire("quality", name))
@@ -74,6 +79,25 @@ fn set_up_customer(name: Str) -> Customer {
     people: [buyer],
     staff: [admin, engineer, planner, purchasing, quality],
     staff_only: ["/* except /notices/* /join /login /logout /password /healthz"],
+    refused: [
+      (
+        admin,
+        "POST PUT DELETE /parts/* /modules/* /batches/* /deliveries/* /changeovers/* /notices/*",
+      ),
+      (
+        engineer,
+        "POST PUT DELETE /people/* /customers/* /parts/* /batches/* /deliveries/* /notices/*",
+      ),
+      (
+        planner,
+        "POST PUT DELETE /people/* /customers/* /parts/* /modules/* /deliveries/* /notices/*",
+      ),
+      (purchasing, "POST PUT DELETE /people/* /customers/* /modules/* /batches/* /notices/*"),
+      (
+        quality,
+        "POST PUT DELETE /people/* /customers/* /parts/* /modules/* /batches/* /deliveries/*",
+      ),
+    ],
     leavers: [(spare, admin.new_request("DELETE", "/people/{spare_id}/role", ""))],
   }
 }
