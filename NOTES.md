@@ -26,3 +26,44 @@ SPEC.md is a short brief. Each of these has the answer that the program gives to
 5. Only a customer's own people answer for it, and no customer sees another's business, or the
    maker's stock and costs.
 6. A module's parts change only through an approved changeover.
+
+## Other rules
+- Batches are built by date, and those of one day in the order of their codes, so B10 precedes B9.
+- A batch is recorded as built only in its turn, from its date on, and if the stock covers it. To
+  build one early or out of turn, move it first. A built batch can't be edited, or its code reused.
+- Every batch names its customers, and each must have that module in their contract.
+- "Today" is the date in Shenzhen. A delivery counts from its own date, even if it's overdue, until
+  purchasing moves or cancels it.
+- A module's parts can't be edited once it's added. Parts, modules and customers are never removed.
+- A changeover has one start in the order of production. Each of its changes begins with its
+  module's first batch from there on.
+- A changeover can be proposed only once those that it follows are approved. If one of those is
+  withdrawn, it has to be submitted again. What was submitted is never edited.
+- Starts that are possible rank first. Then it goes by units short, value scrapped, the cost of
+  final purchases, and the earliest batch. Consent that's still awaited doesn't lower a rank.
+- Leftover old parts are scrap, with any still to arrive, unless a module with a planned batch goes
+  on using them. They're valued at today's unit cost.
+- A final purchase covers an old part's whole shortage, in whole packs, and is due on the day of the
+  first batch that would be short. If it can't be ordered in time, that start is impossible. New
+  parts are never bought automatically.
+- Approval adds a final purchase to the deliveries, and purchasing has to place the order. Reopening
+  leaves it there, since the supplier may have it already.
+- A proposal goes stale, and can't be signed or approved, while its start is impossible or its date,
+  purchases or scrap differ from what was proposed. A new proposal drops the signatures.
+- Approval is tried at each signature and each customer's answer. If an edit of the plan removes the
+  last obstacle, either department signs again to complete it.
+- After approval the start follows its batch, if that's moved. Edits that keep rules 1 to 3 need no
+  new signatures, even if they alter the scrap.
+- Consent is to the changeover and not to a start, so it outlasts a new proposal or a reopening. A
+  customer's `from` is compared with a batch's planned date.
+- A customer can change their answer until a planned batch with the approved change relies on it.
+- A customer approves samples by naming the lot that quality last recorded for them. One lot covers
+  the whole changeover.
+- A customer sees the title and status of each changeover that touches a module in their contract,
+  and the changes to those modules alone.
+- The administrator gives roles and records contracts, and can't take a role. They're trusted to
+  know whose account they're giving a role to. Signatures stand after their signer loses the role.
+- Quotas: 20,000 parts, 2,000 modules of up to 200 parts, 2,000 customers, 2,000 planned batches of
+  up to 20 customers, 500,000 built ones, 5,000 deliveries, and 20,000 changeovers of up to 50
+  changes. At most 500 changes are proposed or approved at once. A module takes up to 1,000 of a
+  part, and a stock or a delivery is at most a billion. A value too large to add up gets 422.
