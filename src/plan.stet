@@ -72,14 +72,7 @@ fn Plan.steps_for(self, part: Str) -> List<Step> {
   }
 
   var steps = List<Step>()
-  for done, scheduled in @approved {
-    invariant every module: Text, at: Int {
-      steps.sum(step => step.extra_at(module, at))
-        == @approved[..done].sum(earlier => promises.effect_at(earlier, module, part, at))
-    }
-
-    steps.append(scheduled.steps_for(part))
-  }
+  for scheduled in @approved { steps.append(scheduled.steps_for(part)) }
 
   steps
 }

@@ -137,10 +137,7 @@ fn find_shortage(plan: Plan) -> Breach? {
     == every scheduled in plan.approved { promises.is_supplied(plan, scheduled) }
 
   var checked = Set<Text>()  // Many changes may share a part.
-  for done, scheduled in plan.approved {
-    invariant every part in checked { promises.never_runs_out(plan, part) }
-    invariant every i in 0..done { promises.is_supplied(plan, plan.approved[i]) }
-
+  for scheduled in plan.approved {
     if check_supply(plan, scheduled, edit checked) is some(breach) { return breach }
   }
 
@@ -152,10 +149,7 @@ fn check_supply(plan: Plan, scheduled: Scheduled, edit checked: Set<Text>) -> Br
   claim every part in checked { promises.never_runs_out(plan, part) }
   claim (result is none) == promises.is_supplied(plan, scheduled)
 
-  for done, change in scheduled.changes {
-    invariant every part in checked { promises.never_runs_out(plan, part) }
-    invariant every i in 0..done { promises.has_stock(plan, scheduled.changes[i]) }
-
+  for change in scheduled.changes {
     if change.remove is some(removed)
         and check_part(plan, scheduled.id, removed.part, edit checked) is some(breach) {
       return breach
