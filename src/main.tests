@@ -115,7 +115,11 @@ fn set_up_everyone(name: Str) -> Customer {
   Customer { people: customer.staff + customer.people }
 }
 
-test "no sequence of requests breaks a rule" (seed: request_search.Seed) with scenarios {
+// A search of this server takes most of a minute however few requests it sends, so there are a few
+// long ones in place of the usual 128.
+type FewSeeds = request_search.Seed where it < 4
+
+test "no sequence of requests breaks a rule" (seed: FewSeeds) with scenarios {
   set_time_limit(10m)
-  request_search.run(scenes.with_server, seed, set_up_everyone, requests: 400)
+  request_search.run(scenes.with_server, seed, set_up_everyone, requests: 2_000)
 }
