@@ -1,22 +1,7 @@
 # Notes
 
 ## Open questions about the spec
-SPEC.md is a short brief. Each of these has the answer that the program gives today.
-
-- **What happens when the plan changes after an approval?** An edit that would break one of rules 1
-  to 3 is refused, even if it reports a fact such as a late delivery. The refusal names the
-  changeover. Someone reopens that, records the fact, and has it signed again. So the planner's
-  instructions never change unnoticed.
-- **Whose stock does a changeover answer for?** That of each part which it removes or adds, across
-  all modules and all planned batches. A shortage of some other part doesn't hold it up. Once its
-  first batch is built it can't be undone, so a later shortage is accepted, and shown in the part's
-  projection.
-- **Does an affected customer sign if their contract asks for nothing?** No. They can read about the
-  change, but aren't waited for, and can't block it.
-- **Does a new customer consent to changes from before their contract?** Yes, if the contract asks
-  for consent, since that's the safe reading.
-- **What is "whole-unit stock"?** Every count is a whole number of parts. No allowance is made for
-  parts that are lost in assembly.
+None.
 
 ## Rules that must always hold
 1. No customer is assigned a changed module before giving the consent that their contract requires.
@@ -28,6 +13,16 @@ SPEC.md is a short brief. Each of these has the answer that the program gives to
 6. A module's parts change only through an approved changeover.
 
 ## Other rules
+- After an approval, an edit that would break one of rules 1 to 3 is refused, even if it reports a
+  fact such as a late delivery. The refusal names the changeover. Someone reopens that, records the
+  fact, and has it signed again.
+- A changeover answers for the stock of each part that it removes or adds, across all modules and
+  all planned batches, and for no other. Once its first batch is built, a shortage is accepted, and
+  shown in the part's projection.
+- A customer whose contract asks for nothing can read about a change, but isn't waited for, and
+  can't block it.
+- A new customer has to consent to changes from before their contract, if it asks for consent.
+- Every count is a whole number of parts. No allowance is made for parts that are lost in assembly.
 - Batches are built by date, and those of one day in the order of their codes, so B10 precedes B9.
 - A batch is recorded as built only in its turn, from its date on, and if the stock covers it. To
   build one early or out of turn, move it first. A built batch can't be edited, or its code reused.
