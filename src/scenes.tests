@@ -3,6 +3,7 @@
 import json
 import server/scenarios { Reply, TestClient, anonymous, as_user }
 import ./changeover { Change, Fitting }
+import ./examples
 import ./factory { Code }
 import ./main
 
@@ -96,6 +97,40 @@ pub fn in_factory(scene: fn(Team)) {
       bolt: representative("bolt", "BOLT"),
       core: representative("core", "CORE"),
     })
+  })
+}
+
+// In this factory TH and PR each have one OLD, and there are 1,000 each of OLD and NEW. ACME buys
+// only TH, and has to sign for it. The others buy nothing yet. T1 is 100 TH for ACME, today.
+// The scene gets the id of a changeover that swaps OLD for NEW in both modules.
+pub fn with_family_swap(scene: fn(Team, Str)) {
+  with_server(() => {
+    (admin, engineer, purchasing) = (log_in("admin"), hire("engineer"), hire("purchasing"))
+    for part in ["OLD", "NEW"] {
+      ok(purchasing.put("/parts/{part}", `{"unit_cost":2,"lead_days":10}`))
+      ok(purchasing.put("/parts/{part}/stock", `{"stock":1000}`))
+    }
+
+    for module in ["TH", "PR"] { ok(engineer.put("/modules/{module}", `{"parts":{"OLD":1}}`)) }
+    ok(admin.put("/customers/ACME", `{"modules":{"TH":"signature"}}`))
+    for other in ["BOLT", "CORE"] { ok(admin.put("/customers/{other}", `{"modules":{}}`)) }
+    planner = hire("planner")
+    ok(planner.put("/batches/T1", batch_body("2027-03-01", 100, "ACME")))
+    changes = [examples.swap("TH", "OLD", "NEW"), examples.swap("PR", "OLD", "NEW")]
+    body = json.object().put("title", "New sensor").put("changes", changes).finish()
+    id = engineer.post("/changeovers", body).text_at("id")
+    team = Team {
+      admin,
+      engineer,
+      planner,
+      purchasing,
+      quality: hire("quality"),
+      acme: representative("acme", "ACME"),
+      bolt: representative("bolt", "BOLT"),
+      core: representative("core", "CORE"),
+    }
+
+    scene(team, id)
   })
 }
 
