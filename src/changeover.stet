@@ -76,6 +76,11 @@ pub fn redesign(module: Str, design: Module, changes: [Change]) -> Module {
   Module { parts: Frozen.of(parts) }
 }
 
+// The changes that a customer with this contract is shown.
+pub fn Changeover.changes_under(self, contract: Contract) -> List<Change> {
+  @changes.filter(change => contract.modules.has(change.module))
+}
+
 // The most that a contract requires for any of the changed modules. It's none if it has none of
 // them.
 pub fn Changeover.requirement_under(self, contract: Contract) -> Requirement? {

@@ -29,10 +29,12 @@ test "of two starts that scrap nothing, the one that buys less comes first" {
 
 test "a refusal rules out each start up to that customer's last batch" {
   var wanted = scheduled("swap", 0)
-  wanted.answers["CORE"] = Answer { ..signed, agrees: false }  // Their contract gives them no say.
-  wanted.answers["ACME"] = Answer { ..signed, agrees: false }
+
+  // Their contract gives them no say.
+  wanted.answers["CORE"] = Answer { ..signed(), agrees: false }
+  wanted.answers["ACME"] = Answer { ..signed(), agrees: false }
   expect possible(small_plan(), wanted) == ["B4", "B3"]
-  wanted.answers["BOLT"] = Answer { ..signed, from: day(36) }
+  wanted.answers["BOLT"] = Answer { ..signed(), from: day(36) }
   expect possible(small_plan(), wanted) == ["B4"]
 }
 

@@ -3,9 +3,9 @@ import ./examples { day, signed }
 test "each contract needs its own kind of consent" {
   answers: List<Answer?> = [
     none,
-    Answer { ..signed, agrees: false, samples: "LOT" },
-    signed,
-    Answer { ..signed, samples: "LOT" },
+    Answer { ..signed(), agrees: false, samples: "LOT" },
+    signed(),
+    Answer { ..signed(), samples: "LOT" },
   ]
 
   expect answers.map(answer => is_given(:notice, answer, day(1))) == [true, true, true, true]
@@ -14,6 +14,6 @@ test "each contract needs its own kind of consent" {
 }
 
 test "consent from a date covers that day, and not the one before" {
-  later = Answer { ..signed, from: day(10) }
+  later = Answer { ..signed(), from: day(10) }
   expect not is_given(:signature, later, day(9)) and is_given(:signature, later, day(10))
 }

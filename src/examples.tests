@@ -46,7 +46,16 @@ pub fn scheduled(id: Str, start: Size, change: Change = swap("TH", "OLD", "NEW")
   Scheduled { id, start, changes: [change], after: [], answers: Map() }
 }
 
-pub const signed = Answer { agrees: true, samples: none, from: none, by: "ann", at: Moment.epoch() }
+pub fn signed() -> Answer {
+  Answer {
+    agrees: true,
+    samples: none,
+    from: none,
+    by: "ann",
+    at: Moment.epoch(),
+    modules: Frozen.of(["TH"]),
+  }
+}
 
 // The same factory as in scenes.tests.
 pub fn small_plan() -> Plan {

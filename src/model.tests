@@ -85,7 +85,7 @@ fn draw_changeover(edit rng: random.Rng, id: Str, earlier: [Text]) -> Scheduled 
   for customer in customers {
     if rng.below(5) == 0 { continue }
     wanted.answers[customer] = Answer {
-      ..signed,
+      ..signed(),
       agrees: rng.below(5) > 0,
       samples: if rng.below(5) > 0 { "LOT" } else { none },
       from: if rng.below(4) == 0 { day(rng.below(days)) } else { none },

@@ -37,7 +37,7 @@ fn notice_for(state: State, customer: Str, id: Str, found: Changeover) -> Notice
     id,
     title: found.title,
     status: found.status.name,
-    changes: found.changes.filter(change => contract.modules.has(change.module)),
+    changes: found.changes_under(contract),
     requires: try found.requirement_under(contract),
     samples_sent: state.samples.get((id, customer)),
     answer: state.answers.get((id, customer)),
@@ -106,6 +106,7 @@ fn give_answer(caller: SignedIn<Text>, request: Request, id: Str, new: NewAnswer
       from: new.from,
       by: tx.user_id,
       at: tx.now,
+      modules: state.modules_shown(id, customer),
     }
 
     state.answers.put((id, customer), answer)

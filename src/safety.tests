@@ -3,7 +3,9 @@ import ./examples { batch, day, delivery, scheduled, signed, small_plan, swap }
 // The swap of OLD for NEW from B3, which BOLT has signed for. 50 of OLD are left over.
 fn sound_plan() -> Plan {
   var plan = small_plan()
-  plan.approved = [Scheduled { ..scheduled("swap", 2), answers: Map.of_pairs([("BOLT", signed)]) }]
+  plan.approved = [
+    Scheduled { ..scheduled("swap", 2), answers: Map.of_pairs([("BOLT", signed())]) },
+  ]
   plan
 }
 
@@ -16,11 +18,11 @@ test "a changed batch needs the consent of each of its customers" {
   plan.batches[3].batch.customers = ["CORE", "ACME"]
   missing: Breach = :no_consent(NoConsent { changeover: "swap", customer: "ACME", batch: "B4" })
   expect find_breach(plan) == missing
-  plan.approved[0].answers["ACME"] = signed
+  plan.approved[0].answers["ACME"] = signed()
   expect find_breach(plan) == missing
-  plan.approved[0].answers["ACME"] = Answer { ..signed, samples: "LOT", from: day(51) }
+  plan.approved[0].answers["ACME"] = Answer { ..signed(), samples: "LOT", from: day(51) }
   expect find_breach(plan) == missing
-  plan.approved[0].answers["ACME"] = Answer { ..signed, samples: "LOT", from: day(50) }
+  plan.approved[0].answers["ACME"] = Answer { ..signed(), samples: "LOT", from: day(50) }
   expect find_breach(plan) is none
 
   plan.contracts["ACME"] = examples.contract_for([])

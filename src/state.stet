@@ -66,6 +66,13 @@ pub fn State.answers_to(self, id: Str) -> Map<Text, Answer> {
   Map.of(@answers.all().under(id).to_list(), (((_, customer), answer)) => (customer, answer))
 }
 
+// The modules whose changes a customer's notice shows today, in order.
+pub fn State.modules_shown(self, id: Str, customer: Str) -> Frozen<List<Code>> {
+  row = @changeovers.get(id) else return Frozen.of([])
+  contract = @contracts.get(customer) else return Frozen.of([])
+  Frozen.of(Set.of(row.changes_under(contract).map(change => change.module)).keys().sorted())
+}
+
 pub fn State.with_status(self, status: Status) -> List<(Text, Changeover)> {
   @changeovers.all_with_key(it => it.status, status.name).to_list()
 }
@@ -247,6 +254,12 @@ pub State is saved_state.Stored {
     })
 
     tx.guard_rule("a customer approves only the samples that they were sent", samples_were_sent)
+
+    covers_what_was_shown = answers.all_changes(before.answers, ((id, customer), _, answer) => {
+      answer is none or answer?.modules == before.modules_shown(id, customer)
+    })
+
+    tx.guard_rule("an answer covers just the modules that its notice showed", covers_what_was_shown)
 
     tx.guard_rule("the plan keeps the promises", after.breach_since(before) is none)
 

@@ -77,19 +77,34 @@ test "what was submitted is never edited or removed" {
   expect broken_rule(before, "eve", state => state.changeovers.remove("swap")) == rule
 }
 
+// Ann speaks for ACME, whose notice of the swap shows TH.
+fn notified() -> State {
+  var state = catalog()
+  state.roles.put("ann", :customer("ACME"))
+  state.contracts.put("ACME", examples.contract_for([("TH", :signature)]))
+  state.changeovers.put("swap", swap)
+  state
+}
+
 test "only a customer's own people answer for it, about samples that they were sent" {
-  var before = catalog()
-  before.roles.put("ann", :customer("ACME"))
+  var before = notified()
   before.roles.put("quinn", :quality)
-  expect broken_rule(before, "ann", state => state.answers.put(("swap", "ACME"), signed)) == ""
+  expect broken_rule(before, "ann", state => state.answers.put(("swap", "ACME"), signed())) == ""
   for member in ["ann", "quinn", "admin"] {
-    expect broken_rule(before, member, state => state.answers.put(("swap", "BOLT"), signed))
+    expect broken_rule(before, member, state => state.answers.put(("swap", "BOLT"), signed()))
       == "only a customer's own people answer for it"
   }
 
-  unsent = Answer { ..signed, samples: "LOT" }
+  unsent = Answer { ..signed(), samples: "LOT" }
   expect broken_rule(before, "ann", state => state.answers.put(("swap", "ACME"), unsent))
     == "a customer approves only the samples that they were sent"
+}
+
+test "an answer covers just the modules that its notice showed" {
+  wrong: List<Frozen<List<Code>>?> = [none, Frozen.of([]), Frozen.of(["PR", "TH"])]
+  answer = Answer { ..signed(), modules: each(wrong) }
+  expect broken_rule(notified(), "ann", state => state.answers.put(("swap", "ACME"), answer))
+    == "an answer covers just the modules that its notice showed"
 }
 
 fn signature(by: Str) -> Signature { Signature { by, at: Moment.epoch() } }
@@ -139,7 +154,7 @@ fn approved() -> State {
   state.deliveries.put("D1", Delivery { part: "NEW", date: day(4), quantity: 5 })
   state.contracts.put("ACME", examples.contract_for([("TH", :signature)]))
   state.batches.put("B1", only_batch)
-  state.answers.put(("swap", "ACME"), signed)
+  state.answers.put(("swap", "ACME"), signed())
   state.changeovers.put("swap", Changeover { ..swap, status: :approved, proposal: fully_signed })
   state
 }
