@@ -88,6 +88,17 @@ pub fn administer(
   })
 }
 
+// The keys of the answers that upgrade.stet has to fill in. That runs before there's any caller.
+pub fn answers_without_modules() -> List<(Text, Text)> {
+  state = database.state()
+  var keys = List<(Text, Text)>()
+  for row in state.answers.all() {
+    if row.value().modules is none { keys.push(row.key()) }
+  }
+
+  keys
+}
+
 data Refusal is Json { error: Text, message: Text, breach: Breach }
 
 // `State.rules` would refuse a change that breaks a promise, but couldn't say where it's broken.

@@ -4,9 +4,11 @@ import time { Date }
 import ./factory { Code, Requirement }
 
 // `samples` is the lot that they approved, and `from` is the date of the earliest batch in which
-// they'll take the change. `modules` has those whose changes their notice showed, in order. It's
-// none in an answer that was saved before they were recorded. It's Frozen because each edit of the
-// plan gathers an answer once for each of its changeover's modules.
+// they'll take the change.
+//
+// `modules` has those whose changes their notice showed, sorted. It's none only in an earlier
+// release's answer, until upgrade.stet fills it in. It's Frozen because each edit of the plan
+// gathers the answers to check it.
 pub data Answer is Json {
   agrees: Bool,
   samples: Code?,
@@ -24,4 +26,9 @@ pub fn is_given(requirement: Requirement, answer: Answer?, date: Date) -> Bool {
   if requirement is :notice { return true }
   given = answer else return false
   given.allows(date) and (requirement is :signature or given.samples is not none)
+}
+
+// Whether an edit fills in an old answer's modules, and leaves what the customer said as it was.
+pub fn is_filled_in(was: Answer?, now: Answer?) -> Bool {
+  now is some(answer) and was == Answer { ..answer, modules: none }
 }

@@ -25,6 +25,7 @@ import ./signing
 import ./starts
 import ./state { database }
 import ./submission
+import ./upgrade
 
 fn add_routes(edit router: http.Router<Text>) {
   accounts.add_routes(edit router)
@@ -60,6 +61,7 @@ pub fn main() {
   // Check the settings first, since opening the data may upgrade it, and that can't be undone.
   http_config.validate(host)
   with saved_state.Store = database.open() {
+    upgrade.fill_in_answers()
     members.add_admin_from_env("ADMIN_NAME", "ADMIN_PASSWORD", database, roles.administrator_rank)
     cores.each(config.core_count(port), _ => {
       http.serve(

@@ -7,9 +7,9 @@ import ./examples
 import ./factory { Code }
 import ./main
 
-pub fn with_server(scene: fn()) {
-  scenarios.run(main.main, settings: ["ADMIN_NAME=admin", "ADMIN_PASSWORD=admin password"], scene)
-}
+pub const settings: [Str] = ["ADMIN_NAME=admin", "ADMIN_PASSWORD=admin password"]
+
+pub fn with_server(scene: fn()) { scenarios.run(main.main, settings: settings, scene) }
 
 pub fn log_in(name: Str) -> TestClient {
   as_user(name)

@@ -109,7 +109,9 @@ fn State.begun_in(self, module: Str) -> List<Begun> {
 }
 
 // Finds a promise that the plan breaks after a change. It isn't searched if none of the tables that
-// it's made from were edited, so that a login, say, is quick.
+// it's made from were edited, so that a login, say, is quick. Filling in an old answer doesn't
+// count as an edit: it can only add consent, and the plan may rely on others that are still to be
+// filled in.
 pub fn State.breach_since(self, before: State) -> Breach? {
   State {
     parts,
@@ -130,7 +132,7 @@ pub fn State.breach_since(self, before: State) -> Breach? {
     and batches.all_changes(before.batches, (_, _, _) => false)
     and deliveries.all_changes(before.deliveries, (_, _, _) => false)
     and changeovers.all_changes(before.changeovers, (_, _, _) => false)
-    and answers.all_changes(before.answers, (_, _, _) => false)
+    and answers.all_changes(before.answers, (_, was, now) => consent.is_filled_in(was, now))
   if is_unchanged { none } else { safety.find_breach(@plan()) }
 }
 
@@ -243,14 +245,14 @@ pub State is saved_state.Stored {
       signatures_are_true,
     )
 
-    own_answers = answers.all_changes(before.answers, ((_, customer), _, _) => {
-      role is some(:customer(own)) and own == customer
+    own_answers = answers.all_changes(before.answers, ((_, customer), was, now) => {
+      (role is some(:customer(own)) and own == customer) or consent.is_filled_in(was, now)
     })
 
     tx.guard_rule("only a customer's own people answer for it", own_answers)
 
-    samples_were_sent = answers.all_changes(before.answers, (key, _, answer) => {
-      answer?.samples is none or answer?.samples == samples.get(key)
+    samples_were_sent = answers.all_changes(before.answers, (key, was, now) => {
+      now?.samples is none or now?.samples == samples.get(key) or consent.is_filled_in(was, now)
     })
 
     tx.guard_rule("a customer approves only the samples that they were sent", samples_were_sent)

@@ -107,6 +107,22 @@ test "an answer covers just the modules that its notice showed" {
     == "an answer covers just the modules that its notice showed"
 }
 
+test "an upgrade may fill in an old answer's modules, once, and alter nothing else" {
+  key: (Text, Text) = ("swap", "ACME")
+  rule = "only a customer's own people answer for it"
+  var before = notified()
+  before.answers.put(key, Answer { ..signed(), modules: none })
+  expect broken_rule(before, "", state => state.answers.put(key, signed())) == ""
+  too_wide = Answer { ..signed(), modules: Frozen.of(["PR", "TH"]) }
+  expect broken_rule(before, "", state => state.answers.put(key, too_wide))
+    == "an answer covers just the modules that its notice showed"
+
+  before.answers.put(key, Answer { ..signed(), agrees: false, modules: none })
+  expect broken_rule(before, "", state => state.answers.put(key, signed())) == rule
+  before.answers.put(key, Answer { ..signed(), modules: Frozen.of([]) })
+  expect broken_rule(before, "", state => state.answers.put(key, signed())) == rule
+}
+
 fn signature(by: Str) -> Signature { Signature { by, at: Moment.epoch() } }
 
 const unsigned = Proposal { id: "1", by: "pat", choice: Choice { batch: "B1", date: day(4) } }

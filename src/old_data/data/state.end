@@ -1,0 +1,2 @@
+
+2471282147 14279 44 2 5072

@@ -1,0 +1,71 @@
+// old_data/ was saved by the release whose answers had no modules. It has one approved changeover,
+// which swaps OLD for NEW in TH and PR. Three customers agreed to it while they bought only TH.
+// - ACME has batch T1. PR then joined their contract, and batch P1 of it was planned.
+// - BOLT has batch T2. They approved the samples L1, and were then sent L2.
+// - CORE's contract was then emptied.
+// Its people can't log in here, since tests hash passwords in another way.
+import server/saved_state
+import server/scenarios { anonymous, kill, start, wait_for }
+import ./main
+import ./scenes { hire, log_in, ok }
+
+with scenarios
+
+const old_data: [(Str, [u8])] = embed "old_data/"
+
+fn expect_upgraded() {
+  admin = log_in("admin")
+  report = admin.get("/changeovers/{admin.get("/changeovers").text_at("items.0.id")}")
+  expect report.json_at("answers.ACME.modules") == `["PR","TH"]`
+  expect report.json_at("answers.BOLT.modules") == `["TH"]`
+  expect report.text_at("answers.BOLT.samples") == "L1"
+  expect report.json_at("answers.CORE.modules") == "[]"
+  ok(hire("purchasing").put("/parts/OLD/stock", `{"stock":900}`))
+}
+
+test "an old answer covers the changed modules in the contract at the upgrade, and no later ones" {
+  scenarios.run(main.main, settings: scenes.settings, files: old_data, () => {
+    both = `{"modules":{"TH":"signature","PR":"signature"}}`
+    for customer in ["BOLT", "CORE"] { ok(log_in("admin").put("/customers/{customer}", both)) }
+    kill()
+    start([])
+
+    expect_upgraded()
+  })
+}
+
+fn fill_in_one_by_one() {
+  with saved_state.Store = database.open() {
+    fill_in_answers(per_change: 1)
+    database.close()
+  }
+}
+
+fn main_in_small_steps() -> u8 {
+  fill_in_one_by_one() catch e {
+    Log.line("the upgrade failed: {e}")
+    return 1
+  }
+
+  main.main()
+}
+
+test "an upgrade that's cut short is finished by the next start" {
+  scenarios.run(
+    main_in_small_steps,
+    autostart: false,
+    settings: scenes.settings,
+    files: old_data,
+    () => {
+      simulate(() => start([]))
+
+      // A simulation resumes tasks late, so the server may still be opening its data.
+      wait_for(1m, () => anonymous().get("/healthz").end is :status(200))
+
+      // If the disk was full as this scene's administrator was added, it serves without them.
+      login = anonymous().post("/login", "name=admin&password=admin+password", :form)
+      if login.status() == 401 { start([]) }
+      expect_upgraded()
+    },
+  )
+}
