@@ -32,10 +32,12 @@ pub spec fn all_consent(plan: Plan, batch: Batch, answers: Map<Text, Answer>) ->
   every customer in batch.customers { consents(plan, batch, customer, answers) }
 }
 
+// A customer has signed only if they agreed to a notice that showed the change to this module.
 pub spec fn consents(plan: Plan, batch: Batch, customer: Str, answers: Map<Text, Answer>) -> Bool {
   contract = plan.contracts.get(customer) else return false
   has_signed = answers.get(customer) is some(answer)
     and answer.agrees
+    and (answer.modules is some(shown) and any module in shown.value { module == batch.module })
     and (answer.from else batch.date) <= batch.date
   match contract.modules.get(batch.module) {
     none => false
