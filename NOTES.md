@@ -1,10 +1,14 @@
 # Notes
 
 ## Open questions about the spec
-None.
+- **Should an answer name the modules that the customer read about?** Today it covers those in their
+  contract when it arrives. So if a module joins between their reading a notice and answering it,
+  the answer covers that module too, and they learn of it only from the reply.
 
 ## Rules that must always hold
-1. No customer is assigned a changed module before giving the consent that their contract requires.
+1. No customer is assigned a changed module before giving the consent that their contract requires,
+   by agreeing to a notice that showed that module's change. Consent for one module still counts
+   when another joins their contract.
 2. Changes that accompany one another start together, and none starts before one that it depends on.
 3. An approved changeover never leaves a part's projected stock below zero.
 4. Nothing is approved until purchasing and quality have both signed that very proposal.
@@ -51,7 +55,12 @@ None.
   new signatures, even if they alter the scrap.
 - Consent is to the changeover and not to a start, so it outlasts a new proposal or a reopening. A
   customer's `from` is compared with a batch's planned date.
+- An answer, yes or no, covers the changed modules that were in the customer's contract when they
+  gave it, whatever it required for each. No edit of the contract alters that. For any other module
+  they count as having said nothing.
 - A customer can change their answer until a planned batch with the approved change relies on it.
+  The new one replaces the old whole, so it doesn't cover a module that has left their contract.
+- A customer who rules out a start is in its `refused_by`, and not also in its `awaits`.
 - A customer approves samples by naming the lot that quality last recorded for them. One lot covers
   the whole changeover.
 - A customer sees the title and status of each changeover that touches a module in their contract,

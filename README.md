@@ -85,21 +85,36 @@ administrator may use every GET but those marked. Lists take `limit`, and a page
 
 A refusal has an `error` code and a `message`. If it's `breaks_changeover`, its `breach` says where.
 
+Wherever an answer is shown, its `modules` has the codes that it covers, sorted. They're the changed
+modules that were in the customer's contract when they gave it. If another joins the contract, they
+have to answer again to consent to it.
+
+## Upgrading
+An answer that was saved without `modules` gets them at the first start: the changed modules in that
+customer's contract at that moment, so a saved plan stays valid. **Such an answer may cover a module
+that joined after it was given,** whose change the customer never saw. The old data can't tell.
+Earlier releases refuse the upgraded data, so take a backup first.
+
 ## How sure it is
 **Proved,** for any plan, against the plain statements in src/promises.stet:
 - A part's projection is its stock, plus its deliveries so far, less what the batches so far use.
 - The check of a plan passes exactly when all of these hold. Each customer of a changed batch has
-  given the consent that their contract requires. Each approved changeover starts with a batch that
-  it changes, no earlier than what it depends on, and leaves its modules with 0 to 1,000 of
-  each part that it removes or adds. None of those parts is projected below zero.
+  given the consent that their contract requires, in an answer that covers that batch's module. Each
+  approved changeover starts with a batch that it changes, no earlier than what it depends on, and
+  leaves its modules with 0 to 1,000 of each part that it removes or adds. None of those parts is
+  projected below zero.
 
 **Checked at run time,** before any change is saved, whichever route makes it: that check of the
 plan; that an approval has both departments' signatures, by two people, on that very proposal; that
-only a customer's own people answer for it; and that a module's parts change only by a changeover.
+only a customer's own people answer for it; that an answer covers just the modules that their notice
+shows as they give it; and that a module's parts change only by a changeover.
 
 **Only tested:**
 - Gathering the plan from the stored tables, and building a batch. An auditor checks the three
   promises through the API while everyone edits at random.
+- Which changes a notice shows. A second auditor notes them at each answer while contracts change at
+  random, and checks who is awaited and what is refused.
+- The upgrade, on data that the earlier release saved, with crashes along the way.
 - The comparison of starts. Its shortages, final purchases and scrap are compared with a day-by-day
   model, and the order of its ranking with examples.
 - Who may use each route, that customers are kept apart, races, and crashes at the last signature.

@@ -3,6 +3,7 @@
 import format { Flat }
 import json { Json }
 import time { Date }
+import ./consent
 import ./factory { Code, Yuan }
 import ./plan { Plan, Scheduled }
 import ./supply { Purchase, Scrap, Shortfall, Supply }
@@ -65,7 +66,8 @@ pub fn Comparison.new(plan: Plan, wanted: Scheduled, today: Date) -> Comparison 
     for customer in planned.batch.customers {
       if plan.may_assign(planned.batch, customer, wanted.answers) { continue }
       comparison.last_without_consent[customer] = at
-      if wanted.answers.get(customer) is some(answer) and not answer.allows(planned.batch.date) {
+      if consent.answer_for(wanted.answers, customer, planned.batch.module) is some(answer)
+          and not answer.allows(planned.batch.date) {
         comparison.last_refused[customer] = at
       }
     }

@@ -18,6 +18,14 @@ pub data Answer is Json {
   modules: Frozen<List<Code>>? = none,
 }
 
+// What a customer has said about the change to one module. It's none if their answer doesn't cover
+// that module, just as if they hadn't answered.
+pub fn answer_for(answers: Map<Text, Answer>, customer: Str, module: Str) -> read Answer? {
+  answer = try answers.get(customer)
+  shown = try answer.modules
+  if shown.any(code => code == module) { answer } else { none }
+}
+
 // Whether they've said yes to a batch of this date.
 pub fn Answer.allows(self, date: Date) -> Bool { @agrees and (@from else date) <= date }
 

@@ -56,7 +56,7 @@ fn plan_batch(team: Team, customer: Str, edit rng: random.Rng, edit ledger: Ledg
 
 data SeenNotice is Json { changes: List<Change> }
 
-// Returns none if the customer has no notice to answer.
+// Returns none if the customer has no notice to answer, or is rightly sent back for samples.
 fn answer(team: Team, id: Str, customer: Str, said: Said, edit ledger: Ledger) -> Reply? {
   person = if customer == "ACME" { team.acme } else { team.bolt }
   notice = person.get("/notices/{id}")
@@ -67,11 +67,17 @@ fn answer(team: Team, id: Str, customer: Str, said: Said, edit ledger: Ledger) -
   }
 
   ok(team.quality.put("/changeovers/{id}/samples/{customer}", `{"lot":"L1"}`))
-  person.put("/notices/{id}/answer", match said {
+  reply = person.put("/notices/{id}/answer", match said {
     :no => `{"agrees":false}`
     :yes => `{"agrees":true}`
     :yes_to_samples => `{"agrees":true,"samples":"L1"}`
   })
+
+  needs_samples =
+    ledger.required.any((sale, required) => sale.customer == customer and required is :samples)
+  if said is not :yes or not needs_samples { return reply }
+  expect reply.text_at("error") == "needs_samples"
+  none
 }
 
 fn status_of(team: Team, id: Str) -> Text {

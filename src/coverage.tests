@@ -1,6 +1,6 @@
 // Which modules a customer's answer covers, as their contract changes.
 import json
-import server/scenarios { Reply }
+import server/scenarios { Reply, kill, start }
 import ./examples { swap }
 import ./scenes { Team, approve, batch_body, ok, with_family_swap }
 
@@ -57,5 +57,75 @@ test "an answer lists a module once however many changes it has, and no unchange
     body = json.object().put("title", "Twice").put("changes", changes).finish()
     id = team.engineer.post("/changeovers", body).text_at("id")
     expect agree(team, id).json_at("answer.modules") == `["TH"]`
+  })
+}
+
+test "consent doesn't cover a module that joins once the changeover has begun" {
+  with_family_swap((team, id) => {
+    agree_and_approve(team, id)
+    ok(team.planner.post("/batches/T1/build", ""))
+    ok(add_pr(team))
+    kill()
+    start([])
+    expect_no_consent_to_p1(plan_p1(team), id)
+  })
+}
+
+test "a customer is awaited for a module that joins before the approval" {
+  with_family_swap((team, id) => {
+    ok(agree(team, id))
+    ok(add_pr(team))
+    ok(plan_p1(team))
+    compared = team.planner.get("/changeovers/{id}/starts")
+    for at in 0..2 {
+      expect compared.json_at("starts.{at}.is_possible") == "true"
+      expect compared.json_at("starts.{at}.awaits") == `["ACME"]`
+    }
+
+    expect approve(team, id, "T1") == "proposed"
+    expect team.planner.get("/changeovers/{id}").json_at("waiting_for.customers") == `["ACME"]`
+    expect agree(team, id).text_at("status") == "approved"
+  })
+}
+
+test "a module that joined for notice alone can't then come to need a signature that it lacks" {
+  with_family_swap((team, id) => {
+    agree_and_approve(team, id)
+    ok(add_pr(team, "notice"))
+    ok(plan_p1(team))
+    expect_no_consent_to_p1(add_pr(team, "signature"), id)
+
+    // An answer covers a module whatever the contract then required for it.
+    ok(agree(team, id))
+    ok(add_pr(team, "signature"))
+  })
+}
+
+test "a no, or a not so soon, doesn't cover a module that joins later" {
+  answer = each(`{"agrees":false}`, `{"agrees":true,"from":"2028-01-01"}`)
+  with_family_swap((team, id) => {
+    ok(team.acme.put("/notices/{id}/answer", answer))
+    ok(add_pr(team))
+    ok(plan_p1(team))
+    compared = team.planner.get("/changeovers/{id}/starts")
+    expect compared.text_at("starts.0.batch") == "P1"
+    expect compared.json_at("starts.0.is_possible") == "true"
+    expect compared.json_at("starts.0.refused_by") == "[]"
+    expect compared.json_at("starts.0.awaits") == `["ACME"]`
+    expect compared.json_at("starts.1.is_possible") == "false"
+    expect compared.json_at("starts.1.refused_by") == `["ACME"]`
+  })
+}
+
+test "consent outlasts a module's absence from the contract, unless a new answer replaces it" {
+  answers_meanwhile = each(false, true)
+  with_family_swap((team, id) => {
+    agree_and_approve(team, id)
+    ok(add_pr(team))
+    ok(agree(team, id))
+    ok(team.admin.put("/customers/ACME", `{"modules":{"TH":"signature"}}`))
+    if answers_meanwhile { ok(agree(team, id)) }
+    ok(add_pr(team))
+    if answers_meanwhile { expect_no_consent_to_p1(plan_p1(team), id) } else { ok(plan_p1(team)) }
   })
 }

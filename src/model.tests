@@ -89,6 +89,7 @@ fn draw_changeover(edit rng: random.Rng, id: Str, earlier: [Text]) -> Scheduled 
       agrees: rng.below(5) > 0,
       samples: if rng.below(5) > 0 { "LOT" } else { none },
       from: if rng.below(4) == 0 { day(rng.below(days)) } else { none },
+      modules: Frozen.of(if rng.below(4) == 0 { [pick(edit rng, modules)] } else { modules }),
     }
   }
 

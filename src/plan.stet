@@ -53,7 +53,7 @@ pub fn Plan.may_assign(self, batch: Batch, customer: Str, answers: Map<Text, Ans
 
   contract = @contracts.get(customer) else return false
   requirement = contract.modules.get(batch.module) else return false
-  consent.is_given(requirement, answers.get(customer), batch.date)
+  consent.is_given(requirement, consent.answer_for(answers, customer, batch.module), batch.date)
 }
 
 // From the batch at `start`, each `module` takes `extra` more of some part, or fewer if it's

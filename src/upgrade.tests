@@ -7,7 +7,7 @@
 import server/saved_state
 import server/scenarios { anonymous, kill, start, wait_for }
 import ./main
-import ./scenes { hire, log_in, ok }
+import ./scenes { batch_body, hire, log_in, ok }
 
 with scenarios
 
@@ -31,6 +31,11 @@ test "an old answer covers the changed modules in the contract at the upgrade, a
     start([])
 
     expect_upgraded()
+    planner = hire("planner")
+    for customer in ["BOLT", "CORE"] {
+      reply = planner.put("/batches/P2", batch_body("2027-04-10", 100, customer, "PR"))
+      expect reply.text_at("breach.kind") == "no_consent"
+    }
   })
 }
 
