@@ -26,7 +26,8 @@ pub fn Scheduled.extra(self, module: Str, part: Str) -> Int {
 }
 
 // A changeover that has begun. Its parts are in the design by now, but its consent still counts.
-pub data Begun { id: Text, answers: Map<Text, Answer> }
+// Its modules share one copy of its answers.
+pub data Begun { id: Text, answers: Frozen<Map<Text, Answer>> }
 
 // `batches` are in the order that they'll be built. `modules` has them as they're built today,
 // before any of the `approved` changeovers.

@@ -99,13 +99,20 @@ pub fn State.plan(self) -> Plan {
     batches: in_order.map(((code, batch)) => Planned { code, batch }),
     deliveries: @deliveries.all().values(),
     approved,
-    begun: Map.of(planned_modules.keys(), module => ("{module}", @begun_in(module))),
+    begun: @begun_in(planned_modules),
   }
 }
 
-fn State.begun_in(self, module: Str) -> List<Begun> {
-  ids = @changeovers.all_with_key(it => it.begun_in, module).keys()
-  ids.map(id => Begun { id, answers: @answers_to(id) })
+fn State.begun_in(self, modules: Set<Code>) -> Map<Text, List<Begun>> {
+  var by_id = Map<Text, Begun>(), by_module = Map<Text, List<Begun>>()
+  for module in modules {
+    for id in @changeovers.all_with_key(it => it.begun_in, module).keys() {
+      begun = by_id.get_or_insert_by(id, () => Begun { id, answers: Frozen.of(@answers_to(id)) })
+      by_module.get_or_insert(module, []).push(begun)
+    }
+  }
+
+  by_module
 }
 
 // Finds a promise that the plan breaks after a change. It isn't searched if none of the tables that
