@@ -48,9 +48,11 @@
 - Approval adds a final purchase to the deliveries, and purchasing has to place the order. Reopening
   leaves it there, since the supplier may have it already.
 - A proposal goes stale, and can't be signed or approved, while its start is impossible or its date,
-  purchases or scrap differ from what was proposed. A new proposal drops the signatures.
+  purchases or scrap differ from what was proposed, as they do if they've become too large to add
+  up. A new proposal drops the signatures.
 - Approval is tried at each signature and each customer's answer. If an edit of the plan removes the
-  last obstacle, either department signs again to complete it.
+  last obstacle, either department signs again to complete it. An answer is saved even if the
+  deliveries have no room for the final purchases, and the approval then waits in the same way.
 - After approval the start follows its batch, if that's moved. Edits that keep rules 1 to 3 need no
   new signatures, even if they alter the scrap.
 - Consent is to the changeover and not to a start, so it outlasts a new proposal or a reopening. A

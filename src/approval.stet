@@ -3,7 +3,7 @@ import error
 import time { Date }
 import server/saved_state { Tx }
 import ./changeover { Changeover, Proposal, Signature }
-import ./comparison { Comparison, Start }
+import ./comparison { Choice, Comparison, Start }
 import ./factory { Delivery }
 import ./state { State }
 
@@ -29,7 +29,10 @@ pub fn best_batch(state: State, id: Str, row: Changeover, today: Date) -> Text? 
 // or its date, purchases or scrap are no longer the ones that were put up for signing.
 pub fn proposed_start(state: State, id: Str, row: Changeover, today: Date) -> Start? {
   choice = try row.proposal?.choice
-  start = try assess(state, id, row, choice.batch, today)
+
+  // Its values could be added up when it was proposed, so if they're too large now, they've
+  // changed.
+  start = try (assess(state, id, row, choice.batch, today) catch _ { none })
   if start.is_possible() and start.choice == choice { start } else { none }
 }
 
@@ -58,21 +61,35 @@ pub fn sign(edit state: State, edit tx: Tx, id: Str, proposal_id: Str) {
   }
 
   state.changeovers.put(id, Changeover { ..row, proposal })
-  approve_if_ready(edit state, edit tx, id)
+  if ready_choice(state, id, factory.date_at(tx.now)) is some(choice) {
+    record_approval(edit state, edit tx, id, choice)
+  }
 }
 
-// Approves a changeover if it has every signature and consent that it needs. Its final purchases
-// become expected deliveries, so that the stock it relies on is in the plan from then on.
-pub fn approve_if_ready(edit state: State, edit tx: Tx, id: Str) {
-  row = error.found(state.changeovers.get(id))
+// A refusal here would lose the customer's answer, and tell them of the maker's business. So this
+// can't fail, and if there's no room for the final purchases, it leaves the approval to a signer.
+pub fn approve_after_answer(edit state: State, edit tx: Tx, id: Str) fails nothing {
+  choice = ready_choice(state, id, factory.date_at(tx.now)) else return
+  if state.has_room_for_deliveries(choice.final_purchases.size) {
+    record_approval(edit state, edit tx, id, choice)
+  }
+}
+
+// What was proposed, if it has every signature and consent that it needs and hasn't gone stale.
+fn ready_choice(state: State, id: Str, today: Date) -> Choice? {
+  row = try state.changeovers.get(id)
   if not (row.status is :proposed and row.proposal is some(proposal) and proposal.is_signed()) {
-    return
+    return none
   }
 
-  start = proposed_start(state, id, row, factory.date_at(tx.now)) else return
-  if not start.awaits.is_empty() { return }
+  start = try proposed_start(state, id, row, today)
+  if start.awaits.is_empty() { start.choice } else { none }
+}
 
-  for purchase in start.choice.final_purchases {
+// Its final purchases become expected deliveries, so that the stock it relies on is in the plan
+// from then on.
+fn record_approval(edit state: State, edit tx: Tx, id: Str, choice: Choice) {
+  for purchase in choice.final_purchases {
     state.deliveries.insert("final-{tx.new_id()}", Delivery {
       part: purchase.part,
       date: purchase.needed_by,
@@ -81,5 +98,6 @@ pub fn approve_if_ready(edit state: State, edit tx: Tx, id: Str) {
     })
   }
 
+  row = state.changeovers.get(id) else panic("it was found to be ready")
   state.changeovers.put(id, Changeover { ..row, status: :approved })
 }

@@ -110,7 +110,7 @@ fn give_answer(caller: SignedIn<Text>, request: Request, id: Str, new: NewAnswer
     }
 
     state.answers.put((id, customer), answer)
-    approval.approve_if_ready(edit state, edit tx, id)
+    approval.approve_after_answer(edit state, edit tx, id)
     http.json_of(200, find_notice(state, customer, id))
   })
 }

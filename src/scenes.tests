@@ -69,36 +69,36 @@ pub data Team {
 // OLD, which cost 2 yuan each and come in packs of 40 after 10 days.
 // For TH, ACME has to approve samples, BOLT has to sign, and CORE only has to be told.
 // Four batches of 100 TH are planned: B1 for CORE, B2 for ACME, B3 for BOLT and B4 for CORE.
-pub fn in_factory(scene: fn(Team)) {
-  with_server(() => {
-    (admin, engineer, purchasing) = (log_in("admin"), hire("engineer"), hire("purchasing"))
-    for (part, stock) in [("OLD", 250), ("NEW", 1_000), ("CHIP", 1_000)] {
-      ok(purchasing.put("/parts/{part}", `{"unit_cost":2,"lead_days":10,"pack_size":40}`))
-      ok(purchasing.put("/parts/{part}/stock", json.object().put("stock", stock).finish()))
-    }
+pub fn open_factory() -> Team {
+  (admin, engineer, purchasing) = (log_in("admin"), hire("engineer"), hire("purchasing"))
+  for (part, stock) in [("OLD", 250), ("NEW", 1_000), ("CHIP", 1_000)] {
+    ok(purchasing.put("/parts/{part}", `{"unit_cost":2,"lead_days":10,"pack_size":40}`))
+    ok(purchasing.put("/parts/{part}/stock", json.object().put("stock", stock).finish()))
+  }
 
-    ok(engineer.put("/modules/TH", `{"parts":{"OLD":1}}`))
-    ok(engineer.put("/modules/PR", `{"parts":{"CHIP":1}}`))
-    ok(admin.put("/customers/ACME", `{"modules":{"TH":"samples"}}`))
-    ok(admin.put("/customers/BOLT", `{"modules":{"TH":"signature"}}`))
-    ok(admin.put("/customers/CORE", `{"modules":{"TH":"notice","PR":"notice"}}`))
-    planner = hire("planner")
-    ok(planner.put("/batches/B1", batch_body("2027-03-05", 100, "CORE")))
-    ok(planner.put("/batches/B2", batch_body("2027-03-20", 100, "ACME")))
-    ok(planner.put("/batches/B3", batch_body("2027-04-05", 100, "BOLT")))
-    ok(planner.put("/batches/B4", batch_body("2027-04-20", 100, "CORE")))
-    scene(Team {
-      admin,
-      engineer,
-      planner,
-      purchasing,
-      quality: hire("quality"),
-      acme: representative("acme", "ACME"),
-      bolt: representative("bolt", "BOLT"),
-      core: representative("core", "CORE"),
-    })
-  })
+  ok(engineer.put("/modules/TH", `{"parts":{"OLD":1}}`))
+  ok(engineer.put("/modules/PR", `{"parts":{"CHIP":1}}`))
+  ok(admin.put("/customers/ACME", `{"modules":{"TH":"samples"}}`))
+  ok(admin.put("/customers/BOLT", `{"modules":{"TH":"signature"}}`))
+  ok(admin.put("/customers/CORE", `{"modules":{"TH":"notice","PR":"notice"}}`))
+  planner = hire("planner")
+  ok(planner.put("/batches/B1", batch_body("2027-03-05", 100, "CORE")))
+  ok(planner.put("/batches/B2", batch_body("2027-03-20", 100, "ACME")))
+  ok(planner.put("/batches/B3", batch_body("2027-04-05", 100, "BOLT")))
+  ok(planner.put("/batches/B4", batch_body("2027-04-20", 100, "CORE")))
+  Team {
+    admin,
+    engineer,
+    planner,
+    purchasing,
+    quality: hire("quality"),
+    acme: representative("acme", "ACME"),
+    bolt: representative("bolt", "BOLT"),
+    core: representative("core", "CORE"),
+  }
 }
+
+pub fn in_factory(scene: fn(Team)) { with_server(() => scene(open_factory())) }
 
 // In this factory TH and PR each have one OLD, and there are 1,000 each of OLD and NEW. ACME buys
 // only TH, and has to sign for it. The others buy nothing yet. T1 is 100 TH for ACME, today.

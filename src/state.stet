@@ -52,6 +52,12 @@ pub State is store.Tables
 
 pub const database = saved_state.Database<State>.new()
 
+const max_deliveries = 5_000
+
+pub fn State.has_room_for_deliveries(self, count: Size) -> Bool {
+  @deliveries.size() + count <= max_deliveries
+}
+
 pub fn State.allows(self, member_id: Str, action: Action) -> Bool {
   @roles.get(member_id) is some(role) and roles.may(role, action)
 }
@@ -285,7 +291,7 @@ pub State is saved_state.Stored {
       and modules.size() <= 2_000
       and contracts.size() <= 2_000
       and batches.size() <= 2_000
-      and deliveries.size() <= 5_000
+      and deliveries.size() <= max_deliveries
       and built.size() <= 500_000
       and changeovers.size() <= 20_000
     tx.guard_rule(

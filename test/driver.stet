@@ -59,6 +59,14 @@ fn hire(admin: web.Client, role: Str) -> web.Client {
   client
 }
 
+// Returns a new member who speaks for a customer.
+pub fn Team.representative(self, customer: Str) -> web.Client {
+  (client, id) = enter("/join", customer)
+  role = json.object().object("role", json.object().put("customer", customer))
+  _ = call(@admin, "PUT", "/people/{id}/role", role.finish())
+  client
+}
+
 pub fn hire_team() -> Team {
   admin = enter("/login", "admin").0
   Team {
