@@ -9,3 +9,5 @@ limits src/main.stet
   // Handlers can't get round the tests of the caller's role.
   only src/access may use saved_state.Database.read, saved_state.Database.write
   only src/access may use saved_state.Database.state
+  // No change is left out of the proofs of `State.rules`.
+  nobody may use saved_state.Tx.skip_proof

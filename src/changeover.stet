@@ -49,6 +49,15 @@ pub data Changeover {
     :approved | :begun => proposal is some(chosen) and chosen.is_signed()
   }
 
+// Nothing is approved until two different people have signed for purchasing and for quality.
+pub proof fn approval_has_two_signers(row: Changeover) {
+  claim if row.status is :approved | :begun {
+    row.proposal?.purchasing is some(buyer)
+      and row.proposal?.quality is some(inspector)
+      and buyer.by != inspector.by
+  }
+}
+
 // The parts that a change removes or adds.
 pub fn Change.parts(self) -> List<Code> {
   var parts = List<Code>()
@@ -78,7 +87,22 @@ pub fn redesign(module: Str, design: Module, changes: [Change]) -> Module {
 
 // The changes that a customer with this contract is shown.
 pub fn Changeover.changes_under(self, contract: Contract) -> List<Change> {
+  claim every change in result { @changes.has(change) and contract.modules.has(change.module) }
+  claim every change in @changes {
+    if contract.modules.has(change.module) { result.has(change) }
+  }
+
   @changes.filter(change => contract.modules.has(change.module))
+}
+
+// The modules of those changes, in order.
+pub fn Changeover.modules_under(self, contract: Contract) -> List<Code> {
+  claim every module: Code {
+    result.has(module)
+      == (contract.modules.has(module) and any change in @changes { change.module == module })
+  }
+
+  Set.of(@changes_under(contract).map(change => change.module)).keys().sorted()
 }
 
 // The most that a contract requires for any of the changed modules. It's none if it has none of

@@ -45,6 +45,7 @@ fn add_proposal(caller: SignedIn<Text>, request: Request, id: Str, new: NewPropo
     }
 
     proposal = Proposal { id: tx.new_id(), by: tx.user_id, choice: start.choice }
+    if row.proposal?.id == proposal.id { panic("a new id is never one that's in use") }
     state.changeovers.put(id, Changeover { ..row, status: :proposed, proposal })
     http.json_of(200, report.of(state, id, today))
   })

@@ -76,7 +76,7 @@ pub fn State.answers_to(self, id: Str) -> Map<Text, Answer> {
 pub fn State.modules_shown(self, id: Str, customer: Str) -> Frozen<List<Code>> {
   row = @changeovers.get(id) else return Frozen.of([])
   contract = @contracts.get(customer) else return Frozen.of([])
-  Frozen.of(Set.of(row.changes_under(contract).map(change => change.module)).keys().sorted())
+  Frozen.of(row.modules_under(contract))
 }
 
 pub fn State.with_status(self, status: Status) -> List<(Text, Changeover)> {
@@ -192,17 +192,22 @@ pub State is saved_state.Stored {
     roles_by_administrator =
       given_roles.all_changes(before.roles, (_, _, _) => { tx.role >= roles.administrator_rank })
 
-    tx.guard_rule("only an administrator gives roles", roles_by_administrator)
+    kept_roles_by_administrator =
+      tx.keeps_rule("only an administrator gives roles", roles_by_administrator)
+    proved require kept_roles_by_administrator
 
     contracts_by_administrator =
       contracts.all_changes(before.contracts, (_, _, _) => { tx.role >= roles.administrator_rank })
 
-    tx.guard_rule("only an administrator records a contract", contracts_by_administrator)
+    kept_contracts_by_administrator =
+      tx.keeps_rule("only an administrator records a contract", contracts_by_administrator)
+    proved require kept_contracts_by_administrator
 
     never_removed = parts.all_changes(before.parts, (_, _, part) => part is not none)
       and modules.all_changes(before.modules, (_, _, module) => module is not none)
       and contracts.all_changes(before.contracts, (_, _, contract) => contract is not none)
-    tx.guard_rule("nothing that a row can refer to is removed", never_removed)
+    kept_never_removed = tx.keeps_rule("nothing that a row can refer to is removed", never_removed)
+    proved require kept_never_removed
 
     begun_changes = before.with_status(:approved)
       .filter(((id, _)) => changeovers.get(id)?.status == :begun)
@@ -238,7 +243,9 @@ pub State is saved_state.Stored {
       now is some(later) and later.changes == earlier.changes and later.after == earlier.after
     })
 
-    tx.guard_rule("what was submitted is never edited or removed", content_is_fixed)
+    kept_content_is_fixed =
+      tx.keeps_rule("what was submitted is never edited or removed", content_is_fixed)
+    proved require kept_content_is_fixed
 
     role = before.roles.get(tx.user_id)
     signatures_are_true = changeovers.all_changes(before.changeovers, (_, was, now) => {
@@ -253,28 +260,36 @@ pub State is saved_state.Stored {
           or (role == :quality and later?.quality?.by == tx.user_id))
     })
 
-    tx.guard_rule(
+    kept_signatures_are_true = tx.keeps_rule(
       "a signature is its department's own, for that very proposal",
       signatures_are_true,
     )
+    proved require kept_signatures_are_true
 
     own_answers = answers.all_changes(before.answers, ((_, customer), was, now) => {
       (role is some(:customer(own)) and own == customer) or consent.is_filled_in(was, now)
     })
 
-    tx.guard_rule("only a customer's own people answer for it", own_answers)
+    kept_own_answers = tx.keeps_rule("only a customer's own people answer for it", own_answers)
+    proved require kept_own_answers
 
     samples_were_sent = answers.all_changes(before.answers, (key, was, now) => {
       now?.samples is none or now?.samples == samples.get(key) or consent.is_filled_in(was, now)
     })
 
-    tx.guard_rule("a customer approves only the samples that they were sent", samples_were_sent)
+    kept_samples_were_sent =
+      tx.keeps_rule("a customer approves only the samples that they were sent", samples_were_sent)
+    proved require kept_samples_were_sent
 
     covers_what_was_shown = answers.all_changes(before.answers, ((id, customer), _, answer) => {
       answer is none or answer?.modules == before.modules_shown(id, customer)
     })
 
-    tx.guard_rule("an answer covers just the modules that its notice showed", covers_what_was_shown)
+    kept_covers_what_was_shown = tx.keeps_rule(
+      "an answer covers just the modules that its notice showed",
+      covers_what_was_shown,
+    )
+    proved require kept_covers_what_was_shown
 
     tx.guard_rule("the plan keeps the promises", after.breach_since(before) is none)
 

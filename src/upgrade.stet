@@ -10,8 +10,10 @@ pub fn fill_in_answers(per_change: Int = 10_000) {
   for keys in access.answers_without_modules().chunks(per_change) {
     database.change(rules.no_caller(), (state, _) => {
       for (id, customer) in keys {
-        modules = state.modules_shown(id, customer)
-        _ = state.answers.update((id, customer), answer => { answer.modules = modules })
+        var answer = state.answers.get((id, customer)) else panic("an answer is never removed")
+        if answer.modules is not none { panic("nothing else runs before the upgrade has ended") }
+        answer.modules = state.modules_shown(id, customer)
+        state.answers.put((id, customer), answer)
       }
     })
   }
