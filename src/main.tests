@@ -109,17 +109,42 @@ test "no customer sees or changes another's business, or the maker's" with scena
   access_test.run(scenes.with_server, set_up_customer)
 }
 
-// The search sends its requests as `people`, and here it's the staff who could do most harm.
+// The search sends its requests as `people`, and here it's the staff who could do most harm. It
+// learns from the requests that it sees work, so they take back one of each thing. They leave a
+// third changeover, which lacks one signature.
 fn set_up_everyone(name: Str) -> Customer {
   customer = set_up_customer(name)
+  [_, engineer, planner, purchasing, quality] = customer.staff else panic("there are five")
+  (module, old_part, new_part) = (code("module-{name}"), code("old-{name}"), code("new-{name}"))
+  for delivery in ["received", "canceled"] {
+    ok(purchasing.put("/deliveries/{delivery}-{name}", delivery_body(old_part, "2027-03-02", 1)))
+  }
+
+  ok(purchasing.post("/deliveries/received-{name}/receive", ""))
+  ok(purchasing.delete("/deliveries/canceled-{name}"))
+
+  for batch in ["third", "canceled"] {
+    ok(planner.put("/batches/{batch}-{name}", batch_body("2027-03-20", 1, name, module)))
+  }
+
+  ok(planner.delete("/batches/canceled-{name}"))
+
+  swap = swap_body(module, old_part, new_part).replace("sensor", name)
+  ok(engineer.post("/changeovers/{engineer.post("/changeovers", swap).text_at("id")}/withdraw", ""))
+  id = engineer.post("/changeovers", swap).text_at("id")
+  ok(customer.people[0].put("/notices/{id}/answer", `{"agrees":true,"from":"2027-03-20"}`))
+  ok(planner.post("/changeovers/{id}/proposal", "\{}"))
+  ok(quality.post("/changeovers/{id}/reopen", ""))
+  at_third = json.object().put("batch", "third-{name}").finish()
+  ok(sign(quality, id, planner.post("/changeovers/{id}/proposal", at_third).text_at("proposal.id")))
   Customer { people: customer.staff + customer.people }
 }
 
-// A search of this server takes most of a minute however few requests it sends, so there are a few
-// long ones in place of the usual 128.
-type FewSeeds = request_search.Seed where it < 4
+// A search of this server takes 20 s however few requests it sends, so there are 16 long ones in
+// place of the usual 128 short ones.
+type FewSeeds = request_search.Seed where it < 16
 
 test "no sequence of requests breaks a rule" (seed: FewSeeds) with scenarios {
   set_time_limit(10m)
-  request_search.run(scenes.with_server, seed, set_up_everyone, requests: 2_000)
+  request_search.run(scenes.with_server, seed, set_up_everyone, requests: 5_000)
 }
