@@ -3,7 +3,7 @@ import error
 import server/http { Request, Response, SignedIn }
 import server/verbs { Verbs }
 import ./access
-import ./changeover { Changeover }
+import ./changeover { Change, Changeover }
 import ./factory { Batch, Built, Code, Stock }
 import ./listing { Entry, Listing, Wanted }
 import ./state { State }
@@ -30,7 +30,10 @@ fn build(caller: SignedIn<Text>, request: Request, batch: Code) -> Response {
       fail error.conflict("it's planned for a later day", code: "too_early")
     }
 
+    before = copy state
     began = begin_changeovers(edit state, batch)
+    changes = state.changes_begun_since(before)
+    make_changes(edit state, changes)
     use_parts(edit state, planned)
     built = Built { batch: planned, began, by: tx.user_id, at: tx.now }
     state.batches.remove(batch)
@@ -39,21 +42,51 @@ fn build(caller: SignedIn<Text>, request: Request, batch: Code) -> Response {
   })
 }
 
-// Begins the changeovers that start with this batch, and returns their ids. Their changes are made
-// together, since one may remove a part that another adds.
+// Begins the changeovers that start with this batch, and returns their ids.
 fn begin_changeovers(edit state: State, batch: Str) -> List<Text> {
-  starting = state.with_status(:approved).filter(((_, row)) => row.proposal?.choice.batch == batch)
-  changes = starting.flat_map(((_, row)) => copy row.changes)
-  for module in Set.of(changes.map(change => change.module)) {
-    design = state.modules.get(module) else panic("a module is never removed")
-    state.modules.put(module, changeover.redesign(module, design, changes))
+  claim every id: Text {
+    if (old state).changeovers.row(id) is some(row)
+        and row.status is :approved
+        and row.proposal?.choice.batch == batch {
+      identical(state.changeovers.row(id), some(Changeover { ..row, status: :begun }))
+    } else {
+      identical(state.changeovers.row(id), (old state).changeovers.row(id))
+    }
   }
 
-  for (id, row) in starting {
+  starting = state.with_status(:approved).filter(((_, row)) => row.proposal?.choice.batch == batch)
+  for done, (id, row) in starting {
+    invariant every other: Text {
+      if any (begun, _) in starting[..done] { begun == other } {
+        (old state).changeovers.row(other) is some(was)
+          and was.status is :approved
+          and identical(state.changeovers.row(other), some(Changeover { ..was, status: :begun }))
+      } else {
+        identical(state.changeovers.row(other), (old state).changeovers.row(other))
+      }
+    }
+
     state.changeovers.put(id, Changeover { ..row, status: :begun })
   }
 
   starting.map(((id, _)) => id)
+}
+
+// The changes are made together, since one may remove a part that another adds.
+fn make_changes(edit state: State, changes: [Change]) {
+  claim every module: Text {
+    if any change in changes { change.module == module } {
+      (old state).modules.row(module) is some(design)
+        and state.modules.row(module) == changeover.redesign(module, design, changes)
+    } else {
+      identical(state.modules.row(module), (old state).modules.row(module))
+    }
+  }
+
+  for module in Set.of(changes.map(change => change.module)) {
+    design = state.modules.get(module) else panic("a module is never removed")
+    state.modules.put(module, changeover.redesign(module, design, changes))
+  }
 }
 
 fn use_parts(edit state: State, batch: Batch) {

@@ -84,11 +84,11 @@ fn add_module(caller: SignedIn<Text>, request: Request, module: Code, new: NewMo
     }
 
     for part, _ in design.parts { state.check_part(part, field: "parts.{part}") }
-    if state.modules.get(module) is some(current) and current != design {
+    if not state.modules.has(module) { state.modules.insert(module, design) }
+    if state.modules.get(module) != design {
       fail error.conflict("a module's parts change only by a changeover", code: "needs_changeover")
     }
 
-    state.modules.put(module, design)
     http.json_of(200, listing.entry(module, design))
   })
 }

@@ -3,6 +3,7 @@ import error
 import json { Json }
 import ./comparison { Choice }
 import ./factory { Code, Contract, Module, PerModule, Requirement }
+import ./promises
 
 pub type Title = Text
   where not it.is_blank() and it.char_count() <= 200, "must have 1 to 200 characters"
@@ -68,15 +69,32 @@ pub fn Change.parts(self) -> List<Code> {
 
 // Returns a module with those of `changes` that are for it. They have to fit.
 pub fn redesign(module: Str, design: Module, changes: [Change]) -> Module {
+  claim every part: Code {
+    (result.parts.get(part) else 0)
+      == (design.parts.get(part) else 0)
+        + changes.sum(change => promises.effect(change, module, part))
+  }
+
   var counts = Map<Code, Int>()
   for part, count in design.parts { counts[part] = count }
-  for change in changes {
+  for done, change in changes {
+    invariant every part: Code {
+      (counts.get(part) else 0)
+        == (design.parts.get(part) else 0)
+          + changes[..done].sum(earlier => promises.effect(earlier, module, part))
+    }
+
     if change.module != module { continue }
-    for part in change.parts() { counts.get_or_insert(part, 0) += change.extra(part) }
+    if change.remove is some(fitting) { counts.get_or_insert(fitting.part, 0) -= fitting.quantity }
+    if change.add is some(fitting) { counts.get_or_insert(fitting.part, 0) += fitting.quantity }
   }
 
   var parts = Map<Code, PerModule>()
   for part, count in counts {
+    invariant every code: Code {
+      (parts.get(code) else 0) == if _rest.has(code) { 0 } else { counts.get(code) else 0 }
+    }
+
     if count != 0 {
       parts[part] = PerModule.of(count) else panic("an approved change fits")
     }

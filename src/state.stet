@@ -3,10 +3,11 @@ import error
 import time { Date }
 import server/saved_state { Tx }
 import server/store
-import ./changeover { Changeover, Status }
+import ./changeover { Change, Changeover, Status }
 import ./consent { Answer }
 import ./factory { Batch, Built, Code, Contract, Delivery, Module, Part }
 import ./plan { Begun, Plan, Planned, Scheduled }
+import ./promises
 import ./roles { Action, Role }
 import ./safety { Breach }
 
@@ -28,6 +29,16 @@ pub data ChangeoverIndexes { status: store.Index<Text>, begun_in: store.Index<Te
 
 pub ChangeoverIndexes is store.Indexes<Text, Changeover> {
   fn add_keys(edit self, _id: Text, row: Changeover) {
+    claim every name: Text {
+      @status.has(name) == ((old @status).has(name) or name == row.status.name)
+    }
+
+    claim every module: Text {
+      @begun_in.has(module)
+        == ((old @begun_in).has(module)
+          or (row.status is :begun and any change in row.changes { change.module == module }))
+    }
+
     @status.add(row.status.name)
     if row.status is not :begun { return }
     for module in Set.of(row.changes.map(change => change.module)) { @begun_in.add(module) }
@@ -80,11 +91,87 @@ pub fn State.modules_shown(self, id: Str, customer: Str) -> Frozen<List<Code>> {
 }
 
 pub fn State.with_status(self, status: Status) -> List<(Text, Changeover)> {
-  @changeovers.all_with_key(it => it.status, status.name).to_list()
+  claim identical(result, @changeovers.entries().filter(((_, row)) => row.status == status))
+  claim every (id, row) in result {
+    identical(@changeovers.row(id), some(row)) and row.status == status
+  }
+
+  claim every id: Text {
+    if @changeovers.row(id)?.status == status {
+      any (found, _) in result { found == id }
+    }
+  }
+
+  claim result.strictly_sorted((a, b) => a.0 < b.0)
+
+  found = @changeovers.all_with_key(it => it.status, status.name).to_list()
+  spec wanted = @changeovers.entries().filter(((_, row)) => row.status == status)
+  prove found.strictly_sorted((a, b) => a.0 < b.0)
+  prove wanted.strictly_sorted((a, b) => a.0 < b.0)
+  prove every (id, row) in found {
+    identical(@changeovers.row(id), some(row)) and row.status == status
+  }
+
+  prove every entry in found {
+    any other in @changeovers.entries() { identical(entry, other) }
+  }
+
+  prove every entry in found {
+    any other in wanted { identical(entry, other) }
+  }
+
+  prove every entry in wanted {
+    any other in found { identical(entry, other) }
+  }
+
+  proof same_members_sorted(found, wanted, (a, b) => a.0 < b.0)
+  found
+}
+
+// The changes of the changeovers that were approved in `before`, and have now begun.
+pub fn State.changes_begun_since(self, before: State) -> List<Change> {
+  claim every module: Text, part: Text {
+    result.sum(change => promises.effect(change, module, part))
+      == before.changeovers.entries().sum(((id, row)) => {
+        if row.status is :approved and @changeovers.row(id)?.status == :begun {
+          row.changes.sum(change => promises.effect(change, module, part))
+        } else {
+          0
+        }
+      })
+  }
+
+  var changes = List<Change>()
+  approved = before.with_status(:approved)
+  for done, (id, row) in approved {
+    invariant every module: Text, part: Text {
+      changes.sum(change => promises.effect(change, module, part))
+        == approved[..done].sum(((earlier, found)) => {
+          if @changeovers.row(earlier)?.status == :begun {
+            found.changes.sum(change => promises.effect(change, module, part))
+          } else {
+            0
+          }
+        })
+    }
+
+    if @changeovers.get(id)?.status == :begun { changes.extend(row.changes) }
+  }
+
+  changes
 }
 
 // The code of the batch that's due to be built next.
 pub fn State.next_batch(self) -> Text? {
+  claim if result is some(next) { @batches.row(next) is not none }
+  claim every code: Text {
+    if @batches.row(code) is some(batch) {
+      result is some(next)
+        and @batches.row(next) is some(first)
+        and (first.date, next) <= (batch.date, code)
+    }
+  }
+
   @batches.all_by(it => it.production_order).limit(1).keys().first()
 }
 
@@ -209,15 +296,15 @@ pub State is saved_state.Stored {
     kept_never_removed = tx.keeps_rule("nothing that a row can refer to is removed", never_removed)
     proved require kept_never_removed
 
-    begun_changes = before.with_status(:approved)
-      .filter(((id, _)) => changeovers.get(id)?.status == :begun)
-      .flat_map(((_, row)) => copy row.changes)
+    begun_changes = after.changes_begun_since(before)
     designs_follow = modules.all_changes(before.modules, (code, was, now) => {
       design = was else return true
       now == changeover.redesign(code, design, begun_changes)
     })
 
-    tx.guard_rule("a module's parts change only by a changeover", designs_follow)
+    kept_designs_follow =
+      tx.keeps_rule("a module's parts change only by a changeover", designs_follow)
+    proved require kept_designs_follow
 
     begins_in_turn = changeovers.all_changes(before.changeovers, (_, was, now) => {
       if was?.status is some(:begun | :withdrawn) { return was == now }
@@ -227,16 +314,19 @@ pub State is saved_state.Stored {
         and built.has(proposal.choice.batch)
     })
 
-    tx.guard_rule(
+    kept_begins_in_turn = tx.keeps_rule(
       "a changeover begins when its approved batch is built, and for good",
       begins_in_turn,
     )
+    proved require kept_begins_in_turn
 
     built_as_planned = built.all_changes(before.built, (code, was, now) => {
       was is none and before.next_batch() == code and now?.batch == before.batches.get(code)
     })
 
-    tx.guard_rule("only the next batch is built, as planned and for good", built_as_planned)
+    kept_built_as_planned =
+      tx.keeps_rule("only the next batch is built, as planned and for good", built_as_planned)
+    proved require kept_built_as_planned
 
     content_is_fixed = changeovers.all_changes(before.changeovers, (_, was, now) => {
       earlier = was else return true
