@@ -1,4 +1,6 @@
 // The stored data, and the rules that every change to it has to pass.
+part gathering
+
 import error
 import time { Date }
 import server/saved_state { Tx }
@@ -6,6 +8,7 @@ import server/store
 import ./changeover { Change, Changeover, Status }
 import ./consent { Answer }
 import ./factory { Batch, Built, Code, Contract, Delivery, Module, Part }
+import ./faithful
 import ./plan { Begun, Plan, Planned, Scheduled }
 import ./promises
 import ./roles { Action, Role }
@@ -76,11 +79,6 @@ pub fn State.allows(self, member_id: Str, action: Action) -> Bool {
 // The customer that a member speaks for, if any.
 pub fn State.customer_of(self, member_id: Str) -> Text? {
   if @roles.get(member_id) is some(:customer(customer)) { "{customer}" } else { none }
-}
-
-// Each customer's answer to a changeover.
-pub fn State.answers_to(self, id: Str) -> Map<Text, Answer> {
-  Map.of(@answers.all().under(id).to_list(), (((_, customer), answer)) => (customer, answer))
 }
 
 // The modules whose changes a customer's notice shows today, in order.
@@ -175,39 +173,6 @@ pub fn State.next_batch(self) -> Text? {
   @batches.all_by(it => it.production_order).limit(1).keys().first()
 }
 
-pub fn State.plan(self) -> Plan {
-  in_order = @batches.all_by(it => it.production_order).to_list()
-  approved = @with_status(:approved).map(((id, row)) => {
-    // If its batch is gone, it starts past the end, which safety.stet reports as a breach.
-    start =
-      in_order.find_where(((code, _)) => row.proposal?.choice.batch == code) else in_order.size
-    @scheduled(id, row, start)
-  })
-
-  planned_modules = Set.of(in_order.map(((_, batch)) => batch.module))
-  Plan {
-    parts: @parts.all().to_map(),
-    modules: @modules.all().to_map(),
-    contracts: @contracts.all().to_map(),
-    batches: in_order.map(((code, batch)) => Planned { code, batch }),
-    deliveries: @deliveries.all().values(),
-    approved,
-    begun: @begun_in(planned_modules),
-  }
-}
-
-fn State.begun_in(self, modules: Set<Code>) -> Map<Text, List<Begun>> {
-  var by_id = Map<Text, Begun>(), by_module = Map<Text, List<Begun>>()
-  for module in modules {
-    for id in @changeovers.all_with_key(it => it.begun_in, module).keys() {
-      begun = by_id.get_or_insert_by(id, () => Begun { id, answers: Frozen.of(@answers_to(id)) })
-      by_module.get_or_insert(module, []).push(begun)
-    }
-  }
-
-  by_module
-}
-
 // Finds a promise that the plan breaks after a change. It isn't searched if none of the tables that
 // it's made from were edited, so that a login, say, is quick. Filling in an old answer doesn't
 // count as an edit: it can only add consent, and the plan may rely on others that are still to be
@@ -234,15 +199,6 @@ pub fn State.breach_since(self, before: State) -> Breach? {
     and changeovers.all_changes(before.changeovers, (_, _, _) => false)
     and answers.all_changes(before.answers, (_, was, now) => consent.is_filled_in(was, now))
   if is_unchanged { none } else { safety.find_breach(@plan()) }
-}
-
-// A changeover as it would be in the plan, if it started with the batch at position `start`.
-pub fn State.scheduled(self, id: Str, row: Changeover, start: Size) -> Scheduled {
-  after = row.after.filter_map(earlier => {
-    if @changeovers.get(earlier)?.status == :begun { none } else { "{earlier}" }
-  })
-
-  Scheduled { id, start, changes: row.changes, after, answers: @answers_to(id) }
 }
 
 // Fails with 400 unless the request's `field` names a part that exists.

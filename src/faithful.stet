@@ -1,0 +1,105 @@
+// What it means for a Plan to say just what the saved tables do. None of this runs.
+import ./changeover { Changeover }
+import ./consent { Answer }
+import ./plan { Begun, Plan, Planned, Scheduled }
+import ./state { State }
+
+pub spec fn is_plan_of(plan: Plan, state: State) -> Bool {
+  has_catalog(plan, state)
+    and has_batches(plan.batches, state)
+    and has_approved(plan.approved, plan.batches, state)
+    and has_begun(plan.begun, plan.batches, state)
+}
+
+pub spec fn has_catalog(plan: Plan, state: State) -> Bool {
+  (every code: Text { identical(plan.parts.get(code), state.parts.row(code)) })
+    and (every code: Text { identical(plan.modules.get(code), state.modules.row(code)) })
+    and (every code: Text {
+      identical(plan.contracts.get(code), state.contracts.row(code))
+    })
+    and identical(plan.deliveries, state.deliveries.entries().map(((_, delivery)) => delivery))
+}
+
+// It has each planned batch once, by date and then by code.
+pub spec fn has_batches(batches: [Planned], state: State) -> Bool {
+  is_permutation(batches, state.batches.entries().map(((code, batch)) => Planned { code, batch }))
+    and (every planned in batches {
+      identical(state.batches.row(planned.code), some(planned.batch))
+    })
+    and (every code: Text {
+      state.batches.row(code) is none or any planned in batches { planned.code == code }
+    })
+    and every later in 0..batches.size {
+      every earlier in 0..later {
+        (batches[earlier].batch.date, batches[earlier].code)
+          < (batches[later].batch.date, batches[later].code)
+      }
+    }
+}
+
+pub spec fn approved_rows(state: State) -> [(Text, Changeover)] {
+  state.changeovers.entries().filter(((_, row)) => row.status == :approved)
+}
+
+pub spec fn has_approved(approved: [Scheduled], batches: [Planned], state: State) -> Bool {
+  rows = approved_rows(state)
+  approved.size == rows.size and every at in 0..rows.size {
+    describes(approved[at], state, rows[at].0, rows[at].1)
+      and is_start_of(approved[at].start, rows[at].1, batches)
+  }
+}
+
+pub spec fn describes(scheduled: Scheduled, state: State, id: Str, row: Changeover) -> Bool {
+  scheduled.id == id
+    and identical(scheduled.changes, row.changes)
+    and are_answers_to(scheduled.answers, state, id)
+    and every earlier: Text {
+      scheduled.after.has(earlier)
+        == ((any named in row.after { named == earlier })
+          and state.changeovers.row(earlier)?.status != :begun)
+    }
+}
+
+// A changeover whose batch is gone starts past the end.
+pub spec fn is_start_of(start: Int, row: Changeover, batches: [Planned]) -> Bool {
+  if batches.get(start) is some(first) {
+    row.proposal?.choice.batch == first.code
+  } else {
+    start == batches.size
+      and every planned in batches { row.proposal?.choice.batch != planned.code }
+  }
+}
+
+pub spec fn are_answers_to(answers: Map<Text, Answer>, state: State, id: Str) -> Bool {
+  every customer: Text {
+    identical(answers.get(customer), state.answers.row((id, customer)))
+  }
+}
+
+// A module's history may be left out if it has no planned batch.
+pub spec fn has_begun(begun: Map<Text, List<Begun>>, batches: [Planned], state: State) -> Bool {
+  every planned in batches {
+    if begun.get(planned.batch.module) is some(history) {
+      is_history_of(history, state, planned.batch.module)
+    } else {
+      false
+    }
+  }
+}
+
+pub spec fn is_history_of(history: [Begun], state: State, module: Str) -> Bool {
+  (every begun in history {
+    has_begun_in(state, begun.id, module) and are_answers_to(begun.answers, state, begun.id)
+  })
+    and every id: Text {
+      if has_begun_in(state, id, module) {
+        any begun in history { begun.id == id }
+      }
+    }
+}
+
+pub spec fn has_begun_in(state: State, id: Str, module: Str) -> Bool {
+  state.changeovers.row(id) is some(row)
+    and row.status is :begun
+    and any change in row.changes { change.module == module }
+}

@@ -1,0 +1,136 @@
+// Gathers the saved tables into a Plan. Each step is proved to agree with faithful.stet.
+part of state
+
+pub fn State.plan(self) -> Plan {
+  claim faithful.is_plan_of(result, self)
+
+  batches = @planned_batches()
+  Plan {
+    parts: @parts.all().to_map(),
+    modules: @modules.all().to_map(),
+    contracts: @contracts.all().to_map(),
+    deliveries: @deliveries.all().values(),
+    approved: @approved_among(batches),
+    begun: @histories_of(batches),
+    batches,
+  }
+}
+
+// This sorts them itself, since a proof doesn't know that the index gives each batch just once.
+fn State.planned_batches(self) -> List<Planned> {
+  claim faithful.has_batches(result, self)
+
+  var batches = @batches.all().to_list().map(((code, batch)) => Planned { code, batch })
+  spec by_code = batches
+  prove every later in 0..by_code.size {
+    every earlier in 0..later { by_code[earlier].code < by_code[later].code }
+  }
+
+  batches.sort_by(planned => planned.batch.date)
+  prove is_permutation(batches, by_code)
+  prove every planned in batches { identical(@batches.row(planned.code), some(planned.batch)) }
+  prove every code: Text {
+    @batches.row(code) is none or any planned in by_code { planned.code == code }
+  }
+
+  prove every code: Text {
+    @batches.row(code) is none or any planned in batches { planned.code == code }
+  }
+
+  prove every later in 0..batches.size {
+    every earlier in 0..later { batches[earlier].batch.date <= batches[later].batch.date }
+  }
+
+  prove every later in 0..batches.size {
+    every earlier in 0..later {
+      if batches[earlier].batch.date == batches[later].batch.date {
+        batches[earlier].code < batches[later].code
+      }
+    }
+  }
+
+  batches
+}
+
+fn State.approved_among(self, batches: [Planned]) -> List<Scheduled> {
+  claim faithful.has_approved(result, batches, self)
+
+  @with_status(:approved).map(((id, row)) => @scheduled(id, row, start_of(row, batches)))
+}
+
+// If its batch is gone, it starts past the end, which safety.stet reports as a breach.
+fn start_of(row: Changeover, batches: [Planned]) -> Size {
+  claim faithful.is_start_of(result, row, batches)
+
+  batches.find_where(planned => row.proposal?.choice.batch == planned.code) else batches.size
+}
+
+// A changeover as it would be in the plan, if it started with the batch at position `start`.
+pub fn State.scheduled(self, id: Str, row: Changeover, start: Size) -> Scheduled {
+  claim faithful.describes(result, self, id, row) and result.start == start
+
+  after = row.after.filter_map(earlier => {
+    if @changeovers.get(earlier)?.status == :begun { none } else { "{earlier}" }
+  })
+
+  Scheduled { id, start, changes: row.changes, after, answers: @answers_to(id) }
+}
+
+// Each customer's answer to a changeover.
+pub fn State.answers_to(self, id: Str) -> Map<Text, Answer> {
+  claim faithful.are_answers_to(result, self, id)
+
+  Map.of(@answers.all().under(id).to_list(), (((_, customer), answer)) => (customer, answer))
+}
+
+// The changeovers that have begun in each module that has a planned batch.
+fn State.histories_of(self, batches: [Planned]) -> Map<Text, List<Begun>> {
+  claim faithful.has_begun(result, batches, self)
+
+  var gathered = Map<Text, Begun>(), by_module = Map<Text, List<Begun>>()
+  for done, planned in batches {
+    invariant @are_gathered(gathered)
+    invariant every module, history in by_module { faithful.is_history_of(history, self, module) }
+    invariant every earlier in batches[..done] { by_module.has(earlier.batch.module) }
+
+    module = planned.batch.module
+    if not by_module.has(module) { by_module[module] = @history_of(module, edit gathered) }
+  }
+
+  by_module
+}
+
+spec fn State.are_gathered(self, gathered: Map<Text, Begun>) -> Bool {
+  every id, begun in gathered {
+    begun.id == id and faithful.are_answers_to(begun.answers, self, id)
+  }
+}
+
+// `gathered` is by id, so that a changeover's answers are gathered once for all of its modules.
+fn State.history_of(self, module: Str, edit gathered: Map<Text, Begun>) -> List<Begun> {
+  proved require @are_gathered(gathered)
+  claim @are_gathered(gathered)
+  claim faithful.is_history_of(result, self, module)
+
+  var history = List<Begun>()
+  ids = @changeovers.all_with_key(it => it.begun_in, module).keys()
+  prove every id in ids { faithful.has_begun_in(self, id, module) }
+  prove every id: Text {
+    if faithful.has_begun_in(self, id, module) { ids.has(id) }
+  }
+
+  for done, id in ids {
+    invariant @are_gathered(gathered)
+    invariant history.size == done
+    invariant every at in 0..done {
+      history[at].id == ids[at] and faithful.are_answers_to(history[at].answers, self, ids[at])
+    }
+
+    history.push(gathered.get_or_insert_by(id, () => Begun {
+      id,
+      answers: Frozen.of(@answers_to(id)),
+    }))
+  }
+
+  history
+}
