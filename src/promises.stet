@@ -2,7 +2,7 @@
 // agree with it, so it mustn't call the code's helpers.
 import ./changeover { Change }
 import ./consent { Answer }
-import ./factory { Batch }
+import ./factory { Batch, Contract }
 import ./plan { Plan, Scheduled }
 
 pub spec fn are_kept(plan: Plan) -> Bool {
@@ -32,10 +32,14 @@ pub spec fn all_consent(plan: Plan, batch: Batch, answers: Map<Text, Answer>) ->
   every customer in batch.customers { consents(plan, batch, customer, answers) }
 }
 
-// A customer has signed only if they agreed to a notice that showed the change to this module.
 pub spec fn consents(plan: Plan, batch: Batch, customer: Str, answers: Map<Text, Answer>) -> Bool {
-  contract = plan.contracts.get(customer) else return false
-  has_signed = answers.get(customer) is some(answer)
+  is_enough(answers.get(customer), plan.contracts.get(customer), batch)
+}
+
+// A customer has signed only if they agreed to a notice that showed the change to this module.
+pub spec fn is_enough(said: Answer?, terms: Contract?, batch: Batch) -> Bool {
+  contract = terms else return false
+  has_signed = said is some(answer)
     and answer.agrees
     and (answer.modules is some(shown) and any module in shown.value { module == batch.module })
     and (answer.from else batch.date) <= batch.date
@@ -43,7 +47,7 @@ pub spec fn consents(plan: Plan, batch: Batch, customer: Str, answers: Map<Text,
     none => false
     some(:notice) => true
     some(:signature) => has_signed
-    some(:samples) => has_signed and answers.get(customer)?.samples is not none
+    some(:samples) => has_signed and said?.samples is not none
   }
 }
 

@@ -5,6 +5,7 @@ import error
 import time { Date }
 import server/saved_state { Tx }
 import server/store
+import ./agreement
 import ./changeover { Change, Changeover, Status }
 import ./consent { Answer }
 import ./factory { Batch, Built, Code, Contract, Delivery, Module, Part }
@@ -13,6 +14,7 @@ import ./plan { Begun, Plan, Planned, Scheduled }
 import ./promises
 import ./roles { Action, Role }
 import ./safety { Breach }
+import ./saved_promises
 
 pub data BatchIndexes { production_order: store.Index<(Date, Text)> }
 
@@ -198,7 +200,15 @@ pub fn State.breach_since(self, before: State) -> Breach? {
     and deliveries.all_changes(before.deliveries, (_, _, _) => false)
     and changeovers.all_changes(before.changeovers, (_, _, _) => false)
     and answers.all_changes(before.answers, (_, was, now) => consent.is_filled_in(was, now))
-  if is_unchanged { none } else { safety.find_breach(@plan()) }
+  if is_unchanged { none } else { @find_breach() }
+}
+
+fn State.find_breach(self) -> Breach? {
+  claim (result is none) == saved_promises.are_kept(self)
+
+  plan = @plan()
+  proof agreement.same_promises(plan, self)
+  safety.find_breach(plan)
 }
 
 // Fails with 400 unless the request's `field` names a part that exists.

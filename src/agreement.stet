@@ -1,0 +1,264 @@
+// Lemmas: a faithful Plan keeps the promises exactly when the tables that it came from do.
+import ./changeover { Changeover }
+import ./factory { Batch }
+import ./faithful
+import ./consent { Answer }
+import ./plan { Plan, Planned, Scheduled }
+import ./promises
+import ./saved_promises as saved
+import ./state { State }
+
+pub proof fn same_promises(plan: Plan, state: State) {
+  require faithful.is_plan_of(plan, state)
+  claim promises.are_kept(plan) == saved.are_kept(state)
+
+  same_consent(plan, state)
+  same_starts(plan, state)
+  same_supply(plan, state)
+}
+
+proof fn same_order(batches: [Planned], state: State, first: Int, second: Int) {
+  require faithful.has_batches(batches, state),
+    0 <= first < batches.size,
+    0 <= second < batches.size
+  claim saved.comes_by(state, batches[first].code, batches[second].code) == (first <= second)
+}
+
+proof fn same_start(batches: [Planned], state: State, row: Changeover, start: Int, at: Int) {
+  require faithful.has_batches(batches, state), faithful.is_start_of(start, row, batches)
+  require row.status is :approved, 0 <= at < batches.size
+  claim saved.starts_by(state, row, batches[at].code) == (start <= at)
+
+  if 0 <= start < batches.size { same_order(batches, state, start, at) }
+}
+
+proof fn same_per_module(plan: Plan, state: State, module: Str, part: Str, at: Int) {
+  require faithful.is_plan_of(plan, state), 0 <= at < plan.batches.size
+  claim promises.per_module(plan, module, part, at)
+    == saved.per_module(state, module, part, plan.batches[at].code)
+
+  code = plan.batches[at].code
+  rows = faithful.approved_rows(state)
+  prove every n in 0..rows.size {
+    promises.effect_at(plan.approved[n], module, part, at)
+      == saved.effect_at(state, rows[n].1, module, part, code)
+  } by {
+    same_start(plan.batches, state, rows[n].1, plan.approved[n].start, at)
+  }
+
+  prove plan.approved.map(scheduled => promises.effect_at(scheduled, module, part, at))
+    == rows.map(((_, row)) => saved.effect_at(state, row, module, part, code))
+  prove plan.approved.sum(scheduled => promises.effect_at(scheduled, module, part, at))
+    == rows.sum(((_, row)) => saved.effect_at(state, row, module, part, code))
+  prove rows.sum(((_, row)) => saved.effect_at(state, row, module, part, code))
+    == state.changeovers.entries()
+      .sum(((_, row)) => saved.effect_at(state, row, module, part, code))
+}
+
+pub proof fn same_stock(plan: Plan, state: State, part: Str, at: Int) {
+  require faithful.is_plan_of(plan, state), 0 <= at < plan.batches.size
+  claim promises.stock_after(plan, part, at)
+    == saved.stock_after(state, part, plan.batches[at].code)
+
+  same_use(plan, state, part, at)
+  date = plan.batches[at].batch.date
+  prove plan.deliveries.filter(delivery => delivery.part == part).sum(delivery => {
+    if delivery.date <= date { Int(delivery.quantity) } else { 0 }
+  })
+    == state.deliveries.entries().sum(((_, delivery)) => {
+      if delivery.part == part and delivery.date <= date { Int(delivery.quantity) } else { 0 }
+    })
+}
+
+proof fn same_use(plan: Plan, state: State, part: Str, at: Int) {
+  require faithful.is_plan_of(plan, state), 0 <= at < plan.batches.size
+  claim range_list(0, at + 1).sum(earlier => promises.used_by(plan, part, earlier))
+    == state.batches.entries()
+      .sum(((other, _)) => saved.used_by(state, part, other, plan.batches[at].code))
+
+  code = plan.batches[at].code
+  prove every n in 0..plan.batches.size {
+    saved.used_by(state, part, plan.batches[n].code, code)
+      == if n <= at { promises.used_by(plan, part, n) } else { 0 }
+  } by {
+    same_order(plan.batches, state, n, at)
+    same_per_module(plan, state, plan.batches[n].batch.module, part, n)
+  }
+
+  prove plan.batches[..at + 1].map(planned => saved.used_by(state, part, planned.code, code))
+    == range_list(0, at + 1).map(earlier => promises.used_by(plan, part, earlier))
+  prove plan.batches[at + 1..].sum(planned => saved.used_by(state, part, planned.code, code)) == 0
+  prove plan.batches.sum(planned => saved.used_by(state, part, planned.code, code))
+    == range_list(0, at + 1).sum(earlier => promises.used_by(plan, part, earlier))
+  permutation_sum(
+    plan.batches,
+    state.batches.entries().map(((other, batch)) => Planned { code: other, batch }),
+    planned => saved.used_by(state, part, planned.code, code),
+  )
+}
+
+proof fn same_shortage(plan: Plan, state: State, part: Str) {
+  require faithful.is_plan_of(plan, state)
+  claim promises.never_runs_out(plan, part) == saved.never_runs_out(state, part)
+
+  prove every at in 0..plan.batches.size {
+    promises.stock_after(plan, part, at) == saved.stock_after(state, part, plan.batches[at].code)
+  } by {
+    same_stock(plan, state, part, at)
+  }
+}
+
+proof fn same_supply(plan: Plan, state: State) {
+  require faithful.is_plan_of(plan, state)
+  claim (every scheduled in plan.approved { promises.is_supplied(plan, scheduled) })
+    == saved.are_all_supplied(state)
+
+  prove every part: Text {
+    promises.never_runs_out(plan, part) == saved.never_runs_out(state, part)
+  } by {
+    same_shortage(plan, state, part)
+  }
+
+  rows = faithful.approved_rows(state)
+  prove every n in 0..rows.size {
+    promises.is_supplied(plan, plan.approved[n])
+      == every change in rows[n].1.changes { saved.has_stock(state, change) }
+  }
+}
+
+proof fn same_force(plan: Plan, state: State, id: Str, at: Int) {
+  require faithful.is_plan_of(plan, state), 0 <= at < plan.batches.size
+  claim promises.starts_by(plan, id, at)
+    == (state.changeovers.row(id) is some(row)
+      and saved.starts_by(state, row, plan.batches[at].code))
+
+  rows = faithful.approved_rows(state)
+  prove every n in 0..rows.size {
+    saved.starts_by(state, rows[n].1, plan.batches[at].code) == (plan.approved[n].start <= at)
+  } by {
+    same_start(plan.batches, state, rows[n].1, plan.approved[n].start, at)
+  }
+
+  lists_approved(state)
+}
+
+proof fn lists_approved(state: State) {
+  claim every (id, row) in faithful.approved_rows(state) {
+    identical(state.changeovers.row(id), some(row)) and row.status is :approved
+  }
+
+  claim every id: Text {
+    if state.changeovers.row(id)?.status == :approved {
+      any (found, _) in faithful.approved_rows(state) { found == id }
+    }
+  }
+}
+
+proof fn same_good_start(plan: Plan, state: State, scheduled: Scheduled, row: Changeover) {
+  require faithful.is_plan_of(plan, state), faithful.describes(scheduled, state, scheduled.id, row)
+  require faithful.is_start_of(scheduled.start, row, plan.batches)
+  claim promises.starts_well(plan, scheduled) == saved.starts_well(state, row)
+
+  at = scheduled.start
+  if plan.batches.get(at) is some(first) {
+    prove every id: Text {
+      saved.is_in_force(state, id, first.code)
+        == (state.changeovers.row(id)?.status == :begun or promises.starts_by(plan, id, at))
+    } by {
+      same_force(plan, state, id, at)
+    }
+
+    prove every module: Text, part: Text {
+      promises.per_module(plan, module, part, at)
+        == saved.per_module(state, module, part, first.code)
+    } by {
+      same_per_module(plan, state, module, part, at)
+    }
+
+    prove every change in row.changes {
+      promises.fits(plan, change, at) == saved.fits(state, change, first.code)
+    }
+
+    prove (every id in scheduled.after { promises.starts_by(plan, id, at) })
+      == every id in row.after { saved.is_in_force(state, id, first.code) }
+  }
+}
+
+proof fn same_starts(plan: Plan, state: State) {
+  require faithful.is_plan_of(plan, state)
+  claim (every scheduled in plan.approved { promises.starts_well(plan, scheduled) })
+    == saved.all_start_well(state)
+
+  rows = faithful.approved_rows(state)
+  prove every n in 0..rows.size {
+    promises.starts_well(plan, plan.approved[n]) == saved.starts_well(state, rows[n].1)
+  } by {
+    same_good_start(plan, state, plan.approved[n], rows[n].1)
+  }
+}
+
+proof fn same_answers(plan: Plan, state: State, batch: Batch, id: Str, answers: Map<Text, Answer>) {
+  require faithful.has_catalog(plan, state), faithful.are_answers_to(answers, state, id)
+  claim promises.all_consent(plan, batch, answers) == saved.all_consent(state, batch, id)
+}
+
+proof fn same_history(plan: Plan, state: State, at: Int) {
+  require faithful.is_plan_of(plan, state), 0 <= at < plan.batches.size
+  claim promises.consents_to_begun(plan, plan.batches[at].batch) == every id: Text {
+    if faithful.has_begun_in(state, id, plan.batches[at].batch.module) {
+      saved.all_consent(state, plan.batches[at].batch, id)
+    }
+  }
+
+  batch = plan.batches[at].batch
+  if plan.begun.get(batch.module) is some(history) {
+    prove faithful.is_history_of(history, state, batch.module)
+    prove every begun in history {
+      promises.all_consent(plan, batch, begun.answers) == saved.all_consent(state, batch, begun.id)
+    } by {
+      same_answers(plan, state, batch, begun.id, begun.answers)
+    }
+  }
+}
+
+proof fn same_batch_consent(plan: Plan, state: State, at: Int) {
+  require faithful.is_plan_of(plan, state), 0 <= at < plan.batches.size
+  claim promises.has_all_consent(plan, at)
+    == every id: Text { saved.has_consent(state, plan.batches[at].code, id) }
+
+  Planned { code, batch } = plan.batches[at]
+  rows = faithful.approved_rows(state)
+  lists_approved(state)
+  same_history(plan, state, at)
+  prove identical(state.batches.row(code), some(batch))
+  prove every n in 0..rows.size {
+    saved.has_consent(state, code, rows[n].0)
+      == if plan.approved[n].start <= at
+          and (any change in plan.approved[n].changes { change.module == batch.module }) {
+            promises.all_consent(plan, batch, plan.approved[n].answers)
+          }
+  } by {
+    same_start(plan.batches, state, rows[n].1, plan.approved[n].start, at)
+    same_answers(plan, state, batch, rows[n].0, plan.approved[n].answers)
+  }
+
+  prove every id: Text {
+    if state.changeovers.row(id)?.status != :approved {
+      saved.has_consent(state, code, id)
+        == if faithful.has_begun_in(state, id, batch.module) { saved.all_consent(state, batch, id) }
+    }
+  }
+}
+
+proof fn same_consent(plan: Plan, state: State) {
+  require faithful.is_plan_of(plan, state)
+  claim (every at in 0..plan.batches.size { promises.has_all_consent(plan, at) })
+    == saved.have_all_consented(state)
+
+  prove every at in 0..plan.batches.size {
+    promises.has_all_consent(plan, at)
+      == every id: Text { saved.has_consent(state, plan.batches[at].code, id) }
+  } by {
+    same_batch_consent(plan, state, at)
+  }
+}
