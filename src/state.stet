@@ -15,6 +15,7 @@ import ./promises
 import ./roles { Action, Role }
 import ./safety { Breach }
 import ./saved_promises
+import ./shortcut
 
 pub data BatchIndexes { production_order: store.Index<(Date, Text)> }
 
@@ -65,6 +66,8 @@ pub type State {
 }
 
 pub State is store.Tables
+
+pub proof fn new_state_keeps_promises() { claim saved_promises.are_kept(State {}) }
 
 pub const database = saved_state.Database<State>.new()
 
@@ -180,6 +183,13 @@ pub fn State.next_batch(self) -> Text? {
 // count as an edit: it can only add consent, and the plan may rely on others that are still to be
 // filled in.
 pub fn State.breach_since(self, before: State) -> Breach? {
+  claim if result is not none { not saved_promises.are_kept(self) }
+  claim if result is none
+      and shortcut.is_edit_of(self, before)
+      and saved_promises.are_kept(before) {
+    saved_promises.are_kept(self)
+  }
+
   State {
     parts,
     modules,
@@ -200,7 +210,16 @@ pub fn State.breach_since(self, before: State) -> Breach? {
     and deliveries.all_changes(before.deliveries, (_, _, _) => false)
     and changeovers.all_changes(before.changeovers, (_, _, _) => false)
     and answers.all_changes(before.answers, (_, was, now) => consent.is_filled_in(was, now))
-  if is_unchanged { none } else { @find_breach() }
+  if not is_unchanged { return @find_breach() }
+  prove if shortcut.is_edit_of(self, before) { shortcut.has_same_plan(self, before) }
+  prove if shortcut.is_edit_of(self, before) { shortcut.has_same_consent(self, before) }
+  prove if shortcut.is_edit_of(self, before) and saved_promises.are_kept(before) {
+    saved_promises.are_kept(self)
+  } by {
+    shortcut.still_keeps_promises(self, before)
+  }
+
+  none
 }
 
 fn State.find_breach(self) -> Breach? {
@@ -347,7 +366,15 @@ pub State is saved_state.Stored {
     )
     proved require kept_covers_what_was_shown
 
-    tx.guard_rule("the plan keeps the promises", after.breach_since(before) is none)
+    // An honest edit can break this one, so it's checked. What's proved is that the check is
+    // enough.
+    has_no_breach = after.breach_since(before) is none
+    tx.guard_rule("the plan keeps the promises", has_no_breach)
+    if not tx.skips_proof {
+      proved require if has_no_breach and saved_promises.are_kept(before) {
+        saved_promises.are_kept(after)
+      }
+    }
 
     // The time that it takes to check the plan goes by these, so they're counted from the proposal
     // on. Then the quota can't refuse the answer that completes an approval.
