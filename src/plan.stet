@@ -1,4 +1,5 @@
 // The factory's future as one plain value, and the stock that it leads to.
+import ./advice
 import ./changeover { Change }
 import ./consent { Answer }
 import ./factory { Batch, Contract, Delivery, Module, Part }
@@ -22,6 +23,8 @@ pub fn Scheduled.alters(self, module: Str) -> Bool {
 
 // How many more of a part go into each of a module.
 pub fn Scheduled.extra(self, module: Str, part: Str) -> Int {
+  claim result == @changes.sum(change => promises.effect(change, module, part))
+
   @changes.sum(change => if change.module == module { change.extra(part) } else { 0 })
 }
 
@@ -119,6 +122,8 @@ pub fn Plan.per_module(self, module: Str, part: Str, at: Int) -> Int {
 // Whether a module with a planned batch has this part once all of the approved changeovers have
 // begun, and `wanted` too.
 pub fn Plan.still_uses(self, part: Str, wanted: Scheduled) -> Bool {
+  claim result == advice.is_still_used(self, wanted, part)
+
   steps = @steps_for(part) + wanted.steps_for(part)
   @batches.any(planned => {
     module = planned.batch.module

@@ -2,8 +2,10 @@
 import error
 import json { Json }
 import time { Date }
+import ./advice
 import ./factory { Code, Terms, Units, Yuan }
 import ./plan { Plan, Scheduled }
+import ./promises
 
 // `batch` is the first that can't be built, and `units` is how far the stock falls below zero.
 pub data Shortfall is Json { part: Code, batch: Text, units: Int }
@@ -23,7 +25,7 @@ pub data Outcome { shortfall: Shortfall? = none, purchase: Purchase? = none, scr
 
 // All that doesn't depend on the starting batch.
 pub type Supply {
-  part: Code,
+  pub readonly part: Code,
   terms: Terms,
   is_removed: Bool,
   is_retired: Bool,   // No module with a planned batch will use it, so what's left is scrap.
@@ -32,8 +34,46 @@ pub type Supply {
   late: Int,          // how many arrive after the last batch
 }
 
+pub spec fn Supply.is_for(self, plan: Plan, wanted: Scheduled) -> Bool {
+  count = plan.batches.size
+  count > 0
+    and plan.parts.get(@part)?.terms == @terms
+    and @is_removed == advice.is_old(wanted, @part)
+    and @is_retired == (@is_removed and not advice.is_still_used(plan, wanted, @part))
+    and @levels.size == count
+    and (every at in 0..count { @levels[at] == promises.stock_after(plan, @part, at) })
+    and @extras.size == count
+    and (every at in 0..count { @extras[at] == advice.extra_use(plan, wanted, @part, at) })
+    and @levels[count - 1] + @late == advice.left_over(plan, wanted, count, @part)
+}
+
 pub fn Supply.new(plan: Plan, wanted: Scheduled, part: Code) -> Supply {
+  claim result.part == part and result.is_for(plan, wanted)
+
   last = plan.batches.last() else panic("there's a batch to start with")
+  spec incoming = plan.deliveries.filter(delivery => delivery.part == part)
+  prove plan.deliveries
+      .filter(delivery => delivery.part == part and delivery.date > last.batch.date)
+      .sum(delivery => Int(delivery.quantity))
+    == incoming.sum(delivery => if delivery.date > last.batch.date {
+      Int(delivery.quantity)
+    } else {
+      0
+    })
+
+  prove incoming.sum(delivery => Int(delivery.quantity))
+    == incoming.sum(delivery => if delivery.date > last.batch.date {
+      Int(delivery.quantity)
+    } else {
+      0
+    })
+      + incoming.sum(delivery => if delivery.date <= last.batch.date {
+        Int(delivery.quantity)
+      } else {
+        0
+      })
+
+  prove advice.extra_use_before(plan, wanted, plan.batches.size, part, plan.batches.size) == 0
   is_removed = wanted.changes.any(change => change.remove?.part == part)
   Supply {
     part,
@@ -50,15 +90,71 @@ pub fn Supply.new(plan: Plan, wanted: Scheduled, part: Code) -> Supply {
   }
 }
 
-pub fn Supply.outcome(self, plan: Plan, start: Size, today: Date) -> Outcome {
-  var extra = 0, level = 0, lowest = 0, first_short: Int? = none
+// How the stock goes if the changeover starts with some batch. `lowest` is 0 if it's never short.
+data Course { first_short: Size?, lowest: Int, last: Int }
+
+spec fn Supply.levels_from(self, start: Int) -> [Int] {
+  range_list(0, @levels.size).map(at => @levels[at] - @extra_before(start, at + 1))
+}
+
+spec fn Supply.extra_before(self, start: Int, end: Int) -> Int {
+  range_list(0, end).sum(at => if start <= at { @extras.get(at) else 0 } else { 0 })
+}
+
+fn Supply.course(self, start: Size) -> Course {
+  claim result.first_short == @levels_from(start).find_where(level => level < 0)
+  claim if result.first_short is not none {
+    advice.is_short_by(@levels_from(start), -result.lowest) and result.lowest < 0
+  }
+
+  claim if @levels.size > 0 { result.last == @levels_from(start)[@levels.size - 1] }
+
+  spec stock = @levels_from(start)
+  var extra = 0, level = 0, lowest = 0, first_short: Size? = none
   for at, unchanged in @levels {
+    invariant extra == @extra_before(start, at)
+    invariant if at > 0 { level == stock[at - 1] }
+    invariant lowest <= 0 and every earlier in 0..at { lowest <= stock[earlier] }
+    invariant lowest == 0 or any earlier in 0..at { lowest == stock[earlier] }
+    invariant (first_short is none) == (lowest == 0)
+    invariant if first_short is some(first) {
+      first < at and stock[first] < 0 and every earlier in 0..first { stock[earlier] >= 0 }
+    }
+
     if at >= start { extra += @extras[at] }
     level = unchanged - extra
+    prove extra == @extra_before(start, at + 1)
+    prove level == stock[at]
     if level < 0 and first_short is none { first_short = at }
     lowest = min(lowest, level)
   }
 
+  Course { first_short, lowest, last: level }
+}
+
+proof fn Supply.has_levels(self, plan: Plan, wanted: Scheduled, start: Int) {
+  require @is_for(plan, wanted)
+  claim @levels_from(start) == advice.levels(plan, wanted, start, @part)
+  claim @levels_from(start)[@levels.size - 1] + @late
+    == advice.left_over(plan, wanted, start, @part)
+
+  prove every end in 0..=@levels.size {
+    @extra_before(start, end) == advice.extra_use_before(plan, wanted, start, @part, end)
+  }
+
+  prove advice.extra_use_before(plan, wanted, @levels.size, @part, @levels.size) == 0
+}
+
+pub fn Supply.outcome(self, plan: Plan, start: Size, today: Date) -> Outcome {
+  claim every wanted: Scheduled {
+    if succeeds and @is_for(plan, wanted) {
+      advice.is_right(result, plan, wanted, start, @part, today)
+    }
+  } by {
+    if @is_for(plan, wanted) { @has_levels(plan, wanted, start) }
+  }
+
+  Course { first_short, lowest, last } = @course(start)
   var outcome = Outcome {}
   if first_short is some(at) {
     short = plan.batches[at]
@@ -68,7 +164,8 @@ pub fn Supply.outcome(self, plan: Plan, start: Size, today: Date) -> Outcome {
     }
   }
 
-  left = level + @late + (outcome.purchase?.quantity else 0)
+  prove advice.meets_shortage(outcome, plan, @levels_from(start), @part, @terms, @is_removed, today)
+  left = last + @late + (outcome.purchase?.quantity else 0)
   if @is_retired and left > 0 {
     outcome.scrap = Scrap { part: @part, quantity: left, value: @value_of(left) }
   }
@@ -78,6 +175,21 @@ pub fn Supply.outcome(self, plan: Plan, start: Size, today: Date) -> Outcome {
 
 // Returns none if the part isn't an old one, or no order could bring enough in time.
 fn Supply.final_purchase(self, missing: Int, needed_by: Date, today: Date) -> Purchase? {
+  require missing > 0
+  claim if succeeds {
+    (result is not none) == (@is_removed and advice.can_order(missing, needed_by, @terms, today))
+  }
+
+  claim if succeeds and result is some(purchase) {
+    purchase.part == @part
+      and purchase.needed_by == needed_by
+      and purchase.quantity % @terms.pack_size == 0
+      and missing <= purchase.quantity < missing + @terms.pack_size
+      and purchase.cost.units == purchase.quantity * @terms.unit_cost.units
+  }
+
+  claim if succeeds and result is some(purchase) { advice.is_in_time(purchase, @terms, today) }
+
   if not @is_removed { return none }
   quantity = try Units.of(missing.round_up(@terms.pack_size))
   in_time = try needed_by.plus_days(-@terms.lead_days)

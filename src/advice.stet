@@ -1,0 +1,235 @@
+// What the comparison of starts has to tell purchasing and the planner. None of this runs, and it
+// mustn't call the code's helpers. `wanted` is a changeover that isn't in the plan yet, and `start`
+// is the position of the batch that it would start with.
+import time { Date }
+import ./factory { Terms }
+import ./plan { Plan, Scheduled }
+import ./promises
+import ./supply { Outcome, Purchase, Scrap }
+
+// How many more of a part the batch at position `at` uses, if it's changed.
+pub spec fn extra_use(plan: Plan, wanted: Scheduled, part: Str, at: Int) -> Int {
+  planned = plan.batches.get(at) else return 0
+  planned.batch.quantity
+    * wanted.changes.sum(change => promises.effect(change, planned.batch.module, part))
+}
+
+// The same for all of the changed batches before position `end`.
+pub spec fn extra_use_before(
+  plan: Plan,
+  wanted: Scheduled,
+  start: Int,
+  part: Str,
+  end: Int,
+) -> Int {
+  range_list(0, end).sum(at => if start <= at { extra_use(plan, wanted, part, at) } else { 0 })
+}
+
+// The stock after each batch, with no final purchase.
+pub spec fn levels(plan: Plan, wanted: Scheduled, start: Int, part: Str) -> [Int] {
+  range_list(0, plan.batches.size).map(at => {
+    promises.stock_after(plan, part, at) - extra_use_before(plan, wanted, start, part, at + 1)
+  })
+}
+
+// All that's in stock or on its way, less all that the planned batches use.
+pub spec fn left_over(plan: Plan, wanted: Scheduled, start: Int, part: Str) -> Int {
+  on_hand = if plan.parts.get(part) is some(known) { Int(known.stock) } else { 0 }
+  on_hand
+    + plan.deliveries
+      .filter(delivery => delivery.part == part)
+      .sum(delivery => Int(delivery.quantity))
+    - range_list(0, plan.batches.size).sum(at => promises.used_by(plan, part, at))
+    - extra_use_before(plan, wanted, start, part, plan.batches.size)
+}
+
+pub spec fn is_old(wanted: Scheduled, part: Str) -> Bool {
+  any change in wanted.changes { change.remove is some(fitting) and fitting.part == part }
+}
+
+// Whether a module with a planned batch has the part once every changeover has begun.
+pub spec fn is_still_used(plan: Plan, wanted: Scheduled, part: Str) -> Bool {
+  end = plan.batches.size
+  any planned in plan.batches {
+    promises.per_module(plan, planned.batch.module, part, end)
+        + promises.effect_at(wanted, planned.batch.module, part, end)
+      > 0
+  }
+}
+
+pub spec fn is_right(
+  outcome: Outcome,
+  plan: Plan,
+  wanted: Scheduled,
+  start: Int,
+  part: Str,
+  today: Date,
+) -> Bool {
+  terms = plan.parts.get(part)?.terms else return false
+  is_retired = is_old(wanted, part) and not is_still_used(plan, wanted, part)
+  left = left_over(plan, wanted, start, part) + (outcome.purchase?.quantity else 0)
+  meets_shortage(
+    outcome,
+    plan,
+    levels(plan, wanted, start, part),
+    part,
+    terms,
+    is_old(wanted, part),
+    today,
+  ) and is_scrap(outcome.scrap, part, terms, if is_retired { left } else { 0 })
+}
+
+// ## Shortages and final purchases
+
+// Whether the stock falls by just this many below zero.
+pub spec fn is_short_by(stock: [Int], units: Int) -> Bool {
+  (every level in stock { level + units >= 0 }) and any level in stock { level + units == 0 }
+}
+
+// A shortage is made up by a final purchase if that can be done, and is reported otherwise.
+pub spec fn meets_shortage(
+  outcome: Outcome,
+  plan: Plan,
+  stock: [Int],
+  part: Str,
+  terms: Terms,
+  is_for_old: Bool,
+  today: Date,
+) -> Bool {
+  first = stock.find_where(level => level < 0)
+    else return outcome.purchase is none and outcome.shortfall is none
+  short = plan.batches.get(first) else return false
+  match (outcome.purchase, outcome.shortfall) {
+    (some(purchase), none) => is_for_old
+      and purchase.part == part
+      and purchase.needed_by == short.batch.date
+      and is_just_enough(purchase, stock, terms)
+      and is_in_time(purchase, terms, today)
+    (none, some(shortfall)) => shortfall.part == part
+      and shortfall.batch == short.code
+      and is_short_by(stock, shortfall.units)
+      and not (is_for_old and can_order(shortfall.units, short.batch.date, terms, today))
+    else => false
+  }
+}
+
+// It's whole packs, and enough for every batch, which one pack fewer wouldn't be.
+pub spec fn is_just_enough(purchase: Purchase, stock: [Int], terms: Terms) -> Bool {
+  purchase.quantity % terms.pack_size == 0
+    and (every level in stock { level + purchase.quantity >= 0 })
+    and (any level in stock { level + purchase.quantity - terms.pack_size < 0 })
+    and purchase.cost.units == purchase.quantity * terms.unit_cost.units
+}
+
+// Whether the supplier takes an order on day `ordered`, and delivers it by `needed_by`.
+pub spec fn arrives(ordered: Int, needed_by: Date, terms: Terms) -> Bool {
+  ordered + terms.lead_days <= needed_by.day_number()
+    and if terms.last_order_date is some(last) { ordered <= last.day_number() }
+}
+
+// `order_by` is the last day that would do, and it hasn't passed.
+pub spec fn is_in_time(purchase: Purchase, terms: Terms, today: Date) -> Bool {
+  today <= purchase.order_by
+    and arrives(purchase.order_by.day_number(), purchase.needed_by, terms)
+    and not arrives(purchase.order_by.day_number() + 1, purchase.needed_by, terms)
+}
+
+pub spec fn can_order(units: Int, needed_by: Date, terms: Terms, today: Date) -> Bool {
+  arrives(today.day_number(), needed_by, terms)
+    and units <= 1_000_000_000 / terms.pack_size * terms.pack_size
+}
+
+// ## Scrap
+
+pub spec fn is_scrap(scrap: Scrap?, part: Str, terms: Terms, unwanted: Int) -> Bool {
+  found = scrap else return unwanted <= 0
+  found.part == part
+    and found.quantity == unwanted
+    and unwanted > 0
+    and found.value.units == unwanted * terms.unit_cost.units
+}
+
+// ## The harm that a wrong purchase would do
+
+// Whether `approved` is the plan once `wanted` is in it, as far as one part's stock goes.
+pub spec fn is_approval_of(
+  approved: Plan,
+  plan: Plan,
+  wanted: Scheduled,
+  part: Str,
+  purchase: Purchase?,
+) -> Bool {
+  identical(approved.parts, plan.parts)
+    and identical(approved.modules, plan.modules)
+    and identical(approved.batches, plan.batches)
+    and identical(approved.approved, plan.approved + [wanted])
+    and every date: Date {
+      arrived_by(approved, part, date)
+        == arrived_by(plan, part, date)
+          + if purchase is some(bought) and bought.needed_by <= date {
+            Int(bought.quantity)
+          } else {
+            0
+          }
+    }
+}
+
+pub spec fn arrived_by(plan: Plan, part: Str, date: Date) -> Int {
+  plan.deliveries.filter(delivery => delivery.part == part).sum(delivery => {
+    if delivery.date <= date { Int(delivery.quantity) } else { 0 }
+  })
+}
+
+// With its final purchase delivered on the day, a start that reports no shortage has none, by the
+// measure of the third promise. One that reports a shortage does have one.
+pub proof fn no_batch_goes_short(
+  outcome: Outcome,
+  plan: Plan,
+  wanted: Scheduled,
+  part: Str,
+  today: Date,
+  approved: Plan,
+) {
+  require is_right(outcome, plan, wanted, wanted.start, part, today)
+  require is_approval_of(approved, plan, wanted, part, outcome.purchase)
+  require every later in 0..plan.batches.size {
+    every earlier in 0..later {
+      plan.batches[earlier].batch.date <= plan.batches[later].batch.date
+    }
+  }
+
+  claim promises.never_runs_out(approved, part) == (outcome.shortfall is none)
+
+  stock = levels(plan, wanted, wanted.start, part)
+  prove every at in 0..plan.batches.size {
+    promises.stock_after(approved, part, at)
+      == stock[at]
+        + if outcome.purchase is some(bought) and bought.needed_by <= plan.batches[at].batch.date {
+          Int(bought.quantity)
+        } else {
+          0
+        }
+  } by {
+    adds_use(approved, plan, wanted, part, at + 1)
+  }
+}
+
+proof fn adds_use(approved: Plan, plan: Plan, wanted: Scheduled, part: Str, end: Int) {
+  require identical(approved.modules, plan.modules), identical(approved.batches, plan.batches)
+  require identical(approved.approved, plan.approved + [wanted])
+  claim range_list(0, end).sum(at => promises.used_by(approved, part, at))
+    == range_list(0, end).sum(at => promises.used_by(plan, part, at))
+      + extra_use_before(plan, wanted, wanted.start, part, end)
+
+  prove every at in 0..end {
+    promises.used_by(approved, part, at)
+      == promises.used_by(plan, part, at)
+        + if wanted.start <= at { extra_use(plan, wanted, part, at) } else { 0 }
+  } by {
+    if plan.batches.get(at) is some(planned) {
+      prove promises.per_module(approved, planned.batch.module, part, at)
+        == promises.per_module(plan, planned.batch.module, part, at)
+          + promises.effect_at(wanted, planned.batch.module, part, at)
+    }
+  }
+}
