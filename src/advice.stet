@@ -2,10 +2,11 @@
 // mustn't call the code's helpers. `wanted` is a changeover that isn't in the plan yet, and `start`
 // is the position of the batch that it would start with.
 import time { Date }
+import ./comparison { Choice, Start }
 import ./factory { Terms }
 import ./plan { Plan, Scheduled }
 import ./promises
-import ./supply { Outcome, Purchase, Scrap }
+import ./supply { Outcome, Purchase, Scrap, Shortfall }
 
 // How many more of a part the batch at position `at` uses, if it's changed.
 pub spec fn extra_use(plan: Plan, wanted: Scheduled, part: Str, at: Int) -> Int {
@@ -147,6 +148,67 @@ pub spec fn is_scrap(scrap: Scrap?, part: Str, terms: Terms, unwanted: Int) -> B
     and found.quantity == unwanted
     and unwanted > 0
     and found.value.units == unwanted * terms.unit_cost.units
+}
+
+// ## A whole start
+
+pub spec fn is_changed(wanted: Scheduled, part: Str) -> Bool {
+  is_old(wanted, part)
+    or any change in wanted.changes { change.add is some(fitting) and fitting.part == part }
+}
+
+pub spec fn is_about(outcome: Outcome, part: Str) -> Bool {
+  (if outcome.shortfall is some(found) { found.part == part })
+    and (if outcome.purchase is some(found) { found.part == part })
+    and (if outcome.scrap is some(found) { found.part == part })
+}
+
+// What a start says about one part.
+pub spec fn outcome_in(choice: Choice, shortages: [Shortfall], part: Str) -> Outcome {
+  Outcome {
+    shortfall: shortages.first_where(found => found.part == part),
+    purchase: choice.final_purchases.first_where(found => found.part == part),
+    scrap: choice.scrap.first_where(found => found.part == part),
+  }
+}
+
+// The most entries that it has for a part, in any of its lists.
+pub spec fn mentions(choice: Choice, shortages: [Shortfall], part: Str) -> Int {
+  max(
+    shortages.count(found => found.part == part),
+    max(
+      choice.final_purchases.count(found => found.part == part),
+      choice.scrap.count(found => found.part == part),
+    ),
+  )
+}
+
+pub spec fn adds_up(choice: Choice) -> Bool {
+  choice.purchase_cost.units == choice.final_purchases.sum(purchase => purchase.cost.units)
+    and choice.scrap_value.units == choice.scrap.sum(scrap => scrap.value.units)
+}
+
+// It's right about each part that the changeover removes or adds, says so once, and names no other.
+pub spec fn has_right_figures(
+  found: Start,
+  plan: Plan,
+  wanted: Scheduled,
+  start: Int,
+  today: Date,
+) -> Bool {
+  first = plan.batches.get(start) else return false
+  (choice, shortages) = (found.choice, found.obstacles.shortages)
+  choice.batch == first.code
+    and choice.date == first.batch.date
+    and adds_up(choice)
+    and every part: Text {
+      if is_changed(wanted, part) {
+        mentions(choice, shortages, part) <= 1
+          and is_right(outcome_in(choice, shortages, part), plan, wanted, start, part, today)
+      } else {
+        mentions(choice, shortages, part) == 0
+      }
+    }
 }
 
 // ## The harm that a wrong purchase would do

@@ -3,10 +3,11 @@
 import format { Flat }
 import json { Json }
 import time { Date }
+import ./advice
 import ./consent
 import ./factory { Code, Yuan }
 import ./plan { Plan, Scheduled }
-import ./supply { Purchase, Scrap, Shortfall, Supply }
+import ./supply { Outcome, Purchase, Scrap, Shortfall, Supply }
 
 // What purchasing and quality sign for, and the planner is given.
 pub data Choice is Json {
@@ -39,23 +40,63 @@ pub fn Start.is_possible(self) -> Bool { @obstacles == Obstacles {} }
 // All that doesn't depend on the starting batch. Each Map has the position of the last batch that
 // has that trouble, since a start at or before it has it too.
 pub type Comparison {
-  plan: read Plan,
-  wanted: read Scheduled,
-  today: Date,
+  pub readonly plan: read Plan,
+  pub readonly wanted: read Scheduled,
+  pub readonly today: Date,
   supplies: List<Supply> = [],
   last_refused: Map<Text, Int> = Map(),
   last_without_consent: Map<Text, Int> = Map(),
   last_misfit: Map<Place, Int> = Map(),
 }
+  claim @plan.batches.is_empty() or are_supplies_for(@supplies, @plan, @wanted)
+
+// There's one for each part that the changeover removes or adds.
+spec fn are_supplies_for(supplies: [Supply], plan: Plan, wanted: Scheduled) -> Bool {
+  (every stock in supplies { stock.is_for(plan, wanted) })
+    and supplies.all_distinct(stock => stock.part)
+    and every part: Text {
+      advice.is_changed(wanted, part) == any stock in supplies { stock.part == part }
+    }
+}
+
+fn supplies_for(plan: Plan, wanted: Scheduled) -> List<Supply> {
+  claim are_supplies_for(result, plan, wanted)
+
+  parts = changed_parts(wanted)
+  parts.map(part => Supply(plan, wanted, part))
+}
+
+fn changed_parts(wanted: Scheduled) -> List<Code> {
+  claim result.all_distinct(part => part)
+  claim every part: Text {
+    advice.is_changed(wanted, part) == any found in result { found == part }
+  }
+
+  var parts = List<Code>()
+  for done, change in wanted.changes {
+    invariant parts.all_distinct(part => part)
+    invariant every part: Text {
+      (any found in parts { found == part }) == any earlier in wanted.changes[..done] {
+        earlier.remove?.part == part or earlier.add?.part == part
+      }
+    }
+
+    if change.remove is some(fitting) { parts.push_unique(fitting.part) }
+    if change.add is some(fitting) { parts.push_unique(fitting.part) }
+  }
+
+  parts
+}
 
 // `wanted` is a changeover that isn't in the plan. Its `start` is ignored.
 pub fn Comparison.new(plan: Plan, wanted: Scheduled, today: Date) -> Comparison {
-  var comparison = Comparison { plan, wanted, today }, parts = Set<Code>()
-  if plan.batches.is_empty() { return comparison }
+  claim identical(result.plan, plan) and identical(result.wanted, wanted) and result.today == today
 
+  if plan.batches.is_empty() { return Comparison { plan, wanted, today } }
+
+  var comparison = Comparison { plan, wanted, today, supplies: supplies_for(plan, wanted) }
   for change in wanted.changes {
     for part in change.parts() {
-      if parts.add(part) { comparison.supplies.push(Supply(plan, wanted, part)) }
       place = Place { module: change.module, part }
       if last_misfit(plan, wanted, place) is some(at) { comparison.last_misfit[place] = at }
     }
@@ -91,6 +132,8 @@ fn last_misfit(plan: Plan, wanted: Scheduled, place: Place) -> Int? {
 
 // What it would mean to start with the batch at position `at`.
 pub fn Comparison.start_at(self, at: Size) -> Start {
+  claim if succeeds { advice.has_right_figures(result, @plan, @wanted, at, @today) }
+
   first = @plan.batches[at]
   var choice = Choice { batch: first.code, date: first.batch.date }
   var obstacles = Obstacles {
@@ -98,18 +141,32 @@ pub fn Comparison.start_at(self, at: Size) -> Start {
     misfits: @last_misfit.filter_map((place, last) => if last >= at { place } else { none }),
   }
 
-  for stock in @supplies {
-    outcome = stock.outcome(@plan, at, @today)
-    if outcome.shortfall is some(shortfall) { obstacles.shortages.push(shortfall) }
-    if outcome.purchase is some(purchase) {
-      choice.final_purchases.push(purchase)
-      choice.purchase_cost = add(choice.purchase_cost, purchase.cost)
+  for done, stock in @supplies {
+    invariant choice.batch == first.code
+      and choice.date == first.batch.date
+      and advice.adds_up(choice)
+    invariant every part: Text {
+      if any earlier in @supplies[..done] { earlier.part == part } {
+        advice.mentions(choice, obstacles.shortages, part) <= 1
+          and advice.is_right(
+            advice.outcome_in(choice, obstacles.shortages, part),
+            @plan,
+            @wanted,
+            at,
+            part,
+            @today,
+          )
+      } else {
+        advice.mentions(choice, obstacles.shortages, part) == 0
+      }
     }
 
-    if outcome.scrap is some(scrap) {
-      choice.scrap.push(scrap)
-      choice.scrap_value = add(choice.scrap_value, scrap.value)
-    }
+    outcome = stock.outcome(@plan, at, @today)
+    prove advice.is_right(outcome, @plan, @wanted, at, stock.part, @today)
+    prove every earlier in @supplies[..done] { earlier.part != stock.part }
+    prove advice.mentions(choice, obstacles.shortages, stock.part) == 0
+    prove advice.is_about(outcome, stock.part)
+    add_outcome(edit choice, edit obstacles.shortages, outcome)
   }
 
   var awaits = List<Text>()
@@ -122,6 +179,38 @@ pub fn Comparison.start_at(self, at: Size) -> Start {
   }
 
   Start { choice, obstacles, awaits }
+}
+
+fn add_outcome(edit choice: Choice, edit shortages: List<Shortfall>, outcome: Outcome) {
+  claim choice.batch == old choice.batch and choice.date == old choice.date
+  claim if succeeds and advice.adds_up(old choice) { advice.adds_up(choice) }
+  claim every part: Text {
+    if succeeds
+        and advice.is_about(outcome, part)
+        and advice.mentions(old choice, old shortages, part) == 0 {
+      advice.mentions(choice, shortages, part) <= 1
+        and advice.outcome_in(choice, shortages, part) == outcome
+    }
+  }
+
+  claim every part: Text, other: Text {
+    if succeeds and advice.is_about(outcome, part) and other != part {
+      advice.mentions(choice, shortages, other) == advice.mentions(old choice, old shortages, other)
+        and advice.outcome_in(choice, shortages, other)
+          == advice.outcome_in(old choice, old shortages, other)
+    }
+  }
+
+  if outcome.shortfall is some(shortfall) { shortages.push(shortfall) }
+  if outcome.purchase is some(purchase) {
+    choice.final_purchases.push(purchase)
+    choice.purchase_cost = add(choice.purchase_cost, purchase.cost)
+  }
+
+  if outcome.scrap is some(scrap) {
+    choice.scrap.push(scrap)
+    choice.scrap_value = add(choice.scrap_value, scrap.value)
+  }
 }
 
 fn add(a: Yuan, b: Yuan) -> Yuan { a.checked_add(b) else fail supply.too_much_money() }
