@@ -2,7 +2,7 @@
 // mustn't call the code's helpers. `wanted` is a changeover that isn't in the plan yet, and `start`
 // is the position of the batch that it would start with.
 import time { Date }
-import ./comparison { Choice, Start }
+import ./comparison { Choice, Obstacles, Start }
 import ./factory { Terms }
 import ./plan { Plan, Scheduled }
 import ./promises
@@ -209,6 +209,32 @@ pub spec fn has_right_figures(
         mentions(choice, shortages, part) == 0
       }
     }
+}
+
+// ## The ranking
+
+pub spec fn can_start_at(plan: Plan, wanted: Scheduled, at: Int) -> Bool {
+  plan.batches.get(at) is some(planned)
+    and any change in wanted.changes { change.module == planned.batch.module }
+}
+
+pub spec fn has_no_obstacle(start: Start) -> Bool {
+  Obstacles { shortages, refused_by, must_follow, misfits } = start.obstacles
+  shortages.is_empty() and refused_by.is_empty() and must_follow.is_empty() and misfits.is_empty()
+}
+
+pub spec fn units_short(start: Start) -> Int {
+  start.obstacles.shortages.sum(shortfall => shortfall.units)
+}
+
+// Whether the start at position `at` is better than the one at `other_at`.
+pub spec fn is_better(start: Start, at: Int, other: Start, other_at: Int) -> Bool {
+  (ours, theirs) = (start.choice, other.choice)
+  if has_no_obstacle(start) != has_no_obstacle(other) { return has_no_obstacle(start) }
+  if units_short(start) != units_short(other) { return units_short(start) < units_short(other) }
+  if ours.scrap_value != theirs.scrap_value { return ours.scrap_value < theirs.scrap_value }
+  if ours.purchase_cost != theirs.purchase_cost { return ours.purchase_cost < theirs.purchase_cost }
+  at < other_at
 }
 
 // ## The harm that a wrong purchase would do

@@ -20,9 +20,7 @@ pub fn assess(state: State, id: Str, row: Changeover, batch: Str, today: Date) -
 // Returns the batch of the best start, if any is possible.
 pub fn best_batch(state: State, id: Str, row: Changeover, today: Date) -> Text? {
   (plan, wanted) = (state.plan(), state.scheduled(id, row, 0))
-  comparison = Comparison(plan, wanted, today)
-  best = comparison.start_at(try comparison.ranking().first())
-  if best.is_possible() { best.choice.batch } else { none }
+  plan.batches[try Comparison(plan, wanted, today).best()].code
 }
 
 // Returns the proposed start, unless the proposal has gone stale: the start has become impossible,

@@ -35,7 +35,11 @@ pub data Obstacles is Json {
 // `awaits` has the customers who haven't yet given the consent that this start needs.
 pub data Start { choice: Choice, obstacles: Obstacles, awaits: List<Text> }
 
-pub fn Start.is_possible(self) -> Bool { @obstacles == Obstacles {} }
+pub fn Start.is_possible(self) -> Bool {
+  claim result == advice.has_no_obstacle(self)
+
+  @obstacles == Obstacles {}
+}
 
 // All that doesn't depend on the starting batch. Each Map has the position of the last batch that
 // has that trouble, since a start at or before it has it too.
@@ -215,26 +219,97 @@ fn add_outcome(edit choice: Choice, edit shortages: List<Shortfall>, outcome: Ou
 
 fn add(a: Yuan, b: Yuan) -> Yuan { a.checked_add(b) else fail supply.too_much_money() }
 
+type Rank = (Bool, Int, Int, Int, Size)
+
+fn Start.rank(self, at: Size) -> Rank {
+  claim is_rank_of(result, self, at)
+
+  units_short = @obstacles.shortages.sum(shortfall => shortfall.units)
+  (not @is_possible(), units_short, @choice.scrap_value.units, @choice.purchase_cost.units, at)
+}
+
+spec fn is_rank_of(rank: Rank, start: Start, at: Int) -> Bool {
+  rank.0 != advice.has_no_obstacle(start)
+    and rank.1 == advice.units_short(start)
+    and rank.2 == start.choice.scrap_value.units
+    and rank.3 == start.choice.purchase_cost.units
+    and rank.4 == at
+}
+
 // The positions of the batches that it could start with, best first. Those that are possible lead.
 // Then it goes by the units short, the value scrapped, the cost of final purchases and the date.
 pub fn Comparison.ranking(self) -> List<Size> {
-  var ranks = List<(Bool, Int, Int, Int, Size)>()
-  for at, planned in @plan.batches {
-    if not @wanted.alters(planned.batch.module) { continue }
-    start = @start_at(at)
-    units_short = start.obstacles.shortages.sum(shortfall => shortfall.units)
-    ranks.push(
-      (
-        not start.is_possible(),
-        units_short,
-        start.choice.scrap_value.units,
-        start.choice.purchase_cost.units,
-        at,
-      )
-    )
+  claim if succeeds {
+    every at: Size { result.has(at) == advice.can_start_at(@plan, @wanted, at) }
   }
 
-  ranks.sorted().map(rank => rank.4)
+  claim if succeeds { result.all_distinct(at => at) }
+  claim if succeeds {
+    every later in 0..result.size {
+      every earlier in 0..later {
+        if @start_at(result[earlier]) returns better {
+          if @start_at(result[later]) returns worse {
+            advice.is_better(better, result[earlier], worse, result[later])
+          }
+        }
+      }
+    }
+  }
+
+  var ranks = List<Rank>()
+  for at, planned in @plan.batches {
+    invariant every rank in ranks { rank.4 < at and advice.can_start_at(@plan, @wanted, rank.4) }
+    invariant every earlier in 0..at {
+      if advice.can_start_at(@plan, @wanted, earlier) {
+        any rank in ranks { rank.4 == earlier }
+      }
+    }
+
+    invariant ranks.all_distinct(rank => rank.4)
+    invariant every rank in ranks {
+      if @start_at(rank.4) returns start { is_rank_of(rank, start, rank.4) }
+    }
+
+    if @wanted.alters(planned.batch.module) { ranks.push(@start_at(at).rank(at)) }
+  }
+
+  ranks.sort()
+  prove ranks.all_distinct(rank => rank.4)
+  prove every rank in ranks {
+    if @start_at(rank.4) returns start { is_rank_of(rank, start, rank.4) }
+  }
+
+  prove every later in 0..ranks.size {
+    every earlier in 0..later { ranks[earlier] < ranks[later] }
+  }
+
+  ranks.map(rank => rank.4)
+}
+
+// The position of the best start, unless none is possible.
+pub fn Comparison.best(self) -> Size? {
+  claim if succeeds and result is some(best) {
+    advice.can_start_at(@plan, @wanted, best)
+      and if @start_at(best) returns chosen { advice.has_no_obstacle(chosen) }
+  }
+
+  // No start that could be made is passed over, for none or for one that scraps more.
+  claim every at: Size {
+    if succeeds and advice.can_start_at(@plan, @wanted, at) {
+      if @start_at(at) returns other {
+        if advice.has_no_obstacle(other) {
+          result is some(best)
+            and if @start_at(best) returns chosen {
+              chosen.choice.scrap_value <= other.choice.scrap_value
+                and (best == at or advice.is_better(chosen, best, other, at))
+            }
+        }
+      }
+    }
+  }
+
+  first = try @ranking().first()
+  if @start_at(first).is_possible() { first } else { none }
 }
 
 // A Start as it's sent.
