@@ -67,6 +67,19 @@ pub fn sign(edit state: State, edit tx: Tx, id: Str, proposal_id: Str) {
 // A refusal here would lose the customer's answer, and tell them of the maker's business. So this
 // can't fail, and if there's no room for the final purchases, it leaves the approval to a signer.
 pub fn approve_after_answer(edit state: State, edit tx: Tx, id: Str) fails nothing {
+  // Of what a notice shows, it alters only the status.
+  claim identical(state, State {
+    ..old state,
+    deliveries: state.deliveries,
+    changeovers: state.changeovers,
+  })
+
+  claim if (old state).changeovers.row(id) is some(row) {
+    identical(state.changeovers.row(id), some(row))
+      or (row.status is :proposed
+        and state.changeovers.row(id) == Changeover { ..row, status: :approved })
+  }
+
   choice = ready_choice(state, id, factory.date_at(tx.now)) else return
   if state.has_room_for_deliveries(choice.final_purchases.size) {
     record_approval(edit state, edit tx, id, choice)

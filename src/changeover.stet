@@ -120,13 +120,17 @@ pub fn Changeover.modules_under(self, contract: Contract) -> List<Code> {
       == (contract.modules.has(module) and any change in @changes { change.module == module })
   }
 
-  Set.of(@changes_under(contract).map(change => change.module)).keys().sorted()
+  modules_of(@changes_under(contract))
+}
+
+pub fn modules_of(changes: [Change]) -> List<Code> {
+  Set.of(changes.map(change => change.module)).keys().sorted()
 }
 
 // The most that a contract requires for any of the changed modules. It's none if it has none of
 // them.
 pub fn Changeover.requirement_under(self, contract: Contract) -> Requirement? {
-  requirements = @changes.filter_map(change => contract.modules.get(change.module))
+  requirements = @changes_under(contract).filter_map(change => contract.modules.get(change.module))
   requirements.max_by(requirement => Int(requirement))
 }
 

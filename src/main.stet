@@ -18,6 +18,7 @@ import ./deliveries
 import ./instructions
 import ./notices
 import ./people
+import ./privacy
 import ./production
 import ./reopening
 import ./roles

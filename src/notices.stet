@@ -6,7 +6,7 @@ import server/http { Request, Response, SignedIn }
 import server/verbs { Verbs }
 import ./access
 import ./approval
-import ./changeover { Change, Changeover }
+import ./changeover { Change, Changeover, Status }
 import ./consent { Answer }
 import ./factory { Code, Requirement }
 import ./listing { Listing, Wanted }
@@ -20,10 +20,10 @@ pub fn add_routes(edit router: http.Router<Text>) {
 }
 
 // All that a customer is told: the changes to the modules that they buy, and their own part in it.
-data Notice is Json {
+pub data Notice is Json {
   id: Text,
   title: Text,
-  status: Text,
+  status: Status,
   changes: List<Change>,
   requires: Requirement,
   samples_sent: Code?,
@@ -36,7 +36,7 @@ fn notice_for(state: State, customer: Str, id: Str, found: Changeover) -> Notice
   Notice {
     id,
     title: found.title,
-    status: found.status.name,
+    status: found.status,
     changes: found.changes_under(contract),
     requires: try found.requirement_under(contract),
     samples_sent: state.samples.get((id, customer)),
@@ -45,12 +45,12 @@ fn notice_for(state: State, customer: Str, id: Str, found: Changeover) -> Notice
 }
 
 // A changeover that doesn't affect the customer gets 404, as if it didn't exist.
-fn find_notice(state: State, customer: Str, id: Str) -> Notice {
+pub fn find_notice(state: State, customer: Str, id: Str) -> Notice {
   error.found(notice_for(state, customer, id, error.found(state.changeovers.get(id))))
 }
 
-fn check_not_withdrawn(state: State, id: Str) {
-  if state.changeovers.get(id)?.status is some(:withdrawn) {
+fn Notice.check_not_withdrawn(self) {
+  if @status is :withdrawn {
     fail error.conflict("it has been withdrawn", code: "withdrawn")
   }
 }
@@ -79,8 +79,7 @@ fn send_samples(
   sent: Samples,
 ) -> Response {
   access.write(request, caller, :inspect, (state, _) => {
-    _ = find_notice(state, customer, id)
-    check_not_withdrawn(state, id)
+    find_notice(state, customer, id).check_not_withdrawn()
     state.samples.put((id, customer), sent.lot)
     http.json_of(200, sent)
   })
@@ -90,27 +89,28 @@ data NewAnswer is Json { agrees: Bool, samples: Code? = none, from: Date? = none
 
 fn give_answer(caller: SignedIn<Text>, request: Request, id: Str, new: NewAnswer) -> Response {
   access.write_as_customer(request, caller, (state, tx, customer) => {
-    notice = find_notice(state, customer, id)
-    check_not_withdrawn(state, id)
-    if new.samples is not none and new.samples != notice.samples_sent {
-      fail error.conflict("that isn't the lot that you were last sent", code: "wrong_samples")
-    }
-
-    if new.agrees and notice.requires is :samples and new.samples is none {
-      fail error.conflict("your contract has you approve samples first", code: "needs_samples")
-    }
-
-    answer = Answer {
-      agrees: new.agrees,
-      samples: new.samples,
-      from: new.from,
-      by: tx.user_id,
-      at: tx.now,
-      modules: state.modules_shown(id, customer),
-    }
-
+    answer = find_notice(state, customer, id).check_answer(new, tx.user_id, tx.now)
     state.answers.put((id, customer), answer)
     approval.approve_after_answer(edit state, edit tx, id)
     http.json_of(200, find_notice(state, customer, id))
   })
+}
+
+// It's given only the notice, so that a refusal can't tell the customer anything else.
+fn Notice.check_answer(self, new: NewAnswer, by: Str, at: Moment) -> Answer {
+  claim if succeeds {
+    result.agrees == new.agrees and result.samples == new.samples and result.from == new.from
+  }
+
+  @check_not_withdrawn()
+  if new.samples is not none and new.samples != @samples_sent {
+    fail error.conflict("that isn't the lot that you were last sent", code: "wrong_samples")
+  }
+
+  if new.agrees and @requires is :samples and new.samples is none {
+    fail error.conflict("your contract has you approve samples first", code: "needs_samples")
+  }
+
+  modules = Frozen.of(changeover.modules_of(@changes))
+  Answer { agrees: new.agrees, samples: new.samples, from: new.from, by, at, modules }
 }
