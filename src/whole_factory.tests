@@ -1,0 +1,345 @@
+// Contracts, stock, deliveries, batches, answers and several changeovers all change at random
+// through the real server. The model in world.tests says which requests have to be refused, and
+// that all of the others have to work.
+import json { Json }
+import random
+import time { Date }
+import server/scenarios { Reply, wait }
+import ./changeover { Change, Fitting }
+import ./examples { day }
+import ./factory { Batch, Code, Delivery, Requirement }
+import ./scenes { Team, in_factory, ok, sign }
+import ./world { Harm, Said, Submitted, World }
+
+const parts: List<Code> = ["OLD", "NEW", "CHIP"]
+const modules: List<Code> = ["M", "N"]
+const customers: List<Code> = ["ACME", "BOLT", "CORE"]
+const today = 20
+
+// `seen` counts what has happened, to show that the runs get far enough.
+data Run { team: Team, rng: random.Rng, world: World = World {}, seen: Map<Text, Int> = Map() }
+
+fn Run.pick<T: Copy>(edit self, choices: [T]) -> T { choices[@rng.below(choices.size)] }
+fn Run.pick_date(edit self) -> Date { day(today + @pick([-1, 0, 9, 10, 11, 20])) }
+
+// `wanted` is the world as it would be if the request were accepted.
+fn Run.settle(edit self, reply: Reply, take wanted: World, refusal: Str = "breaks_changeover") {
+  if wanted.harm() is some(harm) {
+    expect reply.status() == 409 and reply.text_at("error") == refusal
+    @seen.increment(harm.name)
+  } else {
+    ok(reply)
+    @world = wanted
+  }
+}
+
+fn Run.put_batch(edit self, code: Str) {
+  buyers = Set.of([@pick(customers), @pick(customers)]).keys()
+  batch = Batch {
+    module: @pick(modules),
+    date: @pick_date(),
+    quantity: @pick([10, 20, 30]),
+    customers: buyers,
+  }
+
+  reply = @team.planner.put("/batches/{code}", json.encode(batch))
+  if not buyers.all(customer => @world.required.has((customer, batch.module))) {
+    expect reply.status() == 400
+    return
+  }
+
+  var wanted = copy @world
+  wanted.batches[code] = batch
+  @settle(reply, wanted)
+}
+
+fn Run.cancel_batch(edit self) {
+  var wanted = copy @world
+  code = @pick(wanted.batches.keys())
+  _ = wanted.batches.swap_remove(code)
+  @settle(@team.planner.delete("/batches/{code}"), wanted)
+}
+
+fn Run.build(edit self) {
+  code = @world.in_order()[0]
+  var wanted = copy @world
+  wanted.build(code)
+  reply = @team.planner.post("/batches/{code}/build", "")
+  if @world.batches[code].date > day(today) {
+    expect reply.text_at("error") == "too_early"
+  } else if wanted.stock.any((_, units) => units < 0) {
+    expect reply.text_at("error") == "too_few"
+  } else {
+    if reply.int_at("began.size") > 0 { @seen.increment("begun") }
+    expect wanted.harm() is none
+    @settle(reply, wanted)
+  }
+}
+
+fn Run.count_stock(edit self, part: Str) {
+  var wanted = copy @world
+  wanted.stock[part] = 10 * @rng.below(30)
+  body = json.object().put("stock", wanted.stock[part]).finish()
+  @settle(@team.purchasing.put("/parts/{part}/stock", body), wanted)
+}
+
+fn Run.edit_delivery(edit self) {
+  var wanted = copy @world
+  code = @pick(wanted.deliveries.keys() + ["D1", "D2"])
+  path = "/deliveries/{code}"
+  reply = match (wanted.deliveries.swap_remove(code), @rng.below(3)) {
+    (some(_), 0) => @team.purchasing.delete(path)
+    (some(arrived), 1) => {
+      wanted.stock[arrived.part] += arrived.quantity
+      @team.purchasing.post("{path}/receive", "")
+    }
+    else => {
+      wanted.deliveries[code] = Delivery {
+        part: @pick(parts),
+        date: @pick_date(),
+        quantity: @pick([10, 80]),
+      }
+
+      @team.purchasing.put(path, json.encode(wanted.deliveries[code]))
+    }
+  }
+
+  @settle(reply, wanted)
+}
+
+fn Run.put_contract(edit self, customer: Str) {
+  var wanted = copy @world, terms = Map<Text, Text>()
+  wanted.required.retain((key, _) => key.0 != customer)
+  for module in modules {
+    if @rng.below(6) == 0 { continue }
+    wanted.required[(customer, module)] = @pick(Requirement.all)
+    terms[module] = wanted.required[(customer, module)].name
+  }
+
+  reply = @team.admin.put("/customers/{customer}", json.object().put("modules", terms).finish())
+  if wanted.batches.any(
+    (_, batch) => batch.customers.has(customer) and not terms.has(batch.module)
+  ) {
+    expect reply.text_at("error") == "has_batches"
+  } else {
+    @settle(reply, wanted)
+  }
+}
+
+fn Run.submit(edit self) {
+  var changeover = Submitted { changes: [] }
+  for _ in 0..=@rng.below(3) {
+    (old_part, kind) = (@pick(parts), @rng.below(6))
+    new_part = @pick(parts.filter(part => part != old_part))
+    changeover.changes.push(Change {
+      module: @pick(modules),
+      remove: if kind == 0 { none } else { Fitting { part: old_part, quantity: 1 } },
+      add: if kind == 1 { none } else { Fitting { part: new_part, quantity: @pick([1, 2]) } },
+    })
+  }
+
+  changeover.after = @world.changeovers.keys().filter(_ => @rng.below(4) == 0)
+  body = json.object()
+    .put("title", "Any")
+    .put("changes", changeover.changes)
+    .put("after", changeover.after)
+  @world.changeovers[@team.engineer.post("/changeovers", body.finish()).text_at("id")] = changeover
+}
+
+data SentAnswer is Json { agrees: Bool, samples: Text?, from: Date? }
+
+fn Run.answer(edit self, id: Str, customer: Str) {
+  shown = @world.changeovers[id].changes
+    .map(change => "{change.module}")
+    .filter(module => @world.required.has((customer, module)))
+  said = Said {
+    agrees: @rng.below(8) > 0,
+    has_samples: @rng.below(5) > 0,
+    from: if @rng.below(3) == 0 { @pick_date() } else { none },
+    modules: shown,
+  }
+
+  _ = @team.quality.put("/changeovers/{id}/samples/{customer}", `{"lot":"L1"}`)
+  sent = SentAnswer {
+    agrees: said.agrees,
+    samples: if said.has_samples { "L1" } else { none },
+    from: said.from,
+  }
+
+  person = match customer {
+    "ACME" => @team.acme
+    "BOLT" => @team.bolt
+    else => @team.core
+  }
+
+  reply = person.put("/notices/{id}/answer", json.encode(sent))
+  if shown.is_empty() {
+    expect reply.status() == 404
+  } else if said.agrees
+      and not said.has_samples
+      and shown.any(module => @world.required[(customer, module)] is :samples) {
+    expect reply.text_at("error") == "needs_samples"
+  } else {
+    var wanted = copy @world
+    wanted.changeovers[id].said[customer] = said
+    @settle(reply, wanted, refusal: "consent_relied_on")
+    if @world.changeovers[id].stage is :undecided and reply.text_at("status") == "approved" {
+      @world = @as_proposed(id)
+      @seen.increment("approved by an answer")
+      @name_purchases()
+    }
+  }
+}
+
+data SeenPurchase is Json { part: Code, quantity: factory.Units, needed_by: Date }
+
+// The world as it would be if a changeover's proposal were approved.
+fn Run.as_proposed(self, id: Str) -> World {
+  report = @team.planner.get("/changeovers/{id}")
+  var wanted = copy @world
+  wanted.changeovers[id].stage = :approved(report.text_at("proposal.choice.batch"))
+  for bought in json.decode<List<SeenPurchase>>(report.json_at("proposal.choice.final_purchases")) {
+    wanted.deliveries["unnamed-{bought.part}"] = Delivery {
+      part: bought.part,
+      date: bought.needed_by,
+      quantity: bought.quantity,
+    }
+  }
+
+  wanted
+}
+
+// Gives the final purchases the codes that the server chose.
+fn Run.name_purchases(edit self) {
+  listed = @team.planner.get("/deliveries")
+  for at in 0..listed.int_at("items.size") {
+    code = listed.text_at("items.{at}.code")
+    if @world.deliveries.has(code) { continue }
+    bought = @world.deliveries.swap_remove("unnamed-{listed.text_at("items.{at}.part")}")
+    @world.deliveries[code] = bought else panic("nobody signed for that delivery")
+    @seen.increment("final purchase")
+  }
+
+  expect @world.deliveries.size == listed.int_at("items.size")
+}
+
+fn Run.try_to_approve(edit self, id: Str) {
+  code = @pick(@world.batches.keys())
+  named = if @rng.below(2) == 0 { json.object().put("batch", code) } else { json.object() }
+  proposed = @team.planner.post("/changeovers/{id}/proposal", named.finish())
+  if proposed.status() != 200 {
+    // This start needs no purchase unless it's short, so it has to do some harm.
+    var refused = copy @world
+    refused.changeovers[id].stage = :approved(code)
+    expect proposed.status() < 500 and refused.harm() is not none
+    return
+  }
+
+  wanted = @as_proposed(id)
+  ok(sign(@team.quality, id, proposed.text_at("proposal.id")))
+  status = sign(@team.purchasing, id, proposed.text_at("proposal.id")).text_at("status")
+  if wanted.harm() is some(harm) {
+    expect harm is :no_consent and status == "proposed"
+  } else {
+    expect status == "approved"
+    @world = wanted
+    @name_purchases()
+  }
+}
+
+fn Run.reopen(edit self, id: Str) {
+  var wanted = copy @world
+  wanted.changeovers[id].stage = :undecided
+  @settle(@team.quality.post("/changeovers/{id}/reopen", ""), wanted)
+}
+
+fn Run.step(edit self, number: Int) {
+  if number % 20 == 0 { @submit() }
+  if @world.batches.size < 3 { return @put_batch("B{number}") }
+
+  id = @pick(@world.changeovers.keys())
+  match (@rng.below(20), @world.changeovers[id].stage) {
+    (0, _) => @put_batch("B{number}")
+    (1..=2, _) => @put_batch(@pick(@world.batches.keys()))
+    (3, _) => @cancel_batch()
+    (4, _) => @build()
+    (5..=6, _) => @count_stock(@pick(parts))
+    (7, _) => @edit_delivery()
+    (8, _) => @put_contract(@pick(customers))
+    (9..=10, :approved(_)) => @reopen(id)
+    (9..=14, :undecided) => @try_to_approve(id)
+    else => @answer(id, @pick(customers))
+  }
+}
+
+// The server's stock, designs and statuses are the model's, and they do no harm.
+fn Run.audit(edit self) {
+  expect @world.harm() is none
+  (stock, designs) = (@team.planner.get("/parts"), @team.planner.get("/modules"))
+  for at in 0..parts.size {
+    expect stock.int_at("items.{at}.stock") == @world.stock[stock.text_at("items.{at}.code")]
+  }
+
+  for at, module in modules {
+    design = json.decode<Map<Text, Int>>(designs.json_at("items.{at}.parts"))
+    for part in parts {
+      expect (design.get(part) else 0) == (@world.fitted.get((module, part)) else 0)
+    }
+  }
+
+  listed = @team.planner.get("/changeovers")
+  for at in 0..@world.changeovers.size {
+    expect match (
+      @world.changeovers[listed.text_at("items.{at}.id")].stage,
+      listed.text_at("items.{at}.status"),
+    ) {
+      (:undecided, "open" | "proposed") | (:approved(_), "approved") | (:begun, "begun") => true
+      else => false
+    }
+  }
+
+  approved = @world.changeovers.values().filter(changeover => changeover.stage is :approved(_))
+  if approved.size >= 2 and approved.any(changeover => changeover.changes.size >= 2) {
+    @seen.increment("several changes in play")
+  }
+}
+
+fn Run.set_up(edit self) {
+  for code in ["B1", "B2", "B3", "B4"] { ok(@team.planner.delete("/batches/{code}")) }
+  for module in modules {
+    // With one of a part, a second removal relies on an addition between, declared or not.
+    design = Map.of(parts, part => ("{part}", @pick([1, 1, 2])))
+    ok(@team.engineer.put("/modules/{module}", json.object().put("parts", design).finish()))
+    for part, count in design { @world.fitted[(module, part)] = count }
+  }
+
+  for part in parts { @count_stock(part) }
+  for customer in customers { @put_contract(customer) }
+  @submit()
+  wait(24h * today)
+}
+
+test "a request is refused exactly when it would break a promise, with everything in play"
+    with scenarios {
+  set_time_limit(10m)
+  var seen = Map<Text, Int>()
+  for seed in 0..160 {
+    in_factory(team => {
+      var run = Run { team, rng: random.new(seed), seen }
+      run.set_up()
+      for number in 10..130 {
+        run.step(number)
+        run.audit()
+      }
+
+      seen = run.seen
+    })
+  }
+
+
+  // The factories were busy enough to put each promise at risk, in each way.
+  for harm in Harm.all { expect (seen.get(harm.name) else 0) >= 10 }
+  for event in ["begun", "final purchase", "approved by an answer", "several changes in play"] {
+    expect (seen.get(event) else 0) >= 10
+  }
+}

@@ -1,0 +1,136 @@
+// A plain model of the factory, written from SPEC.md and NOTES.md. It shares no logic with the
+// server, and finds a broken promise by building the batches one by one. whole_factory.tests drives
+// it.
+import time { Date }
+import ./changeover { Change }
+import ./examples { day, swap }
+import ./factory { Batch, Delivery, Requirement }
+
+pub data Said { agrees: Bool, has_samples: Bool, from: Date?, modules: List<Text> }
+pub type Stage = undecided | approved(Text) | begun  // An approved one has its first batch.
+
+pub data Submitted {
+  changes: List<Change>,
+  after: List<Text> = [],
+  stage: Stage = :undecided,
+  said: Map<Text, Said> = Map(),  // by customer
+}
+
+pub data World {
+  stock: Map<Text, Int> = Map(),
+  fitted: Map<(Text, Text), Int> = Map(),            // by module and part
+  required: Map<(Text, Text), Requirement> = Map(),  // by customer and module
+  batches: Map<Text, Batch> = Map(),
+  deliveries: Map<Text, Delivery> = Map(),
+  changeovers: Map<Text, Submitted> = Map(),
+}
+
+pub type Harm = no_start | out_of_order | misfit | no_consent | too_soon | shortage
+
+pub fn World.in_order(self) -> List<Text> {
+  @batches.keys().sorted().sorted_by(code => @batches[code].date)
+}
+
+// Begins the changeovers that start with this batch, and takes its parts from stock.
+pub fn World.build(edit self, code: Str) {
+  batch = @batches.swap_remove(code) else panic("it's planned")
+  for id in @changeovers.keys() {
+    if @changeovers[id].stage != :approved(code) { continue }
+    @changeovers[id].stage = :begun
+    for change in copy @changeovers[id].changes {
+      if change.remove is some(out) {
+        @fitted.get_or_insert((change.module, out.part), 0) -= out.quantity
+      }
+
+      if change.add is some(into) {
+        @fitted.get_or_insert((change.module, into.part), 0) += into.quantity
+      }
+    }
+  }
+
+  for (module, part), count in @fitted {
+    if module == batch.module { @stock[part] -= batch.quantity * count }
+  }
+}
+
+fn World.harm_to(self, customer: Str, batch: Batch, changeover: Submitted) -> Harm? {
+  requirement = @required[(customer, batch.module)]
+  if requirement is :notice { return none }
+  said = changeover.said.get(customer) else return :no_consent
+  if not said.agrees or not said.modules.has(batch.module) { return :no_consent }
+  if requirement is :samples and not said.has_samples { return :no_consent }
+  if said.from is some(first_day) and batch.date < first_day { :too_soon } else { none }
+}
+
+// The first harm that would come of building the plan as it stands.
+pub fn World.harm(self) -> Harm? {
+  var guarded = Set<Text>()
+  for _, changeover in @changeovers {
+    :approved(code) = changeover.stage else continue
+    first = @batches.get(code) else return :no_start
+    if not changeover.changes.any(change => change.module == first.module) { return :no_start }
+    for change in changeover.changes {
+      for fitting in [change.remove, change.add] { guarded.add(fitting?.part else continue) }
+    }
+  }
+
+  var future = copy self
+  for code in @in_order() {
+    batch = @batches[code]
+    future.build(code)
+    if future.fitted.any((_, count) => count < 0) { return :misfit }
+    for _, changeover in future.changeovers {
+      if changeover.stage is not :begun { continue }
+      if changeover.after.any(id => future.changeovers[id].stage is not :begun) {
+        return :out_of_order
+      }
+
+      if not changeover.changes.any(change => change.module == batch.module) { continue }
+      for customer in batch.customers {
+        if @harm_to(customer, batch, changeover) is some(harm) { return harm }
+      }
+    }
+
+    for part in guarded {
+      arrived = @deliveries.values()
+        .filter(delivery => delivery.part == part and delivery.date <= batch.date)
+      if future.stock[part] + arrived.sum(delivery => Int(delivery.quantity)) < 0 {
+        return :shortage
+      }
+    }
+  }
+
+  none
+}
+
+test "the model notices each kind of harm" {
+  var world = World {}
+  world.stock = Map.of_pairs([("OLD", 0), ("NEW", 9)])
+  world.required[("ACME", "TH")] = :signature
+  world.changeovers["first"] = Submitted {
+    changes: [swap("TH", "OLD", "NEW")],
+    stage: :approved("B1"),
+    after: ["other"],
+  }
+
+  world.changeovers["other"] = Submitted { changes: [] }
+  expect world.harm() == :no_start
+  world.batches["B1"] = Batch { module: "TH", date: day(5), quantity: 10, customers: ["ACME"] }
+  expect world.harm() == :misfit
+  world.fitted[("TH", "OLD")] = 1
+  expect world.harm() == :out_of_order
+  world.changeovers["other"].stage = :begun
+  expect world.harm() == :no_consent
+  world.changeovers["first"].said["ACME"] = Said {
+    agrees: true,
+    has_samples: false,
+    from: day(6),
+    modules: ["TH"],
+  }
+
+  expect world.harm() == :too_soon
+  world.batches["B1"].date = day(6)
+  expect world.harm() == :shortage
+  world.deliveries["D1"] = examples.delivery("NEW", 6, 1)
+  expect world.harm() is none
+}
