@@ -313,11 +313,5 @@ proof fn adds_use(approved: Plan, plan: Plan, wanted: Scheduled, part: Str, end:
     promises.used_by(approved, part, at)
       == promises.used_by(plan, part, at)
         + if wanted.start <= at { extra_use(plan, wanted, part, at) } else { 0 }
-  } by {
-    if plan.batches.get(at) is some(planned) {
-      prove promises.per_module(approved, planned.batch.module, part, at)
-        == promises.per_module(plan, planned.batch.module, part, at)
-          + promises.effect_at(wanted, planned.batch.module, part, at)
-    }
   }
 }

@@ -17,19 +17,10 @@ pub proof fn same_promises(plan: Plan, state: State) {
   same_supply(plan, state)
 }
 
-proof fn same_order(batches: [Planned], state: State, first: Int, second: Int) {
-  require faithful.has_batches(batches, state),
-    0 <= first < batches.size,
-    0 <= second < batches.size
-  claim saved.comes_by(state, batches[first].code, batches[second].code) == (first <= second)
-}
-
 proof fn same_start(batches: [Planned], state: State, row: Changeover, start: Int, at: Int) {
   require faithful.has_batches(batches, state), faithful.is_start_of(start, row, batches)
   require row.status is :approved, 0 <= at < batches.size
   claim saved.starts_by(state, row, batches[at].code) == (start <= at)
-
-  if 0 <= start < batches.size { same_order(batches, state, start, at) }
 }
 
 proof fn same_per_module(plan: Plan, state: State, module: Str, part: Str, at: Int) {
@@ -42,17 +33,10 @@ proof fn same_per_module(plan: Plan, state: State, module: Str, part: Str, at: I
   prove every n in 0..rows.size {
     promises.effect_at(plan.approved[n], module, part, at)
       == saved.effect_at(state, rows[n].1, module, part, code)
-  } by {
-    same_start(plan.batches, state, rows[n].1, plan.approved[n].start, at)
   }
 
-  prove plan.approved.map(scheduled => promises.effect_at(scheduled, module, part, at))
-    == rows.map(((_, row)) => saved.effect_at(state, row, module, part, code))
   prove plan.approved.sum(scheduled => promises.effect_at(scheduled, module, part, at))
     == rows.sum(((_, row)) => saved.effect_at(state, row, module, part, code))
-  prove rows.sum(((_, row)) => saved.effect_at(state, row, module, part, code))
-    == state.changeovers.entries()
-      .sum(((_, row)) => saved.effect_at(state, row, module, part, code))
 }
 
 pub proof fn same_stock(plan: Plan, state: State, part: Str, at: Int) {
@@ -81,15 +65,12 @@ proof fn same_use(plan: Plan, state: State, part: Str, at: Int) {
     saved.used_by(state, part, plan.batches[n].code, code)
       == if n <= at { promises.used_by(plan, part, n) } else { 0 }
   } by {
-    same_order(plan.batches, state, n, at)
     same_per_module(plan, state, plan.batches[n].batch.module, part, n)
   }
 
   prove plan.batches[..at + 1].map(planned => saved.used_by(state, part, planned.code, code))
     == range_list(0, at + 1).map(earlier => promises.used_by(plan, part, earlier))
   prove plan.batches[at + 1..].sum(planned => saved.used_by(state, part, planned.code, code)) == 0
-  prove plan.batches.sum(planned => saved.used_by(state, part, planned.code, code))
-    == range_list(0, at + 1).sum(earlier => promises.used_by(plan, part, earlier))
   permutation_sum(
     plan.batches,
     state.batches.entries().map(((other, batch)) => Planned { code: other, batch }),
@@ -132,13 +113,6 @@ proof fn same_force(plan: Plan, state: State, id: Str, at: Int) {
     == (state.changeovers.row(id) is some(row)
       and saved.starts_by(state, row, plan.batches[at].code))
 
-  rows = faithful.approved_rows(state)
-  prove every n in 0..rows.size {
-    saved.starts_by(state, rows[n].1, plan.batches[at].code) == (plan.approved[n].start <= at)
-  } by {
-    same_start(plan.batches, state, rows[n].1, plan.approved[n].start, at)
-  }
-
   lists_approved(state)
 }
 
@@ -175,10 +149,6 @@ proof fn same_good_start(plan: Plan, state: State, scheduled: Scheduled, row: Ch
       same_per_module(plan, state, module, part, at)
     }
 
-    prove every change in row.changes {
-      promises.fits(plan, change, at) == saved.fits(state, change, first.code)
-    }
-
     prove (every id in scheduled.after { promises.starts_by(plan, id, at) })
       == every id in row.after { saved.is_in_force(state, id, first.code) }
   }
@@ -213,11 +183,6 @@ proof fn same_history(plan: Plan, state: State, at: Int) {
   batch = plan.batches[at].batch
   if plan.begun.get(batch.module) is some(history) {
     prove faithful.is_history_of(history, state, batch.module)
-    prove every begun in history {
-      promises.all_consent(plan, batch, begun.answers) == saved.all_consent(state, batch, begun.id)
-    } by {
-      same_answers(plan, state, batch, begun.id, begun.answers)
-    }
   }
 }
 
@@ -240,13 +205,6 @@ proof fn same_batch_consent(plan: Plan, state: State, at: Int) {
   } by {
     same_start(plan.batches, state, rows[n].1, plan.approved[n].start, at)
     same_answers(plan, state, batch, rows[n].0, plan.approved[n].answers)
-  }
-
-  prove every id: Text {
-    if state.changeovers.row(id)?.status != :approved {
-      saved.has_consent(state, code, id)
-        == if faithful.has_begun_in(state, id, batch.module) { saved.all_consent(state, batch, id) }
-    }
   }
 }
 

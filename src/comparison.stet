@@ -77,14 +77,7 @@ fn changed_parts(wanted: Scheduled) -> List<Code> {
   }
 
   var parts = List<Code>()
-  for done, change in wanted.changes {
-    invariant parts.all_distinct(part => part)
-    invariant every part: Text {
-      (any found in parts { found == part }) == any earlier in wanted.changes[..done] {
-        earlier.remove?.part == part or earlier.add?.part == part
-      }
-    }
-
+  for change in wanted.changes {
     if change.remove is some(fitting) { parts.push_unique(fitting.part) }
     if change.add is some(fitting) { parts.push_unique(fitting.part) }
   }
@@ -146,9 +139,6 @@ pub fn Comparison.start_at(self, at: Size) -> Start {
   }
 
   for done, stock in @supplies {
-    invariant choice.batch == first.code
-      and choice.date == first.batch.date
-      and advice.adds_up(choice)
     invariant every part: Text {
       if any earlier in @supplies[..done] { earlier.part == part } {
         advice.mentions(choice, obstacles.shortages, part) <= 1
@@ -166,9 +156,7 @@ pub fn Comparison.start_at(self, at: Size) -> Start {
     }
 
     outcome = stock.outcome(@plan, at, @today)
-    prove advice.is_right(outcome, @plan, @wanted, at, stock.part, @today)
     prove every earlier in @supplies[..done] { earlier.part != stock.part }
-    prove advice.mentions(choice, obstacles.shortages, stock.part) == 0
     prove advice.is_about(outcome, stock.part)
     add_outcome(edit choice, edit obstacles.shortages, outcome)
   }
@@ -274,14 +262,6 @@ pub fn Comparison.ranking(self) -> List<Size> {
   }
 
   ranks.sort()
-  prove ranks.all_distinct(rank => rank.4)
-  prove every rank in ranks {
-    if @start_at(rank.4) returns start { is_rank_of(rank, start, rank.4) }
-  }
-
-  prove every later in 0..ranks.size {
-    every earlier in 0..later { ranks[earlier] < ranks[later] }
-  }
 
   ranks.map(rank => rank.4)
 }

@@ -110,21 +110,8 @@ pub fn State.with_status(self, status: Status) -> List<(Text, Changeover)> {
   found = @changeovers.all_with_key(it => it.status, status.name).to_list()
   spec wanted = @changeovers.entries().filter(((_, row)) => row.status == status)
   prove found.strictly_sorted((a, b) => a.0 < b.0)
-  prove wanted.strictly_sorted((a, b) => a.0 < b.0)
   prove every (id, row) in found {
     identical(@changeovers.row(id), some(row)) and row.status == status
-  }
-
-  prove every entry in found {
-    any other in @changeovers.entries() { identical(entry, other) }
-  }
-
-  prove every entry in found {
-    any other in wanted { identical(entry, other) }
-  }
-
-  prove every entry in wanted {
-    any other in found { identical(entry, other) }
   }
 
   proof same_members_sorted(found, wanted, (a, b) => a.0 < b.0)

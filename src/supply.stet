@@ -124,7 +124,6 @@ fn Supply.course(self, start: Size) -> Course {
     if at >= start { extra += @extras[at] }
     level = unchanged - extra
     prove extra == @extra_before(start, at + 1)
-    prove level == stock[at]
     if level < 0 and first_short is none { first_short = at }
     lowest = min(lowest, level)
   }
@@ -137,12 +136,6 @@ proof fn Supply.has_levels(self, plan: Plan, wanted: Scheduled, start: Int) {
   claim @levels_from(start) == advice.levels(plan, wanted, start, @part)
   claim @levels_from(start)[@levels.size - 1] + @late
     == advice.left_over(plan, wanted, start, @part)
-
-  prove every end in 0..=@levels.size {
-    @extra_before(start, end) == advice.extra_use_before(plan, wanted, start, @part, end)
-  }
-
-  prove advice.extra_use_before(plan, wanted, @levels.size, @part, @levels.size) == 0
 }
 
 pub fn Supply.outcome(self, plan: Plan, start: Size, today: Date) -> Outcome {
@@ -164,7 +157,6 @@ pub fn Supply.outcome(self, plan: Plan, start: Size, today: Date) -> Outcome {
     }
   }
 
-  prove advice.meets_shortage(outcome, plan, @levels_from(start), @part, @terms, @is_removed, today)
   left = last + @late + (outcome.purchase?.quantity else 0)
   if @is_retired and left > 0 {
     outcome.scrap = Scrap { part: @part, quantity: left, value: @value_of(left) }

@@ -336,7 +336,6 @@ test "a request is refused exactly when it would break a promise, with everythin
     })
   }
 
-
   // The factories were busy enough to put each promise at risk, in each way.
   for harm in Harm.all { expect (seen.get(harm.name) else 0) >= 10 }
   for event in ["begun", "final purchase", "approved by an answer", "several changes in play"] {
