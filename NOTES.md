@@ -4,6 +4,10 @@
 - **Should an answer name the modules that the customer read about?** Today it covers those in their
   contract when it arrives. So if a module joins between their reading a notice and answering it,
   the answer covers that module too, and they learn of it only from the reply.
+- **Should a customer see `proposed` and `approved` apart?** Today their notice has the status, as
+  does the reply to their answer. If it stays `proposed` after their yes, they learn that something
+  else is in the way: a signature, another customer, or a change in stock or costs. They can't tell
+  which, but it's the one known exception to rule 5.
 
 ## Rules that must always hold
 1. No customer is assigned a changed module before giving the consent that their contract requires,
@@ -73,3 +77,4 @@
   up to 20 customers, 500,000 built ones, 5,000 deliveries, and 20,000 changeovers of up to 50
   changes. At most 500 changes are proposed or approved at once. A module takes up to 1,000 of a
   part, and a stock or a delivery is at most a billion. A value too large to add up gets 422.
+  The 200 parts are counted as a module is added, and a changeover may take it past them.

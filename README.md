@@ -96,28 +96,71 @@ that joined after it was given,** whose change the customer never saw. The old d
 Earlier releases refuse the upgraded data, so take a backup first.
 
 ## How sure it is
-**Proved,** for any plan, against the plain statements in src/promises.stet:
-- A part's projection is its stock, plus its deliveries so far, less what the batches so far use.
-- The check of a plan passes exactly when all of these hold. Each customer of a changed batch has
-  given the consent that their contract requires, in an answer that covers that batch's module. Each
-  approved changeover starts with a batch that it changes, no earlier than what it depends on, and
-  leaves its modules with 0 to 1,000 of each part that it removes or adds. None of those parts is
-  projected below zero.
+The proofs take the store's word for how its tables work. They say nothing of a request that panics,
+which saves nothing.
 
-**Checked at run time,** before any change is saved, whichever route makes it: that check of the
-plan; that an approval has both departments' signatures, by two people, on that very proposal; that
-only a customer's own people answer for it; that an answer covers just the modules that their notice
-shows as they give it; and that a module's parts change only by a changeover.
+### The three promises
+**Checked at run time,** before any change is saved, since an honest edit can break one:
+- Each customer of a changed, planned batch has given the consent that their contract requires, in
+  an answer that covers that batch's module and date.
+- Each approved changeover starts with a batch that it changes, no earlier than what it depends on,
+  and leaves its modules with 0 to 1,000 of each part that it removes or adds.
+- None of those parts is projected below zero. A projection is the stock, plus the deliveries so
+  far, less what the batches so far use.
 
-**Only tested:**
-- Gathering the plan from the stored tables, and building a batch. An auditor checks the three
-  promises through the API while everyone edits at random.
-- Which changes a notice shows. A second auditor notes them at each answer while contracts change at
-  random, and checks who is awaited and what is refused.
+**Proved:** that check passes exactly when the saved rows keep those promises, as
+src/saved_promises.stet states them. That covers gathering the plan from the tables. It's skipped
+only for a change that can't break them, such as filling in an old answer. So they hold of an empty
+store, and after every change that's saved while they hold. Data from an earlier release isn't
+checked until its plan is first edited.
+
+### Other rules on saved data
+**Proved for every route** and for the upgrade, and checked at each save as well:
+- Only an administrator gives roles or records contracts. No part, module or customer is removed.
+- A signature is put there by someone in that department, and doesn't carry over to another
+  proposal. The changes and dependencies that were submitted are never edited.
+- Only a customer's own people answer for it, apart from the upgrade's filling in of `modules`. An
+  answer covers just the changed modules in their contract, and approves only the lot last sent.
+- A module's parts change only as a changeover begins, and by just its changes. A changeover begins
+  only once it's approved and its batch is built, and for good. Only the next batch is built.
+
+**Checked at run time:** the quotas, and that an approved changeover has both signatures, by two
+different people.
+
+### The comparison of starts
+**Proved,** against src/advice.stet, of any comparison that isn't refused as too large to add up:
+- A final purchase is of an old part, in whole packs. It's enough for every batch, and one pack fewer
+  wouldn't be. It's due on the day of the first short batch. `order_by` is the last day to order it,
+  and hasn't passed.
+- A part that runs short gets a final purchase if one can be made. Otherwise the shortage is
+  reported, with its first batch and its full depth.
+- Scrap is just what's left of an old part that no planned module goes on using, with what's still
+  to arrive or be bought. Each cost and value is the quantity times the unit cost, and the totals
+  are their sums.
+- The ranking has each batch of a changed module once, in the order that NOTES.md gives. The best
+  start is possible, no possible one scraps less, and there's none only if none is possible.
+
+Which starts are possible also depends on `refused_by`, `must_follow` and `misfits`. Those and
+`awaits` are only tested, against the proved check.
+
+### What a customer can learn
+**Proved** (src/privacy.stet): one notice, or the refusal to show it, depends only on the customer's
+own contract, samples and answer, and on the changeover's title, status and changes to their modules.
+The approval that an answer sets off returns no error, and alters nothing in that notice but the
+status. **The status does depend on the maker's stock and on other customers** (see NOTES.md).
+
+**Only tested:** the list of notices, the whole reply to an answer, and the other routes. Scenes are
+played in two worlds that differ in stock, costs or another customer's business, and a customer has
+to be sent the same bytes in both. Nothing checks how long a reply takes.
+
+### Only tested
+- That a valid request is accepted and saves what was sent, that building takes its parts from
+  stock, and that an approval adds the purchases that were signed for. A plain model predicts each
+  refusal while contracts, stock, batches, answers and several changeovers change at random.
+- That the routes pass the proved code the real caller and date, and send what it returns.
+- When a proposal goes stale, and who may use each route.
 - The upgrade, on data that the earlier release saved, with crashes along the way.
-- The comparison of starts. Its shortages, final purchases and scrap are compared with a day-by-day
-  model, and the order of its ranking with examples.
-- Who may use each route, that customers are kept apart, races, and crashes at the last signature.
+- Races, crashes at the last signature, and a search of 80,000 requests for one that gets a 500.
 
 With the plan at its quotas (slow/largest.stet), an edit took about 0.6 s and a comparison 0.4 s.
 NOTES.md has the open questions about the spec, and the smaller rules.

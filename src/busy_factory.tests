@@ -1,6 +1,5 @@
 // Everyone edits the plan at random through the real server, and after each request an auditor
-// checks SPEC.md's three promises from the lists alone. This covers the way from the tables to the
-// Plan, which the proofs take as given.
+// checks SPEC.md's three promises from the lists alone. whole_factory.tests has a wider model.
 import json { Json }
 import random
 import server/scenarios { Reply, TestClient, wait }

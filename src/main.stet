@@ -18,7 +18,7 @@ import ./deliveries
 import ./instructions
 import ./notices
 import ./people
-import ./privacy
+import ./privacy  // so that its claims are proved
 import ./production
 import ./reopening
 import ./roles
