@@ -129,9 +129,9 @@ different people.
 
 ### The comparison of starts
 **Proved,** against src/advice.stet, of any comparison that isn't refused as too large to add up:
-- A final purchase is of an old part, in whole packs. It's enough for every batch, and one pack fewer
-  wouldn't be. It's due on the day of the first short batch. `order_by` is the last day to order it,
-  and hasn't passed.
+- A final purchase is of an old part, in whole packs. It's enough for every batch, and one pack
+  fewer wouldn't be. It's due on the day of the first short batch. `order_by` is the last day to
+  order it, and hasn't passed.
 - A part that runs short gets a final purchase if one can be made. Otherwise the shortage is
   reported, with its first batch and its full depth.
 - Scrap is just what's left of an old part that no planned module goes on using, with what's still
@@ -145,9 +145,9 @@ Which starts are possible also depends on `refused_by`, `must_follow` and `misfi
 
 ### What a customer can learn
 **Proved** (src/privacy.stet): one notice, or the refusal to show it, depends only on the customer's
-own contract, samples and answer, and on the changeover's title, status and changes to their modules.
-The approval that an answer sets off returns no error, and alters nothing in that notice but the
-status. **The status does depend on the maker's stock and on other customers** (see NOTES.md).
+own contract, samples and answer, and on the changeover's title, status and changes to their
+modules. The approval that an answer sets off returns no error, and alters nothing in that notice
+but the status. **The status does depend on the maker's stock and on other customers** (NOTES.md).
 
 **Only tested:** the list of notices, the whole reply to an answer, and the other routes. Scenes are
 played in two worlds that differ in stock, costs or another customer's business, and a customer has
