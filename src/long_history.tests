@@ -1,0 +1,69 @@
+// Changeovers that have begun are kept for good, and their consent still counts. However many there
+// are, a request has to fit in the CPU time that it's allowed.
+import tasks
+import server/saved_state
+import ./changeover { Changeover, Proposal, Signature }
+import ./comparison { Choice }
+import ./consent { Answer }
+import ./examples { day, signed, swap }
+import ./factory { Batch, Code }
+import ./state { State }
+
+fn codes(prefix: Str, count: Size) -> List<Code> {
+  List.filled_by(count, n => Code.of("{prefix}{n.zero_pad(2)}") else panic("that's a code"))
+}
+
+fn signed_for(batch: Str) -> Proposal {
+  Proposal {
+    id: "1",
+    by: "pat",
+    choice: Choice { batch, date: day(0) },
+    purchasing: Signature { by: "bea", at: Moment.epoch() },
+    quality: Signature { by: "quinn", at: Moment.epoch() },
+  }
+}
+
+// Twenty customers buy a family of 50 modules, and have signed for each of `count` changeovers that
+// have begun in all of them. They share 2,000 planned batches.
+fn factory_after(count: Int) -> State {
+  (modules, customers) = (codes("M", 50), codes("C", 20))
+  var state = State {}
+  for part in ["OLD", "NEW"] { state.parts.put(part, examples.part(1_000_000)) }
+  for module in modules { state.modules.put(module, examples.made_of([("OLD", 1)])) }
+
+  contract = examples.contract_for(modules.map(module => (module, :signature)))
+  for customer in customers { state.contracts.put(customer, contract) }
+  for n in 0..2_000 {
+    batch = Batch { module: modules[n % 50], date: day(n / 5), quantity: 1, customers }
+    state.batches.put("B{n}", batch)
+  }
+
+  begun = Changeover {
+    title: "New sensor",
+    engineer: "eve",
+    changes: modules.map(module => swap(module, "NEW", "OLD")),
+    after: [],
+    status: :begun,
+    proposal: signed_for("built"),
+  }
+
+  answer = Answer { ..signed(), modules: Frozen.of(modules) }
+  for n in 0..count {
+    state.changeovers.put("{n}", begun)
+    for customer in customers { state.answers.put(("{n}", customer), answer) }
+  }
+
+  state
+}
+
+test "the stock can be counted after 2,000 changeovers" {
+  set_time_limit(2m)
+  before = factory_after(2_000)
+  var after = copy before
+  after.parts.put("OLD", examples.part(999_999))
+  expect tasks.isolated(limits: tasks.Limits { cpu: :total(5s) }, () => {
+    var tx = saved_state.fake_tx("bea", Moment.epoch(), 0)
+    saved_state.run_rules(before, after, edit tx)
+    tx.broken_rule is none
+  })
+}
