@@ -47,7 +47,7 @@ fn factory_after(count: Int) -> State {
     proposal: signed_for("built"),
   }
 
-  answer = Answer { ..signed(), modules: Frozen.of(modules) }
+  answer = Answer { ..signed(), samples: "LOT", modules: Frozen.of(modules) }
   for n in 0..count {
     state.changeovers.put("{n}", begun)
     for customer in customers { state.answers.put(("{n}", customer), answer) }
@@ -66,4 +66,67 @@ test "the stock can be counted after 2,000 changeovers" {
     saved_state.run_rules(before, after, edit tx)
     tx.broken_rule is none
   })
+}
+
+type Edit =
+  | count_stock
+  | expect_delivery
+  | add_first_batch
+  | add_last_batch
+  | cancel_batch
+  | tighten_contract
+  | answer_again
+  | submit
+  | begin_another
+  | add_customer_without_consent
+  | take_consent_back
+
+fn make(edit state: State, kind: Edit) {
+  first = state.batches.get("B0") else panic("it's planned")
+  row = state.changeovers.get("0") else panic("it has begun")
+  answer = state.answers.get(("0", "C00")) else panic("they've signed")
+  match kind {
+    :count_stock => state.parts.put("OLD", examples.part(999_999))
+    :expect_delivery => state.deliveries.put("D1", examples.delivery("OLD", 0, 1))
+    :add_first_batch => state.batches.put("new", Batch { ..first, date: day(-1) })
+    :add_last_batch => state.batches.put("new", Batch { ..first, date: day(999) })
+    :cancel_batch => state.batches.remove("B0")
+    :tighten_contract => {
+      stricter = examples.contract_for(codes("M", 50).map(module => (module, :samples)))
+      state.contracts.put("C00", stricter)
+    }
+    :answer_again => state.answers.put(("0", "C00"), Answer { ..answer, from: day(0) })
+    :submit => state.changeovers.put("new", Changeover { ..row, status: :open, proposal: none })
+    :begin_another => {
+      state.changeovers.put("new", row)
+      for customer in first.customers { state.answers.put(("new", customer), answer) }
+    }
+    :add_customer_without_consent => {
+      state.contracts.put("NEW", examples.contract_for([("M00", :signature)]))
+      state.batches.put("new", Batch { ..first, date: day(999), customers: ["NEW"] })
+    }
+    :take_consent_back => state.answers.put(("0", "C00"), Answer { ..answer, agrees: false })
+  }
+}
+
+// A route has 5 s, and checks the plan twice.
+test "each kind of edit is checked in time, with the changeovers at their quota" {
+  set_time_limit(2m)
+  before = factory_after(19_999)
+  for kind in Edit.all {
+    var after = copy before
+    make(edit after, kind)
+    breach =
+      tasks.isolated(limits: tasks.Limits { cpu: :total(2s) }, () => { after.breach_since(before) })
+
+    expect (breach is not none) == (kind is :add_customer_without_consent | :take_consent_back)
+  }
+}
+
+// Each comparison, projection and report starts by gathering the plan.
+test "the plan is gathered at once, with the changeovers at their quota" {
+  set_time_limit(2m)
+  state = factory_after(20_000)
+  expect tasks.isolated(limits: tasks.Limits { cpu: :total(50ms) }, () => state.plan().batches.size)
+    == 2_000
 }
