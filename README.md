@@ -108,11 +108,10 @@ which saves nothing.
 - None of those parts is projected below zero. A projection is the stock, plus the deliveries so
   far, less what the batches so far use.
 
-**Proved:** that check passes exactly when the saved rows keep those promises, as
-src/saved_promises.stet states them. That covers gathering the plan from the tables. It's skipped
-only for a change that can't break them, such as filling in an old answer. So they hold of an empty
-store, and after every change that's saved while they hold. Data from an earlier release isn't
-checked until its plan is first edited.
+**Proved:** the promises, as src/saved_promises.stet states them, hold of an empty store. While they
+hold, the check refuses a change exactly when it would break one. That covers gathering the plan
+from the tables, and skipping what the change can't have broken. Data from an earlier release is
+taken to keep them, and isn't checked as a whole.
 
 ### Other rules on saved data
 **Proved for every route** and for the upgrade, and checked at each save as well:

@@ -1,8 +1,10 @@
-// Lemmas: a faithful Plan keeps the promises exactly when the tables that it came from do.
+// Lemmas: the tables keep the promises exactly when a faithful Plan does, and its customers have
+// consented to the changeovers that have begun.
 import ./changeover { Changeover }
 import ./factory { Batch }
 import ./faithful
 import ./consent { Answer }
+import ./history
 import ./plan { Plan, Planned, Scheduled }
 import ./promises
 import ./saved_promises as saved
@@ -10,7 +12,8 @@ import ./state { State }
 
 pub proof fn same_promises(plan: Plan, state: State) {
   require faithful.is_plan_of(plan, state)
-  claim promises.are_kept(plan) == saved.are_kept(state)
+  claim (promises.are_kept(plan) and history.all_have_consented(state, plan.batches))
+    == saved.are_kept(state)
 
   same_consent(plan, state)
   same_starts(plan, state)
@@ -172,29 +175,14 @@ proof fn same_answers(plan: Plan, state: State, batch: Batch, id: Str, answers: 
   claim promises.all_consent(plan, batch, answers) == saved.all_consent(state, batch, id)
 }
 
-proof fn same_history(plan: Plan, state: State, at: Int) {
-  require faithful.is_plan_of(plan, state), 0 <= at < plan.batches.size
-  claim promises.consents_to_begun(plan, plan.batches[at].batch) == every id: Text {
-    if faithful.has_begun_in(state, id, plan.batches[at].batch.module) {
-      saved.all_consent(state, plan.batches[at].batch, id)
-    }
-  }
-
-  batch = plan.batches[at].batch
-  if plan.begun.get(batch.module) is some(history) {
-    prove faithful.is_history_of(history, state, batch.module)
-  }
-}
-
 proof fn same_batch_consent(plan: Plan, state: State, at: Int) {
   require faithful.is_plan_of(plan, state), 0 <= at < plan.batches.size
-  claim promises.has_all_consent(plan, at)
+  claim (promises.has_all_consent(plan, at) and history.all_consent(state, plan.batches[at].batch))
     == every id: Text { saved.has_consent(state, plan.batches[at].code, id) }
 
   Planned { code, batch } = plan.batches[at]
   rows = faithful.approved_rows(state)
   lists_approved(state)
-  same_history(plan, state, at)
   prove identical(state.batches.row(code), some(batch))
   prove every n in 0..rows.size {
     saved.has_consent(state, code, rows[n].0)
@@ -210,11 +198,12 @@ proof fn same_batch_consent(plan: Plan, state: State, at: Int) {
 
 proof fn same_consent(plan: Plan, state: State) {
   require faithful.is_plan_of(plan, state)
-  claim (every at in 0..plan.batches.size { promises.has_all_consent(plan, at) })
+  claim ((every at in 0..plan.batches.size { promises.has_all_consent(plan, at) })
+      and history.all_have_consented(state, plan.batches))
     == saved.have_all_consented(state)
 
   prove every at in 0..plan.batches.size {
-    promises.has_all_consent(plan, at)
+    (promises.has_all_consent(plan, at) and history.all_consent(state, plan.batches[at].batch))
       == every id: Text { saved.has_consent(state, plan.batches[at].code, id) }
   } by {
     same_batch_consent(plan, state, at)

@@ -5,6 +5,7 @@ import server/saved_state { Tx }
 import ./changeover { Changeover, Proposal, Signature }
 import ./comparison { Choice, Comparison, Start }
 import ./factory { Delivery }
+import ./shortcut
 import ./state { State }
 
 // What it would mean to start with this batch today. It's none unless that's a planned batch of a
@@ -80,6 +81,8 @@ pub fn approve_after_answer(edit state: State, edit tx: Tx, id: Str) fails nothi
         and state.changeovers.row(id) == Changeover { ..row, status: :approved })
   }
 
+  claim shortcut.is_edit_of(state, old state)
+
   choice = ready_choice(state, id, factory.date_at(tx.now)) else return
   if state.has_room_for_deliveries(choice.final_purchases.size) {
     record_approval(edit state, edit tx, id, choice)
@@ -100,6 +103,8 @@ fn ready_choice(state: State, id: Str, today: Date) -> Choice? {
 // Its final purchases become expected deliveries, so that the stock it relies on is in the plan
 // from then on.
 fn record_approval(edit state: State, edit tx: Tx, id: Str, choice: Choice) {
+  claim shortcut.is_edit_of(state, old state)
+
   for purchase in choice.final_purchases {
     state.deliveries.insert("final-{tx.new_id()}", Delivery {
       part: purchase.part,

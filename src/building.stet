@@ -6,6 +6,7 @@ import ./access
 import ./changeover { Change, Changeover }
 import ./factory { Batch, Built, Code, Stock }
 import ./listing { Entry, Listing, Wanted }
+import ./shortcut
 import ./state { State }
 
 pub fn add_routes(edit router: http.Router<Text>) {
@@ -44,6 +45,7 @@ fn build(caller: SignedIn<Text>, request: Request, batch: Code) -> Response {
 
 // Begins the changeovers that start with this batch, and returns their ids.
 fn begin_changeovers(edit state: State, batch: Str) -> List<Text> {
+  claim shortcut.is_edit_of(state, old state)
   claim every id: Text {
     if (old state).changeovers.row(id) is some(row)
         and row.status is :approved
@@ -74,6 +76,7 @@ fn begin_changeovers(edit state: State, batch: Str) -> List<Text> {
 
 // The changes are made together, since one may remove a part that another adds.
 fn make_changes(edit state: State, changes: [Change]) {
+  claim shortcut.is_edit_of(state, old state)
   claim every module: Text {
     if any change in changes { change.module == module } {
       (old state).modules.row(module) is some(design)
@@ -90,6 +93,8 @@ fn make_changes(edit state: State, changes: [Change]) {
 }
 
 fn use_parts(edit state: State, batch: Batch) {
+  claim shortcut.is_edit_of(state, old state)
+
   design = state.modules.get(batch.module) else panic("a module is never removed")
   for code, per_module in design.parts {
     var part = state.parts.get(code) else panic("a part is never removed")

@@ -22,8 +22,11 @@ pub data Answer is Json {
 // that module, just as if they hadn't answered.
 pub fn answer_for(answers: Map<Text, Answer>, customer: Str, module: Str) -> read Answer? {
   answer = try answers.get(customer)
-  shown = try answer.modules
-  if shown.any(code => code == module) { answer } else { none }
+  if answer.covers(module) { answer } else { none }
+}
+
+pub fn Answer.covers(self, module: Str) -> Bool {
+  @modules is some(shown) and shown.any(code => code == module)
 }
 
 // Whether they've said yes to a batch of this date.

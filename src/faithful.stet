@@ -1,14 +1,13 @@
 // What it means for a Plan to say just what the saved tables do. None of this runs.
 import ./changeover { Changeover }
 import ./consent { Answer }
-import ./plan { Begun, Plan, Planned, Scheduled }
+import ./plan { Plan, Planned, Scheduled }
 import ./state { State }
 
 pub spec fn is_plan_of(plan: Plan, state: State) -> Bool {
   has_catalog(plan, state)
     and has_batches(plan.batches, state)
     and has_approved(plan.approved, plan.batches, state)
-    and has_begun(plan.begun, plan.batches, state)
 }
 
 pub spec fn has_catalog(plan: Plan, state: State) -> Bool {
@@ -74,32 +73,4 @@ pub spec fn are_answers_to(answers: Map<Text, Answer>, state: State, id: Str) ->
   every customer: Text {
     identical(answers.get(customer), state.answers.row((id, customer)))
   }
-}
-
-// A module's history may be left out if it has no planned batch.
-pub spec fn has_begun(begun: Map<Text, List<Begun>>, batches: [Planned], state: State) -> Bool {
-  every planned in batches {
-    if begun.get(planned.batch.module) is some(history) {
-      is_history_of(history, state, planned.batch.module)
-    } else {
-      false
-    }
-  }
-}
-
-pub spec fn is_history_of(history: [Begun], state: State, module: Str) -> Bool {
-  (every begun in history {
-    has_begun_in(state, begun.id, module) and are_answers_to(begun.answers, state, begun.id)
-  })
-    and every id: Text {
-      if has_begun_in(state, id, module) {
-        any begun in history { begun.id == id }
-      }
-    }
-}
-
-pub spec fn has_begun_in(state: State, id: Str, module: Str) -> Bool {
-  state.changeovers.row(id) is some(row)
-    and row.status is :begun
-    and any change in row.changes { change.module == module }
 }

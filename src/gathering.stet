@@ -11,7 +11,6 @@ pub fn State.plan(self) -> Plan {
     contracts: @contracts.all().to_map(),
     deliveries: @deliveries.all().values(),
     approved: @approved_among(batches),
-    begun: @histories_of(batches),
     batches,
   }
 }
@@ -81,56 +80,4 @@ pub fn State.answers_to(self, id: Str) -> Map<Text, Answer> {
   claim faithful.are_answers_to(result, self, id)
 
   Map.of(@answers.all().under(id).to_list(), (((_, customer), answer)) => (customer, answer))
-}
-
-// The changeovers that have begun in each module that has a planned batch.
-fn State.histories_of(self, batches: [Planned]) -> Map<Text, List<Begun>> {
-  claim faithful.has_begun(result, batches, self)
-
-  var gathered = Map<Text, Begun>(), by_module = Map<Text, List<Begun>>()
-  for done, planned in batches {
-    invariant @are_gathered(gathered)
-    invariant every module, history in by_module { faithful.is_history_of(history, self, module) }
-    invariant every earlier in batches[..done] { by_module.has(earlier.batch.module) }
-
-    module = planned.batch.module
-    if not by_module.has(module) { by_module[module] = @history_of(module, edit gathered) }
-  }
-
-  by_module
-}
-
-spec fn State.are_gathered(self, gathered: Map<Text, Begun>) -> Bool {
-  every id, begun in gathered {
-    begun.id == id and faithful.are_answers_to(begun.answers, self, id)
-  }
-}
-
-// `gathered` is by id, so that a changeover's answers are gathered once for all of its modules.
-fn State.history_of(self, module: Str, edit gathered: Map<Text, Begun>) -> List<Begun> {
-  proved require @are_gathered(gathered)
-  claim @are_gathered(gathered)
-  claim faithful.is_history_of(result, self, module)
-
-  var history = List<Begun>()
-  ids = @changeovers.all_with_key(it => it.begun_in, module).keys()
-  prove every id in ids { faithful.has_begun_in(self, id, module) }
-  prove every id: Text {
-    if faithful.has_begun_in(self, id, module) { ids.has(id) }
-  }
-
-  for done, id in ids {
-    invariant @are_gathered(gathered)
-    invariant history.size == done
-    invariant every at in 0..done {
-      history[at].id == ids[at] and faithful.are_answers_to(history[at].answers, self, ids[at])
-    }
-
-    history.push(gathered.get_or_insert_by(id, () => Begun {
-      id,
-      answers: Frozen.of(@answers_to(id)),
-    }))
-  }
-
-  history
 }

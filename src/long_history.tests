@@ -109,7 +109,8 @@ fn make(edit state: State, kind: Edit) {
   }
 }
 
-// A route has 5 s, and checks the plan twice.
+// The budget is a route's. A route checks the plan twice, but here `all_changes` has no record of
+// the edits, and spends much of the budget comparing whole tables.
 test "each kind of edit is checked in time, with the changeovers at their quota" {
   set_time_limit(2m)
   before = factory_after(19_999)
@@ -117,7 +118,7 @@ test "each kind of edit is checked in time, with the changeovers at their quota"
     var after = copy before
     make(edit after, kind)
     breach =
-      tasks.isolated(limits: tasks.Limits { cpu: :total(2s) }, () => { after.breach_since(before) })
+      tasks.isolated(limits: tasks.Limits { cpu: :total(5s) }, () => { after.breach_since(before) })
 
     expect (breach is not none) == (kind is :add_customer_without_consent | :take_consent_back)
   }

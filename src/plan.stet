@@ -28,12 +28,8 @@ pub fn Scheduled.extra(self, module: Str, part: Str) -> Int {
   @changes.sum(change => if change.module == module { change.extra(part) } else { 0 })
 }
 
-// A changeover that has begun. Its parts are in the design by now, but its consent still counts.
-// Its modules share one copy of its answers.
-pub data Begun { id: Text, answers: Frozen<Map<Text, Answer>> }
-
 // `batches` are in the order that they'll be built. `modules` has them as they're built today,
-// before any of the `approved` changeovers.
+// before any of the `approved` changeovers. Those that have begun are left to history.stet.
 pub data Plan {
   parts: Map<Text, Part>,
   modules: Map<Text, Module>,
@@ -41,7 +37,6 @@ pub data Plan {
   batches: List<Planned>,
   deliveries: List<Delivery>,
   approved: List<Scheduled>,
-  begun: Map<Text, List<Begun>> = Map(),  // by module
 }
 
 // Whether a changeover is approved to start no later than the batch at position `at`.

@@ -13,19 +13,16 @@ pub spec fn are_kept(plan: Plan) -> Bool {
 
 // ## No customer is assigned a changed module before giving any consent their contract requires
 
+// This is consent to the approved changeovers. A Plan doesn't have those that have begun, which
+// saved_promises.stet covers too.
 pub spec fn has_all_consent(plan: Plan, at: Int) -> Bool {
   planned = plan.batches.get(at) else return true
-  consents_to_begun(plan, planned.batch) and every scheduled in plan.approved {
+  every scheduled in plan.approved {
     if scheduled.start <= at
         and (any change in scheduled.changes { change.module == planned.batch.module }) {
       all_consent(plan, planned.batch, scheduled.answers)
     }
   }
-}
-
-pub spec fn consents_to_begun(plan: Plan, batch: Batch) -> Bool {
-  history = plan.begun.get(batch.module) else return true
-  every begun in history { all_consent(plan, batch, begun.answers) }
 }
 
 pub spec fn all_consent(plan: Plan, batch: Batch, answers: Map<Text, Answer>) -> Bool {

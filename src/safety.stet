@@ -94,22 +94,11 @@ fn check_batch(plan: Plan, at: Size) -> Breach? {
   claim (result is none) == promises.has_all_consent(plan, at)
 
   planned = plan.batches[at]
-  if check_history(plan, planned) is some(breach) { return breach }
   for scheduled in plan.approved {
     if scheduled.start > at or not scheduled.alters(planned.batch.module) { continue }
     if check_customers(plan, planned, scheduled.id, scheduled.answers) is some(breach) {
       return breach
     }
-  }
-
-  none
-}
-
-fn check_history(plan: Plan, planned: Planned) -> Breach? {
-  claim (result is none) == promises.consents_to_begun(plan, planned.batch)
-
-  for begun in try plan.begun.get(planned.batch.module) {
-    if check_customers(plan, planned, begun.id, begun.answers) is some(breach) { return breach }
   }
 
   none

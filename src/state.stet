@@ -10,7 +10,8 @@ import ./changeover { Change, Changeover, Status }
 import ./consent { Answer }
 import ./factory { Batch, Built, Code, Contract, Delivery, Module, Part }
 import ./faithful
-import ./plan { Begun, Plan, Planned, Scheduled }
+import ./history
+import ./plan { Plan, Planned, Scheduled }
 import ./promises
 import ./roles { Action, Role }
 import ./safety { Breach }
@@ -197,7 +198,7 @@ pub fn State.breach_since(self, before: State) -> Breach? {
     and deliveries.all_changes(before.deliveries, (_, _, _) => false)
     and changeovers.all_changes(before.changeovers, (_, _, _) => false)
     and answers.all_changes(before.answers, (_, was, now) => consent.is_filled_in(was, now))
-  if not is_unchanged { return @find_breach() }
+  if not is_unchanged { return @find_breach(before) }
   prove if shortcut.is_edit_of(self, before) { shortcut.has_same_plan(self, before) }
   prove if shortcut.is_edit_of(self, before) { shortcut.has_same_consent(self, before) }
   prove if shortcut.is_edit_of(self, before) and saved_promises.are_kept(before) {
@@ -209,11 +210,20 @@ pub fn State.breach_since(self, before: State) -> Breach? {
   none
 }
 
-fn State.find_breach(self) -> Breach? {
-  claim (result is none) == saved_promises.are_kept(self)
+fn State.find_breach(self, before: State) -> Breach? {
+  claim if result is not none { not saved_promises.are_kept(self) }
+  claim if result is none
+      and shortcut.is_edit_of(self, before)
+      and saved_promises.are_kept(before) {
+    saved_promises.are_kept(self)
+  }
 
   plan = @plan()
   proof agreement.same_promises(plan, self)
+  if history.find_missing_consent(before, self, plan.batches) is some(missing) {
+    return :no_consent(missing)
+  }
+
   safety.find_breach(plan)
 }
 
