@@ -162,4 +162,5 @@ to be sent the same bytes in both. Nothing checks how long a reply takes.
 - Races, crashes at the last signature, and a search of 80,000 requests for one that gets a 500.
 
 With the plan at its quotas (slow/largest.stet), an edit took about 0.6 s and a comparison 0.4 s.
+After 2,000 changeovers that 20 customers signed (test/long_history.stet), an edit took up to 0.1 s.
 NOTES.md has the open questions about the spec, and the smaller rules.

@@ -1,19 +1,7 @@
 // Fills the parts, modules, customers, batches, deliveries and approved changes to their quotas,
 // after a history of 200 changeovers, and prints how long the heaviest requests take.
-import error
 import json
-import time
-import ../test/driver { Team, call }
-
-fn timed(name: Str, work: fn() fails error.Error | json.Error) {
-  began = Clock.monotonic()
-  work()
-  Console.print("{name}: {(Clock.monotonic() - began).ms()} ms")
-}
-
-fn day(number: Int) -> Text {
-  "{time.date(Clock.now()).plus_days(number) else panic("that's a date")}"
-}
+import ../test/driver { Team, call, day, timed }
 
 fn add_batch(team: Team, code: Str, module: Int, date: Str, first_customer: Int) {
   customers = List.filled_by(20, n => "C{(first_customer + n) % 2_000}")

@@ -1,8 +1,10 @@
 // Starts the built server and calls it, for the scripts here and in slow/. They're run in an empty
 // folder, with the program's path in PROGRAM, a free port in PORT and its address in URL.
+import error
 import exec
 import json
 import settings
+import time
 import web
 
 // Waits until the server says that it's ready.
@@ -34,6 +36,18 @@ pub fn call(client: web.Client, method: Str, path: Url, body: Str) -> json.Tree 
 }
 
 pub fn get(client: web.Client, path: Url) -> json.Tree { client.get_json<json.Tree>(path) }
+
+// Prints how long `work` takes.
+pub fn timed(name: Str, work: fn() fails error.Error | json.Error) {
+  began = Clock.monotonic()
+  work()
+  Console.print("{name}: {(Clock.monotonic() - began).ms()} ms")
+}
+
+// Day 0 is today.
+pub fn day(number: Int) -> Text {
+  "{time.date(Clock.now()).plus_days(number) else panic("that's a date")}"
+}
 
 // Joins or logs in, and returns the member's client and id.
 fn enter(path: Url, name: Str) -> (web.Client, Text) {
