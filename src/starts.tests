@@ -1,4 +1,6 @@
+import json
 import server/scenarios { day, wait }
+import ./examples { swap }
 import ./scenes { in_factory, log_in, ok, submit_swap }
 
 with scenarios
@@ -27,5 +29,20 @@ test "the last day to order ends at midnight in Shenzhen" {
     expect log_in("planner").get(path).text_at("starts.0.batch") == "B4"
     wait(2h)
     expect log_in("planner").get(path).text_at("starts.0.batch") == "B3"
+  })
+}
+
+test "a part that one module gains isn't bought as an old one, though another module loses it" {
+  in_factory(team => {
+    ok(team.purchasing.put("/parts/CHIP/stock", `{"stock":0}`))
+    changes = [swap("TH", "OLD", "CHIP"), swap("PR", "CHIP", "NEW")]
+    body = json.object().put("title", "Hand the chip down").put("changes", changes).finish()
+    id = team.engineer.post("/changeovers", body).text_at("id")
+
+    // No PR is planned, so each CHIP would go into the new TH.
+    reply = team.planner.post("/changeovers/{id}/proposal", `{"batch":"B3"}`)
+    expect reply.status() == 409
+    expect reply.json_at("start.shortages") == `[{"part":"CHIP","batch":"B3","units":200}]`
+    expect reply.json_at("start.final_purchases") == "[]"
   })
 }
