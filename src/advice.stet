@@ -48,6 +48,12 @@ pub spec fn is_old(wanted: Scheduled, part: Str) -> Bool {
   any change in wanted.changes { change.remove is some(fitting) and fitting.part == part }
 }
 
+// Whether a planned batch would take more of the part if it were changed. Such a part is never
+// bought, even if the changeover also removes it somewhere.
+pub spec fn is_new(plan: Plan, wanted: Scheduled, part: Str) -> Bool {
+  any at in 0..plan.batches.size { extra_use(plan, wanted, part, at) > 0 }
+}
+
 // Whether a module with a planned batch has the part once every changeover has begun.
 pub spec fn is_still_used(plan: Plan, wanted: Scheduled, part: Str) -> Bool {
   end = plan.batches.size
@@ -75,7 +81,7 @@ pub spec fn is_right(
     levels(plan, wanted, start, part),
     part,
     terms,
-    is_old(wanted, part),
+    is_old(wanted, part) and not is_new(plan, wanted, part),
     today,
   ) and is_scrap(outcome.scrap, part, terms, if is_retired { left } else { 0 })
 }

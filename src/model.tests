@@ -138,6 +138,15 @@ fn with_purchases(plan: Plan, start: Start) -> Plan {
   Plan { ..plan, deliveries: plan.deliveries + bought }
 }
 
+// Whether any one of the batches, built alone, leaves less of a part with the changeover than
+// without.
+fn takes_more(plan: Plan, wanted: Scheduled, part: Code) -> Bool {
+  plan.batches.any(planned => {
+    alone = Plan { ..plan, batches: [planned], approved: [] }
+    live_through(with_start(alone, wanted, 0), part).left < live_through(alone, part).left
+  })
+}
+
 fn check_stock(plan: Plan, wanted: Scheduled, at: Size, start: Start) {
   changed = with_start(plan, wanted, at)
   var scrap_value = 0
@@ -149,6 +158,7 @@ fn check_stock(plan: Plan, wanted: Scheduled, at: Size, start: Start) {
       (live_through(changed, part), live_through(with_purchases(changed, start), part))
     terms = plan.parts[part].terms
     can_order = is_old
+      and not takes_more(plan, wanted, part)
       and day(today) <= (terms.last_order_date else day(today))
       and plan.batches.any(planned => {
         unbought.first_short == planned.code and day(today + terms.lead_days) <= planned.batch.date
