@@ -47,8 +47,9 @@
 - Leftover old parts are scrap, with any still to arrive, unless a module with a planned batch goes
   on using them. They're valued at today's unit cost.
 - A final purchase covers an old part's whole shortage, in whole packs, and is due on the day of the
-  first batch that would be short. If it can't be ordered in time, that start is impossible. New
-  parts are never bought automatically.
+  first batch that would be short. If it can't be ordered in time, that start is impossible.
+- New parts are never bought automatically. A part is new if the changeover puts more of it into a
+  module with a planned batch, even if it also takes it out of another.
 - Approval adds a final purchase to the deliveries, and purchasing has to place the order. Reopening
   leaves it there, since the supplier may have it already.
 - A proposal goes stale, and can't be signed or approved, while its start is impossible or its date,

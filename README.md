@@ -128,9 +128,9 @@ different people.
 
 ### The comparison of starts
 **Proved,** against src/advice.stet, of any comparison that isn't refused as too large to add up:
-- A final purchase is of an old part, in whole packs. It's enough for every batch, and one pack
-  fewer wouldn't be. It's due on the day of the first short batch. `order_by` is the last day to
-  order it, and hasn't passed.
+- A final purchase is of a part that the changeover removes, and puts more of into no planned
+  module. It's in whole packs, and enough for every batch, which one pack fewer wouldn't be. It's
+  due on the day of the first short batch. `order_by` is the last day to order it, and hasn't passed.
 - A part that runs short gets a final purchase if one can be made. Otherwise the shortage is
   reported, with its first batch and its full depth.
 - Scrap is just what's left of an old part that no planned module goes on using, with what's still

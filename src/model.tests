@@ -184,7 +184,7 @@ fn check_stock(plan: Plan, wanted: Scheduled, at: Size, start: Start) {
 
 test "every start agrees with the model, and is offered exactly when it keeps the promises" {
   var rng = random.new(1), approvals = 0, purchases = 0, dependents = 0
-  for _ in 0..3_000 {
+  for _ in 0..4_000 {
     var plan = draw_plan(edit rng), earlier = List<Text>()
     for id in ["first", "second", "third", "fourth"] {
       wanted = draw_changeover(edit rng, id, earlier)

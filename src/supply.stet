@@ -27,7 +27,7 @@ pub data Outcome { shortfall: Shortfall? = none, purchase: Purchase? = none, scr
 pub type Supply {
   pub readonly part: Code,
   terms: Terms,
-  is_removed: Bool,
+  may_buy: Bool,      // It's removed, and no planned batch would take more of it.
   is_retired: Bool,   // No module with a planned batch will use it, so what's left is scrap.
   levels: List<Int>,  // the stock after each batch, without the changeover
   extras: List<Int>,  // how many more each batch uses, if it's changed
@@ -38,8 +38,9 @@ pub spec fn Supply.is_for(self, plan: Plan, wanted: Scheduled) -> Bool {
   count = plan.batches.size
   count > 0
     and plan.parts.get(@part)?.terms == @terms
-    and @is_removed == advice.is_old(wanted, @part)
-    and @is_retired == (@is_removed and not advice.is_still_used(plan, wanted, @part))
+    and @may_buy == (advice.is_old(wanted, @part) and not advice.is_new(plan, wanted, @part))
+    and @is_retired
+      == (advice.is_old(wanted, @part) and not advice.is_still_used(plan, wanted, @part))
     and @levels.size == count
     and (every at in 0..count { @levels[at] == promises.stock_after(plan, @part, at) })
     and @extras.size == count
@@ -75,15 +76,15 @@ pub fn Supply.new(plan: Plan, wanted: Scheduled, part: Code) -> Supply {
 
   prove advice.extra_use_before(plan, wanted, plan.batches.size, part, plan.batches.size) == 0
   is_removed = wanted.changes.any(change => change.remove?.part == part)
+  extras =
+    plan.batches.map(planned => planned.batch.quantity * wanted.extra(planned.batch.module, part))
   Supply {
     part,
     terms: plan.parts.get(part)?.terms else panic("a part is never removed"),
-    is_removed,
+    may_buy: is_removed and extras.all(extra => extra <= 0),
     is_retired: is_removed and not plan.still_uses(part, wanted),
     levels: plan.project(part),
-    extras: plan.batches.map(
-      planned => planned.batch.quantity * wanted.extra(planned.batch.module, part)
-    ),
+    extras,
     late: plan.deliveries
       .filter(delivery => delivery.part == part and delivery.date > last.batch.date)
       .sum(delivery => Int(delivery.quantity)),
@@ -165,11 +166,11 @@ pub fn Supply.outcome(self, plan: Plan, start: Size, today: Date) -> Outcome {
   outcome
 }
 
-// Returns none if the part isn't an old one, or no order could bring enough in time.
+// Returns none if the part may not be bought, or no order could bring enough in time.
 fn Supply.final_purchase(self, missing: Int, needed_by: Date, today: Date) -> Purchase? {
   require missing > 0
   claim if succeeds {
-    (result is not none) == (@is_removed and advice.can_order(missing, needed_by, @terms, today))
+    (result is not none) == (@may_buy and advice.can_order(missing, needed_by, @terms, today))
   }
 
   claim if succeeds and result is some(purchase) {
@@ -182,7 +183,7 @@ fn Supply.final_purchase(self, missing: Int, needed_by: Date, today: Date) -> Pu
 
   claim if succeeds and result is some(purchase) { advice.is_in_time(purchase, @terms, today) }
 
-  if not @is_removed { return none }
+  if not @may_buy { return none }
   quantity = try Units.of(missing.round_up(@terms.pack_size))
   in_time = try needed_by.plus_days(-@terms.lead_days)
   order_by = min(in_time, @terms.last_order_date else in_time)

@@ -45,6 +45,15 @@ test "a new part is never bought for you" {
     == Outcome { shortfall: Shortfall { part: "NEW", batch: "B3", units: 150 } }
 }
 
+test "a part that's both removed and added is bought only if no planned batch takes more of it" {
+  var plan = small_plan(), wanted = scheduled("swap", 0)
+  wanted.changes.push(swap("PR", "CHIP", "OLD"))
+  expect Supply(plan, wanted, "OLD").outcome(plan, 3, day(0)).purchase?.quantity == 80
+  plan.batches.push(batch("P1", "PR", 60, 10, "CORE"))
+  expect Supply(plan, wanted, "OLD").outcome(plan, 3, day(0))
+    == Outcome { shortfall: Shortfall { part: "OLD", batch: "B3", units: 60 } }
+}
+
 test "a part isn't scrap while another planned module uses it" {
   var plan = small_plan()
   plan.modules["PR"] = examples.made_of([("CHIP", 1), ("OLD", 1)])
