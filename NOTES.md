@@ -3,7 +3,22 @@
 ## Open questions about the spec
 - **Should an answer name the modules that the customer read about?** Today it covers those in their
   contract when it arrives. So if a module joins between their reading a notice and answering it,
-  the answer covers that module too, and they learn of it only from the reply.
+  the answer covers that module too, and they learn of it only from the reply. A batch of it is then
+  accepted, which is the one known exception to rule 1. Closing it takes a required `modules` in
+  each answer, which today's clients don't send.
+- **Should a new lot of samples need a new approval?** Today a customer's yes to lot L1 stands after
+  quality sends them L2, and the changeover can be approved on it. From then on they can't reject L2
+  while a planned batch relies on that yes. The alternative is to await them again for each lot.
+- **Should an instruction show a final purchase that an earlier changeover left behind?** If an
+  approved changeover is reopened, withdrawn and submitted again, its final purchase stays among the
+  deliveries. The new one counts on it, but its proposal and instruction show no purchase. If nobody
+  placed that order, nothing warns of it. The alternative is to have purchasing confirm or cancel it.
+- **Should an instruction stay listed until its purchases have arrived?** Today it goes when the
+  changeover begins, even if a final purchase for another module's batches isn't due to be ordered
+  yet. That's then only in the deliveries and the changeover's own page.
+- **May a part that one module loses and another gains get a final purchase?** Today it counts as
+  new if the gaining module has a planned batch, so its shortage is reported, and purchasing enters
+  a delivery. The alternative is to buy just what the old design still needs.
 - **Should a customer see `proposed` and `approved` apart?** Today their notice has the status, as
   does the reply to their answer. If it stays `proposed` after their yes, they learn that something
   else is in the way: a signature, another customer, or a change in stock or costs. They can't tell

@@ -106,7 +106,7 @@ which saves nothing.
 - Each approved changeover starts with a batch that it changes, no earlier than what it depends on,
   and leaves its modules with 0 to 1,000 of each part that it removes or adds.
 - None of those parts is projected below zero. A projection is the stock, plus the deliveries so
-  far, less what the batches so far use.
+  far, less what the batches so far use. This ends once the changeover's first batch is built.
 
 **Proved:** the promises, as src/saved_promises.stet states them, hold of an empty store. While they
 hold, the check refuses a change exactly when it would break one. That covers gathering the plan
@@ -120,6 +120,8 @@ taken to keep them, and isn't checked as a whole.
   proposal. The changes and dependencies that were submitted are never edited.
 - Only a customer's own people answer for it, apart from the upgrade's filling in of `modules`. An
   answer covers just the changed modules in their contract, and approves only the lot last sent.
+  Both go by the moment that it arrives. **It may cover a module that joined after they read the
+  notice, and it still counts if another lot is sent later** (NOTES.md).
 - A module's parts change only as a changeover begins, and by just its changes. A changeover begins
   only once it's approved and its batch is built, and for good. Only the next batch is built.
 
@@ -128,11 +130,12 @@ different people.
 
 ### The comparison of starts
 **Proved,** against src/advice.stet, of any comparison that isn't refused as too large to add up:
-- A final purchase is of a part that the changeover removes, and puts more of into no planned
-  module. It's in whole packs, and enough for every batch, which one pack fewer wouldn't be. It's
-  due on the day of the first short batch. `order_by` is the last day to order it, and hasn't passed.
-- A part that runs short gets a final purchase if one can be made. Otherwise the shortage is
-  reported, with its first batch and its full depth.
+- A final purchase is of a part that the changeover removes, and never of one that it makes a
+  planned module use more of. It's in whole packs, and enough for every batch, which one pack fewer
+  wouldn't be. It's due on the day of the first short batch. `order_by` is the last day to order it,
+  and hasn't passed.
+- A removed or added part that runs short gets a final purchase if one can be made. Otherwise the
+  shortage is reported, with its first batch and its full depth. Other parts aren't looked at.
 - Scrap is just what's left of an old part that no planned module goes on using, with what's still
   to arrive or be bought. Each cost and value is the quantity times the unit cost, and the totals
   are their sums.
@@ -153,14 +156,15 @@ played in two worlds that differ in stock, costs or another customer's business,
 to be sent the same bytes in both. Nothing checks how long a reply takes.
 
 ### Only tested
-- That a valid request is accepted and saves what was sent, that building takes its parts from
-  stock, and that an approval adds the purchases that were signed for. A plain model predicts each
-  refusal while contracts, stock, batches, answers and several changeovers change at random.
+- That a valid request is accepted and saves what was sent, that building does make a changeover's
+  changes and take its parts from stock, and that an approval adds the purchases that were signed
+  for. A plain model predicts each refusal while contracts, stock, batches, answers and several
+  changeovers change at random.
 - That the routes pass the proved code the real caller and date, and send what it returns.
 - When a proposal goes stale, and who may use each route.
 - The upgrade, on data that the earlier release saved, with crashes along the way.
 - Races, crashes at the last signature, and a search of 80,000 requests for one that gets a 500.
 
-With the plan at its quotas (slow/largest.stet), an edit took about 0.6 s and a comparison 0.4 s.
+With the plan at its quotas (slow/largest.stet), an edit or a comparison took about 0.2 s.
 After 2,000 changeovers that 20 customers signed (test/long_history.stet), an edit took up to 0.1 s.
 NOTES.md has the open questions about the spec, and the smaller rules.

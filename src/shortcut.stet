@@ -2,7 +2,8 @@
 import ./saved_promises as saved
 import ./state { State }
 
-// Whether `after` was edited from a copy of `before`, which is all that a table can compare.
+// Whether `after` was edited from a copy of `before`, which is all that a table can compare. A
+// function that edits a table in a loop has to claim this, for the proof of `State.rules`.
 pub spec fn is_edit_of(after: State, before: State) -> Bool {
   after.parts.has_same_origin(before.parts)
     and after.modules.has_same_origin(before.modules)
