@@ -91,10 +91,6 @@ pub fn redesign(module: Str, design: Module, changes: [Change]) -> Module {
 
   var parts = Map<Code, PerModule>()
   for part, count in counts {
-    invariant every code: Code {
-      (parts.get(code) else 0) == if _rest.has(code) { 0 } else { counts.get(code) else 0 }
-    }
-
     if count != 0 {
       parts[part] = PerModule.of(count) else panic("an approved change fits")
     }

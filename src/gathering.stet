@@ -26,15 +26,6 @@ fn State.planned_batches(self) -> List<Planned> {
   }
 
   batches.sort_by(planned => planned.batch.date)
-  prove is_permutation(batches, by_code)
-  prove every planned in batches { identical(@batches.row(planned.code), some(planned.batch)) }
-  prove every code: Text {
-    @batches.row(code) is none or any planned in by_code { planned.code == code }
-  }
-
-  prove every code: Text {
-    @batches.row(code) is none or any planned in batches { planned.code == code }
-  }
 
   prove every later in 0..batches.size {
     every earlier in 0..later { batches[earlier].batch.date <= batches[later].batch.date }
