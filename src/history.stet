@@ -43,7 +43,7 @@ pub fn find_missing_consent(before: State, after: State, batches: [Planned]) -> 
     all_have_consented(after, batches)
   }
 
-  edited = edited_changeovers(before, after)
+  edited = begun_by_module(after, edited_changeovers(before, after))
   for (_, customer), at in first_batches(batches) {
     if check_customer(before, after, edited, batches[at], customer) is some(missing) {
       return missing
@@ -82,7 +82,9 @@ fn first_batches(batches: [Planned]) -> Map<(Text, Text), Size> {
 
 // The ids of those whose row or answers were edited.
 fn edited_changeovers(before: State, after: State) -> Set<Text> {
-  claim if shortcut.is_edit_of(after, before) { has_all_edits(result, before, after) }
+  claim if shortcut.is_edit_of(after, before) {
+    every id: Text { result.has(id) or is_unedited(before, after, id) }
+  }
 
   var ids = Set<Text>()
   _ = after.changeovers.all_changes(before.changeovers, (id, _, _) => {
@@ -102,25 +104,66 @@ fn edited_changeovers(before: State, after: State) -> Set<Text> {
   ids
 }
 
-spec fn has_all_edits(ids: Set<Text>, before: State, after: State) -> Bool {
-  every id: Text, customer: Text {
-    ids.has(id)
-      or (after.changeovers.row(id) == before.changeovers.row(id)
-        and after.answers.row((id, customer)) == before.answers.row((id, customer)))
+spec fn is_unedited(before: State, after: State, id: Str) -> Bool {
+  after.changeovers.row(id) == before.changeovers.row(id) and every customer: Text {
+    after.answers.row((id, customer)) == before.answers.row((id, customer))
   }
 }
 
+// Those of `ids` that have begun, under each module that they change.
+fn begun_by_module(state: State, ids: Set<Text>) -> Map<Text, Set<Text>> {
+  claim every module: Text, id: Text {
+    is_listed(result, module, id) == (ids.has(id) and has_begun_in(state, id, module))
+  }
+
+  var by_module = Map<Text, Set<Text>>()
+  for id in ids {
+    invariant every module: Text, other: Text {
+      is_listed(by_module, module, other)
+        == (ids.has(other) and not _rest.has(other) and has_begun_in(state, other, module))
+    }
+
+    row = state.changeovers.get(id) else continue
+    if row.status is not :begun { continue }
+    spec earlier = by_module
+    for done, change in row.changes {
+      invariant every module: Text, other: Text {
+        is_listed(by_module, module, other)
+          == (is_listed(earlier, module, other)
+            or (other == id and any made in row.changes[..done] { made.module == module }))
+      }
+
+      by_module.get_or_insert(change.module, Set()).add(id)
+    }
+  }
+
+  by_module
+}
+
+spec fn is_listed(by_module: Map<Text, Set<Text>>, module: Str, id: Str) -> Bool {
+  by_module.get(module) is some(ids) and ids.has(id)
+}
+
+// `edited` has the begun changeovers whose row or answers were edited, by module.
 fn check_customer(
   before: State,
   after: State,
-  edited: Set<Text>,
+  edited: Map<Text, Set<Text>>,
   planned: Planned,
   customer: Str,
 ) -> NoConsent? {
   proved require any named in planned.batch.customers { named == customer }
+  proved require every id: Text {
+    if is_listed(edited, planned.batch.module, id) { has_begun_in(after, id, planned.batch.module) }
+  }
+
   claim if result is not none { not has_consented(after, planned.batch, customer) }
   claim if result is none
-      and has_all_edits(edited, before, after)
+      and (every id: Text {
+        if has_begun_in(after, id, planned.batch.module) {
+          is_listed(edited, planned.batch.module, id) or is_unedited(before, after, id)
+        }
+      })
       and saved.have_all_consented(before) {
     has_consented(after, planned.batch, customer)
   }
@@ -130,7 +173,7 @@ fn check_customer(
   is_as_before = before.batches.get(code) == batch
     and requirement_of(before, customer, batch.module) == requirement
   ids = if is_as_before {
-    edited.keys().filter(id => is_begun_in(after, id, batch.module))
+    (try edited.get(batch.module)).keys()
   } else {
     after.changeovers.all_with_key(it => it.begun_in, batch.module).keys()
   }
@@ -147,12 +190,6 @@ fn check_customer(
 
 fn requirement_of(state: State, customer: Str, module: Str) -> Requirement? {
   (try state.contracts.get(customer)).modules.get(module)
-}
-
-fn is_begun_in(state: State, id: Str, module: Str) -> Bool {
-  state.changeovers.get(id) is some(row)
-    and row.status is :begun
-    and row.changes.any(change => change.module == module)
 }
 
 fn answer_for(state: State, id: Str, customer: Str, module: Str) -> consent.Answer? {

@@ -131,3 +131,30 @@ test "the plan is gathered at once, with the changeovers at their quota" {
   expect tasks.isolated(limits: tasks.Limits { cpu: :total(50ms) }, () => state.plan().batches.size)
     == 2_000
 }
+
+test "500 changeovers begin at once in time, in a plan where no two batches share a module" {
+  set_time_limit(2m)
+  (modules, customers) = (codes("M", 2_000), codes("C", 20))
+  var before = State {}
+  contract = examples.contract_for(modules.map(module => (module, :notice)))
+  for customer in customers { before.contracts.put(customer, contract) }
+  for module in modules {
+    before.batches.put(module, Batch { module, date: day(0), quantity: 1, customers })
+  }
+
+  var after = copy before
+  for module in modules[..500] {
+    after.changeovers.put(module, Changeover {
+      title: "New sensor",
+      engineer: "eve",
+      changes: [swap(module, "OLD", "NEW")],
+      after: [],
+      status: :begun,
+      proposal: signed_for("built"),
+    })
+  }
+
+  expect tasks.isolated(limits: tasks.Limits { cpu: :total(1s) }, () => {
+    after.breach_since(before) is none
+  })
+}
