@@ -27,10 +27,12 @@ fn State.planned_batches(self) -> List<Planned> {
 
   batches.sort_by(planned => planned.batch.date)
 
+  // They're now by date.
   prove every later in 0..batches.size {
     every earlier in 0..later { batches[earlier].batch.date <= batches[later].batch.date }
   }
 
+  // The sort is stable, so those of one day are still by code.
   prove every later in 0..batches.size {
     every earlier in 0..later {
       if batches[earlier].batch.date == batches[later].batch.date {
