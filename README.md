@@ -52,7 +52,7 @@ proposal=$(call $pat POST /changeovers/$id/proposal '{}' | field id)
 call $bea POST /changeovers/$id/signatures '{"proposal":"'$proposal'"}'
 call $quinn POST /changeovers/$id/signatures '{"proposal":"'$proposal'"}'
 call $quinn PUT /changeovers/$id/samples/ACME '{"lot":"S-1"}'
-call $acme PUT /notices/$id/answer '{"agrees":true,"samples":"S-1"}'
+call $acme PUT /notices/$id/answer '{"agrees":true,"modules":["TH-1"],"samples":"S-1"}'
 call $pat GET /instructions               # Start with B3, and buy 40 more SHT30.
 ```
 
@@ -80,7 +80,7 @@ administrator may use every GET but those marked. Lists take `limit`, and a page
 | `POST /changeovers/:id/signatures` | purchasing, quality | `proposal` (its id) |
 | `PUT /changeovers/:id/samples/:customer` | quality | `lot` |
 | `POST /changeovers/:id/reopen` | the maker's people | `?also=ID`, for others to reopen with it |
-| `GET /notices`, `/notices/:id`, `PUT …/answer` | a customer | `agrees`, `samples?` (the lot), `from?` (a date) |
+| `GET /notices`, `/notices/:id`, `PUT …/answer` | a customer | `agrees`, `modules`, `samples?` (the lot), `from?` (a date) |
 | `GET /instructions` | | the approved changeovers, for the planner |
 
 A refusal has an `error` code and a `message`. If it's `breaks_changeover`, its `breach` says where.

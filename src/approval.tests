@@ -26,11 +26,13 @@ test "it waits for each customer who would get a changed batch" {
     id = submit_swap(team)
     expect approve(team, id, "B2") == "proposed"
     answer = "/notices/{id}/answer"
-    expect team.bolt.put(answer, `{"agrees":true}`).text_at("status") == "proposed"
+    expect team.bolt.put(answer, `{"agrees":true,"modules":["TH"]}`).text_at("status") == "proposed"
     ok(team.quality.put("/changeovers/{id}/samples/ACME", `{"lot":"L1"}`))
-    too_late = `{"agrees":true,"samples":"L1","from":"2027-03-21"}`
+    too_late = `{"agrees":true,"modules":["TH"],"samples":"L1","from":"2027-03-21"}`
     expect team.acme.put(answer, too_late).text_at("status") == "proposed"
-    expect team.acme.put(answer, `{"agrees":true,"samples":"L1"}`).text_at("status") == "approved"
+    expect team.acme.put(answer, `{"agrees":true,"modules":["TH"],"samples":"L1"}`)
+        .text_at("status")
+      == "approved"
   })
 }
 
@@ -39,7 +41,9 @@ test "a customer's answer doesn't approve a proposal that has gone stale" {
     id = submit_swap(team)
     expect approve(team, id, "B3") == "proposed"
     ok(team.purchasing.put("/parts/OLD/stock", `{"stock":900}`))
-    expect team.bolt.put("/notices/{id}/answer", `{"agrees":true}`).text_at("status") == "proposed"
+    expect team.bolt.put("/notices/{id}/answer", `{"agrees":true,"modules":["TH"]}`)
+        .text_at("status")
+      == "proposed"
   })
 }
 

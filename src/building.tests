@@ -27,7 +27,7 @@ test "a changeover begins with its batch, and consent is still needed ever after
     planner = team.planner
     ok(planner.delete("/batches/B2"))
     id = submit_swap(team)
-    ok(team.bolt.put("/notices/{id}/answer", `{"agrees":true}`))
+    ok(team.bolt.put("/notices/{id}/answer", `{"agrees":true,"modules":["TH"]}`))
     expect approve(team, id, "B1") == "approved"
     wait(day * 4)
     expect planner.post("/batches/B1/build", "").text_at("began.0") == id
@@ -39,7 +39,7 @@ test "a changeover begins with its batch, and consent is still needed ever after
     for_acme = batch_body("2027-05-01", 1, "ACME")
     expect planner.put("/batches/B5", for_acme).text_at("breach.kind") == "no_consent"
     ok(team.quality.put("/changeovers/{id}/samples/ACME", `{"lot":"L1"}`))
-    ok(team.acme.put("/notices/{id}/answer", `{"agrees":true,"samples":"L1"}`))
+    ok(team.acme.put("/notices/{id}/answer", `{"agrees":true,"modules":["TH"],"samples":"L1"}`))
     ok(planner.put("/batches/B5", for_acme))
 
     // It can't be undone now, so a shortage is a fact to record.

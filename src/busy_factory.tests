@@ -105,10 +105,7 @@ test "the promises hold whatever people do" with scenarios {
           8 => team.quality.post("/changeovers/{id}/reopen", "")
           9 => {
             agrees = rng.below(3) > 0
-            answered = team.bolt.put(
-              "/notices/{sensor}/answer",
-              json.object().put("agrees", agrees).finish(),
-            )
+            answered = team.bolt.put("/notices/{sensor}/answer", scenes.answer_body(agrees, ["TH"]))
             if answered.status() == 200 { bolt_agrees = agrees }
             answered
           }

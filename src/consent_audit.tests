@@ -55,6 +55,7 @@ fn plan_batch(team: Team, customer: Str, edit rng: random.Rng, edit ledger: Ledg
 }
 
 data SeenNotice is Json { changes: List<Change> }
+data SentAnswer is Json { agrees: Bool, modules: List<Text>, samples: Text? }
 
 // Returns none if the customer has no notice to answer, or is rightly sent back for samples.
 fn answer(team: Team, id: Str, customer: Str, said: Said, edit ledger: Ledger) -> Reply? {
@@ -62,16 +63,17 @@ fn answer(team: Team, id: Str, customer: Str, said: Said, edit ledger: Ledger) -
   notice = person.get("/notices/{id}")
   if notice.status() == 404 { return none }
   ledger.said.retain((sale, _) => sale.customer != customer)
-  for change in json.decode<SeenNotice>(notice.body).changes {
-    ledger.said[Sale { customer, module: change.module }] = said
-  }
+  shown = json.decode<SeenNotice>(notice.body).changes.map(change => "{change.module}")
+  for module in shown { ledger.said[Sale { customer, module }] = said }
 
   ok(team.quality.put("/changeovers/{id}/samples/{customer}", `{"lot":"L1"}`))
-  reply = person.put("/notices/{id}/answer", match said {
-    :no => `{"agrees":false}`
-    :yes => `{"agrees":true}`
-    :yes_to_samples => `{"agrees":true,"samples":"L1"}`
-  })
+  sent = SentAnswer {
+    agrees: said is not :no,
+    modules: shown,
+    samples: if said is :yes_to_samples { "L1" } else { none },
+  }
+
+  reply = person.put("/notices/{id}/answer", json.encode(sent))
 
   needs_samples =
     ledger.required.any((sale, required) => sale.customer == customer and required is :samples)

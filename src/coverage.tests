@@ -2,11 +2,13 @@
 import json
 import server/scenarios { Reply, kill, start }
 import ./examples { swap }
-import ./scenes { Team, approve, batch_body, ok, with_family_swap }
+import ./scenes { Team, answer_body, approve, batch_body, ok, with_family_swap }
 
 with scenarios
 
-fn agree(team: Team, id: Str) -> Reply { team.acme.put("/notices/{id}/answer", `{"agrees":true}`) }
+fn agree(team: Team, id: Str, modules: [Str] = ["TH"]) -> Reply {
+  team.acme.put("/notices/{id}/answer", answer_body(true, modules))
+}
 
 fn add_pr(team: Team, requirement: Str = "signature") -> Reply {
   team.admin.put("/customers/ACME", `{"modules":{"TH":"signature","PR":"` + requirement + `"}}`)
@@ -43,7 +45,7 @@ test "an answer shows its modules, which only a new answer alters" {
     notice = team.acme.get("/notices/{id}")
     expect notice.int_at("changes.size") == 2 and notice.json_at("answer.modules") == `["TH"]`
 
-    expect agree(team, id).json_at("answer.modules") == `["PR","TH"]`
+    expect agree(team, id, ["TH", "PR"]).json_at("answer.modules") == `["PR","TH"]`
     expect team.acme.get("/notices").json_at("items.0.answer.modules") == `["PR","TH"]`
     expect team.planner.get("/changeovers/{id}").json_at("answers.ACME.modules") == `["PR","TH"]`
     ok(plan_p1(team))
@@ -84,7 +86,7 @@ test "a customer is awaited for a module that joins before the approval" {
 
     expect approve(team, id, "T1") == "proposed"
     expect team.planner.get("/changeovers/{id}").json_at("waiting_for.customers") == `["ACME"]`
-    expect agree(team, id).text_at("status") == "approved"
+    expect agree(team, id, ["TH", "PR"]).text_at("status") == "approved"
   })
 }
 
@@ -96,13 +98,16 @@ test "a module that joined for notice alone can't then come to need a signature 
     expect_no_consent_to_p1(add_pr(team, "signature"), id)
 
     // An answer covers a module whatever the contract then required for it.
-    ok(agree(team, id))
+    ok(agree(team, id, ["TH", "PR"]))
     ok(add_pr(team, "signature"))
   })
 }
 
 test "a no, or a not so soon, doesn't cover a module that joins later" {
-  answer = each(`{"agrees":false}`, `{"agrees":true,"from":"2028-01-01"}`)
+  answer = each(
+    `{"agrees":false,"modules":["TH"]}`,
+    `{"agrees":true,"modules":["TH"],"from":"2028-01-01"}`,
+  )
   with_family_swap((team, id) => {
     ok(team.acme.put("/notices/{id}/answer", answer))
     ok(add_pr(team))
@@ -122,10 +127,18 @@ test "consent outlasts a module's absence from the contract, unless a new answer
   with_family_swap((team, id) => {
     agree_and_approve(team, id)
     ok(add_pr(team))
-    ok(agree(team, id))
+    ok(agree(team, id, ["TH", "PR"]))
     ok(team.admin.put("/customers/ACME", `{"modules":{"TH":"signature"}}`))
     if answers_meanwhile { ok(agree(team, id)) }
     ok(add_pr(team))
     if answers_meanwhile { expect_no_consent_to_p1(plan_p1(team), id) } else { ok(plan_p1(team)) }
+  })
+}
+
+test "an answer has to name its modules" {
+  with_family_swap((team, id) => {
+    for body in [`{"agrees":true}`, `{"agrees":false}`, `{"agrees":true,"modules":null}`] {
+      expect team.acme.put("/notices/{id}/answer", body).status() == 400
+    }
   })
 }

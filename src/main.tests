@@ -5,7 +5,8 @@ import server/request_search
 import server/scenarios { kill, start }
 import ./factory { Code }
 import ./scenes {
-  batch_body, delivery_body, in_factory, log_in, ok, propose, sign, submit_swap, swap_body,
+  answer_body, batch_body, delivery_body, in_factory, log_in, ok, propose, sign, submit_swap,
+  swap_body,
 }
 
 test "whatever fails at the last signature, a retry approves it with one final purchase"
@@ -66,8 +67,8 @@ fn set_up_customer(name: Str) -> Customer {
     id = engineer.post("/changeovers", swap_body(module, from, to).replace("sensor", name))
       .text_at("id")
     ok(quality.put("/changeovers/{id}/samples/{name}", json.object().put("lot", name).finish()))
-    ok(buyer.put("/notices/{id}/answer", `{"agrees":false}`))
-    ok(buyer.put("/notices/{id}/answer", `{"agrees":true}`))
+    ok(buyer.put("/notices/{id}/answer", answer_body(false, [module])))
+    ok(buyer.put("/notices/{id}/answer", answer_body(true, [module])))
     proposal = planner.post("/changeovers/{id}/proposal", "\{}").text_at("proposal.id")
     for signer in [quality, purchasing] { ok(sign(signer, id, proposal)) }
     if batch == "first" { ok(planner.post("/batches/first-{name}/build", "")) }
@@ -132,7 +133,8 @@ fn set_up_everyone(name: Str) -> Customer {
   swap = swap_body(module, old_part, new_part).replace("sensor", name)
   ok(engineer.post("/changeovers/{engineer.post("/changeovers", swap).text_at("id")}/withdraw", ""))
   id = engineer.post("/changeovers", swap).text_at("id")
-  ok(customer.people[0].put("/notices/{id}/answer", `{"agrees":true,"from":"2027-03-20"}`))
+  later = json.object().put("agrees", true).put("modules", [module]).put("from", "2027-03-20")
+  ok(customer.people[0].put("/notices/{id}/answer", later.finish()))
   ok(planner.post("/changeovers/{id}/proposal", "\{}"))
   ok(quality.post("/changeovers/{id}/reopen", ""))
   at_third = json.object().put("batch", "third-{name}").finish()

@@ -85,7 +85,13 @@ fn send_samples(
   })
 }
 
-data NewAnswer is Json { agrees: Bool, samples: Code? = none, from: Date? = none }
+// `modules` has those of the notice that the customer read, in any order.
+data NewAnswer is Json {
+  agrees: Bool,
+  modules: List<Code>,
+  samples: Code? = none,
+  from: Date? = none,
+}
 
 fn give_answer(caller: SignedIn<Text>, request: Request, id: Str, new: NewAnswer) -> Response {
   access.write_as_customer(request, caller, (state, tx, customer) => {

@@ -6,9 +6,11 @@ with scenarios
 test "a customer approves only the samples that they were sent" {
   in_factory(team => {
     id = submit_swap(team)
-    (path, approval) = ("/notices/{id}/answer", `{"agrees":true,"samples":"LOT-2"}`)
+    (path, approval) =
+      ("/notices/{id}/answer", `{"agrees":true,"modules":["TH"],"samples":"LOT-2"}`)
     expect team.acme.get("/notices").text_at("items.0.requires") == "samples"
-    expect team.acme.put(path, `{"agrees":true}`).text_at("error") == "needs_samples"
+    expect team.acme.put(path, `{"agrees":true,"modules":["TH"]}`).text_at("error")
+      == "needs_samples"
     expect team.acme.put(path, approval).text_at("error") == "wrong_samples"
 
     ok(team.quality.put("/changeovers/{id}/samples/BOLT", `{"lot":"LOT-2"}`))
@@ -25,7 +27,7 @@ test "nobody at the maker answers for a customer, and only quality sends samples
   in_factory(team => {
     id = submit_swap(team)
     for insider in [team.admin, team.engineer, team.planner, team.purchasing, team.quality] {
-      expect insider.put("/notices/{id}/answer", `{"agrees":true}`).status() == 403
+      expect insider.put("/notices/{id}/answer", `{"agrees":true,"modules":["TH"]}`).status() == 403
     }
 
     for other in [team.admin, team.engineer, team.acme] {
@@ -39,7 +41,8 @@ test "a customer hears only of the modules that they buy" {
     hidden = team.engineer.post("/changeovers", swap_body("PR", "CHIP", "NEW")).text_at("id")
     expect team.bolt.get("/notices").int_at("items.size") == 0
     expect team.bolt.get("/notices/{hidden}").status() == 404
-    expect team.bolt.put("/notices/{hidden}/answer", `{"agrees":true}`).status() == 404
+    expect team.bolt.put("/notices/{hidden}/answer", `{"agrees":true,"modules":["PR"]}`).status()
+      == 404
 
     both = swap_body("PR", "CHIP", "NEW")
       .replace(`"changes":[`, `"changes":[{"module":"TH","add":{"part":"NEW","quantity":1}},`)
@@ -53,6 +56,8 @@ test "a withdrawn changeover takes no answers" {
   in_factory(team => {
     id = submit_swap(team)
     ok(team.engineer.post("/changeovers/{id}/withdraw", ""))
-    expect team.bolt.put("/notices/{id}/answer", `{"agrees":true}`).text_at("error") == "withdrawn"
+    expect team.bolt.put("/notices/{id}/answer", `{"agrees":true,"modules":["TH"]}`)
+        .text_at("error")
+      == "withdrawn"
   })
 }

@@ -9,8 +9,8 @@ import ./scenes {
 
 with scenarios
 
-fn answer(customer: TestClient, id: Str, agrees: Bool) -> Reply {
-  customer.put("/notices/{id}/answer", json.object().put("agrees", agrees).finish())
+fn answer(customer: TestClient, id: Str, agrees: Bool, module: Str = "TH") -> Reply {
+  customer.put("/notices/{id}/answer", scenes.answer_body(agrees, [module]))
 }
 
 fn set_old_part(team: Team, unit_cost: Int, stock: Int) -> Reply {
@@ -70,7 +70,7 @@ fn do_business_with_acme(team: Team, shared_id: Str) -> Reply {
   ok(answer(team.acme, shared_id, false))
 
   submitted = team.engineer.post("/changeovers", swap_body("PR", "CHIP", "NEW"))
-  ok(answer(team.acme, submitted.text_at("id"), true))
+  ok(answer(team.acme, submitted.text_at("id"), true, "PR"))
   expect approve(team, submitted.text_at("id"), "P1") == "approved"
   submitted
 }
@@ -87,7 +87,7 @@ test "a customer can't tell that another has a contract, batches, samples, answe
       () => do_business_with_acme(team, id),
     )
 
-    expect answer(team.bolt, hidden.text_at("id"), true).status() == 404
+    expect answer(team.bolt, hidden.text_at("id"), true, "PR").status() == 404
     expect answer(team.bolt, id, true).text_at("status") == "approved"
 
     // Their pages pass over the hidden changeover.

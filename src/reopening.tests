@@ -51,20 +51,20 @@ test "a customer can consent after the approval, but can't take back consent tha
   in_factory(team => {
     id = submit_swap(team)
     expect approve(team, id, "B4") == "approved"
-    ok(team.bolt.put("/notices/{id}/answer", `{"agrees":true}`))
+    ok(team.bolt.put("/notices/{id}/answer", `{"agrees":true,"modules":["TH"]}`))
     ok(team.planner.put("/batches/B5", batch_body("2027-05-01", 1, "BOLT")))
 
-    refusal = team.bolt.put("/notices/{id}/answer", `{"agrees":false}`)
+    refusal = team.bolt.put("/notices/{id}/answer", `{"agrees":false,"modules":["TH"]}`)
     expect refusal.text_at("error") == "consent_relied_on" and not refusal.contains("B5")
     ok(team.planner.delete("/batches/B5"))
-    ok(team.bolt.put("/notices/{id}/answer", `{"agrees":false}`))
+    ok(team.bolt.put("/notices/{id}/answer", `{"agrees":false,"modules":["TH"]}`))
   })
 }
 
 test "reopening drops the signatures, and keeps the consent and what may have been ordered" {
   in_factory(team => {
     id = submit_swap(team)
-    ok(team.bolt.put("/notices/{id}/answer", `{"agrees":true}`))
+    ok(team.bolt.put("/notices/{id}/answer", `{"agrees":true,"modules":["TH"]}`))
     expect approve(team, id, "B4") == "approved"
     expect team.bolt.post("/changeovers/{id}/reopen", "").status() == 403
     expect team.purchasing.post("/changeovers/{id}/reopen", "").text_at("status") == "open"

@@ -54,6 +54,10 @@ pub fn delivery_body(part: Str, date: Str, quantity: Int) -> Text {
   json.object().put("part", part).put("date", date).put("quantity", quantity).finish()
 }
 
+pub fn answer_body(agrees: Bool, modules: [Str]) -> Text {
+  json.object().put("agrees", agrees).put("modules", modules).finish()
+}
+
 pub data Team {
   admin: TestClient,
   engineer: TestClient,

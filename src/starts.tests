@@ -14,7 +14,7 @@ test "starts are listed best first, with what each needs" {
       == `{"part":"OLD","quantity":80,"cost":160.0000,"order_by":"2027-03-26","needed_by":"2027-04-05"}`
     expect starts.json_at("starts.1.awaits") == `["BOLT"]`
 
-    ok(team.bolt.put("/notices/{id}/answer", `{"agrees":false}`))
+    ok(team.bolt.put("/notices/{id}/answer", `{"agrees":false,"modules":["TH"]}`))
     second = team.engineer.get("/changeovers/{id}/starts?skip=1&limit=1")
     expect second.int_at("total") == 4 and second.int_at("starts.size") == 1
     expect second.json_at("starts.0.refused_by") == `["BOLT"]`

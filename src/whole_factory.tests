@@ -146,7 +146,7 @@ fn Run.submit(edit self) {
   @world.changeovers[@team.engineer.post("/changeovers", body.finish()).text_at("id")] = changeover
 }
 
-data SentAnswer is Json { agrees: Bool, samples: Text?, from: Date? }
+data SentAnswer is Json { agrees: Bool, modules: List<Text>, samples: Text?, from: Date? }
 
 fn Run.answer(edit self, id: Str, customer: Str) {
   shown = @world.changeovers[id].changes
@@ -162,6 +162,7 @@ fn Run.answer(edit self, id: Str, customer: Str) {
   _ = @team.quality.put("/changeovers/{id}/samples/{customer}", `{"lot":"L1"}`)
   sent = SentAnswer {
     agrees: said.agrees,
+    modules: said.modules,
     samples: if said.has_samples { "L1" } else { none },
     from: said.from,
   }

@@ -29,11 +29,11 @@ fn main() {
   _ = call(team.purchasing, "POST", "/changeovers/{id}/signatures", signature)
 
   acme = team.representative("ACME")
-  notice = call(acme, "PUT", "/notices/{id}/answer", `{"agrees":true}`)
+  notice = call(acme, "PUT", "/notices/{id}/answer", `{"agrees":true,"modules":["TH"]}`)
   if notice.at("status").text() != "proposed" { panic("there was no room to approve it") }
 
   _ = call(team.purchasing, "POST", "/deliveries/D0/receive", "")
-  notice_again = call(acme, "PUT", "/notices/{id}/answer", `{"agrees":true}`)
+  notice_again = call(acme, "PUT", "/notices/{id}/answer", `{"agrees":true,"modules":["TH"]}`)
   if notice_again.at("status").text() != "approved" { panic("there was just room to approve it") }
 
   driver.stop(server)

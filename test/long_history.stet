@@ -36,14 +36,13 @@ fn family_swap(old_part: Str, new_part: Str) -> Text {
 fn add_history(team: Team) {
   people = customers().map(customer => team.representative(customer))
   put_contract(team, "SHOP", "notice")
+  yes = json.object().put("agrees", true).put("modules", modules()).finish()
   for number in 0..2_000 {
     put_batch(team, "H{number}", "M0", day(-1), ["SHOP"])
     swap = if number % 2 == 0 { family_swap("OLD", "NEW") } else { family_swap("NEW", "OLD") }
     id = team.approve(swap)
     _ = call(team.planner, "POST", "/batches/H{number}/build", "")
-    for person in people {
-      _ = call(person, "PUT", "/notices/{id}/answer", `{"agrees":true}`)
-    }
+    for person in people { _ = call(person, "PUT", "/notices/{id}/answer", yes) }
   }
 }
 
