@@ -142,3 +142,46 @@ test "an answer has to name its modules" {
     }
   })
 }
+
+test "a yes to a notice that has since gained a module is refused" {
+  with_family_swap((team, id) => {
+    expect approve(team, id, "T1") == "proposed"
+    expect team.acme.get("/notices/{id}").int_at("changes.size") == 1
+    ok(add_pr(team))
+    refusal = agree(team, id, ["TH"])
+    expect refusal.status() == 409 and refusal.text_at("error") == "notice_changed"
+    report = team.planner.get("/changeovers/{id}")
+    expect report.text_at("status") == "proposed" and report.json_at("answers") == "\{}"
+
+    notice = agree(team, id, ["TH", "PR"])
+    expect notice.text_at("status") == "approved"
+    expect notice.json_at("answer.modules") == `["PR","TH"]`
+    ok(plan_p1(team))
+  })
+}
+
+test "a yes or a no names just the notice's modules, and its refusal tells of no others" {
+  agrees = each(true, false)
+  with_family_swap((team, id) => {
+    path = "/notices/{id}/answer"
+    wrong: List<List<Str>> = [[], ["PR"], ["TH", "PR"], ["TH", "XX"]]
+    refusals = wrong.map(modules => team.acme.put(path, answer_body(agrees, modules)))
+    for refusal in refusals {
+      expect refusal.status() == 409 and refusal.text_at("error") == "notice_changed"
+      expect refusal.body == refusals[0].body
+    }
+
+    repeated = team.acme.put(path, answer_body(agrees, ["TH", "TH"]))
+    expect repeated.json_at("answer.modules") == `["TH"]`
+  })
+}
+
+test "a changed notice is reported after a withdrawal, and before any fault with samples" {
+  body = each(`{"agrees":true,"modules":["TH"]}`, `{"agrees":true,"modules":["TH"],"samples":"L9"}`)
+  with_family_swap((team, id) => {
+    ok(add_pr(team, "samples"))
+    expect team.acme.put("/notices/{id}/answer", body).text_at("error") == "notice_changed"
+    ok(team.engineer.post("/changeovers/{id}/withdraw", ""))
+    expect team.acme.put("/notices/{id}/answer", body).text_at("error") == "withdrawn"
+  })
+}
