@@ -1,9 +1,10 @@
 // Contracts, answers and batches change at random through the real server, from before a
-// changeover's approval until after it has begun. An auditor notes what each notice showed as it
-// was answered, and says from that alone whose consent is missing, and so what has to be refused.
+// changeover's approval until after it has begun. Customers may answer long after they read
+// the notice. An auditor notes what it showed them then, and says from that alone whose consent is
+// missing, and so what has to be refused.
 import json { Json }
 import random
-import server/scenarios { Reply }
+import server/scenarios { Reply, TestClient }
 import ./changeover { Change }
 import ./factory { Requirement }
 import ./scenes { Team, batch_body, ok, sign, with_family_swap }
@@ -57,13 +58,30 @@ fn plan_batch(team: Team, customer: Str, edit rng: random.Rng, edit ledger: Ledg
 data SeenNotice is Json { changes: List<Change> }
 data SentAnswer is Json { agrees: Bool, modules: List<Text>, samples: Text? }
 
-// Returns none if the customer has no notice to answer, or is rightly sent back for samples.
-fn answer(team: Team, id: Str, customer: Str, said: Said, edit ledger: Ledger) -> Reply? {
-  person = if customer == "ACME" { team.acme } else { team.bolt }
-  notice = person.get("/notices/{id}")
-  if notice.status() == 404 { return none }
+fn person_at(team: Team, customer: Str) -> TestClient {
+  if customer == "ACME" { team.acme } else { team.bolt }
+}
+
+// The modules in a customer's notice.
+fn read_notice(team: Team, id: Str, customer: Str) -> List<Text> {
+  notice = person_at(team, customer).get("/notices/{id}")
+  if notice.status() == 404 { return [] }
+  json.decode<SeenNotice>(notice.body).changes.map(change => "{change.module}")
+}
+
+// `shown` is what they last read. Returns none if the customer has no notice to answer, or is
+// rightly sent back to read it again, or for samples.
+fn answer(
+  team: Team,
+  id: Str,
+  customer: Str,
+  shown: [Text],
+  said: Said,
+  edit ledger: Ledger,
+) -> Reply? {
+  bought = modules.filter(module => ledger.required.has(Sale { customer, module }))
+  if bought.is_empty() { return none }
   ledger.said.retain((sale, _) => sale.customer != customer)
-  shown = json.decode<SeenNotice>(notice.body).changes.map(change => "{change.module}")
   for module in shown { ledger.said[Sale { customer, module }] = said }
 
   ok(team.quality.put("/changeovers/{id}/samples/{customer}", `{"lot":"L1"}`))
@@ -73,7 +91,11 @@ fn answer(team: Team, id: Str, customer: Str, said: Said, edit ledger: Ledger) -
     samples: if said is :yes_to_samples { "L1" } else { none },
   }
 
-  reply = person.put("/notices/{id}/answer", json.encode(sent))
+  reply = person_at(team, customer).put("/notices/{id}/answer", json.encode(sent))
+  if Set.of(shown) != Set.of(bought) {
+    expect reply.status() == 409 and reply.text_at("error") == "notice_changed"
+    return none
+  }
 
   needs_samples =
     ledger.required.any((sale, required) => sale.customer == customer and required is :samples)
@@ -121,6 +143,7 @@ test "a customer may be assigned just the changed modules that they were shown a
     with_family_swap((team, id) => {
       first = Sale { customer: "ACME", module: "TH" }
       var rng = random.new(seed)
+      var last_read = Map.of(customers, customer => (copy customer, List<Text>()))
       var ledger = Ledger {
         required: Map.of_pairs([(first, Requirement.signature)]),
         batches: Map.of_pairs([("T1", first)]),
@@ -137,11 +160,15 @@ test "a customer may be assigned just the changed modules that they were shown a
         }
 
         customer = pick(edit rng, customers)
+        if rng.below(3) > 0 { last_read[customer] = read_notice(team, id, customer) }
         var wanted = copy ledger
         reply = match rng.below(7) {
           0..=2 => edit_contract(team, customer, edit rng, edit wanted)
           3..=5 => plan_batch(team, customer, edit rng, edit wanted)
-          else => answer(team, id, customer, pick(edit rng, Said.all), edit wanted) else continue
+          else => {
+            said = pick(edit rng, Said.all)
+            answer(team, id, customer, last_read[customer], said, edit wanted) else continue
+          }
         }
 
         if not wanted.batches.all((_, sale) => wanted.required.has(sale)) {

@@ -108,6 +108,26 @@ fn Notice.check_answer(self, new: NewAnswer, by: Str, at: Moment) -> Answer {
     result.agrees == new.agrees and result.samples == new.samples and result.from == new.from
   }
 
+  // It covers what the customer named, and nothing else.
+  claim if succeeds {
+    every module: Text {
+      result.covers(module) == any named in new.modules { named == module }
+    }
+  }
+
+  // It's taken exactly when they've read today's notice, and name any samples that they have to.
+  claim succeeds
+    == (@status is not :withdrawn
+      and (every named in new.modules {
+        any change in @changes { change.module == named }
+      })
+      and (every change in @changes { new.modules.has(change.module) })
+      and if new.samples is none {
+        not (new.agrees and @requires is :samples)
+      } else {
+        new.samples == @samples_sent
+      })
+
   @check_not_withdrawn()
   if new.samples is not none and new.samples != @samples_sent {
     fail error.conflict("that isn't the lot that you were last sent", code: "wrong_samples")
