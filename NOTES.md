@@ -1,11 +1,6 @@
 # Notes
 
 ## Open questions about the spec
-- **Should an answer name the modules that the customer read about?** Today it covers those in their
-  contract when it arrives. So if a module joins between their reading a notice and answering it,
-  the answer covers that module too, and they learn of it only from the reply. A batch of it is then
-  accepted, which is the one known exception to rule 1. Closing it takes a required `modules` in
-  each answer, which today's clients don't send.
 - **Should a new lot of samples need a new approval?** Today a customer's yes to lot L1 stands after
   quality sends them L2, and the changeover can be approved on it. From then on they can't reject L2
   while a planned batch relies on that yes. The alternative is to await them again for each lot.
@@ -26,8 +21,8 @@
 
 ## Rules that must always hold
 1. No customer is assigned a changed module before giving the consent that their contract requires,
-   by agreeing to a notice that showed that module's change. Consent for one module still counts
-   when another joins their contract.
+   in a yes that names that module. Consent for one module still counts when another joins their
+   contract. Answers that earlier releases saved are the only exception (README.md, Upgrading).
 2. Changes that accompany one another start together, and none starts before one that it depends on.
 3. An approved changeover never leaves a part's projected stock below zero.
 4. Nothing is approved until purchasing and quality have both signed that very proposal.
@@ -77,9 +72,10 @@
   new signatures, even if they alter the scrap.
 - Consent is to the changeover and not to a start, so it outlasts a new proposal or a reopening. A
   customer's `from` is compared with a batch's planned date.
-- An answer, yes or no, covers the changed modules that were in the customer's contract when they
-  gave it, whatever it required for each. No edit of the contract alters that. For any other module
-  they count as having said nothing.
+- An answer, yes or no, covers the modules that it names, whatever the contract required for each.
+  No edit of the contract alters that. For any other module they count as having said nothing.
+- Of the refusals of an answer, `withdrawn` comes first, then `notice_changed`, and then those about
+  samples.
 - A customer can change their answer until a planned batch with the approved change relies on it.
   The new one replaces the old whole, so it doesn't cover a module that has left their contract.
 - A customer who rules out a start is in its `refused_by`, and not also in its `awaits`.

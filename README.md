@@ -85,14 +85,18 @@ administrator may use every GET but those marked. Lists take `limit`, and a page
 
 A refusal has an `error` code and a `message`. If it's `breaks_changeover`, its `breach` says where.
 
-Wherever an answer is shown, its `modules` has the codes that it covers, sorted. They're the changed
-modules that were in the customer's contract when they gave it. If another joins the contract, they
-have to answer again to consent to it.
+Every answer, yes or no, has `modules`: the codes of the modules in the notice that the customer
+read, in any order. Repeats don't matter. Unless they're just those that the notice shows now, it
+gets 409 `notice_changed`, and nothing is saved. Wherever an answer is shown, they're sorted. If
+another module joins the contract, the customer has to answer again to consent to it.
 
 ## Upgrading
 An answer that was saved without `modules` gets them at the first start: the changed modules in that
 customer's contract at that moment, so a saved plan stays valid. **Such an answer may cover a module
 that joined after it was given,** whose change the customer never saw. The old data can't tell.
+One that was saved with `modules`, before customers had to send them, may likewise cover a module
+that joined while they were reading.
+
 Earlier releases refuse the upgraded data, so take a backup first.
 
 ## How sure it is
@@ -120,10 +124,13 @@ taken to keep them, and isn't checked as a whole.
   proposal. The changes and dependencies that were submitted are never edited.
 - Only a customer's own people answer for it, apart from the upgrade's filling in of `modules`. An
   answer covers just the changed modules in their contract, and approves only the lot last sent.
-  Both go by the moment that it arrives. **It may cover a module that joined after they read the
-  notice, and it still counts if another lot is sent later** (NOTES.md).
+  Both go by the moment that it arrives. **It still counts if another lot is sent later** (NOTES.md).
 - A module's parts change only as a changeover begins, and by just its changes. A changeover begins
   only once it's approved and its batch is built, and for good. Only the next batch is built.
+
+**Proved** of the function that turns a request into an answer: it covers just the modules that the
+customer named. It's accepted exactly when those are the notice's, the changeover isn't withdrawn,
+and the samples are in order. That the route saves that answer is only tested.
 
 **Checked at run time:** the quotas, and that an approved changeover has both signatures, by two
 different people.

@@ -129,6 +129,14 @@ fn Notice.check_answer(self, new: NewAnswer, by: Str, at: Moment) -> Answer {
       })
 
   @check_not_withdrawn()
+  shown = changeover.modules_of(@changes)
+  if Set.of(new.modules) != Set.of(shown) {
+    fail error.conflict(
+      "those aren't the modules in your notice, so read it again",
+      code: "notice_changed",
+    )
+  }
+
   if new.samples is not none and new.samples != @samples_sent {
     fail error.conflict("that isn't the lot that you were last sent", code: "wrong_samples")
   }
@@ -137,6 +145,6 @@ fn Notice.check_answer(self, new: NewAnswer, by: Str, at: Moment) -> Answer {
     fail error.conflict("your contract has you approve samples first", code: "needs_samples")
   }
 
-  modules = Frozen.of(changeover.modules_of(@changes))
+  modules = Frozen.of(shown)
   Answer { agrees: new.agrees, samples: new.samples, from: new.from, by, at, modules }
 }
