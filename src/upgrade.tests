@@ -4,8 +4,9 @@
 // - BOLT has batch T2. They approved the samples L1, and were then sent L2.
 // - CORE's contract was then emptied.
 // Its people can't log in here, since tests hash passwords in another way.
+import json
 import server/saved_state
-import server/scenarios { anonymous, kill, start, wait_for }
+import server/scenarios { TestClient, anonymous, kill, start, wait_for }
 import ./main
 import ./scenes { batch_body, hire, log_in, ok }
 
@@ -73,4 +74,38 @@ test "an upgrade that's cut short is finished by the next start" {
       expect_upgraded()
     },
   )
+}
+
+// This was saved by the release in which a yes outlasted its lot. ACME, whose contract asks for
+// samples, approved L1. They were sent L2, and the changeover was then approved at their batch T1.
+const old_samples: [(Str, [u8])] = embed "old_samples/"
+
+// The scene gets the changeover's path, and someone in quality.
+fn with_old_samples(scene: fn(Str, TestClient)) {
+  scenarios.run(main.main, settings: scenes.settings, files: old_samples, () => {
+    quality = hire("quality")
+    scene("/changeovers/{quality.get("/changeovers").text_at("items.0.id")}", quality)
+  })
+}
+
+test "an old yes to an earlier lot keeps a saved plan valid, and holds back any other lot" {
+  with_old_samples((path, quality) => {
+    ok(hire("purchasing").put("/parts/OLD/stock", `{"stock":900}`))
+    ok(quality.put("{path}/samples/ACME", `{"lot":"L2"}`))
+    refusal = quality.put("{path}/samples/ACME", `{"lot":"L3"}`)
+    expect refusal.status() == 409 and refusal.text_at("error") == "breaks_changeover"
+    expect quality.get(path).json_at("samples_sent") == `{"ACME":"L2"}`
+  })
+}
+
+test "an old yes to an earlier lot stands until another is recorded, and no restart revives it" {
+  with_old_samples((path, quality) => {
+    ok(quality.post("{path}/reopen", ""))
+    for (lot, awaits) in [("L2", "[]"), ("L3", `["ACME"]`), ("L2", `["ACME"]`), ("L1", "[]")] {
+      ok(quality.put("{path}/samples/ACME", json.object().put("lot", lot).finish()))
+      kill()
+      start([])
+      expect quality.get("{path}/starts").json_at("starts.0.awaits") == awaits
+    }
+  })
 }

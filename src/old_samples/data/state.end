@@ -1,0 +1,2 @@
+
+1429963836 12164 33 2 5105
