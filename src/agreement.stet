@@ -3,7 +3,6 @@
 import ./changeover { Changeover }
 import ./factory { Batch }
 import ./faithful
-import ./consent { Answer }
 import ./history
 import ./plan { Plan, Planned, Scheduled }
 import ./promises
@@ -170,9 +169,10 @@ proof fn same_starts(plan: Plan, state: State) {
   }
 }
 
-proof fn same_answers(plan: Plan, state: State, batch: Batch, id: Str, answers: Map<Text, Answer>) {
-  require faithful.has_catalog(plan, state), faithful.are_answers_to(answers, state, id)
-  claim promises.all_consent(plan, batch, answers) == saved.all_consent(state, batch, id)
+proof fn same_answers(plan: Plan, state: State, batch: Batch, id: Str, scheduled: Scheduled) {
+  require faithful.has_catalog(plan, state), faithful.are_answers_to(scheduled.answers, state, id)
+  require faithful.are_lots_for(scheduled.lots, state, id)
+  claim promises.all_consent(plan, batch, scheduled) == saved.all_consent(state, batch, id)
 }
 
 proof fn same_batch_consent(plan: Plan, state: State, at: Int) {
@@ -188,11 +188,11 @@ proof fn same_batch_consent(plan: Plan, state: State, at: Int) {
     saved.has_consent(state, code, rows[n].0)
       == if plan.approved[n].start <= at
           and (any change in plan.approved[n].changes { change.module == batch.module }) {
-            promises.all_consent(plan, batch, plan.approved[n].answers)
+            promises.all_consent(plan, batch, plan.approved[n])
           }
   } by {
     same_start(plan.batches, state, rows[n].1, plan.approved[n].start, at)
-    same_answers(plan, state, batch, rows[n].0, plan.approved[n].answers)
+    same_answers(plan, state, batch, rows[n].0, plan.approved[n])
   }
 }
 

@@ -102,7 +102,7 @@ pub fn Comparison.new(plan: Plan, wanted: Scheduled, today: Date) -> Comparison 
   for at, planned in plan.batches {
     if not wanted.alters(planned.batch.module) { continue }
     for customer in planned.batch.customers {
-      if plan.may_assign(planned.batch, customer, wanted.answers) { continue }
+      if plan.may_assign(planned.batch, customer, wanted) { continue }
       comparison.last_without_consent[customer] = at
       if consent.answer_for(wanted.answers, customer, planned.batch.module) is some(answer)
           and not answer.allows(planned.batch.date) {

@@ -1,6 +1,7 @@
 // What customers say about a changeover.
 import json { Json }
 import time { Date }
+import server/store
 import ./factory { Code, Requirement }
 
 // `samples` is the lot that they approved, and `from` is the date of the earliest batch in which
@@ -16,6 +17,16 @@ pub data Answer is Json {
   by: Text,
   at: Moment,
   modules: Frozen<List<Code>>? = none,
+}
+
+// The lot of samples that quality last recorded for a customer. Earlier releases saved only its
+// code, and let a yes to any earlier lot stand. Their plans may rely on that, so it still does
+// until another lot is recorded.
+pub data Lot { code: Code, is_from_earlier_release: Bool }
+
+pub Lot is store.Row {
+  version = 2
+  fn upgrade(take old: Code) -> Lot { Lot { code: old, is_from_earlier_release: true } }
 }
 
 // What a customer has said about the change to one module. It's none if their answer doesn't cover

@@ -1,7 +1,7 @@
 // Plans for the tests that need no server.
 import time { Date }
 import ./changeover { Change, Fitting }
-import ./consent { Answer }
+import ./consent { Answer, Lot }
 import ./factory {
   Batch, BatchSize, Code, Contract, Delivery, Module, Part, PerModule, Requirement, Stock, Terms,
   Units,
@@ -43,7 +43,7 @@ pub fn swap(module: Code, old_part: Code, new_part: Code) -> Change {
 }
 
 pub fn scheduled(id: Str, start: Size, change: Change = swap("TH", "OLD", "NEW")) -> Scheduled {
-  Scheduled { id, start, changes: [change], after: [], answers: Map() }
+  Scheduled { id, start, changes: [change], after: [], answers: Map(), lots: Map() }
 }
 
 pub fn signed() -> Answer {
@@ -56,6 +56,8 @@ pub fn signed() -> Answer {
     modules: Frozen.of(["TH"]),
   }
 }
+
+pub fn lot(code: Code) -> Lot { Lot { code, is_from_earlier_release: false } }
 
 // The same factory as in scenes.tests.
 pub fn small_plan() -> Plan {

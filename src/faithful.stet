@@ -1,6 +1,6 @@
 // What it means for a Plan to say just what the saved tables do. None of this runs.
 import ./changeover { Changeover }
-import ./consent { Answer }
+import ./consent { Answer, Lot }
 import ./plan { Plan, Planned, Scheduled }
 import ./state { State }
 
@@ -52,6 +52,7 @@ pub spec fn describes(scheduled: Scheduled, state: State, id: Str, row: Changeov
   scheduled.id == id
     and identical(scheduled.changes, row.changes)
     and are_answers_to(scheduled.answers, state, id)
+    and are_lots_for(scheduled.lots, state, id)
     and every earlier: Text {
       scheduled.after.has(earlier)
         == ((any named in row.after { named == earlier })
@@ -72,5 +73,11 @@ pub spec fn is_start_of(start: Int, row: Changeover, batches: [Planned]) -> Bool
 pub spec fn are_answers_to(answers: Map<Text, Answer>, state: State, id: Str) -> Bool {
   every customer: Text {
     identical(answers.get(customer), state.answers.row((id, customer)))
+  }
+}
+
+pub spec fn are_lots_for(lots: Map<Text, Lot>, state: State, id: Str) -> Bool {
+  every customer: Text {
+    identical(lots.get(customer), state.samples.row((id, customer)))
   }
 }

@@ -65,7 +65,14 @@ pub fn State.scheduled(self, id: Str, row: Changeover, start: Size) -> Scheduled
     if @changeovers.get(earlier)?.status == :begun { none } else { "{earlier}" }
   })
 
-  Scheduled { id, start, changes: row.changes, after, answers: @answers_to(id) }
+  Scheduled {
+    id,
+    start,
+    changes: row.changes,
+    after,
+    answers: @answers_to(id),
+    lots: @lots_for(id),
+  }
 }
 
 // Each customer's answer to a changeover.
@@ -73,4 +80,11 @@ pub fn State.answers_to(self, id: Str) -> Map<Text, Answer> {
   claim faithful.are_answers_to(result, self, id)
 
   Map.of(@answers.all().under(id).to_list(), (((_, customer), answer)) => (customer, answer))
+}
+
+// The lot that each customer was last sent for a changeover.
+pub fn State.lots_for(self, id: Str) -> Map<Text, Lot> {
+  claim faithful.are_lots_for(result, self, id)
+
+  Map.of(@samples.all().under(id).to_list(), (((_, customer), lot)) => (customer, lot))
 }

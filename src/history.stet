@@ -30,7 +30,12 @@ spec fn has_begun_in(state: State, id: Str, module: Str) -> Bool {
 }
 
 spec fn consents(state: State, batch: Batch, customer: Str, id: Str) -> Bool {
-  promises.is_enough(state.answers.row((id, customer)), state.contracts.row(customer), batch)
+  promises.is_enough(
+    state.answers.row((id, customer)),
+    state.samples.row((id, customer)),
+    state.contracts.row(customer),
+    batch,
+  )
 }
 
 // Finds a customer who lacks that consent in `after`, given that nobody did in `before`.

@@ -50,7 +50,10 @@ fn factory_after(count: Int) -> State {
   answer = Answer { ..signed(), samples: "LOT", modules: Frozen.of(modules) }
   for n in 0..count {
     state.changeovers.put("{n}", begun)
-    for customer in customers { state.answers.put(("{n}", customer), answer) }
+    for customer in customers {
+      state.samples.put(("{n}", customer), examples.lot("LOT"))
+      state.answers.put(("{n}", customer), answer)
+    }
   }
 
   state
@@ -76,10 +79,12 @@ type Edit =
   | cancel_batch
   | tighten_contract
   | answer_again
+  | send_lot
   | submit
   | begin_another
   | add_customer_without_consent
   | take_consent_back
+  | send_lot_and_tighten_contract
 
 fn make(edit state: State, kind: Edit) {
   first = state.batches.get("B0") else panic("it's planned")
@@ -96,6 +101,7 @@ fn make(edit state: State, kind: Edit) {
       state.contracts.put("C00", stricter)
     }
     :answer_again => state.answers.put(("0", "C00"), Answer { ..answer, from: day(0) })
+    :send_lot => state.samples.put(("0", "C00"), examples.lot("LATER"))
     :submit => state.changeovers.put("new", Changeover { ..row, status: :open, proposal: none })
     :begin_another => {
       state.changeovers.put("new", row)
@@ -106,6 +112,9 @@ fn make(edit state: State, kind: Edit) {
       state.batches.put("new", Batch { ..first, date: day(999), customers: ["NEW"] })
     }
     :take_consent_back => state.answers.put(("0", "C00"), Answer { ..answer, agrees: false })
+    :send_lot_and_tighten_contract => for step in [Edit.send_lot, Edit.tighten_contract] {
+      make(edit state, step)
+    }
   }
 }
 
@@ -120,7 +129,9 @@ test "each kind of edit is checked in time, with the changeovers at their quota"
     breach =
       tasks.isolated(limits: tasks.Limits { cpu: :total(5s) }, () => { after.breach_since(before) })
 
-    expect (breach is not none) == (kind is :add_customer_without_consent | :take_consent_back)
+    expect (breach is not none)
+      == (kind is :add_customer_without_consent | :take_consent_back
+        | :send_lot_and_tighten_contract)
   }
 }
 

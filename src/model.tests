@@ -3,7 +3,7 @@
 import random
 import ./changeover { Change, Fitting }
 import ./comparison { Comparison, Start }
-import ./consent { Answer }
+import ./consent { Answer, Lot }
 import ./examples { batch, day, delivery, signed }
 import ./factory { Code, Contract, Module, Part, Requirement, Terms, Yuan }
 import ./plan { Plan, Scheduled }
@@ -69,7 +69,7 @@ fn draw_plan(edit rng: random.Rng) -> Plan {
 }
 
 fn draw_changeover(edit rng: random.Rng, id: Str, earlier: [Text]) -> Scheduled {
-  var wanted = Scheduled { id, start: 0, changes: [], after: [], answers: Map() }
+  var wanted = Scheduled { id, start: 0, changes: [], after: [], answers: Map(), lots: Map() }
   for _ in 0..=rng.below(2) {
     old_part = pick(edit rng, parts + ["A"])
     new_part = pick(edit rng, parts.filter(part => part != old_part))
@@ -84,6 +84,11 @@ fn draw_changeover(edit rng: random.Rng, id: Str, earlier: [Text]) -> Scheduled 
   if not earlier.is_empty() and rng.below(3) == 0 { wanted.after.push(pick(edit rng, earlier)) }
   for customer in customers {
     if rng.below(5) == 0 { continue }
+    wanted.lots[customer] = Lot {
+      code: if rng.below(5) > 0 { "LOT" } else { "LATER" },
+      is_from_earlier_release: rng.below(3) == 0,
+    }
+
     wanted.answers[customer] = Answer {
       ..signed(),
       agrees: rng.below(5) > 0,

@@ -7,7 +7,7 @@ import server/verbs { Verbs }
 import ./access
 import ./approval
 import ./changeover { Change, Changeover, Status }
-import ./consent { Answer }
+import ./consent { Answer, Lot }
 import ./factory { Code, Requirement }
 import ./listing { Listing, Wanted }
 import ./state { State }
@@ -39,7 +39,7 @@ fn notice_for(state: State, customer: Str, id: Str, found: Changeover) -> Notice
     status: found.status,
     changes: found.changes_under(contract),
     requires: try found.requirement_under(contract),
-    samples_sent: state.samples.get((id, customer)),
+    samples_sent: state.samples.get((id, customer))?.code,
     answer: state.answers.get((id, customer)),
   }
 }
@@ -80,7 +80,7 @@ fn send_samples(
 ) -> Response {
   access.write(request, caller, :inspect, (state, _) => {
     find_notice(state, customer, id).check_not_withdrawn()
-    state.samples.put((id, customer), sent.lot)
+    state.samples.put((id, customer), Lot { code: sent.lot, is_from_earlier_release: false })
     http.json_of(200, sent)
   })
 }

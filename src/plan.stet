@@ -1,20 +1,21 @@
 // The factory's future as one plain value, and the stock that it leads to.
 import ./advice
 import ./changeover { Change }
-import ./consent { Answer }
+import ./consent { Answer, Lot }
 import ./factory { Batch, Contract, Delivery, Module, Part }
 import ./promises
 
 pub data Planned { code: Text, batch: Batch }
 
 // A changeover that applies to the batch at position `start`, and to every later one. `after`
-// has those that it depends on and that haven't begun, and `answers` is by customer.
+// has those that it depends on and that haven't begun, and `answers` and `lots` are by customer.
 pub data Scheduled {
   id: Text,
   start: Size,
   changes: List<Change>,
   after: List<Text>,
   answers: Map<Text, Answer>,
+  lots: Map<Text, Lot>,
 }
 
 pub fn Scheduled.alters(self, module: Str) -> Bool {
@@ -46,13 +47,14 @@ pub fn Plan.has_started(self, id: Str, at: Int) -> Bool {
   @approved.any(scheduled => scheduled.id == id and scheduled.start <= at)
 }
 
-// Whether a customer may have this batch, if it includes the changeover that got these answers.
-pub fn Plan.may_assign(self, batch: Batch, customer: Str, answers: Map<Text, Answer>) -> Bool {
-  claim result == promises.consents(self, batch, customer, answers)
+// Whether a customer may have this batch, if it includes this changeover.
+pub fn Plan.may_assign(self, batch: Batch, customer: Str, scheduled: Scheduled) -> Bool {
+  claim result == promises.consents(self, batch, customer, scheduled)
 
   contract = @contracts.get(customer) else return false
   requirement = contract.modules.get(batch.module) else return false
-  consent.is_given(requirement, consent.answer_for(answers, customer, batch.module), batch.date)
+  answer = consent.answer_for(scheduled.answers, customer, batch.module)
+  consent.is_given(requirement, answer, batch.date)
 }
 
 // From the batch at `start`, each `module` takes `extra` more of some part, or fewer if it's

@@ -1,7 +1,7 @@
 // What SPEC.md promises, written as plainly as possible. None of this runs: the code is proved to
 // agree with it, so it mustn't call the code's helpers.
 import ./changeover { Change }
-import ./consent { Answer }
+import ./consent { Answer, Lot }
 import ./factory { Batch, Contract }
 import ./plan { Plan, Scheduled }
 
@@ -20,21 +20,26 @@ pub spec fn has_all_consent(plan: Plan, at: Int) -> Bool {
   every scheduled in plan.approved {
     if scheduled.start <= at
         and (any change in scheduled.changes { change.module == planned.batch.module }) {
-      all_consent(plan, planned.batch, scheduled.answers)
+      all_consent(plan, planned.batch, scheduled)
     }
   }
 }
 
-pub spec fn all_consent(plan: Plan, batch: Batch, answers: Map<Text, Answer>) -> Bool {
-  every customer in batch.customers { consents(plan, batch, customer, answers) }
+pub spec fn all_consent(plan: Plan, batch: Batch, scheduled: Scheduled) -> Bool {
+  every customer in batch.customers { consents(plan, batch, customer, scheduled) }
 }
 
-pub spec fn consents(plan: Plan, batch: Batch, customer: Str, answers: Map<Text, Answer>) -> Bool {
-  is_enough(answers.get(customer), plan.contracts.get(customer), batch)
+pub spec fn consents(plan: Plan, batch: Batch, customer: Str, scheduled: Scheduled) -> Bool {
+  is_enough(
+    scheduled.answers.get(customer),
+    scheduled.lots.get(customer),
+    plan.contracts.get(customer),
+    batch,
+  )
 }
 
 // A customer has signed only if they agreed to a notice that showed the change to this module.
-pub spec fn is_enough(said: Answer?, terms: Contract?, batch: Batch) -> Bool {
+pub spec fn is_enough(said: Answer?, sent: Lot?, terms: Contract?, batch: Batch) -> Bool {
   contract = terms else return false
   has_signed = said is some(answer)
     and answer.agrees
@@ -44,8 +49,15 @@ pub spec fn is_enough(said: Answer?, terms: Contract?, batch: Batch) -> Bool {
     none => false
     some(:notice) => true
     some(:signature) => has_signed
-    some(:samples) => has_signed and said?.samples is not none
+    some(:samples) => has_signed and has_approved_samples(said, sent)
   }
+}
+
+// They named the lot that they were last sent, or any lot if an earlier release recorded the last.
+pub spec fn has_approved_samples(said: Answer?, sent: Lot?) -> Bool {
+  said?.samples is some(named)
+    and sent is some(last)
+    and (named == last.code or last.is_from_earlier_release)
 }
 
 // ## Changes that depend on one another start in a compatible order

@@ -42,7 +42,7 @@ pub fn of(state: State, id: Str, today: Date) -> Report {
     waiting_for: waiting_for(state, id, found, today),
     samples_sent: Map.of(
       state.samples.all().under(id).to_list(),
-      (((_, customer), lot)) => (customer, lot),
+      (((_, customer), lot)) => (customer, lot.code),
     ),
     answers: state.answers_to(id),
   }

@@ -2,7 +2,6 @@
 // promises.stet says that there is something.
 import json { Json }
 import ./changeover { Change }
-import ./consent { Answer }
 import ./factory
 import ./plan { Plan, Planned, Scheduled }
 import ./promises
@@ -96,25 +95,18 @@ fn check_batch(plan: Plan, at: Size) -> Breach? {
   planned = plan.batches[at]
   for scheduled in plan.approved {
     if scheduled.start > at or not scheduled.alters(planned.batch.module) { continue }
-    if check_customers(plan, planned, scheduled.id, scheduled.answers) is some(breach) {
-      return breach
-    }
+    if check_customers(plan, planned, scheduled) is some(breach) { return breach }
   }
 
   none
 }
 
-fn check_customers(
-  plan: Plan,
-  planned: Planned,
-  changeover: Str,
-  answers: Map<Text, Answer>,
-) -> Breach? {
-  claim (result is none) == promises.all_consent(plan, planned.batch, answers)
+fn check_customers(plan: Plan, planned: Planned, scheduled: Scheduled) -> Breach? {
+  claim (result is none) == promises.all_consent(plan, planned.batch, scheduled)
 
   for customer in planned.batch.customers {
-    if not plan.may_assign(planned.batch, customer, answers) {
-      return :no_consent(NoConsent { changeover, customer, batch: planned.code })
+    if not plan.may_assign(planned.batch, customer, scheduled) {
+      return :no_consent(NoConsent { changeover: scheduled.id, customer, batch: planned.code })
     }
   }
 

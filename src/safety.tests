@@ -1,4 +1,5 @@
 import ./examples { batch, day, delivery, scheduled, signed, small_plan, swap }
+import ./consent { Answer }
 
 // The swap of OLD for NEW from B3, which BOLT has signed for. 50 of OLD are left over.
 fn sound_plan() -> Plan {
@@ -18,6 +19,7 @@ test "a changed batch needs the consent of each of its customers" {
   plan.batches[3].batch.customers = ["CORE", "ACME"]
   missing: Breach = :no_consent(NoConsent { changeover: "swap", customer: "ACME", batch: "B4" })
   expect find_breach(plan) == missing
+  plan.approved[0].lots["ACME"] = examples.lot("LOT")
   plan.approved[0].answers["ACME"] = signed()
   expect find_breach(plan) == missing
   plan.approved[0].answers["ACME"] = Answer { ..signed(), samples: "LOT", from: day(51) }

@@ -45,7 +45,12 @@ pub spec fn has_consent(state: State, code: Str, id: Str) -> Bool {
 
 pub spec fn all_consent(state: State, batch: Batch, id: Str) -> Bool {
   every customer in batch.customers {
-    promises.is_enough(state.answers.row((id, customer)), state.contracts.row(customer), batch)
+    promises.is_enough(
+      state.answers.row((id, customer)),
+      state.samples.row((id, customer)),
+      state.contracts.row(customer),
+      batch,
+    )
   }
 }
 

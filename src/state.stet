@@ -7,7 +7,7 @@ import server/saved_state { Tx }
 import server/store
 import ./agreement
 import ./changeover { Change, Changeover, Status }
-import ./consent { Answer }
+import ./consent { Answer, Lot }
 import ./factory { Batch, Built, Code, Contract, Delivery, Module, Part }
 import ./faithful
 import ./history
@@ -62,7 +62,7 @@ pub type State {
   pub deliveries: store.Table<Text, Delivery, store.InMemory, DeliveryIndexes> = store.Table(),
   // by id
   pub changeovers: store.Table<Text, Changeover, store.InMemory, ChangeoverIndexes> = store.Table(),
-  pub samples: store.Table<(Text, Text), Code> = store.Table(),    // by changeover and customer
+  pub samples: store.Table<(Text, Text), Lot> = store.Table(),     // by changeover and customer
   pub answers: store.Table<(Text, Text), Answer> = store.Table(),  // the same
 }
 
@@ -346,12 +346,21 @@ pub State is saved_state.Stored {
     proved require kept_own_answers
 
     samples_were_sent = answers.all_changes(before.answers, (key, was, now) => {
-      now?.samples is none or now?.samples == samples.get(key) or consent.is_filled_in(was, now)
+      now?.samples is none
+        or now?.samples == samples.get(key)?.code
+        or consent.is_filled_in(was, now)
     })
 
     kept_samples_were_sent =
       tx.keeps_rule("a customer approves only the samples that they were sent", samples_were_sent)
     proved require kept_samples_were_sent
+
+    lots_are_new = samples.all_changes(before.samples, (_, _, now) => {
+      now is some(lot) and not lot.is_from_earlier_release
+    })
+
+    kept_lots_are_new = tx.keeps_rule("a new lot lets no yes to another stand", lots_are_new)
+    proved require kept_lots_are_new
 
     covers_what_was_shown = answers.all_changes(before.answers, ((id, customer), _, answer) => {
       answer is none or answer?.modules == before.modules_shown(id, customer)

@@ -100,6 +100,14 @@ test "only a customer's own people answer for it, about samples that they were s
     == "a customer approves only the samples that they were sent"
 }
 
+test "a new lot lets no yes to another stand" {
+  (rule, before) = ("a new lot lets no yes to another stand", notified())
+  key: (Text, Text) = ("swap", "ACME")
+  lenient = Lot { code: "L2", is_from_earlier_release: true }
+  expect broken_rule(before, "quinn", state => state.samples.put(key, examples.lot("L2"))) == ""
+  expect broken_rule(before, "quinn", state => state.samples.put(key, lenient)) == rule
+}
+
 test "an answer covers just the modules that its notice showed" {
   wrong: List<Frozen<List<Code>>?> = [none, Frozen.of([]), Frozen.of(["PR", "TH"])]
   answer = Answer { ..signed(), modules: each(wrong) }

@@ -1,6 +1,6 @@
-// Contracts, stock, deliveries, batches, answers and several changeovers all change at random
-// through the real server. The model in world.tests says which requests have to be refused, and
-// that all of the others have to work.
+// Contracts, stock, deliveries, batches, samples, answers and several changeovers all change at
+// random through the real server. The model in world.tests says which requests have to be refused,
+// and that all of the others have to work.
 import json { Json }
 import random
 import time { Date }
@@ -146,24 +146,43 @@ fn Run.submit(edit self) {
   @world.changeovers[@team.engineer.post("/changeovers", body.finish()).text_at("id")] = changeover
 }
 
+// The modules in a customer's notice.
+fn Run.shown(self, id: Str, customer: Str) -> List<Text> {
+  @world.changeovers[id].changes
+    .map(change => "{change.module}")
+    .filter(module => @world.required.has((customer, module)))
+}
+
+fn Run.send_lot(edit self, id: Str, customer: Str) {
+  lot = @pick(["L1", "L2", "L3"])
+  body = json.object().put("lot", lot).finish()
+  reply = @team.quality.put("/changeovers/{id}/samples/{customer}", body)
+  if @shown(id, customer).is_empty() {
+    expect reply.status() == 404
+    return
+  }
+
+  var wanted = copy @world
+  wanted.changeovers[id].last_lot[customer] = lot
+  @settle(reply, wanted)
+}
+
 data SentAnswer is Json { agrees: Bool, modules: List<Text>, samples: Text?, from: Date? }
 
 fn Run.answer(edit self, id: Str, customer: Str) {
-  shown = @world.changeovers[id].changes
-    .map(change => "{change.module}")
-    .filter(module => @world.required.has((customer, module)))
+  if not @world.changeovers[id].last_lot.has(customer) { @send_lot(id, customer) }
+  shown = @shown(id, customer)
   said = Said {
     agrees: @rng.below(8) > 0,
-    has_samples: @rng.below(5) > 0,
+    samples: if @rng.below(5) > 0 { @world.changeovers[id].last_lot.get(customer) } else { none },
     from: if @rng.below(3) == 0 { @pick_date() } else { none },
     modules: shown,
   }
 
-  _ = @team.quality.put("/changeovers/{id}/samples/{customer}", `{"lot":"L1"}`)
   sent = SentAnswer {
     agrees: said.agrees,
     modules: said.modules,
-    samples: if said.has_samples { "L1" } else { none },
+    samples: said.samples,
     from: said.from,
   }
 
@@ -177,7 +196,7 @@ fn Run.answer(edit self, id: Str, customer: Str) {
   if shown.is_empty() {
     expect reply.status() == 404
   } else if said.agrees
-      and not said.has_samples
+      and said.samples is none
       and shown.any(module => @world.required[(customer, module)] is :samples) {
     expect reply.text_at("error") == "needs_samples"
   } else {
@@ -240,7 +259,7 @@ fn Run.try_to_approve(edit self, id: Str) {
   ok(sign(@team.quality, id, proposed.text_at("proposal.id")))
   status = sign(@team.purchasing, id, proposed.text_at("proposal.id")).text_at("status")
   if wanted.harm() is some(harm) {
-    expect harm is :no_consent and status == "proposed"
+    expect (harm is :no_consent | :old_samples) and status == "proposed"
   } else {
     expect status == "approved"
     @world = wanted
@@ -259,7 +278,7 @@ fn Run.step(edit self, number: Int) {
   if @world.batches.size < 3 { return @put_batch("B{number}") }
 
   id = @pick(@world.changeovers.keys())
-  match (@rng.below(20), @world.changeovers[id].stage) {
+  match (@rng.below(22), @world.changeovers[id].stage) {
     (0, _) => @put_batch("B{number}")
     (1..=2, _) => @put_batch(@pick(@world.batches.keys()))
     (3, _) => @cancel_batch()
@@ -269,6 +288,7 @@ fn Run.step(edit self, number: Int) {
     (8, _) => @put_contract(@pick(customers))
     (9..=10, :approved(_)) => @reopen(id)
     (9..=14, :undecided) => @try_to_approve(id)
+    (15..=16, _) => @send_lot(id, @pick(customers))
     else => @answer(id, @pick(customers))
   }
 }

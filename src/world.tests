@@ -6,14 +6,15 @@ import ./changeover { Change }
 import ./examples { day, swap }
 import ./factory { Batch, Delivery, Requirement }
 
-pub data Said { agrees: Bool, has_samples: Bool, from: Date?, modules: List<Text> }
+pub data Said { agrees: Bool, samples: Text?, from: Date?, modules: List<Text> }
 pub type Stage = undecided | approved(Text) | begun  // An approved one has its first batch.
 
 pub data Submitted {
   changes: List<Change>,
   after: List<Text> = [],
   stage: Stage = :undecided,
-  said: Map<Text, Said> = Map(),  // by customer
+  said: Map<Text, Said> = Map(),      // by customer
+  last_lot: Map<Text, Text> = Map(),  // the same
 }
 
 pub data World {
@@ -25,7 +26,7 @@ pub data World {
   changeovers: Map<Text, Submitted> = Map(),
 }
 
-pub type Harm = no_start | out_of_order | misfit | no_consent | too_soon | shortage
+pub type Harm = no_start | out_of_order | misfit | no_consent | old_samples | too_soon | shortage
 
 pub fn World.in_order(self) -> List<Text> {
   @batches.keys().sorted().sorted_by(code => @batches[code].date)
@@ -58,7 +59,11 @@ fn World.harm_to(self, customer: Str, batch: Batch, changeover: Submitted) -> Ha
   if requirement is :notice { return none }
   said = changeover.said.get(customer) else return :no_consent
   if not said.agrees or not said.modules.has(batch.module) { return :no_consent }
-  if requirement is :samples and not said.has_samples { return :no_consent }
+  if requirement is :samples {
+    approved = said.samples else return :no_consent
+    if approved != changeover.last_lot[customer] { return :old_samples }
+  }
+
   if said.from is some(first_day) and batch.date < first_day { :too_soon } else { none }
 }
 
@@ -123,12 +128,16 @@ test "the model notices each kind of harm" {
   expect world.harm() == :no_consent
   world.changeovers["first"].said["ACME"] = Said {
     agrees: true,
-    has_samples: false,
+    samples: "L1",
     from: day(6),
     modules: ["TH"],
   }
 
   expect world.harm() == :too_soon
+  world.required[("ACME", "TH")] = :samples
+  world.changeovers["first"].last_lot["ACME"] = "L2"
+  expect world.harm() == :old_samples
+  world.changeovers["first"].last_lot["ACME"] = "L1"
   world.batches["B1"].date = day(6)
   expect world.harm() == :shortage
   world.deliveries["D1"] = examples.delivery("NEW", 6, 1)
