@@ -1,9 +1,6 @@
 # Notes
 
 ## Open questions about the spec
-- **Should a new lot of samples need a new approval?** Today a customer's yes to lot L1 stands after
-  quality sends them L2, and the changeover can be approved on it. From then on they can't reject L2
-  while a planned batch relies on that yes. The alternative is to await them again for each lot.
 - **Should an instruction show a final purchase that an earlier changeover left behind?** If an
   approved changeover is reopened, withdrawn and submitted again, its final purchase stays among the
   deliveries. The new one counts on it, but its proposal and instruction show no purchase. If nobody
@@ -21,8 +18,9 @@
 
 ## Rules that must always hold
 1. No customer is assigned a changed module before giving the consent that their contract requires,
-   in a yes that names that module. Consent for one module still counts when another joins their
-   contract. Answers that earlier releases saved are the only exception (README.md, Upgrading).
+   in a yes that names that module. Where the contract asks for samples, that yes is to the lot that
+   they were last sent. Consent for one module still counts when another joins their contract.
+   Answers that earlier releases saved are the only exception (README.md, Upgrading).
 2. Changes that accompany one another start together, and none starts before one that it depends on.
 3. An approved changeover never leaves a part's projected stock below zero.
 4. Nothing is approved until purchasing and quality have both signed that very proposal.
@@ -80,7 +78,8 @@
   The new one replaces the old whole, so it doesn't cover a module that has left their contract.
 - A customer who rules out a start is in its `refused_by`, and not also in its `awaits`.
 - A customer approves samples by naming the lot that quality last recorded for them. One lot covers
-  the whole changeover.
+  the whole changeover. If quality goes back to the lot that a yes names, that yes counts again, and
+  either department signs again to complete an approval that waited for it.
 - A customer sees the title and status of each changeover that touches a module in their contract,
   and the changes to those modules alone.
 - The administrator gives roles and records contracts, and can't take a role. They're trusted to

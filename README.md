@@ -90,12 +90,22 @@ read, in any order. Repeats don't matter. Unless they're just those that the not
 gets 409 `notice_changed`, and nothing is saved. Wherever an answer is shown, they're sorted. If
 another module joins the contract, the customer has to answer again to consent to it.
 
+For a module that requires samples, a yes counts only while it names the lot that quality last
+recorded for that customer. Otherwise they're awaited, and a changed batch is refused. A no and a
+`from` still stand, as does the yes for a module that needs only a signature, and the answer is shown
+as they gave it. A lot is refused with `breaks_changeover` if a planned batch with the approved or
+begun change would lose its consent. Recording the current lot again changes nothing.
+
 ## Upgrading
 An answer that was saved without `modules` gets them at the first start: the changed modules in that
 customer's contract at that moment, so a saved plan stays valid. **Such an answer may cover a module
 that joined after it was given,** whose change the customer never saw. The old data can't tell.
 One that was saved with `modules`, before customers had to send them, may likewise cover a module
 that joined while they were reading.
+
+**In data that an earlier release saved, a yes to an earlier lot of samples stands** until quality
+records another lot for that customer, so a saved plan stays valid. Until then they may be assigned
+a changed module without having approved the lot that they were last sent.
 
 Earlier releases refuse the upgraded data, so take a backup first.
 
@@ -106,7 +116,8 @@ which saves nothing.
 ### The three promises
 **Checked at run time,** before any change is saved, since an honest edit can break one:
 - Each customer of a changed, planned batch has given the consent that their contract requires, in
-  an answer that covers that batch's module and date.
+  an answer that covers that batch's module and date. If that takes samples, it names the lot last
+  sent, unless an earlier release recorded that lot.
 - Each approved changeover starts with a batch that it changes, no earlier than what it depends on,
   and leaves its modules with 0 to 1,000 of each part that it removes or adds.
 - None of those parts is projected below zero. A projection is the stock, plus the deliveries so
@@ -124,7 +135,7 @@ taken to keep them, and isn't checked as a whole.
   proposal. The changes and dependencies that were submitted are never edited.
 - Only a customer's own people answer for it, apart from the upgrade's filling in of `modules`. An
   answer covers just the changed modules in their contract, and approves only the lot last sent.
-  Both go by the moment that it arrives. **It still counts if another lot is sent later** (NOTES.md).
+  Both go by the moment that it arrives. No lot that's recorded now passes for an earlier release's.
 - A module's parts change only as a changeover begins, and by just its changes. A changeover begins
   only once it's approved and its batch is built, and for good. Only the next batch is built.
 
@@ -165,11 +176,11 @@ to be sent the same bytes in both. Nothing checks how long a reply takes.
 ### Only tested
 - That a valid request is accepted and saves what was sent, that building does make a changeover's
   changes and take its parts from stock, and that an approval adds the purchases that were signed
-  for. A plain model predicts each refusal while contracts, stock, batches, answers and several
-  changeovers change at random.
+  for. A plain model predicts each refusal while contracts, stock, batches, lots, answers and
+  several changeovers change at random.
 - That the routes pass the proved code the real caller and date, and send what it returns.
 - When a proposal goes stale, and who may use each route.
-- The upgrade, on data that the earlier release saved, with crashes along the way.
+- The upgrade, on data that two earlier releases saved, with crashes along the way.
 - Races, crashes at the last signature, and a search of 80,000 requests for one that gets a 500.
 
 With the plan at its quotas (slow/largest.stet), an edit or a comparison took about 0.2 s.

@@ -43,11 +43,17 @@ pub fn Answer.covers(self, module: Str) -> Bool {
 // Whether they've said yes to a batch of this date.
 pub fn Answer.allows(self, date: Date) -> Bool { @agrees and (@from else date) <= date }
 
-// Whether a customer may be assigned a changed module from a batch of this date.
-pub fn is_given(requirement: Requirement, answer: Answer?, date: Date) -> Bool {
+fn Answer.approves(self, lot: Lot?) -> Bool {
+  sent = lot else return false
+  @samples is some(named) and (named == sent.code or sent.is_from_earlier_release)
+}
+
+// Whether a customer who was last sent `lot` may be assigned a changed module from a batch of this
+// date.
+pub fn is_given(requirement: Requirement, answer: Answer?, lot: Lot?, date: Date) -> Bool {
   if requirement is :notice { return true }
   given = answer else return false
-  given.allows(date) and (requirement is :signature or given.samples is not none)
+  given.allows(date) and (requirement is :signature or given.approves(lot))
 }
 
 // Whether an edit fills in an old answer's modules, and leaves what the customer said as it was.

@@ -1,4 +1,4 @@
-import ./examples { day, signed }
+import ./examples { day, lot, signed }
 
 test "each contract needs its own kind of consent" {
   answers: List<Answer?> = [
@@ -8,12 +8,16 @@ test "each contract needs its own kind of consent" {
     Answer { ..signed(), samples: "LOT" },
   ]
 
-  expect answers.map(answer => is_given(:notice, answer, day(1))) == [true, true, true, true]
-  expect answers.map(answer => is_given(:signature, answer, day(1))) == [false, false, true, true]
-  expect answers.map(answer => is_given(:samples, answer, day(1))) == [false, false, false, true]
+  expect answers.map(answer => is_given(:notice, answer, lot("LOT"), day(1)))
+    == [true, true, true, true]
+  expect answers.map(answer => is_given(:signature, answer, lot("LOT"), day(1)))
+    == [false, false, true, true]
+  expect answers.map(answer => is_given(:samples, answer, lot("LOT"), day(1)))
+    == [false, false, false, true]
 }
 
 test "consent from a date covers that day, and not the one before" {
   later = Answer { ..signed(), from: day(10) }
-  expect not is_given(:signature, later, day(9)) and is_given(:signature, later, day(10))
+  expect not is_given(:signature, later, none, day(9))
+    and is_given(:signature, later, none, day(10))
 }

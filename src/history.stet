@@ -85,7 +85,7 @@ fn first_batches(batches: [Planned]) -> Map<(Text, Text), Size> {
   firsts
 }
 
-// The ids of those whose row or answers were edited.
+// The ids of those whose row, lots or answers were edited.
 fn edited_changeovers(before: State, after: State) -> Set<Text> {
   claim if shortcut.is_edit_of(after, before) {
     every id: Text { result.has(id) or is_unedited(before, after, id) }
@@ -97,13 +97,19 @@ fn edited_changeovers(before: State, after: State) -> Set<Text> {
     true
   })
 
+  _ = after.samples.all_changes(before.samples, ((id, _), _, _) => {
+    ids.add(id)
+    true
+  })
+
   _ = after.answers.all_changes(before.answers, ((id, _), _, _) => {
     ids.add(id)
     true
   })
 
-  // A proof doesn't follow what those two closures do, so their work is checked.
+  // A proof doesn't follow what those closures do, so their work is checked.
   has_all = after.changeovers.all_changes(before.changeovers, (id, _, _) => ids.has(id))
+    and after.samples.all_changes(before.samples, ((id, _), _, _) => ids.has(id))
     and after.answers.all_changes(before.answers, ((id, _), _, _) => ids.has(id))
   if not has_all { panic("`all_changes` visits every edit") }
   ids
@@ -111,7 +117,8 @@ fn edited_changeovers(before: State, after: State) -> Set<Text> {
 
 spec fn is_unedited(before: State, after: State, id: Str) -> Bool {
   after.changeovers.row(id) == before.changeovers.row(id) and every customer: Text {
-    after.answers.row((id, customer)) == before.answers.row((id, customer))
+    after.samples.row((id, customer)) == before.samples.row((id, customer))
+      and after.answers.row((id, customer)) == before.answers.row((id, customer))
   }
 }
 
@@ -149,7 +156,7 @@ spec fn is_listed(by_module: Map<Text, Set<Text>>, module: Str, id: Str) -> Bool
   by_module.get(module) is some(ids) and ids.has(id)
 }
 
-// `edited` has the begun changeovers whose row or answers were edited, by module.
+// `edited` has the begun changeovers whose row, lots or answers were edited, by module.
 fn check_customer(
   before: State,
   after: State,
@@ -177,6 +184,18 @@ fn check_customer(
   requirement = requirement_of(after, customer, batch.module)
   is_as_before = before.batches.get(code) == batch
     and requirement_of(before, customer, batch.module) == requirement
+  prove every id: Text {
+    if is_as_before
+        and saved.have_all_consented(before)
+        and has_begun_in(after, id, batch.module)
+        and is_unedited(before, after, id) {
+      consents(after, batch, customer, id)
+    }
+  } by {
+    prove saved.has_consent(before, code, id)
+    prove consents(before, batch, customer, id)
+  }
+
   ids = if is_as_before {
     (try edited.get(batch.module)).keys()
   } else {
@@ -184,13 +203,23 @@ fn check_customer(
   }
 
   for id in ids {
-    if not (requirement is some(required)
-        and consent.is_given(required, answer_for(after, id, customer, batch.module), batch.date)) {
+    if not is_given(after, id, customer, requirement, batch) {
       return NoConsent { changeover: id, customer, batch: code }
     }
   }
 
   none
+}
+
+fn is_given(state: State, id: Str, customer: Str, requirement: Requirement?, batch: Batch) -> Bool {
+  proved require requirement == requirement_of(state, customer, batch.module)
+  claim result == consents(state, batch, customer, id)
+
+  required = requirement else return false
+
+  // A long history makes this hot, so the lot is looked up only where it counts.
+  lot = if required is :samples { state.samples.get((id, customer)) } else { none }
+  consent.is_given(required, answer_for(state, id, customer, batch.module), lot, batch.date)
 }
 
 fn requirement_of(state: State, customer: Str, module: Str) -> Requirement? {

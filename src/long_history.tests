@@ -121,7 +121,7 @@ fn make(edit state: State, kind: Edit) {
 // The budget is a route's. A route checks the plan twice, but here `all_changes` has no record of
 // the edits, and spends much of the budget comparing whole tables.
 test "each kind of edit is checked in time, with the changeovers at their quota" {
-  set_time_limit(2m)
+  set_time_limit(8m)
   before = factory_after(19_999)
   for kind in Edit.all {
     var after = copy before

@@ -71,6 +71,7 @@ fn show(caller: SignedIn<Text>, request: Request, id: Str) -> Notice {
 
 data Samples is Json { lot: Code }
 
+// Recording the current lot again changes nothing, even if an earlier release recorded it.
 fn send_samples(
   caller: SignedIn<Text>,
   request: Request,
@@ -80,7 +81,10 @@ fn send_samples(
 ) -> Response {
   access.write(request, caller, :inspect, (state, _) => {
     find_notice(state, customer, id).check_not_withdrawn()
-    state.samples.put((id, customer), Lot { code: sent.lot, is_from_earlier_release: false })
+    if state.samples.get((id, customer))?.code != sent.lot {
+      state.samples.put((id, customer), Lot { code: sent.lot, is_from_earlier_release: false })
+    }
+
     http.json_of(200, sent)
   })
 }

@@ -54,7 +54,7 @@ pub fn Plan.may_assign(self, batch: Batch, customer: Str, scheduled: Scheduled) 
   contract = @contracts.get(customer) else return false
   requirement = contract.modules.get(batch.module) else return false
   answer = consent.answer_for(scheduled.answers, customer, batch.module)
-  consent.is_given(requirement, answer, batch.date)
+  consent.is_given(requirement, answer, scheduled.lots.get(customer), batch.date)
 }
 
 // From the batch at `start`, each `module` takes `extra` more of some part, or fewer if it's

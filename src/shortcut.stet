@@ -11,6 +11,7 @@ pub spec fn is_edit_of(after: State, before: State) -> Bool {
     and after.batches.has_same_origin(before.batches)
     and after.deliveries.has_same_origin(before.deliveries)
     and after.changeovers.has_same_origin(before.changeovers)
+    and after.samples.has_same_origin(before.samples)
     and after.answers.has_same_origin(before.answers)
 }
 
@@ -25,6 +26,9 @@ pub spec fn has_same_plan(after: State, before: State) -> Bool {
     })
     and (every id: Text {
       identical(after.changeovers.row(id), before.changeovers.row(id))
+    })
+    and (every id: Text, customer: Text {
+      after.samples.row((id, customer)) == before.samples.row((id, customer))
     })
 }
 

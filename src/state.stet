@@ -185,9 +185,9 @@ pub fn State.breach_since(self, before: State) -> Breach? {
     batches,
     deliveries,
     changeovers,
+    samples,
     answers,
     roles: _,
-    samples: _,
     built: _,
   } = self
 
@@ -197,6 +197,7 @@ pub fn State.breach_since(self, before: State) -> Breach? {
     and batches.all_changes(before.batches, (_, _, _) => false)
     and deliveries.all_changes(before.deliveries, (_, _, _) => false)
     and changeovers.all_changes(before.changeovers, (_, _, _) => false)
+    and samples.all_changes(before.samples, (_, _, _) => false)
     and answers.all_changes(before.answers, (_, was, now) => consent.is_filled_in(was, now))
   if not is_unchanged { return @find_breach(before) }
   prove if shortcut.is_edit_of(self, before) { shortcut.has_same_plan(self, before) }

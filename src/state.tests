@@ -196,6 +196,18 @@ test "no table can be edited so that the plan breaks a promise" {
   expect broken_rule(before, "admin", state => state.contracts.put("ACME", stricter)) == rule
   expect broken_rule(before, "ann", state => state.answers.remove(("swap", "ACME"))) == rule
 
+  var sampled = approved()
+  sampled.contracts.put("ACME", stricter)
+  sampled.samples.put(("swap", "ACME"), examples.lot("L1"))
+  sampled.answers.put(("swap", "ACME"), Answer { ..signed(), samples: "L1" })
+  expect broken_rule(sampled, "bea", state => state.parts.put("OLD", Part { ..part, stock: 1 }))
+    == ""
+  expect broken_rule(
+    sampled,
+    "quinn",
+    state => state.samples.put(("swap", "ACME"), examples.lot("L2")),
+  ) == rule
+
   var unanswered = approved()
   unanswered.answers.remove(("swap", "ACME"))
   put_proposal(edit unanswered, fully_signed)

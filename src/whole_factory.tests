@@ -138,6 +138,17 @@ fn Run.submit(edit self) {
     })
   }
 
+  // Removing all of a part that an approved changeover adds relies on that one, declared or not.
+  additions = @world.changeovers.values()
+    .filter(other => other.stage is :approved(_))
+    .flat_map(other => other.changes.filter(change => change.add is not none))
+  if not additions.is_empty() and @rng.below(2) == 0 {
+    Change { module, add, remove: _ } = @pick(additions)
+    added = add else panic("it's an addition")
+    quantity = added.quantity + (@world.fitted.get((module, added.part)) else 0)
+    changeover.changes = [Change { module, remove: Fitting { part: added.part, quantity } }]
+  }
+
   changeover.after = @world.changeovers.keys().filter(_ => @rng.below(4) == 0)
   body = json.object()
     .put("title", "Any")
@@ -344,7 +355,7 @@ test "a request is refused exactly when it would break a promise, with everythin
     with scenarios {
   set_time_limit(10m)
   var seen = Map<Text, Int>()
-  for seed in 0..160 {
+  for seed in 0..220 {
     in_factory(team => {
       var run = Run { team, rng: random.new(seed), seen }
       run.set_up()
