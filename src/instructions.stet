@@ -4,7 +4,7 @@ import time { Date }
 import server/http { Request, SignedIn }
 import server/verbs { Verbs }
 import ./access
-import ./changeover { Change }
+import ./changeover { Change, Changeover }
 import ./factory { Delivery }
 import ./listing { Entry }
 import ./plan { Plan, Scheduled }
@@ -39,7 +39,32 @@ fn list(caller: SignedIn<Text>, request: Request) -> Instructions {
   })
 }
 
+// Whether a delivery is a final purchase that was made for this changeover, or is of an old part of
+// it.
+spec fn is_awaited(delivery: Delivery, id: Str, row: Changeover) -> Bool {
+  delivery.final_purchase_for is some(buyer)
+    and (buyer == id or any change in row.changes { change.remove?.part == delivery.part })
+}
+
+// It has each of those once, as it's saved, and no other delivery. They're by date and then by
+// code.
+spec fn shows_purchases(instruction: Instruction, state: State) -> Bool {
+  (id, shown) = (instruction.changeover, instruction.still_to_arrive)
+  row = state.changeovers.row(id) else return false
+  (every entry in shown {
+    state.deliveries.row(entry.code) == entry.row.value and is_awaited(entry.row.value, id, row)
+  })
+    and (every code: Text {
+      if state.deliveries.row(code) is some(delivery) and is_awaited(delivery, id, row) {
+        any entry in shown { entry.code == code }
+      }
+    })
+    and shown.strictly_sorted((a, b) => (a.row.value.date, a.code) < (b.row.value.date, b.code))
+}
+
 fn instruction_for(state: State, plan: Plan, scheduled: Scheduled) -> Instruction {
+  claim result.changeover == scheduled.id and shows_purchases(result, state)
+
   row = state.changeovers.get(scheduled.id) else panic("the plan was made from this state")
   proposal = row.proposal else panic("an approved changeover has a proposal")
   var first_batches = Map<Text, Text>()

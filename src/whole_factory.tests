@@ -94,13 +94,10 @@ fn Run.edit_delivery(edit self) {
       @team.purchasing.post("{path}/receive", "")
     }
     else => {
-      wanted.deliveries[code] = Delivery {
-        part: @pick(parts),
-        date: @pick_date(),
-        quantity: @pick([10, 80]),
-      }
-
-      @team.purchasing.put(path, json.encode(wanted.deliveries[code]))
+      sent = Delivery { part: @pick(parts), date: @pick_date(), quantity: @pick([10, 80]) }
+      final_purchase_for = @world.deliveries.get(code)?.final_purchase_for
+      wanted.deliveries[code] = Delivery { ..sent, final_purchase_for }
+      @team.purchasing.put(path, json.encode(sent))
     }
   }
 
@@ -234,6 +231,7 @@ fn Run.as_proposed(self, id: Str) -> World {
       part: bought.part,
       date: bought.needed_by,
       quantity: bought.quantity,
+      final_purchase_for: id,
     }
   }
 
@@ -336,6 +334,21 @@ fn Run.audit(edit self) {
   }
 }
 
+data SeenDelivery { code: Text }
+data SeenInstruction { changeover: Text, still_to_arrive: List<SeenDelivery> }
+data SeenInstructions is Json { items: List<SeenInstruction> }
+
+fn Run.audit_instructions(edit self) {
+  listed = json.decode<SeenInstructions>(@team.planner.get("/instructions").body).items
+  for instruction in listed {
+    codes = @world.still_to_arrive(instruction.changeover)
+    expect instruction.still_to_arrive.map(delivery => copy delivery.code) == codes
+    if codes.any(code => @world.deliveries[code].final_purchase_for != instruction.changeover) {
+      @seen.increment("another's purchase")
+    }
+  }
+}
+
 fn Run.set_up(edit self) {
   for code in ["B1", "B2", "B3", "B4"] { ok(@team.planner.delete("/batches/{code}")) }
   for module in modules {
@@ -362,6 +375,7 @@ test "a request is refused exactly when it would break a promise, with everythin
       for number in 10..130 {
         run.step(number)
         run.audit()
+        run.audit_instructions()
       }
 
       seen = run.seen
@@ -370,7 +384,13 @@ test "a request is refused exactly when it would break a promise, with everythin
 
   // The factories were busy enough to put each promise at risk, in each way.
   for harm in Harm.all { expect (seen.get(harm.name) else 0) >= 10 }
-  for event in ["begun", "final purchase", "approved by an answer", "several changes in play"] {
+  for event in [
+    "begun",
+    "final purchase",
+    "another's purchase",
+    "approved by an answer",
+    "several changes in play",
+  ] {
     expect (seen.get(event) else 0) >= 10
   }
 }

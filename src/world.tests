@@ -108,6 +108,17 @@ pub fn World.harm(self) -> Harm? {
   none
 }
 
+// The codes of the deliveries that a changeover's instruction has to show, in order.
+pub fn World.still_to_arrive(self, id: Str) -> List<Text> {
+  old_parts = @changeovers[id].changes.filter_map(change => change.remove?.part)
+  codes = @deliveries.keys().filter(code => {
+    buyer = @deliveries[code].final_purchase_for else return false
+    buyer == id or old_parts.has(@deliveries[code].part)
+  })
+
+  codes.sorted().sorted_by(code => @deliveries[code].date)
+}
+
 test "the model notices each kind of harm" {
   var world = World {}
   world.stock = Map.of_pairs([("OLD", 0), ("NEW", 9)])
