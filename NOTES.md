@@ -1,10 +1,6 @@
 # Notes
 
 ## Open questions about the spec
-- **Should an instruction show a final purchase that an earlier changeover left behind?** If an
-  approved changeover is reopened, withdrawn and submitted again, its final purchase stays among the
-  deliveries. The new one counts on it, but its proposal and instruction show no purchase. If nobody
-  placed that order, nothing warns of it. The alternative is to have purchasing confirm or cancel it.
 - **Should an instruction stay listed until its purchases have arrived?** Today it goes when the
   changeover begins, even if a final purchase for another module's batches isn't due to be ordered
   yet. That's then only in the deliveries and the changeover's own page.
@@ -27,6 +23,8 @@
 5. Only a customer's own people answer for it, and no customer sees another's business, or the
    maker's stock and costs.
 6. A module's parts change only through an approved changeover.
+7. An approved changeover's instruction shows every final purchase of its old parts that's still to
+   arrive.
 
 ## Other rules
 - After an approval, an edit that would break one of rules 1 to 3 is refused, even if it reports a
@@ -59,7 +57,8 @@
 - New parts are never bought automatically. A part is new if the changeover puts more of it into a
   module with a planned batch, even if it also takes it out of another.
 - Approval adds a final purchase to the deliveries, and purchasing has to place the order. Reopening
-  leaves it there, since the supplier may have it already.
+  leaves it there, since the supplier may have it already. It stays a final purchase for that
+  changeover if purchasing edits it, even to another part.
 - A proposal goes stale, and can't be signed or approved, while its start is impossible or its date,
   purchases or scrap differ from what was proposed, as they do if they've become too large to add
   up. A new proposal drops the signatures.

@@ -96,6 +96,10 @@ recorded for that customer. Otherwise they're awaited, and a changed batch is re
 as they gave it. A lot is refused with `breaks_changeover` if a planned batch with the approved or
 begun change would lose its consent. Recording the current lot again changes nothing.
 
+An instruction's `final_purchases` are as they were signed. Its `still_to_arrive` lists each final
+purchase among the deliveries that was made for that changeover, or is of a part that it removes,
+whichever changeover made it. They come by date, and then by code.
+
 ## Upgrading
 An answer that was saved without `modules` gets them at the first start: the changed modules in that
 customer's contract at that moment, so a saved plan stays valid. **Such an answer may cover a module
@@ -162,6 +166,10 @@ different people.
 
 Which starts are possible also depends on `refused_by`, `must_follow` and `misfits`. Those and
 `awaits` are only tested, against the proved check.
+
+### Instructions
+**Proved:** an instruction's `still_to_arrive` has just the final purchases described above, each
+once and in that order. Its other fields are only tested.
 
 ### What a customer can learn
 **Proved** (src/privacy.stet): one notice, or the refusal to show it, depends only on the customer's

@@ -15,8 +15,8 @@ pub fn add_routes(edit router: http.Router<Text>) { router.read("GET /instructio
 
 // The changeover starts with `batch`, and `first_batches` has the first changed batch of each
 // module that has one planned. `date` follows the batch if it's moved. The purchases are as they
-// were signed.
-// `still_to_arrive` has their deliveries, and any from before the changeover was reopened.
+// were signed. `still_to_arrive` has their deliveries, and every other final purchase of its old
+// parts, since it may count on those too.
 data Instruction {
   changeover: Text,
   title: Text,
@@ -33,9 +33,11 @@ data Instructions is Json { items: List<Instruction> }
 // Lists the approved changeovers that haven't begun, soonest first.
 fn list(caller: SignedIn<Text>, request: Request) -> Instructions {
   access.read(request, caller, state => {
-    plan = state.plan()
+    (plan, purchases) = (state.plan(), purchases_in(state))
     in_order = plan.approved.sorted_by(scheduled => scheduled.start)
-    Instructions { items: in_order.map(scheduled => instruction_for(state, plan, scheduled)) }
+    Instructions {
+      items: in_order.map(scheduled => instruction_for(state, plan, purchases, scheduled)),
+    }
   })
 }
 
@@ -46,23 +48,67 @@ spec fn is_awaited(delivery: Delivery, id: Str, row: Changeover) -> Bool {
     and (buyer == id or any change in row.changes { change.remove?.part == delivery.part })
 }
 
-// It has each of those once, as it's saved, and no other delivery. They're by date and then by
-// code.
-spec fn shows_purchases(instruction: Instruction, state: State) -> Bool {
-  (id, shown) = (instruction.changeover, instruction.still_to_arrive)
-  row = state.changeovers.row(id) else return false
+// It has each wanted delivery once, as it's saved, and no other. They're by date and then by code.
+spec fn lists(shown: [Entry<Delivery>], state: State, is_wanted: fn(Delivery) -> Bool) -> Bool {
   (every entry in shown {
-    state.deliveries.row(entry.code) == entry.row.value and is_awaited(entry.row.value, id, row)
+    state.deliveries.row(entry.code) == entry.row.value and is_wanted(entry.row.value)
   })
     and (every code: Text {
-      if state.deliveries.row(code) is some(delivery) and is_awaited(delivery, id, row) {
+      if state.deliveries.row(code) is some(delivery) and is_wanted(delivery) {
         any entry in shown { entry.code == code }
       }
     })
     and shown.strictly_sorted((a, b) => (a.row.value.date, a.code) < (b.row.value.date, b.code))
 }
 
-fn instruction_for(state: State, plan: Plan, scheduled: Scheduled) -> Instruction {
+spec fn are_final_purchases(shown: [Entry<Delivery>], state: State) -> Bool {
+  lists(shown, state, delivery => delivery.final_purchase_for is not none)
+}
+
+spec fn shows_purchases(instruction: Instruction, state: State) -> Bool {
+  id = instruction.changeover
+  state.changeovers.row(id) is some(row)
+    and lists(instruction.still_to_arrive, state, delivery => is_awaited(delivery, id, row))
+}
+
+fn purchases_in(state: State) -> List<Entry<Delivery>> {
+  claim are_final_purchases(result, state)
+
+  rows = state.deliveries.all().to_list()
+  var entries = rows.map(((code, delivery)) => listing.entry(code, delivery))
+  spec by_code = entries
+  prove every code: Text {
+    if state.deliveries.row(code) is not none {
+      any entry in by_code { entry.code == code }
+    }
+  }
+
+  prove every later in 0..by_code.size {
+    every earlier in 0..later { by_code[earlier].code < by_code[later].code }
+  }
+
+  entries.sort_by(entry => entry.row.value.date)
+
+  // The sort is stable, so those of one day are still by code.
+  prove every later in 0..entries.size {
+    every earlier in 0..later {
+      if entries[earlier].row.value.date == entries[later].row.value.date {
+        entries[earlier].code < entries[later].code
+      }
+    }
+  }
+
+  prove lists(entries, state, _ => true)
+  entries.filter(entry => entry.row.value.final_purchase_for is not none)
+}
+
+fn instruction_for(
+  state: State,
+  plan: Plan,
+  purchases: [Entry<Delivery>],
+  scheduled: Scheduled,
+) -> Instruction {
+  proved require are_final_purchases(purchases, state)
   claim result.changeover == scheduled.id and shows_purchases(result, state)
 
   row = state.changeovers.get(scheduled.id) else panic("the plan was made from this state")
@@ -75,7 +121,6 @@ fn instruction_for(state: State, plan: Plan, scheduled: Scheduled) -> Instructio
     }
   }
 
-  bought = state.deliveries.all_with_key(it => it.changeover, scheduled.id).to_list()
   first = plan.batches[scheduled.start]
   Instruction {
     changeover: scheduled.id,
@@ -85,6 +130,13 @@ fn instruction_for(state: State, plan: Plan, scheduled: Scheduled) -> Instructio
     date: first.batch.date,
     first_batches,
     final_purchases: proposal.choice.final_purchases,
-    still_to_arrive: bought.map(((code, delivery)) => listing.entry(code, delivery)),
+    still_to_arrive: awaited_by(scheduled.id, row, purchases),
   }
+}
+
+fn awaited_by(id: Str, row: Changeover, purchases: [Entry<Delivery>]) -> List<Entry<Delivery>> {
+  old_parts = Set.of(row.changes.filter_map(change => change.remove?.part))
+  purchases.filter(
+    entry => entry.row.value.final_purchase_for == id or old_parts.has(entry.row.value.part)
+  )
 }
