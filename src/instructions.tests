@@ -1,6 +1,10 @@
 // Which final purchases an instruction shows, and for how long.
+import json
 import server/scenarios
-import ./scenes { Team, approve, batch_body, delivery_body, ok, submit_swap, with_family_swap }
+import ./factory { Code }
+import ./scenes {
+  Team, approve, batch_body, delivery_body, ok, submit_swap, swap_body, with_family_swap,
+}
 
 with scenarios
 
@@ -58,5 +62,82 @@ test "final purchases come by date and then by code, without the other deliverie
     for at, position in [1, 3, 2] {
       expect listed.json_at("items.0.still_to_arrive.{at}") == by_code.json_at("items.{position}")
     }
+  })
+}
+
+test "a begun changeover's instruction stays until its final purchase is received or cancelled" {
+  is_received = each(true, false)
+  with_final_purchase((team, id) => {
+    before = team.planner.get("/instructions")
+    expect before.text_at("items.0.final_purchases.0.order_by") == "2027-04-20"
+    ok(team.planner.post("/batches/T1/build", ""))
+
+    after = team.planner.get("/instructions")
+    expect after.int_at("items.size") == 1 and after.text_at("items.0.changeover") == id
+    expect before.text_at("items.0.status") == "approved"
+    expect after.text_at("items.0.status") == "begun"
+    expect after.text_at("items.0.batch") == "T1"
+      and after.json_at("items.0.first_batches") == "\{}"
+    for field in ["final_purchases", "still_to_arrive"] {
+      expect after.json_at("items.0.{field}") == before.json_at("items.0.{field}")
+      expect after.int_at("items.0.{field}.0.quantity") == 100
+    }
+
+    path = "/deliveries/{after.text_at("items.0.still_to_arrive.0.code")}"
+    ok(
+      if is_received {
+        team.purchasing.post("{path}/receive", "")
+      } else {
+        team.purchasing.delete(path)
+      }
+    )
+    expect team.planner.get("/instructions").json_at("items") == "[]"
+  })
+}
+
+test "a begun instruction has the day that its batch was built for, and stays only for its own" {
+  with_final_purchase((team, first) => {
+    ok(team.engineer.post("/changeovers/{first}/reopen", ""))
+    ok(team.planner.put("/batches/P2", batch_body("2027-05-10", 10, "BOLT", "PR")))
+    expect approve(team, submit_swap(team), "T1") == "approved"
+    ok(team.planner.put("/batches/T1", batch_body("2027-02-27", 100, "ACME")))
+    ok(team.planner.put("/batches/T2", batch_body("2027-03-09", 100, "ACME")))
+    ok(team.planner.post("/batches/T1/build", ""))
+
+    listed = team.planner.get("/instructions")
+    expect listed.int_at("items.size") == 1 and listed.text_at("items.0.date") == "2027-02-27"
+    expect listed.json_at("items.0.first_batches") == "\{}"
+    expect listed.text_at("items.0.still_to_arrive.0.final_purchase_for") == first
+    ok(team.purchasing.delete("/deliveries/{listed.text_at("items.0.still_to_arrive.1.code")}"))
+    expect team.planner.get("/instructions").json_at("items") == "[]"
+  })
+}
+
+// Approves a changeover at a batch of a new module, with a final purchase for a later batch of
+// another. The modules, their old part and their customer are named after the batch.
+fn approve_with_purchase(team: Team, name: Code, date: Str) {
+  ok(team.purchasing.put("/parts/{name}", `{"unit_cost":2,"lead_days":10}`))
+  modules: List<Text> = [name, "{name}-later"]
+  design = json.object().object("parts", json.object().put(name, 1)).finish()
+  for module in modules { ok(team.engineer.put("/modules/{module}", design)) }
+  terms = json.object().put("modules", Map.of(modules, module => (copy module, "notice")))
+  ok(team.admin.put("/customers/{name}", terms.finish()))
+  ok(team.planner.put("/batches/{name}", batch_body(date, 1, name, name)))
+  ok(team.planner.put("/batches/{name}-later", batch_body("2027-04-30", 1, name, modules[1])))
+  id = team.engineer.post("/changeovers", swap_body(name, name, "NEW")).text_at("id")
+  expect approve(team, id, name) == "approved"
+}
+
+test "begun instructions come first, by date and then by batch" {
+  with_final_purchase((team, _) => {
+    approve_with_purchase(team, "B9", "2027-03-01")
+    approve_with_purchase(team, "B10", "2027-03-01")
+    approve_with_purchase(team, "C1", "2027-02-28")
+    for batch in ["C1", "B10", "B9"] { ok(team.planner.post("/batches/{batch}/build", "")) }
+    approve_with_purchase(team, "A1", "2027-02-01")
+
+    listed = team.planner.get("/instructions")
+    expect List.filled_by(listed.int_at("items.size"), at => listed.text_at("items.{at}.batch"))
+      == ["C1", "B10", "B9", "A1", "T1"]
   })
 }
