@@ -30,15 +30,30 @@ data Instruction {
 
 data Instructions is Json { items: List<Instruction> }
 
-// Lists the approved changeovers that haven't begun, soonest first.
 fn list(caller: SignedIn<Text>, request: Request) -> Instructions {
-  access.read(request, caller, state => {
-    (plan, purchases) = (state.plan(), purchases_in(state))
-    in_order = plan.approved.sorted_by(scheduled => scheduled.start)
-    Instructions {
-      items: in_order.map(scheduled => instruction_for(state, plan, purchases, scheduled)),
-    }
-  })
+  access.read(request, caller, state => Instructions { items: instructions_in(state) })
+}
+
+// Whether a changeover is approved, or has begun and has a final purchase still to arrive.
+spec fn is_outstanding(state: State, id: Str) -> Bool {
+  match state.changeovers.row(id)?.status {
+    some(:approved) => true
+    some(:begun) => any code: Text { state.deliveries.row(code)?.final_purchase_for == id }
+    else => false
+  }
+}
+
+// Lists the approved changeovers that haven't begun, soonest first.
+fn instructions_in(state: State) -> List<Instruction> {
+  claim every id: Text {
+    (any instruction in result { instruction.changeover == id }) == is_outstanding(state, id)
+  }
+
+  claim every instruction in result { shows_purchases(instruction, state) }
+
+  (plan, purchases) = (state.plan(), purchases_in(state))
+  in_order = plan.approved.sorted_by(scheduled => scheduled.start)
+  in_order.map(scheduled => instruction_for(state, plan, purchases, scheduled))
 }
 
 // Whether a delivery is a final purchase that was made for this changeover, or is of an old part of

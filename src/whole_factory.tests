@@ -60,12 +60,12 @@ fn Run.cancel_batch(edit self) {
   @settle(@team.planner.delete("/batches/{code}"), wanted)
 }
 
-fn Run.build(edit self) {
+fn Run.build(edit self, on: Int = today) {
   code = @world.in_order()[0]
   var wanted = copy @world
   wanted.build(code)
   reply = @team.planner.post("/batches/{code}/build", "")
-  if @world.batches[code].date > day(today) {
+  if @world.batches[code].date > day(on) {
     expect reply.text_at("error") == "too_early"
   } else if wanted.stock.any((_, units) => units < 0) {
     expect reply.text_at("error") == "too_few"
@@ -340,12 +340,27 @@ data SeenInstructions is Json { items: List<SeenInstruction> }
 
 fn Run.audit_instructions(edit self) {
   listed = json.decode<SeenInstructions>(@team.planner.get("/instructions").body).items
+  expect listed.map(instruction => copy instruction.changeover).sorted()
+    == @world.changeovers.keys().filter(id => @world.has_instruction(id)).sorted()
   for instruction in listed {
+    if @world.changeovers[instruction.changeover].stage is :begun {
+      @seen.increment("begun with a purchase")
+    }
+
     codes = @world.still_to_arrive(instruction.changeover)
     expect instruction.still_to_arrive.map(delivery => copy delivery.code) == codes
     if codes.any(code => @world.deliveries[code].final_purchase_for != instruction.changeover) {
       @seen.increment("another's purchase")
     }
+  }
+}
+
+// Builds what it can on the last day before any final purchase could have been due.
+fn Run.finish(edit self) {
+  wait(24h * 9)
+  for _ in 0..@world.batches.size {
+    @build(on: today + 9)
+    @audit_instructions()
   }
 }
 
@@ -378,6 +393,7 @@ test "a request is refused exactly when it would break a promise, with everythin
         run.audit_instructions()
       }
 
+      run.finish()
       seen = run.seen
     })
   }
@@ -388,6 +404,7 @@ test "a request is refused exactly when it would break a promise, with everythin
     "begun",
     "final purchase",
     "another's purchase",
+    "begun with a purchase",
     "approved by an answer",
     "several changes in play",
   ] {

@@ -108,6 +108,14 @@ pub fn World.harm(self) -> Harm? {
   none
 }
 
+pub fn World.has_instruction(self, id: Str) -> Bool {
+  match @changeovers[id].stage {
+    :undecided => false
+    :approved(_) => true
+    :begun => @deliveries.any((_, delivery) => delivery.final_purchase_for == id)
+  }
+}
+
 // The codes of the deliveries that a changeover's instruction has to show, in order.
 pub fn World.still_to_arrive(self, id: Str) -> List<Text> {
   old_parts = @changeovers[id].changes.filter_map(change => change.remove?.part)
