@@ -1,9 +1,11 @@
 # Notes
 
 ## Open questions about the spec
-- **Should an instruction stay listed until its purchases have arrived?** Today it goes when the
-  changeover begins, even if a final purchase for another module's batches isn't due to be ordered
-  yet. That's then only in the deliveries and the changeover's own page.
+- **Should a begun instruction stay listed for a purchase that another changeover made?** Today only
+  its own keep it listed. So if a changeover counts on the purchase of one that was withdrawn, and
+  then begins, that purchase is in no instruction, though it may still have to be ordered. The
+  alternative is to list it until its `still_to_arrive` is empty, but then a later purchase of the
+  same part would bring it back.
 - **May a part that one module loses and another gains get a final purchase?** Today it counts as
   new if the gaining module has a planned batch, so its shortage is reported, and purchasing enters
   a delivery. The alternative is to buy just what the old design still needs.

@@ -81,7 +81,7 @@ administrator may use every GET but those marked. Lists take `limit`, and a page
 | `PUT /changeovers/:id/samples/:customer` | quality | `lot` |
 | `POST /changeovers/:id/reopen` | the maker's people | `?also=ID`, for others to reopen with it |
 | `GET /notices`, `/notices/:id`, `PUT …/answer` | a customer | `agrees`, `modules`, `samples?` (the lot), `from?` (a date) |
-| `GET /instructions` | | the approved changeovers, for the planner |
+| `GET /instructions` | | what the planner has to start, or still buy for |
 
 A refusal has an `error` code and a `message`. If it's `breaks_changeover`, its `breach` says where.
 
@@ -95,6 +95,11 @@ recorded for that customer. Otherwise they're awaited, and a changed batch is re
 `from` still stand, as does the yes for a module that needs only a signature, and the answer is shown
 as they gave it. A lot is refused with `breaks_changeover` if a planned batch with the approved or
 begun change would lose its consent. Recording the current lot again changes nothing.
+
+Each approved changeover has an instruction, whose `status` is `"approved"`. Once it's `"begun"`, it
+stays listed until every final purchase made for it has been received or cancelled, with the built
+batch's `batch` and `date`, and an empty `first_batches`. The begun ones come first, by date and then
+by batch.
 
 An instruction's `final_purchases` are as they were signed. Its `still_to_arrive` lists each final
 purchase among the deliveries that was made for that changeover, or is of a part that it removes,
@@ -168,8 +173,10 @@ Which starts are possible also depends on `refused_by`, `must_follow` and `misfi
 `awaits` are only tested, against the proved check.
 
 ### Instructions
-**Proved:** an instruction's `still_to_arrive` has just the final purchases described above, each
-once and in that order. Its other fields are only tested.
+**Proved:** the list has every approved changeover, every begun one with a final purchase of its own
+still to arrive, and no other. Each one's `still_to_arrive` has just the final purchases described
+above, each once and in that order. The other fields are only tested, as are the order of the
+instructions and that none comes twice.
 
 ### What a customer can learn
 **Proved** (src/privacy.stet): one notice, or the refusal to show it, depends only on the customer's

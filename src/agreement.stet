@@ -118,7 +118,7 @@ proof fn same_force(plan: Plan, state: State, id: Str, at: Int) {
   lists_approved(state)
 }
 
-proof fn lists_approved(state: State) {
+pub proof fn lists_approved(state: State) {
   claim every (id, row) in faithful.approved_rows(state) {
     identical(state.changeovers.row(id), some(row)) and row.status is :approved
   }

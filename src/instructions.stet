@@ -4,7 +4,8 @@ import time { Date }
 import server/http { Request, SignedIn }
 import server/verbs { Verbs }
 import ./access
-import ./changeover { Change, Changeover }
+import ./agreement
+import ./changeover { Change, Changeover, Status }
 import ./factory { Delivery }
 import ./listing { Entry }
 import ./plan { Plan, Scheduled }
@@ -13,13 +14,14 @@ import ./supply { Purchase }
 
 pub fn add_routes(edit router: http.Router<Text>) { router.read("GET /instructions", list) }
 
-// The changeover starts with `batch`, and `first_batches` has the first changed batch of each
-// module that has one planned. `date` follows the batch if it's moved. The purchases are as they
-// were signed. `still_to_arrive` has their deliveries, and every other final purchase of its old
-// parts, since it may count on those too.
+// The changeover starts with `batch`, and `date` follows that if it's moved. Until it has begun,
+// `first_batches` has the first changed batch of each module that has one planned. The purchases
+// are as they were signed. `still_to_arrive` has their deliveries, and every other final purchase
+// of its old parts, since it may count on those too.
 data Instruction {
   changeover: Text,
   title: Text,
+  status: Status,
   changes: List<Change>,
   batch: Text,
   date: Date,
@@ -43,17 +45,61 @@ spec fn is_outstanding(state: State, id: Str) -> Bool {
   }
 }
 
-// Lists the approved changeovers that haven't begun, soonest first.
+spec fn is_listed(instructions: [Instruction], id: Str) -> Bool {
+  any instruction in instructions { instruction.changeover == id }
+}
+
+// Those that have begun come first. Both kinds are by date, and then by batch.
 fn instructions_in(state: State) -> List<Instruction> {
+  claim every id: Text { is_listed(result, id) == is_outstanding(state, id) }
+
+  claim every instruction in result { shows_purchases(instruction, state) }
+
+  purchases = purchases_in(state)
+  begun_instructions(state, purchases) + approved_instructions(state, purchases)
+}
+
+fn begun_instructions(state: State, purchases: [Entry<Delivery>]) -> List<Instruction> {
+  proved require are_final_purchases(purchases, state)
   claim every id: Text {
-    (any instruction in result { instruction.changeover == id }) == is_outstanding(state, id)
+    is_listed(result, id)
+      == (state.changeovers.row(id)?.status == :begun and is_outstanding(state, id))
   }
 
   claim every instruction in result { shows_purchases(instruction, state) }
 
-  (plan, purchases) = (state.plan(), purchases_in(state))
+  ids = begun_buyers(state, purchases)
+  instructions = ids.map(id => instruction_for(state, purchases, id, Map()))
+  prove every id: Text { is_listed(instructions, id) == ids.has(id) }
+  instructions.sorted_by(
+    instruction => (instruction.date, instruction.batch[..], instruction.changeover[..])
+  )
+}
+
+fn approved_instructions(state: State, purchases: [Entry<Delivery>]) -> List<Instruction> {
+  proved require are_final_purchases(purchases, state)
+  claim every id: Text {
+    is_listed(result, id) == (state.changeovers.row(id)?.status == :approved)
+  }
+
+  claim every instruction in result { shows_purchases(instruction, state) }
+
+  plan = state.plan()
+  proof agreement.lists_approved(state)
+  prove every id: Text {
+    (any scheduled in plan.approved { scheduled.id == id })
+      == (state.changeovers.row(id)?.status == :approved)
+  }
+
   in_order = plan.approved.sorted_by(scheduled => scheduled.start)
-  in_order.map(scheduled => instruction_for(state, plan, purchases, scheduled))
+  prove every id: Text {
+    (any scheduled in in_order { scheduled.id == id })
+      == (state.changeovers.row(id)?.status == :approved)
+  }
+
+  in_order.map(
+    scheduled => instruction_for(state, purchases, scheduled.id, first_batches_of(plan, scheduled))
+  )
 }
 
 // Whether a delivery is a final purchase that was made for this changeover, or is of an old part of
@@ -117,17 +163,18 @@ fn purchases_in(state: State) -> List<Entry<Delivery>> {
   entries.filter(entry => entry.row.value.final_purchase_for is not none)
 }
 
-fn instruction_for(
-  state: State,
-  plan: Plan,
-  purchases: [Entry<Delivery>],
-  scheduled: Scheduled,
-) -> Instruction {
+// The ids of the changeovers that have begun, and that any of these purchases was made for.
+fn begun_buyers(state: State, purchases: [Entry<Delivery>]) -> List<Text> {
   proved require are_final_purchases(purchases, state)
-  claim result.changeover == scheduled.id and shows_purchases(result, state)
+  claim every id: Text {
+    result.has(id) == (state.changeovers.row(id)?.status == :begun and is_outstanding(state, id))
+  }
 
-  row = state.changeovers.get(scheduled.id) else panic("the plan was made from this state")
-  proposal = row.proposal else panic("an approved changeover has a proposal")
+  buyers = Set.of(purchases.filter_map(entry => entry.row.value.final_purchase_for))
+  buyers.keys().filter(id => state.changeovers.get(id)?.status == :begun)
+}
+
+fn first_batches_of(plan: Plan, scheduled: Scheduled) -> Map<Text, Text> {
   var first_batches = Map<Text, Text>()
   for planned in plan.batches[scheduled.start..] {
     module = planned.batch.module
@@ -136,16 +183,36 @@ fn instruction_for(
     }
   }
 
-  first = plan.batches[scheduled.start]
+  first_batches
+}
+
+fn instruction_for(
+  state: State,
+  purchases: [Entry<Delivery>],
+  id: Str,
+  take first_batches: Map<Text, Text>,
+) -> Instruction {
+  proved require are_final_purchases(purchases, state)
+  claim result.changeover == id and shows_purchases(result, state)
+
+  row = state.changeovers.get(id) else panic("its id was found in this state")
+  choice = row.proposal?.choice else panic("an approved or begun changeover has a proposal")
+  first = if row.status is :begun {
+    state.built.get(choice.batch)?.batch
+  } else {
+    state.batches.get(choice.batch)
+  }
+
   Instruction {
-    changeover: scheduled.id,
+    changeover: id,
     title: row.title,
+    status: row.status,
     changes: row.changes,
-    batch: first.code,
-    date: first.batch.date,
+    batch: choice.batch,
+    date: first?.date else panic("its batch is planned until it begins, and built from then on"),
     first_batches,
-    final_purchases: proposal.choice.final_purchases,
-    still_to_arrive: awaited_by(scheduled.id, row, purchases),
+    final_purchases: choice.final_purchases,
+    still_to_arrive: awaited_by(id, row, purchases),
   }
 }
 
