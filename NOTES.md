@@ -6,13 +6,6 @@
   then begins, that purchase is in no instruction, though it may still have to be ordered. The
   alternative is to list it until its `still_to_arrive` is empty, but then a later purchase of the
   same part would bring it back.
-- **May a part that one module loses and another gains get a final purchase?** Today it counts as
-  new if the gaining module has a planned batch, so its shortage is reported, and purchasing enters
-  a delivery. The alternative is to buy just what the old design still needs.
-- **Should a customer see `proposed` and `approved` apart?** Today their notice has the status, as
-  does the reply to their answer. If it stays `proposed` after their yes, they learn that something
-  else is in the way: a signature, another customer, or a change in stock or costs. They can't tell
-  which, but it's the one known exception to rule 5.
 
 ## Rules that must always hold
 1. No customer is assigned a changed module before giving the consent that their contract requires,
@@ -23,7 +16,8 @@
 3. An approved changeover never leaves a part's projected stock below zero.
 4. Nothing is approved until purchasing and quality have both signed that very proposal.
 5. Only a customer's own people answer for it, and no customer sees another's business, or the
-   maker's stock and costs.
+   maker's stock and costs. The one exception is that a customer sees `proposed` and `approved`
+   apart, and so can tell that something besides their yes is in the way, though not what.
 6. A module's parts change only through an approved changeover.
 7. An approved changeover's instruction shows every final purchase of its old parts that's still to
    arrive.
@@ -57,7 +51,8 @@
 - A final purchase covers an old part's whole shortage, in whole packs, and is due on the day of the
   first batch that would be short. If it can't be ordered in time, that start is impossible.
 - New parts are never bought automatically. A part is new if the changeover puts more of it into a
-  module with a planned batch, even if it also takes it out of another.
+  module with a planned batch, even if it also takes it out of another. A part that's both old and
+  new gets no final purchase: its shortage is reported, and purchasing enters a delivery.
 - Approval adds a final purchase to the deliveries, and purchasing has to place the order. Reopening
   leaves it there, since the supplier may have it already. It stays a final purchase for that
   changeover if purchasing edits it, even to another part.

@@ -182,7 +182,8 @@ instructions and that none comes twice.
 **Proved** (src/privacy.stet): one notice, or the refusal to show it, depends only on the customer's
 own contract, samples and answer, and on the changeover's title, status and changes to their
 modules. The approval that an answer sets off returns no error, and alters nothing in that notice
-but the status. **The status does depend on the maker's stock and on other customers** (NOTES.md).
+but the status. **The status does depend on the maker's stock and on other customers,** which is
+the one exception to the rule on privacy.
 
 **Only tested:** the list of notices, the whole reply to an answer, and the other routes. Scenes are
 played in two worlds that differ in stock, costs or another customer's business, and a customer has
