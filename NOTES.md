@@ -6,6 +6,9 @@
   then begins, that purchase is in no instruction, though it may still have to be ordered. The
   alternative is to list it until its `still_to_arrive` is empty, but then a later purchase of the
   same part would bring it back.
+- **Should `GET /instructions` come in pages?** Today it's one reply, in which a purchase appears
+  under each changeover that removes its part. With 800 instructions that each show 800 purchases
+  it's 98 MB, and with 1,000 of each it gets 507, until some of those are received or cancelled.
 
 ## Rules that must always hold
 1. No customer is assigned a changed module before giving the consent that their contract requires,

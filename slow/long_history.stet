@@ -1,7 +1,7 @@
 // Begins 2,000 changeovers in a family of 50 modules, each signed for by 20 customers. Then it
 // plans 2,000 batches for those customers, and prints how long the heaviest edits take.
 import json
-import ./driver { Team, call, day, timed }
+import ../test/driver { Team, call, day, timed }
 
 fn modules() -> List<Text> { List.filled_by(50, n => "M{n}") }
 fn customers() -> List<Text> { List.filled_by(20, n => "C{n}") }
@@ -73,5 +73,10 @@ fn main() {
   timed("move a module's first batch", () => put_batch(team, "B0", "M0", day(1), customers()))
   put_contract(team, "C0", "notice")
   timed("tighten a contract", () => put_contract(team, "C0", "signature"))
+  latest = copy driver.get(team.quality, "/changeovers").at("items").item(0).at("id").text()
+  timed("record a lot", () => {
+    _ = call(team.quality, "PUT", "/changeovers/{latest}/samples/C0", `{"lot":"L1"}`)
+  })
+
   driver.stop(server)
 }
