@@ -184,18 +184,6 @@ fn check_customer(
   requirement = requirement_of(after, customer, batch.module)
   is_as_before = before.batches.get(code) == batch
     and requirement_of(before, customer, batch.module) == requirement
-  prove every id: Text {
-    if is_as_before
-        and saved.have_all_consented(before)
-        and has_begun_in(after, id, batch.module)
-        and is_unedited(before, after, id) {
-      consents(after, batch, customer, id)
-    }
-  } by {
-    prove saved.has_consent(before, code, id)
-    prove consents(before, batch, customer, id)
-  }
-
   ids = if is_as_before {
     (try edited.get(batch.module)).keys()
   } else {

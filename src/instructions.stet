@@ -52,7 +52,6 @@ spec fn is_listed(instructions: [Instruction], id: Str) -> Bool {
 // Those that have begun come first. Both kinds are by date, and then by batch.
 fn instructions_in(state: State) -> List<Instruction> {
   claim every id: Text { is_listed(result, id) == is_outstanding(state, id) }
-
   claim every instruction in result { shows_purchases(instruction, state) }
 
   purchases = purchases_in(state)
@@ -86,11 +85,6 @@ fn approved_instructions(state: State, purchases: [Entry<Delivery>]) -> List<Ins
 
   plan = state.plan()
   proof agreement.lists_approved(state)
-  prove every id: Text {
-    (any scheduled in plan.approved { scheduled.id == id })
-      == (state.changeovers.row(id)?.status == :approved)
-  }
-
   in_order = plan.approved.sorted_by(scheduled => scheduled.start)
   prove every id: Text {
     (any scheduled in in_order { scheduled.id == id })
@@ -138,12 +132,6 @@ fn purchases_in(state: State) -> List<Entry<Delivery>> {
   rows = state.deliveries.all().to_list()
   var entries = rows.map(((code, delivery)) => listing.entry(code, delivery))
   spec by_code = entries
-  prove every code: Text {
-    if state.deliveries.row(code) is not none {
-      any entry in by_code { entry.code == code }
-    }
-  }
-
   prove every later in 0..by_code.size {
     every earlier in 0..later { by_code[earlier].code < by_code[later].code }
   }
