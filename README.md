@@ -92,14 +92,14 @@ another module joins the contract, the customer has to answer again to consent t
 
 For a module that requires samples, a yes counts only while it names the lot that quality last
 recorded for that customer. Otherwise they're awaited, and a changed batch is refused. A no and a
-`from` still stand, as does the yes for a module that needs only a signature, and the answer is shown
-as they gave it. A lot is refused with `breaks_changeover` if a planned batch with the approved or
-begun change would lose its consent. Recording the current lot again changes nothing.
+`from` still stand, as does the yes for a module that needs only a signature, and the answer is
+shown as they gave it. A lot is refused with `breaks_changeover` if a planned batch with the
+approved or begun change would lose its consent. Recording the current lot again changes nothing.
 
 Each approved changeover has an instruction, whose `status` is `"approved"`. Once it's `"begun"`, it
 stays listed until every final purchase made for it has been received or cancelled, with the built
-batch's `batch` and `date`, and an empty `first_batches`. The begun ones come first, by date and then
-by batch.
+batch's `batch` and `date`, and an empty `first_batches`. The begun ones come first, by date and
+then by batch.
 
 An instruction's `final_purchases` are as they were signed. Its `still_to_arrive` lists each final
 purchase among the deliveries that was made for that changeover, or is of a part that it removes,
@@ -196,7 +196,7 @@ to be sent the same bytes in both. Nothing checks how long a reply takes.
   several changeovers change at random.
 - That the routes pass the proved code the real caller and date, and send what it returns.
 - When a proposal goes stale, and who may use each route.
-- The upgrade, on data that two earlier releases saved, with crashes along the way.
+- The upgrade, on data that two earlier releases saved. Filling in `modules` is tried with crashes.
 - Races, crashes at the last signature, and a search of 80,000 requests for one that gets a 500.
 
 With the plan at its quotas (slow/largest.stet), an edit or a comparison took about 0.2 s.
