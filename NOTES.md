@@ -1,14 +1,10 @@
 # Notes
 
 ## Open questions about the spec
-- **Should a begun instruction stay listed for a purchase that another changeover made?** Today only
-  its own keep it listed. So if a changeover counts on the purchase of one that was withdrawn, and
-  then begins, that purchase is in no instruction, though it may still have to be ordered. The
-  alternative is to list it until its `still_to_arrive` is empty, but then a later purchase of the
-  same part would bring it back.
-- **Should `GET /instructions` come in pages?** Today it's one reply, in which a purchase appears
-  under each changeover that removes its part. With 800 instructions that each show 800 purchases
-  it's 98 MB, and with 1,000 of each it gets 507, until some of those are received or cancelled.
+- **Should an order be protected while purchasing is placing it?** Until they call `place`, an edit
+  of a batch can replace it, and `place` then gets 404. So they should call it before they send the
+  order to the supplier. If they `PUT` a code that has just been replaced, that enters a placed
+  delivery beside the replacement.
 
 ## Rules that must always hold
 1. No customer is assigned a changed module before giving the consent that their contract requires,
@@ -24,6 +20,10 @@
 6. A module's parts change only through an approved changeover.
 7. An approved changeover's instruction shows every final purchase of its old parts that's still to
    arrive.
+8. Every purchase that the service adds is in whole packs, is needed by a planned batch, and can
+   still be ordered in time on the day that it's added.
+9. Only purchasing places an order, or changes or removes a placed one.
+10. Every unplaced purchase is in the list of orders, once.
 
 ## Other rules
 - After an approval, an edit that would break one of rules 1 to 3 is refused, even if it reports a
@@ -53,18 +53,34 @@
   on using them. They're valued at today's unit cost.
 - A final purchase covers an old part's whole shortage, in whole packs, and is due on the day of the
   first batch that would be short. If it can't be ordered in time, that start is impossible.
-- New parts are never bought automatically. A part is new if the changeover puts more of it into a
-  module with a planned batch, even if it also takes it out of another. A part that's both old and
-  new gets no final purchase: its shortage is reported, and purchasing enters a delivery.
-- Approval adds a final purchase to the deliveries, and purchasing has to place the order. Reopening
-  leaves it there, since the supplier may have it already. It stays a final purchase for that
-  changeover if purchasing edits it, even to another part.
+- A part gets no final purchase if the changeover puts more of it into a module with a planned
+  batch. If it also takes that part out of another, there are no new purchases of it either: its
+  shortage is reported, and purchasing enters a delivery.
+- A changeover may buy a part as new if the part has `cover_days`, and the changeover adds it and
+  doesn't remove it. New purchases cover all planned batches, even of other modules or before the
+  start. One can't be made if it's too late to order, or would be over a billion.
+- Approval adds the final and new purchases to the deliveries, unplaced. If purchasing edits one,
+  even to another part, it stays the same kind of purchase for the same changeover. An edit doesn't
+  protect an unplaced new purchase from being worked out afresh.
+- Reopening removes a changeover's unplaced purchases, even late ones, and leaves the placed ones.
+  It's refused if another approved changeover would then be short, until the purchase that it counts
+  on is placed, or both are reopened together.
+- Only a reopening, or a batch that's put or cancelled, has new purchases worked out afresh. An
+  approval, or an edit of stock, terms or deliveries, doesn't. Nor are final purchases ever redone.
+- When the deliveries are nearly full, the parts that take the least extra room are redone first,
+  and then it goes by code. Of two unplaced purchases that both match a fresh one, the lower code is
+  kept.
+- An `order_by` that would fall before the year 0 is shown as 0000-01-01.
+- Only its own final purchases keep a begun changeover's instruction listed. The list of orders
+  shows what's left to order.
+- `GET /instructions` is one reply, in which a final purchase appears under each changeover that
+  removes its part. With 1,000 instructions that each show 1,000 purchases, it gets 507.
 - A proposal goes stale, and can't be signed or approved, while its start is impossible or its date,
   purchases or scrap differ from what was proposed, as they do if they've become too large to add
   up. A new proposal drops the signatures.
 - Approval is tried at each signature and each customer's answer. If an edit of the plan removes the
   last obstacle, either department signs again to complete it. An answer is saved even if the
-  deliveries have no room for the final purchases, and the approval then waits in the same way.
+  deliveries have no room for the purchases, and the approval then waits in the same way.
 - After approval the start follows its batch, if that's moved. Edits that keep rules 1 to 3 need no
   new signatures, even if they alter the scrap.
 - Consent is to the changeover and not to a start, so it outlasts a new proposal or a reopening. A
