@@ -201,5 +201,6 @@ to be sent the same bytes in both. Nothing checks how long a reply takes.
 
 With the plan at its quotas (slow/largest.stet), an edit or a comparison took about 0.2 s.
 After 2,000 changeovers that 20 customers signed (slow/long_history.stet), an edit took up to 0.2 s.
+The gate runs that script with 400 (test/long_history.stet).
 With 700 instructions that each show 700 purchases (test/many_purchases.stet), the list is 75 MB.
 NOTES.md has the open questions about the spec, and the smaller rules.
