@@ -69,6 +69,7 @@ administrator may use every GET but those marked. Lists take `limit`, and a page
 | `PUT /parts/:code` | purchasing | `unit_cost`, `lead_days`, `pack_size?`, `last_order_date?` |
 | `PUT /parts/:code/stock` | purchasing | `stock` |
 | `PUT DELETE /deliveries/:code`, `POST …/receive` | purchasing | `part`, `date`, `quantity` |
+| `POST /deliveries/:code/place` | purchasing | |
 | `PUT /modules/:code` | engineer | `parts`: each to its count |
 | `PUT DELETE /batches/:code`, `POST …/build` | planner | `module`, `date`, `quantity`, `customers` |
 | `GET /parts`, `/modules`, `/customers`, `/batches`, `/built`, `/deliveries` | | |
@@ -105,7 +106,14 @@ An instruction's `final_purchases` are as they were signed. Its `still_to_arrive
 purchase among the deliveries that was made for that changeover, or is of a part that it removes,
 whichever changeover made it. They come by date, and then by code.
 
+Every delivery shows `is_placed`. One that purchasing enters is placed. A purchase that the service
+adds is unplaced until purchasing calls `place`, which returns the delivery. Placing it again changes
+nothing. Editing it doesn't place it, and it can be received either way.
+
 ## Upgrading
+**Every delivery that an earlier release saved counts as placed,** final purchases too. The old data
+can't tell which were really ordered, so purchasing should check those once.
+
 An answer that was saved without `modules` gets them at the first start: the changed modules in that
 customer's contract at that moment, so a saved plan stays valid. **Such an answer may cover a module
 that joined after it was given,** whose change the customer never saw. The old data can't tell.

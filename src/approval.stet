@@ -111,6 +111,7 @@ fn record_approval(edit state: State, edit tx: Tx, id: Str, choice: Choice) {
       date: purchase.needed_by,
       quantity: purchase.quantity,
       final_purchase_for: id,
+      is_placed: false,
     })
   }
 

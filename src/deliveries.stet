@@ -12,6 +12,7 @@ pub fn add_routes(edit router: http.Router<Text>) {
   router.read("GET /deliveries", list)
   router.write("PUT /deliveries/:delivery", put)
   router.write("DELETE /deliveries/:delivery", cancel)
+  router.write("POST /deliveries/:delivery/place", place)
   router.write("POST /deliveries/:delivery/receive", receive)
 }
 
@@ -24,12 +25,11 @@ data NewDelivery is Json { part: Code, date: Date, quantity: Units }
 fn put(caller: SignedIn<Text>, request: Request, delivery: Code, new: NewDelivery) -> Response {
   access.write(request, caller, :buy, (state, _) => {
     state.check_part(new.part, field: "part")
-    final_purchase_for = state.deliveries.get(delivery)?.final_purchase_for
-    expected = Delivery {
-      part: new.part,
-      date: new.date,
-      quantity: new.quantity,
-      final_purchase_for,
+    NewDelivery { part, date, quantity } = new
+    expected = if state.deliveries.get(delivery) is some(known) {
+      Delivery { ..known, part, date, quantity }
+    } else {
+      Delivery { part, date, quantity, is_placed: true }
     }
 
     state.deliveries.put(delivery, expected)
@@ -42,6 +42,14 @@ fn cancel(caller: SignedIn<Text>, request: Request, delivery: Code) -> Response 
     _ = error.found(state.deliveries.get(delivery))
     state.deliveries.remove(delivery)
     http.empty(204)
+  })
+}
+
+fn place(caller: SignedIn<Text>, request: Request, delivery: Code) -> Response {
+  access.write(request, caller, :buy, (state, _) => {
+    placed = Delivery { ..error.found(state.deliveries.get(delivery)), is_placed: true }
+    state.deliveries.put(delivery, placed)
+    http.json_of(200, listing.entry(delivery, placed))
   })
 }
 

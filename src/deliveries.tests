@@ -1,6 +1,6 @@
 import tasks
 import server/scenarios
-import ./scenes { delivery_body, in_factory, ok }
+import ./scenes { approve, delivery_body, in_factory, ok, submit_swap }
 
 with scenarios
 
@@ -26,5 +26,33 @@ test "a delivery needs a known part and room in stock, and can be canceled" {
     expect team.planner.delete("/deliveries/D1").status() == 403
     ok(buyer.delete("/deliveries/D1"))
     expect buyer.get("/deliveries").int_at("items.size") == 0
+  })
+}
+
+test "a final purchase is unplaced until purchasing places it, however it's edited" {
+  in_factory(team => {
+    (buyer, id) = (team.purchasing, submit_swap(team))
+    expect approve(team, id, "B4") == "approved"
+    expect buyer.get("/deliveries").json_at("items.0.is_placed") == "false"
+    path = "/deliveries/{buyer.get("/deliveries").text_at("items.0.code")}"
+    more = delivery_body("OLD", "2027-04-05", 120)
+    expect buyer.put(path, more).json_at("is_placed") == "false"
+    for other in [team.admin, team.engineer, team.planner, team.quality, team.acme] {
+      expect other.post("{path}/place", "").status() == 403
+    }
+
+    placed = buyer.post("{path}/place", "")
+    expect placed.json_at("is_placed") == "true" and placed.text_at("final_purchase_for") == id
+    expect placed.body == buyer.get("/deliveries").json_at("items.0")
+    expect buyer.post("{path}/place", "").body == placed.body
+    expect buyer.put(path, more).body == placed.body
+    expect buyer.post("/deliveries/XX/place", "").status() == 404
+  })
+}
+
+test "a delivery that purchasing enters is placed" {
+  in_factory(team => {
+    entered = team.purchasing.put("/deliveries/D1", delivery_body("OLD", "2027-03-09", 30))
+    expect entered.json_at("is_placed") == "true"
   })
 }

@@ -60,12 +60,14 @@ pub data Batch is Json { module: Code, date: Date, quantity: BatchSize, customer
 pub data Built is Json { batch: Batch, began: List<Text>, by: Text, at: Moment }
 
 // A delivery can be used by the batches of its own day. `final_purchase_for` is the changeover
-// whose approval added it.
+// whose approval added it. `is_placed` is false from then until purchasing places the order, and
+// its default is also what a delivery that an earlier release saved is read with.
 pub data Delivery is Json {
   part: Code,
   date: Date,
   quantity: Units,
   final_purchase_for: Text? = none,
+  is_placed: Bool = true,
 }
 
 // The date in Shenzhen, which is 8 hours ahead of UTC all year.

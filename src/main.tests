@@ -121,6 +121,7 @@ fn set_up_everyone(name: Str) -> Customer {
     ok(purchasing.put("/deliveries/{delivery}-{name}", delivery_body(old_part, "2027-03-02", 1)))
   }
 
+  ok(purchasing.post("/deliveries/received-{name}/place", ""))
   ok(purchasing.post("/deliveries/received-{name}/receive", ""))
   ok(purchasing.delete("/deliveries/canceled-{name}"))
 

@@ -339,6 +339,16 @@ pub State is saved_state.Stored {
     )
     proved require kept_signatures_are_true
 
+    placed_by_purchasing = deliveries.all_changes(before.deliveries, (_, was, now) => {
+      role == :purchasing or (was?.is_placed != true and now?.is_placed != true)
+    })
+
+    kept_placed_by_purchasing = tx.keeps_rule(
+      "only purchasing places an order, or changes or removes a placed one",
+      placed_by_purchasing,
+    )
+    proved require kept_placed_by_purchasing
+
     own_answers = answers.all_changes(before.answers, ((_, customer), was, now) => {
       (role is some(:customer(own)) and own == customer) or consent.is_filled_in(was, now)
     })

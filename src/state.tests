@@ -174,6 +174,7 @@ const only_batch = Batch { module: "TH", date: day(4), quantity: 10, customers: 
 fn approved() -> State {
   var state = catalog()
   state.roles.put("ann", :customer("ACME"))
+  state.roles.put("bea", :purchasing)
   state.parts.put("NEW", Part { ..part, stock: 5 })
   state.deliveries.put("D1", Delivery { part: "NEW", date: day(4), quantity: 5 })
   state.contracts.put("ACME", examples.contract_for([("TH", :signature)]))
@@ -213,6 +214,29 @@ test "no table can be edited so that the plan breaks a promise" {
   put_proposal(edit unanswered, fully_signed)
   row = Changeover { ..swap, status: :approved, proposal: fully_signed }
   expect broken_rule(unanswered, "bea", state => state.changeovers.put("swap", row)) == rule
+}
+
+test "only purchasing places an order, or changes or removes a placed one" {
+  rule = "only purchasing places an order, or changes or removes a placed one"
+  placed = examples.delivery("OLD", 4, 5)
+  unplaced = Delivery { ..placed, final_purchase_for: "swap", is_placed: false }
+  var before = catalog()
+  before.roles.put("bea", :purchasing)
+  before.roles.put("pat", :planner)
+  before.deliveries.put("placed", placed)
+  before.deliveries.put("unplaced", unplaced)
+  expect broken_rule(before, "pat", state => state.deliveries.remove("unplaced")) == ""
+  for (member, refusal) in [("bea", ""), ("pat", rule), ("admin", rule)] {
+    expect broken_rule(before, member, state => state.deliveries.remove("placed")) == refusal
+    for (code, delivery) in [
+      ("new", placed),
+      ("unplaced", Delivery { ..unplaced, is_placed: true }),
+      ("placed", Delivery { ..placed, quantity: 6 }),
+      ("placed", unplaced),
+    ] {
+      expect broken_rule(before, member, state => state.deliveries.put(code, delivery)) == refusal
+    }
+  }
 }
 
 const first_built = Built { batch: only_batch, began: ["swap"], by: "pat", at: Moment.epoch() }

@@ -109,3 +109,19 @@ test "an old yes to an earlier lot stands until another is recorded, and no rest
     }
   })
 }
+
+// This was saved by the release that had no `is_placed`. It has one approved changeover, with a
+// final purchase of 500 OLD, and purchasing had entered the delivery PO-1 of its new part.
+const old_purchase: [(Str, [u8])] = embed "old_purchase/"
+
+test "the deliveries that an earlier release saved are placed, and outlast a reopening" {
+  scenarios.run(main.main, settings: scenes.settings, files: old_purchase, () => {
+    planner = hire("planner")
+    id = planner.get("/changeovers").text_at("items.0.id")
+    saved = planner.get("/deliveries")
+    expect saved.text_at("items.1.final_purchase_for") == id
+    for at in 0..2 { expect saved.json_at("items.{at}.is_placed") == "true" }
+    ok(planner.post("/changeovers/{id}/reopen", ""))
+    expect planner.get("/deliveries").body == saved.body
+  })
+}

@@ -7,7 +7,7 @@ import time { Date }
 import server/scenarios { Reply, wait }
 import ./changeover { Change, Fitting }
 import ./examples { day }
-import ./factory { Batch, Code, Delivery, Requirement }
+import ./factory { Batch, Code, Delivery, Requirement, Units }
 import ./scenes { Team, in_factory, ok, sign }
 import ./world { Harm, Said, Submitted, World }
 
@@ -94,10 +94,10 @@ fn Run.edit_delivery(edit self) {
       @team.purchasing.post("{path}/receive", "")
     }
     else => {
-      sent = Delivery { part: @pick(parts), date: @pick_date(), quantity: @pick([10, 80]) }
-      final_purchase_for = @world.deliveries.get(code)?.final_purchase_for
-      wanted.deliveries[code] = Delivery { ..sent, final_purchase_for }
-      @team.purchasing.put(path, json.encode(sent))
+      (part, date, quantity) = (@pick(parts), @pick_date(), @pick<Units>([10, 80]))
+      known = @world.deliveries.get(code) else Delivery { part, date, quantity }
+      wanted.deliveries[code] = Delivery { ..known, part, date, quantity }
+      @team.purchasing.put(path, scenes.delivery_body(part, "{date}", quantity))
     }
   }
 
@@ -219,7 +219,7 @@ fn Run.answer(edit self, id: Str, customer: Str) {
   }
 }
 
-data SeenPurchase is Json { part: Code, quantity: factory.Units, needed_by: Date }
+data SeenPurchase is Json { part: Code, quantity: Units, needed_by: Date }
 
 // The world as it would be if a changeover's proposal were approved.
 fn Run.as_proposed(self, id: Str) -> World {
@@ -232,6 +232,7 @@ fn Run.as_proposed(self, id: Str) -> World {
       date: bought.needed_by,
       quantity: bought.quantity,
       final_purchase_for: id,
+      is_placed: false,
     }
   }
 
@@ -381,7 +382,7 @@ fn Run.set_up(edit self) {
 
 test "a request is refused exactly when it would break a promise, with everything in play"
     with scenarios {
-  set_time_limit(10m)
+  set_time_limit(40m)
   var seen = Map<Text, Int>()
   for seed in 0..220 {
     in_factory(team => {

@@ -1,0 +1,1 @@
+“±ºÁùÍ8†ò^°w8-³¼_qÉMRõXes¶³¼Šßá¨™
