@@ -70,6 +70,7 @@ administrator may use every GET but those marked. Lists take `limit`, and a page
 | `PUT /parts/:code/stock` | purchasing | `stock` |
 | `PUT DELETE /deliveries/:code`, `POST …/receive` | purchasing | `part`, `date`, `quantity` |
 | `POST /deliveries/:code/place` | purchasing | |
+| `GET /orders` | | what purchasing has still to place |
 | `PUT /modules/:code` | engineer | `parts`: each to its count |
 | `PUT DELETE /batches/:code`, `POST …/build` | planner | `module`, `date`, `quantity`, `customers` |
 | `GET /parts`, `/modules`, `/customers`, `/batches`, `/built`, `/deliveries` | | |
@@ -109,6 +110,10 @@ whichever changeover made it. They come by date, and then by code.
 Every delivery shows `is_placed`. One that purchasing enters is placed. A purchase that the service
 adds is unplaced until purchasing calls `place`, which returns the delivery. Placing it again changes
 nothing. Editing it doesn't place it, and it can be received either way.
+
+`GET /orders` has every unplaced delivery, as `items` in one reply, by `order_by` and then by code.
+Each has its delivery's fields, an `order_by` from its date and the part's current terms, and
+`is_late`, which is true if that's before today. A late order still counts in projections.
 
 ## Upgrading
 **Every delivery that an earlier release saved counts as placed,** final purchases too. The old data

@@ -35,6 +35,16 @@ pub data Terms is Json {
   last_order_date: Date? = none,
 }
 
+// The last day to order parts that are needed by a date. It's none if that's before the first Date.
+pub fn Terms.order_by(self, needed_by: Date) -> Date? {
+  in_time = try needed_by.plus_days(-@lead_days)
+  min(in_time, @last_order_date else in_time)
+}
+
+pub fn Terms.is_late(self, needed_by: Date, today: Date) -> Bool {
+  not (@order_by(needed_by) is some(last_day) and today <= last_day)
+}
+
 pub data Part is Json { terms: Terms, stock: Stock = 0 }
 
 // A bill of materials: how many of each part go into one module. This and a contract's list are

@@ -17,6 +17,7 @@ import ./customers
 import ./deliveries
 import ./instructions
 import ./notices
+import ./orders
 import ./people
 import ./privacy  // so that its claims are proved
 import ./production
@@ -35,6 +36,7 @@ fn add_routes(edit router: http.Router<Text>) {
   customers.add_routes(edit router)
   production.add_routes(edit router)
   deliveries.add_routes(edit router)
+  orders.add_routes(edit router)
   submission.add_routes(edit router)
   notices.add_routes(edit router)
   starts.add_routes(edit router)

@@ -8,7 +8,7 @@ import server/store
 import ./agreement
 import ./changeover { Change, Changeover, Status }
 import ./consent { Answer, Lot }
-import ./factory { Batch, Built, Code, Contract, Delivery, Module, Part }
+import ./factory { Batch, Built, Code, Contract, Delivery, Module, Part, Terms }
 import ./faithful
 import ./history
 import ./plan { Plan, Planned, Scheduled }
@@ -85,6 +85,10 @@ pub fn State.allows(self, member_id: Str, action: Action) -> Bool {
 // The customer that a member speaks for, if any.
 pub fn State.customer_of(self, member_id: Str) -> Text? {
   if @roles.get(member_id) is some(:customer(customer)) { "{customer}" } else { none }
+}
+
+pub fn State.terms_of(self, part: Str) -> Terms {
+  @parts.get(part)?.terms else panic("a part is never removed")
 }
 
 // The modules whose changes a customer's notice shows today, in order.

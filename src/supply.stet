@@ -185,8 +185,7 @@ fn Supply.final_purchase(self, missing: Int, needed_by: Date, today: Date) -> Pu
 
   if not @may_buy { return none }
   quantity = try Units.of(missing.round_up(@terms.pack_size))
-  in_time = try needed_by.plus_days(-@terms.lead_days)
-  order_by = min(in_time, @terms.last_order_date else in_time)
+  order_by = try @terms.order_by(needed_by)
   if order_by < today { return none }
   Purchase { part: @part, quantity, cost: @value_of(quantity), order_by, needed_by }
 }

@@ -121,6 +121,7 @@ test "the deliveries that an earlier release saved are placed, and outlast a reo
     saved = planner.get("/deliveries")
     expect saved.text_at("items.1.final_purchase_for") == id
     for at in 0..2 { expect saved.json_at("items.{at}.is_placed") == "true" }
+    expect planner.get("/orders").json_at("items") == "[]"
     ok(planner.post("/changeovers/{id}/reopen", ""))
     expect planner.get("/deliveries").body == saved.body
   })

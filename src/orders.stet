@@ -1,0 +1,38 @@
+// The route that tells purchasing which orders it has still to place.
+import format { Flat }
+import json { Json }
+import time { Date }
+import server/http { Request, SignedIn }
+import server/verbs { Verbs }
+import ./access
+import ./factory { Delivery }
+import ./state { State }
+
+pub fn add_routes(edit router: http.Router<Text>) { router.read("GET /orders", list) }
+
+data Order { code: Text, delivery: Flat<Delivery>, order_by: Date, is_late: Bool }
+data Orders is Json { items: List<Order> }
+
+fn list(caller: SignedIn<Text>, request: Request) -> Orders {
+  today = factory.date_at(Clock.now())
+  access.read(request, caller, state => Orders { items: orders_in(state, today) })
+}
+
+// The unplaced deliveries, by `order_by` and then by code.
+fn orders_in(state: State, today: Date) -> List<Order> {
+  unplaced = state.deliveries.all().to_list().filter(((_, delivery)) => not delivery.is_placed)
+  var orders = unplaced.map(((code, delivery)) => order_for(state, code, delivery, today))
+  orders.sort_by(order => order.order_by)
+  orders
+}
+
+// Purchasing can move a delivery to any date, so the day to order it may be before the first Date.
+fn order_for(state: State, code: Str, delivery: Delivery, today: Date) -> Order {
+  terms = state.terms_of(delivery.part)
+  Order {
+    code,
+    delivery: Flat(delivery),
+    order_by: terms.order_by(delivery.date) else Date { year: 0, month: 1, day: 1 },
+    is_late: terms.is_late(delivery.date, today),
+  }
+}
