@@ -115,6 +115,8 @@ nothing. Editing it doesn't place it, and it can be received either way.
 Each has its delivery's fields, an `order_by` from its date and the part's current terms, and
 `is_late`, which is true if that's before today. A late order still counts in projections.
 
+Reopening a changeover removes its unplaced purchases. Placed ones stay.
+
 ## Upgrading
 **Every delivery that an earlier release saved counts as placed,** final purchases too. The old data
 can't tell which were really ordered, so purchasing should check those once.

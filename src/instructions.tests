@@ -3,7 +3,8 @@ import json
 import server/scenarios
 import ./factory { Code }
 import ./scenes {
-  Team, approve, batch_body, delivery_body, ok, submit_swap, swap_body, with_family_swap,
+  Team, approve, batch_body, delivery_body, ok, place_all_orders, submit_swap, swap_body,
+  with_family_swap,
 }
 
 with scenarios
@@ -22,8 +23,10 @@ fn with_final_purchase(scene: fn(Team, Str)) {
   })
 }
 
-// Withdraws a changeover, and has the same change approved at T1. Returns the new one's id.
+// Places a changeover's order, withdraws it, and has the same change approved at T1. Returns the
+// new one's id.
 fn submit_again(team: Team, id: Str) -> Text {
+  place_all_orders(team)
   ok(team.engineer.post("/changeovers/{id}/reopen", ""))
   ok(team.engineer.post("/changeovers/{id}/withdraw", ""))
   again = submit_swap(team)
@@ -51,6 +54,7 @@ test "final purchases come by date and then by code, without the other deliverie
     // Each of these batches takes another purchase, and codes go up with time.
     var id: Text = first
     for (batch, date) in [("P2", "2027-05-10"), ("P3", "2027-04-30")] {
+      place_all_orders(team)
       ok(team.engineer.post("/changeovers/{id}/reopen", ""))
       ok(team.planner.put("/batches/{batch}", batch_body(date, 10, "BOLT", "PR")))
       id = submit_swap(team)
@@ -97,6 +101,7 @@ test "a begun changeover's instruction stays until its final purchase is receive
 
 test "a begun instruction has the day that its batch was built for, and stays only for its own" {
   with_final_purchase((team, first) => {
+    place_all_orders(team)
     ok(team.engineer.post("/changeovers/{first}/reopen", ""))
     ok(team.planner.put("/batches/P2", batch_body("2027-05-10", 10, "BOLT", "PR")))
     expect approve(team, submit_swap(team), "T1") == "approved"

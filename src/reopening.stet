@@ -6,6 +6,7 @@ import ./access
 import ./changeover { Changeover }
 import ./factory
 import ./report
+import ./state { State }
 
 pub fn add_routes(edit router: http.Router<Text>) {
   router.write("POST /changeovers/:id/reopen", reopen)
@@ -14,7 +15,6 @@ pub fn add_routes(edit router: http.Router<Text>) {
 // Two changeovers can each rely on stock that the other frees, and then neither can go alone.
 data Others is http.Query { also: List<Text> = [] }
 
-// A final purchase stays among the deliveries, since the supplier may already have the order.
 fn reopen(caller: SignedIn<Text>, request: Request, id: Str, others: Others) -> Response {
   access.write(request, caller, :reopen, (state, tx) => {
     var ids = Set.of(others.also)
@@ -29,8 +29,16 @@ fn reopen(caller: SignedIn<Text>, request: Request, id: Str, others: Others) -> 
       }
 
       state.changeovers.put(each_id, Changeover { ..row, status: :open, proposal: none })
+      drop_unplaced_purchases(edit state, each_id)
     }
 
     http.json_of(200, report.of(state, id, factory.date_at(tx.now)))
   })
+}
+
+// The placed ones stay, since the supplier has those orders.
+fn drop_unplaced_purchases(edit state: State, id: Str) {
+  for (code, delivery) in state.deliveries.all_with_key(it => it.changeover, id).to_list() {
+    if not delivery.is_placed { state.deliveries.remove(code) }
+  }
 }

@@ -3,7 +3,8 @@ import json
 import tasks
 import server/scenarios { Reply }
 import ./scenes {
-  approve, batch_body, delivery_body, in_factory, ok, propose, sign, submit_swap, swap_body,
+  approve, batch_body, delivery_body, in_factory, ok, place_all_orders, propose, sign, submit_swap,
+  swap_body,
 }
 
 with scenarios
@@ -61,11 +62,12 @@ test "a customer can consent after the approval, but can't take back consent tha
   })
 }
 
-test "reopening drops the signatures, and keeps the consent and what may have been ordered" {
+test "reopening drops the signatures, and keeps the consent and what has been ordered" {
   in_factory(team => {
     id = submit_swap(team)
     ok(team.bolt.put("/notices/{id}/answer", `{"agrees":true,"modules":["TH"]}`))
     expect approve(team, id, "B4") == "approved"
+    place_all_orders(team)
     expect team.bolt.post("/changeovers/{id}/reopen", "").status() == 403
     expect team.purchasing.post("/changeovers/{id}/reopen", "").text_at("status") == "open"
     expect team.purchasing.post("/changeovers/{id}/reopen", "").status() == 409
@@ -76,6 +78,42 @@ test "reopening drops the signatures, and keeps the consent and what may have be
     instructions = team.planner.get("/instructions")
     expect instructions.int_at("items.0.final_purchases.size") == 0
     expect instructions.int_at("items.0.still_to_arrive.0.quantity") == 80
+  })
+}
+
+test "reopening removes a purchase that hasn't been placed, even if it's late" {
+  lead_days = each(10, 99)
+  in_factory(team => {
+    id = submit_swap(team)
+    expect approve(team, id, "B4") == "approved"
+    terms = json.object().put("unit_cost", 2).put("lead_days", lead_days).finish()
+    ok(team.purchasing.put("/parts/OLD", terms))
+    ok(team.planner.post("/changeovers/{id}/reopen", ""))
+    expect team.planner.get("/deliveries").json_at("items") == "[]"
+  })
+}
+
+test "an unplaced purchase that another changeover counts on holds up a reopening" {
+  is_placed = each(true, false)
+  in_factory(team => {
+    first = submit_swap(team)
+    expect approve(team, first, "B4") == "approved"
+    ok(team.planner.put("/batches/P1", batch_body("2027-04-21", 10, "CORE", "PR")))
+    second = team.engineer.post("/changeovers", swap_body("PR", "CHIP", "OLD")).text_at("id")
+    expect approve(team, second, "P1") == "approved"
+    ok(team.planner.put("/batches/B4", batch_body("2027-04-20", 10, "CORE")))
+
+    before = team.planner.get("/orders").body
+    expect breach_in(team.planner.post("/changeovers/{first}/reopen", "")) == "shortage"
+    expect team.planner.get("/orders").body == before
+    if is_placed {
+      place_all_orders(team)
+      ok(team.planner.post("/changeovers/{first}/reopen", ""))
+    } else {
+      ok(team.planner.post("/changeovers/{second}/reopen?also={first}", ""))
+    }
+
+    expect team.planner.get("/deliveries").int_at("items.size") == Int(is_placed)
   })
 }
 

@@ -104,6 +104,14 @@ fn Run.edit_delivery(edit self) {
   @settle(reply, wanted)
 }
 
+fn Run.place_order(edit self) {
+  unplaced = @world.deliveries.keys().filter(code => not @world.deliveries[code].is_placed)
+  if unplaced.is_empty() { return }
+  code = @pick(unplaced)
+  ok(@team.purchasing.post("/deliveries/{code}/place", ""))
+  @world.deliveries[code].is_placed = true
+}
+
 fn Run.put_contract(edit self, customer: Str) {
   var wanted = copy @world, terms = Map<Text, Text>()
   wanted.required.retain((key, _) => key.0 != customer)
@@ -279,7 +287,7 @@ fn Run.try_to_approve(edit self, id: Str) {
 
 fn Run.reopen(edit self, id: Str) {
   var wanted = copy @world
-  wanted.changeovers[id].stage = :undecided
+  wanted.reopen(id)
   @settle(@team.quality.post("/changeovers/{id}/reopen", ""), wanted)
 }
 
@@ -287,6 +295,7 @@ fn Run.step(edit self, number: Int) {
   if number % 20 == 0 { @submit() }
   if @world.batches.size < 3 { return @put_batch("B{number}") }
 
+  if number % 3 == 0 { @place_order() }
   id = @pick(@world.changeovers.keys())
   match (@rng.below(22), @world.changeovers[id].stage) {
     (0, _) => @put_batch("B{number}")

@@ -54,6 +54,11 @@ pub fn World.build(edit self, code: Str) {
   }
 }
 
+pub fn World.reopen(edit self, id: Str) {
+  @changeovers[id].stage = :undecided
+  @deliveries.retain((_, delivery) => delivery.is_placed or delivery.final_purchase_for != id)
+}
+
 fn World.harm_to(self, customer: Str, batch: Batch, changeover: Submitted) -> Harm? {
   requirement = @required[(customer, batch.module)]
   if requirement is :notice { return none }
