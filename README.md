@@ -66,7 +66,7 @@ administrator may use every GET but those marked. Lists take `limit`, and a page
 | `POST /logout`, `/password` | any member | for the second, `old_password`, `new_password` |
 | `GET /people`, `PUT DELETE /people/:id/role` | administrator | `role`: `"engineer"`, `"planner"`, `"purchasing"`, `"quality"` or `{"customer": code}` |
 | `PUT /customers/:code` | administrator | `modules`: each to `"notice"`, `"signature"` or `"samples"` |
-| `PUT /parts/:code` | purchasing | `unit_cost`, `lead_days`, `pack_size?`, `last_order_date?` |
+| `PUT /parts/:code` | purchasing | `unit_cost`, `lead_days`, `pack_size?`, `last_order_date?`, `cover_days?` |
 | `PUT /parts/:code/stock` | purchasing | `stock` |
 | `PUT DELETE /deliveries/:code`, `POST …/receive` | purchasing | `part`, `date`, `quantity` |
 | `POST /deliveries/:code/place` | purchasing | |

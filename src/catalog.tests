@@ -1,3 +1,4 @@
+import json
 import server/scenarios
 import ./scenes { delivery_body, hire, in_factory, join, ok, with_server }
 
@@ -21,6 +22,18 @@ test "purchasing keeps a part's terms and its stock apart" {
     expect buyer.put("/parts/R%201", terms).status() == 404
     expect hire("engineer").put("/parts/R1", terms).status() == 403
     expect join("stranger").0.get("/parts").status() == 403
+  })
+}
+
+test "a part's days of cover are from 1 to 3,650" {
+  with_server(() => {
+    buyer = hire("purchasing")
+    for (days, status) in [(0, 400), (1, 200), (3_650, 200), (3_651, 400)] {
+      terms = json.object().put("unit_cost", 5).put("lead_days", 14).put("cover_days", days)
+      expect buyer.put("/parts/NEW", terms.finish()).status() == status
+    }
+
+    expect buyer.get("/parts").int_at("items.0.terms.cover_days") == 3_650
   })
 }
 

@@ -22,17 +22,20 @@ pub type Stock = Int where 0 <= it <= max_units
 pub type Units = Int where 1 <= it <= max_units
 pub type PerModule = Int where 1 <= it <= max_per_module
 pub type LeadDays = Int where 0 <= it <= 3_650
+pub type CoverDays = Int where 1 <= it <= 3_650
 
 // It has four places because a resistor costs less than a fen.
 pub type Yuan = Decimal(4)
 pub type UnitCost = Yuan where 0 <= it <= 1_000_000
 
-// How a part is bought. The supplier takes no order after `last_order_date`.
+// How a part is bought. The supplier takes no order after `last_order_date`. `cover_days` is how
+// long one order of a new part should last, and without it the part is never bought as new.
 pub data Terms is Json {
   unit_cost: UnitCost,
   lead_days: LeadDays,
   pack_size: Units = 1,
   last_order_date: Date? = none,
+  cover_days: CoverDays? = none,
 }
 
 // The last day to order parts that are needed by a date. It's none if that's before the first Date.
