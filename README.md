@@ -6,7 +6,7 @@ where each can begin.
 1. An engineer submits a *changeover*: changes that begin together, and any earlier changeovers
    that they have to follow.
 2. The service walks through the planned batches, stock and deliveries. It ranks every starting
-   batch by shortages and scrapped value, and works out any final purchase of old parts.
+   batch by shortages and scrapped value, and works out what to buy of the old parts and the new.
 3. A start is proposed. Purchasing and quality sign it, and each customer who would get a changed
    batch gives the consent that their contract requires. The last of those approves it.
 4. The planner gets the batch and the final purchase. From then on, an edit of the plan that would
@@ -106,6 +106,14 @@ then by batch.
 An instruction's `final_purchases` are as they were signed. Its `still_to_arrive` lists each final
 purchase among the deliveries that was made for that changeover, or is of a part that it removes,
 whichever changeover made it. They come by date, and then by code.
+
+A start's `new_purchases` have the form of its `final_purchases`, and come by `needed_by` and then by
+part. They're of parts with `cover_days` (1 to 3,650) that the changeover adds and doesn't also
+remove. One is due on the day of the first batch that would be short, and is the fewest whole packs
+that prevent a shortage for `cover_days` days, counting that day. That repeats until no batch is
+short. If any of a part's purchases can't be made, none is listed, and its whole shortage is
+reported. Their cost counts in neither `purchase_cost` nor the ranking. They're part of the proposal,
+and approval adds them to the deliveries, with `new_purchase_for`.
 
 Every delivery shows `is_placed`. One that purchasing enters is placed. A purchase that the service
 adds is unplaced until purchasing calls `place`, which returns the delivery. Placing it again changes

@@ -2,9 +2,10 @@
 import error
 import time { Date }
 import server/saved_state { Tx }
+import ./buying { Need }
 import ./changeover { Changeover, Proposal, Signature }
 import ./comparison { Choice, Comparison, Start }
-import ./factory { Delivery }
+import ./factory { Code, Delivery }
 import ./shortcut
 import ./state { State }
 
@@ -66,7 +67,7 @@ pub fn sign(edit state: State, edit tx: Tx, id: Str, proposal_id: Str) {
 }
 
 // A refusal here would lose the customer's answer, and tell them of the maker's business. So this
-// can't fail, and if there's no room for the final purchases, it leaves the approval to a signer.
+// can't fail, and if there's no room for the purchases, it leaves the approval to a signer.
 pub fn approve_after_answer(edit state: State, edit tx: Tx, id: Str) fails nothing {
   // Of what a notice shows, it alters only the status.
   claim identical(state, State {
@@ -84,7 +85,7 @@ pub fn approve_after_answer(edit state: State, edit tx: Tx, id: Str) fails nothi
   claim shortcut.is_edit_of(state, old state)
 
   choice = ready_choice(state, id, factory.date_at(tx.now)) else return
-  if state.has_room_for_deliveries(choice.final_purchases.size) {
+  if state.has_room_for_deliveries(choice.final_purchases.size + choice.new_purchases.size) {
     record_approval(edit state, edit tx, id, choice)
   }
 }
@@ -100,7 +101,7 @@ fn ready_choice(state: State, id: Str, today: Date) -> Choice? {
   if start.awaits.is_empty() { start.choice } else { none }
 }
 
-// Its final purchases become expected deliveries, so that the stock it relies on is in the plan
+// Its purchases become expected deliveries, so that the stock it relies on is in the plan
 // from then on.
 fn record_approval(edit state: State, edit tx: Tx, id: Str, choice: Choice) {
   claim shortcut.is_edit_of(state, old state)
@@ -115,6 +116,21 @@ fn record_approval(edit state: State, edit tx: Tx, id: Str, choice: Choice) {
     })
   }
 
+  for purchase in choice.new_purchases.value {
+    need = Need { date: purchase.needed_by, quantity: purchase.quantity }
+    add_new_purchase(edit state, edit tx, id, purchase.part, need)
+  }
+
   row = state.changeovers.get(id) else panic("it was found to be ready")
   state.changeovers.put(id, Changeover { ..row, status: :approved })
+}
+
+pub fn add_new_purchase(edit state: State, edit tx: Tx, id: Str, part: Code, need: Need) {
+  state.deliveries.insert("new-{tx.new_id()}", Delivery {
+    part,
+    date: need.date,
+    quantity: need.quantity,
+    new_purchase_for: id,
+    is_placed: false,
+  })
 }

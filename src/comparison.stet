@@ -9,11 +9,14 @@ import ./factory { Code, Yuan }
 import ./plan { Plan, Scheduled }
 import ./supply { Outcome, Purchase, Scrap, Shortfall, Supply }
 
-// What purchasing and quality sign for, and the planner is given.
+// What purchasing and quality sign for, and the planner is given. `new_purchases` can be long, and
+// is Frozen because each edit reads every proposal that's in play. Its cost isn't in
+// `purchase_cost`.
 pub data Choice is Json {
   batch: Text,
   date: Date,
   final_purchases: List<Purchase> = [],
+  new_purchases: Frozen<List<Purchase>> = Frozen.of([]),
   purchase_cost: Yuan = 0,
   scrap: List<Scrap> = [],
   scrap_value: Yuan = 0,
@@ -129,6 +132,24 @@ fn last_misfit(plan: Plan, wanted: Scheduled, place: Place) -> Int? {
 
 // What it would mean to start with the batch at position `at`.
 pub fn Comparison.start_at(self, at: Size) -> Start {
+  claim if succeeds { advice.has_right_figures(result, @plan, @wanted, at, @today) }
+
+  var start = @outline_at(at)
+  start.choice.new_purchases = Frozen.of(@new_purchases_at(at))
+  start
+}
+
+fn Comparison.new_purchases_at(self, at: Size) -> List<Purchase> {
+  var purchases = List<Purchase>()
+  for stock in @supplies { purchases.append(stock.new_purchases(@plan, at, @today)) }
+
+  purchases.sort_by(purchase => (purchase.needed_by, purchase.part[..]))
+  purchases
+}
+
+// A start without its new purchases. They don't alter its rank, and listing them for every start
+// could take minutes.
+fn Comparison.outline_at(self, at: Size) -> Start {
   claim if succeeds { advice.has_right_figures(result, @plan, @wanted, at, @today) }
 
   first = @plan.batches[at]
@@ -258,7 +279,7 @@ pub fn Comparison.ranking(self) -> List<Size> {
       if @start_at(rank.4) returns start { is_rank_of(rank, start, rank.4) }
     }
 
-    if @wanted.alters(planned.batch.module) { ranks.push(@start_at(at).rank(at)) }
+    if @wanted.alters(planned.batch.module) { ranks.push(@outline_at(at).rank(at)) }
   }
 
   ranks.sort()

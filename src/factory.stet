@@ -72,14 +72,15 @@ pub data Batch is Json { module: Code, date: Date, quantity: BatchSize, customer
 // `began` has the ids of the changeovers that began with this batch.
 pub data Built is Json { batch: Batch, began: List<Text>, by: Text, at: Moment }
 
-// A delivery can be used by the batches of its own day. `final_purchase_for` is the changeover
-// whose approval added it. `is_placed` is false from then until purchasing places the order, and
-// its default is also what a delivery that an earlier release saved is read with.
+// A delivery can be used by the batches of its own day. `final_purchase_for` or `new_purchase_for`
+// is the changeover that the service added it for. Such a purchase isn't placed until purchasing
+// says so. What an earlier release saved is read with the default, and so is placed.
 pub data Delivery is Json {
   part: Code,
   date: Date,
   quantity: Units,
   final_purchase_for: Text? = none,
+  new_purchase_for: Text? = none,
   is_placed: Bool = true,
 }
 

@@ -5,9 +5,10 @@ import ./changeover { Change, Fitting }
 import ./comparison { Comparison, Start }
 import ./consent { Answer, Lot }
 import ./examples { batch, day, delivery, signed }
-import ./factory { Code, Contract, Module, Part, Requirement, Terms, Yuan }
+import ./factory { Code, Contract, CoverDays, Delivery, Module, Part, Requirement, Terms, Yuan }
 import ./plan { Plan, Scheduled }
 import ./safety
+import ./supply { Purchase }
 
 const parts: List<Code> = ["A", "B", "C"]
 const modules: List<Code> = ["M", "N"]
@@ -33,6 +34,7 @@ fn draw_plan(edit rng: random.Rng) -> Plan {
       lead_days: rng.below(4),
       pack_size: 1 + rng.below(4),
       last_order_date: if rng.below(3) == 0 { day(rng.below(4)) } else { none },
+      cover_days: if rng.below(2) == 0 { CoverDays.of(1 + rng.below(5)) } else { none },
     }
 
     plan.parts[part] = Part { terms, stock: rng.below(16) }
@@ -136,8 +138,8 @@ fn with_start(plan: Plan, wanted: Scheduled, at: Size) -> Plan {
 }
 
 fn with_purchases(plan: Plan, start: Start) -> Plan {
-  bought = start.choice.final_purchases.map(purchase => {
-    factory.Delivery { part: purchase.part, date: purchase.needed_by, quantity: purchase.quantity }
+  bought = (start.choice.final_purchases + start.choice.new_purchases.value).map(purchase => {
+    Delivery { part: purchase.part, date: purchase.needed_by, quantity: purchase.quantity }
   })
 
   Plan { ..plan, deliveries: plan.deliveries + bought }
@@ -152,13 +154,43 @@ fn takes_more(plan: Plan, wanted: Scheduled, part: Code) -> Bool {
   })
 }
 
+// Adds a pack at a time on the day of the first short batch, until none is short in the days of
+// cover, and then goes on to the next.
+fn new_purchases_of(take plan: Plan, part: Code) -> List<Purchase> {
+  terms = copy plan.parts[part].terms
+  cover_days = terms.cover_days else return []
+  var bought = List<Purchase>()
+  while live_through(plan, part).first_short is some(code) {
+    due = plan.batches.first_where(planned => planned.code == code)?.batch.date
+      else panic("it's planned")
+    if not (bought.last() is some(last)
+        and due.day_number() < last.needed_by.day_number() + cover_days) {
+      order_by = day(today).through(day(days)).last_where(date => {
+        date.day_number() + terms.lead_days <= due.day_number()
+          and date <= (terms.last_order_date else date)
+      }) else return []
+
+      bought.push(Purchase { part, quantity: terms.pack_size, cost: 0, order_by, needed_by: due })
+    } else {
+      bought[bought.size - 1].quantity += terms.pack_size
+    }
+
+    edit latest = bought[bought.size - 1]
+    latest.cost = Yuan.units(latest.quantity * terms.unit_cost.units)
+    plan.deliveries.push(Delivery { part, date: latest.needed_by, quantity: terms.pack_size })
+  }
+
+  bought
+}
+
 fn check_stock(plan: Plan, wanted: Scheduled, at: Size, start: Start) {
   changed = with_start(plan, wanted, at)
-  var scrap_value = 0
+  var scrap_value = 0, new_purchases = List<Purchase>()
   for part in parts {
     is_old = wanted.changes.any(change => change.remove?.part == part)
     if not is_old and not wanted.changes.any(change => change.add?.part == part) { continue }
 
+    if not is_old { new_purchases += new_purchases_of(changed, part) }
     (unbought, bought) =
       (live_through(changed, part), live_through(with_purchases(changed, start), part))
     terms = plan.parts[part].terms
@@ -185,10 +217,11 @@ fn check_stock(plan: Plan, wanted: Scheduled, at: Size, start: Start) {
   }
 
   expect start.choice.scrap_value.units == scrap_value
+  expect start.choice.new_purchases.value == new_purchases.sorted_by(found => found.needed_by)
 }
 
 test "every start agrees with the model, and is offered exactly when it keeps the promises" {
-  var rng = random.new(1), approvals = 0, purchases = 0, dependents = 0
+  var rng = random.new(1), approvals = 0, purchases = 0, dependents = 0, repeat_orders = 0
   for _ in 0..4_000 {
     var plan = draw_plan(edit rng), earlier = List<Text>()
     for id in ["first", "second", "third", "fourth"] {
@@ -206,6 +239,7 @@ test "every start agrees with the model, and is offered exactly when it keeps th
         sound_plans.push(approved)
         approvals += 1
         purchases += start.choice.final_purchases.size
+        repeat_orders += Int(start.choice.new_purchases.size > 1)
         dependents += wanted.after.size
       }
 
@@ -214,5 +248,5 @@ test "every start agrees with the model, and is offered exactly when it keeps th
   }
 
   // The factories aren't so hopeless that nothing was tried.
-  expect approvals > 1_000 and purchases > 100 and dependents > 100
+  expect approvals > 1_000 and purchases > 100 and dependents > 100 and repeat_orders > 100
 }

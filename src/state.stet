@@ -29,6 +29,7 @@ pub data DeliveryIndexes { changeover: store.Index<Text> }
 pub DeliveryIndexes is store.Indexes<Text, Delivery> {
   fn add_keys(edit self, _code: Text, delivery: Delivery) {
     if delivery.final_purchase_for is some(id) { @changeover.add(id) }
+    if delivery.new_purchase_for is some(id) { @changeover.add(id) }
   }
 }
 

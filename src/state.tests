@@ -133,7 +133,9 @@ test "an upgrade may fill in an old answer's modules, once, and alter nothing el
 
 fn signature(by: Str) -> Signature { Signature { by, at: Moment.epoch() } }
 
-const unsigned = Proposal { id: "1", by: "pat", choice: Choice { batch: "B1", date: day(4) } }
+fn unsigned() -> Proposal {
+  Proposal { id: "1", by: "pat", choice: Choice { batch: "B1", date: day(4) } }
+}
 
 fn put_proposal(edit state: State, proposal: Proposal) {
   state.changeovers.put("swap", Changeover { ..swap, status: :proposed, proposal })
@@ -144,14 +146,14 @@ test "a signature is its department's own, for that very proposal" {
   var before = catalog()
   before.roles.put("quinn", :quality)
   before.roles.put("bea", :purchasing)
-  put_proposal(edit before, unsigned)
-  by_quinn = Proposal { ..unsigned, quality: signature("quinn") }
+  put_proposal(edit before, unsigned())
+  by_quinn = Proposal { ..unsigned(), quality: signature("quinn") }
   expect broken_rule(before, "quinn", state => put_proposal(edit state, by_quinn)) == ""
   for (member, forged) in [
-    ("bea", Proposal { ..unsigned, quality: signature("bea") }),
-    ("quinn", Proposal { ..unsigned, purchasing: signature("quinn") }),
-    ("quinn", Proposal { ..unsigned, quality: signature("other") }),
-    ("bea", Proposal { ..unsigned, purchasing: signature("other") }),
+    ("bea", Proposal { ..unsigned(), quality: signature("bea") }),
+    ("quinn", Proposal { ..unsigned(), purchasing: signature("quinn") }),
+    ("quinn", Proposal { ..unsigned(), quality: signature("other") }),
+    ("bea", Proposal { ..unsigned(), purchasing: signature("other") }),
   ] {
     expect broken_rule(before, member, state => put_proposal(edit state, forged)) == rule
   }
@@ -161,10 +163,8 @@ test "a signature is its department's own, for that very proposal" {
   expect broken_rule(before, "quinn", state => put_proposal(edit state, moved)) == rule
 }
 
-const fully_signed = Proposal {
-  ..unsigned,
-  purchasing: signature("bea"),
-  quality: signature("quinn"),
+fn fully_signed() -> Proposal {
+  Proposal { ..unsigned(), purchasing: signature("bea"), quality: signature("quinn") }
 }
 
 const only_batch = Batch { module: "TH", date: day(4), quantity: 10, customers: ["ACME"] }
@@ -180,7 +180,7 @@ fn approved() -> State {
   state.contracts.put("ACME", examples.contract_for([("TH", :signature)]))
   state.batches.put("B1", only_batch)
   state.answers.put(("swap", "ACME"), signed())
-  state.changeovers.put("swap", Changeover { ..swap, status: :approved, proposal: fully_signed })
+  state.changeovers.put("swap", Changeover { ..swap, status: :approved, proposal: fully_signed() })
   state
 }
 
@@ -211,8 +211,8 @@ test "no table can be edited so that the plan breaks a promise" {
 
   var unanswered = approved()
   unanswered.answers.remove(("swap", "ACME"))
-  put_proposal(edit unanswered, fully_signed)
-  row = Changeover { ..swap, status: :approved, proposal: fully_signed }
+  put_proposal(edit unanswered, fully_signed())
+  row = Changeover { ..swap, status: :approved, proposal: fully_signed() }
   expect broken_rule(unanswered, "bea", state => state.changeovers.put("swap", row)) == rule
 }
 
@@ -242,7 +242,7 @@ test "only purchasing places an order, or changes or removes a placed one" {
 const first_built = Built { batch: only_batch, began: ["swap"], by: "pat", at: Moment.epoch() }
 
 fn begin_swap(edit state: State) {
-  state.changeovers.put("swap", Changeover { ..swap, status: :begun, proposal: fully_signed })
+  state.changeovers.put("swap", Changeover { ..swap, status: :begun, proposal: fully_signed() })
   state.modules.put("TH", examples.made_of([("NEW", 1)]))
 }
 
@@ -274,7 +274,7 @@ test "only the next batch is built, as planned and for good" {
 
 fn add_proposals(edit state: State, count: Int) {
   for n in 0..count {
-    state.changeovers.put("{n}", Changeover { ..swap, status: :proposed, proposal: unsigned })
+    state.changeovers.put("{n}", Changeover { ..swap, status: :proposed, proposal: unsigned() })
   }
 }
 

@@ -3,6 +3,7 @@ import error
 import json { Json }
 import time { Date }
 import ./advice
+import ./buying { Need }
 import ./factory { Code, Terms, Units, Yuan }
 import ./plan { Plan, Scheduled }
 import ./promises
@@ -10,7 +11,7 @@ import ./promises
 // `batch` is the first that can't be built, and `units` is how far the stock falls below zero.
 pub data Shortfall is Json { part: Code, batch: Text, units: Int }
 
-// A last order of an old part, for the batches that still use it.
+// The last order of an old part, for the batches that still use it, or an order of a new one.
 pub data Purchase is Json {
   part: Code,
   quantity: Units,
@@ -27,7 +28,8 @@ pub data Outcome { shortfall: Shortfall? = none, purchase: Purchase? = none, scr
 pub type Supply {
   pub readonly part: Code,
   terms: Terms,
-  may_buy: Bool,      // It's removed, and no planned batch would take more of it.
+  may_buy: Bool,  // It's removed, and no planned batch would take more of it.
+  may_buy_as_new: Bool,
   is_retired: Bool,   // No module with a planned batch will use it, so what's left is scrap.
   levels: List<Int>,  // the stock after each batch, without the changeover
   extras: List<Int>,  // how many more each batch uses, if it's changed
@@ -78,10 +80,12 @@ pub fn Supply.new(plan: Plan, wanted: Scheduled, part: Code) -> Supply {
   is_removed = wanted.changes.any(change => change.remove?.part == part)
   extras =
     plan.batches.map(planned => planned.batch.quantity * wanted.extra(planned.batch.module, part))
+  terms = plan.parts.get(part)?.terms else panic("a part is never removed")
   Supply {
     part,
-    terms: plan.parts.get(part)?.terms else panic("a part is never removed"),
+    terms,
     may_buy: is_removed and extras.all(extra => extra <= 0),
+    may_buy_as_new: buying.may_buy_as_new(wanted.changes, part, terms),
     is_retired: is_removed and not plan.still_uses(part, wanted),
     levels: plan.project(part),
     extras,
@@ -153,7 +157,7 @@ pub fn Supply.outcome(self, plan: Plan, start: Size, today: Date) -> Outcome {
   if first_short is some(at) {
     short = plan.batches[at]
     outcome.purchase = @final_purchase(-lowest, short.batch.date, today)
-    if outcome.purchase is none {
+    if outcome.purchase is none and @needs(plan, start, today) is none {
       outcome.shortfall = Shortfall { part: @part, batch: short.code, units: -lowest }
     }
   }
@@ -188,6 +192,29 @@ fn Supply.final_purchase(self, missing: Int, needed_by: Date, today: Date) -> Pu
   order_by = try @terms.order_by(needed_by)
   if order_by < today { return none }
   Purchase { part: @part, quantity, cost: @value_of(quantity), order_by, needed_by }
+}
+
+// Returns none if the part may not be bought as new, or any of its purchases can't be made.
+fn Supply.needs(self, plan: Plan, start: Size, today: Date) -> List<Need>? {
+  if not @may_buy_as_new { return none }
+  var stock = copy @levels, extra = 0
+  for at in start..stock.size {
+    extra += @extras[at]
+    stock[at] -= extra
+  }
+
+  buying.needs(stock, plan.batches, @terms, today)
+}
+
+pub fn Supply.new_purchases(self, plan: Plan, start: Size, today: Date) -> List<Purchase> {
+  needs = @needs(plan, start, today) else return []
+  needs.map(need => Purchase {
+    part: @part,
+    quantity: need.quantity,
+    cost: @value_of(need.quantity),
+    order_by: @terms.order_by(need.date) else panic("it can be ordered in time"),
+    needed_by: need.date,
+  })
 }
 
 fn Supply.value_of(self, quantity: Int) -> Yuan {

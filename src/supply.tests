@@ -38,7 +38,7 @@ test "it's a shortage once it's too late to order" {
   expect outcome_of(plan, "OLD", 3, today: 6) == short
 }
 
-test "a new part is never bought for you" {
+test "a new part without days of cover is never bought for you" {
   var plan = small_plan()
   plan.parts["NEW"].stock = 150
   expect outcome_of(plan, "NEW", 1)
@@ -52,6 +52,15 @@ test "a part that's both removed and added is bought only if no planned batch ta
   plan.batches.push(batch("P1", "PR", 60, 10, "CORE"))
   expect Supply(plan, wanted, "OLD").outcome(plan, 3, day(0))
     == Outcome { shortfall: Shortfall { part: "OLD", batch: "B3", units: 60 } }
+}
+
+test "a part that's both removed and added is never bought as new" {
+  var plan = small_plan(), wanted = scheduled("swap", 0)
+  plan.parts["OLD"].terms.cover_days = 30
+  plan.batches.push(batch("P1", "PR", 60, 10, "CORE"))
+  wanted.changes.push(swap("PR", "CHIP", "OLD"))
+  expect Supply(plan, wanted, "OLD").outcome(plan, 3, day(0)).shortfall?.units == 60
+  expect Supply(plan, wanted, "OLD").new_purchases(plan, 3, day(0)) == []
 }
 
 test "a part isn't scrap while another planned module uses it" {
