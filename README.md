@@ -123,7 +123,14 @@ nothing. Editing it doesn't place it, and it can be received either way.
 Each has its delivery's fields, an `order_by` from its date and the part's current terms, and
 `is_late`, which is true if that's before today. A late order still counts in projections.
 
-Reopening a changeover removes its unplaced purchases. Placed ones stay.
+Reopening a changeover removes its unplaced purchases. Placed ones stay. After a reopening, or
+when a batch is put or cancelled, purchases are worked out afresh for each part that an approved
+changeover may buy as new. They replace that part's unplaced new purchases, except late ones and
+those of begun changeovers. One with the same date and quantity is kept as it is. The rest get new
+codes, and are for whichever of those changeovers starts first, and then has the lowest id. If a
+part's purchases can't all be made, or the deliveries have no room for them, its old ones stay. The
+edit is then checked as usual, and a refusal saves nothing. No new signatures are needed, and the
+proposal stays as it was signed.
 
 ## Upgrading
 **Every delivery that an earlier release saved counts as placed,** final purchases too. The old data

@@ -7,6 +7,7 @@ import server/verbs { Verbs }
 import ./access
 import ./factory { Batch, BatchSize, Code, Customers }
 import ./listing { Entry, Listing, Wanted }
+import ./replanning
 
 pub fn add_routes(edit router: http.Router<Text>) {
   router.read("GET /batches", list)
@@ -25,7 +26,7 @@ fn list(caller: SignedIn<Text>, request: Request, wanted: Wanted) -> Listing<Ent
 data NewBatch is Json { module: Code, date: Date, quantity: BatchSize, customers: Customers }
 
 fn put(caller: SignedIn<Text>, request: Request, batch: Code, new: NewBatch) -> Response {
-  access.write(request, caller, :plan, (state, _) => {
+  access.write(request, caller, :plan, (state, tx) => {
     if state.built.has(batch) { fail error.conflict("it has been built", code: "built") }
     state.check_module(new.module, field: "module")
     for at, customer in new.customers {
@@ -46,14 +47,16 @@ fn put(caller: SignedIn<Text>, request: Request, batch: Code, new: NewBatch) -> 
     }
 
     state.batches.put(batch, planned)
+    replanning.follow_plan(edit state, edit tx)
     http.json_of(200, listing.entry(batch, planned))
   })
 }
 
 fn cancel(caller: SignedIn<Text>, request: Request, batch: Code) -> Response {
-  access.write(request, caller, :plan, (state, _) => {
+  access.write(request, caller, :plan, (state, tx) => {
     _ = error.found(state.batches.get(batch))
     state.batches.remove(batch)
+    replanning.follow_plan(edit state, edit tx)
     http.empty(204)
   })
 }

@@ -5,6 +5,7 @@ import server/verbs { Verbs }
 import ./access
 import ./changeover { Changeover }
 import ./factory
+import ./replanning
 import ./report
 import ./state { State }
 
@@ -32,6 +33,7 @@ fn reopen(caller: SignedIn<Text>, request: Request, id: Str, others: Others) -> 
       drop_unplaced_purchases(edit state, each_id)
     }
 
+    replanning.follow_plan(edit state, edit tx)
     http.json_of(200, report.of(state, id, factory.date_at(tx.now)))
   })
 }

@@ -75,7 +75,7 @@ pub const database = saved_state.Database<State>.new()
 
 const max_deliveries = 5_000
 
-pub fn State.has_room_for_deliveries(self, count: Size) -> Bool {
+pub fn State.has_room_for_deliveries(self, count: Int) -> Bool {
   @deliveries.size() + count <= max_deliveries
 }
 

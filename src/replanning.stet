@@ -1,0 +1,82 @@
+// Keeps the new purchases that haven't been placed in step with the plan.
+import time { Date }
+import server/saved_state { Tx }
+import ./approval
+import ./buying { Need }
+import ./changeover { Change }
+import ./factory { Code, Delivery }
+import ./plan { Plan }
+import ./state { State }
+
+// What has to change in one part's purchases. `dropped` has the codes of deliveries, and `buyer` is
+// the changeover that the `added` ones are for.
+data Revision { part: Code, buyer: Text, dropped: List<Text>, added: List<Need> }
+
+fn Revision.growth(self) -> Int { @added.size - @dropped.size }
+
+// Works out afresh the purchases of each part that an approved changeover may buy as new. A part
+// keeps its old ones if the fresh ones can't all be made, or there's no room for them.
+pub fn follow_plan(edit state: State, edit tx: Tx) {
+  // Those that free some room go first, since another part may need it.
+  var revisions = revisions_in(state, factory.date_at(tx.now))
+  revisions.sort_by(revision => (revision.growth(), revision.part[..]))
+  for revision in revisions {
+    if not state.has_room_for_deliveries(revision.growth()) { continue }
+    for code in revision.dropped { state.deliveries.remove(code) }
+    for need in revision.added {
+      approval.add_new_purchase(edit state, edit tx, revision.buyer, revision.part, need)
+    }
+  }
+}
+
+fn revisions_in(state: State, today: Date) -> List<Revision> {
+  // Gathering a large plan takes time, so that's skipped if there's nothing to buy.
+  if state.with_status(:approved).all(((_, row)) => new_parts(state, row.changes).is_empty()) {
+    return []
+  }
+
+  replaceable =
+    state.deliveries.all().to_list().filter(((_, delivery)) => may_replace(state, delivery, today))
+  var plan = state.plan()
+  plan.deliveries.retain(delivery => not may_replace(state, delivery, today))
+  buyers_in(state, plan).filter_map((part, buyer) => {
+    needs = try buying.needs(plan.project(part), plan.batches, state.terms_of(part), today)
+    revise(part, buyer, replaceable, needs)
+  })
+}
+
+fn new_parts(state: State, changes: [Change]) -> List<Code> {
+  added = changes.filter_map(change => change.add?.part)
+  added.filter(part => buying.may_buy_as_new(changes, part, state.terms_of(part)))
+}
+
+// For each part, the first to start of the changeovers that may buy it, and then the lowest id.
+fn buyers_in(state: State, plan: Plan) -> Map<Code, Text> {
+  var buyers = Map<Code, Text>()
+  for scheduled in plan.approved.sorted_by(scheduled => (scheduled.start, scheduled.id[..])) {
+    for part in new_parts(state, scheduled.changes) {
+      if not buyers.has(part) { buyers[part] = scheduled.id }
+    }
+  }
+
+  buyers
+}
+
+fn may_replace(state: State, delivery: Delivery, today: Date) -> Bool {
+  delivery.new_purchase_for is some(id)
+    and not delivery.is_placed
+    and not state.terms_of(delivery.part).is_late(delivery.date, today)
+    and state.changeovers.get(id)?.status != :begun
+}
+
+// For each need, it keeps the first of the part's purchases that has the same date and quantity.
+fn revise(part: Code, buyer: Str, replaceable: [(Text, Delivery)], needs: [Need]) -> Revision {
+  var unmet = Set.of(needs), dropped = List<Text>()
+  for (code, delivery) in replaceable {
+    if delivery.part != part { continue }
+    is_kept = unmet.swap_remove(Need { date: delivery.date, quantity: delivery.quantity })
+    if not is_kept { dropped.push(code) }
+  }
+
+  Revision { part, buyer, dropped, added: needs.filter(need => unmet.has(need)) }
+}
