@@ -233,6 +233,31 @@ fn State.find_breach(self, before: State) -> Breach? {
   safety.find_breach(plan)
 }
 
+// Whether each purchase that the service has just added is in whole packs, can still be ordered in
+// time, and keeps a planned batch from being short.
+fn State.are_purchases_sound(self, before: State, today: Date) -> Bool {
+  var added = Map<Text, List<Delivery>>()
+  _ = @deliveries.all_changes(before.deliveries, (_, was, now) => {
+    if was is none and now is some(purchase) and not purchase.is_placed {
+      added.get_or_insert(purchase.part, []).push(purchase)
+    }
+
+    true
+  })
+
+  if added.is_empty() { return true }
+  plan = @plan()
+  added.all((part, purchases) => {
+    (terms, stock) = (@terms_of(part), plan.project(part))
+    purchases.all(purchase => {
+      first = plan.batches.partition_point(planned => planned.batch.date < purchase.date)
+      purchase.quantity % terms.pack_size == 0
+        and not terms.is_late(purchase.date, today)
+        and stock[first..].any(level => level < purchase.quantity)
+    })
+  })
+}
+
 // Fails with 400 unless the request's `field` names a part that exists.
 pub fn State.check_part(self, part: Str, field: Str) {
   if not @parts.has(part) {
@@ -397,6 +422,11 @@ pub State is saved_state.Stored {
         saved_promises.are_kept(after)
       }
     }
+
+    tx.guard_rule(
+      "a purchase is in whole packs, is needed, and can be ordered in time",
+      after.are_purchases_sound(before, factory.date_at(tx.now)),
+    )
 
     // The time that it takes to check the plan goes by these, so they're counted from the proposal
     // on. Then the quota can't refuse the answer that completes an approval.

@@ -239,6 +239,28 @@ test "only purchasing places an order, or changes or removes a placed one" {
   }
 }
 
+test "a purchase is in whole packs, is needed, and can be ordered in time" {
+  rule = "a purchase is in whole packs, is needed, and can be ordered in time"
+
+  // These tests' today is 1970-01-01, so this is the first day that OLD can arrive.
+  due = Date { year: 1970, month: 1, day: 11 }
+  var before = catalog()
+  before.parts.put("OLD", examples.part(9))
+  before.batches.put("B1", Batch { ..only_batch, date: due })
+  sound = Delivery { part: "OLD", date: due, quantity: 40, is_placed: false }
+  expect broken_rule(before, "pat", state => state.deliveries.put("new", sound)) == ""
+  for unsound in [
+    Delivery { ..sound, quantity: 41 },
+    Delivery { ..sound, date: due.with_day(10) },
+    Delivery { ..sound, date: due.with_day(12) },
+  ] {
+    expect broken_rule(before, "pat", state => state.deliveries.put("new", unsound)) == rule
+  }
+
+  before.parts.put("OLD", examples.part(10))
+  expect broken_rule(before, "pat", state => state.deliveries.put("new", sound)) == rule
+}
+
 const first_built = Built { batch: only_batch, began: ["swap"], by: "pat", at: Moment.epoch() }
 
 fn begin_swap(edit state: State) {
