@@ -1,6 +1,7 @@
 // Contracts, stock, deliveries, batches, samples, answers and several changeovers all change at
 // random through the real server. The model in world.tests says which requests have to be refused,
 // and that all of the others have to work.
+import format { Flat }
 import json { Json }
 import random
 import time { Date }
@@ -9,7 +10,8 @@ import ./changeover { Change, Fitting }
 import ./examples { day }
 import ./factory { Batch, Code, Delivery, Requirement, Units }
 import ./scenes { Team, in_factory, ok, sign }
-import ./world { Harm, Said, Submitted, World }
+import ./year_plan
+import ./world { Harm, Said, Submitted, Supplier, World }
 
 const parts: List<Code> = ["OLD", "NEW", "CHIP"]
 const modules: List<Code> = ["M", "N"]
@@ -17,7 +19,13 @@ const customers: List<Code> = ["ACME", "BOLT", "CORE"]
 const today = 20
 
 // `seen` counts what has happened, to show that the runs get far enough.
-data Run { team: Team, rng: random.Rng, world: World = World {}, seen: Map<Text, Int> = Map() }
+data Run {
+  team: Team,
+  rng: random.Rng,
+  buys_new_parts: Bool,
+  world: World = World {},
+  seen: Map<Text, Int> = Map(),
+}
 
 fn Run.pick<T: Copy>(edit self, choices: [T]) -> T { choices[@rng.below(choices.size)] }
 fn Run.pick_date(edit self) -> Date { day(today + @pick([-1, 0, 9, 10, 11, 20])) }
@@ -31,6 +39,19 @@ fn Run.settle(edit self, reply: Reply, take wanted: World, refusal: Str = "break
     ok(reply)
     @world = wanted
   }
+}
+
+// The same, for a request that has the new purchases worked out afresh.
+fn Run.settle_and_follow(edit self, reply: Reply, take wanted: World) {
+  before = copy wanted.deliveries
+  wanted.follow_plan(day(today))
+  if wanted.harm() is none {
+    if before.keys().any(code => not wanted.deliveries.has(code)) { @seen.increment("dropped") }
+    if wanted.deliveries.keys().any(code => not before.has(code)) { @seen.increment("added") }
+  }
+
+  @settle(reply, wanted)
+  @name_purchases()
 }
 
 fn Run.put_batch(edit self, code: Str) {
@@ -50,14 +71,14 @@ fn Run.put_batch(edit self, code: Str) {
 
   var wanted = copy @world
   wanted.batches[code] = batch
-  @settle(reply, wanted)
+  @settle_and_follow(reply, wanted)
 }
 
 fn Run.cancel_batch(edit self) {
   var wanted = copy @world
   code = @pick(wanted.batches.keys())
   _ = wanted.batches.swap_remove(code)
-  @settle(@team.planner.delete("/batches/{code}"), wanted)
+  @settle_and_follow(@team.planner.delete("/batches/{code}"), wanted)
 }
 
 fn Run.build(edit self, on: Int = today) {
@@ -78,9 +99,25 @@ fn Run.build(edit self, on: Int = today) {
 
 fn Run.count_stock(edit self, part: Str) {
   var wanted = copy @world
-  wanted.stock[part] = 10 * @rng.below(30)
+  wanted.stock[part] = 10 * @rng.below(if @buys_new_parts { 12 } else { 30 })
   body = json.object().put("stock", wanted.stock[part]).finish()
   @settle(@team.purchasing.put("/parts/{part}/stock", body), wanted)
+}
+
+fn Run.put_terms(edit self, part: Code) {
+  supplier = Supplier {
+    lead_days: @pick([0, 0, 0, 10]),
+    pack_size: @pick([10, 40]),
+    cover_days: @pick<Int?>([none, 1, 2, 11, 12, 30]),
+  }
+
+  terms = json.object()
+    .put("unit_cost", 2)
+    .put("lead_days", supplier.lead_days)
+    .put("pack_size", supplier.pack_size)
+    .put("cover_days", supplier.cover_days)
+  ok(@team.purchasing.put("/parts/{part}", terms.finish()))
+  @world.suppliers[part] = supplier
 }
 
 fn Run.edit_delivery(edit self) {
@@ -244,21 +281,41 @@ fn Run.as_proposed(self, id: Str) -> World {
     }
   }
 
+  for bought in json.decode<List<SeenPurchase>>(report.json_at("proposal.choice.new_purchases")) {
+    wanted.deliveries["unnamed-{bought.part}-{bought.needed_by}"] = Delivery {
+      part: bought.part,
+      date: bought.needed_by,
+      quantity: bought.quantity,
+      new_purchase_for: id,
+      is_placed: false,
+    }
+  }
+
   wanted
 }
 
-// Gives the final purchases the codes that the server chose.
+data SavedDelivery is Json { code: Text, delivery: Flat<Delivery> }
+
+// Gives the purchases the codes that the server chose. Its deliveries have to be the model's.
 fn Run.name_purchases(edit self) {
-  listed = @team.planner.get("/deliveries")
-  for at in 0..listed.int_at("items.size") {
-    code = listed.text_at("items.{at}.code")
-    if @world.deliveries.has(code) { continue }
-    bought = @world.deliveries.swap_remove("unnamed-{listed.text_at("items.{at}.part")}")
-    @world.deliveries[code] = bought else panic("nobody signed for that delivery")
-    @seen.increment("final purchase")
+  reply = @team.planner.get("/deliveries?limit=200")
+  listed = json.decode<List<SavedDelivery>>(reply.json_at("items"))
+  for saved in listed {
+    delivery = saved.delivery.value
+    if not @world.deliveries.has(saved.code) {
+      name = @world.deliveries.keys()
+        .first_where(code => code.starts_with("unnamed") and @world.deliveries[code] == delivery)
+      _ = @world.deliveries.swap_remove(name else panic("the model has no such purchase"))
+      @world.deliveries[saved.code] = delivery
+      @seen.increment(
+        if delivery.final_purchase_for is none { "new purchase" } else { "final purchase" }
+      )
+    }
+
+    expect @world.deliveries[saved.code] == delivery
   }
 
-  expect @world.deliveries.size == listed.int_at("items.size")
+  expect @world.deliveries.size == listed.size
 }
 
 fn Run.try_to_approve(edit self, id: Str) {
@@ -288,14 +345,15 @@ fn Run.try_to_approve(edit self, id: Str) {
 fn Run.reopen(edit self, id: Str) {
   var wanted = copy @world
   wanted.reopen(id)
-  @settle(@team.quality.post("/changeovers/{id}/reopen", ""), wanted)
+  @settle_and_follow(@team.quality.post("/changeovers/{id}/reopen", ""), wanted)
 }
 
 fn Run.step(edit self, number: Int) {
   if number % 20 == 0 { @submit() }
   if @world.batches.size < 3 { return @put_batch("B{number}") }
 
-  if number % 3 == 0 { @place_order() }
+  if number % (if @buys_new_parts { 12 } else { 3 }) == 0 { @place_order() }
+  if @buys_new_parts and number % 5 == 0 { @put_terms(@pick(parts)) }
   id = @pick(@world.changeovers.keys())
   match (@rng.below(22), @world.changeovers[id].stage) {
     (0, _) => @put_batch("B{number}")
@@ -365,6 +423,18 @@ fn Run.audit_instructions(edit self) {
   }
 }
 
+fn Run.audit_orders(edit self) {
+  listed = year_plan.orders(@team)
+  expect listed.map(order => copy order.code) == @world.orders()
+  for order in listed {
+    expect order.order_by == @world.order_by(@world.deliveries[order.code])
+    expect order.is_late == (order.order_by < day(today))
+    id = order.new_purchase_for else continue
+    if order.is_late { @seen.increment("late") }
+    if @world.changeovers[id].stage is :begun { @seen.increment("begun with a new purchase") }
+  }
+}
+
 // Builds what it can on the last day before any final purchase could have been due.
 fn Run.finish(edit self) {
   wait(24h * 9)
@@ -383,30 +453,43 @@ fn Run.set_up(edit self) {
     for part, count in design { @world.fitted[(module, part)] = count }
   }
 
-  for part in parts { @count_stock(part) }
+  for part in parts {
+    @count_stock(part)
+    @world.suppliers[part] = Supplier { lead_days: 10, pack_size: 40, cover_days: none }
+    if @buys_new_parts { @put_terms(part) }
+  }
+
   for customer in customers { @put_contract(customer) }
   @submit()
   wait(24h * today)
 }
 
-test "a request is refused exactly when it would break a promise, with everything in play"
-    with scenarios {
-  set_time_limit(40m)
+// Returns how often each event happened.
+fn run_factories(count: Int, buys_new_parts: Bool) -> Map<Text, Int> {
   var seen = Map<Text, Int>()
-  for seed in 0..220 {
+  for seed in 0..count {
     in_factory(team => {
-      var run = Run { team, rng: random.new(seed), seen }
+      var run = Run { team, rng: random.new(seed), buys_new_parts, seen }
       run.set_up()
       for number in 10..130 {
         run.step(number)
         run.audit()
         run.audit_instructions()
+        run.audit_orders()
       }
 
       run.finish()
       seen = run.seen
     })
   }
+
+  seen
+}
+
+test "a request is refused exactly when it would break a promise, with everything in play"
+    with scenarios {
+  set_time_limit(40m)
+  seen = run_factories(220, buys_new_parts: false)
 
   // The factories were busy enough to put each promise at risk, in each way.
   for harm in Harm.all { expect (seen.get(harm.name) else 0) >= 10 }
@@ -418,6 +501,14 @@ test "a request is refused exactly when it would break a promise, with everythin
     "approved by an answer",
     "several changes in play",
   ] {
+    expect (seen.get(event) else 0) >= 10
+  }
+}
+
+test "the new purchases follow the plan as the model's do, with everything in play" with scenarios {
+  set_time_limit(40m)
+  seen = run_factories(120, buys_new_parts: true)
+  for event in ["new purchase", "added", "dropped", "late", "begun with a new purchase"] {
     expect (seen.get(event) else 0) >= 10
   }
 }

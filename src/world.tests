@@ -4,7 +4,7 @@
 import time { Date }
 import ./changeover { Change }
 import ./examples { day, swap }
-import ./factory { Batch, Delivery, Requirement }
+import ./factory { Batch, Code, Delivery, Requirement, Units }
 
 pub data Said { agrees: Bool, samples: Text?, from: Date?, modules: List<Text> }
 pub type Stage = undecided | approved(Text) | begun  // An approved one has its first batch.
@@ -17,8 +17,11 @@ pub data Submitted {
   last_lot: Map<Text, Text> = Map(),  // the same
 }
 
+pub data Supplier { lead_days: Int, pack_size: Units, cover_days: Int? }
+
 pub data World {
   stock: Map<Text, Int> = Map(),
+  suppliers: Map<Code, Supplier> = Map(),            // by part
   fitted: Map<(Text, Text), Int> = Map(),            // by module and part
   required: Map<(Text, Text), Requirement> = Map(),  // by customer and module
   batches: Map<Text, Batch> = Map(),
@@ -56,7 +59,98 @@ pub fn World.build(edit self, code: Str) {
 
 pub fn World.reopen(edit self, id: Str) {
   @changeovers[id].stage = :undecided
-  @deliveries.retain((_, delivery) => delivery.is_placed or delivery.final_purchase_for != id)
+  @deliveries.retain((_, delivery) => {
+    delivery.is_placed or (delivery.final_purchase_for != id and delivery.new_purchase_for != id)
+  })
+}
+
+pub fn World.order_by(self, delivery: Delivery) -> Date {
+  delivery.date.plus_days(-@suppliers[delivery.part].lead_days) else panic("that's a date")
+}
+
+// The codes of the unplaced deliveries, in order.
+pub fn World.orders(self) -> List<Text> {
+  codes = @deliveries.keys().filter(code => not @deliveries[code].is_placed)
+  codes.sorted().sorted_by(code => @order_by(@deliveries[code]))
+}
+
+// The date of the first batch that's short of a part.
+fn World.first_short(self, part: Str) -> Date? {
+  var future = copy self
+  for code in @in_order() {
+    future.build(code)
+    date = @batches[code].date
+    arrived =
+      @deliveries.values().filter(delivery => delivery.part == part and delivery.date <= date)
+    if future.stock[part] + arrived.sum(delivery => Int(delivery.quantity)) < 0 { return date }
+  }
+
+  none
+}
+
+// The changeover that a part's fresh purchases are for.
+fn World.buyer_of(self, part: Str) -> Text? {
+  for code in @in_order() {
+    for id in @changeovers.keys().sorted() {
+      changes = @changeovers[id].changes
+      if @changeovers[id].stage == :approved(code)
+          and changes.any(change => change.add?.part == part)
+          and changes.all(change => change.remove?.part != part) {
+        return id
+      }
+    }
+  }
+
+  none
+}
+
+// The world with a part's new purchases made afresh, a pack at a time, unless that can't be done.
+fn World.with_fresh_purchases(self, part: Code, today: Date) -> World? {
+  (buyer, supplier) = (try @buyer_of(part), @suppliers[part])
+  cover_days = try supplier.cover_days
+  replaced = @deliveries.keys().sorted().filter(code => {
+    delivery = @deliveries[code]
+    id = delivery.new_purchase_for else return false
+    delivery.part == part
+      and not delivery.is_placed
+      and @order_by(delivery) >= today
+      and @changeovers[id].stage is not :begun
+  })
+
+  var fresh = copy self, names = List<Text>()
+  for code in replaced { _ = fresh.deliveries.swap_remove(code) }
+  while fresh.first_short(part) is some(date) {
+    if names.last() is some(name)
+        and date.day_number() < fresh.deliveries[name].date.day_number() + cover_days {
+      fresh.deliveries[name].quantity += supplier.pack_size
+      continue
+    }
+
+    quantity = supplier.pack_size
+    order = Delivery { part, date, quantity, new_purchase_for: buyer, is_placed: false }
+    if @order_by(order) < today { return none }
+    names.push("unnamed-{part}-{date}")
+    fresh.deliveries["unnamed-{part}-{date}"] = order
+  }
+
+  for name in names {
+    Delivery { date, quantity, .. } = copy fresh.deliveries[name]
+    kept = replaced.first_where(code => {
+      @deliveries[code].date == date and @deliveries[code].quantity == quantity
+    }) else continue
+
+    _ = fresh.deliveries.swap_remove(name)
+    fresh.deliveries[kept] = @deliveries[kept]
+  }
+
+  fresh
+}
+
+// A purchase that's added has a made-up code, which starts with "unnamed".
+pub fn World.follow_plan(edit self, today: Date) {
+  for part in @suppliers.keys() {
+    if @with_fresh_purchases(part, today) is some(fresh) { self = fresh }
+  }
 }
 
 fn World.harm_to(self, customer: Str, batch: Batch, changeover: Submitted) -> Harm? {
