@@ -104,6 +104,12 @@ fn main() {
     _ = call(team.purchasing, "PUT", "/parts/P1/stock", `{"stock":400001}`)
   })
 
+  for part in 500..1_000 {
+    terms = `{"unit_cost":1.5,"lead_days":0,"cover_days":1}`
+    _ = call(team.purchasing, "PUT", "/parts/P{part}", terms)
+  }
+
+  timed("put a batch, with 500 parts to buy", () => add_batch(team, "B1999", 9, day(402), 0))
   timed("instructions", () => { _ = driver.get(team.planner, "/instructions") })
   timed("projection", () => { _ = driver.get(team.planner, "/parts/P1/projection") })
   driver.stop(server)

@@ -12,6 +12,11 @@ pub fn may_buy_as_new(changes: [Change], part: Str, terms: Terms) -> Bool {
     and not changes.any(change => change.remove?.part == part)
 }
 
+// Rounds up to whole packs. Returns none if the order would be too late or too large.
+pub fn quantity_for(missing: Int, needed_by: Date, terms: Terms, today: Date) -> Units? {
+  if terms.is_late(needed_by, today) { none } else { Units.of(missing.round_up(terms.pack_size)) }
+}
+
 // What to buy so that no batch is short, given the stock after each. Returns none if the part has
 // no `cover_days`, or any of the purchases can't be made.
 pub fn needs(stock: [Int], batches: [Planned], terms: Terms, today: Date) -> List<Need>? {
@@ -20,9 +25,8 @@ pub fn needs(stock: [Int], batches: [Planned], terms: Terms, today: Date) -> Lis
   for at, level in stock {
     if level + bought >= 0 { continue }
     date = batches[at].batch.date
-    if terms.is_late(date, today) { return none }
     missing = -lowest_before(stock, batches, at, date.day_number() + cover_days) - bought
-    quantity = try Units.of(missing.round_up(terms.pack_size))
+    quantity = try quantity_for(missing, date, terms, today)
     found.push(Need { date, quantity })
     bought += quantity
   }

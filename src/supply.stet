@@ -157,7 +157,12 @@ pub fn Supply.outcome(self, plan: Plan, start: Size, today: Date) -> Outcome {
   if first_short is some(at) {
     short = plan.batches[at]
     outcome.purchase = @final_purchase(-lowest, short.batch.date, today)
-    if outcome.purchase is none and @needs(plan, start, today) is none {
+
+    // If it could all be ordered at once, so can each new purchase, and they needn't be worked out.
+    is_bought_as_new = @may_buy_as_new
+      and (buying.quantity_for(-lowest, short.batch.date, @terms, today) is not none
+        or @needs(plan, start, today) is not none)
+    if outcome.purchase is none and not is_bought_as_new {
       outcome.shortfall = Shortfall { part: @part, batch: short.code, units: -lowest }
     }
   }

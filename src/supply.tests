@@ -1,4 +1,5 @@
 import ./examples { batch, day, delivery, scheduled, small_plan, swap }
+import ./changeover
 
 // What the swap of OLD for NEW in TH does to a part.
 fn outcome_of(plan: Plan, part: Code, start: Size, today: Int = 0) -> Outcome {
@@ -52,6 +53,18 @@ test "a part that's both removed and added is bought only if no planned batch ta
   plan.batches.push(batch("P1", "PR", 60, 10, "CORE"))
   expect Supply(plan, wanted, "OLD").outcome(plan, 3, day(0))
     == Outcome { shortfall: Shortfall { part: "OLD", batch: "B3", units: 60 } }
+}
+
+test "a shortage that's too large for one order is bought if each purchase is small enough" {
+  var plan = small_plan(), wanted = scheduled("swap", 0)
+  wanted.changes[0].add = changeover.Fitting { part: "NEW", quantity: 100 }
+  for edit planned in plan.batches { planned.batch.quantity = 10_000_000 }
+  plan.parts["NEW"].terms.cover_days = 15
+  expect Supply(plan, wanted, "NEW").outcome(plan, 2, day(0)) == Outcome {}
+  expect Supply(plan, wanted, "NEW").new_purchases(plan, 2, day(0)).size == 2
+  plan.parts["NEW"].terms.cover_days = 16
+  expect Supply(plan, wanted, "NEW").outcome(plan, 2, day(0)).shortfall?.units == 1_999_999_000
+  expect Supply(plan, wanted, "NEW").new_purchases(plan, 2, day(0)) == []
 }
 
 test "a part that's both removed and added is never bought as new" {
