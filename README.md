@@ -9,8 +9,9 @@ where each can begin.
    batch by shortages and scrapped value, and works out what to buy of the old parts and the new.
 3. A start is proposed. Purchasing and quality sign it, and each customer who would get a changed
    batch gives the consent that their contract requires. The last of those approves it.
-4. The planner gets the batch and the final purchase. From then on, an edit of the plan that would
-   break the changeover is refused. When its batch is built, the module's parts change for good.
+4. The planner gets the batch and the final purchase, and purchasing gets a list of orders to place.
+   From then on, the orders of new parts follow the plan, and an edit that would break the
+   changeover is refused. When its batch is built, the module's parts change for good.
 
 ## Running it
 
@@ -54,6 +55,7 @@ call $quinn POST /changeovers/$id/signatures '{"proposal":"'$proposal'"}'
 call $quinn PUT /changeovers/$id/samples/ACME '{"lot":"S-1"}'
 call $acme PUT /notices/$id/answer '{"agrees":true,"modules":["TH-1"],"samples":"S-1"}'
 call $pat GET /instructions               # Start with B3, and buy 40 more SHT30.
+call $bea GET /orders                     # That order has still to be placed.
 ```
 
 ## Routes
@@ -177,13 +179,15 @@ taken to keep them, and isn't checked as a whole.
   Both go by the moment that it arrives. No lot that's recorded now passes for an earlier release's.
 - A module's parts change only as a changeover begins, and by just its changes. A changeover begins
   only once it's approved and its batch is built, and for good. Only the next batch is built.
+- Only someone in purchasing places an order, or changes or removes a placed one.
 
 **Proved** of the function that turns a request into an answer: it covers just the modules that the
 customer named. It's accepted exactly when those are the notice's, the changeover isn't withdrawn,
 and the samples are in order. That the route saves that answer is only tested.
 
 **Checked at run time:** the quotas, and that an approved changeover has both signatures, by two
-different people.
+different people. So is each purchase that the service adds: it's in whole packs, it can still be
+ordered in time, and a planned batch would be short without it.
 
 ### The comparison of starts
 **Proved,** against src/advice.stet, of any comparison that isn't refused as too large to add up:
@@ -191,11 +195,19 @@ different people.
   planned module use more of. It's in whole packs, and enough for every batch, which one pack fewer
   wouldn't be. It's due on the day of the first short batch. `order_by` is the last day to order it,
   and hasn't passed.
-- A removed or added part that runs short gets a final purchase if one can be made. Otherwise the
-  shortage is reported, with its first batch and its full depth. Other parts aren't looked at.
+- A new purchase is of a part with `cover_days` that the changeover adds and doesn't remove. It's
+  the part's only one on the day of a batch that the earlier ones would leave short, and is the
+  fewest whole packs that last for the days of cover. Its `order_by` is as above. Together they leave
+  no batch short, and they come by date and then by part.
+- A removed or added part that runs short gets a final purchase if one can be made, or new purchases
+  if it may have them and they can be made. Otherwise the shortage is reported, with its first batch
+  and its full depth, and nothing is bought. Other parts aren't looked at. Two things here aren't
+  proved. That a new part that's short by over a billion, in whole packs, is still bought if each
+  purchase is small enough is only tested. That the new purchases can be made whenever no shortage
+  is reported is checked on every call.
 - Scrap is just what's left of an old part that no planned module goes on using, with what's still
   to arrive or be bought. Each cost and value is the quantity times the unit cost, and the totals
-  are their sums.
+  are the sums for the final purchases and for the scrap.
 - The ranking has each batch of a changed module once, in the order that NOTES.md gives. The best
   start is possible, no possible one scraps less, and there's none only if none is possible.
 
@@ -207,6 +219,15 @@ Which starts are possible also depends on `refused_by`, `must_follow` and `misfi
 still to arrive, and no other. Each one's `still_to_arrive` has just the final purchases described
 above, each once and in that order. The other fields are only tested, as are the order of the
 instructions and that none comes twice.
+
+### Orders
+**Proved:** the list has every unplaced delivery once, as it's saved, and no other, by `order_by` and
+then by code. The values of `order_by` and `is_late` are only tested.
+
+Following the plan uses the same proved calculation as a start's new purchases, and is proved to
+leave the placed deliveries alone. **Only tested:** the stock that it's given, which purchases are
+replaced or kept, whom they're for, and which ones a reopening removes. The random model predicts
+every delivery. What happens when the deliveries have no room is in test/many_orders.stet.
 
 ### What a customer can learn
 **Proved** (src/privacy.stet): one notice, or the refusal to show it, depends only on the customer's
@@ -226,11 +247,13 @@ to be sent the same bytes in both. Nothing checks how long a reply takes.
   several changeovers change at random.
 - That the routes pass the proved code the real caller and date, and send what it returns.
 - When a proposal goes stale, and who may use each route.
-- The upgrade, on data that two earlier releases saved. Filling in `modules` is tried with crashes.
-- Races, crashes at the last signature, and a search of 80,000 requests for one that gets a 500.
+- The upgrade, on data that three earlier releases saved. Filling in `modules` is tried with crashes.
+- Races, crashes at the last signature and as a batch is added, and a search of 80,000 requests for one that gets a 500.
 
 With the plan at its quotas (slow/largest.stet), an edit or a comparison took about 0.2 s.
 After 2,000 changeovers that 20 customers signed (slow/long_history.stet), an edit took up to 0.2 s.
 The gate runs that script with 400 (test/long_history.stet).
 With 700 instructions that each show 700 purchases (test/many_purchases.stet), the list is 75 MB.
+With 50 new parts that are bought daily for 2,000 days (test/many_orders.stet), a comparison took
+0.5 s, and replacing 5,000 orders 0.1 s. One such start is 10 MB, so ask for few with `limit`.
 NOTES.md has the open questions about the spec, and the smaller rules.

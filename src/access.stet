@@ -36,6 +36,19 @@ pub fn write(
   })
 }
 
+// This is `write` for `:buy`. The proof of the rule on placed orders can't follow an action that's
+// passed in.
+pub fn write_as_purchasing(
+  request: Request,
+  caller: SignedIn<Text>,
+  change: fn(edit State, edit Tx) -> Response fails error.Error,
+) -> Response {
+  database.write(request, caller, (state, tx) => {
+    if not state.allows(tx.user_id, :buy) { fail not_allowed() }
+    explaining_breach(edit state, edit tx, change)
+  })
+}
+
 // Passes `view` the customer that the caller speaks for. It has to show nobody else's business.
 pub fn read_as_customer<T: Copy + Owned>(
   request: Request,

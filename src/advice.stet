@@ -4,7 +4,7 @@
 import time { Date }
 import ./comparison { Choice, Obstacles, Start }
 import ./factory { Terms }
-import ./plan { Plan, Scheduled }
+import ./plan { Plan, Planned, Scheduled }
 import ./promises
 import ./supply { Outcome, Purchase, Scrap, Shortfall }
 
@@ -26,7 +26,7 @@ pub spec fn extra_use_before(
   range_list(0, end).sum(at => if start <= at { extra_use(plan, wanted, part, at) } else { 0 })
 }
 
-// The stock after each batch, with no final purchase.
+// The stock after each batch, with nothing bought.
 pub spec fn levels(plan: Plan, wanted: Scheduled, start: Int, part: Str) -> [Int] {
   range_list(0, plan.batches.size).map(at => {
     promises.stock_after(plan, part, at) - extra_use_before(plan, wanted, start, part, at + 1)
@@ -48,10 +48,14 @@ pub spec fn is_old(wanted: Scheduled, part: Str) -> Bool {
   any change in wanted.changes { change.remove is some(fitting) and fitting.part == part }
 }
 
-// Whether a planned batch would take more of the part if it were changed. Such a part is never
-// bought, even if the changeover also removes it somewhere.
+// Whether a planned batch would take more of the part if it were changed. Such a part gets no
+// final purchase, even if the changeover also removes it somewhere.
 pub spec fn is_new(plan: Plan, wanted: Scheduled, part: Str) -> Bool {
   any at in 0..plan.batches.size { extra_use(plan, wanted, part, at) > 0 }
+}
+
+pub spec fn may_buy_as_new(wanted: Scheduled, part: Str, terms: Terms) -> Bool {
+  terms.cover_days is not none and is_changed(wanted, part) and not is_old(wanted, part)
 }
 
 // Whether a module with a planned batch has the part once every changeover has begun.
@@ -82,6 +86,7 @@ pub spec fn is_right(
     part,
     terms,
     is_old(wanted, part) and not is_new(plan, wanted, part),
+    may_buy_as_new(wanted, part, terms),
     today,
   ) and is_scrap(outcome.scrap, part, terms, if is_retired { left } else { 0 })
 }
@@ -93,7 +98,8 @@ pub spec fn is_short_by(stock: [Int], units: Int) -> Bool {
   (every level in stock { level + units >= 0 }) and any level in stock { level + units == 0 }
 }
 
-// A shortage is made up by a final purchase if that can be done, and is reported otherwise.
+// A shortage is made up by a final purchase if that can be done. That of a new part may be left to
+// `buys_new_part`, and has to be if it could all be ordered at once. Any other is reported.
 pub spec fn meets_shortage(
   outcome: Outcome,
   plan: Plan,
@@ -101,6 +107,7 @@ pub spec fn meets_shortage(
   part: Str,
   terms: Terms,
   is_for_old: Bool,
+  is_for_new: Bool,
   today: Date,
 ) -> Bool {
   first = stock.find_where(level => level < 0)
@@ -115,7 +122,9 @@ pub spec fn meets_shortage(
     (none, some(shortfall)) => shortfall.part == part
       and shortfall.batch == short.code
       and is_short_by(stock, shortfall.units)
-      and not (is_for_old and can_order(shortfall.units, short.batch.date, terms, today))
+      and not ((is_for_old or is_for_new)
+        and can_order(shortfall.units, short.batch.date, terms, today))
+    (none, none) => is_for_new
     else => false
   }
 }
@@ -144,6 +153,126 @@ pub spec fn is_in_time(purchase: Purchase, terms: Terms, today: Date) -> Bool {
 pub spec fn can_order(units: Int, needed_by: Date, terms: Terms, today: Date) -> Bool {
   arrives(today.day_number(), needed_by, terms)
     and units <= 1_000_000_000 / terms.pack_size * terms.pack_size
+}
+
+// ## New purchases
+
+pub spec fn day_of(batches: [Planned], at: Int) -> Int {
+  planned = batches.get(at) else return 0
+  planned.batch.date.day_number()
+}
+
+pub spec fn are_by_date(batches: [Planned]) -> Bool {
+  every later in 0..batches.size {
+    every earlier in 0..later { day_of(batches, earlier) <= day_of(batches, later) }
+  }
+}
+
+// With the `earlier` units that are bought for the days before `date`, a batch of that day would be
+// short. `quantity` is whole packs, and prevents a shortage for the days of cover, which one pack
+// fewer wouldn't.
+pub spec fn is_needed(
+  quantity: Int,
+  date: Date,
+  earlier: Int,
+  stock: [Int],
+  batches: [Planned],
+  terms: Terms,
+) -> Bool {
+  cover_days = terms.cover_days else return false
+  end = date.day_number() + cover_days
+  (any at in 0..stock.size {
+    day_of(batches, at) == date.day_number() and stock[at] + earlier < 0
+  })
+    and quantity % terms.pack_size == 0
+    and (every at in 0..stock.size {
+      if day_of(batches, at) < end { stock[at] + earlier + quantity >= 0 }
+    })
+    and any at in 0..stock.size {
+      day_of(batches, at) < end and stock[at] + earlier + quantity - terms.pack_size < 0
+    }
+}
+
+// How many of a part are bought for the day with this number, and for those before it.
+pub spec fn bought_by(purchases: [Purchase], part: Str, day: Int) -> Int {
+  purchases.sum(purchase => {
+    if purchase.part == part and purchase.needed_by.day_number() <= day {
+      Int(purchase.quantity)
+    } else {
+      0
+    }
+  })
+}
+
+// They leave no batch short of the part. Each is needed, is in time, and is its day's only one.
+pub spec fn are_new_purchases(
+  purchases: [Purchase],
+  part: Str,
+  stock: [Int],
+  batches: [Planned],
+  terms: Terms,
+  today: Date,
+) -> Bool {
+  (every at in 0..stock.size {
+    stock[at] + bought_by(purchases, part, day_of(batches, at)) >= 0
+  })
+    and every purchase in purchases {
+      day = purchase.needed_by.day_number()
+      earlier = bought_by(purchases, part, day - 1)
+      if purchase.part == part {
+        is_needed(purchase.quantity, purchase.needed_by, earlier, stock, batches, terms)
+          and bought_by(purchases, part, day) == earlier + purchase.quantity
+          and is_in_time(purchase, terms, today)
+          and purchase.cost.units == purchase.quantity * terms.unit_cost.units
+      }
+    }
+}
+
+// A part has new purchases only if it may be bought as new, and no shortage of it is reported.
+pub spec fn buys_new_part(
+  purchases: [Purchase],
+  is_reported: Bool,
+  plan: Plan,
+  wanted: Scheduled,
+  start: Int,
+  part: Str,
+  today: Date,
+) -> Bool {
+  if plan.parts.get(part)?.terms is some(terms)
+      and may_buy_as_new(wanted, part, terms)
+      and not is_reported {
+    are_new_purchases(
+      purchases,
+      part,
+      levels(plan, wanted, start, part),
+      plan.batches,
+      terms,
+      today,
+    )
+  } else {
+    every purchase in purchases { purchase.part != part }
+  }
+}
+
+// What a list says about a part goes only by its purchases of that part, in any order.
+pub proof fn same_new_purchases(
+  one: [Purchase],
+  other: [Purchase],
+  is_reported: Bool,
+  plan: Plan,
+  wanted: Scheduled,
+  start: Int,
+  part: Str,
+  today: Date,
+) {
+  require every purchase in other {
+    if purchase.part == part { one.has(purchase) }
+  }
+
+  require every day: Int { bought_by(other, part, day) == bought_by(one, part, day) }
+  claim if buys_new_part(one, is_reported, plan, wanted, start, part, today) {
+    buys_new_part(other, is_reported, plan, wanted, start, part, today)
+  }
 }
 
 // ## Scrap
@@ -217,6 +346,26 @@ pub spec fn has_right_figures(
     }
 }
 
+pub spec fn has_right_new_purchases(
+  purchases: [Purchase],
+  shortages: [Shortfall],
+  plan: Plan,
+  wanted: Scheduled,
+  start: Int,
+  today: Date,
+) -> Bool {
+  (every part: Text {
+    is_reported = any found in shortages { found.part == part }
+    buys_new_part(purchases, is_reported, plan, wanted, start, part, today)
+  })
+    and every later in 0..purchases.size {
+      every earlier in 0..later {
+        (purchases[earlier].needed_by, purchases[earlier].part)
+          <= (purchases[later].needed_by, purchases[later].part)
+      }
+    }
+}
+
 // ## The ranking
 
 pub spec fn can_start_at(plan: Plan, wanted: Scheduled, at: Int) -> Bool {
@@ -252,6 +401,7 @@ pub spec fn is_approval_of(
   wanted: Scheduled,
   part: Str,
   purchase: Purchase?,
+  new_purchases: [Purchase],
 ) -> Bool {
   identical(approved.parts, plan.parts)
     and identical(approved.modules, plan.modules)
@@ -260,6 +410,7 @@ pub spec fn is_approval_of(
     and every date: Date {
       arrived_by(approved, part, date)
         == arrived_by(plan, part, date)
+          + bought_by(new_purchases, part, date.day_number())
           + if purchase is some(bought) and bought.needed_by <= date {
             Int(bought.quantity)
           } else {
@@ -274,10 +425,11 @@ pub spec fn arrived_by(plan: Plan, part: Str, date: Date) -> Int {
   })
 }
 
-// With its final purchase delivered on the day, a start that reports no shortage has none, by the
+// With its purchases delivered on their days, a start that reports no shortage has none, by the
 // measure of the third promise. One that reports a shortage does have one.
 pub proof fn no_batch_goes_short(
   outcome: Outcome,
+  new_purchases: [Purchase],
   plan: Plan,
   wanted: Scheduled,
   part: Str,
@@ -285,7 +437,16 @@ pub proof fn no_batch_goes_short(
   approved: Plan,
 ) {
   require is_right(outcome, plan, wanted, wanted.start, part, today)
-  require is_approval_of(approved, plan, wanted, part, outcome.purchase)
+  require buys_new_part(
+    new_purchases,
+    outcome.shortfall is not none,
+    plan,
+    wanted,
+    wanted.start,
+    part,
+    today,
+  )
+  require is_approval_of(approved, plan, wanted, part, outcome.purchase, new_purchases)
   require every later in 0..plan.batches.size {
     every earlier in 0..later {
       plan.batches[earlier].batch.date <= plan.batches[later].batch.date
@@ -298,6 +459,7 @@ pub proof fn no_batch_goes_short(
   prove every at in 0..plan.batches.size {
     promises.stock_after(approved, part, at)
       == stock[at]
+        + bought_by(new_purchases, part, day_of(plan.batches, at))
         + if outcome.purchase is some(bought) and bought.needed_by <= plan.batches[at].batch.date {
           Int(bought.quantity)
         } else {

@@ -1,5 +1,6 @@
 // Lemmas: the tables keep the promises exactly when a faithful Plan does, and its customers have
 // consented to the changeovers that have begun.
+import ./advice
 import ./changeover { Changeover }
 import ./factory { Batch }
 import ./faithful
@@ -208,4 +209,10 @@ proof fn same_consent(plan: Plan, state: State) {
   } by {
     same_batch_consent(plan, state, at)
   }
+}
+
+// The claims about new purchases are of a plan whose batches are by date, as a gathered one's are.
+pub proof fn gathers_by_date(plan: Plan, state: State) {
+  require faithful.is_plan_of(plan, state)
+  claim advice.are_by_date(plan.batches)
 }

@@ -134,14 +134,60 @@ fn last_misfit(plan: Plan, wanted: Scheduled, place: Place) -> Int? {
 pub fn Comparison.start_at(self, at: Size) -> Start {
   claim if succeeds { advice.has_right_figures(result, @plan, @wanted, at, @today) }
 
+  claim if succeeds and advice.are_by_date(@plan.batches) {
+    advice.has_right_new_purchases(
+      result.choice.new_purchases.value, result.obstacles.shortages, @plan, @wanted, at, @today,
+    )
+  }
+
   var start = @outline_at(at)
-  start.choice.new_purchases = Frozen.of(@new_purchases_at(at))
+  start.choice.new_purchases = Frozen.of(@new_purchases_at(at, start.obstacles.shortages))
   start
 }
 
-fn Comparison.new_purchases_at(self, at: Size) -> List<Purchase> {
+fn Comparison.new_purchases_at(self, at: Size, shortages: [Shortfall]) -> List<Purchase> {
+  require at < @plan.batches.size
+  claim if succeeds and advice.are_by_date(@plan.batches) {
+    advice.has_right_new_purchases(result, shortages, @plan, @wanted, at, @today)
+  }
+
   var purchases = List<Purchase>()
-  for stock in @supplies { purchases.append(stock.new_purchases(@plan, at, @today)) }
+  for done, stock in @supplies {
+    invariant every part: Text {
+      if any earlier in @supplies[..done] { earlier.part == part } {
+        is_reported = any found in shortages { found.part == part }
+        if advice.are_by_date(@plan.batches) {
+          advice.buys_new_part(purchases, is_reported, @plan, @wanted, at, part, @today)
+        }
+      } else {
+        every purchase in purchases { purchase.part != part }
+      }
+    }
+
+    if shortages.any(shortfall => shortfall.part == stock.part) { continue }
+    more = stock.new_purchases(@plan, at, @today)
+    prove every earlier in @supplies[..done] { earlier.part != stock.part }
+    prove every part: Text, is_reported: Bool {
+      own = if part == stock.part { more } else { purchases }
+      if advice.buys_new_part(own, is_reported, @plan, @wanted, at, part, @today) {
+        advice.buys_new_part(purchases + more, is_reported, @plan, @wanted, at, part, @today)
+      }
+    } by {
+      own = if part == stock.part { more } else { purchases }
+      advice.same_new_purchases(
+        own,
+        purchases + more,
+        is_reported,
+        @plan,
+        @wanted,
+        at,
+        part,
+        @today,
+      )
+    }
+
+    purchases.append(more)
+  }
 
   purchases.sort_by(purchase => (purchase.needed_by, purchase.part[..]))
   purchases

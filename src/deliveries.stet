@@ -23,7 +23,7 @@ fn list(caller: SignedIn<Text>, request: Request, wanted: Wanted) -> Listing<Ent
 data NewDelivery is Json { part: Code, date: Date, quantity: Units }
 
 fn put(caller: SignedIn<Text>, request: Request, delivery: Code, new: NewDelivery) -> Response {
-  access.write(request, caller, :buy, (state, _) => {
+  access.write_as_purchasing(request, caller, (state, _) => {
     state.check_part(new.part, field: "part")
     NewDelivery { part, date, quantity } = new
     expected = if state.deliveries.get(delivery) is some(known) {
@@ -38,7 +38,7 @@ fn put(caller: SignedIn<Text>, request: Request, delivery: Code, new: NewDeliver
 }
 
 fn cancel(caller: SignedIn<Text>, request: Request, delivery: Code) -> Response {
-  access.write(request, caller, :buy, (state, _) => {
+  access.write_as_purchasing(request, caller, (state, _) => {
     _ = error.found(state.deliveries.get(delivery))
     state.deliveries.remove(delivery)
     http.empty(204)
@@ -46,7 +46,7 @@ fn cancel(caller: SignedIn<Text>, request: Request, delivery: Code) -> Response 
 }
 
 fn place(caller: SignedIn<Text>, request: Request, delivery: Code) -> Response {
-  access.write(request, caller, :buy, (state, _) => {
+  access.write_as_purchasing(request, caller, (state, _) => {
     placed = Delivery { ..error.found(state.deliveries.get(delivery)), is_placed: true }
     state.deliveries.put(delivery, placed)
     http.json_of(200, listing.entry(delivery, placed))
@@ -55,7 +55,7 @@ fn place(caller: SignedIn<Text>, request: Request, delivery: Code) -> Response {
 
 // Moves a delivery into stock, in one change so that it's never counted twice or not at all.
 fn receive(caller: SignedIn<Text>, request: Request, delivery: Code) -> Response {
-  access.write(request, caller, :buy, (state, _) => {
+  access.write_as_purchasing(request, caller, (state, _) => {
     arrived = error.found(state.deliveries.get(delivery))
     var part = state.parts.get(arrived.part) else panic("a part is never removed")
     part.stock = Stock.of(part.stock + arrived.quantity) else fail error.conflict(

@@ -20,14 +20,60 @@ fn list(caller: SignedIn<Text>, request: Request) -> Orders {
 
 // The unplaced deliveries, by `order_by` and then by code.
 fn orders_in(state: State, today: Date) -> List<Order> {
-  unplaced = state.deliveries.all().to_list().filter(((_, delivery)) => not delivery.is_placed)
+  claim every order in result {
+    state.deliveries.row(order.code) == order.delivery.value and not order.delivery.value.is_placed
+  }
+
+  claim every code: Text {
+    if state.deliveries.row(code) is some(delivery) and not delivery.is_placed {
+      any order in result { order.code == code }
+    }
+  }
+
+  claim result.all_distinct(order => order.code)
+  claim result.strictly_sorted((a, b) => (a.order_by, a.code) < (b.order_by, b.code))
+
+  rows = state.deliveries.all().to_list()
+  unplaced = rows.filter(((_, delivery)) => not delivery.is_placed)
+  prove every code: Text {
+    if state.deliveries.row(code) is some(delivery) and not delivery.is_placed {
+      any (found, _) in unplaced { found == code }
+    }
+  } by {
+    prove if state.deliveries.row(code) is some(delivery) { rows.has((code, delivery)) }
+  }
+
   var orders = unplaced.map(((code, delivery)) => order_for(state, code, delivery, today))
+  spec by_code = orders
+  prove every (code, _) in unplaced {
+    any order in by_code { order.code == code }
+  }
+
+  prove unplaced.strictly_sorted((a, b) => a.0 < b.0)
+  prove every later in 0..by_code.size {
+    every earlier in 0..later { by_code[earlier].code < by_code[later].code }
+  }
+
   orders.sort_by(order => order.order_by)
+
+  prove every order in by_code { orders.has(order) }
+
+  // The sort is stable, so those of one day are still by code.
+  prove every later in 0..orders.size {
+    every earlier in 0..later {
+      if orders[earlier].order_by == orders[later].order_by {
+        orders[earlier].code < orders[later].code
+      }
+    }
+  }
+
   orders
 }
 
 // Purchasing can move a delivery to any date, so the day to order it may be before the first Date.
 fn order_for(state: State, code: Str, delivery: Delivery, today: Date) -> Order {
+  claim result.code == code and result.delivery.value == delivery
+
   terms = state.terms_of(delivery.part)
   Order {
     code,

@@ -7,6 +7,7 @@ import ./changeover { Changeover }
 import ./factory
 import ./replanning
 import ./report
+import ./shortcut
 import ./state { State }
 
 pub fn add_routes(edit router: http.Router<Text>) {
@@ -20,7 +21,10 @@ fn reopen(caller: SignedIn<Text>, request: Request, id: Str, others: Others) -> 
   access.write(request, caller, :reopen, (state, tx) => {
     var ids = Set.of(others.also)
     ids.add(id)
+    spec before = state
     for each_id in ids {
+      invariant shortcut.is_edit_of(state, before) and state.has_same_placed(before)
+
       row = error.found(state.changeovers.get(each_id))
       if not (row.status is :proposed | :approved) {
         fail error.conflict(
@@ -40,6 +44,8 @@ fn reopen(caller: SignedIn<Text>, request: Request, id: Str, others: Others) -> 
 
 // The placed ones stay, since the supplier has those orders.
 fn drop_unplaced_purchases(edit state: State, id: Str) {
+  claim shortcut.is_edit_of(state, old state) and state.has_same_placed(old state)
+
   for (code, delivery) in state.deliveries.all_with_key(it => it.changeover, id).to_list() {
     if not delivery.is_placed { state.deliveries.remove(code) }
   }

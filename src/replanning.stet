@@ -6,6 +6,7 @@ import ./buying { Need }
 import ./changeover { Change }
 import ./factory { Code, Delivery }
 import ./plan { Plan }
+import ./shortcut
 import ./state { State }
 
 // What has to change in one part's purchases. `dropped` has the codes of deliveries, and `buyer` is
@@ -17,10 +18,15 @@ fn Revision.growth(self) -> Int { @added.size - @dropped.size }
 // Works out afresh the purchases of each part that an approved changeover may buy as new. A part
 // keeps its old ones if the fresh ones can't all be made, or there's no room for them.
 pub fn follow_plan(edit state: State, edit tx: Tx) {
+  claim shortcut.is_edit_of(state, old state) and state.has_same_placed(old state)
+
   // Those that free some room go first, since another part may need it.
   var revisions = revisions_in(state, factory.date_at(tx.now))
   revisions.sort_by(revision => (revision.growth(), revision.part[..]))
+  prove every revision in revisions { are_unplaced(revision.dropped, state) }
   for revision in revisions {
+    invariant state.has_same_placed(old state)
+
     if not state.has_room_for_deliveries(revision.growth()) { continue }
     for code in revision.dropped { state.deliveries.remove(code) }
     for need in revision.added {
@@ -29,7 +35,13 @@ pub fn follow_plan(edit state: State, edit tx: Tx) {
   }
 }
 
+spec fn are_unplaced(codes: [Text], state: State) -> Bool {
+  every code in codes { state.deliveries.row(code)?.is_placed == false }
+}
+
 fn revisions_in(state: State, today: Date) -> List<Revision> {
+  claim every revision in result { are_unplaced(revision.dropped, state) }
+
   // Gathering a large plan takes time, so that's skipped if there's nothing to buy.
   if state.with_status(:approved).all(((_, row)) => new_parts(state, row.changes).is_empty()) {
     return []
@@ -39,10 +51,17 @@ fn revisions_in(state: State, today: Date) -> List<Revision> {
     state.deliveries.all().to_list().filter(((_, delivery)) => may_replace(state, delivery, today))
   var plan = state.plan()
   plan.deliveries.retain(delivery => not may_replace(state, delivery, today))
-  buyers_in(state, plan).filter_map((part, buyer) => {
-    needs = try buying.needs(plan.project(part), plan.batches, state.terms_of(part), today)
-    revise(part, buyer, replaceable, needs)
-  })
+  prove every (code, _) in replaceable { state.deliveries.row(code)?.is_placed == false }
+  var revisions = List<Revision>()
+  for part, buyer in buyers_in(state, plan) {
+    invariant every revision in revisions { are_unplaced(revision.dropped, state) }
+
+    needs =
+      buying.needs(plan.project(part), plan.batches, state.terms_of(part), today) else continue
+    revisions.push(revise(part, buyer, replaceable, needs))
+  }
+
+  revisions
 }
 
 fn new_parts(state: State, changes: [Change]) -> List<Code> {
@@ -71,6 +90,10 @@ fn may_replace(state: State, delivery: Delivery, today: Date) -> Bool {
 
 // For each need, it keeps the first of the part's purchases that has the same date and quantity.
 fn revise(part: Code, buyer: Str, replaceable: [(Text, Delivery)], needs: [Need]) -> Revision {
+  claim every code in result.dropped {
+    any (found, _) in replaceable { found == code }
+  }
+
   var unmet = Set.of(needs), dropped = List<Text>()
   for (code, delivery) in replaceable {
     if delivery.part != part { continue }

@@ -83,6 +83,14 @@ pub fn State.allows(self, member_id: Str, action: Action) -> Bool {
   @roles.get(member_id) is some(role) and roles.may(role, action)
 }
 
+// Whether just the same deliveries are placed as in `before`, and none of them was edited.
+pub spec fn State.has_same_placed(self, before: State) -> Bool {
+  every code: Text {
+    (now, was) = (@deliveries.row(code), before.deliveries.row(code))
+    if now?.is_placed == true or was?.is_placed == true { identical(now, was) }
+  }
+}
+
 // The customer that a member speaks for, if any.
 pub fn State.customer_of(self, member_id: Str) -> Text? {
   if @roles.get(member_id) is some(:customer(customer)) { "{customer}" } else { none }

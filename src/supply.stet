@@ -41,6 +41,7 @@ pub spec fn Supply.is_for(self, plan: Plan, wanted: Scheduled) -> Bool {
   count > 0
     and plan.parts.get(@part)?.terms == @terms
     and @may_buy == (advice.is_old(wanted, @part) and not advice.is_new(plan, wanted, @part))
+    and @may_buy_as_new == advice.may_buy_as_new(wanted, @part, @terms)
     and @is_retired
       == (advice.is_old(wanted, @part) and not advice.is_still_used(plan, wanted, @part))
     and @levels.size == count
@@ -199,27 +200,89 @@ fn Supply.final_purchase(self, missing: Int, needed_by: Date, today: Date) -> Pu
   Purchase { part: @part, quantity, cost: @value_of(quantity), order_by, needed_by }
 }
 
-// Returns none if the part may not be bought as new, or any of its purchases can't be made.
 fn Supply.needs(self, plan: Plan, start: Size, today: Date) -> List<Need>? {
-  if not @may_buy_as_new { return none }
-  var stock = copy @levels, extra = 0
-  for at in start..stock.size {
-    extra += @extras[at]
-    stock[at] -= extra
+  claim if advice.are_by_date(plan.batches) and result is some(found) {
+    stock = @levels_from(start)
+    buying.are_needed(found, stock, plan.batches, @terms, today)
+      and buying.are_enough(found, stock, plan.batches, stock.size)
   }
 
-  buying.needs(stock, plan.batches, @terms, today)
+  buying.needs(@stock_from(start), plan.batches, @terms, today)
 }
 
+fn Supply.stock_from(self, start: Size) -> List<Int> {
+  claim result == @levels_from(start)
+
+  var stock = List<Int>(), extra = 0
+  for at, unchanged in @levels {
+    invariant extra == @extra_before(start, at)
+    invariant stock.size == at
+    invariant every earlier in 0..at { stock[earlier] == @levels_from(start)[earlier] }
+
+    if at >= start { extra += @extras[at] }
+    prove extra == @extra_before(start, at + 1)
+    stock.push(unchanged - extra)
+  }
+
+  stock
+}
+
+// This is for a part whose `outcome` has no shortfall.
 pub fn Supply.new_purchases(self, plan: Plan, start: Size, today: Date) -> List<Purchase> {
-  needs = @needs(plan, start, today) else return []
-  needs.map(need => Purchase {
+  claim if succeeds {
+    every purchase in result { purchase.part == @part }
+  }
+
+  claim every wanted: Scheduled {
+    if succeeds and @is_for(plan, wanted) and advice.are_by_date(plan.batches) {
+      advice.buys_new_part(result, false, plan, wanted, start, @part, today)
+    }
+  } by {
+    if @is_for(plan, wanted) { @has_levels(plan, wanted, start) }
+  }
+
+  if not @may_buy_as_new { return [] }
+  needs = @needs(plan, start, today) else panic("its outcome would have had a shortfall")
+  var purchases = List<Purchase>()
+  for done, need in needs {
+    invariant @are_for(purchases, needs[..done], today)
+    invariant every day: Int {
+      advice.bought_by(purchases, @part, day) == buying.bought_by(needs[..done], day)
+    }
+
+    purchases.push(@new_purchase(need))
+  }
+
+  purchases
+}
+
+spec fn Supply.is_purchase_for(self, purchase: Purchase, need: Need, today: Date) -> Bool {
+  purchase.part == @part
+    and purchase.quantity == need.quantity
+    and purchase.needed_by == need.date
+    and purchase.cost.units == purchase.quantity * @terms.unit_cost.units
+    and if advice.arrives(today.day_number(), need.date, @terms) {
+      advice.is_in_time(purchase, @terms, today)
+    }
+}
+
+spec fn Supply.are_for(self, purchases: [Purchase], needs: [Need], today: Date) -> Bool {
+  purchases.size == needs.size
+    and every at in 0..needs.size { @is_purchase_for(purchases[at], needs[at], today) }
+}
+
+fn Supply.new_purchase(self, need: Need) -> Purchase {
+  claim every today: Date {
+    if succeeds { @is_purchase_for(result, need, today) }
+  }
+
+  Purchase {
     part: @part,
     quantity: need.quantity,
     cost: @value_of(need.quantity),
     order_by: @terms.order_by(need.date) else panic("it can be ordered in time"),
     needed_by: need.date,
-  })
+  }
 }
 
 fn Supply.value_of(self, quantity: Int) -> Yuan {

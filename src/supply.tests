@@ -1,3 +1,4 @@
+import ./comparison { Comparison }
 import ./examples { batch, day, delivery, scheduled, small_plan, swap }
 import ./changeover
 
@@ -64,7 +65,7 @@ test "a shortage that's too large for one order is bought if each purchase is sm
   expect Supply(plan, wanted, "NEW").new_purchases(plan, 2, day(0)).size == 2
   plan.parts["NEW"].terms.cover_days = 16
   expect Supply(plan, wanted, "NEW").outcome(plan, 2, day(0)).shortfall?.units == 1_999_999_000
-  expect Supply(plan, wanted, "NEW").new_purchases(plan, 2, day(0)) == []
+  expect Comparison(plan, wanted, day(0)).start_at(2).choice.new_purchases.is_empty()
 }
 
 test "a part that's both removed and added is never bought as new" {
