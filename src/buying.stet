@@ -74,8 +74,10 @@ pub fn needs(stock: [Int], batches: [Planned], terms: Terms, today: Date) -> Lis
   var found = List<Need>(), bought = 0
   for at, level in stock {
     invariant bought == found.sum(need => Int(need.quantity)) and bought >= 0
-    invariant if is_in_order { are_needed(found, stock, batches, terms, today) }
     invariant if is_in_order { are_enough(found, stock, batches, at) }
+
+    // The next purchase is for a later day than all of these, so it leaves each of them needed.
+    invariant if is_in_order { are_needed(found, stock, batches, terms, today) }
     invariant if is_in_order {
       every need in found {
         every other in 0..stock.size {
@@ -126,9 +128,6 @@ proof fn one_more(
     bought_by(found + [next], day)
       == bought_by(found, day) + if next.date.day_number() <= day { Int(next.quantity) } else { 0 }
   }
-
-  prove bought_by(found, next.date.day_number() - 1) == bought
-  prove bought_by(found, next.date.day_number()) == bought
 }
 
 // The lowest stock from the batch at position `first` until the day with the number `end`.

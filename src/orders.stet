@@ -39,24 +39,16 @@ fn orders_in(state: State, today: Date) -> List<Order> {
     if state.deliveries.row(code) is some(delivery) and not delivery.is_placed {
       any (found, _) in unplaced { found == code }
     }
-  } by {
-    prove if state.deliveries.row(code) is some(delivery) { rows.has((code, delivery)) }
   }
 
   var orders = unplaced.map(((code, delivery)) => order_for(state, code, delivery, today))
   spec by_code = orders
-  prove every (code, _) in unplaced {
-    any order in by_code { order.code == code }
-  }
 
-  prove unplaced.strictly_sorted((a, b) => a.0 < b.0)
   prove every later in 0..by_code.size {
     every earlier in 0..later { by_code[earlier].code < by_code[later].code }
   }
 
   orders.sort_by(order => order.order_by)
-
-  prove every order in by_code { orders.has(order) }
 
   // The sort is stable, so those of one day are still by code.
   prove every later in 0..orders.size {

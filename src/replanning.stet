@@ -25,8 +25,6 @@ pub fn follow_plan(edit state: State, edit tx: Tx) {
   revisions.sort_by(revision => (revision.growth(), revision.part[..]))
   prove every revision in revisions { are_unplaced(revision.dropped, state) }
   for revision in revisions {
-    invariant state.has_same_placed(old state)
-
     if not state.has_room_for_deliveries(revision.growth()) { continue }
     for code in revision.dropped { state.deliveries.remove(code) }
     for need in revision.added {
@@ -54,8 +52,6 @@ fn revisions_in(state: State, today: Date) -> List<Revision> {
   prove every (code, _) in replaceable { state.deliveries.row(code)?.is_placed == false }
   var revisions = List<Revision>()
   for part, buyer in buyers_in(state, plan) {
-    invariant every revision in revisions { are_unplaced(revision.dropped, state) }
-
     needs =
       buying.needs(plan.project(part), plan.batches, state.terms_of(part), today) else continue
     revisions.push(revise(part, buyer, replaceable, needs))

@@ -217,10 +217,8 @@ fn Supply.stock_from(self, start: Size) -> List<Int> {
   for at, unchanged in @levels {
     invariant extra == @extra_before(start, at)
     invariant stock.size == at
-    invariant every earlier in 0..at { stock[earlier] == @levels_from(start)[earlier] }
 
     if at >= start { extra += @extras[at] }
-    prove extra == @extra_before(start, at + 1)
     stock.push(unchanged - extra)
   }
 
