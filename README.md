@@ -109,17 +109,17 @@ An instruction's `final_purchases` are as they were signed. Its `still_to_arrive
 purchase among the deliveries that was made for that changeover, or is of a part that it removes,
 whichever changeover made it. They come by date, and then by code.
 
-A start's `new_purchases` have the form of its `final_purchases`, and come by `needed_by` and then by
-part. They're of parts with `cover_days` (1 to 3,650) that the changeover adds and doesn't also
+A start's `new_purchases` have the form of its `final_purchases`, and come by `needed_by` and then
+by part. They're of parts with `cover_days` (1 to 3,650) that the changeover adds and doesn't also
 remove. One is due on the day of the first batch that would be short, and is the fewest whole packs
 that prevent a shortage for `cover_days` days, counting that day. That repeats until no batch is
 short. If any of a part's purchases can't be made, none is listed, and its whole shortage is
-reported. Their cost counts in neither `purchase_cost` nor the ranking. They're part of the proposal,
-and approval adds them to the deliveries, with `new_purchase_for`.
+reported. Their cost counts in neither `purchase_cost` nor the ranking. They're part of the
+proposal, and approval adds them to the deliveries, with `new_purchase_for`.
 
 Every delivery shows `is_placed`. One that purchasing enters is placed. A purchase that the service
-adds is unplaced until purchasing calls `place`, which returns the delivery. Placing it again changes
-nothing. Editing it doesn't place it, and it can be received either way.
+adds is unplaced until purchasing calls `place`, which returns the delivery. Placing it again
+changes nothing. Editing it doesn't place it, and it can be received either way.
 
 `GET /orders` has every unplaced delivery, as `items` in one reply, by `order_by` and then by code.
 Each has its delivery's fields, an `order_by` from its date and the part's current terms, and
@@ -197,8 +197,8 @@ ordered in time, and a planned batch would be short without it.
   and hasn't passed.
 - A new purchase is of a part with `cover_days` that the changeover adds and doesn't remove. It's
   the part's only one on the day of a batch that the earlier ones would leave short, and is the
-  fewest whole packs that last for the days of cover. Its `order_by` is as above. Together they leave
-  no batch short, and they come by date and then by part.
+  fewest whole packs that last for the days of cover. Its `order_by` is as above. Together they
+  leave no batch short, and they come by date and then by part.
 - A removed or added part that runs short gets a final purchase if one can be made, or new purchases
   if it may have them and they can be made. Otherwise the shortage is reported, with its first batch
   and its full depth, and nothing is bought. Other parts aren't looked at. Two things here aren't
@@ -221,8 +221,8 @@ above, each once and in that order. The other fields are only tested, as are the
 instructions and that none comes twice.
 
 ### Orders
-**Proved:** the list has every unplaced delivery once, as it's saved, and no other, by `order_by` and
-then by code. The values of `order_by` and `is_late` are only tested.
+**Proved:** the list has every unplaced delivery once, as it's saved, and no other, by `order_by`
+and then by code. The values of `order_by` and `is_late` are only tested.
 
 Following the plan uses the same proved calculation as a start's new purchases, and is proved to
 leave the placed deliveries alone. **Only tested:** the stock that it's given, which purchases are
@@ -247,8 +247,10 @@ to be sent the same bytes in both. Nothing checks how long a reply takes.
   several changeovers change at random.
 - That the routes pass the proved code the real caller and date, and send what it returns.
 - When a proposal goes stale, and who may use each route.
-- The upgrade, on data that three earlier releases saved. Filling in `modules` is tried with crashes.
-- Races, crashes at the last signature and as a batch is added, and a search of 80,000 requests for one that gets a 500.
+- The upgrade, on data that three earlier releases saved. Filling in `modules` is tried with
+  crashes.
+- Races, crashes at the last signature and as a batch is added, and a search of 80,000 requests for
+  one that gets a 500.
 
 With the plan at its quotas (slow/largest.stet), an edit or a comparison took about 0.2 s.
 After 2,000 changeovers that 20 customers signed (slow/long_history.stet), an edit took up to 0.2 s.
