@@ -1,10 +1,12 @@
 # Notes
 
 ## Open questions about the spec
-- **Should an order be protected while purchasing is placing it?** Until they call `place`, an edit
-  of a batch can replace it, and `place` then gets 404. So they should call it before they send the
-  order to the supplier. If they `PUT` a code that has just been replaced, that enters a placed
-  delivery beside the replacement.
+- **Is a customer's own first changed batch the one to show?** The ticket asks for the module's
+  first. When that's only for other customers, its code and date are their business (rule 5), and
+  this customer will never inspect it. So a notice shows the first changed batch that names them.
+- **Does a batch still have a change that a later changeover replaced or undid?** Today it does, as
+  it does for consent. So if OLD became NEW and then NEWER before a customer's next batch, both
+  notices show that batch, though it has no NEW in it.
 
 ## Rules that must always hold
 1. No customer is assigned a changed module before giving the consent that their contract requires,
@@ -24,6 +26,9 @@
    still be ordered in time on the day that it's added.
 9. Only purchasing places an order, or changes or removes a placed one.
 10. Every unplaced purchase is in the list of orders, once.
+11. A batch that a notice shows really has that change.
+12. A customer never gets the change in an earlier batch of that module than the one that their
+    notice shows.
 
 ## Other rules
 - After an approval, an edit that would break one of rules 1 to 3 is refused, even if it reports a
@@ -62,6 +67,8 @@
 - Approval adds the final and new purchases to the deliveries, unplaced. If purchasing edits one,
   even to another part, it stays the same kind of purchase for the same changeover. An edit doesn't
   protect an unplaced new purchase from being worked out afresh.
+- An order isn't protected while purchasing is placing it. If an edit of a batch has replaced it,
+  `place` gets 404, and a `PUT` of its code enters a placed delivery beside the replacement.
 - Reopening removes a changeover's unplaced purchases, even late ones, and leaves the placed ones.
   It's refused if another approved changeover would then be short, until the purchase that it counts
   on is placed, or both are reopened together.
@@ -97,6 +104,8 @@
   either department signs again to complete an approval that waited for it.
 - A customer sees the title and status of each changeover that touches a module in their contract,
   and the changes to those modules alone.
+- A notice's `first_changed` is chosen from the batches that name its customer, whoever else they
+  name. If a module leaves their contract and comes back, so does its built entry.
 - The administrator gives roles and records contracts, and can't take a role. They're trusted to
   know whose account they're giving a role to. Signatures stand after their signer loses the role.
 - Quotas: 20,000 parts, 2,000 modules of up to 200 parts, 2,000 customers, 2,000 planned batches of

@@ -125,6 +125,9 @@ changes nothing. Editing it doesn't place it, and it can be received either way.
 Each has its delivery's fields, an `order_by` from its date and the part's current terms, and
 `is_late`, which is true if that's before today. A late order still counts in projections.
 
+**Purchasing: call `place` before you send an order to the supplier.** Until then, an edit of the
+plan can replace it. If `place` gets 404, don't send that order, and read the list again.
+
 Reopening a changeover removes its unplaced purchases. Placed ones stay. After a reopening, or
 when a batch is put or cancelled, purchases are worked out afresh for each part that an approved
 changeover may buy as new. They replace that part's unplaced new purchases, except late ones and
