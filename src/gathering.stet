@@ -16,7 +16,7 @@ pub fn State.plan(self) -> Plan {
 }
 
 // This sorts them itself, since a proof doesn't know that the index gives each batch just once.
-fn State.planned_batches(self) -> List<Planned> {
+pub fn State.planned_batches(self) -> List<Planned> {
   claim faithful.has_batches(result, self)
 
   var batches = @batches.all().to_list().map(((code, batch)) => Planned { code, batch })

@@ -9,6 +9,7 @@ import ./approval
 import ./changeover { Change, Changeover, Status }
 import ./consent { Answer, Lot }
 import ./factory { Code, Requirement }
+import ./first_changed { FirstChanged, Recipient }
 import ./listing { Listing, Wanted }
 import ./state { State }
 
@@ -28,10 +29,12 @@ pub data Notice is Json {
   requires: Requirement,
   samples_sent: Code?,
   answer: Answer?,
+  first_changed: List<FirstChanged>,
 }
 
 // Returns none if the changeover doesn't affect this customer.
-fn notice_for(state: State, customer: Str, id: Str, found: Changeover) -> Notice? {
+fn notice_for(state: State, recipient: Recipient, id: Str, found: Changeover) -> Notice? {
+  customer = recipient.customer
   contract = try state.contracts.get(customer)
   Notice {
     id,
@@ -41,12 +44,14 @@ fn notice_for(state: State, customer: Str, id: Str, found: Changeover) -> Notice
     requires: try found.requirement_under(contract),
     samples_sent: state.samples.get((id, customer))?.code,
     answer: state.answers.get((id, customer)),
+    first_changed: recipient.first_changed(state, found, found.modules_under(contract)),
   }
 }
 
 // A changeover that doesn't affect the customer gets 404, as if it didn't exist.
 pub fn find_notice(state: State, customer: Str, id: Str) -> Notice {
-  error.found(notice_for(state, customer, id, error.found(state.changeovers.get(id))))
+  found = error.found(state.changeovers.get(id))
+  error.found(notice_for(state, Recipient(state, customer), id, found))
 }
 
 fn Notice.check_not_withdrawn(self) {
@@ -57,9 +62,10 @@ fn Notice.check_not_withdrawn(self) {
 
 fn list(caller: SignedIn<Text>, request: Request, wanted: Wanted) -> Listing<Notice> {
   access.read_as_customer(request, caller, (state, customer) => {
+    recipient = Recipient(state, customer)
     page = state.changeovers.all()
       .reversed()
-      .page(wanted.from, wanted.limit, (id, found) => { notice_for(state, customer, id, found) })
+      .page(wanted.from, wanted.limit, (id, found) => { notice_for(state, recipient, id, found) })
 
     Listing { items: page.items, next: page.next }
   })

@@ -6,6 +6,7 @@ import server/two_worlds
 import ./scenes {
   Team, approve, batch_body, delivery_body, ok, open_factory, submit_swap, swap_body,
 }
+import ./two_modules { entries, put_batch }
 
 with scenarios
 
@@ -94,5 +95,19 @@ test "a customer can't tell that another has a contract, batches, samples, answe
     _ = submit_swap(team)
     next = team.bolt.get("/notices?limit=1").text_at("next")
     expect team.bolt.get("/notices?limit=1&from={next}").text_at("items.0.id") == id
+  })
+}
+
+test "a customer can't tell that another has an earlier batch with the change" {
+  set_time_limit(5m)
+  two_worlds.run(scenes.with_server, worlds => {
+    (team, id) = two_modules.open_approved()
+    ok(put_batch(team, "P9", 90, ["BOLT"]))
+    _ = worlds.secretly(owner: team.acme, outsiders: [team.bolt], () => {
+      ok(put_batch(team, "T2", -2))
+      put_batch(team, "P0", -1)
+    })
+
+    expect entries(team.bolt, id) == "P9 on day 90"
   })
 }

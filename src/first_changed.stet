@@ -1,0 +1,40 @@
+// Finds the first batch of each module in which a customer gets a change. It looks only at the
+// batches that name that customer, since the others aren't their business.
+import json { Json }
+import time { Date }
+import ./changeover { Changeover }
+import ./factory { Code }
+import ./plan { Planned }
+import ./state { State }
+
+pub data FirstChanged is Json { module: Code, batch: Text, date: Date, is_built: Bool }
+
+// `planned` has the customer's planned batches, in the order of production.
+pub data Recipient { customer: Text, planned: List<Planned> }
+
+// Gathering their batches once saves a search of the whole plan for each notice in a page.
+pub fn Recipient.new(state: State, customer: Str) -> Recipient {
+  planned = state.planned_batches().filter(it => it.batch.customers.any(named => named == customer))
+  Recipient { customer, planned }
+}
+
+pub fn Recipient.first_changed(
+  self,
+  state: State,
+  row: Changeover,
+  modules: [Code],
+) -> List<FirstChanged> {
+  modules.filter_map(module => @first_in(state, row, module))
+}
+
+fn Recipient.first_in(self, state: State, row: Changeover, module: Code) -> FirstChanged? {
+  if row.status is not :approved { return none }
+  start = row.proposal?.choice.batch else panic("an approved changeover has a proposal")
+  date = state.batches.get(start)?.date else panic("its batch is planned until it begins")
+  @first_planned(module, it => (date, start[..]) <= (it.batch.date, it.code[..]))
+}
+
+fn Recipient.first_planned(self, module: Code, is_changed: fn(Planned) -> Bool) -> FirstChanged? {
+  first = try @planned.first_where(it => it.batch.module == module and is_changed(it))
+  FirstChanged { module, batch: first.code, date: first.batch.date, is_built: false }
+}
