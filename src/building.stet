@@ -6,6 +6,7 @@ import ./access
 import ./changeover { Change, Changeover }
 import ./factory { Batch, Built, Code, Stock }
 import ./listing { Entry, Listing, Wanted }
+import ./revisions
 import ./shortcut
 import ./state { State }
 
@@ -39,6 +40,7 @@ fn build(caller: SignedIn<Text>, request: Request, batch: Code) -> Response {
     built = Built { batch: planned, began, by: tx.user_id, at: tx.now }
     state.batches.remove(batch)
     state.built.insert(batch, built)
+    revisions.record_build(edit state, batch, planned, began)
     http.json_of(200, listing.entry(batch, built))
   })
 }

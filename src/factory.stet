@@ -72,6 +72,9 @@ pub data Batch is Json { module: Code, date: Date, quantity: BatchSize, customer
 // `began` has the ids of the changeovers that began with this batch.
 pub data Built is Json { batch: Batch, began: List<Text>, by: Text, at: Moment }
 
+// The first batch of a module's revision that was built for a customer (revisions.stet).
+pub data FirstBuilt { batch: Text, date: Date }
+
 // A delivery can be used by the batches of its own day. `final_purchase_for` or `new_purchase_for`
 // is the changeover that the service added it for. Such a purchase isn't placed until purchasing
 // says so. What an earlier release saved is read with the default, and so is placed.

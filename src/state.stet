@@ -8,11 +8,12 @@ import server/store
 import ./agreement
 import ./changeover { Change, Changeover, Status }
 import ./consent { Answer, Lot }
-import ./factory { Batch, Built, Code, Contract, Delivery, Module, Part, Terms }
+import ./factory { Batch, Built, Code, Contract, Delivery, FirstBuilt, Module, Part, Terms }
 import ./faithful
 import ./history
 import ./plan { Plan, Planned, Scheduled }
 import ./promises
+import ./revisions { account }
 import ./roles { Action, Role }
 import ./safety { Breach }
 import ./saved_promises
@@ -65,6 +66,9 @@ pub type State {
   pub changeovers: store.Table<Text, Changeover, store.InMemory, ChangeoverIndexes> = store.Table(),
   pub samples: store.Table<(Text, Text), Lot> = store.Table(),     // by changeover and customer
   pub answers: store.Table<(Text, Text), Answer> = store.Table(),  // the same
+  // The revision of a module that a changeover began, by module and changeover.
+  pub begun_revisions: store.Table<(Text, Text), Int> = store.Table(),
+  pub first_built: store.Table<(Text, Int), FirstBuilt> = store.Table(),  // by account and revision
 }
 
 pub State is store.Tables
@@ -202,6 +206,8 @@ pub fn State.breach_since(self, before: State) -> Breach? {
     answers,
     roles: _,
     built: _,
+    begun_revisions: _,
+    first_built: _,
   } = self
 
   is_unchanged = parts.all_changes(before.parts, (_, _, _) => false)
@@ -295,6 +301,8 @@ pub State is saved_state.Stored {
       samples,
       answers,
       built,
+      begun_revisions,
+      first_built,
     } = after
 
     roles_by_administrator =
@@ -348,6 +356,36 @@ pub State is saved_state.Stored {
     kept_built_as_planned =
       tx.keeps_rule("only the next batch is built, as planned and for good", built_as_planned)
     proved require kept_built_as_planned
+
+    revised_on_beginning = begun_revisions.all_changes(
+      before.begun_revisions,
+      ((_, id), was, _) => {
+        was is none
+          and before.changeovers.get(id)?.status == :approved
+          and changeovers.get(id)?.status == :begun
+      },
+    )
+
+    kept_revised_on_beginning = tx.keeps_rule(
+      "a revision is recorded as its changeover begins, and for good",
+      revised_on_beginning,
+    )
+    proved require kept_revised_on_beginning
+
+    firsts_are_own = first_built.all_changes(before.first_built, ((owner, _), was, now) => {
+      was is none
+        and now is some(first)
+        and not before.built.has(first.batch)
+        and built.get(first.batch)?.batch is some(batch)
+        and batch.date == first.date
+        and batch.customers.any(customer => account(batch.module, customer) == owner)
+    })
+
+    kept_firsts_are_own = tx.keeps_rule(
+      "a customer's first batch is recorded as it's built for them, and for good",
+      firsts_are_own,
+    )
+    proved require kept_firsts_are_own
 
     content_is_fixed = changeovers.all_changes(before.changeovers, (_, was, now) => {
       earlier = was else return true

@@ -294,6 +294,47 @@ test "only the next batch is built, as planned and for good" {
   expect broken_rule(before, "pat", state => state.built.remove("B0")) == rule
 }
 
+test "a revision is recorded as its changeover begins, and for good" {
+  rule = "a revision is recorded as its changeover begins, and for good"
+  key: (Text, Text) = ("TH", "swap")
+  var before = approved()
+  expect broken_rule(before, "pat", state => state.begun_revisions.put(key, 1)) == rule
+  expect broken_rule(before, "pat", state => build_and_record(edit state)) == ""
+  build_first(edit before)
+  expect broken_rule(before, "pat", state => state.begun_revisions.put(key, 1)) == rule
+  before.begun_revisions.put(key, 1)
+  expect broken_rule(before, "pat", state => state.begun_revisions.put(key, 2)) == rule
+  expect broken_rule(before, "pat", state => state.begun_revisions.remove(key)) == rule
+}
+
+fn build_and_record(edit state: State) {
+  build_first(edit state)
+  revisions.record_build(edit state, "B1", only_batch, ["swap"])
+}
+
+test "a customer's first batch is recorded as it's built for them, and for good" {
+  rule = "a customer's first batch is recorded as it's built for them, and for good"
+  key = (account("TH", "ACME"), 1)
+  first = FirstBuilt { batch: "B1", date: day(4) }
+  var before = approved()
+  expect broken_rule(before, "pat", state => state.first_built.put(key, first)) == rule
+  for (owner, row, refusal) in [
+    (key.0, first, ""),
+    (account("TH", "BOLT"), first, rule),
+    (account("PR", "ACME"), first, rule),
+    (key.0, FirstBuilt { ..first, date: day(5) }, rule),
+  ] {
+    expect broken_rule(before, "pat", state => {
+      build_first(edit state)
+      state.first_built.put((owner, 1), row)
+    }) == refusal
+  }
+
+  build_and_record(edit before)
+  expect broken_rule(before, "pat", state => state.first_built.put((key.0, 2), first)) == rule
+  expect broken_rule(before, "pat", state => state.first_built.remove(key)) == rule
+}
+
 fn add_proposals(edit state: State, count: Int) {
   for n in 0..count {
     state.changeovers.put("{n}", Changeover { ..swap, status: :proposed, proposal: unsigned() })
