@@ -5,6 +5,7 @@ import time { Date }
 import ./changeover { Changeover }
 import ./factory { Code }
 import ./plan { Planned }
+import ./revisions
 import ./state { State }
 
 pub data FirstChanged is Json { module: Code, batch: Text, date: Date, is_built: Bool }
@@ -21,17 +22,30 @@ pub fn Recipient.new(state: State, customer: Str) -> Recipient {
 pub fn Recipient.first_changed(
   self,
   state: State,
+  id: Str,
   row: Changeover,
   modules: [Code],
 ) -> List<FirstChanged> {
-  modules.filter_map(module => @first_in(state, row, module))
+  modules.filter_map(module => match row.status {
+    :approved => @first_from_start(state, row, module)
+    :begun => @first_since_begun(state, id, module)
+    :open | :proposed | :withdrawn => none
+  })
 }
 
-fn Recipient.first_in(self, state: State, row: Changeover, module: Code) -> FirstChanged? {
-  if row.status is not :approved { return none }
+fn Recipient.first_from_start(self, state: State, row: Changeover, module: Code) -> FirstChanged? {
   start = row.proposal?.choice.batch else panic("an approved changeover has a proposal")
   date = state.batches.get(start)?.date else panic("its batch is planned until it begins")
   @first_planned(module, it => (date, start[..]) <= (it.batch.date, it.code[..]))
+}
+
+// Every planned batch has the change by now, whatever its date. If an earlier release began it,
+// there's no revision, and no telling which batches have been built since.
+fn Recipient.first_since_begun(self, state: State, id: Str, module: Code) -> FirstChanged? {
+  revision = try state.begun_revisions.get((module, id))
+  first = revisions.first_built_since(state, revisions.account(module, @customer), revision)
+    else return @first_planned(module, _ => true)
+  FirstChanged { module, batch: first.batch, date: first.date, is_built: true }
 }
 
 fn Recipient.first_planned(self, module: Code, is_changed: fn(Planned) -> Bool) -> FirstChanged? {

@@ -1,6 +1,6 @@
-import server/scenarios
-import ./scenes { answer_body, approve, ok }
-import ./two_modules { entries, put_batch, with_approved }
+import server/scenarios { kill, start }
+import ./scenes { answer_body, approve, ok, swap_body }
+import ./two_modules { build, entries, put_batch, with_approved }
 
 with scenarios
 
@@ -49,5 +49,65 @@ test "a customer is shown only a batch that names them" {
     ok(put_batch(team, "P3", 60, ["ACME", "BOLT"]))
     expect entries(team.acme, id) == "P2 on day 0, T3 on day 30"
     expect entries(team.bolt, id) == "P3 on day 60, T2 on day -1"
+  })
+}
+
+test "an entry stays as it is once its batch is built, even over a restart" {
+  with_approved((team, id) => {
+    build(team, ["T1", "P1", "T2"])
+    expect team.acme.get("/notices/{id}").text_at("status") == "begun"
+    expect entries(team.acme, id) == "P2 on day 0, T2 on day -1 (built)"
+    build(team, ["P2"])
+    kill()
+    start([])
+    expect entries(team.acme, id) == "P2 on day 0 (built), T2 on day -1 (built)"
+  })
+}
+
+test "built batches go by the order that they were built in, whatever their dates" {
+  with_approved((team, id) => {
+    build(team, ["T1", "P1", "T2"])
+    ok(put_batch(team, "P0", -10))
+    ok(put_batch(team, "T0", -9))
+    expect entries(team.acme, id) == "P0 on day -10, T2 on day -1 (built)"
+    build(team, ["P0", "T0"])
+    expect entries(team.acme, id) == "P0 on day -10 (built), T2 on day -1 (built)"
+  })
+}
+
+// Has a changeover that follows `first`, and swaps NEW for NEWER in TH, approved at T3.
+fn approve_next(team: scenes.Team, first: Str) -> Text {
+  id = team.engineer.post("/changeovers", swap_body("TH", "NEW", "NEWER", [first])).text_at("id")
+  ok(team.acme.put("/notices/{id}/answer", answer_body(true, ["TH"])))
+  expect approve(team, id, "T3") == "approved"
+  id
+}
+
+test "each changeover of a module has its own first batch" {
+  with_approved((team, first) => {
+    build(team, ["T1", "P1", "T2"])
+    next = approve_next(team, first)
+    expect entries(team.acme, next) == "T3 on day 30"
+    expect entries(team.acme, first) == "P2 on day 0, T2 on day -1 (built)"
+
+    // BOLT gets both changes in one batch.
+    ok(put_batch(team, "T3", 0))
+    ok(put_batch(team, "T4", 0, ["BOLT"]))
+    build(team, ["P2", "T3", "T4"])
+    expect entries(team.acme, next) == "T3 on day 0 (built)"
+    expect entries(team.acme, first) == "P2 on day 0 (built), T2 on day -1 (built)"
+    for id in [first, next] { expect entries(team.bolt, id) == "T4 on day 0 (built)" }
+  })
+}
+
+test "a built entry leaves the notice with its module, and comes back with it" {
+  with_approved((team, id) => {
+    ok(put_batch(team, "T2", -1, ["BOLT"]))
+    build(team, ["T1", "P1", "T2"])
+    expect entries(team.acme, id) == "P2 on day 0, T3 on day 30"
+    ok(team.admin.put("/customers/BOLT", `{"modules":{"PR":"notice"}}`))
+    expect entries(team.bolt, id) == ""
+    ok(team.admin.put("/customers/BOLT", `{"modules":{"TH":"notice"}}`))
+    expect entries(team.bolt, id) == "T2 on day -1 (built)"
   })
 }

@@ -44,7 +44,7 @@ fn notice_for(state: State, recipient: Recipient, id: Str, found: Changeover) ->
     requires: try found.requirement_under(contract),
     samples_sent: state.samples.get((id, customer))?.code,
     answer: state.answers.get((id, customer)),
-    first_changed: recipient.first_changed(state, found, found.modules_under(contract)),
+    first_changed: recipient.first_changed(state, id, found, found.modules_under(contract)),
   }
 }
 

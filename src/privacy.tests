@@ -6,7 +6,7 @@ import server/two_worlds
 import ./scenes {
   Team, approve, batch_body, delivery_body, ok, open_factory, submit_swap, swap_body,
 }
-import ./two_modules { entries, put_batch }
+import ./two_modules { build, entries, put_batch }
 
 with scenarios
 
@@ -109,5 +109,20 @@ test "a customer can't tell that another has an earlier batch with the change" {
     })
 
     expect entries(team.bolt, id) == "P9 on day 90"
+  })
+}
+
+test "a customer can't tell that an earlier batch with the change was built for another" {
+  set_time_limit(5m)
+  two_worlds.run(scenes.with_server, worlds => {
+    (team, id) = two_modules.open_approved()
+    build(team, ["T1", "P1", "T2"])
+    _ = worlds.secretly(owner: team.acme, outsiders: [team.bolt], () => {
+      team.planner.post("/batches/P2/build", "")
+    })
+
+    ok(put_batch(team, "P0", -10, ["BOLT"]))
+    build(team, ["P0"])
+    expect entries(team.bolt, id) == "P0 on day -10 (built)"
   })
 }

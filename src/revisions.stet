@@ -30,3 +30,10 @@ pub fn record_build(edit state: State, code: Str, batch: Batch, began: [Text]) {
     }
   }
 }
+
+// The first batch that was built for an account at this revision or a later one.
+pub fn first_built_since(state: State, owner: Text, revision: Int) -> FirstBuilt? {
+  rows = state.first_built.all().under(owner).from((owner, revision)).limit(1).to_list()
+  (_, first) = try rows.first()
+  first
+}

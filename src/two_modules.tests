@@ -16,6 +16,10 @@ pub fn put_batch(team: Team, code: Str, on: Int, customers: [Str] = ["ACME"]) ->
   team.planner.put("/batches/{code}", batch.finish())
 }
 
+pub fn build(team: Team, codes: [Str]) {
+  for code in codes { ok(team.planner.post("/batches/{code}/build", "")) }
+}
+
 pub fn hire_team() -> Team {
   Team {
     admin: log_in("admin"),

@@ -5,10 +5,12 @@
 // - CORE's contract was then emptied.
 // Its people can't log in here, since tests hash passwords in another way.
 import json
+import time { Date }
 import server/saved_state
 import server/scenarios { TestClient, anonymous, kill, start, wait_for }
 import ./main
-import ./scenes { batch_body, hire, log_in, ok }
+import ./scenes { Team, batch_body, hire, log_in, ok }
+import ./two_modules { build, entries }
 
 with scenarios
 
@@ -124,5 +126,52 @@ test "the deliveries that an earlier release saved are placed, and outlast a reo
     expect planner.get("/orders").json_at("items") == "[]"
     ok(planner.post("/changeovers/{id}/reopen", ""))
     expect planner.get("/deliveries").body == saved.body
+  })
+}
+
+// These were saved by the release whose notices had no `first_changed`. They have the factory of
+// two_modules.tests, with its changeover approved at T2. In the second, T1, P1 and T2 are built.
+const old_approved: [(Str, [u8])] = embed "old_approved/"
+const old_begun: [(Str, [u8])] = embed "old_begun/"
+const saved_on = Date { year: 2027, month: 1, day: 9 }
+
+fn with_old_notice(files: [(Str, [u8])], scene: fn(Team, Str)) {
+  scenarios.run(main.main, settings: scenes.settings, files: files, () => {
+    for other in ["BOLT", "CORE"] {
+      ok(log_in("admin").put("/customers/{other}", `{"modules":{}}`))
+    }
+
+    team = two_modules.hire_team()
+    scene(team, team.acme.get("/notices").text_at("items.0.id"))
+  })
+}
+
+test "a changeover that an earlier release approved shows its first changed batches" {
+  with_old_notice(old_approved, (team, id) => {
+    expect entries(team.acme, id, saved_on) == "P2 on day 0, T2 on day -1"
+    build(team, ["T1", "P1", "T2"])
+    expect team.acme.get("/notices/{id}").text_at("status") == "begun"
+    expect entries(team.acme, id, saved_on) == "P2 on day 0, T2 on day -1 (built)"
+    build(team, ["P2"])
+    kill()
+    start([])
+    expect entries(team.acme, id, saved_on) == "P2 on day 0 (built), T2 on day -1 (built)"
+  })
+}
+
+test "a changeover that an earlier release began never shows any, though a later one does" {
+  with_old_notice(old_begun, (team, id) => {
+    expect team.acme.get("/notices/{id}").text_at("status") == "begun"
+    expect entries(team.acme, id) == ""
+    build(team, ["P2"])
+    expect entries(team.acme, id) == ""
+
+    swap = scenes.swap_body("TH", "NEW", "NEWER", [id])
+    next = team.engineer.post("/changeovers", swap).text_at("id")
+    ok(team.acme.put("/notices/{next}/answer", scenes.answer_body(true, ["TH"])))
+    expect scenes.approve(team, next, "T3") == "approved"
+    build(team, ["T3"])
+    expect entries(team.acme, next, saved_on) == "T3 on day 30 (built)"
+    expect entries(team.acme, id) == ""
   })
 }

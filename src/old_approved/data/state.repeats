@@ -1,0 +1,1 @@
+¼‰ëx ®8–ø•MÛc W>žTšT~À¨±Ø¥Mi
