@@ -5,13 +5,14 @@ import format { Flat }
 import json { Json }
 import random
 import time { Date }
-import server/scenarios { Reply, wait }
+import server/scenarios { Reply, TestClient, wait }
 import ./changeover { Change, Fitting }
 import ./examples { day }
 import ./factory { Batch, Code, Delivery, Requirement, Units }
+import ./first_changed { FirstChanged }
 import ./scenes { Team, in_factory, ok, sign }
 import ./year_plan
-import ./world { Harm, Said, Submitted, Supplier, World }
+import ./world { Harm, Made, Said, Submitted, Supplier, World }
 
 const parts: List<Code> = ["OLD", "NEW", "CHIP"]
 const modules: List<Code> = ["M", "N"]
@@ -24,6 +25,7 @@ data Run {
   rng: random.Rng,
   buys_new_parts: Bool,
   world: World = World {},
+  built: List<Made> = [],
   seen: Map<Text, Int> = Map(),
 }
 
@@ -84,7 +86,7 @@ fn Run.cancel_batch(edit self) {
 fn Run.build(edit self, on: Int = today) {
   code = @world.in_order()[0]
   var wanted = copy @world
-  wanted.build(code)
+  made = wanted.make(code)
   reply = @team.planner.post("/batches/{code}/build", "")
   if @world.batches[code].date > day(on) {
     expect reply.text_at("error") == "too_early"
@@ -94,6 +96,7 @@ fn Run.build(edit self, on: Int = today) {
     if reply.int_at("began.size") > 0 { @seen.increment("begun") }
     expect wanted.harm() is none
     @settle(reply, wanted)
+    @built.push(made)
   }
 }
 
@@ -220,6 +223,14 @@ fn Run.send_lot(edit self, id: Str, customer: Str) {
   @settle(reply, wanted)
 }
 
+fn Run.person_at(self, customer: Str) -> TestClient {
+  match customer {
+    "ACME" => @team.acme
+    "BOLT" => @team.bolt
+    else => @team.core
+  }
+}
+
 data SentAnswer is Json { agrees: Bool, modules: List<Text>, samples: Text?, from: Date? }
 
 fn Run.answer(edit self, id: Str, customer: Str) {
@@ -239,13 +250,7 @@ fn Run.answer(edit self, id: Str, customer: Str) {
     from: said.from,
   }
 
-  person = match customer {
-    "ACME" => @team.acme
-    "BOLT" => @team.bolt
-    else => @team.core
-  }
-
-  reply = person.put("/notices/{id}/answer", json.encode(sent))
+  reply = @person_at(customer).put("/notices/{id}/answer", json.encode(sent))
   if shown.is_empty() {
     expect reply.status() == 404
   } else if said.agrees
@@ -435,6 +440,24 @@ fn Run.audit_orders(edit self) {
   }
 }
 
+data SeenNotice is Json { id: Text, first_changed: List<FirstChanged> }
+
+fn Run.audit_notices(edit self, customer: Str) {
+  made = @built + @world.still_to_make()
+  reply = @person_at(customer).get("/notices")
+  for notice in json.decode<List<SeenNotice>>(reply.json_at("items")) {
+    shown = modules.filter(module => @shown(notice.id, customer).has(module))
+    expect notice.first_changed
+      == shown.filter_map(module => @world.first_changed(made, notice.id, customer, module))
+    for entry in notice.first_changed {
+      @seen.increment(if entry.is_built { "built entry" } else { "planned entry" })
+      first =
+        made.first_where(it => it.batch.module == entry.module and it.changeovers.has(notice.id))
+      if first?.code != entry.batch { @seen.increment("another's batch came first") }
+    }
+  }
+}
+
 // Builds what it can on the last day before any final purchase could have been due.
 fn Run.finish(edit self) {
   wait(24h * 9)
@@ -442,6 +465,8 @@ fn Run.finish(edit self) {
     @build(on: today + 9)
     @audit_instructions()
   }
+
+  for customer in customers { @audit_notices(customer) }
 }
 
 fn Run.set_up(edit self) {
@@ -476,6 +501,7 @@ fn run_factories(count: Int, buys_new_parts: Bool) -> Map<Text, Int> {
         run.audit()
         run.audit_instructions()
         run.audit_orders()
+        run.audit_notices(customers[number % customers.size])
       }
 
       run.finish()
@@ -500,6 +526,9 @@ test "a request is refused exactly when it would break a promise, with everythin
     "begun with a purchase",
     "approved by an answer",
     "several changes in play",
+    "built entry",
+    "planned entry",
+    "another's batch came first",
   ] {
     expect (seen.get(event) else 0) >= 10
   }

@@ -5,6 +5,7 @@ import time { Date }
 import ./changeover { Change }
 import ./examples { day, swap }
 import ./factory { Batch, Code, Delivery, Requirement, Units }
+import ./first_changed { FirstChanged }
 
 pub data Said { agrees: Bool, samples: Text?, from: Date?, modules: List<Text> }
 pub type Stage = undecided | approved(Text) | begun  // An approved one has its first batch.
@@ -224,6 +225,42 @@ pub fn World.still_to_arrive(self, id: Str) -> List<Text> {
   })
 
   codes.sorted().sorted_by(code => @deliveries[code].date)
+}
+
+// `changeovers` has the ids of those that have begun by the time that the batch is made.
+pub data Made { code: Text, batch: Batch, changeovers: List<Text> }
+
+pub fn World.make(edit self, code: Str) -> Made {
+  batch = copy @batches[code]
+  @build(code)
+  Made {
+    code,
+    batch,
+    changeovers: @changeovers.keys().filter(id => @changeovers[id].stage is :begun),
+  }
+}
+
+// The planned batches as they'd be made.
+pub fn World.still_to_make(self) -> List<Made> {
+  var future = copy self, made = List<Made>()
+  for code in @in_order() { made.push(future.make(code)) }
+  made
+}
+
+// The entry for a module in a customer's notice. `made` has the built batches in the order that
+// they were built, and then the planned ones.
+pub fn World.first_changed(
+  self,
+  made: [Made],
+  id: Str,
+  customer: Str,
+  module: Code,
+) -> FirstChanged? {
+  Made { code, batch, .. } = try made.first_where(it => {
+    it.batch.module == module and it.batch.customers.has(customer) and it.changeovers.has(id)
+  })
+
+  FirstChanged { module, batch: code, date: batch.date, is_built: not @batches.has(code) }
 }
 
 test "the model notices each kind of harm" {
