@@ -7,6 +7,8 @@ import ./comparison { Choice }
 import ./consent { Answer }
 import ./examples { day, signed, swap }
 import ./factory { Batch, Code }
+import ./first_changed { Recipient }
+import ./revisions
 import ./state { State }
 
 fn codes(prefix: Str, count: Size) -> List<Code> {
@@ -167,5 +169,26 @@ test "500 changeovers begin at once in time, in a plan where no two batches shar
 
   expect tasks.isolated(limits: tasks.Limits { cpu: :total(1s) }, () => {
     after.breach_since(before) is none
+  })
+}
+
+// This is the longest search: no planned batch is of a changed module, and the customer's only
+// built one came after every changeover.
+test "a page's first changed batches are found in time, with the changeovers at their quota" {
+  set_time_limit(8m)
+  var state = factory_after(20_000)
+  batch = state.batches.get("B0") else panic("it's planned")
+  for n in 0..2_000 { state.batches.put("B{n}", Batch { ..batch, module: "M99" }) }
+  for n in 0..20_000 {
+    revisions.record_build(edit state, "H{n}", Batch { ..batch, customers: ["C01"] }, ["{n}"])
+  }
+
+  revisions.record_build(edit state, "last", batch, [])
+  row = state.changeovers.get("0") else panic("it has begun")
+  expect tasks.isolated(limits: tasks.Limits { cpu: :total(2s) }, () => {
+    (recipient, modules) = (Recipient(state, "C00"), codes("M", 50))
+    List.filled_by(200, n => "{n}").all(id => {
+      recipient.first_changed(state, id, row, modules).map(entry => copy entry.batch) == ["last"]
+    })
   })
 }

@@ -1,7 +1,8 @@
 // Begins many changeovers in a family of 50 modules, each signed for by 20 customers. Then it plans
-// as many batches for those customers, and prints how long the heaviest edits take.
+// as many batches for those customers, and prints how long the heaviest requests take.
 // slow/long_history.stet runs a longer history.
 import json
+import web
 import ./driver { Team, call, day, timed }
 
 fn modules() -> List<Text> { List.filled_by(50, n => "M{n}") }
@@ -34,8 +35,7 @@ fn family_swap(old_part: Str, new_part: Str) -> Text {
 }
 
 // Each begins with a batch for a customer who needn't sign, and the others sign afterward.
-fn add_history(team: Team, count: Int) {
-  people = customers().map(customer => team.representative(customer))
+fn add_history(team: Team, people: [web.Client], count: Int) {
   put_contract(team, "SHOP", "notice")
   yes = json.object().put("agrees", true).put("modules", modules()).finish()
   for number in 0..count {
@@ -44,6 +44,27 @@ fn add_history(team: Team, count: Int) {
     id = team.approve(swap)
     _ = call(team.planner, "POST", "/batches/H{number}/build", "")
     for person in people { _ = call(person, "PUT", "/notices/{id}/answer", yes) }
+  }
+}
+
+// Each notice has an entry for every module, and M0's is the built batch B0. The store ends a page
+// of such large notices well before its limit.
+fn read_notices(person: web.Client, count: Int) {
+  var from = "", seen = 0
+  while seen < count {
+    page = driver.get(person, "/notices?limit=200&from={from}")
+    for notice in page.at("items").items() {
+      entries = notice.at("first_changed").items().list()
+      if not (entries.size == 50
+          and entries[0].at("batch").text() == "B0"
+          and entries[0].at("is_built").bool()) {
+        panic("a notice has the wrong first batches")
+      }
+
+      seen += 1
+    }
+
+    if seen < count { from = page.at("next").text() }
   }
 }
 
@@ -62,7 +83,8 @@ pub fn run(count: Int) {
   }
 
   for customer in customers() { put_contract(team, customer, "signature") }
-  add_history(team, count)
+  people = customers().map(customer => team.representative(customer))
+  add_history(team, people, count)
   timed("plan {count} batches", () => {
     for number in 0..count {
       put_batch(team, "B{number}", "M{number % 50}", day(2 + number / 5), customers())
@@ -81,5 +103,11 @@ pub fn run(count: Int) {
     _ = call(team.quality, "PUT", "/changeovers/{latest}/samples/C0", `{"lot":"L1"}`)
   })
 
+  put_batch(team, "B0", "M0", day(-1), customers())
+  timed("build everyone's first batch with all of those changes", () => {
+    _ = call(team.planner, "POST", "/batches/B0/build", "")
+  })
+
+  timed("read {count} notices", () => read_notices(people[0], count))
   driver.stop(server)
 }
