@@ -4,6 +4,7 @@ import error
 import json { Json }
 import server/http { Request, Response, SignedIn }
 import server/saved_state { Tx }
+import ./factory { Code }
 import ./roles { Action }
 import ./safety { Breach }
 import ./state { database, State }
@@ -53,7 +54,7 @@ pub fn write_as_purchasing(
 pub fn read_as_customer<T: Copy + Owned>(
   request: Request,
   caller: SignedIn<Text>,
-  view: pure fn(State, Str) -> T fails error.Error,
+  view: pure fn(State, Code) -> T fails error.Error,
 ) -> T {
   database.read(request, state => view(state, state.customer_of(caller.id) else fail not_allowed()))
 }
@@ -61,7 +62,7 @@ pub fn read_as_customer<T: Copy + Owned>(
 pub fn write_as_customer(
   request: Request,
   caller: SignedIn<Text>,
-  change: fn(edit State, edit Tx, Str) -> Response fails error.Error,
+  change: fn(edit State, edit Tx, Code) -> Response fails error.Error,
 ) -> Response {
   database.write(request, caller, (state, tx) => {
     customer = state.customer_of(tx.user_id) else fail not_allowed()

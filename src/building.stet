@@ -58,6 +58,12 @@ fn begin_changeovers(edit state: State, batch: Str) -> List<Text> {
     }
   }
 
+  claim every id: Text {
+    result.has(id)
+      == ((old state).changeovers.row(id)?.status == :approved
+        and state.changeovers.row(id)?.status == :begun)
+  }
+
   starting = state.with_status(:approved).filter(((_, row)) => row.proposal?.choice.batch == batch)
   for done, (id, row) in starting {
     invariant every other: Text {
@@ -96,6 +102,9 @@ fn make_changes(edit state: State, changes: [Change]) {
 
 fn use_parts(edit state: State, batch: Batch) {
   claim shortcut.is_edit_of(state, old state)
+  claim every code: Text {
+    if (old state).parts.row(code) is not none { state.parts.row(code) is not none }
+  }
 
   design = state.modules.get(batch.module) else panic("a module is never removed")
   for code, per_module in design.parts {

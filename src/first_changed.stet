@@ -4,6 +4,7 @@ import json { Json }
 import time { Date }
 import ./changeover { Changeover }
 import ./factory { Code }
+import ./first_promises as promised
 import ./plan { Planned }
 import ./revisions
 import ./state { State }
@@ -11,10 +12,27 @@ import ./state { State }
 pub data FirstChanged is Json { module: Code, batch: Text, date: Date, is_built: Bool }
 
 // `planned` has the customer's planned batches, in the order of production.
-pub data Recipient { customer: Text, planned: List<Planned> }
+pub data Recipient { customer: Code, planned: List<Planned> }
+
+// Whether `planned` has just what it should.
+pub spec fn Recipient.is_from(self, state: State) -> Bool {
+  (every it in @planned {
+    identical(state.batches.row(it.code), some(it.batch))
+      and any named in it.batch.customers { named == @customer }
+  })
+    and (every code: Text {
+      if state.batches.row(code) is some(batch)
+          and any named in batch.customers { named == @customer } {
+        any it in @planned { it.code == code }
+      }
+    })
+    and @planned.strictly_sorted((a, b) => (a.batch.date, a.code) < (b.batch.date, b.code))
+}
 
 // Gathering their batches once saves a search of the whole plan for each notice in a page.
-pub fn Recipient.new(state: State, customer: Str) -> Recipient {
+pub fn Recipient.new(state: State, customer: Code) -> Recipient {
+  claim result.customer == customer and result.is_from(state)
+
   planned = state.planned_batches().filter(it => it.batch.customers.any(named => named == customer))
   Recipient { customer, planned }
 }
@@ -26,11 +44,55 @@ pub fn Recipient.first_changed(
   row: Changeover,
   modules: [Code],
 ) -> List<FirstChanged> {
-  modules.filter_map(module => match row.status {
+  claim if @is_from(state) and identical(state.changeovers.row(id), some(row)) {
+    @has_firsts(result, state, id, modules)
+  }
+
+  var entries = List<FirstChanged>()
+  for done, module in modules {
+    invariant if @is_from(state) and identical(state.changeovers.row(id), some(row)) {
+      @has_firsts(entries, state, id, modules[..done])
+    }
+
+    if @first_in(state, id, row, module) is some(entry) { entries.push(entry) }
+  }
+
+  entries
+}
+
+spec fn Recipient.has_firsts(
+  self,
+  entries: [FirstChanged],
+  state: State,
+  id: Str,
+  modules: [Code],
+) -> Bool {
+  (every entry in entries {
+    modules.has(entry.module) and promised.is_first(entry, state, id, @customer)
+  })
+    and (every module in modules {
+      if promised.has_any(state, id, module, @customer) {
+        any entry in entries { entry.module == module }
+      }
+    })
+    and if modules.strictly_sorted((a, b) => a < b) {
+      entries.strictly_sorted((a, b) => a.module < b.module)
+    }
+}
+
+fn Recipient.first_in(self, state: State, id: Str, row: Changeover, module: Code) -> FirstChanged? {
+  claim if @is_from(state) and identical(state.changeovers.row(id), some(row)) {
+    match result {
+      some(entry) => entry.module == module and promised.is_first(entry, state, id, @customer)
+      none => not promised.has_any(state, id, module, @customer)
+    }
+  }
+
+  match row.status {
     :approved => @first_from_start(state, row, module)
     :begun => @first_since_begun(state, id, module)
     :open | :proposed | :withdrawn => none
-  })
+  }
 }
 
 fn Recipient.first_from_start(self, state: State, row: Changeover, module: Code) -> FirstChanged? {

@@ -10,6 +10,7 @@ import ./changeover { Change, Changeover, Status }
 import ./consent { Answer, Lot }
 import ./factory { Code, Requirement }
 import ./first_changed { FirstChanged, Recipient }
+import ./first_promises
 import ./listing { Listing, Wanted }
 import ./state { State }
 
@@ -34,6 +35,12 @@ pub data Notice is Json {
 
 // Returns none if the changeover doesn't affect this customer.
 fn notice_for(state: State, recipient: Recipient, id: Str, found: Changeover) -> Notice? {
+  claim if result is some(notice)
+      and recipient.is_from(state)
+      and identical(state.changeovers.row(id), some(found)) {
+    first_promises.are_shown(notice.first_changed, state, id, recipient.customer)
+  }
+
   customer = recipient.customer
   contract = try state.contracts.get(customer)
   Notice {
@@ -49,7 +56,11 @@ fn notice_for(state: State, recipient: Recipient, id: Str, found: Changeover) ->
 }
 
 // A changeover that doesn't affect the customer gets 404, as if it didn't exist.
-pub fn find_notice(state: State, customer: Str, id: Str) -> Notice {
+pub fn find_notice(state: State, customer: Code, id: Str) -> Notice {
+  claim if succeeds {
+    first_promises.are_shown(result.first_changed, state, id, customer)
+  }
+
   found = error.found(state.changeovers.get(id))
   error.found(notice_for(state, Recipient(state, customer), id, found))
 }

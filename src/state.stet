@@ -18,6 +18,7 @@ import ./roles { Action, Role }
 import ./safety { Breach }
 import ./saved_promises
 import ./shortcut
+import ./tracing
 
 pub data BatchIndexes { production_order: store.Index<(Date, Text)> }
 
@@ -96,8 +97,8 @@ pub spec fn State.has_same_placed(self, before: State) -> Bool {
 }
 
 // The customer that a member speaks for, if any.
-pub fn State.customer_of(self, member_id: Str) -> Text? {
-  if @roles.get(member_id) is some(:customer(customer)) { "{customer}" } else { none }
+pub fn State.customer_of(self, member_id: Str) -> Code? {
+  if @roles.get(member_id) is some(:customer(customer)) { customer } else { none }
 }
 
 pub fn State.terms_of(self, part: Str) -> Terms {
@@ -386,6 +387,12 @@ pub State is saved_state.Stored {
       firsts_are_own,
     )
     proved require kept_firsts_are_own
+
+    // Nor is anything left out of those two tables, so they tell which batch was really first.
+    if not tx.skips_proof {
+      proved require tracing.records_revisions(before, after)
+      proved require tracing.records_batches(before, after)
+    }
 
     content_is_fixed = changeovers.all_changes(before.changeovers, (_, was, now) => {
       earlier = was else return true
