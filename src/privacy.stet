@@ -79,7 +79,6 @@ proof fn has_entries(
   claim every entry in shown { twins.has(entry) }
 
   prove every entry in shown { twins.has(entry) } by {
-    prove promised.has_any(other, id, entry.module, customer)
     prove every twin in twins {
       if twin.module == entry.module { twin == entry }
     } by {
