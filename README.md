@@ -54,6 +54,7 @@ call $bea POST /changeovers/$id/signatures '{"proposal":"'$proposal'"}'
 call $quinn POST /changeovers/$id/signatures '{"proposal":"'$proposal'"}'
 call $quinn PUT /changeovers/$id/samples/ACME '{"lot":"S-1"}'
 call $acme PUT /notices/$id/answer '{"agrees":true,"modules":["TH-1"],"samples":"S-1"}'
+call $acme GET /notices/$id               # Their first changed batch is B3.
 call $pat GET /instructions               # Start with B3, and buy 40 more SHT30.
 call $bea GET /orders                     # That order has still to be placed.
 ```
@@ -100,6 +101,13 @@ recorded for that customer. Otherwise they're awaited, and a changed batch is re
 shown as they gave it. A lot is refused with `breaks_changeover` if a planned batch with the
 approved or begun change would lose its consent. Recording the current lot again changes nothing.
 
+A notice's `first_changed` tells the customer which batches to inspect, and is in the reply to an
+answer too. It's empty unless the changeover is approved or has begun. It has an entry for each
+module in the notice, by module code: the first batch **that names this customer** and has the
+change, as `module`, `batch`, `date` and `is_built`. A module with no such batch has no entry. Built
+batches come first, in the order that they were built, and then planned ones in the order of
+production. So an entry follows the plan until its batch is built, and then stays as it is.
+
 Each approved changeover has an instruction, whose `status` is `"approved"`. Once it's `"begun"`, it
 stays listed until every final purchase made for it has been received or cancelled, with the built
 batch's `batch` and `date`, and an empty `first_batches`. The begun ones come first, by date and
@@ -138,6 +146,10 @@ edit is then checked as usual, and a refusal saves nothing. No new signatures ar
 proposal stays as it was signed.
 
 ## Upgrading
+**For a changeover that an earlier release had already begun, `first_changed` is always empty.**
+Those releases didn't record the order of building, so its customers still have to ask the planner.
+One that was only approved shows its batches as usual.
+
 **Every delivery that an earlier release saved counts as placed,** final purchases too. The old data
 can't tell which were really ordered, so purchasing should check those once.
 
@@ -232,11 +244,25 @@ leave the placed deliveries alone. **Only tested:** the stock that it's given, w
 replaced or kept, whom they're for, and which ones a reopening removes. The random model predicts
 every delivery. What happens when the deliveries have no room is in test/many_orders.stet.
 
+### First changed batches
+**Proved** (src/first_promises.stet) of the notice that's found by its id, as it is for an answer:
+- An entry's batch is of that module, names that customer, has that date, and has the change. A
+  planned batch has it if the changeover has begun, or is approved to start no later. A built one
+  has it if the changeover had begun by the time that it was built, or began with it.
+- No earlier batch of theirs in that module has the change. A built entry is the first that was
+  built for them, whatever any route does afterward.
+- Each module in the notice that has such a batch has one entry, in order, unless an earlier release
+  began the changeover. There are no other entries.
+
+**Only tested:** the entries in `GET /notices`, which come from the same function. The random model
+predicts each of them.
+
 ### What a customer can learn
 **Proved** (src/privacy.stet): one notice, or the refusal to show it, depends only on the customer's
-own contract, samples and answer, and on the changeover's title, status and changes to their
-modules. The approval that an answer sets off returns no error, and alters nothing in that notice
-but the status. **The status does depend on the maker's stock and on other customers,** which is
+own contract, samples and answer, on which of their own batches have the change and when, and on the
+changeover's title, status and changes to their modules. The approval that an answer sets off
+returns no error, and alters only the deliveries and that changeover's status, which then fills in
+`first_changed`. **The status does depend on the maker's stock and on other customers,** which is
 the one exception to the rule on privacy.
 
 **Only tested:** the list of notices, the whole reply to an answer, and the other routes. Scenes are
@@ -250,14 +276,13 @@ to be sent the same bytes in both. Nothing checks how long a reply takes.
   several changeovers change at random.
 - That the routes pass the proved code the real caller and date, and send what it returns.
 - When a proposal goes stale, and who may use each route.
-- The upgrade, on data that three earlier releases saved. Filling in `modules` is tried with
-  crashes.
+- The upgrade, on data that four earlier releases saved. Filling in `modules` is tried with crashes.
 - Races, crashes at the last signature and as a batch is added, and a search of 80,000 requests for
   one that gets a 500.
 
 With the plan at its quotas (slow/largest.stet), an edit or a comparison took about 0.2 s.
-After 2,000 changeovers that 20 customers signed (slow/long_history.stet), an edit took up to 0.2 s.
-The gate runs that script with 400 (test/long_history.stet).
+After 2,000 changeovers that 20 customers signed (slow/long_history.stet), an edit took up to 0.2 s,
+and reading all of a customer's notices 0.5 s. The gate runs it with 400 (test/long_history.stet).
 With 700 instructions that each show 700 purchases (test/many_purchases.stet), the list is 75 MB.
 With 50 new parts that are bought daily for 2,000 days (test/many_orders.stet), a comparison took
 0.5 s, and replacing 5,000 orders 0.1 s. One such start is 10 MB, so ask for few with `limit`.
