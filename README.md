@@ -10,8 +10,8 @@ where each can begin.
 3. A start is proposed. Purchasing and quality sign it, and each customer who would get a changed
    batch gives the consent that their contract requires. The last of those approves it.
 4. The planner gets the batch and the final purchase, and purchasing gets a list of orders to place.
-   From then on, the orders of new parts follow the plan, and an edit that would break the
-   changeover is refused. When its batch is built, the module's parts change for good.
+   Until that batch is built, the orders of new parts follow the plan, and an edit that would break
+   the changeover is refused. When it's built, the module's parts change for good.
 
 ## Running it
 
@@ -176,29 +176,32 @@ which saves nothing.
   sent, unless an earlier release recorded that lot.
 - Each approved changeover starts with a batch that it changes, no earlier than what it depends on,
   and leaves its modules with 0 to 1,000 of each part that it removes or adds.
-- None of those parts is projected below zero. A projection is the stock, plus the deliveries so
-  far, less what the batches so far use. This ends once the changeover's first batch is built.
+- None of those parts is projected below zero, until the changeover's first batch is built.
 
-**Proved:** the promises, as src/saved_promises.stet states them, hold of an empty store. While they
-hold, the check refuses a change exactly when it would break one. That covers gathering the plan
-from the tables, and skipping what the change can't have broken. Data from an earlier release is
-taken to keep them, and isn't checked as a whole.
+A projection is the stock, plus the deliveries so far, less what the batches so far use. **Every
+delivery counts, even one that's overdue, or that was never placed and is now too late to order.**
+That goes for the comparison of starts too.
+
+**Proved** (src/saved_promises.stet): a new store keeps these promises, and the check refuses a
+change exactly when it would break one. Data from an earlier release is assumed to keep them.
 
 ### Other rules on saved data
 **Proved for every route** and for the upgrade, and checked at each save as well:
 - Only an administrator gives roles or records contracts. No part, module or customer is removed.
 - A signature is put there by someone in that department, and doesn't carry over to another
   proposal. The changes and dependencies that were submitted are never edited.
-- Only a customer's own people answer for it, apart from the upgrade's filling in of `modules`. An
-  answer covers just the changed modules in their contract, and approves only the lot last sent.
-  Both go by the moment that it arrives. No lot that's recorded now passes for an earlier release's.
+- Only a customer's own people answer for it, though the upgrade fills in an old answer's `modules`.
+- An answer covers just the changed modules that are in the contract when it arrives, and can name
+  only the lot that was last sent. The exception for an earlier release's lots never applies to a
+  lot that's recorded now.
 - A module's parts change only as a changeover begins, and by just its changes. A changeover begins
   only once it's approved and its batch is built, and for good. Only the next batch is built.
 - Only someone in purchasing places an order, or changes or removes a placed one.
 
-**Proved** of the function that turns a request into an answer: it covers just the modules that the
-customer named. It's accepted exactly when those are the notice's, the changeover isn't withdrawn,
-and the samples are in order. That the route saves that answer is only tested.
+**Proved** of the check of an answer against its notice: the answer covers just the modules that the
+customer named. It passes exactly when those are the notice's, the changeover isn't withdrawn, and
+it names the right lot, if it names one or needs to. It's still refused if it takes away consent
+that a planned batch relies on. That the route saves it is only tested.
 
 **Checked at run time:** the quotas, and that an approved changeover has both signatures, by two
 different people. So is each purchase that the service adds: it's in whole packs, it can still be
@@ -216,18 +219,17 @@ ordered in time, and a planned batch would be short without it.
   leave no batch short, and they come by date and then by part.
 - A removed or added part that runs short gets a final purchase if one can be made, or new purchases
   if it may have them and they can be made. Otherwise the shortage is reported, with its first batch
-  and its full depth, and nothing is bought. Other parts aren't looked at. Two things here aren't
-  proved. That a new part that's short by over a billion, in whole packs, is still bought if each
-  purchase is small enough is only tested. That the new purchases can be made whenever no shortage
-  is reported is checked on every call.
-- Scrap is just what's left of an old part that no planned module goes on using, with what's still
-  to arrive or be bought. Each cost and value is the quantity times the unit cost, and the totals
-  are the sums for the final purchases and for the scrap.
+  and its full depth, and nothing is bought. Other parts aren't looked at.
+- Scrap is what's left of an old part, with what's still to arrive or be bought. **None of it counts
+  as scrap if a module that keeps the part has a planned batch, however small.**
+- Each cost and value is the quantity times the unit cost, and the totals are their sums.
 - The ranking has each batch of a changed module once, in the order that NOTES.md gives. The best
   start is possible, no possible one scraps less, and there's none only if none is possible.
 
-Which starts are possible also depends on `refused_by`, `must_follow` and `misfits`. Those and
-`awaits` are only tested, against the proved check.
+**Checked on every call:** a new part's purchases can really be made, if no shortage of it is shown.
+
+**Only tested:** `refused_by`, `must_follow` and `misfits`, which also decide whether a start is
+possible, and `awaits`. So is buying a new part that's short by over a billion, in several orders.
 
 ### Instructions
 **Proved:** the list has every approved changeover, every begun one with a final purchase of its own
@@ -248,7 +250,8 @@ every delivery. What happens when the deliveries have no room is in test/many_or
 **Proved** (src/first_promises.stet) of the notice that's found by its id, as it is for an answer:
 - An entry's batch is of that module, names that customer, has that date, and has the change. A
   planned batch has it if the changeover has begun, or is approved to start no later. A built one
-  has it if the changeover had begun by the time that it was built, or began with it.
+  has it if the changeover had begun by the time that it was built, or began with it. **It counts
+  even if a later changeover has replaced or undone the change,** so it may not have the new part.
 - No earlier batch of theirs in that module has the change. A built entry is the first that was
   built for them, whatever any route does afterward.
 - Each module in the notice that has such a batch has one entry, in order, unless an earlier release
@@ -260,14 +263,17 @@ predicts each of them.
 ### What a customer can learn
 **Proved** (src/privacy.stet): one notice, or the refusal to show it, depends only on the customer's
 own contract, samples and answer, on which of their own batches have the change and when, and on the
-changeover's title, status and changes to their modules. The approval that an answer sets off
-returns no error, and alters only the deliveries and that changeover's status, which then fills in
-`first_changed`. **The status does depend on the maker's stock and on other customers,** which is
-the one exception to the rule on privacy.
+changeover's title, status and changes to their modules. If an answer completes an approval, that
+step returns no error, and alters nothing in that changeover but its status.
 
-**Only tested:** the list of notices, the whole reply to an answer, and the other routes. Scenes are
-played in two worlds that differ in stock, costs or another customer's business, and a customer has
-to be sent the same bytes in both. Nothing checks how long a reply takes.
+**The status does depend on the maker's stock and on other customers,** which is the one exception
+to the rule on privacy. The title is shown as the engineer wrote it, so keep others' business out of
+it.
+
+**Only tested:** the list of notices, the whole reply to an answer, that an answer leaves other
+changeovers alone, and the other routes. Scenes are played in two worlds that differ in stock, costs
+or another customer's business, and a customer has to be sent the same bytes in both. Nothing checks
+how long a reply takes.
 
 ### Only tested
 - That a valid request is accepted and saves what was sent, that building does make a changeover's
@@ -281,6 +287,7 @@ to be sent the same bytes in both. Nothing checks how long a reply takes.
   one that gets a 500.
 
 With the plan at its quotas (slow/largest.stet), an edit or a comparison took about 0.2 s.
+If all 500 changes are in every batch, and 20 customers have to sign each, an edit took 1.4 s.
 After 2,000 changeovers that 20 customers signed (slow/long_history.stet), an edit took up to 0.2 s,
 and reading all of a customer's notices 0.5 s. The gate runs it with 400 (test/long_history.stet).
 With 700 instructions that each show 700 purchases (test/many_purchases.stet), the list is 75 MB.
