@@ -29,6 +29,7 @@
 11. A batch that a notice shows really has that change.
 12. A customer never gets the change in an earlier batch of that module than the one that their
     notice shows.
+13. No edit of the factory's data is accepted with a field that the service ignores.
 
 ## Other rules
 - After an approval, an edit that would break one of rules 1 to 3 is refused, even if it reports a

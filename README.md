@@ -67,18 +67,20 @@ administrator may use every GET but those marked. Lists take `limit`, and a page
 |-|-|-|
 | `POST /join`, `/login` | anyone | `name`, `password` |
 | `POST /logout`, `/password` | any member | for the second, `old_password`, `new_password` |
-| `GET /people`, `PUT DELETE /people/:id/role` | administrator | `role`: `"engineer"`, `"planner"`, `"purchasing"`, `"quality"` or `{"customer": code}` |
+| `GET /people`, `PUT DELETE /people/:id/role` | administrator | for `PUT`, `role`: `"engineer"`, `"planner"`, `"purchasing"`, `"quality"` or `{"customer": code}` |
 | `PUT /customers/:code` | administrator | `modules`: each to `"notice"`, `"signature"` or `"samples"` |
 | `PUT /parts/:code` | purchasing | `unit_cost`, `lead_days`, `pack_size?`, `last_order_date?`, `cover_days?` |
 | `PUT /parts/:code/stock` | purchasing | `stock` |
-| `PUT DELETE /deliveries/:code`, `POST …/receive` | purchasing | `part`, `date`, `quantity` |
-| `POST /deliveries/:code/place` | purchasing | |
+| `PUT /deliveries/:code` | purchasing | `part`, `date`, `quantity` |
+| `DELETE /deliveries/:code`, `POST …/place`, `POST …/receive` | purchasing | |
 | `GET /orders` | | what purchasing has still to place |
 | `PUT /modules/:code` | engineer | `parts`: each to its count |
-| `PUT DELETE /batches/:code`, `POST …/build` | planner | `module`, `date`, `quantity`, `customers` |
+| `PUT /batches/:code` | planner | `module`, `date`, `quantity`, `customers` |
+| `DELETE /batches/:code`, `POST …/build` | planner | |
 | `GET /parts`, `/modules`, `/customers`, `/batches`, `/built`, `/deliveries` | | |
 | `GET /parts/:code/projection` | | the stock after each batch |
-| `POST /changeovers`, `POST …/:id/withdraw` | engineer | `title`, `changes`, `after?` (ids) |
+| `POST /changeovers` | engineer | `title`, `changes`, `after?` (ids) |
+| `POST /changeovers/:id/withdraw` | engineer | |
 | `GET /changeovers`, `/changeovers/:id` | | the second says who it's waiting for |
 | `GET /changeovers/:id/starts` | | `skip?`, `limit?`; best first |
 | `POST /changeovers/:id/proposal` | engineer, planner | `batch?`, or else the best |
@@ -89,6 +91,16 @@ administrator may use every GET but those marked. Lists take `limit`, and a page
 | `GET /instructions` | | what the planner has to start, or still buy for |
 
 A refusal has an `error` code and a `message`. If it's `breaks_changeover`, its `breach` says where.
+
+A POST, PUT or DELETE with a body field or a query name that its route doesn't take gets 400, and
+saves nothing. A route that needs no body takes none, or `{}`. Joining, logging in and out, and
+passwords aren't checked in this way.
+
+**`receive` books the whole delivery.** If only 400 of 1,000 arrive:
+1. `place` the delivery, if it's unplaced, and `PUT` the 400 as another, with a new code.
+2. `PUT` the first with the 600 that are still to come and their date, or `DELETE` it if they never
+   will. If that gets `breaks_changeover`, reopen that changeover and try again.
+3. `receive` the 400.
 
 Every answer, yes or no, has `modules`: the codes of the modules in the notice that the customer
 read, in any order. Repeats don't matter. Unless they're just those that the notice shows now, it
@@ -281,7 +293,8 @@ how long a reply takes.
   for. A plain model predicts each refusal while contracts, stock, batches, lots, answers and
   several changeovers change at random.
 - That the routes pass the proved code the real caller and date, and send what it returns.
-- When a proposal goes stale, and who may use each route.
+- When a proposal goes stale, who may use each route, and that each edit refuses a field that it
+  doesn't take.
 - The upgrade, on data that four earlier releases saved. Filling in `modules` is tried with crashes.
 - Races, crashes at the last signature and as a batch is added, and a search of 80,000 requests for
   one that gets a 500.

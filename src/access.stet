@@ -1,10 +1,11 @@
 // Who may do what. Handlers reach the data through these functions, and don't test the caller
-// themselves.
+// themselves. Each one that makes a change also refuses a query that the route doesn't take.
 import error
 import json { Json }
 import server/http { Request, Response, SignedIn }
 import server/saved_state { Tx }
 import ./factory { Code }
+import ./inputs
 import ./roles { Action }
 import ./safety { Breach }
 import ./state { database, State }
@@ -29,8 +30,10 @@ pub fn write(
   request: Request,
   caller: SignedIn<Text>,
   action: Action,
+  query_names: [Str] = [],
   change: fn(edit State, edit Tx) -> Response fails error.Error,
 ) -> Response {
+  inputs.check_query(request, query_names)
   database.write(request, caller, (state, tx) => {
     if not state.allows(tx.user_id, action) { fail not_allowed() }
     explaining_breach(edit state, edit tx, change)
@@ -44,6 +47,7 @@ pub fn write_as_purchasing(
   caller: SignedIn<Text>,
   change: fn(edit State, edit Tx) -> Response fails error.Error,
 ) -> Response {
+  inputs.check_query(request)
   database.write(request, caller, (state, tx) => {
     if not state.allows(tx.user_id, :buy) { fail not_allowed() }
     explaining_breach(edit state, edit tx, change)
@@ -64,6 +68,7 @@ pub fn write_as_customer(
   caller: SignedIn<Text>,
   change: fn(edit State, edit Tx, Code) -> Response fails error.Error,
 ) -> Response {
+  inputs.check_query(request)
   database.write(request, caller, (state, tx) => {
     customer = state.customer_of(tx.user_id) else fail not_allowed()
     before = copy state
@@ -96,6 +101,7 @@ pub fn administer(
   caller: SignedIn<Text>,
   change: fn(edit State, edit Tx) -> Response fails error.Error,
 ) -> Response {
+  inputs.check_query(request)
   database.write(request, caller, (state, tx) => {
     if tx.role < roles.administrator_rank { fail not_allowed() }
     explaining_breach(edit state, edit tx, change)

@@ -5,6 +5,7 @@ import server/verbs { Verbs }
 import ./access
 import ./changeover { Change, Changeover }
 import ./factory { Batch, Built, Code, Stock }
+import ./inputs { NoBody }
 import ./listing { Entry, Listing, Wanted }
 import ./revisions
 import ./shortcut
@@ -21,7 +22,7 @@ fn list(caller: SignedIn<Text>, request: Request, wanted: Wanted) -> Listing<Ent
 
 // The promises were checked for the planned order and dates, so a batch that's built out of turn or
 // early has to be moved first.
-fn build(caller: SignedIn<Text>, request: Request, batch: Code) -> Response {
+fn build(caller: SignedIn<Text>, request: Request, batch: Code, _: NoBody) -> Response {
   access.write(request, caller, :plan, (state, tx) => {
     planned = error.found(state.batches.get(batch))
     if state.next_batch() != batch {

@@ -6,6 +6,7 @@ import server/http { Request, Response, SignedIn }
 import server/verbs { Verbs }
 import ./access
 import ./factory { Code, Delivery, Stock, Units }
+import ./inputs { NoBody }
 import ./listing { Entry, Listing, Wanted }
 
 pub fn add_routes(edit router: http.Router<Text>) {
@@ -37,7 +38,7 @@ fn put(caller: SignedIn<Text>, request: Request, delivery: Code, new: NewDeliver
   })
 }
 
-fn cancel(caller: SignedIn<Text>, request: Request, delivery: Code) -> Response {
+fn cancel(caller: SignedIn<Text>, request: Request, delivery: Code, _: NoBody) -> Response {
   access.write_as_purchasing(request, caller, (state, _) => {
     _ = error.found(state.deliveries.get(delivery))
     state.deliveries.remove(delivery)
@@ -45,7 +46,7 @@ fn cancel(caller: SignedIn<Text>, request: Request, delivery: Code) -> Response 
   })
 }
 
-fn place(caller: SignedIn<Text>, request: Request, delivery: Code) -> Response {
+fn place(caller: SignedIn<Text>, request: Request, delivery: Code, _: NoBody) -> Response {
   access.write_as_purchasing(request, caller, (state, _) => {
     placed = Delivery { ..error.found(state.deliveries.get(delivery)), is_placed: true }
     state.deliveries.put(delivery, placed)
@@ -54,7 +55,7 @@ fn place(caller: SignedIn<Text>, request: Request, delivery: Code) -> Response {
 }
 
 // Moves a delivery into stock, in one change so that it's never counted twice or not at all.
-fn receive(caller: SignedIn<Text>, request: Request, delivery: Code) -> Response {
+fn receive(caller: SignedIn<Text>, request: Request, delivery: Code, _: NoBody) -> Response {
   access.write_as_purchasing(request, caller, (state, _) => {
     arrived = error.found(state.deliveries.get(delivery))
     var part = state.parts.get(arrived.part) else panic("a part is never removed")

@@ -50,6 +50,19 @@ test "a final purchase is unplaced until purchasing places it, however it's edit
   })
 }
 
+test "part of a final purchase is received as README.md says, and the rest is still to arrive" {
+  in_factory(team => {
+    buyer = team.purchasing
+    expect approve(team, submit_swap(team), "B4") == "approved"
+    path = "/deliveries/{buyer.get("/deliveries").text_at("items.0.code")}"
+    ok(buyer.post("{path}/place", ""))
+    ok(buyer.put("/deliveries/PART", delivery_body("OLD", "2027-03-01", 30)))
+    ok(buyer.put(path, delivery_body("OLD", "2027-04-05", 50)))
+    expect buyer.post("/deliveries/PART/receive", "").int_at("stock") == 280
+    expect buyer.get("/instructions").int_at("items.0.still_to_arrive.0.quantity") == 50
+  })
+}
+
 test "a delivery that purchasing enters is placed" {
   in_factory(team => {
     entered = team.purchasing.put("/deliveries/D1", delivery_body("OLD", "2027-03-09", 30))

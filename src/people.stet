@@ -4,6 +4,7 @@ import json { Json }
 import server/http { Request, Response, SignedIn }
 import server/verbs { Verbs }
 import ./access
+import ./inputs { NoBody }
 import ./listing { Listing, Wanted }
 import ./roles { Role }
 import ./state { database }
@@ -46,7 +47,7 @@ fn give_role(caller: SignedIn<Text>, request: Request, id: Str, body: RoleBody) 
   })
 }
 
-fn take_role(caller: SignedIn<Text>, request: Request, id: Str) -> Response {
+fn take_role(caller: SignedIn<Text>, request: Request, id: Str, _: NoBody) -> Response {
   access.administer(request, caller, (state, tx) => {
     _ = error.found(state.roles.get(id))
     state.roles.remove(id)

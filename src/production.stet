@@ -6,6 +6,7 @@ import server/http { Request, Response, SignedIn }
 import server/verbs { Verbs }
 import ./access
 import ./factory { Batch, BatchSize, Code, Customers }
+import ./inputs { NoBody }
 import ./listing { Entry, Listing, Wanted }
 import ./replanning
 
@@ -52,7 +53,7 @@ fn put(caller: SignedIn<Text>, request: Request, batch: Code, new: NewBatch) -> 
   })
 }
 
-fn cancel(caller: SignedIn<Text>, request: Request, batch: Code) -> Response {
+fn cancel(caller: SignedIn<Text>, request: Request, batch: Code, _: NoBody) -> Response {
   access.write(request, caller, :plan, (state, tx) => {
     _ = error.found(state.batches.get(batch))
     state.batches.remove(batch)

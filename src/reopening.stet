@@ -5,6 +5,7 @@ import server/verbs { Verbs }
 import ./access
 import ./changeover { Changeover }
 import ./factory
+import ./inputs { NoBody }
 import ./replanning
 import ./report
 import ./shortcut
@@ -17,8 +18,14 @@ pub fn add_routes(edit router: http.Router<Text>) {
 // Two changeovers can each rely on stock that the other frees, and then neither can go alone.
 data Others is http.Query { also: List<Text> = [] }
 
-fn reopen(caller: SignedIn<Text>, request: Request, id: Str, others: Others) -> Response {
-  access.write(request, caller, :reopen, (state, tx) => {
+fn reopen(
+  caller: SignedIn<Text>,
+  request: Request,
+  id: Str,
+  others: Others,
+  _: NoBody,
+) -> Response {
+  access.write(request, caller, :reopen, query_names: ["also"], (state, tx) => {
     var ids = Set.of(others.also)
     ids.add(id)
     spec before = state

@@ -6,6 +6,7 @@ import server/verbs { Verbs }
 import ./access
 import ./changeover { Changeover, Changes, Dependencies, Status, Title }
 import ./factory
+import ./inputs { NoBody }
 import ./listing { Listing, Wanted }
 import ./report
 
@@ -60,7 +61,7 @@ fn submit(caller: SignedIn<Text>, request: Request, new: Submission) -> Response
   })
 }
 
-fn withdraw(caller: SignedIn<Text>, request: Request, id: Str) -> Response {
+fn withdraw(caller: SignedIn<Text>, request: Request, id: Str, _: NoBody) -> Response {
   access.write(request, caller, :design, (state, tx) => {
     found = error.found(state.changeovers.get(id))
     found.check_undecided()

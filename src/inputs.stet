@@ -1,0 +1,29 @@
+// Refuses what a route would otherwise ignore. The library does that only for the fields of a body
+// that the handler takes.
+import error
+import json { Json }
+import url
+import server/http { Request }
+
+// A handler that edits the factory's data, and needs no body, takes this. It may be sent `{}`.
+pub data NoBody {}
+
+data NoFields is Json {}
+
+pub NoBody is http.Input {
+  source = :body
+  fn read(request: Request, _name: Str) -> NoBody {
+    sent = request.any_sent()
+    if not sent.body().is_empty() { _ = sent.json_strict<NoFields>() }
+    NoBody {}
+  }
+}
+
+// Fails with 400 if the query has a name that isn't among `known`.
+pub fn check_query(request: Request, known: [Str] = []) {
+  for param in url.parse_query(request.target().cut('?').1 else "") {
+    if not known.has(param.name) {
+      fail error.with_field(error.bad_request("isn't a query name of this route"), param.name)
+    }
+  }
+}
