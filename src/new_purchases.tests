@@ -2,24 +2,14 @@
 import json
 import server/scenarios { kill, start }
 import ./changeover { Change }
-import ./comparison { StartReport }
 import ./examples { day, swap }
-import ./scenes { Team, delivery_body, ok, propose, sign }
+import ./scenes { Team, delivery_body, ok, propose, sign, start_at, starts_of }
 import ./supply { Purchase, Shortfall }
 import ./year_plan {
   days_from_today, orders, orders_of_new, place, set_new_terms, with_approved_year, with_year_plan,
 }
 
 with scenarios
-
-fn starts_of(team: Team, id: Str) -> List<StartReport> {
-  json.decode<List<StartReport>>(team.planner.get("/changeovers/{id}/starts").json_at("starts"))
-}
-
-fn start_at(team: Team, id: Str, batch: Str) -> StartReport {
-  starts_of(team, id).first_where(found => found.choice.value.batch == batch)
-    else panic("it's planned")
-}
 
 fn days_and_quantities(purchases: [Purchase]) -> List<(Int, Int)> {
   purchases.map(purchase => (days_from_today(purchase.needed_by), Int(purchase.quantity)))

@@ -3,6 +3,7 @@
 import json
 import server/scenarios { Reply, TestClient, anonymous, as_user }
 import ./changeover { Change, Fitting }
+import ./comparison { StartReport }
 import ./examples
 import ./factory { Code }
 import ./main
@@ -152,6 +153,15 @@ pub fn swap_body(module: Code, old_part: Code, new_part: Code, after: [Text] = [
 // Submits the swap of OLD for NEW in TH, and returns its id.
 pub fn submit_swap(team: Team) -> Text {
   team.engineer.post("/changeovers", swap_body("TH", "OLD", "NEW")).text_at("id")
+}
+
+pub fn starts_of(team: Team, id: Str) -> List<StartReport> {
+  json.decode<List<StartReport>>(team.planner.get("/changeovers/{id}/starts").json_at("starts"))
+}
+
+pub fn start_at(team: Team, id: Str, batch: Str) -> StartReport {
+  starts_of(team, id).first_where(found => found.choice.value.batch == batch)
+    else panic("it's planned")
 }
 
 // Returns the proposal's id.

@@ -1,7 +1,8 @@
 // A factory whose two modules share an old part, for the scenes about orders and scrap.
 import json
 import ./examples { day }
-import ./scenes { Team, batch_body, hire, log_in, ok, representative }
+import ./factory { Code }
+import ./scenes { Team, batch_body, hire, log_in, ok, representative, swap_body }
 
 // TH and PR each take one OLD, and ACME needs only a notice for both. OLD, NEW and NEWER cost 10
 // and have no lead time, and the last two are bought a day at a time. Nothing is planned.
@@ -42,4 +43,9 @@ pub fn with_stock(old_stock: Int, new_stock: Int, scene: fn(Team), old_per_th: I
 pub fn plan_batch(team: Team, code: Str, on: Int, quantity: Int = 100) {
   module = if code.starts_with("T") { "TH" } else { "PR" }
   ok(team.planner.put("/batches/{code}", batch_body("{day(on)}", quantity, "ACME", module)))
+}
+
+// Submits a swap of OLD for NEW in a module, and returns its id.
+pub fn submit_swap_in(team: Team, module: Code) -> Text {
+  team.engineer.post("/changeovers", swap_body(module, "OLD", "NEW")).text_at("id")
 }
