@@ -37,9 +37,7 @@ pub spec fn levels(plan: Plan, wanted: Scheduled, start: Int, part: Str) -> [Int
 pub spec fn left_over(plan: Plan, wanted: Scheduled, start: Int, part: Str) -> Int {
   on_hand = if plan.parts.get(part) is some(known) { Int(known.stock) } else { 0 }
   on_hand
-    + plan.deliveries
-      .filter(delivery => delivery.part == part)
-      .sum(delivery => Int(delivery.quantity))
+    + promises.deliveries_of(plan, part).sum(delivery => Int(delivery.quantity))
     - range_list(0, plan.batches.size).sum(at => promises.used_by(plan, part, at))
     - extra_use_before(plan, wanted, start, part, plan.batches.size)
 }
@@ -420,7 +418,7 @@ pub spec fn is_approval_of(
 }
 
 pub spec fn arrived_by(plan: Plan, part: Str, date: Date) -> Int {
-  plan.deliveries.filter(delivery => delivery.part == part).sum(delivery => {
+  promises.deliveries_of(plan, part).sum(delivery => {
     if delivery.date <= date { Int(delivery.quantity) } else { 0 }
   })
 }

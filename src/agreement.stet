@@ -49,7 +49,7 @@ pub proof fn same_stock(plan: Plan, state: State, part: Str, at: Int) {
 
   same_use(plan, state, part, at)
   date = plan.batches[at].batch.date
-  prove plan.deliveries.filter(delivery => delivery.part == part).sum(delivery => {
+  prove promises.deliveries_of(plan, part).sum(delivery => {
     if delivery.date <= date { Int(delivery.quantity) } else { 0 }
   })
     == state.deliveries.entries().sum(((_, delivery)) => {

@@ -34,6 +34,11 @@ pub fn delivery(of: Code, on: Int, quantity: Units) -> Delivery {
   Delivery { part: of, date: day(on), quantity }
 }
 
+// The same, with a code, as a Plan has it.
+pub fn expected(code: Str, of: Code, on: Int, quantity: Units) -> (Text, Delivery) {
+  (code, delivery(of, on, quantity))
+}
+
 pub fn swap(module: Code, old_part: Code, new_part: Code) -> Change {
   Change {
     module,

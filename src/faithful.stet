@@ -16,7 +16,7 @@ pub spec fn has_catalog(plan: Plan, state: State) -> Bool {
     and (every code: Text {
       identical(plan.contracts.get(code), state.contracts.row(code))
     })
-    and identical(plan.deliveries, state.deliveries.entries().map(((_, delivery)) => delivery))
+    and identical(plan.deliveries, state.deliveries.entries())
 }
 
 // It has each planned batch once, by date and then by code.

@@ -9,7 +9,7 @@ pub fn State.plan(self) -> Plan {
     parts: @parts.all().to_map(),
     modules: @modules.all().to_map(),
     contracts: @contracts.all().to_map(),
-    deliveries: @deliveries.all().values(),
+    deliveries: @deliveries.all().to_list(),
     approved: @approved_among(batches),
     batches,
   }

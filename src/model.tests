@@ -18,6 +18,10 @@ const today = 1
 
 fn pick<T: Copy>(edit rng: random.Rng, choices: [T]) -> T { choices[rng.below(choices.size)] }
 
+fn add_delivery(edit plan: Plan, added: Delivery) {
+  plan.deliveries.push(("D{plan.deliveries.size.zero_pad(2)}", added))
+}
+
 fn draw_plan(edit rng: random.Rng) -> Plan {
   var plan = Plan {
     parts: Map(),
@@ -64,7 +68,7 @@ fn draw_plan(edit rng: random.Rng) -> Plan {
 
   plan.batches.sort_by(planned => planned.batch.date)
   for _ in 0..rng.below(4) {
-    plan.deliveries.push(delivery(pick(edit rng, parts), rng.below(days), 1 + rng.below(6)))
+    add_delivery(edit plan, delivery(pick(edit rng, parts), rng.below(days), 1 + rng.below(6)))
   }
 
   plan
@@ -110,7 +114,7 @@ fn live_through(plan: Plan, part: Code) -> Lived {
   var fitted = Map.of(modules, module => (module, Int(plan.modules[module].parts.get(part) else 0)))
   var lived = Lived { left: plan.parts[part].stock }
   for number in 0..days {
-    for arrival in plan.deliveries {
+    for (_, arrival) in plan.deliveries {
       if arrival.part == part and arrival.date == day(number) { lived.left += arrival.quantity }
     }
 
@@ -137,12 +141,13 @@ fn with_start(plan: Plan, wanted: Scheduled, at: Size) -> Plan {
   Plan { ..plan, approved: plan.approved + [Scheduled { ..wanted, start: at }] }
 }
 
-fn with_purchases(plan: Plan, start: Start) -> Plan {
-  bought = (start.choice.final_purchases + start.choice.new_purchases.value).map(purchase => {
-    Delivery { part: purchase.part, date: purchase.needed_by, quantity: purchase.quantity }
-  })
+fn with_purchases(take plan: Plan, start: Start) -> Plan {
+  for Purchase { part, needed_by, quantity, .. } in start.choice.final_purchases
+      + start.choice.new_purchases.value {
+    add_delivery(edit plan, Delivery { part, date: needed_by, quantity })
+  }
 
-  Plan { ..plan, deliveries: plan.deliveries + bought }
+  plan
 }
 
 // Whether any one of the batches, built alone, leaves less of a part with the changeover than
@@ -177,7 +182,7 @@ fn new_purchases_of(take plan: Plan, part: Code) -> List<Purchase> {
 
     edit latest = bought[bought.size - 1]
     latest.cost = Yuan.units(latest.quantity * terms.unit_cost.units)
-    plan.deliveries.push(Delivery { part, date: latest.needed_by, quantity: terms.pack_size })
+    add_delivery(edit plan, Delivery { part, date: latest.needed_by, quantity: terms.pack_size })
   }
 
   bought

@@ -29,14 +29,15 @@ pub fn Scheduled.extra(self, module: Str, part: Str) -> Int {
   @changes.sum(change => if change.module == module { change.extra(part) } else { 0 })
 }
 
-// `batches` are in the order that they'll be built. `modules` has them as they're built today,
-// before any of the `approved` changeovers. Those that have begun are left to history.stet.
+// `batches` are in the order that they'll be built, and `deliveries` in that of their codes.
+// `modules` has them as they're built today, before any of the `approved` changeovers. Those that
+// have begun are left to history.stet.
 pub data Plan {
   parts: Map<Text, Part>,
   modules: Map<Text, Module>,
   contracts: Map<Text, Contract>,
   batches: List<Planned>,
-  deliveries: List<Delivery>,
+  deliveries: List<(Text, Delivery)>,
   approved: List<Scheduled>,
 }
 
@@ -128,13 +129,19 @@ pub fn Plan.still_uses(self, part: Str, wanted: Scheduled) -> Bool {
   })
 }
 
+pub fn Plan.deliveries_of(self, part: Str) -> List<Delivery> {
+  claim identical(result, promises.deliveries_of(self, part))
+
+  @deliveries.filter(((_, delivery)) => delivery.part == part).map(((_, delivery)) => delivery)
+}
+
 // The stock of a part just after each batch.
 pub fn Plan.project(self, part: Str) -> List<Int> {
   claim result.size == @batches.size
   claim every at in 0..@batches.size { result[at] == promises.stock_after(self, part, at) }
 
   steps = @steps_for(part)
-  incoming = @deliveries.filter(delivery => delivery.part == part)
+  incoming = @deliveries_of(part)
   on_hand: Int = @parts.get(part)?.stock else 0
   var levels = List<Int>(), used = 0
   for at, planned in @batches {

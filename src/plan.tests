@@ -1,9 +1,13 @@
-import ./examples { batch, delivery, scheduled, small_plan, swap }
+import ./examples { batch, expected, scheduled, small_plan, swap }
 
 test "a delivery counts from its own day, in whatever order they're listed" {
   var plan = small_plan()
   expect plan.project("OLD") == [150, 50, -50, -150]
-  plan.deliveries = [delivery("OLD", 36, 7), delivery("OLD", 35, 50), delivery("NEW", 0, 9)]
+  plan.deliveries = [
+    expected("D1", "OLD", 36, 7),
+    expected("D2", "OLD", 35, 50),
+    expected("D3", "NEW", 0, 9),
+  ]
   expect plan.project("OLD") == [150, 50, 0, -93]
 }
 

@@ -2,7 +2,7 @@
 // agree with it, so it mustn't call the code's helpers.
 import ./changeover { Change }
 import ./consent { Answer, Lot }
-import ./factory { Batch, Contract }
+import ./factory { Batch, Contract, Delivery }
 import ./plan { Plan, Scheduled }
 
 pub spec fn are_kept(plan: Plan) -> Bool {
@@ -142,12 +142,16 @@ pub spec fn used_by(plan: Plan, part: Str, at: Int) -> Int {
   planned.batch.quantity * per_module(plan, planned.batch.module, part, at)
 }
 
+pub spec fn deliveries_of(plan: Plan, part: Str) -> [Delivery] {
+  plan.deliveries.filter(((_, delivery)) => delivery.part == part).map(((_, delivery)) => delivery)
+}
+
 // What's on hand, plus what has arrived by a batch's date, less what it and the earlier batches
 // use.
 pub spec fn stock_after(plan: Plan, part: Str, at: Int) -> Int {
   on_hand = if plan.parts.get(part) is some(known) { Int(known.stock) } else { 0 }
   planned = plan.batches.get(at) else return on_hand
-  arrived = plan.deliveries.filter(delivery => delivery.part == part).sum(delivery => {
+  arrived = deliveries_of(plan, part).sum(delivery => {
     if delivery.date <= planned.batch.date { Int(delivery.quantity) } else { 0 }
   })
 

@@ -48,7 +48,7 @@ fn revisions_in(state: State, today: Date) -> List<Revision> {
   replaceable =
     state.deliveries.all().to_list().filter(((_, delivery)) => may_replace(state, delivery, today))
   var plan = state.plan()
-  plan.deliveries.retain(delivery => not may_replace(state, delivery, today))
+  plan.deliveries.retain(((_, delivery)) => not may_replace(state, delivery, today))
   prove every (code, _) in replaceable { state.deliveries.row(code)?.is_placed == false }
   var revisions = List<Revision>()
   for part, buyer in buyers_in(state, plan) {

@@ -1,4 +1,4 @@
-import ./examples { batch, day, delivery, scheduled, signed, small_plan, swap }
+import ./examples { batch, day, expected, scheduled, signed, small_plan, swap }
 import ./consent { Answer }
 
 // The swap of OLD for NEW from B3, which BOLT has signed for. 50 of OLD are left over.
@@ -78,7 +78,7 @@ test "neither the old part nor the new may run short, even if a later delivery m
 
   plan.parts["OLD"].stock = 200
   plan.parts["NEW"].stock = 0
-  plan.deliveries = [delivery("NEW", 36, 1_000)]
+  plan.deliveries = [expected("D1", "NEW", 36, 1_000)]
   expect find_breach(plan)
     == :shortage(Shortage { changeover: "swap", part: "NEW", batch: "B3", units: 100 })
 }

@@ -33,7 +33,7 @@ pub type Supply {
   is_retired: Bool,   // No module with a planned batch will use it, so what's left is scrap.
   levels: List<Int>,  // the stock after each batch, without the changeover
   extras: List<Int>,  // how many more each batch uses, if it's changed
-  late: Int,          // how many arrive after the last batch
+  after_last: Int,    // how many arrive after the last batch
 }
 
 pub spec fn Supply.is_for(self, plan: Plan, wanted: Scheduled) -> Bool {
@@ -48,23 +48,14 @@ pub spec fn Supply.is_for(self, plan: Plan, wanted: Scheduled) -> Bool {
     and (every at in 0..count { @levels[at] == promises.stock_after(plan, @part, at) })
     and @extras.size == count
     and (every at in 0..count { @extras[at] == advice.extra_use(plan, wanted, @part, at) })
-    and @levels[count - 1] + @late == advice.left_over(plan, wanted, count, @part)
+    and @levels[count - 1] + @after_last == advice.left_over(plan, wanted, count, @part)
 }
 
 pub fn Supply.new(plan: Plan, wanted: Scheduled, part: Code) -> Supply {
   claim result.part == part and result.is_for(plan, wanted)
 
   last = plan.batches.last() else panic("there's a batch to start with")
-  spec incoming = plan.deliveries.filter(delivery => delivery.part == part)
-  prove plan.deliveries
-      .filter(delivery => delivery.part == part and delivery.date > last.batch.date)
-      .sum(delivery => Int(delivery.quantity))
-    == incoming.sum(delivery => if delivery.date > last.batch.date {
-      Int(delivery.quantity)
-    } else {
-      0
-    })
-
+  incoming = plan.deliveries_of(part)
   prove incoming.sum(delivery => Int(delivery.quantity))
     == incoming.sum(delivery => if delivery.date > last.batch.date {
       Int(delivery.quantity)
@@ -90,9 +81,11 @@ pub fn Supply.new(plan: Plan, wanted: Scheduled, part: Code) -> Supply {
     is_retired: is_removed and not plan.still_uses(part, wanted),
     levels: plan.project(part),
     extras,
-    late: plan.deliveries
-      .filter(delivery => delivery.part == part and delivery.date > last.batch.date)
-      .sum(delivery => Int(delivery.quantity)),
+    after_last: incoming.sum(delivery => if delivery.date > last.batch.date {
+      Int(delivery.quantity)
+    } else {
+      0
+    }),
   }
 }
 
@@ -140,7 +133,7 @@ fn Supply.course(self, start: Size) -> Course {
 proof fn Supply.has_levels(self, plan: Plan, wanted: Scheduled, start: Int) {
   require @is_for(plan, wanted)
   claim @levels_from(start) == advice.levels(plan, wanted, start, @part)
-  claim @levels_from(start)[@levels.size - 1] + @late
+  claim @levels_from(start)[@levels.size - 1] + @after_last
     == advice.left_over(plan, wanted, start, @part)
 }
 
@@ -168,7 +161,7 @@ pub fn Supply.outcome(self, plan: Plan, start: Size, today: Date) -> Outcome {
     }
   }
 
-  left = last + @late + (outcome.purchase?.quantity else 0)
+  left = last + @after_last + (outcome.purchase?.quantity else 0)
   if @is_retired and left > 0 {
     outcome.scrap = Scrap { part: @part, quantity: left, value: @value_of(left) }
   }

@@ -1,5 +1,5 @@
 import ./comparison { Comparison }
-import ./examples { batch, day, delivery, scheduled, small_plan, swap }
+import ./examples { batch, day, expected, scheduled, small_plan, swap }
 import ./changeover
 
 // What the swap of OLD for NEW in TH does to a part.
@@ -11,7 +11,7 @@ test "an early start scraps what's left, with whatever is still to arrive" {
   var plan = small_plan()
   expect outcome_of(plan, "OLD", 1)
     == Outcome { scrap: Scrap { part: "OLD", quantity: 150, value: 300 } }
-  plan.deliveries = [delivery("OLD", 50, 1), delivery("OLD", 51, 2)]
+  plan.deliveries = [expected("D1", "OLD", 50, 1), expected("D2", "OLD", 51, 2)]
   expect outcome_of(plan, "OLD", 1).scrap?.quantity == 153
   expect outcome_of(plan, "NEW", 1) == Outcome {}
 }
