@@ -25,11 +25,13 @@ pub data Choice is Json {
 pub data Place { module: Code, part: Code }
 
 // What rules a start out.
+// - `late_orders`: the codes of the late, unplaced orders of each part that's short without them.
 // - `refused_by`: customers who've said no, or not so soon, and who would get a changed batch.
 // - `must_follow`: the changeovers that it depends on, and that aren't approved to start by then.
 // - `misfits`: where it would remove a part that isn't there, or add too many.
 pub data Obstacles is Json {
   shortages: List<Shortfall> = [],
+  late_orders: List<Text> = [],
   refused_by: List<Text> = [],
   must_follow: List<Text> = [],
   misfits: List<Place> = [],
@@ -133,6 +135,9 @@ fn last_misfit(plan: Plan, wanted: Scheduled, place: Place) -> Int? {
 // What it would mean to start with the batch at position `at`.
 pub fn Comparison.start_at(self, at: Size) -> Start {
   claim if succeeds { advice.has_right_figures(result, @plan, @wanted, at, @today) }
+  claim if succeeds {
+    advice.are_late_orders(result.obstacles.late_orders, @plan, @wanted, at, @today)
+  }
 
   claim if succeeds and advice.are_by_date(@plan.batches) {
     advice.has_right_new_purchases(
@@ -197,6 +202,9 @@ fn Comparison.new_purchases_at(self, at: Size, shortages: [Shortfall]) -> List<P
 // could take minutes.
 fn Comparison.outline_at(self, at: Size) -> Start {
   claim if succeeds { advice.has_right_figures(result, @plan, @wanted, at, @today) }
+  claim if succeeds {
+    advice.are_late_orders(result.obstacles.late_orders, @plan, @wanted, at, @today)
+  }
 
   first = @plan.batches[at]
   var choice = Choice { batch: first.code, date: first.batch.date }

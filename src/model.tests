@@ -1,6 +1,7 @@
 // Tries the comparison on many small factories, against a slow model that lives through each day,
 // and against the proved check in safety.stet.
 import random
+import time { Date }
 import ./changeover { Change, Fitting }
 import ./comparison { Comparison, Start }
 import ./consent { Answer, Lot }
@@ -67,8 +68,9 @@ fn draw_plan(edit rng: random.Rng) -> Plan {
   }
 
   plan.batches.sort_by(planned => planned.batch.date)
-  for _ in 0..rng.below(4) {
-    add_delivery(edit plan, delivery(pick(edit rng, parts), rng.below(days), 1 + rng.below(6)))
+  for _ in 0..rng.below(6) {
+    drawn = delivery(pick(edit rng, parts), rng.below(days), 1 + rng.below(6))
+    add_delivery(edit plan, Delivery { ..drawn, is_placed: rng.below(2) == 0 })
   }
 
   plan
@@ -159,6 +161,37 @@ fn takes_more(plan: Plan, wanted: Scheduled, part: Code) -> Bool {
   })
 }
 
+// The last day from today on that would bring an order by `due`.
+fn last_day_to_order(terms: Terms, due: Date) -> Date? {
+  day(today).through(day(days)).last_where(date => {
+    date.day_number() + terms.lead_days <= due.day_number()
+      and date <= (terms.last_order_date else date)
+  })
+}
+
+fn will_come(plan: Plan, arrival: Delivery) -> Bool {
+  arrival.is_placed or last_day_to_order(plan.parts[arrival.part].terms, arrival.date) is not none
+}
+
+fn changes_part(wanted: Scheduled, part: Code) -> Bool {
+  wanted.changes.any(change => change.remove?.part == part or change.add?.part == part)
+}
+
+// Whether a batch would lack one of a changeover's parts, with just the deliveries that will come.
+fn really_runs_out(plan: Plan, wanted: Scheduled, part: Code) -> Bool {
+  coming = plan.deliveries.filter(((_, arrival)) => will_come(plan, arrival))
+  changes_part(wanted, part) and live_through(Plan { ..plan, deliveries: coming }, part).lowest < 0
+}
+
+fn late_orders_of(plan: Plan, wanted: Scheduled, at: Size) -> List<Text> {
+  changed = with_start(plan, wanted, at)
+  late = plan.deliveries.filter(((_, arrival)) => {
+    not will_come(plan, arrival) and really_runs_out(changed, wanted, arrival.part)
+  })
+
+  late.map(((code, _)) => code).sorted()
+}
+
 // Adds a pack at a time on the day of the first short batch, until none is short in the days of
 // cover, and then goes on to the next.
 fn new_purchases_of(take plan: Plan, part: Code) -> List<Purchase> {
@@ -170,11 +203,7 @@ fn new_purchases_of(take plan: Plan, part: Code) -> List<Purchase> {
       else panic("it's planned")
     if not (bought.last() is some(last)
         and due.day_number() < last.needed_by.day_number() + cover_days) {
-      order_by = day(today).through(day(days)).last_where(date => {
-        date.day_number() + terms.lead_days <= due.day_number()
-          and date <= (terms.last_order_date else date)
-      }) else return []
-
+      order_by = last_day_to_order(terms, due) else return []
       bought.push(Purchase { part, quantity: terms.pack_size, cost: 0, order_by, needed_by: due })
     } else {
       bought[bought.size - 1].quantity += terms.pack_size
@@ -225,8 +254,9 @@ fn check_stock(plan: Plan, wanted: Scheduled, at: Size, start: Start) {
   expect start.choice.new_purchases.value == new_purchases.sorted_by(found => found.needed_by)
 }
 
-test "every start agrees with the model, and is offered exactly when it keeps the promises" {
+test "every start agrees with the model, and is offered exactly when it's safe" {
   var rng = random.new(1), approvals = 0, purchases = 0, dependents = 0, repeat_orders = 0
+  var held_up = 0
   for _ in 0..4_000 {
     var plan = draw_plan(edit rng), earlier = List<Text>()
     for id in ["first", "second", "third", "fourth"] {
@@ -238,8 +268,16 @@ test "every start agrees with the model, and is offered exactly when it keeps th
         start = comparison.start_at(at)
         if start.obstacles.misfits.is_empty() { check_stock(plan, wanted, at, start) }
         approved = with_purchases(with_start(plan, wanted, at), start)
+        if start.is_possible() {
+          expect parts.all(part => not really_runs_out(approved, wanted, part))
+        }
+
+        late_orders = late_orders_of(plan, wanted, at)
+        keeps_promises = safety.find_breach(approved) is none
         is_ready = start.is_possible() and start.awaits.is_empty()
-        expect is_ready == (safety.find_breach(approved) is none)
+        expect start.obstacles.late_orders == late_orders
+        expect is_ready == (keeps_promises and late_orders.is_empty())
+        held_up += Int(keeps_promises and not is_ready)
         if not is_ready { continue }
         sound_plans.push(approved)
         approvals += 1
@@ -254,4 +292,5 @@ test "every start agrees with the model, and is offered exactly when it keeps th
 
   // The factories aren't so hopeless that nothing was tried.
   expect approvals > 1_000 and purchases > 100 and dependents > 100 and repeat_orders > 100
+  expect held_up > 100
 }

@@ -275,7 +275,9 @@ data SeenPurchase is Json { part: Code, quantity: Units, needed_by: Date }
 fn Run.as_proposed(self, id: Str) -> World {
   report = @team.planner.get("/changeovers/{id}")
   var wanted = copy @world
-  wanted.changeovers[id].stage = :approved(report.text_at("proposal.choice.batch"))
+  batch = report.text_at("proposal.choice.batch")
+  expect not @world.needs_late_order(id, batch, day(today))
+  wanted.changeovers[id].stage = :approved(batch)
   for bought in json.decode<List<SeenPurchase>>(report.json_at("proposal.choice.final_purchases")) {
     wanted.deliveries["unnamed-{bought.part}"] = Delivery {
       part: bought.part,
@@ -328,10 +330,16 @@ fn Run.try_to_approve(edit self, id: Str) {
   named = if @rng.below(2) == 0 { json.object().put("batch", code) } else { json.object() }
   proposed = @team.planner.post("/changeovers/{id}/proposal", named.finish())
   if proposed.status() != 200 {
-    // This start needs no purchase unless it's short, so it has to do some harm.
+    // This start needs no purchase unless it's short, so it has to do some harm, or else count on
+    // an order that's late.
     var refused = copy @world
     refused.changeovers[id].stage = :approved(code)
-    expect proposed.status() < 500 and refused.harm() is not none
+    expect proposed.status() < 500
+    if refused.harm() is none {
+      expect @world.needs_late_order(id, code, day(today))
+      @seen.increment("held up by a late order")
+    }
+
     return
   }
 

@@ -89,6 +89,21 @@ fn World.first_short(self, part: Str) -> Date? {
   none
 }
 
+// Whether a changeover that started with this batch would count on an order that's too late to
+// place, for a part that it removes or adds.
+pub fn World.needs_late_order(self, id: Str, batch: Str, today: Date) -> Bool {
+  var future = copy self
+  future.changeovers[id].stage = :approved(batch)
+  future.deliveries.retain((_, delivery) => delivery.is_placed or @order_by(delivery) >= today)
+  @deliveries.any((code, late) => {
+    not future.deliveries.has(code)
+      and @changeovers[id].changes.any(change => {
+        change.remove?.part == late.part or change.add?.part == late.part
+      })
+      and future.first_short(late.part) is not none
+  })
+}
+
 // The changeover that a part's fresh purchases are for.
 fn World.buyer_of(self, part: Str) -> Text? {
   for code in @in_order() {
