@@ -30,6 +30,7 @@
 12. A customer never gets the change in an earlier batch of that module than the one that their
     notice shows.
 13. No edit of the factory's data is accepted with a field that the service ignores.
+14. No start that needs a late, unplaced order is proposed or approved.
 
 ## Other rules
 - After an approval, an edit that would break one of rules 1 to 3 is refused, even if it reports a
@@ -55,6 +56,8 @@
   withdrawn, it has to be submitted again. What was submitted is never edited.
 - Starts that are possible rank first. Then it goes by units short, value scrapped, the cost of
   final purchases, and the earliest batch. Consent that's still awaited doesn't lower a rank.
+- `late_orders` has all of a short part's late orders, even one that's due after the last batch.
+  They still count in that start's shortages, purchases and scrap.
 - Leftover old parts are scrap, with any still to arrive, unless a module with a planned batch goes
   on using them. They're valued at today's unit cost.
 - A final purchase covers an old part's whole shortage, in whole packs, and is due on the day of the

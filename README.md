@@ -143,7 +143,13 @@ changes nothing. Editing it doesn't place it, and it can be received either way.
 
 `GET /orders` has every unplaced delivery, as `items` in one reply, by `order_by` and then by code.
 Each has its delivery's fields, an `order_by` from its date and the part's current terms, and
-`is_late`, which is true if that's before today. A late order still counts in projections.
+`is_late`, which is true if that's before today. A late order still counts in projections,
+in what's bought, and in the check of an edit after an approval.
+
+A start's `late_orders` has the sorted codes of the late, unplaced orders of each part that it
+removes or adds, if that part would run short without them and without the start's own purchases.
+**A start with any is impossible.** Purchasing clears one by placing it, if the supplier will still
+take it, or else by moving or cancelling it.
 
 **Purchasing: call `place` before you send an order to the supplier.** Until then, an edit of the
 plan can replace it. If `place` gets 404, don't send that order, and read the list again.
@@ -192,7 +198,7 @@ which saves nothing.
 
 A projection is the stock, plus the deliveries so far, less what the batches so far use. **Every
 delivery counts, even one that's overdue, or that was never placed and is now too late to order.**
-That goes for the comparison of starts too.
+So an order that becomes late after an approval breaks no promise, and shows only in `GET /orders`.
 
 **Proved** (src/saved_promises.stet): a new store keeps these promises, and the check refuses a
 change exactly when it would break one. Data from an earlier release is assumed to keep them.
@@ -234,6 +240,7 @@ ordered in time, and a planned batch would be short without it.
   and its full depth, and nothing is bought. Other parts aren't looked at.
 - Scrap is what's left of an old part, with what's still to arrive or be bought. **None of it counts
   as scrap if a module that keeps the part has a planned batch, however small.**
+- `late_orders` has just the orders described above, by code, and a start with any is impossible.
 - Each cost and value is the quantity times the unit cost, and the totals are their sums.
 - The ranking has each batch of a changed module once, in the order that NOTES.md gives. The best
   start is possible, no possible one scraps less, and there's none only if none is possible.

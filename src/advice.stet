@@ -275,6 +275,15 @@ pub proof fn same_new_purchases(
 
 // ## Late orders
 
+// How many these deliveries bring by the day with this number.
+pub spec fn due_by(deliveries: [Delivery], day: Int) -> Int {
+  deliveries.sum(delivery => if delivery.date.day_number() <= day {
+    Int(delivery.quantity)
+  } else {
+    0
+  })
+}
+
 // It hasn't been placed, and wouldn't come on its day if it were placed today.
 pub spec fn is_late_order(delivery: Delivery, terms: Terms, today: Date) -> Bool {
   not delivery.is_placed and not arrives(today.day_number(), delivery.date, terms)
@@ -282,11 +291,9 @@ pub spec fn is_late_order(delivery: Delivery, terms: Terms, today: Date) -> Bool
 
 // How many of a part its late orders are meant to bring by the batch at position `at`.
 pub spec fn late_by(plan: Plan, part: Str, terms: Terms, at: Int, today: Date) -> Int {
-  promises.deliveries_of(plan, part)
-    .filter(delivery => is_late_order(delivery, terms, today))
-    .sum(delivery => {
-      if delivery.date.day_number() <= day_of(plan.batches, at) { Int(delivery.quantity) } else { 0 }
-    })
+  late =
+    promises.deliveries_of(plan, part).filter(delivery => is_late_order(delivery, terms, today))
+  due_by(late, day_of(plan.batches, at))
 }
 
 // Whether a batch would be short of a part without its late orders, and with nothing bought.
@@ -302,6 +309,19 @@ pub spec fn is_short_without_late(
   any at in 0..stock.size { stock[at] - late_by(plan, part, terms, at, today) < 0 }
 }
 
+pub spec fn is_needed_and_late(
+  delivery: Delivery,
+  plan: Plan,
+  wanted: Scheduled,
+  start: Int,
+  today: Date,
+) -> Bool {
+  is_changed(wanted, delivery.part)
+    and plan.parts.get(delivery.part)?.terms is some(terms)
+    and is_late_order(delivery, terms, today)
+    and is_short_without_late(plan, wanted, start, delivery.part, terms, today)
+}
+
 // They're the late orders of each changed part that's short without them, in the plan's order.
 pub spec fn are_late_orders(
   codes: [Text],
@@ -310,12 +330,9 @@ pub spec fn are_late_orders(
   start: Int,
   today: Date,
 ) -> Bool {
-  needed = plan.deliveries.filter(((_, delivery)) => {
-    is_changed(wanted, delivery.part)
-      and plan.parts.get(delivery.part)?.terms is some(terms)
-      and is_late_order(delivery, terms, today)
-      and is_short_without_late(plan, wanted, start, delivery.part, terms, today)
-  })
+  needed = plan.deliveries.filter(
+    ((_, delivery)) => is_needed_and_late(delivery, plan, wanted, start, today)
+  )
 
   codes == needed.map(((code, _)) => code)
 }
@@ -420,7 +437,11 @@ pub spec fn can_start_at(plan: Plan, wanted: Scheduled, at: Int) -> Bool {
 
 pub spec fn has_no_obstacle(start: Start) -> Bool {
   Obstacles { shortages, late_orders, refused_by, must_follow, misfits } = start.obstacles
-  shortages.is_empty() and late_orders.is_empty() and refused_by.is_empty() and must_follow.is_empty() and misfits.is_empty()
+  shortages.is_empty()
+    and late_orders.is_empty()
+    and refused_by.is_empty()
+    and must_follow.is_empty()
+    and misfits.is_empty()
 }
 
 pub spec fn units_short(start: Start) -> Int {

@@ -5,7 +5,7 @@ import json { Json }
 import time { Date }
 import ./advice
 import ./consent
-import ./factory { Code, Yuan }
+import ./factory { Code, Terms, Yuan }
 import ./plan { Plan, Scheduled }
 import ./supply { Outcome, Purchase, Scrap, Shortfall, Supply }
 
@@ -57,22 +57,22 @@ pub type Comparison {
   last_without_consent: Map<Text, Int> = Map(),
   last_misfit: Map<Place, Int> = Map(),
 }
-  claim @plan.batches.is_empty() or are_supplies_for(@supplies, @plan, @wanted)
+  claim @plan.batches.is_empty() or are_supplies_for(@supplies, @plan, @wanted, @today)
 
 // There's one for each part that the changeover removes or adds.
-spec fn are_supplies_for(supplies: [Supply], plan: Plan, wanted: Scheduled) -> Bool {
-  (every stock in supplies { stock.is_for(plan, wanted) })
+spec fn are_supplies_for(supplies: [Supply], plan: Plan, wanted: Scheduled, today: Date) -> Bool {
+  (every stock in supplies { stock.is_for(plan, wanted, today) })
     and supplies.all_distinct(stock => stock.part)
     and every part: Text {
       advice.is_changed(wanted, part) == any stock in supplies { stock.part == part }
     }
 }
 
-fn supplies_for(plan: Plan, wanted: Scheduled) -> List<Supply> {
-  claim are_supplies_for(result, plan, wanted)
+fn supplies_for(plan: Plan, wanted: Scheduled, today: Date) -> List<Supply> {
+  claim are_supplies_for(result, plan, wanted, today)
 
   parts = changed_parts(wanted)
-  parts.map(part => Supply(plan, wanted, part))
+  parts.map(part => Supply(plan, wanted, part, today))
 }
 
 fn changed_parts(wanted: Scheduled) -> List<Code> {
@@ -96,7 +96,7 @@ pub fn Comparison.new(plan: Plan, wanted: Scheduled, today: Date) -> Comparison 
 
   if plan.batches.is_empty() { return Comparison { plan, wanted, today } }
 
-  var comparison = Comparison { plan, wanted, today, supplies: supplies_for(plan, wanted) }
+  var comparison = Comparison { plan, wanted, today, supplies: supplies_for(plan, wanted, today) }
   for change in wanted.changes {
     for part in change.parts() {
       place = Place { module: change.module, part }
@@ -209,6 +209,7 @@ fn Comparison.outline_at(self, at: Size) -> Start {
   first = @plan.batches[at]
   var choice = Choice { batch: first.code, date: first.batch.date }
   var obstacles = Obstacles {
+    late_orders: @late_orders_at(at),
     must_follow: @wanted.after.filter(id => not @plan.has_started(id, at)).map(id => "{id}"),
     misfits: @last_misfit.filter_map((place, last) => if last >= at { place } else { none }),
   }
@@ -246,6 +247,41 @@ fn Comparison.outline_at(self, at: Size) -> Start {
   }
 
   Start { choice, obstacles, awaits }
+}
+
+fn Comparison.late_orders_at(self, at: Size) -> List<Text> {
+  require at < @plan.batches.size
+  claim advice.are_late_orders(result, @plan, @wanted, at, @today)
+
+  var short = Map<Text, Terms>()
+  for done, stock in @supplies {
+    invariant every part: Text {
+      if short.get(part) is some(terms) {
+        advice.is_changed(@wanted, part)
+          and @plan.parts.get(part)?.terms == terms
+          and advice.is_short_without_late(@plan, @wanted, at, part, terms, @today)
+      }
+    }
+
+    invariant every (_, delivery) in @plan.deliveries {
+      if advice.is_needed_and_late(delivery, @plan, @wanted, at, @today)
+          and any earlier in @supplies[..done] { earlier.part == delivery.part } {
+        short.has(delivery.part)
+      }
+    }
+
+    if stock.needs_late_orders(at) { short[stock.part] = stock.terms }
+  }
+
+  prove every (_, delivery) in @plan.deliveries {
+    (short.get(delivery.part) is some(terms) and advice.is_late_order(delivery, terms, @today))
+      == advice.is_needed_and_late(delivery, @plan, @wanted, at, @today)
+  }
+
+  if short.is_empty() { return [] }
+  @plan.deliveries.filter_map(((code, delivery)) => {
+    if delivery.is_late_order(try short.get(delivery.part), @today) { code } else { none }
+  })
 }
 
 fn add_outcome(edit choice: Choice, edit shortages: List<Shortfall>, outcome: Outcome) {

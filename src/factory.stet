@@ -1,6 +1,7 @@
 // What the factory knows about its parts, products, customers and schedule.
 import json { Json }
 import time { Date }
+import ./advice
 
 // The maker's own name for something, such as a part number. It's safe to put in a path.
 pub type Code = Text
@@ -85,6 +86,12 @@ pub data Delivery is Json {
   final_purchase_for: Text? = none,
   new_purchase_for: Text? = none,
   is_placed: Bool = true,
+}
+
+pub fn Delivery.is_late_order(self, terms: Terms, today: Date) -> Bool {
+  claim result == advice.is_late_order(self, terms, today)
+
+  not @is_placed and terms.is_late(@date, today)
 }
 
 // The date in Shenzhen, which is 8 hours ahead of UTC all year.

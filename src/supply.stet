@@ -4,8 +4,8 @@ import json { Json }
 import time { Date }
 import ./advice
 import ./buying { Need }
-import ./factory { Code, Terms, Units, Yuan }
-import ./plan { Plan, Scheduled }
+import ./factory { Code, Delivery, Terms, Units, Yuan }
+import ./plan { Plan, Planned, Scheduled }
 import ./promises
 
 // `batch` is the first that can't be built, and `units` is how far the stock falls below zero.
@@ -27,16 +27,17 @@ pub data Outcome { shortfall: Shortfall? = none, purchase: Purchase? = none, scr
 // All that doesn't depend on the starting batch.
 pub type Supply {
   pub readonly part: Code,
-  terms: Terms,
+  pub readonly terms: Terms,
   may_buy: Bool,  // It's removed, and no planned batch would take more of it.
   may_buy_as_new: Bool,
-  is_retired: Bool,   // No module with a planned batch will use it, so what's left is scrap.
+  is_retired: Bool,  // No module with a planned batch will use it, so what's left is scrap.
   levels: List<Int>,  // the stock after each batch, without the changeover
   extras: List<Int>,  // how many more each batch uses, if it's changed
-  after_last: Int,    // how many arrive after the last batch
+  after_last: Int,  // how many arrive after the last batch
+  levels_without_late: List<Int>?,  // It's none if the part has no late order.
 }
 
-pub spec fn Supply.is_for(self, plan: Plan, wanted: Scheduled) -> Bool {
+pub spec fn Supply.is_for(self, plan: Plan, wanted: Scheduled, today: Date) -> Bool {
   count = plan.batches.size
   count > 0
     and plan.parts.get(@part)?.terms == @terms
@@ -49,10 +50,19 @@ pub spec fn Supply.is_for(self, plan: Plan, wanted: Scheduled) -> Bool {
     and @extras.size == count
     and (every at in 0..count { @extras[at] == advice.extra_use(plan, wanted, @part, at) })
     and @levels[count - 1] + @after_last == advice.left_over(plan, wanted, count, @part)
+    and if @levels_without_late is some(levels) {
+      levels.size == count and every at in 0..count {
+        levels[at] == @levels[at] - advice.late_by(plan, @part, @terms, at, today)
+      }
+    } else {
+      every (_, delivery) in plan.deliveries {
+        if delivery.part == @part { not advice.is_late_order(delivery, @terms, today) }
+      }
+    }
 }
 
-pub fn Supply.new(plan: Plan, wanted: Scheduled, part: Code) -> Supply {
-  claim result.part == part and result.is_for(plan, wanted)
+pub fn Supply.new(plan: Plan, wanted: Scheduled, part: Code, today: Date) -> Supply {
+  claim result.part == part and result.is_for(plan, wanted, today)
 
   last = plan.batches.last() else panic("there's a batch to start with")
   incoming = plan.deliveries_of(part)
@@ -73,13 +83,16 @@ pub fn Supply.new(plan: Plan, wanted: Scheduled, part: Code) -> Supply {
   extras =
     plan.batches.map(planned => planned.batch.quantity * wanted.extra(planned.batch.module, part))
   terms = plan.parts.get(part)?.terms else panic("a part is never removed")
+  levels = plan.project(part)
+  late = late_orders_of(plan, part, terms, today)
   Supply {
     part,
     terms,
     may_buy: is_removed and extras.all(extra => extra <= 0),
     may_buy_as_new: buying.may_buy_as_new(wanted.changes, part, terms),
     is_retired: is_removed and not plan.still_uses(part, wanted),
-    levels: plan.project(part),
+    levels_without_late: if late.is_empty() { none } else { without(late, levels, plan.batches) },
+    levels,
     extras,
     after_last: incoming.sum(delivery => if delivery.date > last.batch.date {
       Int(delivery.quantity)
@@ -89,28 +102,59 @@ pub fn Supply.new(plan: Plan, wanted: Scheduled, part: Code) -> Supply {
   }
 }
 
+fn late_orders_of(plan: Plan, part: Code, terms: Terms, today: Date) -> List<Delivery> {
+  claim identical(
+    result,
+    promises.deliveries_of(plan, part)
+      .filter(delivery => advice.is_late_order(delivery, terms, today)),
+  )
+  claim if result.is_empty() {
+    every (_, delivery) in plan.deliveries {
+      if delivery.part == part { not advice.is_late_order(delivery, terms, today) }
+    }
+  }
+
+  plan.deliveries_of(part).filter(delivery => delivery.is_late_order(terms, today))
+}
+
+// The stock after each batch, if some of the deliveries that it counts don't come.
+fn without(deliveries: [Delivery], levels: [Int], batches: [Planned]) -> List<Int> {
+  require levels.size == batches.size
+  claim result.size == levels.size
+  claim every at in 0..levels.size {
+    result[at] == levels[at] - advice.due_by(deliveries, advice.day_of(batches, at))
+  }
+
+  List.filled_by(levels.size, at => {
+    date = batches[at].batch.date
+    levels[at]
+      - deliveries.sum(delivery => if delivery.date <= date { Int(delivery.quantity) } else { 0 })
+  })
+}
+
 // How the stock goes if the changeover starts with some batch. `lowest` is 0 if it's never short.
 data Course { first_short: Size?, lowest: Int, last: Int }
 
-spec fn Supply.levels_from(self, start: Int) -> [Int] {
-  range_list(0, @levels.size).map(at => @levels[at] - @extra_before(start, at + 1))
+spec fn Supply.levels_from(self, levels: [Int], start: Int) -> [Int] {
+  range_list(0, levels.size).map(at => levels[at] - @extra_before(start, at + 1))
 }
 
 spec fn Supply.extra_before(self, start: Int, end: Int) -> Int {
   range_list(0, end).sum(at => if start <= at { @extras.get(at) else 0 } else { 0 })
 }
 
-fn Supply.course(self, start: Size) -> Course {
-  claim result.first_short == @levels_from(start).find_where(level => level < 0)
+// `levels` has the stock after each batch, without the changeover.
+fn Supply.course(self, levels: [Int], start: Size) -> Course {
+  spec stock = @levels_from(levels, start)
+  claim result.first_short == stock.find_where(level => level < 0)
   claim if result.first_short is not none {
-    advice.is_short_by(@levels_from(start), -result.lowest) and result.lowest < 0
+    advice.is_short_by(stock, -result.lowest) and result.lowest < 0
   }
 
-  claim if @levels.size > 0 { result.last == @levels_from(start)[@levels.size - 1] }
+  claim if levels.size > 0 { result.last == stock[levels.size - 1] }
 
-  spec stock = @levels_from(start)
   var extra = 0, level = 0, lowest = 0, first_short: Size? = none
-  for at, unchanged in @levels {
+  for at, unchanged in levels {
     invariant extra == @extra_before(start, at)
     invariant if at > 0 { level == stock[at - 1] }
     invariant lowest <= 0 and every earlier in 0..at { lowest <= stock[earlier] }
@@ -130,23 +174,23 @@ fn Supply.course(self, start: Size) -> Course {
   Course { first_short, lowest, last: level }
 }
 
-proof fn Supply.has_levels(self, plan: Plan, wanted: Scheduled, start: Int) {
-  require @is_for(plan, wanted)
-  claim @levels_from(start) == advice.levels(plan, wanted, start, @part)
-  claim @levels_from(start)[@levels.size - 1] + @after_last
+proof fn Supply.has_levels(self, plan: Plan, wanted: Scheduled, start: Int, today: Date) {
+  require @is_for(plan, wanted, today)
+  claim @levels_from(@levels, start) == advice.levels(plan, wanted, start, @part)
+  claim @levels_from(@levels, start)[@levels.size - 1] + @after_last
     == advice.left_over(plan, wanted, start, @part)
 }
 
 pub fn Supply.outcome(self, plan: Plan, start: Size, today: Date) -> Outcome {
   claim every wanted: Scheduled {
-    if succeeds and @is_for(plan, wanted) {
+    if succeeds and @is_for(plan, wanted, today) {
       advice.is_right(result, plan, wanted, start, @part, today)
     }
   } by {
-    if @is_for(plan, wanted) { @has_levels(plan, wanted, start) }
+    if @is_for(plan, wanted, today) { @has_levels(plan, wanted, start, today) }
   }
 
-  Course { first_short, lowest, last } = @course(start)
+  Course { first_short, lowest, last } = @course(@levels, start)
   var outcome = Outcome {}
   if first_short is some(at) {
     short = plan.batches[at]
@@ -167,6 +211,19 @@ pub fn Supply.outcome(self, plan: Plan, start: Size, today: Date) -> Outcome {
   }
 
   outcome
+}
+
+// Whether the part has late orders, and would be short without them and with nothing bought.
+pub fn Supply.needs_late_orders(self, start: Size) -> Bool {
+  claim every plan: Plan, wanted: Scheduled, today: Date {
+    if @is_for(plan, wanted, today) and @levels_without_late is not none {
+      result == advice.is_short_without_late(plan, wanted, start, @part, @terms, today)
+    }
+  } by {
+    if @is_for(plan, wanted, today) { @has_levels(plan, wanted, start, today) }
+  }
+
+  @levels_without_late is some(levels) and @course(levels, start).first_short is not none
 }
 
 // Returns none if the part may not be bought, or no order could bring enough in time.
@@ -195,7 +252,7 @@ fn Supply.final_purchase(self, missing: Int, needed_by: Date, today: Date) -> Pu
 
 fn Supply.needs(self, plan: Plan, start: Size, today: Date) -> List<Need>? {
   claim if advice.are_by_date(plan.batches) and result is some(found) {
-    stock = @levels_from(start)
+    stock = @levels_from(@levels, start)
     buying.are_needed(found, stock, plan.batches, @terms, today)
       and buying.are_enough(found, stock, plan.batches, stock.size)
   }
@@ -204,7 +261,7 @@ fn Supply.needs(self, plan: Plan, start: Size, today: Date) -> List<Need>? {
 }
 
 fn Supply.stock_from(self, start: Size) -> List<Int> {
-  claim result == @levels_from(start)
+  claim result == @levels_from(@levels, start)
 
   var stock = List<Int>(), extra = 0
   for at, unchanged in @levels {
@@ -225,11 +282,11 @@ pub fn Supply.new_purchases(self, plan: Plan, start: Size, today: Date) -> List<
   }
 
   claim every wanted: Scheduled {
-    if succeeds and @is_for(plan, wanted) and advice.are_by_date(plan.batches) {
+    if succeeds and @is_for(plan, wanted, today) and advice.are_by_date(plan.batches) {
       advice.buys_new_part(result, false, plan, wanted, start, @part, today)
     }
   } by {
-    if @is_for(plan, wanted) { @has_levels(plan, wanted, start) }
+    if @is_for(plan, wanted, today) { @has_levels(plan, wanted, start, today) }
   }
 
   if not @may_buy_as_new { return [] }

@@ -4,7 +4,7 @@ import ./changeover
 
 // What the swap of OLD for NEW in TH does to a part.
 fn outcome_of(plan: Plan, part: Code, start: Size, today: Int = 0) -> Outcome {
-  Supply(plan, scheduled("swap", 0), part).outcome(plan, start, day(today))
+  Supply(plan, scheduled("swap", 0), part, day(today)).outcome(plan, start, day(today))
 }
 
 test "an early start scraps what's left, with whatever is still to arrive" {
@@ -50,9 +50,9 @@ test "a new part without days of cover is never bought for you" {
 test "a part that's both removed and added is bought only if no planned batch takes more of it" {
   var plan = small_plan(), wanted = scheduled("swap", 0)
   wanted.changes.push(swap("PR", "CHIP", "OLD"))
-  expect Supply(plan, wanted, "OLD").outcome(plan, 3, day(0)).purchase?.quantity == 80
+  expect Supply(plan, wanted, "OLD", day(0)).outcome(plan, 3, day(0)).purchase?.quantity == 80
   plan.batches.push(batch("P1", "PR", 60, 10, "CORE"))
-  expect Supply(plan, wanted, "OLD").outcome(plan, 3, day(0))
+  expect Supply(plan, wanted, "OLD", day(0)).outcome(plan, 3, day(0))
     == Outcome { shortfall: Shortfall { part: "OLD", batch: "B3", units: 60 } }
 }
 
@@ -61,10 +61,11 @@ test "a shortage that's too large for one order is bought if each purchase is sm
   wanted.changes[0].add = changeover.Fitting { part: "NEW", quantity: 100 }
   for edit planned in plan.batches { planned.batch.quantity = 10_000_000 }
   plan.parts["NEW"].terms.cover_days = 15
-  expect Supply(plan, wanted, "NEW").outcome(plan, 2, day(0)) == Outcome {}
-  expect Supply(plan, wanted, "NEW").new_purchases(plan, 2, day(0)).size == 2
+  expect Supply(plan, wanted, "NEW", day(0)).outcome(plan, 2, day(0)) == Outcome {}
+  expect Supply(plan, wanted, "NEW", day(0)).new_purchases(plan, 2, day(0)).size == 2
   plan.parts["NEW"].terms.cover_days = 16
-  expect Supply(plan, wanted, "NEW").outcome(plan, 2, day(0)).shortfall?.units == 1_999_999_000
+  expect Supply(plan, wanted, "NEW", day(0)).outcome(plan, 2, day(0)).shortfall?.units
+    == 1_999_999_000
   expect Comparison(plan, wanted, day(0)).start_at(2).choice.new_purchases.is_empty()
 }
 
@@ -73,8 +74,8 @@ test "a part that's both removed and added is never bought as new" {
   plan.parts["OLD"].terms.cover_days = 30
   plan.batches.push(batch("P1", "PR", 60, 10, "CORE"))
   wanted.changes.push(swap("PR", "CHIP", "OLD"))
-  expect Supply(plan, wanted, "OLD").outcome(plan, 3, day(0)).shortfall?.units == 60
-  expect Supply(plan, wanted, "OLD").new_purchases(plan, 3, day(0)) == []
+  expect Supply(plan, wanted, "OLD", day(0)).outcome(plan, 3, day(0)).shortfall?.units == 60
+  expect Supply(plan, wanted, "OLD", day(0)).new_purchases(plan, 3, day(0)) == []
 }
 
 test "a part isn't scrap while another planned module uses it" {
