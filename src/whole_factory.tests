@@ -50,6 +50,13 @@ fn Run.settle_and_follow(edit self, reply: Reply, take wanted: World) {
   if wanted.harm() is none {
     if before.keys().any(code => not wanted.deliveries.has(code)) { @seen.increment("dropped") }
     if wanted.deliveries.keys().any(code => not before.has(code)) { @seen.increment("added") }
+    if wanted.deliveries.any((code, fresh) => not before.has(code) and wanted.is_for_begun(fresh)) {
+      @seen.increment("added for a begun one")
+    }
+
+    if before.any((code, stale) => not wanted.deliveries.has(code) and wanted.is_for_begun(stale)) {
+      @seen.increment("dropped for a begun one")
+    }
   }
 
   @settle(reply, wanted)
@@ -442,9 +449,11 @@ fn Run.audit_orders(edit self) {
   for order in listed {
     expect order.order_by == @world.order_by(@world.deliveries[order.code])
     expect order.is_late == (order.order_by < day(today))
-    id = order.new_purchase_for else continue
+    if order.new_purchase_for is none { continue }
     if order.is_late { @seen.increment("late") }
-    if @world.changeovers[id].stage is :begun { @seen.increment("begun with a new purchase") }
+    if @world.is_for_begun(@world.deliveries[order.code]) {
+      @seen.increment("begun with a new purchase")
+    }
   }
 }
 
@@ -545,7 +554,15 @@ test "a request is refused exactly when it would break a promise, with everythin
 test "the new purchases follow the plan as the model's do, with everything in play" with scenarios {
   set_time_limit(40m)
   seen = run_factories(120, buys_new_parts: true)
-  for event in ["new purchase", "added", "dropped", "late", "begun with a new purchase"] {
+  for event in [
+    "new purchase",
+    "added",
+    "dropped",
+    "late",
+    "begun with a new purchase",
+    "added for a begun one",
+    "dropped for a begun one",
+  ] {
     expect (seen.get(event) else 0) >= 10
   }
 }

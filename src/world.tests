@@ -75,6 +75,10 @@ pub fn World.orders(self) -> List<Text> {
   codes.sorted().sorted_by(code => @order_by(@deliveries[code]))
 }
 
+pub fn World.is_for_begun(self, delivery: Delivery) -> Bool {
+  delivery.new_purchase_for is some(id) and @changeovers[id].stage is :begun
+}
+
 // The date of the first batch that's short of a part.
 fn World.first_short(self, part: Str) -> Date? {
   var future = copy self
@@ -106,10 +110,10 @@ pub fn World.needs_late_order(self, id: Str, batch: Str, today: Date) -> Bool {
 
 // The changeover that a part's fresh purchases are for.
 fn World.buyer_of(self, part: Str) -> Text? {
-  for code in @in_order() {
+  for stage in [Stage.begun] + @in_order().map(code => Stage.approved(code)) {
     for id in @changeovers.keys().sorted() {
       changes = @changeovers[id].changes
-      if @changeovers[id].stage == :approved(code)
+      if @changeovers[id].stage == stage
           and changes.any(change => change.add?.part == part)
           and changes.all(change => change.remove?.part != part) {
         return id
@@ -126,11 +130,10 @@ fn World.with_fresh_purchases(self, part: Code, today: Date) -> World? {
   cover_days = try supplier.cover_days
   replaced = @deliveries.keys().sorted().filter(code => {
     delivery = @deliveries[code]
-    id = delivery.new_purchase_for else return false
-    delivery.part == part
+    delivery.new_purchase_for is not none
+      and delivery.part == part
       and not delivery.is_placed
       and @order_by(delivery) >= today
-      and @changeovers[id].stage is not :begun
   })
 
   var fresh = copy self, names = List<Text>()
