@@ -23,7 +23,7 @@
 7. An approved changeover's instruction shows every final purchase of its old parts that's still to
    arrive.
 8. Every purchase that the service adds is in whole packs, is needed by a planned batch, and can
-   still be ordered in time on the day that it's added.
+   still be ordered in time on the day that it's added, for a begun changeover too.
 9. Only purchasing places an order, or changes or removes a placed one.
 10. Every unplaced purchase is in the list of orders, once.
 11. A batch that a notice shows really has that change.
@@ -68,6 +68,7 @@
 - A changeover may buy a part as new if the part has `cover_days`, and the changeover adds it and
   doesn't remove it. New purchases cover all planned batches, even of other modules or before the
   start. One can't be made if it's too late to order, or would be over a billion.
+- A begun changeover may buy its part for any module, even if a later one took it out of its own.
 - Approval adds the final and new purchases to the deliveries, unplaced. If purchasing edits one,
   even to another part, it stays the same kind of purchase for the same changeover. An edit doesn't
   protect an unplaced new purchase from being worked out afresh.

@@ -10,8 +10,8 @@ where each can begin.
 3. A start is proposed. Purchasing and quality sign it, and each customer who would get a changed
    batch gives the consent that their contract requires. The last of those approves it.
 4. The planner gets the batch and the final purchase, and purchasing gets a list of orders to place.
-   Until that batch is built, the orders of new parts follow the plan, and an edit that would break
-   the changeover is refused. When it's built, the module's parts change for good.
+   Until that batch is built, an edit that would break the changeover is refused. When it's built,
+   the module's parts change for good. The orders of new parts follow the plan, before and after.
 
 ## Running it
 
@@ -156,14 +156,20 @@ plan can replace it. If `place` gets 404, don't send that order, and read the li
 
 Reopening a changeover removes its unplaced purchases. Placed ones stay. After a reopening, or
 when a batch is put or cancelled, purchases are worked out afresh for each part that an approved
-changeover may buy as new. They replace that part's unplaced new purchases, except late ones and
-those of begun changeovers. One with the same date and quantity is kept as it is. The rest get new
-codes, and are for whichever of those changeovers starts first, and then has the lowest id. If a
-part's purchases can't all be made, or the deliveries have no room for them, its old ones stay. The
-edit is then checked as usual, and a refusal saves nothing. No new signatures are needed, and the
-proposal stays as it was signed.
+or begun changeover may buy as new. They replace that part's unplaced new purchases, except late
+ones. One with the same date and quantity is kept as it is. The rest get new codes, and are for the
+begun one of those changeovers with the lowest id. If none has begun, they're for the one that
+starts first, and then has the lowest id. If a part's purchases can't all be made, or the deliveries
+have no room for them, its old ones stay. The edit is then checked as usual, and a refusal saves
+nothing. No new signatures are needed, and the proposal stays as it was signed.
+
+A begun changeover goes on buying a part for as long as that has `cover_days`. **If its purchases
+can't be made, the edit is still accepted,** and the shortage shows only in the part's projection.
 
 ## Upgrading
+**Changeovers that had already begun start buying again,** as soon as a batch is put or cancelled or
+a changeover is reopened. To stop that for a part, take away its `cover_days` first.
+
 **For a changeover that an earlier release had already begun, `first_changed` is always empty.**
 Those releases didn't record the order of building, so its customers still have to ask the planner.
 One that was only approved shows its batches as usual.

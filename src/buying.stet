@@ -8,8 +8,11 @@ import ./plan { Planned }
 pub data Need { date: Date, quantity: Units }
 
 pub fn may_buy_as_new(changes: [Change], part: Str, terms: Terms) -> Bool {
-  terms.cover_days is not none
-    and changes.any(change => change.add?.part == part)
+  terms.cover_days is not none and only_adds(changes, part)
+}
+
+pub fn only_adds(changes: [Change], part: Str) -> Bool {
+  changes.any(change => change.add?.part == part)
     and not changes.any(change => change.remove?.part == part)
 }
 

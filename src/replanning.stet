@@ -15,8 +15,8 @@ data Revision { part: Code, buyer: Text, dropped: List<Text>, added: List<Need> 
 
 fn Revision.growth(self) -> Int { @added.size - @dropped.size }
 
-// Works out afresh the purchases of each part that an approved changeover may buy as new. A part
-// keeps its old ones if the fresh ones can't all be made, or there's no room for them.
+// Works out afresh the purchases of each part that an approved or begun changeover may buy as new.
+// A part keeps its old ones if the fresh ones can't all be made, or there's no room for them.
 pub fn follow_plan(edit state: State, edit tx: Tx) {
   claim shortcut.is_edit_of(state, old state) and state.has_same_placed(old state)
 
@@ -41,7 +41,8 @@ fn revisions_in(state: State, today: Date) -> List<Revision> {
   claim every revision in result { are_unplaced(revision.dropped, state) }
 
   // Gathering a large plan takes time, so that's skipped if there's nothing to buy.
-  if state.with_status(:approved).all(((_, row)) => new_parts(state, row.changes).is_empty()) {
+  if state.begun_buyers().is_empty()
+      and state.with_status(:approved).all(((_, row)) => new_parts(state, row.changes).is_empty()) {
     return []
   }
 
@@ -65,9 +66,10 @@ fn new_parts(state: State, changes: [Change]) -> List<Code> {
   added.filter(part => buying.may_buy_as_new(changes, part, state.terms_of(part)))
 }
 
-// For each part, the first to start of the changeovers that may buy it, and then the lowest id.
+// For each part, the first to start of the changeovers that may buy it, and then the lowest id. All
+// of those that have begun count as starting first.
 fn buyers_in(state: State, plan: Plan) -> Map<Code, Text> {
-  var buyers = Map<Code, Text>()
+  var buyers = state.begun_buyers()
   for scheduled in plan.approved.sorted_by(scheduled => (scheduled.start, scheduled.id[..])) {
     for part in new_parts(state, scheduled.changes) {
       if not buyers.has(part) { buyers[part] = scheduled.id }
@@ -78,10 +80,9 @@ fn buyers_in(state: State, plan: Plan) -> Map<Code, Text> {
 }
 
 fn may_replace(state: State, delivery: Delivery, today: Date) -> Bool {
-  delivery.new_purchase_for is some(id)
+  delivery.new_purchase_for is not none
     and not delivery.is_placed
     and not state.terms_of(delivery.part).is_late(delivery.date, today)
-    and state.changeovers.get(id)?.status != :begun
 }
 
 // For each need, it keeps the first of the part's purchases that has the same date and quantity.

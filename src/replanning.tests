@@ -115,7 +115,7 @@ test "fresh purchases are for the changeover that starts first, and then for the
   })
 }
 
-test "a begun changeover's orders stay, and another's are worked out around them" {
+test "a begun changeover's order is pooled with another's, even if purchasing has edited it" {
   with_approved_year((team, first) => {
     second = approve_second(team, on: 15)
     ok(team.purchasing.put("/parts/NEW/stock", `{"stock":500}`))
@@ -124,8 +124,8 @@ test "a begun changeover's orders stay, and another's are worked out around them
     scenarios.wait(24h * 15)
     ok(team.planner.post("/batches/P1/build", ""))
     ok(team.planner.delete("/batches/B12"))
-    expect orders_of_new(team) == [(100, 1_000), (150, 3_000), (240, 3_000), (330, 1_000)]
-    expect buyers(team) == [second, first, first, first]
+    expect orders_of_new(team) == [(120, 3_000), (210, 3_000), (300, 2_000)]
+    expect buyers(team) == [first, first, second]
   })
 }
 

@@ -6,6 +6,7 @@ import time { Date }
 import server/saved_state { Tx }
 import server/store
 import ./agreement
+import ./buying
 import ./changeover { Change, Changeover, Status }
 import ./consent { Answer, Lot }
 import ./factory { Batch, Built, Code, Contract, Delivery, FirstBuilt, Module, Part, Terms }
@@ -35,7 +36,13 @@ pub DeliveryIndexes is store.Indexes<Text, Delivery> {
   }
 }
 
-pub data ChangeoverIndexes { status: store.Index<Text>, begun_in: store.Index<Text> }
+// One that has begun is found by each of its modules, and by each part that it adds and doesn't
+// remove.
+pub data ChangeoverIndexes {
+  status: store.Index<Text>,
+  begun_in: store.Index<Text>,
+  begun_adding: store.Index<Text>,
+}
 
 pub ChangeoverIndexes is store.Indexes<Text, Changeover> {
   fn add_keys(edit self, _id: Text, row: Changeover) {
@@ -52,6 +59,9 @@ pub ChangeoverIndexes is store.Indexes<Text, Changeover> {
     @status.add(row.status.name)
     if row.status is not :begun { return }
     for module in Set.of(row.changes.map(change => change.module)) { @begun_in.add(module) }
+    for part in Set.of(row.changes.filter_map(change => change.add?.part)) {
+      if buying.only_adds(row.changes, part) { @begun_adding.add(part) }
+    }
   }
 }
 
@@ -135,6 +145,19 @@ pub fn State.with_status(self, status: Status) -> List<(Text, Changeover)> {
 
   proof same_members_sorted(found, wanted, (a, b) => a.0 < b.0)
   found
+}
+
+// For each part that a begun changeover may buy as new, the lowest id of those that may.
+pub fn State.begun_buyers(self) -> Map<Code, Text> {
+  var buyers = Map<Code, Text>()
+  for row in @parts.all() {
+    if row.value().terms.cover_days is none { continue }
+    part = Code.of(row.key()) else panic("a part is put by its code")
+    ids = @changeovers.all_with_key(it => it.begun_adding, part).limit(1).keys()
+    if ids.first() is some(id) { buyers[part] = id }
+  }
+
+  buyers
 }
 
 // The changes of the changeovers that were approved in `before`, and have now begun.

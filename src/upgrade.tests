@@ -11,6 +11,7 @@ import server/scenarios { TestClient, anonymous, kill, start, wait_for }
 import ./main
 import ./scenes { Team, batch_body, hire, log_in, ok }
 import ./two_modules { build, entries }
+import ./year_plan
 
 with scenarios
 
@@ -173,5 +174,13 @@ test "a changeover that an earlier release began never shows any, though a later
     build(team, ["T3"])
     expect entries(team.acme, next, saved_on) == "T3 on day 30 (built)"
     expect entries(team.acme, id) == ""
+  })
+}
+
+test "a changeover that an earlier release began buys its new part" {
+  with_old_notice(old_begun, (team, id) => {
+    ok(team.purchasing.put("/parts/NEW", `{"unit_cost":2,"lead_days":0,"cover_days":1}`))
+    ok(team.planner.put("/batches/T9", batch_body("2040-01-01", 20_000, "ACME")))
+    expect year_plan.orders(team).map(order => order.new_purchase_for) == [id]
   })
 }
