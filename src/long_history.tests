@@ -6,8 +6,9 @@ import ./changeover { Changeover, Proposal, Signature }
 import ./comparison { Choice }
 import ./consent { Answer }
 import ./examples { day, signed, swap }
-import ./factory { Batch, Code }
+import ./factory { Batch, Code, Part, Terms }
 import ./first_changed { Recipient }
+import ./replanning
 import ./revisions
 import ./state { State }
 
@@ -191,4 +192,28 @@ test "a page's first changed batches are found in time, with the changeovers at 
       recipient.first_changed(state, id, row, modules).map(entry => copy entry.batch) == ["last"]
     })
   })
+}
+
+// Each part needs 2,000 orders, so there's room for two parts. Holding all of the needs at once
+// would take over twice this memory. slow/many_begun.stet has the most parts.
+test "the purchases of 5,000 parts of begun changeovers are worked out in little memory" {
+  set_time_limit(2m)
+  var state = factory_after(1)
+  (row, parts) = (state.changeovers.get("0") else panic("it has begun"), codes("P", 5_000))
+  for part in parts {
+    state.parts.put(part, Part { terms: Terms { unit_cost: 1, lead_days: 0, cover_days: 1 } })
+    state.changeovers.put(part, Changeover { ..row, changes: [swap("M00", "OLD", part)] })
+  }
+
+  design = examples.made_of(parts.map(part => (part, 1)))
+  state.modules.put("M00", design)
+  for at, (code, batch) in state.batches.all().to_list() {
+    state.batches.put(code, Batch { ..batch, module: "M00", date: day(at) })
+  }
+
+  expect tasks.isolated(limits: tasks.Limits { memory: 48 << 20 }, () => {
+    var after = copy state, tx = saved_state.fake_tx("pat", Moment.epoch(), 0)
+    replanning.follow_plan(edit after, edit tx)
+    after.deliveries.size()
+  }) == 4_000
 }

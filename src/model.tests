@@ -7,6 +7,7 @@ import ./comparison { Comparison, Start }
 import ./consent { Answer, Lot }
 import ./examples { batch, day, delivery, signed }
 import ./factory { Code, Contract, CoverDays, Delivery, Module, Part, Requirement, Terms, Yuan }
+import ./forecast { Forecast }
 import ./plan { Plan, Scheduled }
 import ./safety
 import ./supply { Purchase }
@@ -262,6 +263,10 @@ test "every start agrees with the model, and is offered exactly when it's safe" 
     for id in ["first", "second", "third", "fourth"] {
       wanted = draw_changeover(edit rng, id, earlier)
       earlier.push(id)
+      for part in parts {
+        expect Forecast(plan, parts).project(part) == plan.project(part)
+      }
+
       comparison = Comparison(plan, wanted, day(today))
       var sound_plans = List<Plan>()
       for at in comparison.ranking() {

@@ -5,6 +5,7 @@ import ./approval
 import ./buying { Need }
 import ./changeover { Change }
 import ./factory { Code, Delivery }
+import ./forecast { Forecast }
 import ./plan { Plan }
 import ./shortcut
 import ./state { State }
@@ -13,19 +14,12 @@ import ./state { State }
 // the changeover that the `added` ones are for.
 data Revision { part: Code, buyer: Text, dropped: List<Text>, added: List<Need> }
 
-fn Revision.growth(self) -> Int { @added.size - @dropped.size }
-
 // Works out afresh the purchases of each part that an approved or begun changeover may buy as new.
 // A part keeps its old ones if the fresh ones can't all be made, or there's no room for them.
 pub fn follow_plan(edit state: State, edit tx: Tx) {
   claim shortcut.is_edit_of(state, old state) and state.has_same_placed(old state)
 
-  // Those that free some room go first, since another part may need it.
-  var revisions = revisions_in(state, factory.date_at(tx.now))
-  revisions.sort_by(revision => (revision.growth(), revision.part[..]))
-  prove every revision in revisions { are_unplaced(revision.dropped, state) }
-  for revision in revisions {
-    if not state.has_room_for_deliveries(revision.growth()) { continue }
+  for revision in revisions_in(state, factory.date_at(tx.now)) {
     for code in revision.dropped { state.deliveries.remove(code) }
     for need in revision.added {
       approval.add_new_purchase(edit state, edit tx, revision.buyer, revision.part, need)
@@ -51,14 +45,33 @@ fn revisions_in(state: State, today: Date) -> List<Revision> {
   var plan = state.plan()
   plan.deliveries.retain(((_, delivery)) => not may_replace(state, delivery, today))
   prove every (code, _) in replaceable { state.deliveries.row(code)?.is_placed == false }
-  var revisions = List<Revision>()
-  for part, buyer in buyers_in(state, plan) {
-    needs =
-      buying.needs(plan.project(part), plan.batches, state.terms_of(part), today) else continue
-    revisions.push(revise(part, buyer, replaceable, needs))
+  buyers = buyers_in(state, plan)
+  forecast = Forecast(plan, buyers.keys())
+  var old_counts = Map<Code, Int>()
+  for (_, delivery) in replaceable { old_counts.increment(delivery.part) }
+
+  // There can be millions of needs, so they're only counted until it's known which have room.
+  var growths = List<(Int, Code)>()
+  for part, _ in buyers {
+    count = needs_of(part, forecast, plan, today)?.size else continue
+    old_count = old_counts.get(part) else 0
+    if count > 0 or old_count > 0 { growths.push((count - old_count, part)) }
+  }
+
+  // Those that free some room go first, since another part may need it.
+  var revisions = List<Revision>(), grown = 0
+  for (growth, part) in growths.sorted() {
+    grown += growth
+    if growth > 0 and not state.has_room_for_deliveries(grown) { break }
+    needs = needs_of(part, forecast, plan, today) else panic("they were counted")
+    revisions.push(revise(part, buyers[part], replaceable, needs))
   }
 
   revisions
+}
+
+fn needs_of(part: Str, forecast: Forecast, plan: Plan, today: Date) -> List<Need>? {
+  buying.needs(forecast.project(part), plan.batches, plan.parts[part].terms, today)
 }
 
 fn new_parts(state: State, changes: [Change]) -> List<Code> {
