@@ -6,7 +6,7 @@ import ./scenes { Team, batch_body, hire, log_in, ok, representative, swap_body 
 
 // TH and PR each take one OLD, and ACME needs only a notice for both. OLD, NEW and NEWER cost 10
 // and have no lead time, and the last two are bought a day at a time. Nothing is planned.
-pub fn with_stock(old_stock: Int, new_stock: Int, scene: fn(Team), old_per_th: Int = 1) {
+pub fn with_stock(old_stock: Int, new_stock: Int, old_per_th: Int = 1, scene: fn(Team)) {
   scenes.with_server(() => {
     admin = log_in("admin")
     (engineer, purchasing) = (hire("engineer"), hire("purchasing"))
