@@ -75,7 +75,6 @@ pub spec fn is_right(
   today: Date,
 ) -> Bool {
   terms = plan.parts.get(part)?.terms else return false
-  is_retired = is_old(wanted, part) and not is_still_used(plan, wanted, part)
   left = left_over(plan, wanted, start, part) + (outcome.purchase?.quantity else 0)
   meets_shortage(
     outcome,
@@ -86,7 +85,7 @@ pub spec fn is_right(
     is_old(wanted, part) and not is_new(plan, wanted, part),
     may_buy_as_new(wanted, part, terms),
     today,
-  ) and is_scrap(outcome.scrap, part, terms, if is_retired { left } else { 0 })
+  ) and is_scrap(outcome.scrap, part, terms, if is_old(wanted, part) { left - used_again(plan, wanted, part) } else { 0 })
 }
 
 // ## Shortages and final purchases
@@ -338,6 +337,17 @@ pub spec fn are_late_orders(
 }
 
 // ## Scrap
+
+// How many of a part the planned batches would use if all were built once more, with every
+// changeover made. A module that's left with less than none, in a start that misfits, uses none.
+pub spec fn used_again(plan: Plan, wanted: Scheduled, part: Str) -> Int {
+  plan.batches.sum(planned => {
+    module = planned.batch.module
+    count = promises.per_module(plan, module, part, plan.batches.size)
+      + wanted.changes.sum(change => promises.effect(change, module, part))
+    planned.batch.quantity * max(count, 0)
+  })
+}
 
 pub spec fn is_scrap(scrap: Scrap?, part: Str, terms: Terms, unwanted: Int) -> Bool {
   found = scrap else return unwanted <= 0

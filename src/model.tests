@@ -110,7 +110,8 @@ fn draw_changeover(edit rng: random.Rng, id: Str, earlier: [Text]) -> Scheduled 
   wanted
 }
 
-data Lived { lowest: Int = 0, first_short: Text? = none, left: Int, is_still_used: Bool = false }
+// `used_again` is what the same batches would take, if they were then built a second time.
+data Lived { lowest: Int = 0, first_short: Text? = none, left: Int, used_again: Int = 0 }
 
 // Receives each day's deliveries, and then builds its batches, changing the designs on the way.
 fn live_through(plan: Plan, part: Code) -> Lived {
@@ -136,7 +137,10 @@ fn live_through(plan: Plan, part: Code) -> Lived {
     }
   }
 
-  lived.is_still_used = plan.batches.any(planned => fitted[planned.batch.module] > 0)
+  for planned in plan.batches {
+    lived.used_again += planned.batch.quantity * fitted[planned.batch.module]
+  }
+
   lived
 }
 
@@ -246,8 +250,8 @@ fn check_stock(plan: Plan, wanted: Scheduled, at: Size, start: Start) {
 
     shortfall = start.obstacles.shortages.first_where(found => found.part == part)
     expect (shortfall?.units else 0) == -bought.lowest and shortfall?.batch == bought.first_short
-    if is_old and not bought.is_still_used {
-      scrap_value += max(bought.left, 0) * terms.unit_cost.units
+    if is_old {
+      scrap_value += max(bought.left - bought.used_again, 0) * terms.unit_cost.units
     }
   }
 
