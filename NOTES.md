@@ -58,8 +58,9 @@
   final purchases, and the earliest batch. Consent that's still awaited doesn't lower a rank.
 - `late_orders` has all of a short part's late orders, even one that's due after the last batch.
   They still count in that start's shortages, purchases and scrap.
-- Leftover old parts are scrap, with any still to arrive, unless a module with a planned batch goes
-  on using them. They're valued at today's unit cost.
+- Leftover old parts, with any still to arrive, are scrap beyond the limit that README.md gives.
+  They're valued at today's unit cost. A module that would be left with fewer than none of a part, in
+  a start that misfits, adds nothing to that limit.
 - A final purchase covers an old part's whole shortage, in whole packs, and is due on the day of the
   first batch that would be short. If it can't be ordered in time, that start is impossible.
 - A part gets no final purchase if the changeover puts more of it into a module with a planned

@@ -129,6 +129,11 @@ An instruction's `final_purchases` are as they were signed. Its `still_to_arrive
 purchase among the deliveries that was made for that changeover, or is of a part that it removes,
 whichever changeover made it. They come by date, and then by code.
 
+A start's `scrap` is of the parts that it removes. **Nobody knows the demand beyond the plan, so the
+service supposes that the planned batches are all built just once more,** with this change and every
+approved one made. Only the leftover beyond what those would use is scrap. So a short plan can show
+scrap that would in time be used, and a module's last batches can hide some that never will.
+
 A start's `new_purchases` have the form of its `final_purchases`, and come by `needed_by` and then
 by part. They're of parts with `cover_days` (1 to 3,650) that the changeover adds and doesn't also
 remove. One is due on the day of the first batch that would be short, and is the fewest whole packs
@@ -169,6 +174,8 @@ can't be made, the edit is still accepted,** and the shortage shows only in the 
 ## Upgrading
 **Changeovers that had already begun start buying again,** as soon as a batch is put or cancelled or
 a changeover is reopened. To stop that for a part, take away its `cover_days` first.
+
+A proposal goes stale if today's rules give it other scrap. An approved one stays as it was signed.
 
 **For a changeover that an earlier release had already begun, `first_changed` is always empty.**
 Those releases didn't record the order of building, so its customers still have to ask the planner.
@@ -244,8 +251,8 @@ ordered in time, and a planned batch would be short without it.
 - A removed or added part that runs short gets a final purchase if one can be made, or new purchases
   if it may have them and they can be made. Otherwise the shortage is reported, with its first batch
   and its full depth, and nothing is bought. Other parts aren't looked at.
-- Scrap is what's left of an old part, with what's still to arrive or be bought. **None of it counts
-  as scrap if a module that keeps the part has a planned batch, however small.**
+- Scrap is what's left of an old part, with what's still to arrive or be bought, beyond what the
+  planned batches would use if all were built once more.
 - `late_orders` has just the orders described above, by code, and a start with any is impossible.
 - Each cost and value is the quantity times the unit cost, and the totals are their sums.
 - The ranking has each batch of a changed module once, in the order that NOTES.md gives. The best

@@ -56,16 +56,6 @@ pub spec fn may_buy_as_new(wanted: Scheduled, part: Str, terms: Terms) -> Bool {
   terms.cover_days is not none and is_changed(wanted, part) and not is_old(wanted, part)
 }
 
-// Whether a module with a planned batch has the part once every changeover has begun.
-pub spec fn is_still_used(plan: Plan, wanted: Scheduled, part: Str) -> Bool {
-  end = plan.batches.size
-  any planned in plan.batches {
-    promises.per_module(plan, planned.batch.module, part, end)
-        + promises.effect_at(wanted, planned.batch.module, part, end)
-      > 0
-  }
-}
-
 pub spec fn is_right(
   outcome: Outcome,
   plan: Plan,

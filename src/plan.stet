@@ -117,15 +117,18 @@ pub fn Plan.per_module(self, module: Str, part: Str, at: Int) -> Int {
   @fitted(module, part) + @steps_for(part).sum(step => step.extra_at(module, at))
 }
 
-// Whether a module with a planned batch has this part once all of the approved changeovers have
-// begun, and `wanted` too.
-pub fn Plan.still_uses(self, part: Str, wanted: Scheduled) -> Bool {
-  claim result == advice.is_still_used(self, wanted, part)
+// How many of a part the batches would use if all were built once more, after all of the approved
+// changeovers had begun, and `wanted` too.
+pub fn Plan.used_again(self, part: Str, wanted: Scheduled) -> Int {
+  claim result == advice.used_again(self, wanted, part)
 
-  steps = @steps_for(part) + wanted.steps_for(part)
-  @batches.any(planned => {
+  steps = @steps_for(part)
+  @batches.sum(planned => {
     module = planned.batch.module
-    @fitted(module, part) + steps.sum(step => step.extra_at(module, @batches.size)) > 0
+    count = @fitted(module, part)
+      + steps.sum(step => step.extra_at(module, @batches.size))
+      + wanted.extra(module, part)
+    planned.batch.quantity * max(count, 0)
   })
 }
 

@@ -30,10 +30,11 @@ pub type Supply {
   pub readonly terms: Terms,
   may_buy: Bool,  // It's removed, and no planned batch would take more of it.
   may_buy_as_new: Bool,
-  is_retired: Bool,  // No module with a planned batch will use it, so what's left is scrap.
-  levels: List<Int>,  // the stock after each batch, without the changeover
-  extras: List<Int>,  // how many more each batch uses, if it's changed
-  after_last: Int,  // how many arrive after the last batch
+  is_removed: Bool,
+  used_again: Int,                  // What's left of a removed part is scrap, beyond this many.
+  levels: List<Int>,                // the stock after each batch, without the changeover
+  extras: List<Int>,                // how many more each batch uses, if it's changed
+  after_last: Int,                  // how many arrive after the last batch
   levels_without_late: List<Int>?,  // It's none if the part has no late order.
 }
 
@@ -43,8 +44,8 @@ pub spec fn Supply.is_for(self, plan: Plan, wanted: Scheduled, today: Date) -> B
     and plan.parts.get(@part)?.terms == @terms
     and @may_buy == (advice.is_old(wanted, @part) and not advice.is_new(plan, wanted, @part))
     and @may_buy_as_new == advice.may_buy_as_new(wanted, @part, @terms)
-    and @is_retired
-      == (advice.is_old(wanted, @part) and not advice.is_still_used(plan, wanted, @part))
+    and @is_removed == advice.is_old(wanted, @part)
+    and @used_again == advice.used_again(plan, wanted, @part)
     and @levels.size == count
     and (every at in 0..count { @levels[at] == promises.stock_after(plan, @part, at) })
     and @extras.size == count
@@ -90,7 +91,8 @@ pub fn Supply.new(plan: Plan, wanted: Scheduled, part: Code, today: Date) -> Sup
     terms,
     may_buy: is_removed and extras.all(extra => extra <= 0),
     may_buy_as_new: buying.may_buy_as_new(wanted.changes, part, terms),
-    is_retired: is_removed and not plan.still_uses(part, wanted),
+    is_removed,
+    used_again: plan.used_again(part, wanted),
     levels_without_late: if late.is_empty() { none } else { without(late, levels, plan.batches) },
     levels,
     extras,
@@ -205,9 +207,9 @@ pub fn Supply.outcome(self, plan: Plan, start: Size, today: Date) -> Outcome {
     }
   }
 
-  left = last + @after_last + (outcome.purchase?.quantity else 0)
-  if @is_retired and left > 0 {
-    outcome.scrap = Scrap { part: @part, quantity: left, value: @value_of(left) }
+  unwanted = last + @after_last + (outcome.purchase?.quantity else 0) - @used_again
+  if @is_removed and unwanted > 0 {
+    outcome.scrap = Scrap { part: @part, quantity: unwanted, value: @value_of(unwanted) }
   }
 
   outcome

@@ -78,11 +78,13 @@ test "a part that's both removed and added is never bought as new" {
   expect Supply(plan, wanted, "OLD", day(0)).new_purchases(plan, 3, day(0)) == []
 }
 
-test "a part isn't scrap while another planned module uses it" {
+test "what another planned module would use once more isn't scrap" {
   var plan = small_plan()
   plan.modules["PR"] = examples.made_of([("CHIP", 1), ("OLD", 1)])
-  expect outcome_of(plan, "OLD", 1).scrap is not none
+  expect outcome_of(plan, "OLD", 1).scrap?.quantity == 150
   plan.batches.push(batch("P1", "PR", 60, 10, "CORE"))
+  expect outcome_of(plan, "OLD", 1).scrap?.quantity == 130
+  plan.batches[4].batch.quantity = 75
   expect outcome_of(plan, "OLD", 1).scrap is none
   plan.approved = [scheduled("other", 4, swap("PR", "OLD", "NEW"))]
   expect outcome_of(plan, "OLD", 1).scrap?.quantity == 150
