@@ -1,7 +1,9 @@
-// What a start counts as scrap.
+// What a start counts as scrap, and the orders that its approval leaves.
+import json
 import server/scenarios
-import ./scenes { Team, start_at, starts_of }
+import ./scenes { Team, answer_body, approve, ok, start_at, starts_of, swap_body }
 import ./twin_modules { plan_batch, submit_swap_in, with_stock }
+import ./year_plan { days_from_today, orders, orders_of_new, place }
 
 with scenarios
 
@@ -33,5 +35,54 @@ test "so does a changed module that keeps one of its two" {
   with_stock(1_000, 10_000, old_per_th: 2, team => {
     for (code, on) in [("T1", 30), ("T2", 60)] { plan_batch(team, code, on) }
     expect ranked_scrap(team, submit_swap_in(team, "TH")) == [("T2", 500), ("T1", 600)]
+  })
+}
+
+// The swap for NEW is approved at T1, of three batches a month apart. The scene gets the id of one
+// that follows it, and swaps NEW for NEWER.
+fn with_second_swap(pack_size: Int = 1, scene: fn(Team, Str)) {
+  with_stock(0, 0, team => {
+    terms = json.object().put("unit_cost", 10).put("lead_days", 0).put("cover_days", 1)
+    ok(team.purchasing.put("/parts/NEW", terms.put("pack_size", pack_size).finish()))
+    for (code, on) in [("T1", 30), ("T2", 60), ("T3", 90)] { plan_batch(team, code, on) }
+    first = submit_swap_in(team, "TH")
+    expect approve(team, first, "T1") == "approved"
+    second = swap_body("TH", "NEW", "NEWER", [first])
+    scene(team, team.engineer.post("/changeovers", second).text_at("id"))
+  })
+}
+
+test "orders that a second changeover makes needless aren't scrap, and go as it's approved" {
+  needs_answer = each(false, true)
+  with_second_swap((team, id) => {
+    expect orders_of_new(team) == [(30, 100), (60, 100), (90, 100)]
+    first = copy orders(team)[0]
+    if needs_answer {
+      earlier = team.acme.get("/notices").text_at("items.1.id")
+      ok(team.acme.put("/notices/{earlier}/answer", answer_body(true, ["TH"])))
+      ok(team.admin.put("/customers/ACME", `{"modules":{"TH":"signature"}}`))
+      expect approve(team, id, "T2") == "proposed" and orders(team).size == 3
+      ok(team.acme.put("/notices/{id}/answer", answer_body(true, ["TH"])))
+    } else {
+      expect ranked_scrap(team, id) == [("T1", 0), ("T2", 0), ("T3", 0)]
+      expect approve(team, id, "T2") == "approved"
+    }
+
+    expect orders(team).map(it => "{it.quantity} {it.part} {days_from_today(it.date)}")
+      == ["100 NEW 30", "100 NEWER 60", "100 NEWER 90"]
+    expect orders(team)[0] == first
+  })
+}
+
+test "a placed order is scrap, whichever batch the second changeover starts with" {
+  with_second_swap((team, id) => {
+    ok(place(team, orders(team)[2]))
+    expect ranked_scrap(team, id) == [("T1", 100), ("T2", 100), ("T3", 100)]
+  })
+}
+
+test "so is the rest of a pack that has still to be bought" {
+  with_second_swap(pack_size: 250, (team, id) => {
+    expect ranked_scrap(team, id) == [("T1", 0), ("T3", 50), ("T2", 150)]
   })
 }
