@@ -65,7 +65,6 @@ pub spec fn is_right(
   today: Date,
 ) -> Bool {
   terms = plan.parts.get(part)?.terms else return false
-  left = left_over(plan, wanted, start, part) + (outcome.purchase?.quantity else 0)
   meets_shortage(
     outcome,
     plan,
@@ -75,7 +74,7 @@ pub spec fn is_right(
     is_old(wanted, part) and not is_new(plan, wanted, part),
     may_buy_as_new(wanted, part, terms),
     today,
-  ) and is_scrap(outcome.scrap, part, terms, if is_old(wanted, part) { left - used_again(plan, wanted, part) } else { 0 })
+  ) and has_right_scrap(outcome, plan, wanted, start, part, terms, today)
 }
 
 // ## Shortages and final purchases
@@ -337,6 +336,68 @@ pub spec fn used_again(plan: Plan, wanted: Scheduled, part: Str) -> Int {
       + wanted.changes.sum(change => promises.effect(change, module, part))
     planned.batch.quantity * max(count, 0)
   })
+}
+
+// Whether an approved or begun changeover may buy as new a part that `wanted` removes.
+pub spec fn has_buyer(plan: Plan, wanted: Scheduled, part: Str, terms: Terms) -> Bool {
+  (terms.cover_days is not none and any added in wanted.added_by_begun { added == part })
+    or any other in plan.approved { may_buy_as_new(other, part, terms) }
+}
+
+pub spec fn is_replaceable(delivery: Delivery, terms: Terms, today: Date) -> Bool {
+  delivery.new_purchase_for is not none
+    and not delivery.is_placed
+    and arrives(today.day_number(), delivery.date, terms)
+}
+
+pub spec fn replaceable(plan: Plan, part: Str, terms: Terms, today: Date) -> [Delivery] {
+  promises.deliveries_of(plan, part).filter(delivery => is_replaceable(delivery, terms, today))
+}
+
+// The stock after each batch, if these deliveries don't come.
+pub spec fn without(deliveries: [Delivery], stock: [Int], batches: [Planned]) -> [Int] {
+  range_list(0, stock.size).map(at => stock[at] - due_by(deliveries, day_of(batches, at)))
+}
+
+// An old part's scrap is what's left, beyond what would be used again. If it has a buyer and gets
+// no final purchase, its replaceable orders count as they'd be after the approval: as the fewest
+// packs that leave no batch short, or as they are if the first is too late. Over a billion may go
+// either way.
+pub spec fn has_right_scrap(
+  outcome: Outcome,
+  plan: Plan,
+  wanted: Scheduled,
+  start: Int,
+  part: Str,
+  terms: Terms,
+  today: Date,
+) -> Bool {
+  if not is_old(wanted, part) { return outcome.scrap is none }
+  unwanted = left_over(plan, wanted, start, part)
+    + (outcome.purchase?.quantity else 0)
+    - used_again(plan, wanted, part)
+  is_as_ordered = is_scrap(outcome.scrap, part, terms, unwanted)
+  if outcome.purchase is not none or not has_buyer(plan, wanted, part, terms) {
+    return is_as_ordered
+  }
+
+  replaced = replaceable(plan, part, terms, today)
+  stock = without(replaced, levels(plan, wanted, start, part), plan.batches)
+  without_them = unwanted - replaced.sum(delivery => Int(delivery.quantity))
+  first = stock.find_where(level => level < 0)
+    else return is_scrap(outcome.scrap, part, terms, without_them)
+  due = plan.batches.get(first)?.batch.date else return false
+  every units: Int {
+    fresh = units.ceil_div(terms.pack_size) * terms.pack_size
+    is_afresh = is_scrap(outcome.scrap, part, terms, without_them + fresh)
+    if is_short_by(stock, units) {
+      if can_order(units, due, terms, today) {
+        is_afresh
+      } else {
+        is_as_ordered or (is_afresh and arrives(today.day_number(), due, terms))
+      }
+    }
+  }
 }
 
 pub spec fn is_scrap(scrap: Scrap?, part: Str, terms: Terms, unwanted: Int) -> Bool {

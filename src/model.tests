@@ -71,7 +71,11 @@ fn draw_plan(edit rng: random.Rng) -> Plan {
   plan.batches.sort_by(planned => planned.batch.date)
   for _ in 0..rng.below(6) {
     drawn = delivery(pick(edit rng, parts), rng.below(days), 1 + rng.below(6))
-    add_delivery(edit plan, Delivery { ..drawn, is_placed: rng.below(2) == 0 })
+    add_delivery(edit plan, Delivery {
+      ..drawn,
+      is_placed: rng.below(2) == 0,
+      new_purchase_for: if rng.below(2) == 0 { "begun" } else { none },
+    })
   }
 
   plan
@@ -90,6 +94,8 @@ fn draw_changeover(edit rng: random.Rng, id: Str, earlier: [Text]) -> Scheduled 
     })
   }
 
+  wanted.added_by_begun =
+    wanted.changes.filter_map(change => change.remove?.part).filter(_ => rng.below(3) == 0)
   if not earlier.is_empty() and rng.below(3) == 0 { wanted.after.push(pick(edit rng, earlier)) }
   for customer in customers {
     if rng.below(5) == 0 { continue }
@@ -148,12 +154,20 @@ fn with_start(plan: Plan, wanted: Scheduled, at: Size) -> Plan {
   Plan { ..plan, approved: plan.approved + [Scheduled { ..wanted, start: at }] }
 }
 
-fn with_purchases(take plan: Plan, start: Start) -> Plan {
-  for Purchase { part, needed_by, quantity, .. } in start.choice.final_purchases
-      + start.choice.new_purchases.value {
-    add_delivery(edit plan, Delivery { part, date: needed_by, quantity })
-  }
+fn add_order(edit plan: Plan, purchase: Purchase, new_purchase_for: Text?) {
+  Purchase { part, needed_by, quantity, .. } = purchase
+  add_delivery(edit plan, Delivery {
+    part,
+    date: needed_by,
+    quantity,
+    new_purchase_for,
+    is_placed: false,
+  })
+}
 
+fn with_purchases(take plan: Plan, start: Start) -> Plan {
+  for purchase in start.choice.final_purchases { add_order(edit plan, purchase, none) }
+  for purchase in start.choice.new_purchases.value { add_order(edit plan, purchase, "any") }
   plan
 }
 
@@ -222,9 +236,29 @@ fn new_purchases_of(take plan: Plan, part: Code) -> List<Purchase> {
   bought
 }
 
-fn check_stock(plan: Plan, wanted: Scheduled, at: Size, start: Start) {
+// The plan once a part's new purchases have been worked out afresh. It's none if they stay.
+fn afresh(plan: Plan, wanted: Scheduled, part: Code) -> Plan? {
+  has_buyer = wanted.added_by_begun.has(part) or plan.approved.any(other => {
+    changes_part(other, part) and other.changes.all(change => change.remove?.part != part)
+  })
+
+  if not has_buyer or plan.parts[part].terms.cover_days is none { return none }
+  var fresh = copy plan
+  fresh.deliveries.retain(((_, order)) => {
+    order.part != part
+      or order.is_placed
+      or order.new_purchase_for is none
+      or not will_come(plan, order)
+  })
+
+  for purchase in new_purchases_of(copy fresh, part) { add_order(edit fresh, purchase, "any") }
+  if live_through(fresh, part).lowest < 0 { none } else { fresh }
+}
+
+// Returns how many parts would be left with more or fewer, once their orders were redone.
+fn check_stock(plan: Plan, wanted: Scheduled, at: Size, start: Start) -> Int {
   changed = with_start(plan, wanted, at)
-  var scrap_value = 0, new_purchases = List<Purchase>()
+  var scrap_value = 0, redone = 0, new_purchases = List<Purchase>()
   for part in parts {
     is_old = wanted.changes.any(change => change.remove?.part == part)
     if not is_old and not wanted.changes.any(change => change.add?.part == part) { continue }
@@ -250,18 +284,24 @@ fn check_stock(plan: Plan, wanted: Scheduled, at: Size, start: Start) {
 
     shortfall = start.obstacles.shortages.first_where(found => found.part == part)
     expect (shortfall?.units else 0) == -bought.lowest and shortfall?.batch == bought.first_short
-    if is_old {
-      scrap_value += max(bought.left - bought.used_again, 0) * terms.unit_cost.units
+    if not is_old { continue }
+    var left = bought.left
+    if purchase is none and afresh(changed, wanted, part) is some(fresh) {
+      left = live_through(fresh, part).left
     }
+
+    redone += Int(left != bought.left)
+    scrap_value += max(left - bought.used_again, 0) * terms.unit_cost.units
   }
 
   expect start.choice.scrap_value.units == scrap_value
   expect start.choice.new_purchases.value == new_purchases.sorted_by(found => found.needed_by)
+  redone
 }
 
 test "every start agrees with the model, and is offered exactly when it's safe" {
   var rng = random.new(1), approvals = 0, purchases = 0, dependents = 0, repeat_orders = 0
-  var held_up = 0
+  var held_up = 0, redone = 0
   for _ in 0..4_000 {
     var plan = draw_plan(edit rng), earlier = List<Text>()
     for id in ["first", "second", "third", "fourth"] {
@@ -275,7 +315,7 @@ test "every start agrees with the model, and is offered exactly when it's safe" 
       var sound_plans = List<Plan>()
       for at in comparison.ranking() {
         start = comparison.start_at(at)
-        if start.obstacles.misfits.is_empty() { check_stock(plan, wanted, at, start) }
+        if start.obstacles.misfits.is_empty() { redone += check_stock(plan, wanted, at, start) }
         approved = with_purchases(with_start(plan, wanted, at), start)
         if start.is_possible() {
           expect parts.all(part => not really_runs_out(approved, wanted, part))
@@ -301,5 +341,5 @@ test "every start agrees with the model, and is offered exactly when it's safe" 
 
   // The factories aren't so hopeless that nothing was tried.
   expect approvals > 1_000 and purchases > 100 and dependents > 100 and repeat_orders > 100
-  expect held_up > 100
+  expect held_up > 100 and redone > 100
 }

@@ -2,13 +2,14 @@
 import ./advice
 import ./changeover { Change }
 import ./consent { Answer, Lot }
-import ./factory { Batch, Contract, Delivery, Module, Part }
+import ./factory { Batch, Code, Contract, Delivery, Module, Part }
 import ./promises
 
 pub data Planned { code: Text, batch: Batch }
 
 // A changeover that applies to the batch at position `start`, and to every later one. `after`
 // has those that it depends on and that haven't begun, and `answers` and `lots` are by customer.
+// `added_by_begun` has those of its old parts that a begun changeover added and didn't remove.
 pub data Scheduled {
   id: Text,
   start: Size,
@@ -16,6 +17,7 @@ pub data Scheduled {
   after: List<Text>,
   answers: Map<Text, Answer>,
   lots: Map<Text, Lot>,
+  added_by_begun: List<Code> = [],
 }
 
 pub fn Scheduled.alters(self, module: Str) -> Bool {

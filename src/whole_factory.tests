@@ -11,6 +11,7 @@ import ./examples { day }
 import ./factory { Batch, Code, Delivery, Requirement, Units }
 import ./first_changed { FirstChanged }
 import ./scenes { Team, in_factory, ok, sign }
+import ./supply { Scrap }
 import ./year_plan
 import ./world { Harm, Made, Said, Submitted, Supplier, World }
 
@@ -279,7 +280,7 @@ fn Run.answer(edit self, id: Str, customer: Str) {
 data SeenPurchase is Json { part: Code, quantity: Units, needed_by: Date }
 
 // The world as it would be if a changeover's proposal were approved.
-fn Run.as_proposed(self, id: Str) -> World {
+fn Run.as_proposed(edit self, id: Str) -> World {
   report = @team.planner.get("/changeovers/{id}")
   var wanted = copy @world
   batch = report.text_at("proposal.choice.batch")
@@ -303,6 +304,17 @@ fn Run.as_proposed(self, id: Str) -> World {
       new_purchase_for: id,
       is_placed: false,
     }
+  }
+
+  before = copy wanted.deliveries
+  wanted.follow_approval(id, day(today))
+  if wanted.deliveries != before { @seen.increment("redone for an approval") }
+
+  // The scrap that's signed for is what the approval really leaves.
+  scrap = json.decode<List<Scrap>>(report.json_at("proposal.choice.scrap"))
+  for part in wanted.changeovers[id].changes.filter_map(change => change.remove?.part) {
+    shown = scrap.first_where(found => found.part == part)?.quantity else 0
+    expect shown == max(wanted.left_after_twice(part), 0)
   }
 
   wanted
@@ -562,6 +574,8 @@ test "the new purchases follow the plan as the model's do, with everything in pl
     "begun with a new purchase",
     "added for a begun one",
     "dropped for a begun one",
+    "redone for an approval",
+    "held up by a late order",
   ] {
     expect (seen.get(event) else 0) >= 10
   }

@@ -172,6 +172,26 @@ pub fn World.follow_plan(edit self, today: Date) {
   }
 }
 
+// An approval does the same for each part that it removes and makes no final purchase of.
+pub fn World.follow_approval(edit self, id: Str, today: Date) {
+  for part in Set.of(@changeovers[id].changes.filter_map(change => change.remove?.part)) {
+    if @deliveries.has("unnamed-{part}") { continue }
+    if @with_fresh_purchases(part, today) is some(fresh) { self = fresh }
+  }
+}
+
+// What would be left of a part if every batch were built, and then built again.
+pub fn World.left_after_twice(self, part: Str) -> Int {
+  var future = copy self
+  for code in @in_order() { future.build(code) }
+  for _, batch in @batches {
+    future.stock[part] -= batch.quantity * (future.fitted.get((batch.module, part)) else 0)
+  }
+
+  arriving = @deliveries.values().filter(delivery => delivery.part == part)
+  future.stock[part] + arriving.sum(delivery => Int(delivery.quantity))
+}
+
 fn World.harm_to(self, customer: Str, batch: Batch, changeover: Submitted) -> Harm? {
   requirement = @required[(customer, batch.module)]
   if requirement is :notice { return none }
