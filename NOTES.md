@@ -1,6 +1,11 @@
 # Notes
 
 ## Open questions about the spec
+- **Should purchases that are worked out afresh count on a late order?** They do, as the ticket
+  says, and so an approval can come to rely on one. Say that purchasing covers a late order with
+  another delivery, and doesn't cancel it. A start that removes the part is then possible. Its
+  approval counts both, and drops an order that's in time, for a later batch. Any edit of a batch
+  does the same. Cancelling a late order once it's covered avoids this.
 - **Is a customer's own first changed batch the one to show?** The ticket asks for the module's
   first. When that's only for other customers, its code and date are their business (rule 5), and
   this customer will never inspect it. So a notice shows the first changed batch that names them.
@@ -78,8 +83,12 @@
 - Reopening removes a changeover's unplaced purchases, even late ones, and leaves the placed ones.
   It's refused if another approved changeover would then be short, until the purchase that it counts
   on is placed, or both are reopened together.
-- Only a reopening, or a batch that's put or cancelled, has new purchases worked out afresh. An
-  approval, or an edit of stock, terms or deliveries, doesn't. Nor are final purchases ever redone.
+- Only a reopening, a batch that's put or cancelled, or an approval that removes the part has new
+  purchases worked out afresh. Building a batch, or an edit of stock, terms or deliveries, doesn't.
+  Nor are final purchases ever redone.
+- If no approved or begun changeover may buy a part any longer, its orders stay, and count toward a
+  start's scrap as they are. A start's shortages and final purchases always go by today's orders.
+- An approval may use the room in the deliveries that's freed by the orders that it drops.
 - When the deliveries are nearly full, the parts that take the least extra room are redone first,
   and then it goes by code. Of two unplaced purchases that both match a fresh one, the lower code is
   kept.

@@ -168,6 +168,9 @@ starts first, and then has the lowest id. If a part's purchases can't all be mad
 have no room for them, its old ones stay. The edit is then checked as usual, and a refusal saves
 nothing. No new signatures are needed, and the proposal stays as it was signed.
 
+An approval does the same for each part that it removes and makes no final purchase of. A start's
+scrap counts those purchases as they would then be, given room in the deliveries.
+
 A begun changeover goes on buying a part for as long as that has `cover_days`. **If its purchases
 can't be made, the edit is still accepted,** and the shortage shows only in the part's projection.
 
@@ -252,7 +255,8 @@ ordered in time, and a planned batch would be short without it.
   if it may have them and they can be made. Otherwise the shortage is reported, with its first batch
   and its full depth, and nothing is bought. Other parts aren't looked at.
 - Scrap is what's left of an old part, with what's still to arrive or be bought, beyond what the
-  planned batches would use if all were built once more.
+  planned batches would use if all were built once more. Orders that the approval would work out
+  afresh count as the fewest whole packs that leave no batch short, unless the first is too late.
 - `late_orders` has just the orders described above, by code, and a start with any is impossible.
 - Each cost and value is the quantity times the unit cost, and the totals are their sums.
 - The ranking has each batch of a changed module once, in the order that NOTES.md gives. The best
@@ -261,7 +265,9 @@ ordered in time, and a planned batch would be short without it.
 **Checked on every call:** a new part's purchases can really be made, if no shortage of it is shown.
 
 **Only tested:** `refused_by`, `must_follow` and `misfits`, which also decide whether a start is
-possible, and `awaits`. So is buying a new part that's short by over a billion, in several orders.
+possible, and `awaits`. So is buying a new part that's short by over a billion, in several orders,
+and the scrap that goes with that. So are finding which parts a begun changeover may buy, and that
+an approval really leaves the scrap that was shown.
 
 ### Instructions
 **Proved:** the list has every approved changeover, every begun one with a final purchase of its own

@@ -1,5 +1,6 @@
 // Begun changeovers have added nearly 20,000 parts to one module, and each part is bought daily for
-// 2,000 batches. That's the most purchases that an edit can have to work out.
+// 2,000 batches. That's the most purchases that an edit can have to work out. Setting it up takes
+// about five minutes.
 import json
 import ../test/driver { Team, call, day, timed }
 

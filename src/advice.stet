@@ -359,10 +359,52 @@ pub spec fn without(deliveries: [Delivery], stock: [Int], batches: [Planned]) ->
   range_list(0, stock.size).map(at => stock[at] - due_by(deliveries, day_of(batches, at)))
 }
 
-// An old part's scrap is what's left, beyond what would be used again. If it has a buyer and gets
-// no final purchase, its replaceable orders count as they'd be after the approval: as the fewest
-// packs that leave no batch short, or as they are if the first is too late. Over a billion may go
-// either way.
+// Whether `more` would be on order, if orders of `stale` in all were worked out afresh. `stock` is
+// without them. They become the fewest packs that leave no batch short, or stay as they are if the
+// first would be too late. A shortage of over a billion may go either way.
+pub spec fn is_redone_by(
+  more: Int,
+  stale: Int,
+  stock: [Int],
+  batches: [Planned],
+  terms: Terms,
+  today: Date,
+) -> Bool {
+  first = stock.find_where(level => level < 0) else return more == -stale
+  due = batches.get(first)?.batch.date else return false
+  fresh = stale + more
+  is_afresh = arrives(today.day_number(), due, terms)
+    and fresh % terms.pack_size == 0
+    and (every level in stock { level + fresh >= 0 })
+    and any level in stock { level + fresh - terms.pack_size < 0 }
+  is_afresh or (more == 0 and any level in stock { not can_order(-level, due, terms, today) })
+}
+
+// The same, for a part that `wanted` removes. Its orders stay as they are unless it has a buyer.
+pub spec fn orders_change_by(
+  more: Int,
+  plan: Plan,
+  wanted: Scheduled,
+  start: Int,
+  part: Str,
+  terms: Terms,
+  today: Date,
+) -> Bool {
+  if not (is_old(wanted, part) and has_buyer(plan, wanted, part, terms)) { return more == 0 }
+  replaced = replaceable(plan, part, terms, today)
+  stock = without(replaced, levels(plan, wanted, start, part), plan.batches)
+  is_redone_by(
+    more,
+    replaced.sum(delivery => Int(delivery.quantity)),
+    stock,
+    plan.batches,
+    terms,
+    today,
+  )
+}
+
+// It's what's left of an old part beyond what would be used again. That counts its final purchase,
+// or if it has none, its orders as the approval would leave them.
 pub spec fn has_right_scrap(
   outcome: Outcome,
   plan: Plan,
@@ -373,30 +415,14 @@ pub spec fn has_right_scrap(
   today: Date,
 ) -> Bool {
   if not is_old(wanted, part) { return outcome.scrap is none }
-  unwanted = left_over(plan, wanted, start, part)
-    + (outcome.purchase?.quantity else 0)
-    - used_again(plan, wanted, part)
-  is_as_ordered = is_scrap(outcome.scrap, part, terms, unwanted)
-  if outcome.purchase is not none or not has_buyer(plan, wanted, part, terms) {
-    return is_as_ordered
+  unwanted = left_over(plan, wanted, start, part) - used_again(plan, wanted, part)
+  if outcome.purchase is some(purchase) {
+    return is_scrap(outcome.scrap, part, terms, unwanted + purchase.quantity)
   }
 
-  replaced = replaceable(plan, part, terms, today)
-  stock = without(replaced, levels(plan, wanted, start, part), plan.batches)
-  without_them = unwanted - replaced.sum(delivery => Int(delivery.quantity))
-  first = stock.find_where(level => level < 0)
-    else return is_scrap(outcome.scrap, part, terms, without_them)
-  due = plan.batches.get(first)?.batch.date else return false
-  every units: Int {
-    fresh = units.ceil_div(terms.pack_size) * terms.pack_size
-    is_afresh = is_scrap(outcome.scrap, part, terms, without_them + fresh)
-    if is_short_by(stock, units) {
-      if can_order(units, due, terms, today) {
-        is_afresh
-      } else {
-        is_as_ordered or (is_afresh and arrives(today.day_number(), due, terms))
-      }
-    }
+  any more: Int {
+    orders_change_by(more, plan, wanted, start, part, terms, today)
+      and is_scrap(outcome.scrap, part, terms, unwanted + more)
   }
 }
 

@@ -6,6 +6,7 @@ import ./buying { Need }
 import ./changeover { Changeover, Proposal, Signature }
 import ./comparison { Choice, Comparison, Start }
 import ./factory { Code, Delivery }
+import ./replanning
 import ./shortcut
 import ./state { State }
 
@@ -85,9 +86,28 @@ pub fn approve_after_answer(edit state: State, edit tx: Tx, id: Str) fails nothi
   claim shortcut.is_edit_of(state, old state)
 
   choice = ready_choice(state, id, factory.date_at(tx.now)) else return
-  if state.has_room_for_deliveries(choice.final_purchases.size + choice.new_purchases.size) {
+  if has_room_to_approve(state, id, choice, factory.date_at(tx.now)) {
     record_approval(edit state, edit tx, id, choice)
   }
+}
+
+fn has_room_to_approve(state: State, id: Str, choice: Choice, today: Date) -> Bool {
+  count = choice.final_purchases.size + choice.new_purchases.size
+  if state.has_room_for_deliveries(count) { return true }
+
+  row = state.changeovers.get(id) else panic("it was found to be ready")
+  var approved = copy state
+
+  // allow(lost-edit): This is a dry run.
+  approved.changeovers.put(id, Changeover { ..row, status: :approved })
+  freed = replanning.room_freed(approved, today, parts_to_redo(row, choice))
+  state.has_room_for_deliveries(count - freed)
+}
+
+// The parts that it removes and makes no final purchase of. Another may have been buying them.
+fn parts_to_redo(row: Changeover, choice: Choice) -> List<Code> {
+  old_parts = row.changes.filter_map(change => change.remove?.part)
+  old_parts.filter(part => not choice.final_purchases.any(purchase => purchase.part == part))
 }
 
 // What was proposed, if it has every signature and consent that it needs and hasn't gone stale.
@@ -118,19 +138,10 @@ fn record_approval(edit state: State, edit tx: Tx, id: Str, choice: Choice) {
 
   for purchase in choice.new_purchases.value {
     need = Need { date: purchase.needed_by, quantity: purchase.quantity }
-    add_new_purchase(edit state, edit tx, id, purchase.part, need)
+    replanning.add_new_purchase(edit state, edit tx, id, purchase.part, need)
   }
 
   row = state.changeovers.get(id) else panic("it was found to be ready")
   state.changeovers.put(id, Changeover { ..row, status: :approved })
-}
-
-pub fn add_new_purchase(edit state: State, edit tx: Tx, id: Str, part: Code, need: Need) {
-  state.deliveries.insert("new-{tx.new_id()}", Delivery {
-    part,
-    date: need.date,
-    quantity: need.quantity,
-    new_purchase_for: id,
-    is_placed: false,
-  })
+  replanning.follow_plan(edit state, edit tx, only: parts_to_redo(row, choice))
 }

@@ -94,5 +94,12 @@ pub fn Delivery.is_late_order(self, terms: Terms, today: Date) -> Bool {
   not @is_placed and terms.is_late(@date, today)
 }
 
+// Whether it's an order that purchases worked out afresh may replace.
+pub fn Delivery.is_replaceable(self, terms: Terms, today: Date) -> Bool {
+  claim result == advice.is_replaceable(self, terms, today)
+
+  @new_purchase_for is not none and not @is_placed and not terms.is_late(@date, today)
+}
+
 // The date in Shenzhen, which is 8 hours ahead of UTC all year.
 pub fn date_at(now: Moment) -> Date { time.date(now + 8h) }

@@ -65,6 +65,7 @@ pub fn State.scheduled(self, id: Str, row: Changeover, start: Size) -> Scheduled
     if @changeovers.get(earlier)?.status == :begun { none } else { "{earlier}" }
   })
 
+  old_parts = row.changes.filter_map(change => change.remove?.part)
   Scheduled {
     id,
     start,
@@ -72,6 +73,7 @@ pub fn State.scheduled(self, id: Str, row: Changeover, start: Size) -> Scheduled
     after,
     answers: @answers_to(id),
     lots: @lots_for(id),
+    added_by_begun: old_parts.filter(part => @first_begun_adding(part) is not none),
   }
 }
 

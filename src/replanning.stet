@@ -1,7 +1,6 @@
 // Keeps the new purchases that haven't been placed in step with the plan.
 import time { Date }
 import server/saved_state { Tx }
-import ./approval
 import ./buying { Need }
 import ./changeover { Change }
 import ./factory { Code, Delivery }
@@ -14,38 +13,53 @@ import ./state { State }
 // the changeover that the `added` ones are for.
 data Revision { part: Code, buyer: Text, dropped: List<Text>, added: List<Need> }
 
-// Works out afresh the purchases of each part that an approved or begun changeover may buy as new.
-// A part keeps its old ones if the fresh ones can't all be made, or there's no room for them.
-pub fn follow_plan(edit state: State, edit tx: Tx) {
+// Works out afresh the purchases of each part that an approved or begun changeover may buy as new,
+// or of `only` some of those. A part keeps its old ones if the fresh ones can't all be made, or
+// there's no room for them.
+pub fn follow_plan(edit state: State, edit tx: Tx, only: [Code]? = none) {
   claim shortcut.is_edit_of(state, old state) and state.has_same_placed(old state)
 
-  for revision in revisions_in(state, factory.date_at(tx.now)) {
+  for revision in revisions_in(state, factory.date_at(tx.now), only) {
     for code in revision.dropped { state.deliveries.remove(code) }
     for need in revision.added {
-      approval.add_new_purchase(edit state, edit tx, revision.buyer, revision.part, need)
+      add_new_purchase(edit state, edit tx, revision.buyer, revision.part, need)
     }
   }
+}
+
+// How many fewer deliveries there would be for the parts whose fresh purchases take less room.
+pub fn room_freed(state: State, today: Date, parts: [Code]) -> Int {
+  revisions_in(state, today, parts).sum(it => max(it.dropped.size - it.added.size, 0))
+}
+
+pub fn add_new_purchase(edit state: State, edit tx: Tx, id: Str, part: Code, need: Need) {
+  state.deliveries.insert("new-{tx.new_id()}", Delivery {
+    part,
+    date: need.date,
+    quantity: need.quantity,
+    new_purchase_for: id,
+    is_placed: false,
+  })
 }
 
 spec fn are_unplaced(codes: [Text], state: State) -> Bool {
   every code in codes { state.deliveries.row(code)?.is_placed == false }
 }
 
-fn revisions_in(state: State, today: Date) -> List<Revision> {
+fn revisions_in(state: State, today: Date, only: [Code]?) -> List<Revision> {
   claim every revision in result { are_unplaced(revision.dropped, state) }
 
+  var buyers = buyers_in(state)
+  if only is some(parts) { buyers.retain((part, _) => parts.has(part)) }
+
   // Gathering a large plan takes time, so that's skipped if there's nothing to buy.
-  if state.begun_buyers().is_empty()
-      and state.with_status(:approved).all(((_, row)) => new_parts(state, row.changes).is_empty()) {
-    return []
-  }
+  if buyers.is_empty() { return [] }
 
   replaceable =
     state.deliveries.all().to_list().filter(((_, delivery)) => may_replace(state, delivery, today))
   var plan = state.plan()
   plan.deliveries.retain(((_, delivery)) => not may_replace(state, delivery, today))
   prove every (code, _) in replaceable { state.deliveries.row(code)?.is_placed == false }
-  buyers = buyers_in(state, plan)
   forecast = Forecast(plan, buyers.keys())
   var old_counts = Map<Code, Int>()
   for (_, delivery) in replaceable { old_counts.increment(delivery.part) }
@@ -81,11 +95,17 @@ fn new_parts(state: State, changes: [Change]) -> List<Code> {
 
 // For each part, the first to start of the changeovers that may buy it, and then the lowest id. All
 // of those that have begun count as starting first.
-fn buyers_in(state: State, plan: Plan) -> Map<Code, Text> {
+fn buyers_in(state: State) -> Map<Code, Text> {
+  by_start = state.with_status(:approved).sorted_by(((id, row)) => {
+    batch = row.proposal?.choice.batch else panic("an approved changeover has a proposal")
+    first = state.batches.get(batch)  // If it's gone, the edit will be refused.
+    (first?.date.day_number() else Int.max_value(), batch, id)
+  })
+
   var buyers = state.begun_buyers()
-  for scheduled in plan.approved.sorted_by(scheduled => (scheduled.start, scheduled.id[..])) {
-    for part in new_parts(state, scheduled.changes) {
-      if not buyers.has(part) { buyers[part] = scheduled.id }
+  for (id, row) in by_start {
+    for part in new_parts(state, row.changes) {
+      if not buyers.has(part) { buyers[part] = id }
     }
   }
 
@@ -93,9 +113,7 @@ fn buyers_in(state: State, plan: Plan) -> Map<Code, Text> {
 }
 
 fn may_replace(state: State, delivery: Delivery, today: Date) -> Bool {
-  delivery.new_purchase_for is not none
-    and not delivery.is_placed
-    and not state.terms_of(delivery.part).is_late(delivery.date, today)
+  delivery.is_replaceable(state.terms_of(delivery.part), today)
 }
 
 // For each need, it keeps the first of the part's purchases that has the same date and quantity.

@@ -86,3 +86,50 @@ test "so is the rest of a pack that has still to be bought" {
     expect ranked_scrap(team, id) == [("T1", 0), ("T3", 50), ("T2", 150)]
   })
 }
+
+test "a begun changeover's needless orders go too, and a late one stays and is scrap" {
+  with_stock(0, 100, team => {
+    for (code, on) in [("T0", 0), ("T1", 30), ("T2", 60)] { plan_batch(team, code, on) }
+    expect approve(team, submit_swap_in(team, "TH"), "T0") == "approved"
+    ok(team.planner.post("/batches/T0/build", ""))
+    ok(team.purchasing.put("/parts/NEW", `{"unit_cost":10,"lead_days":31,"cover_days":1}`))
+    id = team.engineer.post("/changeovers", swap_body("TH", "NEW", "NEWER")).text_at("id")
+    expect ranked_scrap(team, id)[0] == ("T1", 100) and not start_at(team, id, "T2").is_possible
+    expect approve(team, id, "T1") == "approved"
+    expect orders_of_new(team) == [(30, 100)]
+  })
+}
+
+test "the orders stay, and count as they are, if nothing may buy the part any longer" {
+  with_second_swap((team, id) => {
+    ok(team.purchasing.put("/parts/NEW", `{"unit_cost":10,"lead_days":0}`))
+    expect ranked_scrap(team, id) == [("T3", 100), ("T2", 200), ("T1", 300)]
+    expect approve(team, id, "T1") == "approved" and orders_of_new(team).size == 3
+  })
+}
+
+test "an approval doesn't redo the orders of a part that it only adds" {
+  with_second_swap((team, _) => {
+    ok(team.purchasing.put("/parts/OLD/stock", `{"stock":100}`))
+    plan_batch(team, "P1", 10)
+    ok(team.purchasing.put("/parts/NEW/stock", `{"stock":400}`))
+    before = orders(team)
+    expect approve(team, submit_swap_in(team, "PR"), "P1") == "approved"
+    expect before.size == 3 and orders(team) == before
+  })
+}
+
+// NOTES.md asks the owner about this.
+test "the purchases that an approval redoes count on a late order, unless it's cancelled" {
+  is_canceled = each(false, true)
+  with_second_swap((team, id) => {
+    ok(team.purchasing.put("/parts/NEW", `{"unit_cost":10,"lead_days":31,"cover_days":1}`))
+    ok(team.purchasing.put("/parts/NEW/stock", `{"stock":100}`))
+    if is_canceled {
+      ok(team.purchasing.delete("/deliveries/{orders(team)[0].code}"))
+    }
+
+    expect approve(team, id, "T3") == "approved"
+    expect orders_of_new(team) == [(if is_canceled { 60 } else { 30 }, 100)]
+  })
+}

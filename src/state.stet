@@ -147,14 +147,18 @@ pub fn State.with_status(self, status: Status) -> List<(Text, Changeover)> {
   found
 }
 
+// The lowest id of the begun changeovers that add a part and don't remove it.
+fn State.first_begun_adding(self, part: Str) -> Text? {
+  @changeovers.all_with_key(it => it.begun_adding, part).limit(1).keys().first()
+}
+
 // For each part that a begun changeover may buy as new, the lowest id of those that may.
 pub fn State.begun_buyers(self) -> Map<Code, Text> {
   var buyers = Map<Code, Text>()
   for row in @parts.all() {
     if row.value().terms.cover_days is none { continue }
     part = Code.of(row.key()) else panic("a part is put by its code")
-    ids = @changeovers.all_with_key(it => it.begun_adding, part).limit(1).keys()
-    if ids.first() is some(id) { buyers[part] = id }
+    if @first_begun_adding(part) is some(id) { buyers[part] = id }
   }
 
   buyers

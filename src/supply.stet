@@ -24,6 +24,10 @@ pub data Scrap is Json { part: Code, quantity: Int, value: Yuan }
 
 pub data Outcome { shortfall: Shortfall? = none, purchase: Purchase? = none, scrap: Scrap? = none }
 
+// The orders of a part that would be worked out afresh: their total, and the stock after each batch
+// with neither them nor the changeover.
+data Replaceable { units: Int, levels: List<Int> }
+
 // All that doesn't depend on the starting batch.
 pub type Supply {
   pub readonly part: Code,
@@ -36,6 +40,8 @@ pub type Supply {
   extras: List<Int>,                // how many more each batch uses, if it's changed
   after_last: Int,                  // how many arrive after the last batch
   levels_without_late: List<Int>?,  // It's none if the part has no late order.
+  // It's none unless the part is removed, and another changeover may buy it.
+  replaceable: Replaceable?,
 }
 
 pub spec fn Supply.is_for(self, plan: Plan, wanted: Scheduled, today: Date) -> Bool {
@@ -51,6 +57,15 @@ pub spec fn Supply.is_for(self, plan: Plan, wanted: Scheduled, today: Date) -> B
     and @extras.size == count
     and (every at in 0..count { @extras[at] == advice.extra_use(plan, wanted, @part, at) })
     and @levels[count - 1] + @after_last == advice.left_over(plan, wanted, count, @part)
+    and (if @replaceable is some(found) {
+      orders = advice.replaceable(plan, @part, @terms, today)
+      @is_removed
+        and advice.has_buyer(plan, wanted, @part, @terms)
+        and found.units == orders.sum(delivery => Int(delivery.quantity))
+        and found.levels == advice.without(orders, @levels, plan.batches)
+    } else {
+      not (@is_removed and advice.has_buyer(plan, wanted, @part, @terms))
+    })
     and if @levels_without_late is some(levels) {
       levels.size == count and every at in 0..count {
         levels[at] == @levels[at] - advice.late_by(plan, @part, @terms, at, today)
@@ -94,6 +109,11 @@ pub fn Supply.new(plan: Plan, wanted: Scheduled, part: Code, today: Date) -> Sup
     is_removed,
     used_again: plan.used_again(part, wanted),
     levels_without_late: if late.is_empty() { none } else { without(late, levels, plan.batches) },
+    replaceable: if is_removed and has_buyer(plan, wanted, part, terms) {
+      replaceable_of(plan, part, levels, terms, today)
+    } else {
+      none
+    },
     levels,
     extras,
     after_last: incoming.sum(delivery => if delivery.date > last.batch.date {
@@ -101,6 +121,25 @@ pub fn Supply.new(plan: Plan, wanted: Scheduled, part: Code, today: Date) -> Sup
     } else {
       0
     }),
+  }
+}
+
+fn has_buyer(plan: Plan, wanted: Scheduled, part: Code, terms: Terms) -> Bool {
+  claim result == advice.has_buyer(plan, wanted, part, terms)
+
+  (terms.cover_days is not none and wanted.added_by_begun.has(part))
+    or plan.approved.any(other => buying.may_buy_as_new(other.changes, part, terms))
+}
+
+fn replaceable_of(plan: Plan, part: Code, levels: [Int], terms: Terms, today: Date) -> Replaceable {
+  spec wanted = advice.replaceable(plan, part, terms, today)
+  claim result.units == wanted.sum(delivery => Int(delivery.quantity))
+  claim result.levels == advice.without(wanted, levels, plan.batches)
+
+  orders = plan.deliveries_of(part).filter(delivery => delivery.is_replaceable(terms, today))
+  Replaceable {
+    units: orders.sum(delivery => Int(delivery.quantity)),
+    levels: without(orders, levels, plan.batches),
   }
 }
 
@@ -197,22 +236,64 @@ pub fn Supply.outcome(self, plan: Plan, start: Size, today: Date) -> Outcome {
   if first_short is some(at) {
     short = plan.batches[at]
     outcome.purchase = @final_purchase(-lowest, short.batch.date, today)
-
-    // If it could all be ordered at once, so can each new purchase, and they needn't be worked out.
-    is_bought_as_new = @may_buy_as_new
-      and (buying.quantity_for(-lowest, short.batch.date, @terms, today) is not none
-        or @needs(plan, start, today) is not none)
+    is_bought_as_new =
+      @may_buy_as_new and @can_buy(plan, @levels, start, -lowest, short.batch.date, today)
     if outcome.purchase is none and not is_bought_as_new {
       outcome.shortfall = Shortfall { part: @part, batch: short.code, units: -lowest }
     }
   }
 
-  unwanted = last + @after_last + (outcome.purchase?.quantity else 0) - @used_again
+  bought = if outcome.purchase is some(purchase) {
+    Int(purchase.quantity)
+  } else {
+    @change_in_orders(plan, start, today)
+  }
+
+  unwanted = last + @after_last + bought - @used_again
   if @is_removed and unwanted > 0 {
     outcome.scrap = Scrap { part: @part, quantity: unwanted, value: @value_of(unwanted) }
   }
 
   outcome
+}
+
+// Whether new purchases can make up a shortage of `missing` at its deepest, which begins on `due`.
+fn Supply.can_buy(
+  self,
+  plan: Plan,
+  levels: [Int],
+  start: Size,
+  missing: Int,
+  due: Date,
+  today: Date,
+) -> Bool {
+  require missing > 0
+  claim if advice.can_order(missing, due, @terms, today) { result }
+  claim if result { advice.arrives(today.day_number(), due, @terms) }
+
+  if @terms.is_late(due, today) { return false }
+
+  // If it could all be ordered at once, so can each new purchase, and they needn't be worked out.
+  buying.quantity_for(missing, due, @terms, today) is not none
+    or @needs(plan, levels, start, today) is not none
+}
+
+// How many more would be on order once an approval had the part's new purchases worked out afresh.
+// Each is the fewest packs that will do, so together they're the fewest for the deepest shortage.
+fn Supply.change_in_orders(self, plan: Plan, start: Size, today: Date) -> Int {
+  claim every wanted: Scheduled {
+    if @is_for(plan, wanted, today) {
+      advice.orders_change_by(result, plan, wanted, start, @part, @terms, today)
+    }
+  } by {
+    if @is_for(plan, wanted, today) { @has_levels(plan, wanted, start, today) }
+  }
+
+  Replaceable { units, levels } = @replaceable else return 0
+  Course { first_short, lowest, .. } = @course(levels, start)
+  due = plan.batches[first_short else return -units].batch.date
+  if not @can_buy(plan, levels, start, -lowest, due, today) { return 0 }
+  (-lowest).round_up(@terms.pack_size) - units
 }
 
 // Whether the part has late orders, and would be short without them and with nothing bought.
@@ -252,21 +333,21 @@ fn Supply.final_purchase(self, missing: Int, needed_by: Date, today: Date) -> Pu
   Purchase { part: @part, quantity, cost: @value_of(quantity), order_by, needed_by }
 }
 
-fn Supply.needs(self, plan: Plan, start: Size, today: Date) -> List<Need>? {
+fn Supply.needs(self, plan: Plan, levels: [Int], start: Size, today: Date) -> List<Need>? {
   claim if advice.are_by_date(plan.batches) and result is some(found) {
-    stock = @levels_from(@levels, start)
+    stock = @levels_from(levels, start)
     buying.are_needed(found, stock, plan.batches, @terms, today)
       and buying.are_enough(found, stock, plan.batches, stock.size)
   }
 
-  buying.needs(@stock_from(start), plan.batches, @terms, today)
+  buying.needs(@stock_from(levels, start), plan.batches, @terms, today)
 }
 
-fn Supply.stock_from(self, start: Size) -> List<Int> {
-  claim result == @levels_from(@levels, start)
+fn Supply.stock_from(self, levels: [Int], start: Size) -> List<Int> {
+  claim result == @levels_from(levels, start)
 
   var stock = List<Int>(), extra = 0
-  for at, unchanged in @levels {
+  for at, unchanged in levels {
     invariant extra == @extra_before(start, at)
     invariant stock.size == at
 
@@ -292,7 +373,7 @@ pub fn Supply.new_purchases(self, plan: Plan, start: Size, today: Date) -> List<
   }
 
   if not @may_buy_as_new { return [] }
-  needs = @needs(plan, start, today) else panic("its outcome would have had a shortfall")
+  needs = @needs(plan, @levels, start, today) else panic("its outcome would have had a shortfall")
   var purchases = List<Purchase>()
   for done, need in needs {
     invariant @are_for(purchases, needs[..done], today)

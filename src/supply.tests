@@ -96,3 +96,22 @@ test "a value that's too large to hold is refused" {
   plan.parts["OLD"].stock = 1_000_000_000
   expect outcome_of(plan, "OLD", 0) fails error.Error { status: 422, .. }
 }
+
+test "orders that would be redone count as fresh ones, unless one of those would be too large" {
+  var plan = small_plan(), wanted = scheduled("swap", 0)
+  wanted.added_by_begun = ["OLD"]
+  plan.modules["TH"] = examples.made_of([("OLD", 100)])
+  wanted.changes[0].remove = changeover.Fitting { part: "OLD", quantity: 100 }
+  for edit planned in plan.batches { planned.batch.quantity = 6_000_000 }
+  plan.parts["OLD"].terms = Terms { unit_cost: 0, lead_days: 0, cover_days: 15 }
+  order = Delivery {
+    ..examples.delivery("OLD", 4, 700_000_000),
+    new_purchase_for: "begun",
+    is_placed: false,
+  }
+
+  plan.deliveries = [("D1", order), ("D2", order)]
+  expect Supply(plan, wanted, "OLD", day(0)).outcome(plan, 2, day(0)) == Outcome {}
+  plan.parts["OLD"].terms.cover_days = 16
+  expect Supply(plan, wanted, "OLD", day(0)).outcome(plan, 2, day(0)).scrap?.quantity == 200_000_250
+}

@@ -354,11 +354,7 @@ fn Run.try_to_approve(edit self, id: Str) {
     var refused = copy @world
     refused.changeovers[id].stage = :approved(code)
     expect proposed.status() < 500
-    if refused.harm() is none {
-      expect @world.needs_late_order(id, code, day(today))
-      @seen.increment("held up by a late order")
-    }
-
+    expect refused.harm() is not none or @world.needs_late_order(id, code, day(today))
     return
   }
 
@@ -465,6 +461,19 @@ fn Run.audit_orders(edit self) {
     if order.is_late { @seen.increment("late") }
     if @world.is_for_begun(@world.deliveries[order.code]) {
       @seen.increment("begun with a new purchase")
+    }
+  }
+
+  if listed.any(order => order.is_late) { @audit_late_orders() }
+}
+
+fn Run.audit_late_orders(edit self) {
+  for id in @world.changeovers.keys() {
+    if @world.changeovers[id].stage is not :undecided { continue }
+    for start in scenes.starts_of(@team, id) {
+      is_held_up = @world.needs_late_order(id, start.choice.value.batch, day(today))
+      expect start.obstacles.value.late_orders.is_empty() != is_held_up
+      if is_held_up { @seen.increment("held up by a late order") }
     }
   }
 }
