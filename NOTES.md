@@ -6,12 +6,6 @@
   another delivery, and doesn't cancel it. A start that removes the part is then possible. Its
   approval counts both, and drops an order that's in time, for a later batch. Any edit of a batch
   does the same. Cancelling a late order once it's covered avoids this.
-- **Is a customer's own first changed batch the one to show?** The ticket asks for the module's
-  first. When that's only for other customers, its code and date are their business (rule 5), and
-  this customer will never inspect it. So a notice shows the first changed batch that names them.
-- **Does a batch still have a change that a later changeover replaced or undid?** Today it does, as
-  it does for consent. So if OLD became NEW and then NEWER before a customer's next batch, both
-  notices show that batch, though it has no NEW in it.
 
 ## Rules that must always hold
 1. No customer is assigned a changed module before giving the consent that their contract requires,
@@ -31,7 +25,8 @@
    still be ordered in time on the day that it's added, for a begun changeover too.
 9. Only purchasing places an order, or changes or removes a placed one.
 10. Every unplaced purchase is in the list of orders, once.
-11. A batch that a notice shows really has that change.
+11. A notice shows the customer's own first changed batch, and that batch really has the change. It
+    counts as having it, as it does for consent, even if the change was later replaced or undone.
 12. A customer never gets the change in an earlier batch of that module than the one that their
     notice shows.
 13. No edit of the factory's data is accepted with a field that the service ignores.
