@@ -124,12 +124,12 @@ pub fn Plan.per_module(self, module: Str, part: Str, at: Int) -> Int {
 pub fn Plan.used_again(self, part: Str, wanted: Scheduled) -> Int {
   claim result == advice.used_again(self, wanted, part)
 
-  steps = @steps_for(part)
+  (steps, own_steps) = (@steps_for(part), wanted.steps_for(part))
   @batches.sum(planned => {
     module = planned.batch.module
     count = @fitted(module, part)
       + steps.sum(step => step.extra_at(module, @batches.size))
-      + wanted.extra(module, part)
+      + own_steps.sum(step => step.extra_at(module, wanted.start))
     planned.batch.quantity * max(count, 0)
   })
 }
