@@ -14,7 +14,7 @@ pub NoBody is http.Input {
   source = :body
   fn read(request: Request, _name: Str) -> NoBody {
     sent = request.any_sent()
-    if not sent.body().is_empty() { _ = sent.json_strict<NoFields>() }
+    if not sent.body().trim().is_empty() { _ = sent.json_strict<NoFields>() }
     NoBody {}
   }
 }

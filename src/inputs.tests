@@ -103,7 +103,7 @@ fn Sweep.edit_a_changeover(edit self, team: Team, id: Str) {
 }
 
 test "no edit of the factory's data is accepted with a field that its route doesn't take" {
-  blank = each("", "\{}")
+  blank = each("", "\n", "\{}")
   with_delivery((team, id) => {
     var sweep = Sweep { blank }
     sweep.edit_the_factory(team)
