@@ -621,6 +621,14 @@ pub proof fn no_batch_goes_short(
   } by {
     adds_use(approved, plan, wanted, part, at + 1)
   }
+
+  // Nothing is bought of a part whose shortage is reported, so its first short batch stays short.
+  if outcome.shortfall is not none {
+    prove every day: Int { bought_by(new_purchases, part, day) == 0 }
+    if stock.find_where(level => level < 0) is some(first) {
+      prove promises.stock_after(approved, part, first) < 0
+    }
+  }
 }
 
 proof fn adds_use(approved: Plan, plan: Plan, wanted: Scheduled, part: Str, end: Int) {
