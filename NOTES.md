@@ -59,8 +59,8 @@
 - `late_orders` has all of a short part's late orders, even one that's due after the last batch.
   They still count in that start's shortages, purchases and scrap.
 - Leftover old parts, with any still to arrive, are scrap beyond the limit that README.md gives.
-  They're valued at today's unit cost. A module that would be left with fewer than none of a part, in
-  a start that misfits, adds nothing to that limit.
+  They're valued at today's unit cost. A module that would be left with fewer than none of a part,
+  in a start that misfits, adds nothing to that limit.
 - A final purchase covers an old part's whole shortage, in whole packs, and is due on the day of the
   first batch that would be short. If it can't be ordered in time, that start is impossible.
 - A part gets no final purchase if the changeover puts more of it into a module with a planned
@@ -73,8 +73,8 @@
 - Approval adds the final and new purchases to the deliveries, unplaced. If purchasing edits one,
   even to another part, it stays the same kind of purchase for the same changeover. An edit doesn't
   protect an unplaced new purchase from being worked out afresh.
-- An order isn't protected while purchasing is placing it. If an edit of a batch has replaced it,
-  `place` gets 404, and a `PUT` of its code enters a placed delivery beside the replacement.
+- An order isn't protected while purchasing is placing it. If an edit or an approval has replaced
+  it, `place` gets 404, and a `PUT` of its code enters a placed delivery beside the replacement.
 - Reopening removes a changeover's unplaced purchases, even late ones, and leaves the placed ones.
   It's refused if another approved changeover would then be short, until the purchase that it counts
   on is placed, or both are reopened together.

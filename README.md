@@ -148,8 +148,8 @@ changes nothing. Editing it doesn't place it, and it can be received either way.
 
 `GET /orders` has every unplaced delivery, as `items` in one reply, by `order_by` and then by code.
 Each has its delivery's fields, an `order_by` from its date and the part's current terms, and
-`is_late`, which is true if that's before today. A late order still counts in projections,
-in what's bought, and in the check of an edit after an approval.
+`is_late`, which is true if that's before today. A late order still counts in projections, in what's
+bought, and in the check of an edit after an approval.
 
 A start's `late_orders` has the sorted codes of the late, unplaced orders of each part that it
 removes or adds, if that part would run short without them and without the start's own purchases.
@@ -157,7 +157,7 @@ removes or adds, if that part would run short without them and without the start
 take it, or else by moving or cancelling it.
 
 **Purchasing: call `place` before you send an order to the supplier.** Until then, an edit of the
-plan can replace it. If `place` gets 404, don't send that order, and read the list again.
+plan or an approval can replace it. If `place` gets 404, don't send it, and read the list again.
 
 Reopening a changeover removes its unplaced purchases. Placed ones stay. After a reopening, or
 when a batch is put or cancelled, purchases are worked out afresh for each part that an approved
@@ -214,7 +214,7 @@ which saves nothing.
 
 A projection is the stock, plus the deliveries so far, less what the batches so far use. **Every
 delivery counts, even one that's overdue, or that was never placed and is now too late to order.**
-So an order that becomes late after an approval breaks no promise, and shows only in `GET /orders`.
+So an order that becomes late after an approval breaks no promise, so watch `GET /orders`.
 
 **Proved** (src/saved_promises.stet): a new store keeps these promises, and the check refuses a
 change exactly when it would break one. Data from an earlier release is assumed to keep them.
@@ -258,6 +258,7 @@ ordered in time, and a planned batch would be short without it.
   planned batches would use if all were built once more. Orders that the approval would work out
   afresh count as the fewest whole packs that leave no batch short, unless the first is too late.
 - `late_orders` has just the orders described above, by code, and a start with any is impossible.
+  That the routes then refuse to propose or approve it is only tested.
 - Each cost and value is the quantity times the unit cost, and the totals are their sums.
 - The ranking has each batch of a changed module once, in the order that NOTES.md gives. The best
   start is possible, no possible one scraps less, and there's none only if none is possible.
@@ -331,5 +332,6 @@ After 2,000 changeovers that 20 customers signed (slow/long_history.stet), an ed
 and reading all of a customer's notices 0.5 s. The gate runs it with 400 (test/long_history.stet).
 With 700 instructions that each show 700 purchases (test/many_purchases.stet), the list is 75 MB.
 With 50 new parts that are bought daily for 2,000 days (test/many_orders.stet), a comparison took
-0.5 s, and replacing 5,000 orders 0.1 s. One such start is 10 MB, so ask for few with `limit`.
+up to 2 s, and replacing 5,000 orders 0.2 s. One such start is 10 MB, so ask for few with `limit`.
+If begun changeovers buy 20,000 parts daily (slow/many_begun.stet), putting a batch took 2 s.
 NOTES.md has the open questions about the spec, and the smaller rules.

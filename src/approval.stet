@@ -122,7 +122,7 @@ fn ready_choice(state: State, id: Str, today: Date) -> Choice? {
 }
 
 // Its purchases become expected deliveries, so that the stock it relies on is in the plan
-// from then on.
+// from then on. Another's orders of its old parts may no longer be needed.
 fn record_approval(edit state: State, edit tx: Tx, id: Str, choice: Choice) {
   claim shortcut.is_edit_of(state, old state)
 
