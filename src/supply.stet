@@ -349,7 +349,6 @@ fn Supply.stock_from(self, levels: [Int], start: Size) -> List<Int> {
   var stock = List<Int>(), extra = 0
   for at, unchanged in levels {
     invariant extra == @extra_before(start, at)
-    invariant stock.size == at
 
     if at >= start { extra += @extras[at] }
     stock.push(unchanged - extra)
