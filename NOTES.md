@@ -1,12 +1,5 @@
 # Notes
 
-## Open questions about the spec
-- **Should purchases that are worked out afresh count on a late order?** They do, as the ticket
-  says, and so an approval can come to rely on one. Say that purchasing covers a late order with
-  another delivery, and doesn't cancel it. A start that removes the part is then possible. Its
-  approval counts both, and drops an order that's in time, for a later batch. Any edit of a batch
-  does the same. Cancelling a late order once it's covered avoids this.
-
 ## Rules that must always hold
 1. No customer is assigned a changed module before giving the consent that their contract requires,
    in a yes that names that module. Where the contract asks for samples, that yes is to the lot that
@@ -25,12 +18,11 @@
    still be ordered in time on the day that it's added, for a begun changeover too.
 9. Only purchasing places an order, or changes or removes a placed one.
 10. Every unplaced purchase is in the list of orders, once.
-11. A notice shows the customer's own first changed batch, and that batch really has the change. It
-    counts as having it, as it does for consent, even if the change was later replaced or undone.
-12. A customer never gets the change in an earlier batch of that module than the one that their
-    notice shows.
-13. No edit of the factory's data is accepted with a field that the service ignores.
-14. No start that needs a late, unplaced order is proposed or approved.
+11. A notice shows the customer's own first changed batch of each module: it has the change, and
+    no earlier batch of theirs does. It counts as having it, as it does for consent, even if the
+    change was later replaced or undone.
+12. No edit of the factory's data is accepted with a field that the service ignores.
+13. No start that needs a late, unplaced order is proposed or approved.
 
 ## Other rules
 - After an approval, an edit that would break one of rules 1 to 3 is refused, even if it reports a

@@ -148,8 +148,13 @@ changes nothing. Editing it doesn't place it, and it can be received either way.
 
 `GET /orders` has every unplaced delivery, as `items` in one reply, by `order_by` and then by code.
 Each has its delivery's fields, an `order_by` from its date and the part's current terms, and
-`is_late`, which is true if that's before today. A late order still counts in projections, in what's
-bought, and in the check of an edit after an approval.
+`is_late`, which is true if that's before today.
+
+**A late order counts until purchasing moves or cancels it,** although it can no longer arrive in
+time. It counts in projections, in what's bought, and in the check of an edit. If purchasing covers
+it with another delivery, the service counts both, and may drop a later order that was in time.
+Cancelling the late one then gets 409 `breaks_changeover`. The way out is to move it, with
+`PUT /deliveries/:code`, to the day of the batch whose order was dropped.
 
 A start's `late_orders` has the sorted codes of the late, unplaced orders of each part that it
 removes or adds, if that part would run short without them and without the start's own purchases.

@@ -119,7 +119,6 @@ test "an approval doesn't redo the orders of a part that it only adds" {
   })
 }
 
-// NOTES.md asks the owner about this.
 test "the purchases that an approval redoes count on a late order, unless it's cancelled" {
   is_canceled = each(false, true)
   with_second_swap((team, id) => {
