@@ -52,8 +52,7 @@ test "a changeover waits for the one that it depends on, and can't start before 
     ok(team.planner.put("/batches/P1", batch_body("2027-04-19", 10, "CORE", "PR")))
     ok(team.planner.put("/batches/P2", batch_body("2027-04-21", 10, "CORE", "PR")))
     first = submit_swap(team)
-    second =
-      team.engineer.post("/changeovers", swap_body("PR", "CHIP", "NEW", [first])).text_at("id")
+    second = submit_swap(team, "PR", "CHIP", "NEW", [first])
     path = "/changeovers/{second}/proposal"
     expect team.planner.post(path, `{"batch":"P2"}`).text_at("start.must_follow.0") == first
 

@@ -1,8 +1,8 @@
 // A changeover goes on buying its new parts once it has begun.
 import json
 import server/scenarios { kill, start }
-import ./scenes { Team, approve, ok }
-import ./twin_modules { plan_batch, submit_swap_in, with_stock }
+import ./scenes { Team, approve, build, ok, put_batch, submit_swap }
+import ./twin_modules { with_stock }
 import ./year_plan { orders, orders_of_new }
 
 with scenarios
@@ -17,24 +17,24 @@ fn buyers(team: Team) -> List<Text> { orders(team).filter_map(order => order.new
 
 test "a begun changeover's orders follow the plan while its part has days of cover" {
   with_stock(0, 100, team => {
-    for (code, on) in [("T0", 0), ("T1", 30), ("T2", 60)] { plan_batch(team, code, on) }
-    id = submit_swap_in(team, "TH")
+    for (code, on) in [("T0", 0), ("T1", 30), ("T2", 60)] { ok(put_batch(team, code, on)) }
+    id = submit_swap(team)
     expect approve(team, id, "T0") == "approved"
-    ok(team.planner.post("/batches/T0/build", ""))
+    build(team, ["T0"])
     last = copy orders(team)[1]
-    plan_batch(team, "T1", 10, 500)
+    ok(put_batch(team, "T1", 10, 500))
     expect orders_of_new(team) == [(10, 500), (60, 100)] and orders(team)[1] == last
     for code in ["T1", "T2"] { ok(team.planner.delete("/batches/{code}")) }
     expect orders(team) == []
 
     kill()
     start([])
-    plan_batch(team, "T3", 90)
+    ok(put_batch(team, "T3", 90))
     expect orders_of_new(team) == [(90, 100)] and buyers(team) == [id]
 
     set_new_terms(team, lead_days: 20, cover_days: 1)
     before = orders(team)
-    plan_batch(team, "T4", 5)
+    ok(put_batch(team, "T4", 5))
     expect orders(team) == before
     ok(team.planner.delete("/batches/T4"))
     set_new_terms(team, lead_days: 20, cover_days: none)
@@ -46,17 +46,17 @@ test "a begun changeover's orders follow the plan while its part has days of cov
 test "fresh purchases are for a begun changeover, and outlast the reopening of another" {
   with_stock(1_000, 100, team => {
     set_new_terms(team, lead_days: 0, cover_days: 90)
-    plan_batch(team, "P1", 0)
-    (later, begun) = (submit_swap_in(team, "TH"), submit_swap_in(team, "PR"))
+    ok(put_batch(team, "P1", 0))
+    (later, begun) = (submit_swap(team), submit_swap(team, "PR"))
     expect approve(team, begun, "P1") == "approved"
-    ok(team.planner.post("/batches/P1/build", ""))
-    plan_batch(team, "P2", 30)
-    plan_batch(team, "T1", 40)
+    build(team, ["P1"])
+    ok(put_batch(team, "P2", 30))
+    ok(put_batch(team, "T1", 40))
     expect orders_of_new(team) == [(30, 100)] and buyers(team) == [begun]
 
     expect approve(team, later, "T1") == "approved"
     expect orders_of_new(team) == [(30, 100), (40, 100)] and buyers(team) == [begun, later]
-    plan_batch(team, "T1", 40)
+    ok(put_batch(team, "T1", 40))
     expect orders_of_new(team) == [(30, 200)] and buyers(team) == [begun]
     ok(team.planner.post("/changeovers/{later}/reopen", ""))
     expect orders_of_new(team) == [(30, 100)] and buyers(team) == [begun]
@@ -65,14 +65,14 @@ test "fresh purchases are for a begun changeover, and outlast the reopening of a
 
 test "of two begun changeovers, the one with the lowest id buys, whichever began first" {
   with_stock(0, 200, team => {
-    (first, second) = (submit_swap_in(team, "TH"), submit_swap_in(team, "PR"))
+    (first, second) = (submit_swap(team), submit_swap(team, "PR"))
     for (id, code) in [(second, "P0"), (first, "T0")] {
-      plan_batch(team, code, 0)
+      ok(put_batch(team, code, 0))
       expect approve(team, id, code) == "approved"
-      ok(team.planner.post("/batches/{code}/build", ""))
+      build(team, [code])
     }
 
-    plan_batch(team, "P1", 30)
+    ok(put_batch(team, "P1", 30))
     expect first < second and buyers(team) == [first]
   })
 }

@@ -1,5 +1,5 @@
 import server/scenarios { day, wait }
-import ./scenes { approve, batch_body, in_factory, ok, submit_swap, swap_body }
+import ./scenes { approve, batch_body, in_factory, ok, submit_swap }
 
 with scenarios
 
@@ -51,10 +51,8 @@ test "changeovers that share a batch begin together, and those that follow stay 
   in_factory(team => {
     for batch in ["B2", "B3"] { ok(team.planner.delete("/batches/{batch}")) }
     first = submit_swap(team)
-    second =
-      team.engineer.post("/changeovers", swap_body("TH", "NEW", "CHIP", [first])).text_at("id")
-    third =
-      team.engineer.post("/changeovers", swap_body("TH", "CHIP", "OLD", [second])).text_at("id")
+    second = submit_swap(team, "TH", "NEW", "CHIP", [first])
+    third = submit_swap(team, "TH", "CHIP", "OLD", [second])
     for (id, batch) in [(first, "B1"), (second, "B1"), (third, "B4")] {
       expect approve(team, id, batch) == "approved"
     }

@@ -3,7 +3,7 @@
 import json { Json }
 import random
 import server/scenarios { Reply, TestClient, wait }
-import ./scenes { Team, batch_body, delivery_body, in_factory, ok, sign, submit_swap, swap_body }
+import ./scenes { Team, batch_body, delivery_body, in_factory, ok, sign, submit_swap }
 
 data Page<T> { items: List<T> }
 Page<T: Json> is Json
@@ -82,8 +82,7 @@ test "the promises hold whatever people do" with scenarios {
     in_factory(team => {
       ok(team.planner.put("/batches/B5", batch_body("2027-04-25", 100, "CORE", "PR")))
       sensor = submit_swap(team)
-      chip =
-        team.engineer.post("/changeovers", swap_body("PR", "CHIP", "NEW", [sensor])).text_at("id")
+      chip = submit_swap(team, "PR", "CHIP", "NEW", [sensor])
       wait(24h * 20)
       var rng = random.new(seed), bolt_agrees = false
       for _ in 0..120 {

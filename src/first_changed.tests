@@ -1,6 +1,6 @@
 import server/scenarios { kill, start }
-import ./scenes { answer_body, approve, ok, swap_body }
-import ./two_modules { build, entries, put_batch, with_approved }
+import ./scenes { answer_body, approve, build, ok, put_batch, submit_swap }
+import ./two_modules { entries, with_approved }
 
 with scenarios
 
@@ -45,8 +45,8 @@ test "a reopening empties the list, and the next approval fills it from its own 
 test "a customer is shown only a batch that names them" {
   with_approved((team, id) => {
     expect entries(team.bolt, id) == ""
-    ok(put_batch(team, "T2", -1, ["BOLT"]))
-    ok(put_batch(team, "P3", 60, ["ACME", "BOLT"]))
+    ok(put_batch(team, "T2", -1, customers: ["BOLT"]))
+    ok(put_batch(team, "P3", 60, customers: ["ACME", "BOLT"]))
     expect entries(team.acme, id) == "P2 on day 0, T3 on day 30"
     expect entries(team.bolt, id) == "P3 on day 60, T2 on day -1"
   })
@@ -77,7 +77,7 @@ test "built batches go by the order that they were built in, whatever their date
 
 // Has a changeover that follows `first`, and swaps NEW for NEWER in TH, approved at T3.
 fn approve_next(team: scenes.Team, first: Str) -> Text {
-  id = team.engineer.post("/changeovers", swap_body("TH", "NEW", "NEWER", [first])).text_at("id")
+  id = submit_swap(team, "TH", "NEW", "NEWER", [first])
   ok(team.acme.put("/notices/{id}/answer", answer_body(true, ["TH"])))
   expect approve(team, id, "T3") == "approved"
   id
@@ -92,7 +92,7 @@ test "each changeover of a module has its own first batch" {
 
     // BOLT gets both changes in one batch.
     ok(put_batch(team, "T3", 0))
-    ok(put_batch(team, "T4", 0, ["BOLT"]))
+    ok(put_batch(team, "T4", 0, customers: ["BOLT"]))
     build(team, ["P2", "T3", "T4"])
     expect entries(team.acme, next) == "T3 on day 0 (built)"
     expect entries(team.acme, first) == "P2 on day 0 (built), T2 on day -1 (built)"
@@ -102,7 +102,7 @@ test "each changeover of a module has its own first batch" {
 
 test "a built entry leaves the notice with its module, and comes back with it" {
   with_approved((team, id) => {
-    ok(put_batch(team, "T2", -1, ["BOLT"]))
+    ok(put_batch(team, "T2", -1, customers: ["BOLT"]))
     build(team, ["T1", "P1", "T2"])
     expect entries(team.acme, id) == "P2 on day 0, T3 on day 30"
     ok(team.admin.put("/customers/BOLT", `{"modules":{"PR":"notice"}}`))

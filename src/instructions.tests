@@ -3,8 +3,7 @@ import json
 import server/scenarios
 import ./factory { Code }
 import ./scenes {
-  Team, approve, batch_body, delivery_body, ok, place_all_orders, submit_swap, swap_body,
-  with_family_swap,
+  Team, approve, batch_body, delivery_body, ok, place_all_orders, submit_swap, with_family_swap,
 }
 
 with scenarios
@@ -129,7 +128,7 @@ fn approve_with_purchase(team: Team, name: Code, date: Str) {
   ok(team.admin.put("/customers/{name}", terms.finish()))
   ok(team.planner.put("/batches/{name}", batch_body(date, 1, name, name)))
   ok(team.planner.put("/batches/{name}-later", batch_body("2027-04-30", 1, name, modules[1])))
-  id = team.engineer.post("/changeovers", swap_body(name, name, "NEW")).text_at("id")
+  id = submit_swap(team, name, name, "NEW")
   expect approve(team, id, name) == "approved"
 }
 

@@ -2,8 +2,8 @@
 import json
 import server/scenarios
 import ./examples { day }
-import ./scenes { Team, approve, ok, propose, sign, start_at }
-import ./twin_modules { plan_batch, submit_swap_in, with_stock }
+import ./scenes { Team, approve, ok, propose, put_batch, sign, start_at, submit_swap }
+import ./twin_modules { with_stock }
 import ./year_plan { orders, place }
 
 with scenarios
@@ -23,11 +23,11 @@ fn set_last_order_date(team: Team, on: Int?) {
 fn with_shared_order(scene: fn(Team, Str, Str)) {
   with_stock(10_000, 0, team => {
     set_last_order_date(team, none)
-    plan_batch(team, "T1", 30)
-    plan_batch(team, "P1", 60)
-    expect approve(team, submit_swap_in(team, "TH"), "T1") == "approved"
+    ok(put_batch(team, "T1", 30))
+    ok(put_batch(team, "P1", 60))
+    expect approve(team, submit_swap(team), "T1") == "approved"
     expect orders(team).map(order => order.quantity) == [1_000]
-    id = submit_swap_in(team, "PR")
+    id = submit_swap(team, "PR")
     proposal = propose(team, id, "P1")
     ok(sign(team.quality, id, proposal))
     scene(team, id, proposal)
@@ -48,7 +48,7 @@ test "a start that needs a late order is impossible until purchasing places it" 
     expect team.planner.post("{path}/proposal", `{"batch":"P1"}`).text_at("start.late_orders.0")
       == late.code
 
-    plan_batch(team, "T1", 30)
+    ok(put_batch(team, "T1", 30))
     ok(place(team, late))
     expect team.planner.get("{path}/starts").json_at("starts.0.late_orders") == "[]"
     expect sign(team.purchasing, id, proposal).text_at("status") == "approved"
@@ -69,13 +69,13 @@ test "a customer's answer doesn't complete an approval that has come to need a l
 
 test "a late final purchase rules out just the starts that need it, and is scrap for the others" {
   with_stock(0, 1_000, team => {
-    for (code, on) in [("T1", 30), ("P1", 60), ("P2", 90)] { plan_batch(team, code, on) }
-    expect approve(team, submit_swap_in(team, "TH"), "T1") == "approved"
+    for (code, on) in [("T1", 30), ("P1", 60), ("P2", 90)] { ok(put_batch(team, code, on)) }
+    expect approve(team, submit_swap(team), "T1") == "approved"
     [late] = orders(team) else panic("there's one final purchase")
     expect late.quantity == 200 and late.date == day(60)
     ok(team.purchasing.put("/parts/OLD", `{"unit_cost":10,"lead_days":61}`))
 
-    id = submit_swap_in(team, "PR")
+    id = submit_swap(team, "PR")
     expect start_at(team, id, "P1").is_possible and not start_at(team, id, "P2").is_possible
     expect start_at(team, id, "P1").choice.value.scrap.map(scrap => scrap.quantity) == [200]
     starts = team.planner.get("/changeovers/{id}/starts")

@@ -1,9 +1,8 @@
 // The new parts that a start buys, and the orders that its approval leaves to place.
-import json
 import server/scenarios { kill, start }
 import ./changeover { Change }
 import ./examples { day, swap }
-import ./scenes { Team, delivery_body, ok, propose, sign, start_at, starts_of }
+import ./scenes { Team, delivery_body, ok, propose, sign, start_at, starts_of, submit }
 import ./supply { Purchase, Shortfall }
 import ./year_plan {
   days_from_today, orders, orders_of_new, place, set_new_terms, with_approved_year, with_year_plan,
@@ -75,8 +74,7 @@ test "the purchases of several parts come by date and then by part" {
   with_year_plan((team, _) => {
     ok(team.purchasing.put("/parts/CAP", `{"unit_cost":1,"lead_days":0,"cover_days":180}`))
     changes = [swap("TH", "OLD", "NEW"), Change { ..swap("TH", "OLD", "CAP"), remove: none }]
-    body = json.object().put("title", "Two parts").put("changes", changes).finish()
-    best = starts_of(team, team.engineer.post("/changeovers", body).text_at("id"))[0].choice.value
+    best = starts_of(team, submit(team, changes))[0].choice.value
     expect best.new_purchases.map(found => "{found.part} {days_from_today(found.needed_by)}")
       == ["CAP 120", "NEW 120", "NEW 210", "CAP 300", "NEW 300"]
   })

@@ -38,7 +38,7 @@ test "nobody at the maker answers for a customer, and only quality sends samples
 
 test "a customer hears only of the modules that they buy" {
   in_factory(team => {
-    hidden = team.engineer.post("/changeovers", swap_body("PR", "CHIP", "NEW")).text_at("id")
+    hidden = submit_swap(team, "PR", "CHIP", "NEW")
     expect team.bolt.get("/notices").int_at("items.size") == 0
     expect team.bolt.get("/notices/{hidden}").status() == 404
     expect team.bolt.put("/notices/{hidden}/answer", `{"agrees":true,"modules":["PR"]}`).status()

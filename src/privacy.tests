@@ -4,9 +4,10 @@ import json
 import server/scenarios { Reply, TestClient }
 import server/two_worlds
 import ./scenes {
-  Team, approve, batch_body, delivery_body, ok, open_factory, submit_swap, swap_body,
+  Team, approve, batch_body, build, delivery_body, ok, open_factory, put_batch, submit_swap,
+  swap_body,
 }
-import ./two_modules { build, entries, put_batch }
+import ./two_modules { entries }
 
 with scenarios
 
@@ -102,7 +103,7 @@ test "a customer can't tell that another has an earlier batch with the change" {
   set_time_limit(5m)
   two_worlds.run(scenes.with_server, worlds => {
     (team, id) = two_modules.open_approved()
-    ok(put_batch(team, "P9", 90, ["BOLT"]))
+    ok(put_batch(team, "P9", 90, customers: ["BOLT"]))
     _ = worlds.secretly(owner: team.acme, outsiders: [team.bolt], () => {
       ok(put_batch(team, "T2", -2))
       put_batch(team, "P0", -1)
@@ -121,7 +122,7 @@ test "a customer can't tell that an earlier batch with the change was built for 
       team.planner.post("/batches/P2/build", "")
     })
 
-    ok(put_batch(team, "P0", -10, ["BOLT"]))
+    ok(put_batch(team, "P0", -10, customers: ["BOLT"]))
     build(team, ["P0"])
     expect entries(team.bolt, id) == "P0 on day -10 (built)"
   })

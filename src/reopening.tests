@@ -4,7 +4,6 @@ import tasks
 import server/scenarios { Reply }
 import ./scenes {
   approve, batch_body, delivery_body, in_factory, ok, place_all_orders, propose, sign, submit_swap,
-  swap_body,
 }
 
 with scenarios
@@ -99,7 +98,7 @@ test "an unplaced purchase that another changeover counts on holds up a reopenin
     first = submit_swap(team)
     expect approve(team, first, "B4") == "approved"
     ok(team.planner.put("/batches/P1", batch_body("2027-04-21", 10, "CORE", "PR")))
-    second = team.engineer.post("/changeovers", swap_body("PR", "CHIP", "OLD")).text_at("id")
+    second = submit_swap(team, "PR", "CHIP", "OLD")
     expect approve(team, second, "P1") == "approved"
     ok(team.planner.put("/batches/B4", batch_body("2027-04-20", 10, "CORE")))
 
@@ -121,8 +120,7 @@ test "a changeover that another relies on is reopened with it, or not at all" {
   in_factory(team => {
     first = submit_swap(team)
     expect approve(team, first, "B4") == "approved"
-    second =
-      team.engineer.post("/changeovers", swap_body("TH", "NEW", "CHIP", [first])).text_at("id")
+    second = submit_swap(team, "TH", "NEW", "CHIP", [first])
     expect approve(team, second, "B4") == "approved"
 
     expect breach_in(team.planner.post("/changeovers/{first}/reopen", "")) == "out_of_order"
@@ -134,7 +132,7 @@ test "a changeover that another relies on is reopened with it, or not at all" {
 test "of two changeovers that need the same stock and are signed at once, one is approved" {
   in_factory(team => {
     ok(team.planner.put("/batches/P1", batch_body("2027-04-21", 950, "CORE", "PR")))
-    other = team.engineer.post("/changeovers", swap_body("PR", "CHIP", "NEW")).text_at("id")
+    other = submit_swap(team, "PR", "CHIP", "NEW")
     rivals = [(submit_swap(team), "B4"), (other, "P1")].map(
       ((id, batch)) => (copy id, propose(team, id, batch))
     )

@@ -1,15 +1,15 @@
 import tasks
 import server/scenarios
 import ./examples { day }
-import ./scenes { Team, approve, batch_body, delivery_body, ok, swap_body }
-import ./year_plan { orders, orders_of_new, place, put_batch, set_new_terms, with_approved_year }
+import ./scenes { Team, approve, delivery_body, ok, put_batch, submit_swap }
+import ./year_plan { orders, orders_of_new, place, set_new_terms, with_approved_year }
 
 with scenarios
 
 test "a batch that's added or cancelled alters just the orders that it has to" {
   with_approved_year((team, _) => {
     before = orders(team)
-    ok(put_batch(team, "B13", 390))
+    ok(put_batch(team, "B13", 390, 1_000))
     expect orders(team)[..4] == before and orders_of_new(team)[3..] == [(390, 1_000)]
 
     for code in ["B13", "B12"] { ok(team.planner.delete("/batches/{code}")) }
@@ -23,7 +23,7 @@ test "an order follows a batch that's moved, unless it has been placed" {
   with_approved_year((team, _) => {
     first = copy orders(team)[1]
     if is_placed { ok(place(team, first)) }
-    ok(put_batch(team, "B04", 110))
+    ok(put_batch(team, "B04", 110, 1_000))
     expect team.planner.get("/deliveries").contains(first.code) == is_placed
     expect orders_of_new(team)
       == if is_placed {
@@ -38,7 +38,7 @@ test "if the fresh purchases can't be made, the old ones stay and the edit is ch
   with_approved_year((team, _) => {
     set_new_terms(team, lead_days: 115)
     before = team.planner.get("/deliveries").body
-    refusal = put_batch(team, "B04", 110)
+    refusal = put_batch(team, "B04", 110, 1_000)
     expect refusal.status() == 409 and refusal.text_at("error") == "breaks_changeover"
     expect refusal.text_at("breach.kind") == "shortage"
     expect team.planner.get("/deliveries").body == before
@@ -49,7 +49,7 @@ test "an edit that's refused for another reason alters no order" {
   with_approved_year((team, _) => {
     before = orders(team)
     ok(team.admin.put("/customers/BOLT", `{"modules":{"TH":"signature"}}`))
-    refusal = team.planner.put("/batches/B13", batch_body("{day(390)}", 1_000, "BOLT"))
+    refusal = put_batch(team, "B13", 390, 1_000, ["BOLT"])
     expect refusal.text_at("breach.kind") == "no_consent" and orders(team) == before
   })
 }
@@ -70,8 +70,8 @@ fn approve_second(team: Team, on: Int = 200) -> Text {
   ok(team.purchasing.put("/parts/X", `{"unit_cost":1,"lead_days":0}`))
   ok(team.engineer.put("/modules/PR", `{"parts":{"X":1}}`))
   ok(team.admin.put("/customers/ACME", `{"modules":{"TH":"notice","PR":"notice"}}`))
-  ok(team.planner.put("/batches/P1", batch_body("{day(on)}", 500, "ACME", "PR")))
-  id = team.engineer.post("/changeovers", swap_body("PR", "X", "NEW")).text_at("id")
+  ok(put_batch(team, "P1", on, 500))
+  id = submit_swap(team, "PR", "X", "NEW")
   expect approve(team, id, "P1") == "approved"
   id
 }
@@ -83,7 +83,7 @@ test "two changeovers' purchases of a part are pooled, and pass on when the firs
     second = approve_second(team)
     expect orders_of_new(team)[1] == (200, 500) and buyers(team)[1] == second
     signed = team.planner.get("/changeovers/{second}").body
-    ok(put_batch(team, "B13", 390))
+    ok(put_batch(team, "B13", 390, 1_000))
     expect orders_of_new(team) == [(120, 3_500), (210, 3_000), (300, 3_000), (390, 1_000)]
     expect buyers(team).count(buyer => buyer == first) == 4
     expect team.planner.get("/changeovers/{second}").body == signed
@@ -109,7 +109,7 @@ test "fresh purchases are for the changeover that starts first, and then for the
       })
       .sorted()
     for id in ids.reversed() { expect approve(team, id, "B11") == "approved" }
-    ok(put_batch(team, "B12", 360))
+    ok(put_batch(team, "B12", 360, 1_000))
     expect orders(team).filter(order => order.part == "CAP").map(order => order.new_purchase_for)
       == [ids[0]]
   })
@@ -135,7 +135,7 @@ test "of two orders that match one fresh purchase, just one is kept" {
     ok(
       team.purchasing.put("/deliveries/{before[3].code}", delivery_body("NEW", "{day(210)}", 3_000))
     )
-    ok(put_batch(team, "B12", 360))
+    ok(put_batch(team, "B12", 360, 1_000))
     expect orders_of_new(team) == [(120, 3_000), (210, 3_000), (300, 3_000)]
     expect orders(team)[..3] == before[..3]
   })
@@ -145,7 +145,11 @@ test "an order that's placed as its batch is moved is either kept or refused" {
   with_approved_year((team, _) => {
     first = copy orders(team)[1]
     statuses = simulate(only: [], () => tasks.map_index(2, at => {
-      if at == 0 { place(team, first).status() } else { put_batch(team, "B04", 110).status() }
+      if at == 0 {
+        place(team, first).status()
+      } else {
+        put_batch(team, "B04", 110, 1_000).status()
+      }
     }))
 
     expect (statuses[0], statuses[1], orders_of_new(team)[0]) is (200, 200, (110, 1_000))
@@ -156,7 +160,7 @@ test "an order that's placed as its batch is moved is either kept or refused" {
 
 test "whatever fails as a batch is added, it's saved with its order or not at all" {
   with_approved_year((team, _) => {
-    reply = simulate(() => put_batch(team, "B13", 390))
+    reply = simulate(() => put_batch(team, "B13", 390, 1_000))
     is_planned = team.planner.get("/batches").int_at("items.size") == 13
     expect is_planned or reply.end is not :status(200)
     expect orders_of_new(team).size == 3 + Int(is_planned)

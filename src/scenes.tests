@@ -2,9 +2,9 @@
 // starts on 2027-03-01.
 import json
 import server/scenarios { Reply, TestClient, anonymous, as_user }
-import ./changeover { Change, Fitting }
+import ./changeover { Change }
 import ./comparison { StartReport }
-import ./examples
+import ./examples { day, swap }
 import ./factory { Code }
 import ./main
 
@@ -43,11 +43,15 @@ pub fn representative(name: Str, customer: Str) -> TestClient {
 }
 
 pub fn batch_body(date: Str, quantity: Int, customer: Str, module: Str = "TH") -> Text {
+  shared_batch_body(date, quantity, [customer], module)
+}
+
+fn shared_batch_body(date: Str, quantity: Int, customers: [Str], module: Str) -> Text {
   json.object()
     .put("module", module)
     .put("date", date)
     .put("quantity", quantity)
-    .put("customers", [customer])
+    .put("customers", customers)
     .finish()
 }
 
@@ -70,12 +74,29 @@ pub data Team {
   core: TestClient,
 }
 
+// Each of the `new_customers` gets a contract with no modules. The others have to have one already.
+pub fn hire_team(new_customers: [Str] = ["ACME", "BOLT", "CORE"]) -> Team {
+  admin = log_in("admin")
+  for customer in new_customers { ok(admin.put("/customers/{customer}", `{"modules":{}}`)) }
+  Team {
+    admin,
+    engineer: hire("engineer"),
+    planner: hire("planner"),
+    purchasing: hire("purchasing"),
+    quality: hire("quality"),
+    acme: representative("acme", "ACME"),
+    bolt: representative("bolt", "BOLT"),
+    core: representative("core", "CORE"),
+  }
+}
+
 // The factory makes two modules: TH, which has one OLD, and PR, which has one CHIP. It has 250 of
 // OLD, which cost 2 yuan each and come in packs of 40 after 10 days.
 // For TH, ACME has to approve samples, BOLT has to sign, and CORE only has to be told.
 // Four batches of 100 TH are planned: B1 for CORE, B2 for ACME, B3 for BOLT and B4 for CORE.
 pub fn open_factory() -> Team {
-  (admin, engineer, purchasing) = (log_in("admin"), hire("engineer"), hire("purchasing"))
+  team = hire_team()
+  Team { admin, engineer, planner, purchasing, .. } = team
   for (part, stock) in [("OLD", 250), ("NEW", 1_000), ("CHIP", 1_000)] {
     ok(purchasing.put("/parts/{part}", `{"unit_cost":2,"lead_days":10,"pack_size":40}`))
     ok(purchasing.put("/parts/{part}/stock", json.object().put("stock", stock).finish()))
@@ -86,21 +107,11 @@ pub fn open_factory() -> Team {
   ok(admin.put("/customers/ACME", `{"modules":{"TH":"samples"}}`))
   ok(admin.put("/customers/BOLT", `{"modules":{"TH":"signature"}}`))
   ok(admin.put("/customers/CORE", `{"modules":{"TH":"notice","PR":"notice"}}`))
-  planner = hire("planner")
   ok(planner.put("/batches/B1", batch_body("2027-03-05", 100, "CORE")))
   ok(planner.put("/batches/B2", batch_body("2027-03-20", 100, "ACME")))
   ok(planner.put("/batches/B3", batch_body("2027-04-05", 100, "BOLT")))
   ok(planner.put("/batches/B4", batch_body("2027-04-20", 100, "CORE")))
-  Team {
-    admin,
-    engineer,
-    planner,
-    purchasing,
-    quality: hire("quality"),
-    acme: representative("acme", "ACME"),
-    bolt: representative("bolt", "BOLT"),
-    core: representative("core", "CORE"),
-  }
+  team
 }
 
 pub fn in_factory(scene: fn(Team)) { with_server(() => scene(open_factory())) }
@@ -110,49 +121,60 @@ pub fn in_factory(scene: fn(Team)) { with_server(() => scene(open_factory())) }
 // The scene gets the id of a changeover that swaps OLD for NEW in both modules.
 pub fn with_family_swap(scene: fn(Team, Str)) {
   with_server(() => {
-    (admin, engineer, purchasing) = (log_in("admin"), hire("engineer"), hire("purchasing"))
+    team = hire_team()
     for part in ["OLD", "NEW"] {
-      ok(purchasing.put("/parts/{part}", `{"unit_cost":2,"lead_days":10}`))
-      ok(purchasing.put("/parts/{part}/stock", `{"stock":1000}`))
+      ok(team.purchasing.put("/parts/{part}", `{"unit_cost":2,"lead_days":10}`))
+      ok(team.purchasing.put("/parts/{part}/stock", `{"stock":1000}`))
     }
 
-    for module in ["TH", "PR"] { ok(engineer.put("/modules/{module}", `{"parts":{"OLD":1}}`)) }
-    ok(admin.put("/customers/ACME", `{"modules":{"TH":"signature"}}`))
-    for other in ["BOLT", "CORE"] { ok(admin.put("/customers/{other}", `{"modules":{}}`)) }
-    planner = hire("planner")
-    ok(planner.put("/batches/T1", batch_body("2027-03-01", 100, "ACME")))
-    changes = [examples.swap("TH", "OLD", "NEW"), examples.swap("PR", "OLD", "NEW")]
-    body = json.object().put("title", "New sensor").put("changes", changes).finish()
-    id = engineer.post("/changeovers", body).text_at("id")
-    team = Team {
-      admin,
-      engineer,
-      planner,
-      purchasing,
-      quality: hire("quality"),
-      acme: representative("acme", "ACME"),
-      bolt: representative("bolt", "BOLT"),
-      core: representative("core", "CORE"),
+    for module in ["TH", "PR"] {
+      ok(team.engineer.put("/modules/{module}", `{"parts":{"OLD":1}}`))
     }
 
-    scene(team, id)
+    ok(team.admin.put("/customers/ACME", `{"modules":{"TH":"signature"}}`))
+    ok(put_batch(team, "T1", 0))
+    scene(team, submit(team, [swap("TH", "OLD", "NEW"), swap("PR", "OLD", "NEW")]))
   })
+}
+
+// Plans a batch for day `on`. It's of PR if its code begins with P, and otherwise of TH.
+pub fn put_batch(
+  team: Team,
+  code: Str,
+  on: Int,
+  quantity: Int = 100,
+  customers: [Str] = ["ACME"],
+) -> Reply {
+  module = if code.starts_with("P") { "PR" } else { "TH" }
+  team.planner.put("/batches/{code}", shared_batch_body("{day(on)}", quantity, customers, module))
+}
+
+pub fn build(team: Team, codes: [Str]) {
+  for code in codes { ok(team.planner.post("/batches/{code}/build", "")) }
+}
+
+fn submission_body(changes: [Change], after: [Text]) -> Text {
+  json.object().put("title", "New sensor").put("changes", changes).put("after", after).finish()
 }
 
 // A changeover that swaps one of `old_part` for one of `new_part`.
 pub fn swap_body(module: Code, old_part: Code, new_part: Code, after: [Text] = []) -> Text {
-  change = Change {
-    module,
-    remove: Fitting { part: old_part, quantity: 1 },
-    add: Fitting { part: new_part, quantity: 1 },
-  }
-
-  json.object().put("title", "New sensor").put("changes", [change]).put("after", after).finish()
+  submission_body([swap(module, old_part, new_part)], after)
 }
 
-// Submits the swap of OLD for NEW in TH, and returns its id.
-pub fn submit_swap(team: Team) -> Text {
-  team.engineer.post("/changeovers", swap_body("TH", "OLD", "NEW")).text_at("id")
+// Returns the changeover's id.
+pub fn submit(team: Team, changes: [Change], after: [Text] = []) -> Text {
+  team.engineer.post("/changeovers", submission_body(changes, after)).text_at("id")
+}
+
+pub fn submit_swap(
+  team: Team,
+  module: Code = "TH",
+  old_part: Code = "OLD",
+  new_part: Code = "NEW",
+  after: [Text] = [],
+) -> Text {
+  submit(team, [swap(module, old_part, new_part)], after)
 }
 
 pub fn starts_of(team: Team, id: Str) -> List<StartReport> {

@@ -1,8 +1,10 @@
 // What a start counts as scrap, and the orders that its approval leaves.
 import json
 import server/scenarios
-import ./scenes { Team, answer_body, approve, ok, start_at, starts_of, swap_body }
-import ./twin_modules { plan_batch, submit_swap_in, with_stock }
+import ./scenes {
+  Team, answer_body, approve, build, ok, put_batch, start_at, starts_of, submit_swap,
+}
+import ./twin_modules { with_stock }
 import ./year_plan { days_from_today, orders, orders_of_new, place }
 
 with scenarios
@@ -16,25 +18,25 @@ fn ranked_scrap(team: Team, id: Str) -> List<(Text, Int)> {
 
 test "a module that keeps the old part spares only what its batches would use once more" {
   with_stock(1_000, 10_000, team => {
-    for (code, on) in [("T1", 30), ("T2", 60), ("T3", 90)] { plan_batch(team, code, on, 400) }
-    id = submit_swap_in(team, "TH")
-    plan_batch(team, "P1", 10, 1)
+    for (code, on) in [("T1", 30), ("T2", 60), ("T3", 90)] { ok(put_batch(team, code, on, 400)) }
+    id = submit_swap(team)
+    ok(put_batch(team, "P1", 10, 1))
     expect ranked_scrap(team, id) == [("T3", 198), ("T2", 598), ("T1", 998)]
     expect start_at(team, id, "T3").choice.value.scrap_value == 1_980
 
-    plan_batch(team, "P1", 10, 300)
+    ok(put_batch(team, "P1", 10, 300))
     expect ranked_scrap(team, id) == [("T2", 0), ("T3", 0), ("T1", 400)]
     expect start_at(team, id, "T3").choice.value.final_purchases.map(it => it.quantity) == [100]
 
-    plan_batch(team, "P1", 10, 500)
+    ok(put_batch(team, "P1", 10, 500))
     expect ranked_scrap(team, id) == [("T1", 0), ("T2", 0), ("T3", 0)]
   })
 }
 
 test "so does a changed module that keeps one of its two" {
   with_stock(1_000, 10_000, old_per_th: 2, team => {
-    for (code, on) in [("T1", 30), ("T2", 60)] { plan_batch(team, code, on) }
-    expect ranked_scrap(team, submit_swap_in(team, "TH")) == [("T2", 500), ("T1", 600)]
+    for (code, on) in [("T1", 30), ("T2", 60)] { ok(put_batch(team, code, on)) }
+    expect ranked_scrap(team, submit_swap(team)) == [("T2", 500), ("T1", 600)]
   })
 }
 
@@ -44,11 +46,10 @@ fn with_second_swap(pack_size: Int = 1, scene: fn(Team, Str)) {
   with_stock(0, 0, team => {
     terms = json.object().put("unit_cost", 10).put("lead_days", 0).put("cover_days", 1)
     ok(team.purchasing.put("/parts/NEW", terms.put("pack_size", pack_size).finish()))
-    for (code, on) in [("T1", 30), ("T2", 60), ("T3", 90)] { plan_batch(team, code, on) }
-    first = submit_swap_in(team, "TH")
+    for (code, on) in [("T1", 30), ("T2", 60), ("T3", 90)] { ok(put_batch(team, code, on)) }
+    first = submit_swap(team)
     expect approve(team, first, "T1") == "approved"
-    second = swap_body("TH", "NEW", "NEWER", [first])
-    scene(team, team.engineer.post("/changeovers", second).text_at("id"))
+    scene(team, submit_swap(team, "TH", "NEW", "NEWER", [first]))
   })
 }
 
@@ -89,11 +90,11 @@ test "so is the rest of a pack that has still to be bought" {
 
 test "a begun changeover's needless orders go too, and a late one stays and is scrap" {
   with_stock(0, 100, team => {
-    for (code, on) in [("T0", 0), ("T1", 30), ("T2", 60)] { plan_batch(team, code, on) }
-    expect approve(team, submit_swap_in(team, "TH"), "T0") == "approved"
-    ok(team.planner.post("/batches/T0/build", ""))
+    for (code, on) in [("T0", 0), ("T1", 30), ("T2", 60)] { ok(put_batch(team, code, on)) }
+    expect approve(team, submit_swap(team), "T0") == "approved"
+    build(team, ["T0"])
     ok(team.purchasing.put("/parts/NEW", `{"unit_cost":10,"lead_days":31,"cover_days":1}`))
-    id = team.engineer.post("/changeovers", swap_body("TH", "NEW", "NEWER")).text_at("id")
+    id = submit_swap(team, "TH", "NEW", "NEWER")
     expect ranked_scrap(team, id)[0] == ("T1", 100) and not start_at(team, id, "T2").is_possible
     expect approve(team, id, "T1") == "approved"
     expect orders_of_new(team) == [(30, 100)]
@@ -111,10 +112,10 @@ test "the orders stay, and count as they are, if nothing may buy the part any lo
 test "an approval doesn't redo the orders of a part that it only adds" {
   with_second_swap((team, _) => {
     ok(team.purchasing.put("/parts/OLD/stock", `{"stock":100}`))
-    plan_batch(team, "P1", 10)
+    ok(put_batch(team, "P1", 10))
     ok(team.purchasing.put("/parts/NEW/stock", `{"stock":400}`))
     before = orders(team)
-    expect approve(team, submit_swap_in(team, "PR"), "P1") == "approved"
+    expect approve(team, submit_swap(team, "PR"), "P1") == "approved"
     expect before.size == 3 and orders(team) == before
   })
 }

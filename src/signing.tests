@@ -1,5 +1,5 @@
 import server/scenarios { anonymous, day, wait }
-import ./scenes { in_factory, log_in, ok, propose, sign, submit_swap, swap_body }
+import ./scenes { in_factory, log_in, ok, propose, sign, submit_swap }
 
 with scenarios
 
@@ -27,7 +27,7 @@ test "an impossible start can't be proposed" {
     expect team.planner.post(path, `{"batch":"B4"}`).int_at("start.shortages.0.units") == 1
     expect team.planner.post(path, "\{}").text_at("error") == "no_start"
 
-    unplanned = team.engineer.post("/changeovers", swap_body("PR", "CHIP", "NEW")).text_at("id")
+    unplanned = submit_swap(team, "PR", "CHIP", "NEW")
     expect team.planner.post("/changeovers/{unplanned}/proposal", `{"batch":"B4"}`).status() == 400
   })
 }

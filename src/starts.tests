@@ -1,7 +1,6 @@
-import json
 import server/scenarios { day, wait }
 import ./examples { swap }
-import ./scenes { in_factory, log_in, ok, submit_swap }
+import ./scenes { in_factory, log_in, ok, submit, submit_swap }
 
 with scenarios
 
@@ -35,9 +34,7 @@ test "the last day to order ends at midnight in Shenzhen" {
 test "a part that one module gains isn't bought as an old one, though another module loses it" {
   in_factory(team => {
     ok(team.purchasing.put("/parts/CHIP/stock", `{"stock":0}`))
-    changes = [swap("TH", "OLD", "CHIP"), swap("PR", "CHIP", "NEW")]
-    body = json.object().put("title", "Hand the chip down").put("changes", changes).finish()
-    id = team.engineer.post("/changeovers", body).text_at("id")
+    id = submit(team, [swap("TH", "OLD", "CHIP"), swap("PR", "CHIP", "NEW")])
 
     // No PR is planned, so each CHIP would go into the new TH.
     reply = team.planner.post("/changeovers/{id}/proposal", `{"batch":"B3"}`)

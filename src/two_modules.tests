@@ -1,47 +1,15 @@
 // A factory that makes two modules in turn, for the scenes about a notice's first changed batches.
 import json
 import time { Date }
-import server/scenarios { Reply, TestClient }
+import server/scenarios { TestClient }
 import ./examples { day, swap }
 import ./first_changed { FirstChanged }
-import ./scenes { Team, answer_body, approve, hire, log_in, ok, representative }
-
-// Plans 100 of TH if the code begins with T, and otherwise of PR.
-pub fn put_batch(team: Team, code: Str, on: Int, customers: [Str] = ["ACME"]) -> Reply {
-  batch = json.object()
-    .put("module", if code.starts_with("T") { "TH" } else { "PR" })
-    .put("date", day(on))
-    .put("quantity", 100)
-    .put("customers", customers)
-  team.planner.put("/batches/{code}", batch.finish())
-}
-
-pub fn build(team: Team, codes: [Str]) {
-  for code in codes { ok(team.planner.post("/batches/{code}/build", "")) }
-}
-
-pub fn hire_team() -> Team {
-  Team {
-    admin: log_in("admin"),
-    engineer: hire("engineer"),
-    planner: hire("planner"),
-    purchasing: hire("purchasing"),
-    quality: hire("quality"),
-    acme: representative("acme", "ACME"),
-    bolt: representative("bolt", "BOLT"),
-    core: representative("core", "CORE"),
-  }
-}
+import ./scenes { Team, answer_body, approve, hire_team, ok, put_batch, submit }
 
 // TH and PR each take one OLD, and every part has 10,000 in stock. ACME has to sign for both, and
 // has all of the batches. BOLT only has to be told, and CORE buys nothing. It returns the id of a
 // changeover that swaps OLD for NEW in both modules.
 pub fn open_factory() -> (Team, Text) {
-  admin = log_in("admin")
-  for customer in ["ACME", "BOLT", "CORE"] {
-    ok(admin.put("/customers/{customer}", `{"modules":{}}`))
-  }
-
   team = hire_team()
   for part in ["OLD", "NEW", "NEWER"] {
     ok(team.purchasing.put("/parts/{part}", `{"unit_cost":2,"lead_days":10}`))
@@ -52,15 +20,13 @@ pub fn open_factory() -> (Team, Text) {
     ok(team.engineer.put("/modules/{module}", `{"parts":{"OLD":1}}`))
   }
 
-  ok(admin.put("/customers/ACME", `{"modules":{"TH":"signature","PR":"signature"}}`))
-  ok(admin.put("/customers/BOLT", `{"modules":{"TH":"notice","PR":"notice"}}`))
+  ok(team.admin.put("/customers/ACME", `{"modules":{"TH":"signature","PR":"signature"}}`))
+  ok(team.admin.put("/customers/BOLT", `{"modules":{"TH":"notice","PR":"notice"}}`))
   for (code, on) in [("T1", -3), ("P1", -2), ("T2", -1), ("P2", 0), ("T3", 30), ("P3", 60)] {
     ok(put_batch(team, code, on))
   }
 
-  changes = [swap("TH", "OLD", "NEW"), swap("PR", "OLD", "NEW")]
-  body = json.object().put("title", "New sensor").put("changes", changes).finish()
-  (team, team.engineer.post("/changeovers", body).text_at("id"))
+  (team, submit(team, [swap("TH", "OLD", "NEW"), swap("PR", "OLD", "NEW")]))
 }
 
 // The same, with the changeover approved at T2.

@@ -9,8 +9,8 @@ import time { Date }
 import server/saved_state
 import server/scenarios { TestClient, anonymous, kill, start, wait_for }
 import ./main
-import ./scenes { Team, batch_body, hire, log_in, ok }
-import ./two_modules { build, entries }
+import ./scenes { Team, batch_body, build, hire, hire_team, log_in, ok, submit_swap }
+import ./two_modules { entries }
 import ./year_plan
 
 with scenarios
@@ -138,11 +138,7 @@ const saved_on = Date { year: 2027, month: 1, day: 9 }
 
 fn with_old_notice(files: [(Str, [u8])], scene: fn(Team, Str)) {
   scenarios.run(main.main, settings: scenes.settings, files: files, () => {
-    for other in ["BOLT", "CORE"] {
-      ok(log_in("admin").put("/customers/{other}", `{"modules":{}}`))
-    }
-
-    team = two_modules.hire_team()
+    team = hire_team(new_customers: ["BOLT", "CORE"])
     scene(team, team.acme.get("/notices").text_at("items.0.id"))
   })
 }
@@ -167,8 +163,7 @@ test "a changeover that an earlier release began never shows any, though a later
     build(team, ["P2"])
     expect entries(team.acme, id) == ""
 
-    swap = scenes.swap_body("TH", "NEW", "NEWER", [id])
-    next = team.engineer.post("/changeovers", swap).text_at("id")
+    next = submit_swap(team, "TH", "NEW", "NEWER", [id])
     ok(team.acme.put("/notices/{next}/answer", scenes.answer_body(true, ["TH"])))
     expect scenes.approve(team, next, "T3") == "approved"
     build(team, ["T3"])

@@ -10,7 +10,7 @@ import ./changeover { Change, Fitting }
 import ./examples { day }
 import ./factory { Batch, Code, Delivery, Requirement, Units }
 import ./first_changed { FirstChanged }
-import ./scenes { Team, in_factory, ok, sign }
+import ./scenes { Team, build, in_factory, ok, put_batch, sign, submit }
 import ./supply { Scrap }
 import ./year_plan
 import ./world { Harm, Made, Said, Submitted, Supplier, World }

@@ -3,7 +3,7 @@ import json { Json }
 import time { Date }
 import server/scenarios { Reply }
 import ./examples { day }
-import ./scenes { Team, batch_body, hire, log_in, ok, representative, submit_swap }
+import ./scenes { Team, hire_team, ok, put_batch, submit_swap }
 
 pub fn days_from_today(date: Date) -> Int { date.day_number() - day(0).day_number() }
 
@@ -16,35 +16,21 @@ pub fn set_new_terms(team: Team, lead_days: Int = 14, pack_size: Int = 500, cove
   ok(team.purchasing.put("/parts/NEW", terms.finish()))
 }
 
-// Plans 1,000 TH for ACME.
-pub fn put_batch(team: Team, code: Str, on: Int) -> Reply {
-  team.planner.put("/batches/{code}", batch_body("{day(on)}", 1_000, "ACME"))
-}
-
-// TH takes one OLD, of which there are 2,500, and there's no NEW. Batches B01 to B12 are on days
-// 30, 60 and so on. The scene gets the id of a changeover that swaps OLD for NEW.
+// TH takes one OLD, of which there are 2,500, and there's no NEW. Batches B01 to B12 are 1,000
+// each, on days 30, 60 and so on. The scene gets the id of a changeover that swaps OLD for NEW.
 pub fn with_year_plan(scene: fn(Team, Str)) {
   scenes.with_server(() => {
-    admin = log_in("admin")
-    (engineer, purchasing) = (hire("engineer"), hire("purchasing"))
+    team = hire_team()
+    Team { admin, engineer, purchasing, .. } = team
     ok(purchasing.put("/parts/OLD", `{"unit_cost":6.5,"lead_days":21}`))
     ok(purchasing.put("/parts/OLD/stock", `{"stock":2500}`))
     ok(engineer.put("/modules/TH", `{"parts":{"OLD":1}}`))
     ok(admin.put("/customers/ACME", `{"modules":{"TH":"notice"}}`))
-    for other in ["BOLT", "CORE"] { ok(admin.put("/customers/{other}", `{"modules":{}}`)) }
-    team = Team {
-      admin,
-      engineer,
-      planner: hire("planner"),
-      purchasing,
-      quality: hire("quality"),
-      acme: representative("acme", "ACME"),
-      bolt: representative("bolt", "BOLT"),
-      core: representative("core", "CORE"),
+    set_new_terms(team)
+    for month in 1..=12 {
+      ok(put_batch(team, "B{month.zero_pad(2)}", 30 * month, 1_000))
     }
 
-    set_new_terms(team)
-    for month in 1..=12 { ok(put_batch(team, "B{month.zero_pad(2)}", 30 * month)) }
     scene(team, submit_swap(team))
   })
 }
