@@ -1,19 +1,11 @@
 // A changeover goes on buying its new parts once it has begun.
-import json
 import server/scenarios { kill, start }
-import ./scenes { Team, approve, build, ok, put_batch, submit_swap }
-import ./twin_modules { with_stock }
-import ./year_plan { orders, orders_of_new }
+import ./factory { Terms }
+import ./ordering { buyers, orders, orders_of_new, set_terms }
+import ./scenes { approve, build, ok, put_batch, submit_swap }
+import ./twin_modules { daily_terms, with_stock }
 
 with scenarios
-
-fn set_new_terms(team: Team, lead_days: Int, cover_days: Int?) {
-  terms =
-    json.object().put("unit_cost", 10).put("lead_days", lead_days).put("cover_days", cover_days)
-  ok(team.purchasing.put("/parts/NEW", terms.finish()))
-}
-
-fn buyers(team: Team) -> List<Text> { orders(team).filter_map(order => order.new_purchase_for) }
 
 test "a begun changeover's orders follow the plan while its part has days of cover" {
   with_stock(0, 100, team => {
@@ -32,12 +24,12 @@ test "a begun changeover's orders follow the plan while its part has days of cov
     ok(put_batch(team, "T3", 90))
     expect orders_of_new(team) == [(90, 100)] and buyers(team) == [id]
 
-    set_new_terms(team, lead_days: 20, cover_days: 1)
+    set_terms(team, "NEW", Terms { ..daily_terms, lead_days: 20 })
     before = orders(team)
     ok(put_batch(team, "T4", 5))
     expect orders(team) == before
     ok(team.planner.delete("/batches/T4"))
-    set_new_terms(team, lead_days: 20, cover_days: none)
+    set_terms(team, "NEW", Terms { ..daily_terms, lead_days: 20, cover_days: none })
     ok(team.planner.delete("/batches/T3"))
     expect orders(team) == before
   })
@@ -45,7 +37,7 @@ test "a begun changeover's orders follow the plan while its part has days of cov
 
 test "fresh purchases are for a begun changeover, and outlast the reopening of another" {
   with_stock(1_000, 100, team => {
-    set_new_terms(team, lead_days: 0, cover_days: 90)
+    set_terms(team, "NEW", Terms { ..daily_terms, cover_days: 90 })
     ok(put_batch(team, "P1", 0))
     (later, begun) = (submit_swap(team), submit_swap(team, "PR"))
     expect approve(team, begun, "P1") == "approved"

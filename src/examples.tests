@@ -13,6 +13,8 @@ pub fn day(number: Int) -> Date {
   Date.of(2027, 3, 1)?.plus_days(number) else panic("that's a date")
 }
 
+pub fn days_from_today(date: Date) -> Int { date.day_number() - day(0).day_number() }
+
 // A part that costs 2 yuan, and comes in packs of 40 after 10 days.
 pub fn part(stock: Stock) -> Part {
   Part { terms: Terms { unit_cost: 2, lead_days: 10, pack_size: 40 }, stock }

@@ -2,9 +2,8 @@
 import json
 import server/scenarios
 import ./factory { Code }
-import ./scenes {
-  Team, approve, batch_body, delivery_body, ok, place_all_orders, submit_swap, with_family_swap,
-}
+import ./ordering { place_all_orders }
+import ./scenes { Team, approve, batch_body, delivery_body, ok, submit_swap, with_family_swap }
 
 with scenarios
 

@@ -2,20 +2,16 @@
 import json
 import server/scenarios
 import ./examples { day }
+import ./factory { Terms }
+import ./ordering { orders, place, set_terms }
 import ./scenes { Team, approve, ok, propose, put_batch, sign, start_at, submit_swap }
-import ./twin_modules { with_stock }
-import ./year_plan { orders, place }
+import ./twin_modules { daily_terms, with_stock }
 
 with scenarios
 
 fn set_last_order_date(team: Team, on: Int?) {
-  terms = json.object()
-    .put("unit_cost", 10)
-    .put("lead_days", 0)
-    .put("pack_size", 1_000)
-    .put("cover_days", 1)
-    .put("last_order_date", on.map(number => day(number)))
-  ok(team.purchasing.put("/parts/NEW", terms.finish()))
+  last_order_date = on.map(number => day(number))
+  set_terms(team, "NEW", Terms { ..daily_terms, pack_size: 1_000, last_order_date })
 }
 
 // The swap in TH is approved, with one order of 1,000 NEW. The scene gets the ids of the swap in

@@ -1,12 +1,12 @@
 // The new parts that a start buys, and the orders that its approval leaves to place.
 import server/scenarios { kill, start }
 import ./changeover { Change }
-import ./examples { day, swap }
+import ./examples { day, days_from_today, swap }
+import ./factory { Terms }
+import ./ordering { orders, orders_of_new, place, set_terms }
 import ./scenes { Team, delivery_body, ok, propose, sign, start_at, starts_of, submit }
 import ./supply { Purchase, Shortfall }
-import ./year_plan {
-  days_from_today, orders, orders_of_new, place, set_new_terms, with_approved_year, with_year_plan,
-}
+import ./year_plan { new_terms, with_approved_year, with_year_plan }
 
 with scenarios
 
@@ -37,9 +37,9 @@ test "the best start buys its new parts a quarter at a time, and their cost isn'
 
 test "new purchases follow the days of cover, the packs and what's already on order" {
   with_year_plan((team, id) => {
-    set_new_terms(team, cover_days: 91)
+    set_terms(team, "NEW", Terms { ..new_terms, cover_days: 91 })
     expect best_new_purchases(team, id) == [(120, 4_000), (240, 4_000), (360, 1_000)]
-    set_new_terms(team, pack_size: 2_000)
+    set_terms(team, "NEW", Terms { ..new_terms, pack_size: 2_000 })
     ok(team.purchasing.put("/deliveries/D1", delivery_body("NEW", "{day(150)}", 1_000)))
     expect best_new_purchases(team, id) == [(120, 2_000), (210, 4_000), (330, 2_000)]
   })
@@ -55,11 +55,11 @@ test "a part without days of cover is never bought as new" {
 
 test "if the first purchase is too late to order, the whole shortage is reported" {
   with_year_plan((team, id) => {
-    set_new_terms(team, lead_days: 120)
+    set_terms(team, "NEW", Terms { ..new_terms, lead_days: 120 })
     just_in_time = starts_of(team, id)[0].choice.value
     expect just_in_time.batch == "B04" and just_in_time.new_purchases[0].order_by == day(0)
 
-    set_new_terms(team, lead_days: 121)
+    set_terms(team, "NEW", Terms { ..new_terms, lead_days: 121 })
     too_late = start_at(team, id, "B04")
     expect too_late.choice.value.new_purchases.is_empty()
     expect too_late.obstacles.value.shortages
@@ -83,7 +83,7 @@ test "the purchases of several parts come by date and then by part" {
 test "a proposal goes stale if its new purchases change" {
   with_year_plan((team, id) => {
     proposal = propose(team, id, "B04")
-    set_new_terms(team, cover_days: 91)
+    set_terms(team, "NEW", Terms { ..new_terms, cover_days: 91 })
     refusal = sign(team.quality, id, proposal)
     expect refusal.status() == 409 and refusal.text_at("error") == "stale_proposal"
   })

@@ -2,9 +2,8 @@
 import json
 import tasks
 import server/scenarios { Reply }
-import ./scenes {
-  approve, batch_body, delivery_body, in_factory, ok, place_all_orders, propose, sign, submit_swap,
-}
+import ./ordering { place_all_orders }
+import ./scenes { approve, batch_body, delivery_body, in_factory, ok, propose, sign, submit_swap }
 
 with scenarios
 

@@ -1,8 +1,10 @@
 import tasks
 import server/scenarios
 import ./examples { day }
+import ./factory { Terms }
+import ./ordering { buyers, orders, orders_of_new, place, set_terms }
 import ./scenes { Team, approve, delivery_body, ok, put_batch, submit_swap }
-import ./year_plan { orders, orders_of_new, place, set_new_terms, with_approved_year }
+import ./year_plan { new_terms, with_approved_year }
 
 with scenarios
 
@@ -36,7 +38,7 @@ test "an order follows a batch that's moved, unless it has been placed" {
 
 test "if the fresh purchases can't be made, the old ones stay and the edit is checked against them" {
   with_approved_year((team, _) => {
-    set_new_terms(team, lead_days: 115)
+    set_terms(team, "NEW", Terms { ..new_terms, lead_days: 115 })
     before = team.planner.get("/deliveries").body
     refusal = put_batch(team, "B04", 110, 1_000)
     expect refusal.status() == 409 and refusal.text_at("error") == "breaks_changeover"
@@ -56,7 +58,7 @@ test "an edit that's refused for another reason alters no order" {
 
 test "a late order stays as it was, and the rest are worked out around it" {
   with_approved_year((team, _) => {
-    set_new_terms(team, lead_days: 130)
+    set_terms(team, "NEW", Terms { ..new_terms, lead_days: 130 })
     late = copy orders(team)[0]
     expect late.date == day(120) and late.is_late and late.order_by == day(-10)
     ok(team.planner.delete("/batches/B05"))
@@ -75,8 +77,6 @@ fn approve_second(team: Team, on: Int = 200) -> Text {
   expect approve(team, id, "P1") == "approved"
   id
 }
-
-fn buyers(team: Team) -> List<Text> { orders(team).filter_map(order => order.new_purchase_for) }
 
 test "two changeovers' purchases of a part are pooled, and pass on when the first is reopened" {
   with_approved_year((team, first) => {

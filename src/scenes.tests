@@ -196,13 +196,6 @@ pub fn sign(signer: TestClient, id: Str, proposal: Str) -> Reply {
   signer.post("/changeovers/{id}/signatures", json.object().put("proposal", proposal).finish())
 }
 
-pub fn place_all_orders(team: Team) {
-  orders = team.purchasing.get("/orders")
-  for at in 0..orders.int_at("items.size") {
-    ok(team.purchasing.post("/deliveries/{orders.text_at("items.{at}.code")}/place", ""))
-  }
-}
-
 // Proposes a start, has both departments sign it, and returns the changeover's status.
 pub fn approve(team: Team, id: Str, batch: Str) -> Text {
   proposal = propose(team, id, batch)

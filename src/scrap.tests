@@ -1,11 +1,12 @@
 // What a start counts as scrap, and the orders that its approval leaves.
-import json
 import server/scenarios
+import ./examples { days_from_today }
+import ./factory { Terms, Units }
+import ./ordering { orders, orders_of_new, place, set_terms }
 import ./scenes {
   Team, answer_body, approve, build, ok, put_batch, start_at, starts_of, submit_swap,
 }
-import ./twin_modules { with_stock }
-import ./year_plan { days_from_today, orders, orders_of_new, place }
+import ./twin_modules { daily_terms, with_stock }
 
 with scenarios
 
@@ -42,10 +43,9 @@ test "so does a changed module that keeps one of its two" {
 
 // The swap for NEW is approved at T1, of three batches a month apart. The scene gets the id of one
 // that follows it, and swaps NEW for NEWER.
-fn with_second_swap(pack_size: Int = 1, scene: fn(Team, Str)) {
+fn with_second_swap(pack_size: Units = 1, scene: fn(Team, Str)) {
   with_stock(0, 0, team => {
-    terms = json.object().put("unit_cost", 10).put("lead_days", 0).put("cover_days", 1)
-    ok(team.purchasing.put("/parts/NEW", terms.put("pack_size", pack_size).finish()))
+    set_terms(team, "NEW", Terms { ..daily_terms, pack_size })
     for (code, on) in [("T1", 30), ("T2", 60), ("T3", 90)] { ok(put_batch(team, code, on)) }
     first = submit_swap(team)
     expect approve(team, first, "T1") == "approved"
@@ -93,7 +93,7 @@ test "a begun changeover's needless orders go too, and a late one stays and is s
     for (code, on) in [("T0", 0), ("T1", 30), ("T2", 60)] { ok(put_batch(team, code, on)) }
     expect approve(team, submit_swap(team), "T0") == "approved"
     build(team, ["T0"])
-    ok(team.purchasing.put("/parts/NEW", `{"unit_cost":10,"lead_days":31,"cover_days":1}`))
+    set_terms(team, "NEW", Terms { ..daily_terms, lead_days: 31 })
     id = submit_swap(team, "TH", "NEW", "NEWER")
     expect ranked_scrap(team, id)[0] == ("T1", 100) and not start_at(team, id, "T2").is_possible
     expect approve(team, id, "T1") == "approved"
@@ -123,7 +123,7 @@ test "an approval doesn't redo the orders of a part that it only adds" {
 test "the purchases that an approval redoes count on a late order, unless it's cancelled" {
   is_canceled = each(false, true)
   with_second_swap((team, id) => {
-    ok(team.purchasing.put("/parts/NEW", `{"unit_cost":10,"lead_days":31,"cover_days":1}`))
+    set_terms(team, "NEW", Terms { ..daily_terms, lead_days: 31 })
     ok(team.purchasing.put("/parts/NEW/stock", `{"stock":100}`))
     if is_canceled {
       ok(team.purchasing.delete("/deliveries/{orders(team)[0].code}"))

@@ -9,9 +9,9 @@ import time { Date }
 import server/saved_state
 import server/scenarios { TestClient, anonymous, kill, start, wait_for }
 import ./main
+import ./ordering
 import ./scenes { Team, batch_body, build, hire, hire_team, log_in, ok, submit_swap }
 import ./two_modules { entries }
-import ./year_plan
 
 with scenarios
 
@@ -176,6 +176,6 @@ test "a changeover that an earlier release began buys its new part" {
   with_old_notice(old_begun, (team, id) => {
     ok(team.purchasing.put("/parts/NEW", `{"unit_cost":2,"lead_days":0,"cover_days":1}`))
     ok(team.planner.put("/batches/T9", batch_body("2040-01-01", 20_000, "ACME")))
-    expect year_plan.orders(team).map(order => order.new_purchase_for) == [id]
+    expect ordering.orders(team).map(order => order.new_purchase_for) == [id]
   })
 }

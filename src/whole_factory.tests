@@ -10,9 +10,9 @@ import ./changeover { Change, Fitting }
 import ./examples { day }
 import ./factory { Batch, Code, Delivery, Requirement, Units }
 import ./first_changed { FirstChanged }
+import ./ordering
 import ./scenes { Team, build, in_factory, ok, put_batch, sign, submit }
 import ./supply { Scrap }
-import ./year_plan
 import ./world { Harm, Made, Said, Submitted, Supplier, World }
 
 const parts: List<Code> = ["OLD", "NEW", "CHIP"]
@@ -452,7 +452,7 @@ fn Run.audit_instructions(edit self) {
 }
 
 fn Run.audit_orders(edit self) {
-  listed = year_plan.orders(@team)
+  listed = ordering.orders(@team)
   expect listed.map(order => copy order.code) == @world.orders()
   for order in listed {
     expect order.order_by == @world.order_by(@world.deliveries[order.code])
