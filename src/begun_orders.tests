@@ -1,9 +1,9 @@
 // A changeover goes on buying its new parts once it has begun.
 import server/scenarios { kill, start }
+import ./buying_factory { daily_terms, with_stock }
 import ./factory { Terms }
 import ./ordering { buyers, orders, orders_of_new, set_terms }
 import ./scenes { approve, build, ok, put_batch, submit_swap }
-import ./twin_modules { daily_terms, with_stock }
 
 with scenarios
 

@@ -1,12 +1,12 @@
 import server/scenarios { kill, start }
+import ./notice_factory { entries, with_approved }
 import ./scenes { answer_body, approve, build, ok, put_batch, submit_swap }
-import ./two_modules { entries, with_approved }
 
 with scenarios
 
 test "a notice shows its first changed batches once it's approved, wherever it's shown" {
   scenes.with_server(() => {
-    (team, id) = two_modules.open_factory()
+    (team, id) = notice_factory.open_factory()
     expect team.acme.get("/notices/{id}").json_at("first_changed") == "[]"
     expect approve(team, id, "T2") == "proposed"
     expect team.acme.get("/notices/{id}").json_at("first_changed") == "[]"

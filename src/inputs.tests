@@ -1,16 +1,16 @@
 import json
 import server/scenarios { Reply, TestClient, served_routes, stored_rows }
+import ./buying_factory
 import ./examples { day }
 import ./scenes {
   Team, answer_body, batch_body, delivery_body, ok, put_batch, submit_swap, swap_body,
 }
-import ./twin_modules
 
 with scenarios
 
 // T0 is planned for today, and delivery PO is 1,000 NEW. The scene gets an open changeover's id.
 fn with_delivery(scene: fn(Team, Str)) {
-  twin_modules.with_stock(100, 0, team => {
+  buying_factory.with_stock(100, 0, team => {
     ok(put_batch(team, "T0", 0))
     ok(team.purchasing.put("/deliveries/PO", delivery_body("NEW", "{day(0)}", 1_000)))
     scene(team, submit_swap(team))

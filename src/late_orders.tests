@@ -1,11 +1,11 @@
 // A start can't count on an order that it's too late to place.
 import json
 import server/scenarios
+import ./buying_factory { daily_terms, with_stock }
 import ./examples { day }
 import ./factory { Terms }
 import ./ordering { orders, place, set_terms }
 import ./scenes { Team, approve, ok, propose, put_batch, sign, start_at, submit_swap }
-import ./twin_modules { daily_terms, with_stock }
 
 with scenarios
 

@@ -3,11 +3,11 @@
 import json
 import server/scenarios { Reply, TestClient }
 import server/two_worlds
+import ./notice_factory { entries }
 import ./scenes {
   Team, approve, batch_body, build, delivery_body, ok, open_factory, put_batch, submit_swap,
   swap_body,
 }
-import ./two_modules { entries }
 
 with scenarios
 
@@ -102,7 +102,7 @@ test "a customer can't tell that another has a contract, batches, samples, answe
 test "a customer can't tell that another has an earlier batch with the change" {
   set_time_limit(5m)
   two_worlds.run(scenes.with_server, worlds => {
-    (team, id) = two_modules.open_approved()
+    (team, id) = notice_factory.open_approved()
     ok(put_batch(team, "P9", 90, customers: ["BOLT"]))
     _ = worlds.secretly(owner: team.acme, outsiders: [team.bolt], () => {
       ok(put_batch(team, "T2", -2))
@@ -116,7 +116,7 @@ test "a customer can't tell that another has an earlier batch with the change" {
 test "a customer can't tell that an earlier batch with the change was built for another" {
   set_time_limit(5m)
   two_worlds.run(scenes.with_server, worlds => {
-    (team, id) = two_modules.open_approved()
+    (team, id) = notice_factory.open_approved()
     build(team, ["T1", "P1", "T2"])
     _ = worlds.secretly(owner: team.acme, outsiders: [team.bolt], () => {
       team.planner.post("/batches/P2/build", "")

@@ -1,12 +1,12 @@
 // What a start counts as scrap, and the orders that its approval leaves.
 import server/scenarios
+import ./buying_factory { daily_terms, with_stock }
 import ./examples { days_from_today }
 import ./factory { Terms, Units }
 import ./ordering { orders, orders_of_new, place, set_terms }
 import ./scenes {
   Team, answer_body, approve, build, ok, put_batch, start_at, starts_of, submit_swap,
 }
-import ./twin_modules { daily_terms, with_stock }
 
 with scenarios
 

@@ -9,9 +9,9 @@ import time { Date }
 import server/saved_state
 import server/scenarios { TestClient, anonymous, kill, start, wait_for }
 import ./main
+import ./notice_factory { entries }
 import ./ordering
 import ./scenes { Team, batch_body, build, hire, hire_team, log_in, ok, submit_swap }
-import ./two_modules { entries }
 
 with scenarios
 
@@ -131,7 +131,7 @@ test "the deliveries that an earlier release saved are placed, and outlast a reo
 }
 
 // These were saved by the release whose notices had no `first_changed`. They have the factory of
-// two_modules.tests, with its changeover approved at T2. In the second, T1, P1 and T2 are built.
+// notice_factory.tests, with its changeover approved at T2. In the second, T1, P1 and T2 are built.
 const old_approved: [(Str, [u8])] = embed "old_approved/"
 const old_begun: [(Str, [u8])] = embed "old_begun/"
 const saved_on = Date { year: 2027, month: 1, day: 9 }
