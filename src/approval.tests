@@ -1,5 +1,8 @@
 import server/scenarios
-import ./scenes { approve, batch_body, in_factory, ok, propose, submit_swap, swap_body }
+import ./buying_factory
+import ./scenes {
+  answer_body, approve, batch_body, in_factory, ok, propose, put_batch, submit_swap, swap_body,
+}
 
 with scenarios
 
@@ -72,5 +75,23 @@ test "changes that accompany one another each begin with their module's next bat
     expect team.planner.get("/instructions").json_at("items.0.first_batches")
       == `{"TH":"B4","PR":"P2"}`
     expect team.planner.get("/parts/NEW/projection").int_at("after.5.stock") == 880
+  })
+}
+
+test "a customer's no makes a proposal stale, and their yes then approves it as it was signed" {
+  buying_factory.with_stock(0, 0, team => {
+    ok(team.admin.put("/customers/ACME", `{"modules":{"TH":"signature","PR":"signature"}}`))
+    ok(put_batch(team, "T1", 30, customers: ["ACME", "ACME"]))
+    id = submit_swap(team)
+    expect approve(team, id, "T1") == "proposed"
+    (path, answer) = ("/changeovers/{id}", "/notices/{id}/answer")
+    expect team.planner.get(path).json_at("waiting_for.customers") == `["ACME"]`
+
+    ok(team.acme.put(answer, answer_body(false, ["TH"])))
+    stale = team.planner.get(path)
+    expect stale.json_at("waiting_for") == `{"departments":[],"customers":[],"is_stale":true}`
+    refusal = scenes.sign(team.quality, id, stale.text_at("proposal.id"))
+    expect refusal.status() == 409 and refusal.text_at("error") == "stale_proposal"
+    expect team.acme.put(answer, answer_body(true, ["TH"])).text_at("status") == "approved"
   })
 }

@@ -1,9 +1,10 @@
 // A changeover goes on buying its new parts once it has begun.
 import server/scenarios { kill, start }
 import ./buying_factory { daily_terms, with_stock }
+import ./changeover { Change, Fitting }
 import ./factory { Terms }
 import ./ordering { buyers, orders, orders_of_new, set_terms }
-import ./scenes { approve, build, ok, put_batch, submit_swap }
+import ./scenes { approve, build, ok, put_batch, submit, submit_swap }
 
 with scenarios
 
@@ -66,5 +67,39 @@ test "of two begun changeovers, the one with the lowest id buys, whichever began
 
     ok(put_batch(team, "P1", 30))
     expect first < second and buyers(team) == [first]
+  })
+}
+
+test "a begun changeover doesn't buy a part that it moved from one module to another" {
+  with_stock(200, 0, team => {
+    set_terms(team, "OLD", daily_terms)
+    ok(put_batch(team, "T0", 0))
+    one_old = Fitting { part: "OLD", quantity: 1 }
+    changes = [Change { module: "PR", remove: one_old }, Change { module: "TH", add: one_old }]
+    expect approve(team, submit(team, changes), "T0") == "approved"
+    build(team, ["T0"])
+    ok(put_batch(team, "T1", 30))
+    expect orders(team) == []
+    expect team.planner.get("/parts/OLD/projection").int_at("after.0.stock") == -200
+
+    expect team.planner.get("/modules").json_at("items.0") == `{"code":"PR","parts":{}}`
+    ok(put_batch(team, "P1", 0))
+    build(team, ["P1"])
+  })
+}
+
+test "a begun changeover buys its part for another module, though a later one has replaced it" {
+  with_stock(0, 100, team => {
+    ok(team.purchasing.put("/parts/NEWER/stock", `{"stock":100}`))
+    (begun, later) = (submit_swap(team, "PR"), submit_swap(team, "PR", "NEW", "NEWER"))
+    for (id, code) in [(begun, "P0"), (later, "P1")] {
+      ok(put_batch(team, code, 0))
+      expect approve(team, id, code) == "approved"
+      build(team, [code])
+    }
+
+    kill()
+    start([])
+    buying_factory.expect_begun_to_take_over(team, begun)
   })
 }

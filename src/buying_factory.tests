@@ -1,8 +1,8 @@
 // A factory whose two modules share an old part, for the scenes about orders and scrap.
 import json
 import ./factory { Terms }
-import ./ordering { set_terms }
-import ./scenes { Team, hire_team, ok }
+import ./ordering { buyers, orders, orders_of_new, set_terms }
+import ./scenes { Team, approve, hire_team, ok, put_batch, submit_swap }
 
 pub const daily_terms = Terms { unit_cost: 10, lead_days: 0, cover_days: 1 }
 
@@ -26,4 +26,15 @@ pub fn with_stock(old_stock: Int, new_stock: Int, old_per_th: Int = 1, scene: fn
     ok(admin.put("/customers/ACME", `{"modules":{"TH":"notice","PR":"notice"}}`))
     scene(team)
   })
+}
+
+// Approves a swap of OLD for NEW in TH, when there's no NEW. Its order has to pass to the `begun`
+// changeover as soon as it's worked out afresh.
+pub fn expect_begun_to_take_over(team: Team, begun: Str) {
+  ok(put_batch(team, "T1", 30))
+  id = submit_swap(team)
+  expect approve(team, id, "T1") == "approved"
+  expect orders(team).size == 1 and orders_of_new(team) == [(30, 100)] and buyers(team) == [id]
+  ok(put_batch(team, "T1", 30, 200))
+  expect orders(team).size == 1 and orders_of_new(team) == [(30, 200)] and buyers(team) == [begun]
 }

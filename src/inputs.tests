@@ -33,6 +33,23 @@ test "a quantity or a batch that would be ignored is refused, and nothing is sav
   })
 }
 
+test "a field that isn't taken is refused before a wrong role is, and a proposal needs a body" {
+  with_delivery((team, id) => {
+    expect team.planner.post("/deliveries/PO/receive", "").status() == 403
+    expect team.planner.post("/deliveries/PO/receive", `{"quantity":400}`).status() == 400
+    expect team.planner.post("/deliveries/PO/receive?quantity=400", "").status() == 400
+    expect team.planner.post("/changeovers/{id}/proposal", "").status() == 400
+  })
+}
+
+test "a body is at most 64 KB" {
+  with_delivery((team, _) => {
+    for (size, status) in [(65_536, 200), (65_537, 413)] {
+      expect team.purchasing.put("/parts/OLD/stock", `{"stock":1}`.pad_end(size)).status() == status
+    }
+  })
+}
+
 // `tried` has each route that a request has been sent to. `blank` is what's sent for no body.
 data Sweep { blank: Text, tried: Set<Text> = Set() }
 

@@ -1,9 +1,13 @@
 // Which final purchases an instruction shows, and for how long.
 import json
 import server/scenarios
+import ./buying_factory
+import ./examples { day }
 import ./factory { Code }
-import ./ordering { place_all_orders }
-import ./scenes { Team, approve, batch_body, delivery_body, ok, submit_swap, with_family_swap }
+import ./ordering { orders, place_all_orders }
+import ./scenes {
+  Team, approve, batch_body, delivery_body, ok, put_batch, submit_swap, with_family_swap,
+}
 
 with scenarios
 
@@ -142,5 +146,23 @@ test "begun instructions come first, by date and then by batch" {
     listed = team.planner.get("/instructions")
     expect List.filled_by(listed.int_at("items.size"), at => listed.text_at("items.{at}.batch"))
       == ["C1", "B10", "B9", "A1", "T1"]
+  })
+}
+
+test "a final purchase is never worked out afresh, whatever becomes of its batch" {
+  buying_factory.with_stock(0, 1_000, team => {
+    for (code, on) in [("T1", 30), ("P1", 60)] { ok(put_batch(team, code, on)) }
+    expect approve(team, submit_swap(team), "T1") == "approved"
+    [order] = orders(team) else panic("there's one final purchase")
+    expect order.part == "OLD" and order.quantity == 100 and order.date == day(60)
+
+    refusal = put_batch(team, "P1", 60, 110)
+    expect refusal.status() == 409 and refusal.text_at("error") == "breaks_changeover"
+    expect refusal.text_at("breach.kind") == "shortage" and refusal.int_at("breach.units") == 10
+    expect refusal.text_at("breach.part") == "OLD" and refusal.text_at("breach.batch") == "P1"
+
+    ok(team.planner.delete("/batches/P1"))
+    expect orders(team) == [order]
+    expect team.planner.get("/instructions").text_at("items.0.still_to_arrive.0.code") == order.code
   })
 }

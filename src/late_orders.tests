@@ -4,8 +4,10 @@ import server/scenarios
 import ./buying_factory { daily_terms, with_stock }
 import ./examples { day }
 import ./factory { Terms }
-import ./ordering { orders, place, set_terms }
-import ./scenes { Team, approve, ok, propose, put_batch, sign, start_at, submit_swap }
+import ./ordering { orders, orders_of_new, place, set_terms }
+import ./scenes {
+  Team, approve, delivery_body, ok, propose, put_batch, sign, start_at, submit_swap,
+}
 
 with scenarios
 
@@ -77,5 +79,23 @@ test "a late final purchase rules out just the starts that need it, and is scrap
     starts = team.planner.get("/changeovers/{id}/starts")
     expect starts.json_at("starts.0.late_orders") == "[]"
     expect starts.json_at("starts.1.late_orders") == json.encode([late.code])
+  })
+}
+
+test "a late order that another delivery covers can't be cancelled, but can be moved" {
+  with_stock(0, 0, team => {
+    for (code, on) in [("T1", 30), ("T2", 60), ("T3", 90)] { ok(put_batch(team, code, on)) }
+    expect approve(team, submit_swap(team), "T1") == "approved"
+    set_terms(team, "NEW", Terms { ..daily_terms, lead_days: 31 })
+    ok(team.purchasing.put("/deliveries/PO", delivery_body("NEW", "{day(30)}", 100)))
+    ok(put_batch(team, "T1", 30))
+    expect orders_of_new(team) == [(30, 100), (90, 100)]
+    expect orders(team).map(order => order.is_late) == [true, false]
+
+    late = "/deliveries/{orders(team)[0].code}"
+    refusal = team.purchasing.delete(late)
+    expect refusal.status() == 409 and refusal.text_at("error") == "breaks_changeover"
+    ok(team.purchasing.put(late, delivery_body("NEW", "{day(60)}", 100)))
+    expect orders(team).map(order => order.is_late) == [false, false]
   })
 }

@@ -1,5 +1,7 @@
 import server/scenarios { anonymous, day, wait }
-import ./scenes { in_factory, log_in, ok, propose, sign, submit_swap }
+import ./buying_factory
+import ./comparison { Place }
+import ./scenes { in_factory, log_in, ok, propose, put_batch, sign, starts_of, submit_swap }
 
 with scenarios
 
@@ -65,5 +67,21 @@ test "one person can't sign for both departments by changing roles" {
     signer = sign(team.quality, id, proposal).text_at("proposal.quality.by")
     ok(team.admin.put("/people/{signer}/role", `{"role":"purchasing"}`))
     expect sign(team.quality, id, proposal).text_at("error") == "same_signer"
+  })
+}
+
+test "a changeover has no start once the one that it follows is withdrawn" {
+  buying_factory.with_stock(0, 0, team => {
+    ok(put_batch(team, "T1", 30))
+    first = submit_swap(team)
+    id = submit_swap(team, "TH", "NEW", "NEWER", [first])
+    ok(team.engineer.post("/changeovers/{first}/withdraw", ""))
+    [start] = starts_of(team, id) else panic("there's one batch")
+    expect not start.is_possible and start.obstacles.value.must_follow == [first]
+    expect start.obstacles.value.misfits == [Place { module: "TH", part: "NEW" }]
+    for (body, code) in [("\{}", "no_start"), (`{"batch":"T1"}`, "impossible_start")] {
+      refusal = team.planner.post("/changeovers/{id}/proposal", body)
+      expect refusal.status() == 409 and refusal.text_at("error") == code
+    }
   })
 }

@@ -8,6 +8,7 @@ import json
 import time { Date }
 import server/saved_state
 import server/scenarios { TestClient, anonymous, kill, start, wait_for }
+import ./buying_factory
 import ./main
 import ./notice_factory { entries }
 import ./ordering
@@ -177,5 +178,18 @@ test "a changeover that an earlier release began buys its new part" {
     ok(team.purchasing.put("/parts/NEW", `{"unit_cost":2,"lead_days":0,"cover_days":1}`))
     ok(team.planner.put("/batches/T9", batch_body("2040-01-01", 20_000, "ACME")))
     expect ordering.orders(team).map(order => order.new_purchase_for) == [id]
+  })
+}
+
+// This was saved by the first release in which begun changeovers went on buying. It has the factory
+// of buying_factory.tests. One changeover swapped OLD for NEW in PR, and a second swapped that for
+// NEWER. Both have begun, and no part is in stock.
+const old_replaced: [(Str, [u8])] = embed "old_replaced/"
+
+test "a changeover that an earlier release began buys a part that it has seen replaced" {
+  scenarios.run(main.main, settings: scenes.settings, files: old_replaced, () => {
+    team = hire_team(new_customers: ["BOLT", "CORE"])
+    first = team.planner.get("/built").text_at("items.0.began.0")
+    buying_factory.expect_begun_to_take_over(team, first)
   })
 }

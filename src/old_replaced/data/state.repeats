@@ -1,0 +1,1 @@
+r║/%ЁZЧ⌠$╖q▐Iф╙█n╓=*Ф©bmоч`·D:шP-
