@@ -1,6 +1,6 @@
 // What the comparison of starts has to tell purchasing and the planner. None of this runs, and it
-// mustn't call the code's helpers. `wanted` is a changeover that isn't in the plan yet, and `start`
-// is the position of the batch that it would start with.
+// mustn't call the code's helpers. `candidate` is a changeover that isn't in the plan yet, and
+// `start` is the position of the batch that it would start with.
 import time { Date }
 import ./comparison { Choice, Obstacles, Start }
 import ./factory { Delivery, Terms }
@@ -9,57 +9,57 @@ import ./promises
 import ./supply { Outcome, Purchase, Scrap, Shortfall }
 
 // How many more of a part the batch at position `at` uses, if it's changed.
-pub spec fn extra_use(plan: Plan, wanted: Scheduled, part: Str, at: Int) -> Int {
+pub spec fn extra_use(plan: Plan, candidate: Scheduled, part: Str, at: Int) -> Int {
   planned = plan.batches.get(at) else return 0
   planned.batch.quantity
-    * wanted.changes.sum(change => promises.effect(change, planned.batch.module, part))
+    * candidate.changes.sum(change => promises.effect(change, planned.batch.module, part))
 }
 
 // The same for all of the changed batches before position `end`.
 pub spec fn extra_use_before(
   plan: Plan,
-  wanted: Scheduled,
+  candidate: Scheduled,
   start: Int,
   part: Str,
   end: Int,
 ) -> Int {
-  range_list(0, end).sum(at => if start <= at { extra_use(plan, wanted, part, at) } else { 0 })
+  range_list(0, end).sum(at => if start <= at { extra_use(plan, candidate, part, at) } else { 0 })
 }
 
 // The stock after each batch, with nothing bought.
-pub spec fn levels(plan: Plan, wanted: Scheduled, start: Int, part: Str) -> [Int] {
+pub spec fn levels(plan: Plan, candidate: Scheduled, start: Int, part: Str) -> [Int] {
   range_list(0, plan.batches.size).map(at => {
-    promises.stock_after(plan, part, at) - extra_use_before(plan, wanted, start, part, at + 1)
+    promises.stock_after(plan, part, at) - extra_use_before(plan, candidate, start, part, at + 1)
   })
 }
 
 // All that's in stock or on its way, less all that the planned batches use.
-pub spec fn left_over(plan: Plan, wanted: Scheduled, start: Int, part: Str) -> Int {
+pub spec fn left_over(plan: Plan, candidate: Scheduled, start: Int, part: Str) -> Int {
   on_hand = if plan.parts.get(part) is some(known) { Int(known.stock) } else { 0 }
   on_hand
     + promises.deliveries_of(plan, part).sum(delivery => Int(delivery.quantity))
     - range_list(0, plan.batches.size).sum(at => promises.used_by(plan, part, at))
-    - extra_use_before(plan, wanted, start, part, plan.batches.size)
+    - extra_use_before(plan, candidate, start, part, plan.batches.size)
 }
 
-pub spec fn is_old(wanted: Scheduled, part: Str) -> Bool {
-  any change in wanted.changes { change.remove is some(fitting) and fitting.part == part }
+pub spec fn is_old(candidate: Scheduled, part: Str) -> Bool {
+  any change in candidate.changes { change.remove is some(fitting) and fitting.part == part }
 }
 
 // Whether a planned batch would take more of the part if it were changed. Such a part gets no
 // final purchase, even if the changeover also removes it somewhere.
-pub spec fn is_new(plan: Plan, wanted: Scheduled, part: Str) -> Bool {
-  any at in 0..plan.batches.size { extra_use(plan, wanted, part, at) > 0 }
+pub spec fn is_new(plan: Plan, candidate: Scheduled, part: Str) -> Bool {
+  any at in 0..plan.batches.size { extra_use(plan, candidate, part, at) > 0 }
 }
 
-pub spec fn may_buy_as_new(wanted: Scheduled, part: Str, terms: Terms) -> Bool {
-  terms.cover_days is not none and is_changed(wanted, part) and not is_old(wanted, part)
+pub spec fn may_buy_as_new(candidate: Scheduled, part: Str, terms: Terms) -> Bool {
+  terms.cover_days is not none and is_changed(candidate, part) and not is_old(candidate, part)
 }
 
 pub spec fn is_right(
   outcome: Outcome,
   plan: Plan,
-  wanted: Scheduled,
+  candidate: Scheduled,
   start: Int,
   part: Str,
   today: Date,
@@ -68,13 +68,13 @@ pub spec fn is_right(
   meets_shortage(
     outcome,
     plan,
-    levels(plan, wanted, start, part),
+    levels(plan, candidate, start, part),
     part,
     terms,
-    is_old(wanted, part) and not is_new(plan, wanted, part),
-    may_buy_as_new(wanted, part, terms),
+    is_old(candidate, part) and not is_new(plan, candidate, part),
+    may_buy_as_new(candidate, part, terms),
     today,
-  ) and has_right_scrap(outcome, plan, wanted, start, part, terms, today)
+  ) and has_right_scrap(outcome, plan, candidate, start, part, terms, today)
 }
 
 // ## Shortages and final purchases
@@ -219,18 +219,18 @@ pub spec fn buys_new_part(
   purchases: [Purchase],
   is_reported: Bool,
   plan: Plan,
-  wanted: Scheduled,
+  candidate: Scheduled,
   start: Int,
   part: Str,
   today: Date,
 ) -> Bool {
   if plan.parts.get(part)?.terms is some(terms)
-      and may_buy_as_new(wanted, part, terms)
+      and may_buy_as_new(candidate, part, terms)
       and not is_reported {
     are_new_purchases(
       purchases,
       part,
-      levels(plan, wanted, start, part),
+      levels(plan, candidate, start, part),
       plan.batches,
       terms,
       today,
@@ -246,7 +246,7 @@ pub proof fn same_new_purchases(
   other: [Purchase],
   is_reported: Bool,
   plan: Plan,
-  wanted: Scheduled,
+  candidate: Scheduled,
   start: Int,
   part: Str,
   today: Date,
@@ -256,8 +256,8 @@ pub proof fn same_new_purchases(
   }
 
   require every day: Int { bought_by(other, part, day) == bought_by(one, part, day) }
-  claim if buys_new_part(one, is_reported, plan, wanted, start, part, today) {
-    buys_new_part(other, is_reported, plan, wanted, start, part, today)
+  claim if buys_new_part(one, is_reported, plan, candidate, start, part, today) {
+    buys_new_part(other, is_reported, plan, candidate, start, part, today)
   }
 }
 
@@ -287,39 +287,39 @@ pub spec fn late_by(plan: Plan, part: Str, terms: Terms, at: Int, today: Date) -
 // Whether a batch would be short of a part without its late orders, and with nothing bought.
 pub spec fn is_short_without_late(
   plan: Plan,
-  wanted: Scheduled,
+  candidate: Scheduled,
   start: Int,
   part: Str,
   terms: Terms,
   today: Date,
 ) -> Bool {
-  stock = levels(plan, wanted, start, part)
+  stock = levels(plan, candidate, start, part)
   any at in 0..stock.size { stock[at] - late_by(plan, part, terms, at, today) < 0 }
 }
 
 pub spec fn is_needed_and_late(
   delivery: Delivery,
   plan: Plan,
-  wanted: Scheduled,
+  candidate: Scheduled,
   start: Int,
   today: Date,
 ) -> Bool {
-  is_changed(wanted, delivery.part)
+  is_changed(candidate, delivery.part)
     and plan.parts.get(delivery.part)?.terms is some(terms)
     and is_late_order(delivery, terms, today)
-    and is_short_without_late(plan, wanted, start, delivery.part, terms, today)
+    and is_short_without_late(plan, candidate, start, delivery.part, terms, today)
 }
 
 // They're the late orders of each changed part that's short without them, in the plan's order.
 pub spec fn are_late_orders(
   codes: [Text],
   plan: Plan,
-  wanted: Scheduled,
+  candidate: Scheduled,
   start: Int,
   today: Date,
 ) -> Bool {
   needed = plan.deliveries.filter(
-    ((_, delivery)) => is_needed_and_late(delivery, plan, wanted, start, today)
+    ((_, delivery)) => is_needed_and_late(delivery, plan, candidate, start, today)
   )
 
   codes == needed.map(((code, _)) => code)
@@ -329,18 +329,18 @@ pub spec fn are_late_orders(
 
 // How many of a part the planned batches would use if all were built once more, with every
 // changeover made. A module that's left with less than none, in a start that misfits, uses none.
-pub spec fn used_again(plan: Plan, wanted: Scheduled, part: Str) -> Int {
+pub spec fn used_again(plan: Plan, candidate: Scheduled, part: Str) -> Int {
   plan.batches.sum(planned => {
     module = planned.batch.module
     count = promises.per_module(plan, module, part, plan.batches.size)
-      + wanted.changes.sum(change => promises.effect(change, module, part))
+      + candidate.changes.sum(change => promises.effect(change, module, part))
     planned.batch.quantity * max(count, 0)
   })
 }
 
-// Whether an approved or begun changeover may buy as new a part that `wanted` removes.
-pub spec fn has_buyer(plan: Plan, wanted: Scheduled, part: Str, terms: Terms) -> Bool {
-  (terms.cover_days is not none and any added in wanted.added_by_begun { added == part })
+// Whether an approved or begun changeover may buy as new a part that `candidate` removes.
+pub spec fn has_buyer(plan: Plan, candidate: Scheduled, part: Str, terms: Terms) -> Bool {
+  (terms.cover_days is not none and any added in candidate.added_by_begun { added == part })
     or any other in plan.approved { may_buy_as_new(other, part, terms) }
 }
 
@@ -380,19 +380,19 @@ pub spec fn is_redone_by(
   is_afresh or (more == 0 and any level in stock { not can_order(-level, due, terms, today) })
 }
 
-// The same, for a part that `wanted` removes. Its orders stay as they are unless it has a buyer.
+// The same, for a part that `candidate` removes. Its orders stay as they are unless it has a buyer.
 pub spec fn orders_change_by(
   more: Int,
   plan: Plan,
-  wanted: Scheduled,
+  candidate: Scheduled,
   start: Int,
   part: Str,
   terms: Terms,
   today: Date,
 ) -> Bool {
-  if not (is_old(wanted, part) and has_buyer(plan, wanted, part, terms)) { return more == 0 }
+  if not (is_old(candidate, part) and has_buyer(plan, candidate, part, terms)) { return more == 0 }
   replaced = replaceable(plan, part, terms, today)
-  stock = without(replaced, levels(plan, wanted, start, part), plan.batches)
+  stock = without(replaced, levels(plan, candidate, start, part), plan.batches)
   is_redone_by(
     more,
     replaced.sum(delivery => Int(delivery.quantity)),
@@ -408,20 +408,20 @@ pub spec fn orders_change_by(
 pub spec fn has_right_scrap(
   outcome: Outcome,
   plan: Plan,
-  wanted: Scheduled,
+  candidate: Scheduled,
   start: Int,
   part: Str,
   terms: Terms,
   today: Date,
 ) -> Bool {
-  if not is_old(wanted, part) { return outcome.scrap is none }
-  unwanted = left_over(plan, wanted, start, part) - used_again(plan, wanted, part)
+  if not is_old(candidate, part) { return outcome.scrap is none }
+  unwanted = left_over(plan, candidate, start, part) - used_again(plan, candidate, part)
   if outcome.purchase is some(purchase) {
     return is_scrap(outcome.scrap, part, terms, unwanted + purchase.quantity)
   }
 
   any more: Int {
-    orders_change_by(more, plan, wanted, start, part, terms, today)
+    orders_change_by(more, plan, candidate, start, part, terms, today)
       and is_scrap(outcome.scrap, part, terms, unwanted + more)
   }
 }
@@ -436,9 +436,9 @@ pub spec fn is_scrap(scrap: Scrap?, part: Str, terms: Terms, unwanted: Int) -> B
 
 // ## A whole start
 
-pub spec fn is_changed(wanted: Scheduled, part: Str) -> Bool {
-  is_old(wanted, part)
-    or any change in wanted.changes { change.add is some(fitting) and fitting.part == part }
+pub spec fn is_changed(candidate: Scheduled, part: Str) -> Bool {
+  is_old(candidate, part)
+    or any change in candidate.changes { change.add is some(fitting) and fitting.part == part }
 }
 
 pub spec fn is_about(outcome: Outcome, part: Str) -> Bool {
@@ -476,7 +476,7 @@ pub spec fn adds_up(choice: Choice) -> Bool {
 pub spec fn has_right_figures(
   found: Start,
   plan: Plan,
-  wanted: Scheduled,
+  candidate: Scheduled,
   start: Int,
   today: Date,
 ) -> Bool {
@@ -486,9 +486,9 @@ pub spec fn has_right_figures(
     and choice.date == first.batch.date
     and adds_up(choice)
     and every part: Text {
-      if is_changed(wanted, part) {
+      if is_changed(candidate, part) {
         mentions(choice, shortages, part) <= 1
-          and is_right(outcome_in(choice, shortages, part), plan, wanted, start, part, today)
+          and is_right(outcome_in(choice, shortages, part), plan, candidate, start, part, today)
       } else {
         mentions(choice, shortages, part) == 0
       }
@@ -499,13 +499,13 @@ pub spec fn has_right_new_purchases(
   purchases: [Purchase],
   shortages: [Shortfall],
   plan: Plan,
-  wanted: Scheduled,
+  candidate: Scheduled,
   start: Int,
   today: Date,
 ) -> Bool {
   (every part: Text {
     is_reported = any found in shortages { found.part == part }
-    buys_new_part(purchases, is_reported, plan, wanted, start, part, today)
+    buys_new_part(purchases, is_reported, plan, candidate, start, part, today)
   })
     and every later in 0..purchases.size {
       every earlier in 0..later {
@@ -517,9 +517,9 @@ pub spec fn has_right_new_purchases(
 
 // ## The ranking
 
-pub spec fn can_start_at(plan: Plan, wanted: Scheduled, at: Int) -> Bool {
+pub spec fn can_start_at(plan: Plan, candidate: Scheduled, at: Int) -> Bool {
   plan.batches.get(at) is some(planned)
-    and any change in wanted.changes { change.module == planned.batch.module }
+    and any change in candidate.changes { change.module == planned.batch.module }
 }
 
 pub spec fn has_no_obstacle(start: Start) -> Bool {
@@ -547,11 +547,11 @@ pub spec fn is_better(start: Start, at: Int, other: Start, other_at: Int) -> Boo
 
 // ## The harm that a wrong purchase would do
 
-// Whether `approved` is the plan once `wanted` is in it, as far as one part's stock goes.
+// Whether `approved` is the plan once `candidate` is in it, as far as one part's stock goes.
 pub spec fn is_approval_of(
   approved: Plan,
   plan: Plan,
-  wanted: Scheduled,
+  candidate: Scheduled,
   part: Str,
   purchase: Purchase?,
   new_purchases: [Purchase],
@@ -559,7 +559,7 @@ pub spec fn is_approval_of(
   identical(approved.parts, plan.parts)
     and identical(approved.modules, plan.modules)
     and identical(approved.batches, plan.batches)
-    and identical(approved.approved, plan.approved + [wanted])
+    and identical(approved.approved, plan.approved + [candidate])
     and every date: Date {
       arrived_by(approved, part, date)
         == arrived_by(plan, part, date)
@@ -584,22 +584,22 @@ pub proof fn no_batch_goes_short(
   outcome: Outcome,
   new_purchases: [Purchase],
   plan: Plan,
-  wanted: Scheduled,
+  candidate: Scheduled,
   part: Str,
   today: Date,
   approved: Plan,
 ) {
-  require is_right(outcome, plan, wanted, wanted.start, part, today)
+  require is_right(outcome, plan, candidate, candidate.start, part, today)
   require buys_new_part(
     new_purchases,
     outcome.shortfall is not none,
     plan,
-    wanted,
-    wanted.start,
+    candidate,
+    candidate.start,
     part,
     today,
   )
-  require is_approval_of(approved, plan, wanted, part, outcome.purchase, new_purchases)
+  require is_approval_of(approved, plan, candidate, part, outcome.purchase, new_purchases)
   require every later in 0..plan.batches.size {
     every earlier in 0..later {
       plan.batches[earlier].batch.date <= plan.batches[later].batch.date
@@ -608,7 +608,7 @@ pub proof fn no_batch_goes_short(
 
   claim promises.never_runs_out(approved, part) == (outcome.shortfall is none)
 
-  stock = levels(plan, wanted, wanted.start, part)
+  stock = levels(plan, candidate, candidate.start, part)
   prove every at in 0..plan.batches.size {
     promises.stock_after(approved, part, at)
       == stock[at]
@@ -619,7 +619,7 @@ pub proof fn no_batch_goes_short(
           0
         }
   } by {
-    adds_use(approved, plan, wanted, part, at + 1)
+    adds_use(approved, plan, candidate, part, at + 1)
   }
 
   // Nothing is bought of a part whose shortage is reported, so its first short batch stays short.
@@ -631,16 +631,16 @@ pub proof fn no_batch_goes_short(
   }
 }
 
-proof fn adds_use(approved: Plan, plan: Plan, wanted: Scheduled, part: Str, end: Int) {
+proof fn adds_use(approved: Plan, plan: Plan, candidate: Scheduled, part: Str, end: Int) {
   require identical(approved.modules, plan.modules), identical(approved.batches, plan.batches)
-  require identical(approved.approved, plan.approved + [wanted])
+  require identical(approved.approved, plan.approved + [candidate])
   claim range_list(0, end).sum(at => promises.used_by(approved, part, at))
     == range_list(0, end).sum(at => promises.used_by(plan, part, at))
-      + extra_use_before(plan, wanted, wanted.start, part, end)
+      + extra_use_before(plan, candidate, candidate.start, part, end)
 
   prove every at in 0..end {
     promises.used_by(approved, part, at)
       == promises.used_by(plan, part, at)
-        + if wanted.start <= at { extra_use(plan, wanted, part, at) } else { 0 }
+        + if candidate.start <= at { extra_use(plan, candidate, part, at) } else { 0 }
   }
 }

@@ -13,17 +13,17 @@ import ./state { State }
 // What it would mean to start with this batch today. It's none unless that's a planned batch of a
 // changed module.
 pub fn assess(state: State, id: Str, row: Changeover, batch: Str, today: Date) -> Start? {
-  (plan, wanted) = (state.plan(), state.scheduled(id, row, 0))
+  (plan, candidate) = (state.plan(), state.scheduled(id, row, 0))
   at = try plan.batches.find_where(
-    planned => planned.code == batch and wanted.alters(planned.batch.module)
+    planned => planned.code == batch and candidate.alters(planned.batch.module)
   )
-  Comparison(plan, wanted, today).start_at(at)
+  Comparison(plan, candidate, today).start_at(at)
 }
 
 // Returns the batch of the best start, if any is possible.
 pub fn best_batch(state: State, id: Str, row: Changeover, today: Date) -> Text? {
-  (plan, wanted) = (state.plan(), state.scheduled(id, row, 0))
-  plan.batches[try Comparison(plan, wanted, today).best()].code
+  (plan, candidate) = (state.plan(), state.scheduled(id, row, 0))
+  plan.batches[try Comparison(plan, candidate, today).best()].code
 }
 
 // Returns the proposed start, unless the proposal has gone stale: the start has become impossible,

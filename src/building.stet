@@ -6,7 +6,7 @@ import ./access
 import ./changeover { Change, Changeover }
 import ./factory { Batch, Built, Code, Stock }
 import ./inputs { NoBody }
-import ./listing { Entry, Listing, Wanted }
+import ./listing { Entry, Listing, PageQuery }
 import ./revisions
 import ./shortcut
 import ./state { State }
@@ -16,8 +16,8 @@ pub fn add_routes(edit router: http.Router<Text>) {
   router.read("GET /built", list)
 }
 
-fn list(caller: SignedIn<Text>, request: Request, wanted: Wanted) -> Listing<Entry<Built>> {
-  access.read(request, caller, state => listing.page_of(state.built, wanted))
+fn list(caller: SignedIn<Text>, request: Request, query: PageQuery) -> Listing<Entry<Built>> {
+  access.read(request, caller, state => listing.page_of(state.built, query))
 }
 
 // The promises were checked for the planned order and dates, so a batch that's built out of turn or

@@ -6,7 +6,7 @@ import server/http { Request, Response, SignedIn }
 import server/verbs { Verbs }
 import ./access
 import ./factory { Code, Module, Part, PerModule, Stock, Terms }
-import ./listing { Entry, Listing, Wanted }
+import ./listing { Entry, Listing, PageQuery }
 
 const max_parts_in_module = 200
 
@@ -19,8 +19,8 @@ pub fn add_routes(edit router: http.Router<Text>) {
   router.write("PUT /modules/:module", add_module)
 }
 
-fn list_parts(caller: SignedIn<Text>, request: Request, wanted: Wanted) -> Listing<Entry<Part>> {
-  access.read(request, caller, state => listing.page_of(state.parts, wanted))
+fn list_parts(caller: SignedIn<Text>, request: Request, query: PageQuery) -> Listing<Entry<Part>> {
+  access.read(request, caller, state => listing.page_of(state.parts, query))
 }
 
 // The stock has a route of its own, so that a new price can't bring an old count back with it.
@@ -66,9 +66,9 @@ fn project(caller: SignedIn<Text>, request: Request, part: Code) -> Projection {
 fn list_modules(
   caller: SignedIn<Text>,
   request: Request,
-  wanted: Wanted,
+  query: PageQuery,
 ) -> Listing<Entry<Module>> {
-  access.read(request, caller, state => listing.page_of(state.modules, wanted))
+  access.read(request, caller, state => listing.page_of(state.modules, query))
 }
 
 data NewModule is Json { parts: Map<Code, PerModule> }

@@ -50,39 +50,44 @@ pub fn Start.is_possible(self) -> Bool {
 // has that trouble, since a start at or before it has it too.
 pub type Comparison {
   pub readonly plan: read Plan,
-  pub readonly wanted: read Scheduled,
+  pub readonly candidate: read Scheduled,
   pub readonly today: Date,
   supplies: List<Supply> = [],
   last_refused: Map<Text, Int> = Map(),
   last_without_consent: Map<Text, Int> = Map(),
   last_misfit: Map<Place, Int> = Map(),
 }
-  claim @plan.batches.is_empty() or are_supplies_for(@supplies, @plan, @wanted, @today)
+  claim @plan.batches.is_empty() or are_supplies_for(@supplies, @plan, @candidate, @today)
 
 // There's one for each part that the changeover removes or adds.
-spec fn are_supplies_for(supplies: [Supply], plan: Plan, wanted: Scheduled, today: Date) -> Bool {
-  (every stock in supplies { stock.is_for(plan, wanted, today) })
+spec fn are_supplies_for(
+  supplies: [Supply],
+  plan: Plan,
+  candidate: Scheduled,
+  today: Date,
+) -> Bool {
+  (every stock in supplies { stock.is_for(plan, candidate, today) })
     and supplies.all_distinct(stock => stock.part)
     and every part: Text {
-      advice.is_changed(wanted, part) == any stock in supplies { stock.part == part }
+      advice.is_changed(candidate, part) == any stock in supplies { stock.part == part }
     }
 }
 
-fn supplies_for(plan: Plan, wanted: Scheduled, today: Date) -> List<Supply> {
-  claim are_supplies_for(result, plan, wanted, today)
+fn supplies_for(plan: Plan, candidate: Scheduled, today: Date) -> List<Supply> {
+  claim are_supplies_for(result, plan, candidate, today)
 
-  parts = changed_parts(wanted)
-  parts.map(part => Supply(plan, wanted, part, today))
+  parts = changed_parts(candidate)
+  parts.map(part => Supply(plan, candidate, part, today))
 }
 
-fn changed_parts(wanted: Scheduled) -> List<Code> {
+fn changed_parts(candidate: Scheduled) -> List<Code> {
   claim result.all_distinct(part => part)
   claim every part: Text {
-    advice.is_changed(wanted, part) == any found in result { found == part }
+    advice.is_changed(candidate, part) == any found in result { found == part }
   }
 
   var parts = List<Code>()
-  for change in wanted.changes {
+  for change in candidate.changes {
     if change.remove is some(fitting) { parts.push_unique(fitting.part) }
     if change.add is some(fitting) { parts.push_unique(fitting.part) }
   }
@@ -90,26 +95,34 @@ fn changed_parts(wanted: Scheduled) -> List<Code> {
   parts
 }
 
-// `wanted` is a changeover that isn't in the plan. Its `start` is ignored.
-pub fn Comparison.new(plan: Plan, wanted: Scheduled, today: Date) -> Comparison {
-  claim identical(result.plan, plan) and identical(result.wanted, wanted) and result.today == today
+// `candidate` is a changeover that isn't in the plan. Its `start` is ignored.
+pub fn Comparison.new(plan: Plan, candidate: Scheduled, today: Date) -> Comparison {
+  claim identical(result.plan, plan)
+    and identical(result.candidate, candidate)
+    and result.today == today
 
-  if plan.batches.is_empty() { return Comparison { plan, wanted, today } }
+  if plan.batches.is_empty() { return Comparison { plan, candidate, today } }
 
-  var comparison = Comparison { plan, wanted, today, supplies: supplies_for(plan, wanted, today) }
-  for change in wanted.changes {
+  var comparison = Comparison {
+    plan,
+    candidate,
+    today,
+    supplies: supplies_for(plan, candidate, today),
+  }
+
+  for change in candidate.changes {
     for part in change.parts() {
       place = Place { module: change.module, part }
-      if last_misfit(plan, wanted, place) is some(at) { comparison.last_misfit[place] = at }
+      if last_misfit(plan, candidate, place) is some(at) { comparison.last_misfit[place] = at }
     }
   }
 
   for at, planned in plan.batches {
-    if not wanted.alters(planned.batch.module) { continue }
+    if not candidate.alters(planned.batch.module) { continue }
     for customer in planned.batch.customers {
-      if plan.may_assign(planned.batch, customer, wanted) { continue }
+      if plan.may_assign(planned.batch, customer, candidate) { continue }
       comparison.last_without_consent[customer] = at
-      if consent.answer_for(wanted.answers, customer, planned.batch.module) is some(answer)
+      if consent.answer_for(candidate.answers, customer, planned.batch.module) is some(answer)
           and not answer.allows(planned.batch.date) {
         comparison.last_refused[customer] = at
       }
@@ -121,8 +134,8 @@ pub fn Comparison.new(plan: Plan, wanted: Scheduled, today: Date) -> Comparison 
 
 // A module's parts stay the same between the starts of its changeovers, so it's enough to look just
 // before each of those, and at the end.
-fn last_misfit(plan: Plan, wanted: Scheduled, place: Place) -> Int? {
-  extra = wanted.extra(place.module, place.part)
+fn last_misfit(plan: Plan, candidate: Scheduled, place: Place) -> Int? {
+  extra = candidate.extra(place.module, place.part)
   others = plan.approved.filter(other => other.extra(place.module, place.part) != 0)
   ends = others.map(other => other.start - 1) + [plan.batches.size - 1]
   ends
@@ -134,14 +147,17 @@ fn last_misfit(plan: Plan, wanted: Scheduled, place: Place) -> Int? {
 
 // What it would mean to start with the batch at position `at`.
 pub fn Comparison.start_at(self, at: Size) -> Start {
-  claim if succeeds { advice.has_right_figures(result, @plan, @wanted, at, @today) }
   claim if succeeds {
-    advice.are_late_orders(result.obstacles.late_orders, @plan, @wanted, at, @today)
+    advice.has_right_figures(result, @plan, @candidate, at, @today)
+  }
+
+  claim if succeeds {
+    advice.are_late_orders(result.obstacles.late_orders, @plan, @candidate, at, @today)
   }
 
   claim if succeeds and advice.are_by_date(@plan.batches) {
     advice.has_right_new_purchases(
-      result.choice.new_purchases.value, result.obstacles.shortages, @plan, @wanted, at, @today,
+      result.choice.new_purchases.value, result.obstacles.shortages, @plan, @candidate, at, @today,
     )
   }
 
@@ -153,7 +169,7 @@ pub fn Comparison.start_at(self, at: Size) -> Start {
 fn Comparison.new_purchases_at(self, at: Size, shortages: [Shortfall]) -> List<Purchase> {
   require at < @plan.batches.size
   claim if succeeds and advice.are_by_date(@plan.batches) {
-    advice.has_right_new_purchases(result, shortages, @plan, @wanted, at, @today)
+    advice.has_right_new_purchases(result, shortages, @plan, @candidate, at, @today)
   }
 
   var purchases = List<Purchase>()
@@ -162,7 +178,7 @@ fn Comparison.new_purchases_at(self, at: Size, shortages: [Shortfall]) -> List<P
       if any earlier in @supplies[..done] { earlier.part == part } {
         is_reported = any found in shortages { found.part == part }
         if advice.are_by_date(@plan.batches) {
-          advice.buys_new_part(purchases, is_reported, @plan, @wanted, at, part, @today)
+          advice.buys_new_part(purchases, is_reported, @plan, @candidate, at, part, @today)
         }
       } else {
         every purchase in purchases { purchase.part != part }
@@ -174,8 +190,8 @@ fn Comparison.new_purchases_at(self, at: Size, shortages: [Shortfall]) -> List<P
     prove every earlier in @supplies[..done] { earlier.part != stock.part }
     prove every part: Text, is_reported: Bool {
       own = if part == stock.part { more } else { purchases }
-      if advice.buys_new_part(own, is_reported, @plan, @wanted, at, part, @today) {
-        advice.buys_new_part(purchases + more, is_reported, @plan, @wanted, at, part, @today)
+      if advice.buys_new_part(own, is_reported, @plan, @candidate, at, part, @today) {
+        advice.buys_new_part(purchases + more, is_reported, @plan, @candidate, at, part, @today)
       }
     } by {
       own = if part == stock.part { more } else { purchases }
@@ -184,7 +200,7 @@ fn Comparison.new_purchases_at(self, at: Size, shortages: [Shortfall]) -> List<P
         purchases + more,
         is_reported,
         @plan,
-        @wanted,
+        @candidate,
         at,
         part,
         @today,
@@ -201,16 +217,19 @@ fn Comparison.new_purchases_at(self, at: Size, shortages: [Shortfall]) -> List<P
 // A start without its new purchases. They don't alter its rank, and listing them for every start
 // could take minutes.
 fn Comparison.outline_at(self, at: Size) -> Start {
-  claim if succeeds { advice.has_right_figures(result, @plan, @wanted, at, @today) }
   claim if succeeds {
-    advice.are_late_orders(result.obstacles.late_orders, @plan, @wanted, at, @today)
+    advice.has_right_figures(result, @plan, @candidate, at, @today)
+  }
+
+  claim if succeeds {
+    advice.are_late_orders(result.obstacles.late_orders, @plan, @candidate, at, @today)
   }
 
   first = @plan.batches[at]
   var choice = Choice { batch: first.code, date: first.batch.date }
   var obstacles = Obstacles {
     late_orders: @late_orders_at(at),
-    must_follow: @wanted.after.filter(id => not @plan.has_started(id, at)).map(id => "{id}"),
+    must_follow: @candidate.after.filter(id => not @plan.has_started(id, at)).map(id => "{id}"),
     misfits: @last_misfit.filter_map((place, last) => if last >= at { place } else { none }),
   }
 
@@ -221,7 +240,7 @@ fn Comparison.outline_at(self, at: Size) -> Start {
           and advice.is_right(
             advice.outcome_in(choice, obstacles.shortages, part),
             @plan,
-            @wanted,
+            @candidate,
             at,
             part,
             @today,
@@ -251,20 +270,20 @@ fn Comparison.outline_at(self, at: Size) -> Start {
 
 fn Comparison.late_orders_at(self, at: Size) -> List<Text> {
   require at < @plan.batches.size
-  claim advice.are_late_orders(result, @plan, @wanted, at, @today)
+  claim advice.are_late_orders(result, @plan, @candidate, at, @today)
 
   var short = Map<Text, Terms>()
   for done, stock in @supplies {
     invariant every part: Text {
       if short.get(part) is some(terms) {
-        advice.is_changed(@wanted, part)
+        advice.is_changed(@candidate, part)
           and @plan.parts.get(part)?.terms == terms
-          and advice.is_short_without_late(@plan, @wanted, at, part, terms, @today)
+          and advice.is_short_without_late(@plan, @candidate, at, part, terms, @today)
       }
     }
 
     invariant every (_, delivery) in @plan.deliveries {
-      if advice.is_needed_and_late(delivery, @plan, @wanted, at, @today)
+      if advice.is_needed_and_late(delivery, @plan, @candidate, at, @today)
           and any earlier in @supplies[..done] { earlier.part == delivery.part } {
         short.has(delivery.part)
       }
@@ -275,7 +294,7 @@ fn Comparison.late_orders_at(self, at: Size) -> List<Text> {
 
   prove every (_, delivery) in @plan.deliveries {
     (short.get(delivery.part) is some(terms) and advice.is_late_order(delivery, terms, @today))
-      == advice.is_needed_and_late(delivery, @plan, @wanted, at, @today)
+      == advice.is_needed_and_late(delivery, @plan, @candidate, at, @today)
   }
 
   if short.is_empty() { return [] }
@@ -339,7 +358,7 @@ spec fn is_rank_of(rank: Rank, start: Start, at: Int) -> Bool {
 // Then it goes by the units short, the value scrapped, the cost of final purchases and the date.
 pub fn Comparison.ranking(self) -> List<Size> {
   claim if succeeds {
-    every at: Size { result.has(at) == advice.can_start_at(@plan, @wanted, at) }
+    every at: Size { result.has(at) == advice.can_start_at(@plan, @candidate, at) }
   }
 
   claim if succeeds { result.all_distinct(at => at) }
@@ -357,9 +376,12 @@ pub fn Comparison.ranking(self) -> List<Size> {
 
   var ranks = List<Rank>()
   for at, planned in @plan.batches {
-    invariant every rank in ranks { rank.4 < at and advice.can_start_at(@plan, @wanted, rank.4) }
+    invariant every rank in ranks {
+      rank.4 < at and advice.can_start_at(@plan, @candidate, rank.4)
+    }
+
     invariant every earlier in 0..at {
-      if advice.can_start_at(@plan, @wanted, earlier) {
+      if advice.can_start_at(@plan, @candidate, earlier) {
         any rank in ranks { rank.4 == earlier }
       }
     }
@@ -369,7 +391,7 @@ pub fn Comparison.ranking(self) -> List<Size> {
       if @start_at(rank.4) returns start { is_rank_of(rank, start, rank.4) }
     }
 
-    if @wanted.alters(planned.batch.module) { ranks.push(@outline_at(at).rank(at)) }
+    if @candidate.alters(planned.batch.module) { ranks.push(@outline_at(at).rank(at)) }
   }
 
   ranks.sort()
@@ -380,13 +402,13 @@ pub fn Comparison.ranking(self) -> List<Size> {
 // The position of the best start, unless none is possible.
 pub fn Comparison.best(self) -> Size? {
   claim if succeeds and result is some(best) {
-    advice.can_start_at(@plan, @wanted, best)
+    advice.can_start_at(@plan, @candidate, best)
       and if @start_at(best) returns chosen { advice.has_no_obstacle(chosen) }
   }
 
   // No start that could be made is passed over, for none or for one that scraps more.
   claim every at: Size {
-    if succeeds and advice.can_start_at(@plan, @wanted, at) {
+    if succeeds and advice.can_start_at(@plan, @candidate, at) {
       if @start_at(at) returns other {
         if advice.has_no_obstacle(other) {
           result is some(best)

@@ -1,13 +1,13 @@
 import ./consent { Answer }
 import ./examples { day, scheduled, signed, small_plan, swap }
 
-fn ranked(plan: Plan, wanted: Scheduled, today: Int = 0) -> List<Start> {
-  comparison = Comparison(plan, wanted, day(today))
+fn ranked(plan: Plan, candidate: Scheduled, today: Int = 0) -> List<Start> {
+  comparison = Comparison(plan, candidate, day(today))
   comparison.ranking().map(at => comparison.start_at(at))
 }
 
-fn possible(plan: Plan, wanted: Scheduled) -> List<Text> {
-  ranked(plan, wanted).filter(start => start.is_possible()).map(start => copy start.choice.batch)
+fn possible(plan: Plan, candidate: Scheduled) -> List<Text> {
+  ranked(plan, candidate).filter(start => start.is_possible()).map(start => copy start.choice.batch)
 }
 
 test "the start that scraps least comes first, unless it runs short" {
@@ -28,23 +28,23 @@ test "of two starts that scrap nothing, the one that buys less comes first" {
 }
 
 test "a refusal rules out each start up to that customer's last batch" {
-  var wanted = scheduled("swap", 0)
+  var candidate = scheduled("swap", 0)
 
   // Their contract gives them no say.
-  wanted.answers["CORE"] = Answer { ..signed(), agrees: false }
-  wanted.answers["ACME"] = Answer { ..signed(), agrees: false }
-  expect possible(small_plan(), wanted) == ["B4", "B3"]
-  wanted.answers["BOLT"] = Answer { ..signed(), from: day(36) }
-  expect possible(small_plan(), wanted) == ["B4"]
+  candidate.answers["CORE"] = Answer { ..signed(), agrees: false }
+  candidate.answers["ACME"] = Answer { ..signed(), agrees: false }
+  expect possible(small_plan(), candidate) == ["B4", "B3"]
+  candidate.answers["BOLT"] = Answer { ..signed(), from: day(36) }
+  expect possible(small_plan(), candidate) == ["B4"]
 }
 
 test "a changeover can't start before what it needs" {
-  var plan = small_plan(), wanted = scheduled("later", 0, swap("TH", "NEW", "CHIP"))
-  expect possible(plan, wanted) == []
+  var plan = small_plan(), candidate = scheduled("later", 0, swap("TH", "NEW", "CHIP"))
+  expect possible(plan, candidate) == []
   plan.approved = [scheduled("swap", 2)]
-  expect possible(plan, wanted).sorted() == ["B3", "B4"]
-  wanted.after = ["unapproved"]
-  expect possible(plan, wanted) == []
+  expect possible(plan, candidate).sorted() == ["B3", "B4"]
+  candidate.after = ["unapproved"]
+  expect possible(plan, candidate) == []
 }
 
 test "there's no start without a batch of a changed module" {

@@ -5,15 +5,15 @@ import server/http { Request, Response, SignedIn }
 import server/verbs { Verbs }
 import ./access
 import ./factory { Code, Contract, Requirement }
-import ./listing { Entry, Listing, Wanted }
+import ./listing { Entry, Listing, PageQuery }
 
 pub fn add_routes(edit router: http.Router<Text>) {
   router.read("GET /customers", list)
   router.write("PUT /customers/:customer", put_contract)
 }
 
-fn list(caller: SignedIn<Text>, request: Request, wanted: Wanted) -> Listing<Entry<Contract>> {
-  access.read(request, caller, state => listing.page_of(state.contracts, wanted))
+fn list(caller: SignedIn<Text>, request: Request, query: PageQuery) -> Listing<Entry<Contract>> {
+  access.read(request, caller, state => listing.page_of(state.contracts, query))
 }
 
 data NewContract is Json { modules: Map<Code, Requirement> }

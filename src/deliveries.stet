@@ -7,7 +7,7 @@ import server/verbs { Verbs }
 import ./access
 import ./factory { Code, Delivery, Stock, Units }
 import ./inputs { NoBody }
-import ./listing { Entry, Listing, Wanted }
+import ./listing { Entry, Listing, PageQuery }
 
 pub fn add_routes(edit router: http.Router<Text>) {
   router.read("GET /deliveries", list)
@@ -17,8 +17,8 @@ pub fn add_routes(edit router: http.Router<Text>) {
   router.write("POST /deliveries/:delivery/receive", receive)
 }
 
-fn list(caller: SignedIn<Text>, request: Request, wanted: Wanted) -> Listing<Entry<Delivery>> {
-  access.read(request, caller, state => listing.page_of(state.deliveries, wanted))
+fn list(caller: SignedIn<Text>, request: Request, query: PageQuery) -> Listing<Entry<Delivery>> {
+  access.read(request, caller, state => listing.page_of(state.deliveries, query))
 }
 
 data NewDelivery is Json { part: Code, date: Date, quantity: Units }

@@ -67,7 +67,7 @@ fn begun_instructions(state: State, purchases: [Entry<Delivery>]) -> List<Instru
 
   claim every instruction in result { shows_purchases(instruction, state) }
 
-  ids = begun_buyers(state, purchases)
+  ids = begun_with_purchases(state, purchases)
   instructions = ids.map(id => instruction_for(state, purchases, id, Map()))
   prove every id: Text { is_listed(instructions, id) == ids.has(id) }
   instructions.sorted_by(
@@ -152,7 +152,7 @@ fn purchases_in(state: State) -> List<Entry<Delivery>> {
 }
 
 // The ids of the changeovers that have begun, and that any of these purchases was made for.
-fn begun_buyers(state: State, purchases: [Entry<Delivery>]) -> List<Text> {
+fn begun_with_purchases(state: State, purchases: [Entry<Delivery>]) -> List<Text> {
   proved require are_final_purchases(purchases, state)
   claim every id: Text {
     result.has(id) == (state.changeovers.row(id)?.status == :begun and is_outstanding(state, id))

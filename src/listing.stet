@@ -5,7 +5,7 @@ import server/http
 import server/store
 
 pub type PageSize = Int where 1 <= it <= 200
-pub data Wanted is http.Query { from: Text = "", limit: PageSize = 50 }
+pub data PageQuery is http.Query { from: Text = "", limit: PageSize = 50 }
 
 pub data Entry<T> { code: Text, row: Flat<T> }
 pub Entry<T: Json> is Json
@@ -18,8 +18,8 @@ pub fn entry<T: Copy + Owned>(code: Str, row: T) -> Entry<T> { Entry { code, row
 
 pub fn page_of<T: store.Row + Copy + Owned, By: store.Indexes<Text, T>>(
   rows: store.Table<Text, T, store.InMemory, By>,
-  wanted: Wanted,
+  query: PageQuery,
 ) -> Listing<Entry<T>> {
-  page = rows.all().page(wanted.from, wanted.limit, (code, row) => entry(code, row))
+  page = rows.all().page(query.from, query.limit, (code, row) => entry(code, row))
   Listing { items: page.items, next: page.next }
 }

@@ -82,29 +82,29 @@ fn draw_plan(edit rng: random.Rng) -> Plan {
 }
 
 fn draw_changeover(edit rng: random.Rng, id: Str, earlier: [Text]) -> Scheduled {
-  var wanted = Scheduled { id, start: 0, changes: [], after: [], answers: Map(), lots: Map() }
+  var candidate = Scheduled { id, start: 0, changes: [], after: [], answers: Map(), lots: Map() }
   for _ in 0..=rng.below(2) {
     old_part = pick(edit rng, parts + ["A"])
     new_part = pick(edit rng, parts.filter(part => part != old_part))
     kind = rng.below(8)
-    wanted.changes.push(Change {
+    candidate.changes.push(Change {
       module: pick(edit rng, modules),
       remove: if kind == 0 { none } else { Fitting { part: old_part, quantity: 1 } },
       add: if kind == 1 { none } else { Fitting { part: new_part, quantity: 1 + rng.below(2) } },
     })
   }
 
-  wanted.added_by_begun =
-    wanted.changes.filter_map(change => change.remove?.part).filter(_ => rng.below(3) == 0)
-  if not earlier.is_empty() and rng.below(3) == 0 { wanted.after.push(pick(edit rng, earlier)) }
+  candidate.added_by_begun =
+    candidate.changes.filter_map(change => change.remove?.part).filter(_ => rng.below(3) == 0)
+  if not earlier.is_empty() and rng.below(3) == 0 { candidate.after.push(pick(edit rng, earlier)) }
   for customer in customers {
     if rng.below(5) == 0 { continue }
-    wanted.lots[customer] = Lot {
+    candidate.lots[customer] = Lot {
       code: if rng.below(5) > 0 { "LOT" } else { "LATER" },
       is_from_earlier_release: rng.below(3) == 0,
     }
 
-    wanted.answers[customer] = Answer {
+    candidate.answers[customer] = Answer {
       ..signed(),
       agrees: rng.below(5) > 0,
       samples: if rng.below(5) > 0 { "LOT" } else { none },
@@ -113,7 +113,7 @@ fn draw_changeover(edit rng: random.Rng, id: Str, earlier: [Text]) -> Scheduled 
     }
   }
 
-  wanted
+  candidate
 }
 
 // `used_again` is what the same batches would take, if they were then built a second time.
@@ -150,8 +150,8 @@ fn live_through(plan: Plan, part: Code) -> Lived {
   lived
 }
 
-fn with_start(plan: Plan, wanted: Scheduled, at: Size) -> Plan {
-  Plan { ..plan, approved: plan.approved + [Scheduled { ..wanted, start: at }] }
+fn with_start(plan: Plan, candidate: Scheduled, at: Size) -> Plan {
+  Plan { ..plan, approved: plan.approved + [Scheduled { ..candidate, start: at }] }
 }
 
 fn add_order(edit plan: Plan, purchase: Purchase, new_purchase_for: Text?) {
@@ -173,10 +173,10 @@ fn with_purchases(take plan: Plan, start: Start) -> Plan {
 
 // Whether any one of the batches, built alone, leaves less of a part with the changeover than
 // without.
-fn takes_more(plan: Plan, wanted: Scheduled, part: Code) -> Bool {
+fn takes_more(plan: Plan, candidate: Scheduled, part: Code) -> Bool {
   plan.batches.any(planned => {
     alone = Plan { ..plan, batches: [planned], approved: [] }
-    live_through(with_start(alone, wanted, 0), part).left < live_through(alone, part).left
+    live_through(with_start(alone, candidate, 0), part).left < live_through(alone, part).left
   })
 }
 
@@ -192,20 +192,21 @@ fn will_come(plan: Plan, arrival: Delivery) -> Bool {
   arrival.is_placed or last_day_to_order(plan.parts[arrival.part].terms, arrival.date) is not none
 }
 
-fn changes_part(wanted: Scheduled, part: Code) -> Bool {
-  wanted.changes.any(change => change.remove?.part == part or change.add?.part == part)
+fn changes_part(candidate: Scheduled, part: Code) -> Bool {
+  candidate.changes.any(change => change.remove?.part == part or change.add?.part == part)
 }
 
 // Whether a batch would lack one of a changeover's parts, with just the deliveries that will come.
-fn really_runs_out(plan: Plan, wanted: Scheduled, part: Code) -> Bool {
+fn really_runs_out(plan: Plan, candidate: Scheduled, part: Code) -> Bool {
   coming = plan.deliveries.filter(((_, arrival)) => will_come(plan, arrival))
-  changes_part(wanted, part) and live_through(Plan { ..plan, deliveries: coming }, part).lowest < 0
+  changes_part(candidate, part)
+    and live_through(Plan { ..plan, deliveries: coming }, part).lowest < 0
 }
 
-fn late_orders_of(plan: Plan, wanted: Scheduled, at: Size) -> List<Text> {
-  changed = with_start(plan, wanted, at)
+fn late_orders_of(plan: Plan, candidate: Scheduled, at: Size) -> List<Text> {
+  changed = with_start(plan, candidate, at)
   late = plan.deliveries.filter(((_, arrival)) => {
-    not will_come(plan, arrival) and really_runs_out(changed, wanted, arrival.part)
+    not will_come(plan, arrival) and really_runs_out(changed, candidate, arrival.part)
   })
 
   late.map(((code, _)) => code).sorted()
@@ -237,8 +238,8 @@ fn new_purchases_of(take plan: Plan, part: Code) -> List<Purchase> {
 }
 
 // The plan once a part's new purchases have been worked out afresh. It's none if they stay.
-fn afresh(plan: Plan, wanted: Scheduled, part: Code) -> Plan? {
-  has_buyer = wanted.added_by_begun.has(part) or plan.approved.any(other => {
+fn afresh(plan: Plan, candidate: Scheduled, part: Code) -> Plan? {
+  has_buyer = candidate.added_by_begun.has(part) or plan.approved.any(other => {
     changes_part(other, part) and other.changes.all(change => change.remove?.part != part)
   })
 
@@ -256,19 +257,19 @@ fn afresh(plan: Plan, wanted: Scheduled, part: Code) -> Plan? {
 }
 
 // Returns how many parts would be left with more or fewer, once their orders were redone.
-fn check_stock(plan: Plan, wanted: Scheduled, at: Size, start: Start) -> Int {
-  changed = with_start(plan, wanted, at)
+fn check_stock(plan: Plan, candidate: Scheduled, at: Size, start: Start) -> Int {
+  changed = with_start(plan, candidate, at)
   var scrap_value = 0, redone = 0, new_purchases = List<Purchase>()
   for part in parts {
-    is_old = wanted.changes.any(change => change.remove?.part == part)
-    if not is_old and not wanted.changes.any(change => change.add?.part == part) { continue }
+    is_old = candidate.changes.any(change => change.remove?.part == part)
+    if not is_old and not candidate.changes.any(change => change.add?.part == part) { continue }
 
     if not is_old { new_purchases += new_purchases_of(changed, part) }
     (unbought, bought) =
       (live_through(changed, part), live_through(with_purchases(changed, start), part))
     terms = plan.parts[part].terms
     can_order = is_old
-      and not takes_more(plan, wanted, part)
+      and not takes_more(plan, candidate, part)
       and day(today) <= (terms.last_order_date else day(today))
       and plan.batches.any(planned => {
         unbought.first_short == planned.code and day(today + terms.lead_days) <= planned.batch.date
@@ -286,7 +287,7 @@ fn check_stock(plan: Plan, wanted: Scheduled, at: Size, start: Start) -> Int {
     expect (shortfall?.units else 0) == -bought.lowest and shortfall?.batch == bought.first_short
     if not is_old { continue }
     var left = bought.left
-    if purchase is none and afresh(changed, wanted, part) is some(fresh) {
+    if purchase is none and afresh(changed, candidate, part) is some(fresh) {
       left = live_through(fresh, part).left
     }
 
@@ -305,23 +306,23 @@ test "every start agrees with the model, and is offered exactly when it's safe" 
   for _ in 0..4_000 {
     var plan = draw_plan(edit rng), earlier = List<Text>()
     for id in ["first", "second", "third", "fourth"] {
-      wanted = draw_changeover(edit rng, id, earlier)
+      candidate = draw_changeover(edit rng, id, earlier)
       earlier.push(id)
       for part in parts {
         expect Forecast(plan, parts).project(part) == plan.project(part)
       }
 
-      comparison = Comparison(plan, wanted, day(today))
+      comparison = Comparison(plan, candidate, day(today))
       var sound_plans = List<Plan>()
       for at in comparison.ranking() {
         start = comparison.start_at(at)
-        if start.obstacles.misfits.is_empty() { redone += check_stock(plan, wanted, at, start) }
-        approved = with_purchases(with_start(plan, wanted, at), start)
+        if start.obstacles.misfits.is_empty() { redone += check_stock(plan, candidate, at, start) }
+        approved = with_purchases(with_start(plan, candidate, at), start)
         if start.is_possible() {
-          expect parts.all(part => not really_runs_out(approved, wanted, part))
+          expect parts.all(part => not really_runs_out(approved, candidate, part))
         }
 
-        late_orders = late_orders_of(plan, wanted, at)
+        late_orders = late_orders_of(plan, candidate, at)
         keeps_promises = safety.find_breach(approved) is none
         is_ready = start.is_possible() and start.awaits.is_empty()
         expect start.obstacles.late_orders == late_orders
@@ -332,7 +333,7 @@ test "every start agrees with the model, and is offered exactly when it's safe" 
         approvals += 1
         purchases += start.choice.final_purchases.size
         repeat_orders += Int(start.choice.new_purchases.size > 1)
-        dependents += wanted.after.size
+        dependents += candidate.after.size
       }
 
       if not sound_plans.is_empty() { plan = pick(edit rng, sound_plans) }

@@ -11,7 +11,7 @@ import ./consent { Answer, Lot }
 import ./factory { Code, Requirement }
 import ./first_changed { FirstChanged, Recipient }
 import ./first_promises
-import ./listing { Listing, Wanted }
+import ./listing { Listing, PageQuery }
 import ./state { State }
 
 pub fn add_routes(edit router: http.Router<Text>) {
@@ -71,12 +71,12 @@ fn Notice.check_not_withdrawn(self) {
   }
 }
 
-fn list(caller: SignedIn<Text>, request: Request, wanted: Wanted) -> Listing<Notice> {
+fn list(caller: SignedIn<Text>, request: Request, query: PageQuery) -> Listing<Notice> {
   access.read_as_customer(request, caller, (state, customer) => {
     recipient = Recipient(state, customer)
     page = state.changeovers.all()
       .reversed()
-      .page(wanted.from, wanted.limit, (id, found) => { notice_for(state, recipient, id, found) })
+      .page(query.from, query.limit, (id, found) => { notice_for(state, recipient, id, found) })
 
     Listing { items: page.items, next: page.next }
   })

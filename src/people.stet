@@ -5,7 +5,7 @@ import server/http { Request, Response, SignedIn }
 import server/verbs { Verbs }
 import ./access
 import ./inputs { NoBody }
-import ./listing { Listing, Wanted }
+import ./listing { Listing, PageQuery }
 import ./roles { Role }
 import ./state { database }
 
@@ -17,8 +17,8 @@ pub fn add_routes(edit router: http.Router<Text>) {
 
 data Person is Json { id: Text, name: Text, role: Role? }
 
-fn list(caller: SignedIn<Text>, request: Request, wanted: Wanted) -> Listing<Person> {
-  page = database.members().list(wanted.from, wanted.limit)
+fn list(caller: SignedIn<Text>, request: Request, query: PageQuery) -> Listing<Person> {
+  page = database.members().list(query.from, query.limit)
   access.read_as_administrator(request, caller, state => {
     items = page.items.map(member => {
       Person { id: member.id, name: member.name, role: state.roles.get(member.id) }

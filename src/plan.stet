@@ -120,16 +120,16 @@ pub fn Plan.per_module(self, module: Str, part: Str, at: Int) -> Int {
 }
 
 // How many of a part the batches would use if all were built once more, after all of the approved
-// changeovers had begun, and `wanted` too.
-pub fn Plan.used_again(self, part: Str, wanted: Scheduled) -> Int {
-  claim result == advice.used_again(self, wanted, part)
+// changeovers had begun, and `candidate` too.
+pub fn Plan.used_again(self, part: Str, candidate: Scheduled) -> Int {
+  claim result == advice.used_again(self, candidate, part)
 
-  (steps, own_steps) = (@steps_for(part), wanted.steps_for(part))
+  (steps, own_steps) = (@steps_for(part), candidate.steps_for(part))
   @batches.sum(planned => {
     module = planned.batch.module
     count = @fitted(module, part)
       + steps.sum(step => step.extra_at(module, @batches.size))
-      + own_steps.sum(step => step.extra_at(module, wanted.start))
+      + own_steps.sum(step => step.extra_at(module, candidate.start))
     planned.batch.quantity * max(count, 0)
   })
 }

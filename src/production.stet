@@ -7,7 +7,7 @@ import server/verbs { Verbs }
 import ./access
 import ./factory { Batch, BatchSize, Code, Customers }
 import ./inputs { NoBody }
-import ./listing { Entry, Listing, Wanted }
+import ./listing { Entry, Listing, PageQuery }
 import ./replanning
 
 pub fn add_routes(edit router: http.Router<Text>) {
@@ -16,10 +16,10 @@ pub fn add_routes(edit router: http.Router<Text>) {
   router.write("DELETE /batches/:batch", cancel)
 }
 
-fn list(caller: SignedIn<Text>, request: Request, wanted: Wanted) -> Listing<Entry<Batch>> {
+fn list(caller: SignedIn<Text>, request: Request, query: PageQuery) -> Listing<Entry<Batch>> {
   access.read(request, caller, state => {
     in_order = state.batches.all_by(it => it.production_order)
-    page = in_order.page(wanted.from, wanted.limit, (code, batch) => listing.entry(code, batch))
+    page = in_order.page(query.from, query.limit, (code, batch) => listing.entry(code, batch))
     Listing { items: page.items, next: page.next }
   })
 }

@@ -11,7 +11,7 @@ import ./state { State }
 
 // What has to change in one part's purchases. `dropped` has the codes of deliveries, and `buyer` is
 // the changeover that the `added` ones are for.
-data Revision { part: Code, buyer: Text, dropped: List<Text>, added: List<Need> }
+data Reorder { part: Code, buyer: Text, dropped: List<Text>, added: List<Need> }
 
 // Works out afresh the purchases of each part that an approved or begun changeover may buy as new,
 // or of `only` some of those. A part keeps its old ones if the fresh ones can't all be made, or
@@ -19,17 +19,17 @@ data Revision { part: Code, buyer: Text, dropped: List<Text>, added: List<Need> 
 pub fn follow_plan(edit state: State, edit tx: Tx, only: [Code]? = none) {
   claim shortcut.is_edit_of(state, old state) and state.has_same_placed(old state)
 
-  for revision in revisions_in(state, factory.date_at(tx.now), only) {
-    for code in revision.dropped { state.deliveries.remove(code) }
-    for need in revision.added {
-      add_new_purchase(edit state, edit tx, revision.buyer, revision.part, need)
+  for reorder in reorders_in(state, factory.date_at(tx.now), only) {
+    for code in reorder.dropped { state.deliveries.remove(code) }
+    for need in reorder.added {
+      add_new_purchase(edit state, edit tx, reorder.buyer, reorder.part, need)
     }
   }
 }
 
 // How many fewer deliveries there would be for the parts whose fresh purchases take less room.
 pub fn room_freed(state: State, today: Date, parts: [Code]) -> Int {
-  revisions_in(state, today, parts).sum(it => max(it.dropped.size - it.added.size, 0))
+  reorders_in(state, today, parts).sum(it => max(it.dropped.size - it.added.size, 0))
 }
 
 pub fn add_new_purchase(edit state: State, edit tx: Tx, id: Str, part: Code, need: Need) {
@@ -46,8 +46,8 @@ spec fn are_unplaced(codes: [Text], state: State) -> Bool {
   every code in codes { state.deliveries.row(code)?.is_placed == false }
 }
 
-fn revisions_in(state: State, today: Date, only: [Code]?) -> List<Revision> {
-  claim every revision in result { are_unplaced(revision.dropped, state) }
+fn reorders_in(state: State, today: Date, only: [Code]?) -> List<Reorder> {
+  claim every reorder in result { are_unplaced(reorder.dropped, state) }
 
   var buyers = buyers_in(state)
   if only is some(parts) { buyers.retain((part, _) => parts.has(part)) }
@@ -73,15 +73,15 @@ fn revisions_in(state: State, today: Date, only: [Code]?) -> List<Revision> {
   }
 
   // Those that free some room go first, since another part may need it.
-  var revisions = List<Revision>(), grown = 0
+  var reorders = List<Reorder>(), grown = 0
   for (growth, part) in growths.sorted() {
     grown += growth
     if growth > 0 and not state.has_room_for_deliveries(grown) { break }
     needs = needs_of(part, forecast, plan, today) else panic("they were counted")
-    revisions.push(revise(part, buyers[part], replaceable, needs))
+    reorders.push(reorder_for(part, buyers[part], replaceable, needs))
   }
 
-  revisions
+  reorders
 }
 
 fn needs_of(part: Str, forecast: Forecast, plan: Plan, today: Date) -> List<Need>? {
@@ -117,7 +117,7 @@ fn may_replace(state: State, delivery: Delivery, today: Date) -> Bool {
 }
 
 // For each need, it keeps the first of the part's purchases that has the same date and quantity.
-fn revise(part: Code, buyer: Str, replaceable: [(Text, Delivery)], needs: [Need]) -> Revision {
+fn reorder_for(part: Code, buyer: Str, replaceable: [(Text, Delivery)], needs: [Need]) -> Reorder {
   claim every code in result.dropped {
     any (found, _) in replaceable { found == code }
   }
@@ -129,5 +129,5 @@ fn revise(part: Code, buyer: Str, replaceable: [(Text, Delivery)], needs: [Need]
     if not is_kept { dropped.push(code) }
   }
 
-  Revision { part, buyer, dropped, added: needs.filter(need => unmet.has(need)) }
+  Reorder { part, buyer, dropped, added: needs.filter(need => unmet.has(need)) }
 }

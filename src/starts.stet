@@ -12,10 +12,10 @@ pub fn add_routes(edit router: http.Router<Text>) {
   router.read("GET /changeovers/:id/starts", compare)
 }
 
-data Wanted is http.Query { skip: Size = 0, limit: PageSize = 20 }
+data StartsQuery is http.Query { skip: Size = 0, limit: PageSize = 20 }
 data Starts is Json { total: Int, starts: List<StartReport> }
 
-fn compare(caller: SignedIn<Text>, request: Request, id: Str, wanted: Wanted) -> Starts {
+fn compare(caller: SignedIn<Text>, request: Request, id: Str, query: StartsQuery) -> Starts {
   today = factory.date_at(Clock.now())
   access.read(request, caller, state => {
     found = error.found(state.changeovers.get(id))
@@ -23,7 +23,7 @@ fn compare(caller: SignedIn<Text>, request: Request, id: Str, wanted: Wanted) ->
     (plan, scheduled) = (state.plan(), state.scheduled(id, found, 0))
     comparison = Comparison(plan, scheduled, today)
     ranking = comparison.ranking()
-    shown = ranking[min(wanted.skip, ranking.size)..].first_items(wanted.limit)
+    shown = ranking[min(query.skip, ranking.size)..].first_items(query.limit)
     Starts { total: ranking.size, starts: shown.map(at => comparison.start_at(at).report()) }
   })
 }

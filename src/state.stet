@@ -137,13 +137,13 @@ pub fn State.with_status(self, status: Status) -> List<(Text, Changeover)> {
   claim result.strictly_sorted((a, b) => a.0 < b.0)
 
   found = @changeovers.all_with_key(it => it.status, status.name).to_list()
-  spec wanted = @changeovers.entries().filter(((_, row)) => row.status == status)
+  spec matching = @changeovers.entries().filter(((_, row)) => row.status == status)
   prove found.strictly_sorted((a, b) => a.0 < b.0)
   prove every (id, row) in found {
     identical(@changeovers.row(id), some(row)) and row.status == status
   }
 
-  proof same_members_sorted(found, wanted, (a, b) => a.0 < b.0)
+  proof same_members_sorted(found, matching, (a, b) => a.0 < b.0)
   found
 }
 

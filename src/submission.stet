@@ -7,7 +7,7 @@ import ./access
 import ./changeover { Changeover, Changes, Dependencies, Status, Title }
 import ./factory
 import ./inputs { NoBody }
-import ./listing { Listing, Wanted }
+import ./listing { Listing, PageQuery }
 import ./report
 
 pub fn add_routes(edit router: http.Router<Text>) {
@@ -19,9 +19,9 @@ pub fn add_routes(edit router: http.Router<Text>) {
 
 data Summary is Json { id: Text, title: Text, status: Status }
 
-fn list(caller: SignedIn<Text>, request: Request, wanted: Wanted) -> Listing<Summary> {
+fn list(caller: SignedIn<Text>, request: Request, query: PageQuery) -> Listing<Summary> {
   access.read(request, caller, state => {
-    page = state.changeovers.all().reversed().page(wanted.from, wanted.limit, (id, row) => {
+    page = state.changeovers.all().reversed().page(query.from, query.limit, (id, row) => {
       Summary { id, title: row.title, status: row.status }
     })
 

@@ -44,27 +44,27 @@ pub type Supply {
   replaceable: Replaceable?,
 }
 
-pub spec fn Supply.is_for(self, plan: Plan, wanted: Scheduled, today: Date) -> Bool {
+pub spec fn Supply.is_for(self, plan: Plan, candidate: Scheduled, today: Date) -> Bool {
   count = plan.batches.size
   count > 0
     and plan.parts.get(@part)?.terms == @terms
-    and @may_buy == (advice.is_old(wanted, @part) and not advice.is_new(plan, wanted, @part))
-    and @may_buy_as_new == advice.may_buy_as_new(wanted, @part, @terms)
-    and @is_removed == advice.is_old(wanted, @part)
-    and @used_again == advice.used_again(plan, wanted, @part)
+    and @may_buy == (advice.is_old(candidate, @part) and not advice.is_new(plan, candidate, @part))
+    and @may_buy_as_new == advice.may_buy_as_new(candidate, @part, @terms)
+    and @is_removed == advice.is_old(candidate, @part)
+    and @used_again == advice.used_again(plan, candidate, @part)
     and @levels.size == count
     and (every at in 0..count { @levels[at] == promises.stock_after(plan, @part, at) })
     and @extras.size == count
-    and (every at in 0..count { @extras[at] == advice.extra_use(plan, wanted, @part, at) })
-    and @levels[count - 1] + @after_last == advice.left_over(plan, wanted, count, @part)
+    and (every at in 0..count { @extras[at] == advice.extra_use(plan, candidate, @part, at) })
+    and @levels[count - 1] + @after_last == advice.left_over(plan, candidate, count, @part)
     and (if @replaceable is some(found) {
       orders = advice.replaceable(plan, @part, @terms, today)
       @is_removed
-        and advice.has_buyer(plan, wanted, @part, @terms)
+        and advice.has_buyer(plan, candidate, @part, @terms)
         and found.units == orders.sum(delivery => Int(delivery.quantity))
         and found.levels == advice.without(orders, @levels, plan.batches)
     } else {
-      not (@is_removed and advice.has_buyer(plan, wanted, @part, @terms))
+      not (@is_removed and advice.has_buyer(plan, candidate, @part, @terms))
     })
     and if @levels_without_late is some(levels) {
       levels.size == count and every at in 0..count {
@@ -77,8 +77,8 @@ pub spec fn Supply.is_for(self, plan: Plan, wanted: Scheduled, today: Date) -> B
     }
 }
 
-pub fn Supply.new(plan: Plan, wanted: Scheduled, part: Code, today: Date) -> Supply {
-  claim result.part == part and result.is_for(plan, wanted, today)
+pub fn Supply.new(plan: Plan, candidate: Scheduled, part: Code, today: Date) -> Supply {
+  claim result.part == part and result.is_for(plan, candidate, today)
 
   last = plan.batches.last() else panic("there's a batch to start with")
   incoming = plan.deliveries_of(part)
@@ -94,10 +94,11 @@ pub fn Supply.new(plan: Plan, wanted: Scheduled, part: Code, today: Date) -> Sup
         0
       })
 
-  prove advice.extra_use_before(plan, wanted, plan.batches.size, part, plan.batches.size) == 0
-  is_removed = wanted.changes.any(change => change.remove?.part == part)
-  extras =
-    plan.batches.map(planned => planned.batch.quantity * wanted.extra(planned.batch.module, part))
+  prove advice.extra_use_before(plan, candidate, plan.batches.size, part, plan.batches.size) == 0
+  is_removed = candidate.changes.any(change => change.remove?.part == part)
+  extras = plan.batches.map(
+    planned => planned.batch.quantity * candidate.extra(planned.batch.module, part)
+  )
   terms = plan.parts.get(part)?.terms else panic("a part is never removed")
   levels = plan.project(part)
   late = late_orders_of(plan, part, terms, today)
@@ -105,11 +106,11 @@ pub fn Supply.new(plan: Plan, wanted: Scheduled, part: Code, today: Date) -> Sup
     part,
     terms,
     may_buy: is_removed and extras.all(extra => extra <= 0),
-    may_buy_as_new: buying.may_buy_as_new(wanted.changes, part, terms),
+    may_buy_as_new: buying.may_buy_as_new(candidate.changes, part, terms),
     is_removed,
-    used_again: plan.used_again(part, wanted),
+    used_again: plan.used_again(part, candidate),
     levels_without_late: if late.is_empty() { none } else { without(late, levels, plan.batches) },
-    replaceable: if is_removed and has_buyer(plan, wanted, part, terms) {
+    replaceable: if is_removed and has_buyer(plan, candidate, part, terms) {
       replaceable_of(plan, part, levels, terms, today)
     } else {
       none
@@ -124,17 +125,17 @@ pub fn Supply.new(plan: Plan, wanted: Scheduled, part: Code, today: Date) -> Sup
   }
 }
 
-fn has_buyer(plan: Plan, wanted: Scheduled, part: Code, terms: Terms) -> Bool {
-  claim result == advice.has_buyer(plan, wanted, part, terms)
+fn has_buyer(plan: Plan, candidate: Scheduled, part: Code, terms: Terms) -> Bool {
+  claim result == advice.has_buyer(plan, candidate, part, terms)
 
-  (terms.cover_days is not none and wanted.added_by_begun.has(part))
+  (terms.cover_days is not none and candidate.added_by_begun.has(part))
     or plan.approved.any(other => buying.may_buy_as_new(other.changes, part, terms))
 }
 
 fn replaceable_of(plan: Plan, part: Code, levels: [Int], terms: Terms, today: Date) -> Replaceable {
-  spec wanted = advice.replaceable(plan, part, terms, today)
-  claim result.units == wanted.sum(delivery => Int(delivery.quantity))
-  claim result.levels == advice.without(wanted, levels, plan.batches)
+  spec listed = advice.replaceable(plan, part, terms, today)
+  claim result.units == listed.sum(delivery => Int(delivery.quantity))
+  claim result.levels == advice.without(listed, levels, plan.batches)
 
   orders = plan.deliveries_of(part).filter(delivery => delivery.is_replaceable(terms, today))
   Replaceable {
@@ -215,20 +216,20 @@ fn Supply.course(self, levels: [Int], start: Size) -> Course {
   Course { first_short, lowest, last: level }
 }
 
-proof fn Supply.has_levels(self, plan: Plan, wanted: Scheduled, start: Int, today: Date) {
-  require @is_for(plan, wanted, today)
-  claim @levels_from(@levels, start) == advice.levels(plan, wanted, start, @part)
+proof fn Supply.has_levels(self, plan: Plan, candidate: Scheduled, start: Int, today: Date) {
+  require @is_for(plan, candidate, today)
+  claim @levels_from(@levels, start) == advice.levels(plan, candidate, start, @part)
   claim @levels_from(@levels, start)[@levels.size - 1] + @after_last
-    == advice.left_over(plan, wanted, start, @part)
+    == advice.left_over(plan, candidate, start, @part)
 }
 
 pub fn Supply.outcome(self, plan: Plan, start: Size, today: Date) -> Outcome {
-  claim every wanted: Scheduled {
-    if succeeds and @is_for(plan, wanted, today) {
-      advice.is_right(result, plan, wanted, start, @part, today)
+  claim every candidate: Scheduled {
+    if succeeds and @is_for(plan, candidate, today) {
+      advice.is_right(result, plan, candidate, start, @part, today)
     }
   } by {
-    if @is_for(plan, wanted, today) { @has_levels(plan, wanted, start, today) }
+    if @is_for(plan, candidate, today) { @has_levels(plan, candidate, start, today) }
   }
 
   Course { first_short, lowest, last } = @course(@levels, start)
@@ -281,12 +282,12 @@ fn Supply.can_buy(
 // How many more would be on order once an approval had the part's new purchases worked out afresh.
 // Each is the fewest packs that will do, so together they're the fewest for the deepest shortage.
 fn Supply.change_in_orders(self, plan: Plan, start: Size, today: Date) -> Int {
-  claim every wanted: Scheduled {
-    if @is_for(plan, wanted, today) {
-      advice.orders_change_by(result, plan, wanted, start, @part, @terms, today)
+  claim every candidate: Scheduled {
+    if @is_for(plan, candidate, today) {
+      advice.orders_change_by(result, plan, candidate, start, @part, @terms, today)
     }
   } by {
-    if @is_for(plan, wanted, today) { @has_levels(plan, wanted, start, today) }
+    if @is_for(plan, candidate, today) { @has_levels(plan, candidate, start, today) }
   }
 
   Replaceable { units, levels } = @replaceable else return 0
@@ -298,12 +299,12 @@ fn Supply.change_in_orders(self, plan: Plan, start: Size, today: Date) -> Int {
 
 // Whether the part has late orders, and would be short without them and with nothing bought.
 pub fn Supply.needs_late_orders(self, start: Size) -> Bool {
-  claim every plan: Plan, wanted: Scheduled, today: Date {
-    if @is_for(plan, wanted, today) and @levels_without_late is not none {
-      result == advice.is_short_without_late(plan, wanted, start, @part, @terms, today)
+  claim every plan: Plan, candidate: Scheduled, today: Date {
+    if @is_for(plan, candidate, today) and @levels_without_late is not none {
+      result == advice.is_short_without_late(plan, candidate, start, @part, @terms, today)
     }
   } by {
-    if @is_for(plan, wanted, today) { @has_levels(plan, wanted, start, today) }
+    if @is_for(plan, candidate, today) { @has_levels(plan, candidate, start, today) }
   }
 
   @levels_without_late is some(levels) and @course(levels, start).first_short is not none
@@ -363,12 +364,12 @@ pub fn Supply.new_purchases(self, plan: Plan, start: Size, today: Date) -> List<
     every purchase in result { purchase.part == @part }
   }
 
-  claim every wanted: Scheduled {
-    if succeeds and @is_for(plan, wanted, today) and advice.are_by_date(plan.batches) {
-      advice.buys_new_part(result, false, plan, wanted, start, @part, today)
+  claim every candidate: Scheduled {
+    if succeeds and @is_for(plan, candidate, today) and advice.are_by_date(plan.batches) {
+      advice.buys_new_part(result, false, plan, candidate, start, @part, today)
     }
   } by {
-    if @is_for(plan, wanted, today) { @has_levels(plan, wanted, start, today) }
+    if @is_for(plan, candidate, today) { @has_levels(plan, candidate, start, today) }
   }
 
   if not @may_buy_as_new { return [] }

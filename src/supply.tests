@@ -48,34 +48,34 @@ test "a new part without days of cover is never bought for you" {
 }
 
 test "a part that's both removed and added is bought only if no planned batch takes more of it" {
-  var plan = small_plan(), wanted = scheduled("swap", 0)
-  wanted.changes.push(swap("PR", "CHIP", "OLD"))
-  expect Supply(plan, wanted, "OLD", day(0)).outcome(plan, 3, day(0)).purchase?.quantity == 80
+  var plan = small_plan(), candidate = scheduled("swap", 0)
+  candidate.changes.push(swap("PR", "CHIP", "OLD"))
+  expect Supply(plan, candidate, "OLD", day(0)).outcome(plan, 3, day(0)).purchase?.quantity == 80
   plan.batches.push(batch("P1", "PR", 60, 10, "CORE"))
-  expect Supply(plan, wanted, "OLD", day(0)).outcome(plan, 3, day(0))
+  expect Supply(plan, candidate, "OLD", day(0)).outcome(plan, 3, day(0))
     == Outcome { shortfall: Shortfall { part: "OLD", batch: "B3", units: 60 } }
 }
 
 test "a shortage that's too large for one order is bought if each purchase is small enough" {
-  var plan = small_plan(), wanted = scheduled("swap", 0)
-  wanted.changes[0].add = changeover.Fitting { part: "NEW", quantity: 100 }
+  var plan = small_plan(), candidate = scheduled("swap", 0)
+  candidate.changes[0].add = changeover.Fitting { part: "NEW", quantity: 100 }
   for edit planned in plan.batches { planned.batch.quantity = 10_000_000 }
   plan.parts["NEW"].terms.cover_days = 15
-  expect Supply(plan, wanted, "NEW", day(0)).outcome(plan, 2, day(0)) == Outcome {}
-  expect Supply(plan, wanted, "NEW", day(0)).new_purchases(plan, 2, day(0)).size == 2
+  expect Supply(plan, candidate, "NEW", day(0)).outcome(plan, 2, day(0)) == Outcome {}
+  expect Supply(plan, candidate, "NEW", day(0)).new_purchases(plan, 2, day(0)).size == 2
   plan.parts["NEW"].terms.cover_days = 16
-  expect Supply(plan, wanted, "NEW", day(0)).outcome(plan, 2, day(0)).shortfall?.units
+  expect Supply(plan, candidate, "NEW", day(0)).outcome(plan, 2, day(0)).shortfall?.units
     == 1_999_999_000
-  expect Comparison(plan, wanted, day(0)).start_at(2).choice.new_purchases.is_empty()
+  expect Comparison(plan, candidate, day(0)).start_at(2).choice.new_purchases.is_empty()
 }
 
 test "a part that's both removed and added is never bought as new" {
-  var plan = small_plan(), wanted = scheduled("swap", 0)
+  var plan = small_plan(), candidate = scheduled("swap", 0)
   plan.parts["OLD"].terms.cover_days = 30
   plan.batches.push(batch("P1", "PR", 60, 10, "CORE"))
-  wanted.changes.push(swap("PR", "CHIP", "OLD"))
-  expect Supply(plan, wanted, "OLD", day(0)).outcome(plan, 3, day(0)).shortfall?.units == 60
-  expect Supply(plan, wanted, "OLD", day(0)).new_purchases(plan, 3, day(0)) == []
+  candidate.changes.push(swap("PR", "CHIP", "OLD"))
+  expect Supply(plan, candidate, "OLD", day(0)).outcome(plan, 3, day(0)).shortfall?.units == 60
+  expect Supply(plan, candidate, "OLD", day(0)).new_purchases(plan, 3, day(0)) == []
 }
 
 test "what another planned module would use once more isn't scrap" {
@@ -98,10 +98,10 @@ test "a value that's too large to hold is refused" {
 }
 
 test "orders that would be redone count as fresh ones, unless one of those would be too large" {
-  var plan = small_plan(), wanted = scheduled("swap", 0)
-  wanted.added_by_begun = ["OLD"]
+  var plan = small_plan(), candidate = scheduled("swap", 0)
+  candidate.added_by_begun = ["OLD"]
   plan.modules["TH"] = examples.made_of([("OLD", 100)])
-  wanted.changes[0].remove = changeover.Fitting { part: "OLD", quantity: 100 }
+  candidate.changes[0].remove = changeover.Fitting { part: "OLD", quantity: 100 }
   for edit planned in plan.batches { planned.batch.quantity = 6_000_000 }
   plan.parts["OLD"].terms = Terms { unit_cost: 0, lead_days: 0, cover_days: 15 }
   order = Delivery {
@@ -111,7 +111,8 @@ test "orders that would be redone count as fresh ones, unless one of those would
   }
 
   plan.deliveries = [("D1", order), ("D2", order)]
-  expect Supply(plan, wanted, "OLD", day(0)).outcome(plan, 2, day(0)) == Outcome {}
+  expect Supply(plan, candidate, "OLD", day(0)).outcome(plan, 2, day(0)) == Outcome {}
   plan.parts["OLD"].terms.cover_days = 16
-  expect Supply(plan, wanted, "OLD", day(0)).outcome(plan, 2, day(0)).scrap?.quantity == 200_000_250
+  expect Supply(plan, candidate, "OLD", day(0)).outcome(plan, 2, day(0)).scrap?.quantity
+    == 200_000_250
 }
