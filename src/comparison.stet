@@ -4,7 +4,6 @@ import format { Flat }
 import json { Json }
 import time { Date }
 import ./advice
-import ./consent
 import ./factory { Code, Terms, Yuan }
 import ./plan { Plan, Scheduled }
 import ./supply { Outcome, Purchase, Scrap, Shortfall, Supply }
@@ -122,8 +121,7 @@ pub fn Comparison.new(plan: Plan, candidate: Scheduled, today: Date) -> Comparis
     for customer in planned.batch.customers {
       if plan.may_assign(planned.batch, customer, candidate) { continue }
       comparison.last_without_consent[customer] = at
-      if consent.answer_for(candidate.answers, customer, planned.batch.module) is some(answer)
-          and not answer.allows(planned.batch.date) {
+      if candidate.answers.get(customer) is some(answer) and answer.refuses(planned.batch) {
         comparison.last_refused[customer] = at
       }
     }

@@ -2,7 +2,7 @@
 import json { Json }
 import time { Date }
 import server/store
-import ./factory { Code, Requirement }
+import ./factory { Batch, Code, Requirement }
 
 // `samples` is the lot that they approved, and `from` is the date of the earliest batch in which
 // they'll take the change.
@@ -29,31 +29,31 @@ pub Lot is store.Row {
   fn upgrade(take old: Code) -> Lot { Lot { code: old, is_from_earlier_release: true } }
 }
 
-// What a customer has said about the change to one module. It's none if their answer doesn't cover
-// that module, just as if they hadn't answered.
-pub fn answer_for(answers: Map<Text, Answer>, customer: Str, module: Str) -> read Answer? {
-  answer = try answers.get(customer)
-  if answer.covers(module) { answer } else { none }
-}
-
+// For a module that it doesn't cover, the customer counts as having said nothing.
 pub fn Answer.covers(self, module: Str) -> Bool {
   @modules is some(shown) and shown.any(code => code == module)
 }
 
 // Whether they've said yes to a batch of this date.
-pub fn Answer.allows(self, date: Date) -> Bool { @agrees and (@from else date) <= date }
+fn Answer.allows(self, date: Date) -> Bool { @agrees and (@from else date) <= date }
+
+// Whether they've said no to the change in this batch, or not so soon.
+pub fn Answer.refuses(self, batch: Batch) -> Bool {
+  @covers(batch.module) and not @allows(batch.date)
+}
 
 fn Answer.approves(self, lot: Lot?) -> Bool {
   sent = lot else return false
   @samples is some(named) and (named == sent.code or sent.is_from_earlier_release)
 }
 
-// Whether a customer who was last sent `lot` may be assigned a changed module from a batch of this
-// date.
-pub fn is_given(requirement: Requirement, answer: Answer?, lot: Lot?, date: Date) -> Bool {
+// Whether a customer who was last sent `lot` may be assigned this batch, if it's changed.
+pub fn is_given(requirement: Requirement, answer: Answer?, lot: Lot?, batch: Batch) -> Bool {
   if requirement is :notice { return true }
   given = answer else return false
-  given.allows(date) and (requirement is :signature or given.approves(lot))
+  given.covers(batch.module)
+    and given.allows(batch.date)
+    and (requirement is :signature or given.approves(lot))
 }
 
 // Whether an edit fills in an old answer's modules, and leaves what the customer said as it was.

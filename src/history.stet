@@ -207,14 +207,9 @@ fn is_given(state: State, id: Str, customer: Str, requirement: Requirement?, bat
 
   // A long history makes this hot, so the lot is looked up only where it counts.
   lot = if required is :samples { state.samples.get((id, customer)) } else { none }
-  consent.is_given(required, answer_for(state, id, customer, batch.module), lot, batch.date)
+  consent.is_given(required, state.answers.get((id, customer)), lot, batch)
 }
 
 fn requirement_of(state: State, customer: Str, module: Str) -> Requirement? {
   (try state.contracts.get(customer)).modules.get(module)
-}
-
-fn answer_for(state: State, id: Str, customer: Str, module: Str) -> consent.Answer? {
-  answer = try state.answers.get((id, customer))
-  if answer.covers(module) { answer } else { none }
 }

@@ -56,8 +56,12 @@ pub fn Plan.may_assign(self, batch: Batch, customer: Str, scheduled: Scheduled) 
 
   contract = @contracts.get(customer) else return false
   requirement = contract.modules.get(batch.module) else return false
-  answer = consent.answer_for(scheduled.answers, customer, batch.module)
-  consent.is_given(requirement, answer, scheduled.lots.get(customer), batch.date)
+  consent.is_given(
+    requirement,
+    scheduled.answers.get(customer),
+    scheduled.lots.get(customer),
+    batch,
+  )
 }
 
 // From the batch at `start`, each `module` takes `extra` more of some part, or fewer if it's
