@@ -19,29 +19,8 @@ pub fn State.plan(self) -> Plan {
 pub fn State.planned_batches(self) -> List<Planned> {
   claim faithful.has_batches(result, self)
 
-  var batches = @batches.all().to_list().map(((code, batch)) => Planned { code, batch })
-  spec by_code = batches
-  prove every later in 0..by_code.size {
-    every earlier in 0..later { by_code[earlier].code < by_code[later].code }
-  }
-
-  batches.sort_by(planned => planned.batch.date)
-
-  // They're now by date.
-  prove every later in 0..batches.size {
-    every earlier in 0..later { batches[earlier].batch.date <= batches[later].batch.date }
-  }
-
-  // The sort is stable, so those of one day are still by code.
-  prove every later in 0..batches.size {
-    every earlier in 0..later {
-      if batches[earlier].batch.date == batches[later].batch.date {
-        batches[earlier].code < batches[later].code
-      }
-    }
-  }
-
-  batches
+  batches = @batches.all().to_list().map(((code, batch)) => Planned { code, batch })
+  sorting.by_date_then_code(batches, planned => planned.batch.date, planned => planned.code)
 }
 
 fn State.approved_among(self, batches: [Planned]) -> List<Scheduled> {

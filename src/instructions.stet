@@ -9,6 +9,7 @@ import ./changeover { Change, Changeover, Status }
 import ./factory { Delivery }
 import ./listing { Entry }
 import ./plan { Plan, Scheduled }
+import ./sorting
 import ./state { State }
 import ./supply { Purchase }
 
@@ -130,23 +131,8 @@ fn purchases_in(state: State) -> List<Entry<Delivery>> {
   claim are_final_purchases(result, state)
 
   rows = state.deliveries.all().to_list()
-  var entries = rows.map(((code, delivery)) => listing.entry(code, delivery))
-  spec by_code = entries
-  prove every later in 0..by_code.size {
-    every earlier in 0..later { by_code[earlier].code < by_code[later].code }
-  }
-
-  entries.sort_by(entry => entry.row.value.date)
-
-  // The sort is stable, so those of one day are still by code.
-  prove every later in 0..entries.size {
-    every earlier in 0..later {
-      if entries[earlier].row.value.date == entries[later].row.value.date {
-        entries[earlier].code < entries[later].code
-      }
-    }
-  }
-
+  by_code = rows.map(((code, delivery)) => listing.entry(code, delivery))
+  entries = sorting.by_date_then_code(by_code, entry => entry.row.value.date, entry => entry.code)
   prove lists(entries, state, _ => true)
   entries.filter(entry => entry.row.value.final_purchase_for is not none)
 }

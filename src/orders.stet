@@ -6,6 +6,7 @@ import server/http { Request, SignedIn }
 import server/verbs { Verbs }
 import ./access
 import ./factory { Delivery }
+import ./sorting
 import ./state { State }
 
 pub fn add_routes(edit router: http.Router<Text>) { router.read("GET /orders", list) }
@@ -41,25 +42,8 @@ fn orders_in(state: State, today: Date) -> List<Order> {
     }
   }
 
-  var orders = unplaced.map(((code, delivery)) => order_for(state, code, delivery, today))
-  spec by_code = orders
-
-  prove every later in 0..by_code.size {
-    every earlier in 0..later { by_code[earlier].code < by_code[later].code }
-  }
-
-  orders.sort_by(order => order.order_by)
-
-  // The sort is stable, so those of one day are still by code.
-  prove every later in 0..orders.size {
-    every earlier in 0..later {
-      if orders[earlier].order_by == orders[later].order_by {
-        orders[earlier].code < orders[later].code
-      }
-    }
-  }
-
-  orders
+  orders = unplaced.map(((code, delivery)) => order_for(state, code, delivery, today))
+  sorting.by_date_then_code(orders, order => order.order_by, order => order.code)
 }
 
 // Purchasing can move a delivery to any date, so the day to order it may be before the first Date.

@@ -19,6 +19,7 @@ import ./roles { Action, Role }
 import ./safety { Breach }
 import ./saved_promises
 import ./shortcut
+import ./sorting
 import ./tracing
 
 pub data BatchIndexes { production_order: store.Index<(Date, Text)> }
