@@ -2,14 +2,15 @@
 // mustn't call the code's helpers. `candidate` is a changeover that isn't in the plan yet, and
 // `start` is the position of the batch that it would start with.
 import time { Date }
+import ./changeover { Change }
 import ./comparison { Choice, Obstacles, Start }
 import ./factory { Delivery, Terms }
-import ./plan { Plan, Planned, Scheduled }
+import ./plan { Candidate, Plan, Planned, Scheduled }
 import ./promises
 import ./supply { Outcome, Purchase, Scrap, Shortfall }
 
 // How many more of a part the batch at position `at` uses, if it's changed.
-pub spec fn extra_use(plan: Plan, candidate: Scheduled, part: Str, at: Int) -> Int {
+pub spec fn extra_use(plan: Plan, candidate: Candidate, part: Str, at: Int) -> Int {
   planned = plan.batches.get(at) else return 0
   planned.batch.quantity
     * candidate.changes.sum(change => promises.effect(change, planned.batch.module, part))
@@ -18,7 +19,7 @@ pub spec fn extra_use(plan: Plan, candidate: Scheduled, part: Str, at: Int) -> I
 // The same for all of the changed batches before position `end`.
 pub spec fn extra_use_before(
   plan: Plan,
-  candidate: Scheduled,
+  candidate: Candidate,
   start: Int,
   part: Str,
   end: Int,
@@ -27,14 +28,14 @@ pub spec fn extra_use_before(
 }
 
 // The stock after each batch, with nothing bought.
-pub spec fn levels(plan: Plan, candidate: Scheduled, start: Int, part: Str) -> [Int] {
+pub spec fn levels(plan: Plan, candidate: Candidate, start: Int, part: Str) -> [Int] {
   range_list(0, plan.batches.size).map(at => {
     promises.stock_after(plan, part, at) - extra_use_before(plan, candidate, start, part, at + 1)
   })
 }
 
 // All that's in stock or on its way, less all that the planned batches use.
-pub spec fn left_over(plan: Plan, candidate: Scheduled, start: Int, part: Str) -> Int {
+pub spec fn left_over(plan: Plan, candidate: Candidate, start: Int, part: Str) -> Int {
   on_hand = if plan.parts.get(part) is some(known) { Int(known.stock) } else { 0 }
   on_hand
     + promises.deliveries_of(plan, part).sum(delivery => Int(delivery.quantity))
@@ -42,24 +43,26 @@ pub spec fn left_over(plan: Plan, candidate: Scheduled, start: Int, part: Str) -
     - extra_use_before(plan, candidate, start, part, plan.batches.size)
 }
 
-pub spec fn is_old(candidate: Scheduled, part: Str) -> Bool {
+pub spec fn is_old(candidate: Candidate, part: Str) -> Bool {
   any change in candidate.changes { change.remove is some(fitting) and fitting.part == part }
 }
 
 // Whether a planned batch would take more of the part if it were changed. Such a part gets no
 // final purchase, even if the changeover also removes it somewhere.
-pub spec fn is_new(plan: Plan, candidate: Scheduled, part: Str) -> Bool {
+pub spec fn is_new(plan: Plan, candidate: Candidate, part: Str) -> Bool {
   any at in 0..plan.batches.size { extra_use(plan, candidate, part, at) > 0 }
 }
 
-pub spec fn may_buy_as_new(candidate: Scheduled, part: Str, terms: Terms) -> Bool {
-  terms.cover_days is not none and is_changed(candidate, part) and not is_old(candidate, part)
+pub spec fn may_buy_as_new(changes: [Change], part: Str, terms: Terms) -> Bool {
+  terms.cover_days is not none
+    and (any change in changes { change.add is some(fitting) and fitting.part == part })
+    and not any change in changes { change.remove is some(fitting) and fitting.part == part }
 }
 
 pub spec fn is_right(
   outcome: Outcome,
   plan: Plan,
-  candidate: Scheduled,
+  candidate: Candidate,
   start: Int,
   part: Str,
   today: Date,
@@ -72,7 +75,7 @@ pub spec fn is_right(
     part,
     terms,
     is_old(candidate, part) and not is_new(plan, candidate, part),
-    may_buy_as_new(candidate, part, terms),
+    may_buy_as_new(candidate.changes, part, terms),
     today,
   ) and has_right_scrap(outcome, plan, candidate, start, part, terms, today)
 }
@@ -219,13 +222,13 @@ pub spec fn buys_new_part(
   purchases: [Purchase],
   is_reported: Bool,
   plan: Plan,
-  candidate: Scheduled,
+  candidate: Candidate,
   start: Int,
   part: Str,
   today: Date,
 ) -> Bool {
   if plan.parts.get(part)?.terms is some(terms)
-      and may_buy_as_new(candidate, part, terms)
+      and may_buy_as_new(candidate.changes, part, terms)
       and not is_reported {
     are_new_purchases(
       purchases,
@@ -246,7 +249,7 @@ pub proof fn same_new_purchases(
   other: [Purchase],
   is_reported: Bool,
   plan: Plan,
-  candidate: Scheduled,
+  candidate: Candidate,
   start: Int,
   part: Str,
   today: Date,
@@ -287,7 +290,7 @@ pub spec fn late_by(plan: Plan, part: Str, terms: Terms, at: Int, today: Date) -
 // Whether a batch would be short of a part without its late orders, and with nothing bought.
 pub spec fn is_short_without_late(
   plan: Plan,
-  candidate: Scheduled,
+  candidate: Candidate,
   start: Int,
   part: Str,
   terms: Terms,
@@ -300,7 +303,7 @@ pub spec fn is_short_without_late(
 pub spec fn is_needed_and_late(
   delivery: Delivery,
   plan: Plan,
-  candidate: Scheduled,
+  candidate: Candidate,
   start: Int,
   today: Date,
 ) -> Bool {
@@ -314,7 +317,7 @@ pub spec fn is_needed_and_late(
 pub spec fn are_late_orders(
   codes: [Text],
   plan: Plan,
-  candidate: Scheduled,
+  candidate: Candidate,
   start: Int,
   today: Date,
 ) -> Bool {
@@ -329,7 +332,7 @@ pub spec fn are_late_orders(
 
 // How many of a part the planned batches would use if all were built once more, with every
 // changeover made. A module that's left with less than none, in a start that misfits, uses none.
-pub spec fn used_again(plan: Plan, candidate: Scheduled, part: Str) -> Int {
+pub spec fn used_again(plan: Plan, candidate: Candidate, part: Str) -> Int {
   plan.batches.sum(planned => {
     module = planned.batch.module
     count = promises.per_module(plan, module, part, plan.batches.size)
@@ -339,9 +342,9 @@ pub spec fn used_again(plan: Plan, candidate: Scheduled, part: Str) -> Int {
 }
 
 // Whether an approved or begun changeover may buy as new a part that `candidate` removes.
-pub spec fn has_buyer(plan: Plan, candidate: Scheduled, part: Str, terms: Terms) -> Bool {
+pub spec fn has_buyer(plan: Plan, candidate: Candidate, part: Str, terms: Terms) -> Bool {
   (terms.cover_days is not none and any added in candidate.added_by_begun { added == part })
-    or any other in plan.approved { may_buy_as_new(other, part, terms) }
+    or any other in plan.approved { may_buy_as_new(other.changes, part, terms) }
 }
 
 pub spec fn is_replaceable(delivery: Delivery, terms: Terms, today: Date) -> Bool {
@@ -384,7 +387,7 @@ pub spec fn is_redone_by(
 pub spec fn orders_change_by(
   more: Int,
   plan: Plan,
-  candidate: Scheduled,
+  candidate: Candidate,
   start: Int,
   part: Str,
   terms: Terms,
@@ -408,7 +411,7 @@ pub spec fn orders_change_by(
 pub spec fn has_right_scrap(
   outcome: Outcome,
   plan: Plan,
-  candidate: Scheduled,
+  candidate: Candidate,
   start: Int,
   part: Str,
   terms: Terms,
@@ -436,7 +439,7 @@ pub spec fn is_scrap(scrap: Scrap?, part: Str, terms: Terms, unwanted: Int) -> B
 
 // ## A whole start
 
-pub spec fn is_changed(candidate: Scheduled, part: Str) -> Bool {
+pub spec fn is_changed(candidate: Candidate, part: Str) -> Bool {
   is_old(candidate, part)
     or any change in candidate.changes { change.add is some(fitting) and fitting.part == part }
 }
@@ -476,7 +479,7 @@ pub spec fn adds_up(choice: Choice) -> Bool {
 pub spec fn has_right_figures(
   found: Start,
   plan: Plan,
-  candidate: Scheduled,
+  candidate: Candidate,
   start: Int,
   today: Date,
 ) -> Bool {
@@ -499,7 +502,7 @@ pub spec fn has_right_new_purchases(
   purchases: [Purchase],
   shortages: [Shortfall],
   plan: Plan,
-  candidate: Scheduled,
+  candidate: Candidate,
   start: Int,
   today: Date,
 ) -> Bool {
@@ -517,7 +520,7 @@ pub spec fn has_right_new_purchases(
 
 // ## The ranking
 
-pub spec fn can_start_at(plan: Plan, candidate: Scheduled, at: Int) -> Bool {
+pub spec fn can_start_at(plan: Plan, candidate: Candidate, at: Int) -> Bool {
   plan.batches.get(at) is some(planned)
     and any change in candidate.changes { change.module == planned.batch.module }
 }
@@ -547,11 +550,11 @@ pub spec fn is_better(start: Start, at: Int, other: Start, other_at: Int) -> Boo
 
 // ## The harm that a wrong purchase would do
 
-// Whether `approved` is the plan once `candidate` is in it, as far as one part's stock goes.
+// Whether `approved` is the plan once `scheduled` is in it, as far as one part's stock goes.
 pub spec fn is_approval_of(
   approved: Plan,
   plan: Plan,
-  candidate: Scheduled,
+  scheduled: Scheduled,
   part: Str,
   purchase: Purchase?,
   new_purchases: [Purchase],
@@ -559,7 +562,7 @@ pub spec fn is_approval_of(
   identical(approved.parts, plan.parts)
     and identical(approved.modules, plan.modules)
     and identical(approved.batches, plan.batches)
-    and identical(approved.approved, plan.approved + [candidate])
+    and identical(approved.approved, plan.approved + [scheduled])
     and every date: Date {
       arrived_by(approved, part, date)
         == arrived_by(plan, part, date)
@@ -579,27 +582,30 @@ pub spec fn arrived_by(plan: Plan, part: Str, date: Date) -> Int {
 }
 
 // With its purchases delivered on their days, a start that reports no shortage has none, by the
-// measure of the third promise. One that reports a shortage does have one.
+// measure of the third promise. One that reports a shortage does have one. `scheduled` is the
+// candidate with that start.
 pub proof fn no_batch_goes_short(
   outcome: Outcome,
   new_purchases: [Purchase],
   plan: Plan,
-  candidate: Scheduled,
+  candidate: Candidate,
+  scheduled: Scheduled,
   part: Str,
   today: Date,
   approved: Plan,
 ) {
-  require is_right(outcome, plan, candidate, candidate.start, part, today)
+  require identical(scheduled.changes, candidate.changes)
+  require is_right(outcome, plan, candidate, scheduled.start, part, today)
   require buys_new_part(
     new_purchases,
     outcome.shortfall is not none,
     plan,
     candidate,
-    candidate.start,
+    scheduled.start,
     part,
     today,
   )
-  require is_approval_of(approved, plan, candidate, part, outcome.purchase, new_purchases)
+  require is_approval_of(approved, plan, scheduled, part, outcome.purchase, new_purchases)
   require every later in 0..plan.batches.size {
     every earlier in 0..later {
       plan.batches[earlier].batch.date <= plan.batches[later].batch.date
@@ -608,7 +614,7 @@ pub proof fn no_batch_goes_short(
 
   claim promises.never_runs_out(approved, part) == (outcome.shortfall is none)
 
-  stock = levels(plan, candidate, candidate.start, part)
+  stock = levels(plan, candidate, scheduled.start, part)
   prove every at in 0..plan.batches.size {
     promises.stock_after(approved, part, at)
       == stock[at]
@@ -619,7 +625,7 @@ pub proof fn no_batch_goes_short(
           0
         }
   } by {
-    adds_use(approved, plan, candidate, part, at + 1)
+    adds_use(approved, plan, candidate, scheduled, part, at + 1)
   }
 
   // Nothing is bought of a part whose shortage is reported, so its first short batch stays short.
@@ -631,16 +637,24 @@ pub proof fn no_batch_goes_short(
   }
 }
 
-proof fn adds_use(approved: Plan, plan: Plan, candidate: Scheduled, part: Str, end: Int) {
+proof fn adds_use(
+  approved: Plan,
+  plan: Plan,
+  candidate: Candidate,
+  scheduled: Scheduled,
+  part: Str,
+  end: Int,
+) {
+  require identical(scheduled.changes, candidate.changes)
   require identical(approved.modules, plan.modules), identical(approved.batches, plan.batches)
-  require identical(approved.approved, plan.approved + [candidate])
+  require identical(approved.approved, plan.approved + [scheduled])
   claim range_list(0, end).sum(at => promises.used_by(approved, part, at))
     == range_list(0, end).sum(at => promises.used_by(plan, part, at))
-      + extra_use_before(plan, candidate, candidate.start, part, end)
+      + extra_use_before(plan, candidate, scheduled.start, part, end)
 
   prove every at in 0..end {
     promises.used_by(approved, part, at)
       == promises.used_by(plan, part, at)
-        + if candidate.start <= at { extra_use(plan, candidate, part, at) } else { 0 }
+        + if scheduled.start <= at { extra_use(plan, candidate, part, at) } else { 0 }
   }
 }

@@ -3,7 +3,7 @@ import error
 import time { Date }
 import server/saved_state { Tx }
 import ./buying { Need }
-import ./changeover { Changeover, Proposal, Signature }
+import ./changeover { Changeover, Proposal, Signature, alters }
 import ./comparison { Choice, Comparison, Start }
 import ./factory { Code, Delivery }
 import ./replanning
@@ -13,16 +13,16 @@ import ./state { State }
 // What it would mean to start with this batch today. It's none unless that's a planned batch of a
 // changed module.
 pub fn assess(state: State, id: Str, row: Changeover, batch: Str, today: Date) -> Start? {
-  (plan, candidate) = (state.plan(), state.scheduled(id, row, 0))
+  (plan, candidate) = (state.plan(), state.candidate(id, row))
   at = try plan.batches.find_where(
-    planned => planned.code == batch and candidate.alters(planned.batch.module)
+    planned => planned.code == batch and alters(candidate.changes, planned.batch.module)
   )
   Comparison(plan, candidate, today).start_at(at)
 }
 
 // Returns the batch of the best start, if any is possible.
 pub fn best_batch(state: State, id: Str, row: Changeover, today: Date) -> Text? {
-  (plan, candidate) = (state.plan(), state.scheduled(id, row, 0))
+  (plan, candidate) = (state.plan(), state.candidate(id, row))
   plan.batches[try Comparison(plan, candidate, today).best()].code
 }
 
@@ -106,8 +106,7 @@ fn has_room_to_approve(state: State, id: Str, choice: Choice, today: Date) -> Bo
 
 // The parts that it removes and makes no final purchase of. Another may have been buying them.
 fn parts_to_redo(row: Changeover, choice: Choice) -> List<Code> {
-  old_parts = row.changes.filter_map(change => change.remove?.part)
-  old_parts.filter(part => not choice.final_purchases.any(purchase => purchase.part == part))
+  row.old_parts().filter(part => not choice.final_purchases.any(purchase => purchase.part == part))
 }
 
 // What was proposed, if it has every signature and consent that it needs and hasn't gone stale.

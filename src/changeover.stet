@@ -67,6 +67,21 @@ pub fn Change.parts(self) -> List<Code> {
   parts
 }
 
+pub fn Changeover.old_parts(self) -> List<Code> {
+  @changes.filter_map(change => change.remove?.part)
+}
+
+pub fn alters(changes: [Change], module: Str) -> Bool {
+  changes.any(change => change.module == module)
+}
+
+// How many more of a part go into each of a module.
+pub fn extra_per_module(changes: [Change], module: Str, part: Str) -> Int {
+  claim result == changes.sum(change => promises.effect(change, module, part))
+
+  changes.sum(change => if change.module == module { change.extra(part) } else { 0 })
+}
+
 // Returns a module with those of `changes` that are for it. They have to fit.
 pub fn redesign(module: Str, design: Module, changes: [Change]) -> Module {
   claim every part: Code {

@@ -4,8 +4,9 @@ import format { Flat }
 import json { Json }
 import time { Date }
 import ./advice
+import ./changeover { alters, extra_per_module }
 import ./factory { Code, Terms, Yuan }
-import ./plan { Plan, Scheduled }
+import ./plan { Candidate, Plan }
 import ./supply { Outcome, Purchase, Scrap, Shortfall, Supply }
 
 // What purchasing and quality sign for, and the planner is given. `new_purchases` can be long, and
@@ -49,7 +50,7 @@ pub fn Start.is_possible(self) -> Bool {
 // has that trouble, since a start at or before it has it too.
 pub type Comparison {
   pub readonly plan: read Plan,
-  pub readonly candidate: read Scheduled,
+  pub readonly candidate: read Candidate,
   pub readonly today: Date,
   supplies: List<Supply> = [],
   last_refused: Map<Text, Int> = Map(),
@@ -62,7 +63,7 @@ pub type Comparison {
 spec fn are_supplies_for(
   supplies: [Supply],
   plan: Plan,
-  candidate: Scheduled,
+  candidate: Candidate,
   today: Date,
 ) -> Bool {
   (every stock in supplies { stock.is_for(plan, candidate, today) })
@@ -72,14 +73,14 @@ spec fn are_supplies_for(
     }
 }
 
-fn supplies_for(plan: Plan, candidate: Scheduled, today: Date) -> List<Supply> {
+fn supplies_for(plan: Plan, candidate: Candidate, today: Date) -> List<Supply> {
   claim are_supplies_for(result, plan, candidate, today)
 
   parts = changed_parts(candidate)
   parts.map(part => Supply(plan, candidate, part, today))
 }
 
-fn changed_parts(candidate: Scheduled) -> List<Code> {
+fn changed_parts(candidate: Candidate) -> List<Code> {
   claim result.all_distinct(part => part)
   claim every part: Text {
     advice.is_changed(candidate, part) == any found in result { found == part }
@@ -94,8 +95,7 @@ fn changed_parts(candidate: Scheduled) -> List<Code> {
   parts
 }
 
-// `candidate` is a changeover that isn't in the plan. Its `start` is ignored.
-pub fn Comparison.new(plan: Plan, candidate: Scheduled, today: Date) -> Comparison {
+pub fn Comparison.new(plan: Plan, candidate: Candidate, today: Date) -> Comparison {
   claim identical(result.plan, plan)
     and identical(result.candidate, candidate)
     and result.today == today
@@ -117,9 +117,9 @@ pub fn Comparison.new(plan: Plan, candidate: Scheduled, today: Date) -> Comparis
   }
 
   for at, planned in plan.batches {
-    if not candidate.alters(planned.batch.module) { continue }
+    if not alters(candidate.changes, planned.batch.module) { continue }
     for customer in planned.batch.customers {
-      if plan.may_assign(planned.batch, customer, candidate) { continue }
+      if plan.may_assign(planned.batch, customer, candidate.answers, candidate.lots) { continue }
       comparison.last_without_consent[customer] = at
       if candidate.answers.get(customer) is some(answer) and answer.refuses(planned.batch) {
         comparison.last_refused[customer] = at
@@ -132,9 +132,10 @@ pub fn Comparison.new(plan: Plan, candidate: Scheduled, today: Date) -> Comparis
 
 // A module's parts stay the same between the starts of its changeovers, so it's enough to look just
 // before each of those, and at the end.
-fn last_misfit(plan: Plan, candidate: Scheduled, place: Place) -> Int? {
-  extra = candidate.extra(place.module, place.part)
-  others = plan.approved.filter(other => other.extra(place.module, place.part) != 0)
+fn last_misfit(plan: Plan, candidate: Candidate, place: Place) -> Int? {
+  extra = extra_per_module(candidate.changes, place.module, place.part)
+  others =
+    plan.approved.filter(other => extra_per_module(other.changes, place.module, place.part) != 0)
   ends = others.map(other => other.start - 1) + [plan.batches.size - 1]
   ends
     .filter(at => {
@@ -389,7 +390,7 @@ pub fn Comparison.ranking(self) -> List<Size> {
       if @start_at(rank.4) returns start { is_rank_of(rank, start, rank.4) }
     }
 
-    if @candidate.alters(planned.batch.module) { ranks.push(@outline_at(at).rank(at)) }
+    if alters(@candidate.changes, planned.batch.module) { ranks.push(@outline_at(at).rank(at)) }
   }
 
   ranks.sort()

@@ -6,7 +6,7 @@ import ./factory {
   Batch, BatchSize, Code, Contract, Delivery, Module, Part, PerModule, Requirement, Stock, Terms,
   Units,
 }
-import ./plan { Plan, Planned, Scheduled }
+import ./plan { Candidate, Plan, Planned, Scheduled }
 
 // Day 0 is 2027-03-01.
 pub fn day(number: Int) -> Date {
@@ -51,6 +51,10 @@ pub fn swap(module: Code, old_part: Code, new_part: Code) -> Change {
 
 pub fn scheduled(id: Str, start: Size, change: Change = swap("TH", "OLD", "NEW")) -> Scheduled {
   Scheduled { id, start, changes: [change], after: [], answers: Map(), lots: Map() }
+}
+
+pub fn candidate_for(change: Change = swap("TH", "OLD", "NEW")) -> Candidate {
+  Candidate { changes: [change], after: [], answers: Map(), lots: Map() }
 }
 
 pub fn signed() -> Answer {

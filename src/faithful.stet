@@ -1,7 +1,7 @@
 // What it means for a Plan to say just what the saved tables do. None of this runs.
 import ./changeover { Changeover }
 import ./consent { Answer, Lot }
-import ./plan { Plan, Planned, Scheduled }
+import ./plan { Candidate, Plan, Planned, Scheduled }
 import ./state { State }
 
 pub spec fn is_plan_of(plan: Plan, state: State) -> Bool {
@@ -53,11 +53,22 @@ pub spec fn describes(scheduled: Scheduled, state: State, id: Str, row: Changeov
     and identical(scheduled.changes, row.changes)
     and are_answers_to(scheduled.answers, state, id)
     and are_lots_for(scheduled.lots, state, id)
-    and every earlier: Text {
-      scheduled.after.has(earlier)
-        == ((any named in row.after { named == earlier })
-          and state.changeovers.row(earlier)?.status != :begun)
-    }
+    and are_still_to_follow(scheduled.after, state, row)
+}
+
+pub spec fn is_candidate(candidate: Candidate, state: State, id: Str, row: Changeover) -> Bool {
+  identical(candidate.changes, row.changes)
+    and are_answers_to(candidate.answers, state, id)
+    and are_lots_for(candidate.lots, state, id)
+    and are_still_to_follow(candidate.after, state, row)
+}
+
+pub spec fn are_still_to_follow(ids: [Text], state: State, row: Changeover) -> Bool {
+  every earlier: Text {
+    ids.has(earlier)
+      == ((any named in row.after { named == earlier })
+        and state.changeovers.row(earlier)?.status != :begun)
+  }
 }
 
 // A changeover whose batch is gone starts past the end.

@@ -36,24 +36,39 @@ fn start_of(row: Changeover, batches: [Planned]) -> Size {
   batches.find_where(planned => row.proposal?.choice.batch == planned.code) else batches.size
 }
 
-// A changeover as it would be in the plan, if it started with the batch at position `start`.
-pub fn State.scheduled(self, id: Str, row: Changeover, start: Size) -> Scheduled {
+fn State.scheduled(self, id: Str, row: Changeover, start: Size) -> Scheduled {
   claim faithful.describes(result, self, id, row) and result.start == start
 
-  after = row.after.filter_map(earlier => {
-    if @changeovers.get(earlier)?.status == :begun { none } else { "{earlier}" }
-  })
-
-  old_parts = row.changes.filter_map(change => change.remove?.part)
   Scheduled {
     id,
     start,
     changes: row.changes,
-    after,
+    after: @still_to_follow(row),
     answers: @answers_to(id),
     lots: @lots_for(id),
-    added_by_begun: old_parts.filter(part => @first_begun_adding(part) is not none),
   }
+}
+
+// What the comparison of a changeover's starts has to know of it.
+pub fn State.candidate(self, id: Str, row: Changeover) -> Candidate {
+  claim faithful.is_candidate(result, self, id, row)
+
+  Candidate {
+    changes: row.changes,
+    after: @still_to_follow(row),
+    answers: @answers_to(id),
+    lots: @lots_for(id),
+    added_by_begun: row.old_parts().filter(part => @first_begun_adding(part) is not none),
+  }
+}
+
+// The changeovers that one depends on, and that haven't begun.
+fn State.still_to_follow(self, row: Changeover) -> List<Text> {
+  claim faithful.are_still_to_follow(result, self, row)
+
+  row.after.filter_map(earlier => {
+    if @changeovers.get(earlier)?.status == :begun { none } else { "{earlier}" }
+  })
 }
 
 // Each customer's answer to a changeover.

@@ -5,7 +5,7 @@ import server/http { Request, SignedIn }
 import server/verbs { Verbs }
 import ./access
 import ./agreement
-import ./changeover { Change, Changeover, Status }
+import ./changeover { Change, Changeover, Status, alters }
 import ./factory { Delivery }
 import ./listing { Entry }
 import ./plan { Plan, Scheduled }
@@ -152,7 +152,7 @@ fn first_batches_of(plan: Plan, scheduled: Scheduled) -> Map<Text, Text> {
   var first_batches = Map<Text, Text>()
   for planned in plan.batches[scheduled.start..] {
     module = planned.batch.module
-    if scheduled.alters(module) and not first_batches.has(module) {
+    if alters(scheduled.changes, module) and not first_batches.has(module) {
       first_batches[module] = planned.code
     }
   }
@@ -191,7 +191,7 @@ fn instruction_for(
 }
 
 fn awaited_by(id: Str, row: Changeover, purchases: [Entry<Delivery>]) -> List<Entry<Delivery>> {
-  old_parts = Set.of(row.changes.filter_map(change => change.remove?.part))
+  old_parts = Set.of(row.old_parts())
   purchases.filter(
     entry => entry.row.value.final_purchase_for == id or old_parts.has(entry.row.value.part)
   )

@@ -8,7 +8,7 @@ import ./consent { Answer, Lot }
 import ./examples { batch, day, delivery, signed }
 import ./factory { Code, Contract, CoverDays, Delivery, Module, Part, Requirement, Terms, Yuan }
 import ./forecast { Forecast }
-import ./plan { Plan, Scheduled }
+import ./plan { Candidate, Plan, Scheduled }
 import ./safety
 import ./supply { Purchase }
 
@@ -81,8 +81,8 @@ fn draw_plan(edit rng: random.Rng) -> Plan {
   plan
 }
 
-fn draw_changeover(edit rng: random.Rng, id: Str, earlier: [Text]) -> Scheduled {
-  var candidate = Scheduled { id, start: 0, changes: [], after: [], answers: Map(), lots: Map() }
+fn draw_changeover(edit rng: random.Rng, earlier: [Text]) -> Candidate {
+  var candidate = Candidate { changes: [], after: [], answers: Map(), lots: Map() }
   for _ in 0..=rng.below(2) {
     old_part = pick(edit rng, parts + ["A"])
     new_part = pick(edit rng, parts.filter(part => part != old_part))
@@ -150,8 +150,12 @@ fn live_through(plan: Plan, part: Code) -> Lived {
   lived
 }
 
-fn with_start(plan: Plan, candidate: Scheduled, at: Size) -> Plan {
-  Plan { ..plan, approved: plan.approved + [Scheduled { ..candidate, start: at }] }
+fn with_start(plan: Plan, candidate: Candidate, start: Size, id: Str = "tried") -> Plan {
+  Candidate { changes, after, answers, lots, .. } = candidate
+  Plan {
+    ..plan,
+    approved: plan.approved + [Scheduled { id, start, changes, after, answers, lots }],
+  }
 }
 
 fn add_order(edit plan: Plan, purchase: Purchase, new_purchase_for: Text?) {
@@ -173,7 +177,7 @@ fn with_purchases(take plan: Plan, start: Start) -> Plan {
 
 // Whether any one of the batches, built alone, leaves less of a part with the changeover than
 // without.
-fn takes_more(plan: Plan, candidate: Scheduled, part: Code) -> Bool {
+fn takes_more(plan: Plan, candidate: Candidate, part: Code) -> Bool {
   plan.batches.any(planned => {
     alone = Plan { ..plan, batches: [planned], approved: [] }
     live_through(with_start(alone, candidate, 0), part).left < live_through(alone, part).left
@@ -192,18 +196,18 @@ fn will_come(plan: Plan, arrival: Delivery) -> Bool {
   arrival.is_placed or last_day_to_order(plan.parts[arrival.part].terms, arrival.date) is not none
 }
 
-fn changes_part(candidate: Scheduled, part: Code) -> Bool {
-  candidate.changes.any(change => change.remove?.part == part or change.add?.part == part)
+fn changes_part(changes: [Change], part: Code) -> Bool {
+  changes.any(change => change.remove?.part == part or change.add?.part == part)
 }
 
 // Whether a batch would lack one of a changeover's parts, with just the deliveries that will come.
-fn really_runs_out(plan: Plan, candidate: Scheduled, part: Code) -> Bool {
+fn really_runs_out(plan: Plan, candidate: Candidate, part: Code) -> Bool {
   coming = plan.deliveries.filter(((_, arrival)) => will_come(plan, arrival))
-  changes_part(candidate, part)
+  changes_part(candidate.changes, part)
     and live_through(Plan { ..plan, deliveries: coming }, part).lowest < 0
 }
 
-fn late_orders_of(plan: Plan, candidate: Scheduled, at: Size) -> List<Text> {
+fn late_orders_of(plan: Plan, candidate: Candidate, at: Size) -> List<Text> {
   changed = with_start(plan, candidate, at)
   late = plan.deliveries.filter(((_, arrival)) => {
     not will_come(plan, arrival) and really_runs_out(changed, candidate, arrival.part)
@@ -238,9 +242,9 @@ fn new_purchases_of(take plan: Plan, part: Code) -> List<Purchase> {
 }
 
 // The plan once a part's new purchases have been worked out afresh. It's none if they stay.
-fn afresh(plan: Plan, candidate: Scheduled, part: Code) -> Plan? {
+fn afresh(plan: Plan, candidate: Candidate, part: Code) -> Plan? {
   has_buyer = candidate.added_by_begun.has(part) or plan.approved.any(other => {
-    changes_part(other, part) and other.changes.all(change => change.remove?.part != part)
+    changes_part(other.changes, part) and other.changes.all(change => change.remove?.part != part)
   })
 
   if not has_buyer or plan.parts[part].terms.cover_days is none { return none }
@@ -257,7 +261,7 @@ fn afresh(plan: Plan, candidate: Scheduled, part: Code) -> Plan? {
 }
 
 // Returns how many parts would be left with more or fewer, once their orders were redone.
-fn check_stock(plan: Plan, candidate: Scheduled, at: Size, start: Start) -> Int {
+fn check_stock(plan: Plan, candidate: Candidate, at: Size, start: Start) -> Int {
   changed = with_start(plan, candidate, at)
   var scrap_value = 0, redone = 0, new_purchases = List<Purchase>()
   for part in parts {
@@ -306,7 +310,7 @@ test "every start agrees with the model, and is offered exactly when it's safe" 
   for _ in 0..4_000 {
     var plan = draw_plan(edit rng), earlier = List<Text>()
     for id in ["first", "second", "third", "fourth"] {
-      candidate = draw_changeover(edit rng, id, earlier)
+      candidate = draw_changeover(edit rng, earlier)
       earlier.push(id)
       for part in parts {
         expect Forecast(plan, parts).project(part) == plan.project(part)
@@ -317,7 +321,7 @@ test "every start agrees with the model, and is offered exactly when it's safe" 
       for at in comparison.ranking() {
         start = comparison.start_at(at)
         if start.obstacles.misfits.is_empty() { redone += check_stock(plan, candidate, at, start) }
-        approved = with_purchases(with_start(plan, candidate, at), start)
+        approved = with_purchases(with_start(plan, candidate, at, id), start)
         if start.is_possible() {
           expect parts.all(part => not really_runs_out(approved, candidate, part))
         }

@@ -9,7 +9,6 @@ pub data Planned { code: Text, batch: Batch }
 
 // A changeover that applies to the batch at position `start`, and to every later one. `after`
 // has those that it depends on and that haven't begun, and `answers` and `lots` are by customer.
-// `added_by_begun` has those of its old parts that a begun changeover added and didn't remove.
 pub data Scheduled {
   id: Text,
   start: Size,
@@ -17,18 +16,16 @@ pub data Scheduled {
   after: List<Text>,
   answers: Map<Text, Answer>,
   lots: Map<Text, Lot>,
+}
+
+// A changeover whose starts are being compared, and so isn't in the plan. `added_by_begun` has
+// those of its old parts that a begun changeover added and didn't remove.
+pub data Candidate {
+  changes: List<Change>,
+  after: List<Text>,
+  answers: Map<Text, Answer>,
+  lots: Map<Text, Lot>,
   added_by_begun: List<Code> = [],
-}
-
-pub fn Scheduled.alters(self, module: Str) -> Bool {
-  @changes.any(change => change.module == module)
-}
-
-// How many more of a part go into each of a module.
-pub fn Scheduled.extra(self, module: Str, part: Str) -> Int {
-  claim result == @changes.sum(change => promises.effect(change, module, part))
-
-  @changes.sum(change => if change.module == module { change.extra(part) } else { 0 })
 }
 
 // `batches` are in the order that they'll be built, and `deliveries` in that of their codes.
@@ -50,18 +47,24 @@ pub fn Plan.has_started(self, id: Str, at: Int) -> Bool {
   @approved.any(scheduled => scheduled.id == id and scheduled.start <= at)
 }
 
-// Whether a customer may have this batch, if it includes this changeover.
-pub fn Plan.may_assign(self, batch: Batch, customer: Str, scheduled: Scheduled) -> Bool {
-  claim result == promises.consents(self, batch, customer, scheduled)
+// Whether a customer may have this batch, if it includes a changeover with these answers and lots.
+pub fn Plan.may_assign(
+  self,
+  batch: Batch,
+  customer: Str,
+  answers: Map<Text, Answer>,
+  lots: Map<Text, Lot>,
+) -> Bool {
+  claim result == promises.is_enough(
+    answers.get(customer),
+    lots.get(customer),
+    @contracts.get(customer),
+    batch,
+  )
 
   contract = @contracts.get(customer) else return false
   requirement = contract.modules.get(batch.module) else return false
-  consent.is_given(
-    requirement,
-    scheduled.answers.get(customer),
-    scheduled.lots.get(customer),
-    batch,
-  )
+  consent.is_given(requirement, answers.get(customer), lots.get(customer), batch)
 }
 
 // From the batch at `start`, each `module` takes `extra` more of some part, or fewer if it's
@@ -80,31 +83,32 @@ fn Plan.steps_for(self, part: Str) -> List<Step> {
   }
 
   var steps = List<Step>()
-  for scheduled in @approved { steps.append(scheduled.steps_for(part)) }
+  for scheduled in @approved {
+    steps.append(steps_of(scheduled.changes, scheduled.start, part))
+  }
 
   steps
 }
 
-fn Scheduled.steps_for(self, part: Str) -> List<Step> {
+fn steps_of(changes: [Change], start: Size, part: Str) -> List<Step> {
   claim every module: Text, at: Int {
-    result.sum(step => step.extra_at(module, at)) == promises.effect_at(self, module, part, at)
+    result.sum(step => step.extra_at(module, at))
+      == if start <= at { changes.sum(change => promises.effect(change, module, part)) } else { 0 }
   }
 
   var steps = List<Step>()
-  for done, change in @changes {
+  for done, change in changes {
     invariant every module: Text, at: Int {
       steps.sum(step => step.extra_at(module, at))
-        == if @start <= at {
-          @changes[..done].sum(earlier => promises.effect(earlier, module, part))
+        == if start <= at {
+          changes[..done].sum(earlier => promises.effect(earlier, module, part))
         } else {
           0
         }
     }
 
     extra = change.extra(part)
-    if extra != 0 {
-      steps.push(Step { start: @start, module: change.module, extra })
-    }
+    if extra != 0 { steps.push(Step { start, module: change.module, extra }) }
   }
 
   steps
@@ -125,15 +129,16 @@ pub fn Plan.per_module(self, module: Str, part: Str, at: Int) -> Int {
 
 // How many of a part the batches would use if all were built once more, after all of the approved
 // changeovers had begun, and `candidate` too.
-pub fn Plan.used_again(self, part: Str, candidate: Scheduled) -> Int {
+pub fn Plan.used_again(self, part: Str, candidate: Candidate) -> Int {
   claim result == advice.used_again(self, candidate, part)
 
-  (steps, own_steps) = (@steps_for(part), candidate.steps_for(part))
+  end = @batches.size
+  (steps, own_steps) = (@steps_for(part), steps_of(candidate.changes, end, part))
   @batches.sum(planned => {
     module = planned.batch.module
     count = @fitted(module, part)
-      + steps.sum(step => step.extra_at(module, @batches.size))
-      + own_steps.sum(step => step.extra_at(module, candidate.start))
+      + steps.sum(step => step.extra_at(module, end))
+      + own_steps.sum(step => step.extra_at(module, end))
     planned.batch.quantity * max(count, 0)
   })
 }

@@ -1,7 +1,7 @@
 // Finds where a plan breaks a promise. Each search is proved to find something exactly when
 // promises.stet says that there is something.
 import json { Json }
-import ./changeover { Change }
+import ./changeover { Change, alters }
 import ./factory
 import ./plan { Plan, Planned, Scheduled }
 import ./promises
@@ -46,7 +46,7 @@ fn check_start(plan: Plan, scheduled: Scheduled) -> Breach? {
 
   changeover = scheduled.id
   if not (plan.batches.get(scheduled.start) is some(first)
-      and scheduled.alters(first.batch.module)) {
+      and alters(scheduled.changes, first.batch.module)) {
     return :no_start(NoStart { changeover })
   }
 
@@ -94,7 +94,7 @@ fn check_batch(plan: Plan, at: Size) -> Breach? {
 
   planned = plan.batches[at]
   for scheduled in plan.approved {
-    if scheduled.start > at or not scheduled.alters(planned.batch.module) { continue }
+    if scheduled.start > at or not alters(scheduled.changes, planned.batch.module) { continue }
     if check_customers(plan, planned, scheduled) is some(breach) { return breach }
   }
 
@@ -105,7 +105,7 @@ fn check_customers(plan: Plan, planned: Planned, scheduled: Scheduled) -> Breach
   claim (result is none) == promises.all_consent(plan, planned.batch, scheduled)
 
   for customer in planned.batch.customers {
-    if not plan.may_assign(planned.batch, customer, scheduled) {
+    if not plan.may_assign(planned.batch, customer, scheduled.answers, scheduled.lots) {
       return :no_consent(NoConsent { changeover: scheduled.id, customer, batch: planned.code })
     }
   }

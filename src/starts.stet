@@ -20,8 +20,8 @@ fn compare(caller: SignedIn<Text>, request: Request, id: Str, query: StartsQuery
   access.read(request, caller, state => {
     found = error.found(state.changeovers.get(id))
     found.check_undecided()
-    (plan, scheduled) = (state.plan(), state.scheduled(id, found, 0))
-    comparison = Comparison(plan, scheduled, today)
+    (plan, candidate) = (state.plan(), state.candidate(id, found))
+    comparison = Comparison(plan, candidate, today)
     ranking = comparison.ranking()
     shown = ranking[min(query.skip, ranking.size)..].first_items(query.limit)
     Starts { total: ranking.size, starts: shown.map(at => comparison.start_at(at).report()) }

@@ -12,7 +12,7 @@ import ./consent { Answer, Lot }
 import ./factory { Batch, Built, Code, Contract, Delivery, FirstBuilt, Module, Part, Terms }
 import ./faithful
 import ./history
-import ./plan { Plan, Planned, Scheduled }
+import ./plan { Candidate, Plan, Planned, Scheduled }
 import ./promises
 import ./revisions { account }
 import ./roles { Action, Role }

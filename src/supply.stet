@@ -4,8 +4,9 @@ import json { Json }
 import time { Date }
 import ./advice
 import ./buying { Need }
+import ./changeover { extra_per_module }
 import ./factory { Code, Delivery, Terms, Units, Yuan }
-import ./plan { Plan, Planned, Scheduled }
+import ./plan { Candidate, Plan, Planned }
 import ./promises
 
 // `batch` is the first that can't be built, and `units` is how far the stock falls below zero.
@@ -44,12 +45,12 @@ pub type Supply {
   replaceable: Replaceable?,
 }
 
-pub spec fn Supply.is_for(self, plan: Plan, candidate: Scheduled, today: Date) -> Bool {
+pub spec fn Supply.is_for(self, plan: Plan, candidate: Candidate, today: Date) -> Bool {
   count = plan.batches.size
   count > 0
     and plan.parts.get(@part)?.terms == @terms
     and @may_buy == (advice.is_old(candidate, @part) and not advice.is_new(plan, candidate, @part))
-    and @may_buy_as_new == advice.may_buy_as_new(candidate, @part, @terms)
+    and @may_buy_as_new == advice.may_buy_as_new(candidate.changes, @part, @terms)
     and @is_removed == advice.is_old(candidate, @part)
     and @used_again == advice.used_again(plan, candidate, @part)
     and @levels.size == count
@@ -77,7 +78,7 @@ pub spec fn Supply.is_for(self, plan: Plan, candidate: Scheduled, today: Date) -
     }
 }
 
-pub fn Supply.new(plan: Plan, candidate: Scheduled, part: Code, today: Date) -> Supply {
+pub fn Supply.new(plan: Plan, candidate: Candidate, part: Code, today: Date) -> Supply {
   claim result.part == part and result.is_for(plan, candidate, today)
 
   last = plan.batches.last() else panic("there's a batch to start with")
@@ -97,7 +98,8 @@ pub fn Supply.new(plan: Plan, candidate: Scheduled, part: Code, today: Date) -> 
   prove advice.extra_use_before(plan, candidate, plan.batches.size, part, plan.batches.size) == 0
   is_removed = candidate.changes.any(change => change.remove?.part == part)
   extras = plan.batches.map(
-    planned => planned.batch.quantity * candidate.extra(planned.batch.module, part)
+    planned => planned.batch.quantity
+      * extra_per_module(candidate.changes, planned.batch.module, part)
   )
   terms = plan.parts.get(part)?.terms else panic("a part is never removed")
   levels = plan.project(part)
@@ -125,7 +127,7 @@ pub fn Supply.new(plan: Plan, candidate: Scheduled, part: Code, today: Date) -> 
   }
 }
 
-fn has_buyer(plan: Plan, candidate: Scheduled, part: Code, terms: Terms) -> Bool {
+fn has_buyer(plan: Plan, candidate: Candidate, part: Code, terms: Terms) -> Bool {
   claim result == advice.has_buyer(plan, candidate, part, terms)
 
   (terms.cover_days is not none and candidate.added_by_begun.has(part))
@@ -216,7 +218,7 @@ fn Supply.course(self, levels: [Int], start: Size) -> Course {
   Course { first_short, lowest, last: level }
 }
 
-proof fn Supply.has_levels(self, plan: Plan, candidate: Scheduled, start: Int, today: Date) {
+proof fn Supply.has_levels(self, plan: Plan, candidate: Candidate, start: Int, today: Date) {
   require @is_for(plan, candidate, today)
   claim @levels_from(@levels, start) == advice.levels(plan, candidate, start, @part)
   claim @levels_from(@levels, start)[@levels.size - 1] + @after_last
@@ -224,7 +226,7 @@ proof fn Supply.has_levels(self, plan: Plan, candidate: Scheduled, start: Int, t
 }
 
 pub fn Supply.outcome(self, plan: Plan, start: Size, today: Date) -> Outcome {
-  claim every candidate: Scheduled {
+  claim every candidate: Candidate {
     if succeeds and @is_for(plan, candidate, today) {
       advice.is_right(result, plan, candidate, start, @part, today)
     }
@@ -282,7 +284,7 @@ fn Supply.can_buy(
 // How many more would be on order once an approval had the part's new purchases worked out afresh.
 // Each is the fewest packs that will do, so together they're the fewest for the deepest shortage.
 fn Supply.change_in_orders(self, plan: Plan, start: Size, today: Date) -> Int {
-  claim every candidate: Scheduled {
+  claim every candidate: Candidate {
     if @is_for(plan, candidate, today) {
       advice.orders_change_by(result, plan, candidate, start, @part, @terms, today)
     }
@@ -299,7 +301,7 @@ fn Supply.change_in_orders(self, plan: Plan, start: Size, today: Date) -> Int {
 
 // Whether the part has late orders, and would be short without them and with nothing bought.
 pub fn Supply.needs_late_orders(self, start: Size) -> Bool {
-  claim every plan: Plan, candidate: Scheduled, today: Date {
+  claim every plan: Plan, candidate: Candidate, today: Date {
     if @is_for(plan, candidate, today) and @levels_without_late is not none {
       result == advice.is_short_without_late(plan, candidate, start, @part, @terms, today)
     }
@@ -364,7 +366,7 @@ pub fn Supply.new_purchases(self, plan: Plan, start: Size, today: Date) -> List<
     every purchase in result { purchase.part == @part }
   }
 
-  claim every candidate: Scheduled {
+  claim every candidate: Candidate {
     if succeeds and @is_for(plan, candidate, today) and advice.are_by_date(plan.batches) {
       advice.buys_new_part(result, false, plan, candidate, start, @part, today)
     }

@@ -1,10 +1,10 @@
 import ./comparison { Comparison }
-import ./examples { batch, day, expected, scheduled, small_plan, swap }
+import ./examples { batch, candidate_for, day, expected, scheduled, small_plan, swap }
 import ./changeover
 
 // What the swap of OLD for NEW in TH does to a part.
 fn outcome_of(plan: Plan, part: Code, start: Size, today: Int = 0) -> Outcome {
-  Supply(plan, scheduled("swap", 0), part, day(today)).outcome(plan, start, day(today))
+  Supply(plan, candidate_for(), part, day(today)).outcome(plan, start, day(today))
 }
 
 test "an early start scraps what's left, with whatever is still to arrive" {
@@ -48,7 +48,7 @@ test "a new part without days of cover is never bought for you" {
 }
 
 test "a part that's both removed and added is bought only if no planned batch takes more of it" {
-  var plan = small_plan(), candidate = scheduled("swap", 0)
+  var plan = small_plan(), candidate = candidate_for()
   candidate.changes.push(swap("PR", "CHIP", "OLD"))
   expect Supply(plan, candidate, "OLD", day(0)).outcome(plan, 3, day(0)).purchase?.quantity == 80
   plan.batches.push(batch("P1", "PR", 60, 10, "CORE"))
@@ -57,7 +57,7 @@ test "a part that's both removed and added is bought only if no planned batch ta
 }
 
 test "a shortage that's too large for one order is bought if each purchase is small enough" {
-  var plan = small_plan(), candidate = scheduled("swap", 0)
+  var plan = small_plan(), candidate = candidate_for()
   candidate.changes[0].add = changeover.Fitting { part: "NEW", quantity: 100 }
   for edit planned in plan.batches { planned.batch.quantity = 10_000_000 }
   plan.parts["NEW"].terms.cover_days = 15
@@ -70,7 +70,7 @@ test "a shortage that's too large for one order is bought if each purchase is sm
 }
 
 test "a part that's both removed and added is never bought as new" {
-  var plan = small_plan(), candidate = scheduled("swap", 0)
+  var plan = small_plan(), candidate = candidate_for()
   plan.parts["OLD"].terms.cover_days = 30
   plan.batches.push(batch("P1", "PR", 60, 10, "CORE"))
   candidate.changes.push(swap("PR", "CHIP", "OLD"))
@@ -98,7 +98,7 @@ test "a value that's too large to hold is refused" {
 }
 
 test "orders that would be redone count as fresh ones, unless one of those would be too large" {
-  var plan = small_plan(), candidate = scheduled("swap", 0)
+  var plan = small_plan(), candidate = candidate_for()
   candidate.added_by_begun = ["OLD"]
   plan.modules["TH"] = examples.made_of([("OLD", 100)])
   candidate.changes[0].remove = changeover.Fitting { part: "OLD", quantity: 100 }
