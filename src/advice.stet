@@ -54,8 +54,11 @@ pub spec fn is_new(plan: Plan, candidate: Candidate, part: Str) -> Bool {
 }
 
 pub spec fn may_buy_as_new(changes: [Change], part: Str, terms: Terms) -> Bool {
-  terms.cover_days is not none
-    and (any change in changes { change.add is some(fitting) and fitting.part == part })
+  terms.cover_days is not none and only_adds(changes, part)
+}
+
+pub spec fn only_adds(changes: [Change], part: Str) -> Bool {
+  (any change in changes { change.add is some(fitting) and fitting.part == part })
     and not any change in changes { change.remove is some(fitting) and fitting.part == part }
 }
 
@@ -342,9 +345,9 @@ pub spec fn used_again(plan: Plan, candidate: Candidate, part: Str) -> Int {
 }
 
 // Whether an approved or begun changeover may buy as new a part that `candidate` removes.
-pub spec fn has_buyer(plan: Plan, candidate: Candidate, part: Str, terms: Terms) -> Bool {
-  (terms.cover_days is not none and any added in candidate.added_by_begun { added == part })
-    or any other in plan.approved { may_buy_as_new(other.changes, part, terms) }
+// faithful.stet says how that follows from the tables.
+pub spec fn has_buyer(candidate: Candidate, part: Str) -> Bool {
+  any bought in candidate.old_parts_with_buyer { bought == part }
 }
 
 pub spec fn is_replaceable(delivery: Delivery, terms: Terms, today: Date) -> Bool {
@@ -393,7 +396,7 @@ pub spec fn orders_change_by(
   terms: Terms,
   today: Date,
 ) -> Bool {
-  if not (is_old(candidate, part) and has_buyer(plan, candidate, part, terms)) { return more == 0 }
+  if not (is_old(candidate, part) and has_buyer(candidate, part)) { return more == 0 }
   replaced = replaceable(plan, part, terms, today)
   stock = without(replaced, levels(plan, candidate, start, part), plan.batches)
   is_redone_by(

@@ -12,6 +12,8 @@ pub fn may_buy_as_new(changes: [Change], part: Str, terms: Terms) -> Bool {
 }
 
 pub fn only_adds(changes: [Change], part: Str) -> Bool {
+  claim result == advice.only_adds(changes, part)
+
   changes.any(change => change.add?.part == part)
     and not changes.any(change => change.remove?.part == part)
 }

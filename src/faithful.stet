@@ -1,6 +1,8 @@
 // What it means for a Plan to say just what the saved tables do. None of this runs.
+import ./advice
 import ./changeover { Changeover }
 import ./consent { Answer, Lot }
+import ./factory { Code }
 import ./plan { Candidate, Plan, Planned, Scheduled }
 import ./state { State }
 
@@ -61,6 +63,29 @@ pub spec fn is_candidate(candidate: Candidate, state: State, id: Str, row: Chang
     and are_answers_to(candidate.answers, state, id)
     and are_lots_for(candidate.lots, state, id)
     and are_still_to_follow(candidate.after, state, row)
+    and every part: Code {
+      advice.has_buyer(candidate, part)
+        == (advice.is_old(candidate, part) and has_buyer(state, part))
+    }
+}
+
+// Whether an approved or begun changeover may buy a part as new.
+pub spec fn has_buyer(state: State, part: Str) -> Bool {
+  state.parts.row(part)?.terms.cover_days is not none
+    and (is_added_by_approved(state, part) or is_added_by_begun(state, part))
+}
+
+pub spec fn is_added_by_approved(state: State, part: Str) -> Bool {
+  any id: Text {
+    state.changeovers.row(id) is some(row)
+      and row.status is :approved
+      and advice.only_adds(row.changes, part)
+  }
+}
+
+// This takes the index's word for it. Which keys that has is only tested.
+pub spec fn is_added_by_begun(state: State, part: Str) -> Bool {
+  not state.changeovers.rows_with(it => it.begun_adding, part).is_empty()
 }
 
 pub spec fn are_still_to_follow(ids: [Text], state: State, row: Changeover) -> Bool {

@@ -58,7 +58,7 @@ pub fn State.candidate(self, id: Str, row: Changeover) -> Candidate {
     after: @still_to_follow(row),
     answers: @answers_to(id),
     lots: @lots_for(id),
-    added_by_begun: row.old_parts().filter(part => @first_begun_adding(part) is not none),
+    old_parts_with_buyer: buyers.of(self, row.old_parts()).keys(),
   }
 }
 

@@ -81,7 +81,11 @@ fn draw_plan(edit rng: random.Rng) -> Plan {
   plan
 }
 
-fn draw_changeover(edit rng: random.Rng, earlier: [Text]) -> Candidate {
+fn only_adds(changes: [Change], part: Code) -> Bool {
+  changes_part(changes, part) and changes.all(change => change.remove?.part != part)
+}
+
+fn draw_changeover(edit rng: random.Rng, plan: Plan, earlier: [Text]) -> Candidate {
   var candidate = Candidate { changes: [], after: [], answers: Map(), lots: Map() }
   for _ in 0..=rng.below(2) {
     old_part = pick(edit rng, parts + ["A"])
@@ -94,8 +98,13 @@ fn draw_changeover(edit rng: random.Rng, earlier: [Text]) -> Candidate {
     })
   }
 
-  candidate.added_by_begun =
-    candidate.changes.filter_map(change => change.remove?.part).filter(_ => rng.below(3) == 0)
+  // One in three of its old parts was added by a changeover that has begun.
+  old_parts = candidate.changes.filter_map(change => change.remove?.part)
+  candidate.old_parts_with_buyer = old_parts.filter(part => {
+    (rng.below(3) == 0 or plan.approved.any(other => only_adds(other.changes, part)))
+      and plan.parts[part].terms.cover_days is not none
+  })
+
   if not earlier.is_empty() and rng.below(3) == 0 { candidate.after.push(pick(edit rng, earlier)) }
   for customer in customers {
     if rng.below(5) == 0 { continue }
@@ -243,11 +252,7 @@ fn new_purchases_of(take plan: Plan, part: Code) -> List<Purchase> {
 
 // The plan once a part's new purchases have been worked out afresh. It's none if they stay.
 fn afresh(plan: Plan, candidate: Candidate, part: Code) -> Plan? {
-  has_buyer = candidate.added_by_begun.has(part) or plan.approved.any(other => {
-    changes_part(other.changes, part) and other.changes.all(change => change.remove?.part != part)
-  })
-
-  if not has_buyer or plan.parts[part].terms.cover_days is none { return none }
+  if not candidate.old_parts_with_buyer.has(part) { return none }
   var fresh = copy plan
   fresh.deliveries.retain(((_, order)) => {
     order.part != part
@@ -310,7 +315,7 @@ test "every start agrees with the model, and is offered exactly when it's safe" 
   for _ in 0..4_000 {
     var plan = draw_plan(edit rng), earlier = List<Text>()
     for id in ["first", "second", "third", "fourth"] {
-      candidate = draw_changeover(edit rng, earlier)
+      candidate = draw_changeover(edit rng, plan, earlier)
       earlier.push(id)
       for part in parts {
         expect Forecast(plan, parts).project(part) == plan.project(part)

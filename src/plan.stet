@@ -18,14 +18,14 @@ pub data Scheduled {
   lots: Map<Text, Lot>,
 }
 
-// A changeover whose starts are being compared, and so isn't in the plan. `added_by_begun` has
-// those of its old parts that a begun changeover added and didn't remove.
+// A changeover whose starts are being compared, and so isn't in the plan. Its approval can
+// alter the orders of the `old_parts_with_buyer`, which another changeover buys (buyers.stet).
 pub data Candidate {
   changes: List<Change>,
   after: List<Text>,
   answers: Map<Text, Answer>,
   lots: Map<Text, Lot>,
-  added_by_begun: List<Code> = [],
+  old_parts_with_buyer: List<Code> = [],
 }
 
 // `batches` are in the order that they'll be built, and `deliveries` in that of their codes.

@@ -1,8 +1,8 @@
 // Keeps the new purchases that haven't been placed in step with the plan.
 import time { Date }
 import server/saved_state { Tx }
+import ./buyers
 import ./buying { Need }
-import ./changeover { Change }
 import ./factory { Code, Delivery }
 import ./forecast { Forecast }
 import ./plan { Plan }
@@ -49,24 +49,23 @@ spec fn are_unplaced(codes: [Text], state: State) -> Bool {
 fn reorders_in(state: State, today: Date, only: [Code]?) -> List<Reorder> {
   claim every reorder in result { are_unplaced(reorder.dropped, state) }
 
-  var buyers = buyers_in(state)
-  if only is some(parts) { buyers.retain((part, _) => parts.has(part)) }
+  buyer_of = if only is some(parts) { buyers.of(state, parts) } else { buyers.of_all_parts(state) }
 
   // Gathering a large plan takes time, so that's skipped if there's nothing to buy.
-  if buyers.is_empty() { return [] }
+  if buyer_of.is_empty() { return [] }
 
   replaceable =
     state.deliveries.all().to_list().filter(((_, delivery)) => may_replace(state, delivery, today))
   var plan = state.plan()
   plan.deliveries.retain(((_, delivery)) => not may_replace(state, delivery, today))
   prove every (code, _) in replaceable { state.deliveries.row(code)?.is_placed == false }
-  forecast = Forecast(plan, buyers.keys())
+  forecast = Forecast(plan, buyer_of.keys())
   var old_counts = Map<Code, Int>()
   for (_, delivery) in replaceable { old_counts.increment(delivery.part) }
 
   // There can be millions of needs, so they're only counted until it's known which have room.
   var growths = List<(Int, Code)>()
-  for part, _ in buyers {
+  for part, _ in buyer_of {
     count = needs_of(part, forecast, plan, today)?.size else continue
     old_count = old_counts.get(part) else 0
     if count > 0 or old_count > 0 { growths.push((count - old_count, part)) }
@@ -78,7 +77,7 @@ fn reorders_in(state: State, today: Date, only: [Code]?) -> List<Reorder> {
     grown += growth
     if growth > 0 and not state.has_room_for_deliveries(grown) { break }
     needs = needs_of(part, forecast, plan, today) else panic("they were counted")
-    reorders.push(reorder_for(part, buyers[part], replaceable, needs))
+    reorders.push(reorder_for(part, buyer_of[part], replaceable, needs))
   }
 
   reorders
@@ -86,30 +85,6 @@ fn reorders_in(state: State, today: Date, only: [Code]?) -> List<Reorder> {
 
 fn needs_of(part: Str, forecast: Forecast, plan: Plan, today: Date) -> List<Need>? {
   buying.needs(forecast.project(part), plan.batches, plan.parts[part].terms, today)
-}
-
-fn new_parts(state: State, changes: [Change]) -> List<Code> {
-  added = changes.filter_map(change => change.add?.part)
-  added.filter(part => buying.may_buy_as_new(changes, part, state.terms_of(part)))
-}
-
-// For each part, the first to start of the changeovers that may buy it, and then the lowest id. All
-// of those that have begun count as starting first.
-fn buyers_in(state: State) -> Map<Code, Text> {
-  by_start = state.with_status(:approved).sorted_by(((id, row)) => {
-    batch = row.proposal?.choice.batch else panic("an approved changeover has a proposal")
-    first = state.batches.get(batch)  // If it's gone, the edit will be refused.
-    (first?.date.day_number() else Int.max_value(), batch, id)
-  })
-
-  var buyers = state.begun_buyers()
-  for (id, row) in by_start {
-    for part in new_parts(state, row.changes) {
-      if not buyers.has(part) { buyers[part] = id }
-    }
-  }
-
-  buyers
 }
 
 fn may_replace(state: State, delivery: Delivery, today: Date) -> Bool {

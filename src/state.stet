@@ -6,6 +6,7 @@ import time { Date }
 import server/saved_state { Tx }
 import server/store
 import ./agreement
+import ./buyers
 import ./buying
 import ./changeover { Change, Changeover, Status }
 import ./consent { Answer, Lot }
@@ -146,23 +147,6 @@ pub fn State.with_status(self, status: Status) -> List<(Text, Changeover)> {
 
   proof same_members_sorted(found, matching, (a, b) => a.0 < b.0)
   found
-}
-
-// The lowest id of the begun changeovers that add a part and don't remove it.
-fn State.first_begun_adding(self, part: Str) -> Text? {
-  @changeovers.all_with_key(it => it.begun_adding, part).limit(1).keys().first()
-}
-
-// For each part that a begun changeover may buy as new, the lowest id of those that may.
-pub fn State.begun_buyers(self) -> Map<Code, Text> {
-  var buyers = Map<Code, Text>()
-  for row in @parts.all() {
-    if row.value().terms.cover_days is none { continue }
-    part = Code.of(row.key()) else panic("a part is put by its code")
-    if @first_begun_adding(part) is some(id) { buyers[part] = id }
-  }
-
-  buyers
 }
 
 // The changes of the changeovers that were approved in `before`, and have now begun.

@@ -61,11 +61,11 @@ pub spec fn Supply.is_for(self, plan: Plan, candidate: Candidate, today: Date) -
     and (if @replaceable is some(found) {
       orders = advice.replaceable(plan, @part, @terms, today)
       @is_removed
-        and advice.has_buyer(plan, candidate, @part, @terms)
+        and advice.has_buyer(candidate, @part)
         and found.units == orders.sum(delivery => Int(delivery.quantity))
         and found.levels == advice.without(orders, @levels, plan.batches)
     } else {
-      not (@is_removed and advice.has_buyer(plan, candidate, @part, @terms))
+      not (@is_removed and advice.has_buyer(candidate, @part))
     })
     and if @levels_without_late is some(levels) {
       levels.size == count and every at in 0..count {
@@ -112,7 +112,7 @@ pub fn Supply.new(plan: Plan, candidate: Candidate, part: Code, today: Date) -> 
     is_removed,
     used_again: plan.used_again(part, candidate),
     levels_without_late: if late.is_empty() { none } else { without(late, levels, plan.batches) },
-    replaceable: if is_removed and has_buyer(plan, candidate, part, terms) {
+    replaceable: if is_removed and candidate.old_parts_with_buyer.has(part) {
       replaceable_of(plan, part, levels, terms, today)
     } else {
       none
@@ -125,13 +125,6 @@ pub fn Supply.new(plan: Plan, candidate: Candidate, part: Code, today: Date) -> 
       0
     }),
   }
-}
-
-fn has_buyer(plan: Plan, candidate: Candidate, part: Code, terms: Terms) -> Bool {
-  claim result == advice.has_buyer(plan, candidate, part, terms)
-
-  (terms.cover_days is not none and candidate.added_by_begun.has(part))
-    or plan.approved.any(other => buying.may_buy_as_new(other.changes, part, terms))
 }
 
 fn replaceable_of(plan: Plan, part: Code, levels: [Int], terms: Terms, today: Date) -> Replaceable {

@@ -99,7 +99,7 @@ test "a value that's too large to hold is refused" {
 
 test "orders that would be redone count as fresh ones, unless one of those would be too large" {
   var plan = small_plan(), candidate = candidate_for()
-  candidate.added_by_begun = ["OLD"]
+  candidate.old_parts_with_buyer = ["OLD"]
   plan.modules["TH"] = examples.made_of([("OLD", 100)])
   candidate.changes[0].remove = changeover.Fitting { part: "OLD", quantity: 100 }
   for edit planned in plan.batches { planned.batch.quantity = 6_000_000 }
