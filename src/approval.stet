@@ -2,10 +2,10 @@
 import error
 import time { Date }
 import server/saved_state { Tx }
-import ./buying { Need }
 import ./changeover { Changeover, Proposal, Signature, alters }
 import ./comparison { Choice, Comparison, Start }
-import ./factory { Code, Delivery }
+import ./factory { Code }
+import ./orders
 import ./replanning
 import ./shortcut
 import ./state { State }
@@ -125,19 +125,12 @@ fn ready_choice(state: State, id: Str, today: Date) -> Choice? {
 fn record_approval(edit state: State, edit tx: Tx, id: Str, choice: Choice) {
   claim shortcut.is_edit_of(state, old state)
 
-  for purchase in choice.final_purchases {
-    state.deliveries.insert("final-{tx.new_id()}", Delivery {
-      part: purchase.part,
-      date: purchase.needed_by,
-      quantity: purchase.quantity,
-      final_purchase_for: id,
-      is_placed: false,
-    })
+  for bought in choice.final_purchases {
+    orders.add(edit state, edit tx, :final, id, bought.part, bought.needed_by, bought.quantity)
   }
 
-  for purchase in choice.new_purchases.value {
-    need = Need { date: purchase.needed_by, quantity: purchase.quantity }
-    replanning.add_new_purchase(edit state, edit tx, id, purchase.part, need)
+  for bought in choice.new_purchases.value {
+    orders.add(edit state, edit tx, :new, id, bought.part, bought.needed_by, bought.quantity)
   }
 
   row = state.changeovers.get(id) else panic("it was found to be ready")

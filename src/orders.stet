@@ -1,15 +1,39 @@
-// The route that tells purchasing which orders it has still to place.
+// The service's purchases are orders until purchasing places them. This saves them, and lists them.
 import format { Flat }
 import json { Json }
 import time { Date }
 import server/http { Request, SignedIn }
+import server/saved_state { Tx }
 import server/verbs { Verbs }
 import ./access
-import ./factory { Delivery }
+import ./factory { Code, Delivery, Units }
 import ./sorting
 import ./state { State }
 
 pub fn add_routes(edit router: http.Router<Text>) { router.read("GET /orders", list) }
+
+// A last purchase of an old part, or one of a new part. Its name begins the delivery's code.
+pub type Kind = final | new
+
+// Saves a purchase for the changeover `buyer`, as an unplaced delivery.
+pub fn add(
+  edit state: State,
+  edit tx: Tx,
+  kind: Kind,
+  buyer: Str,
+  part: Code,
+  date: Date,
+  quantity: Units,
+) {
+  state.deliveries.insert("{kind.name}-{tx.new_id()}", Delivery {
+    part,
+    date,
+    quantity,
+    final_purchase_for: if kind is :final { buyer } else { none },
+    new_purchase_for: if kind is :new { buyer } else { none },
+    is_placed: false,
+  })
+}
 
 data Order { code: Text, delivery: Flat<Delivery>, order_by: Date, is_late: Bool }
 data Orders is Json { items: List<Order> }

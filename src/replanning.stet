@@ -5,6 +5,7 @@ import ./buyers
 import ./buying { Need }
 import ./factory { Code, Delivery }
 import ./forecast { Forecast }
+import ./orders
 import ./plan { Plan }
 import ./shortcut
 import ./state { State }
@@ -22,7 +23,7 @@ pub fn follow_plan(edit state: State, edit tx: Tx, only: [Code]? = none) {
   for reorder in reorders_in(state, factory.date_at(tx.now), only) {
     for code in reorder.dropped { state.deliveries.remove(code) }
     for need in reorder.added {
-      add_new_purchase(edit state, edit tx, reorder.buyer, reorder.part, need)
+      orders.add(edit state, edit tx, :new, reorder.buyer, reorder.part, need.date, need.quantity)
     }
   }
 }
@@ -30,16 +31,6 @@ pub fn follow_plan(edit state: State, edit tx: Tx, only: [Code]? = none) {
 // How many fewer deliveries there would be for the parts whose fresh purchases take less room.
 pub fn room_freed(state: State, today: Date, parts: [Code]) -> Int {
   reorders_in(state, today, parts).sum(it => max(it.dropped.size - it.added.size, 0))
-}
-
-pub fn add_new_purchase(edit state: State, edit tx: Tx, id: Str, part: Code, need: Need) {
-  state.deliveries.insert("new-{tx.new_id()}", Delivery {
-    part,
-    date: need.date,
-    quantity: need.quantity,
-    new_purchase_for: id,
-    is_placed: false,
-  })
 }
 
 spec fn are_unplaced(codes: [Text], state: State) -> Bool {
