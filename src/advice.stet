@@ -283,11 +283,13 @@ pub spec fn is_late_order(delivery: Delivery, terms: Terms, today: Date) -> Bool
   not delivery.is_placed and not arrives(today.day_number(), delivery.date, terms)
 }
 
+pub spec fn late_orders(plan: Plan, part: Str, terms: Terms, today: Date) -> [Delivery] {
+  promises.deliveries_of(plan, part).filter(delivery => is_late_order(delivery, terms, today))
+}
+
 // How many of a part its late orders are meant to bring by the batch at position `at`.
 pub spec fn late_by(plan: Plan, part: Str, terms: Terms, at: Int, today: Date) -> Int {
-  late =
-    promises.deliveries_of(plan, part).filter(delivery => is_late_order(delivery, terms, today))
-  due_by(late, day_of(plan.batches, at))
+  due_by(late_orders(plan, part, terms, today), day_of(plan.batches, at))
 }
 
 // Whether a batch would be short of a part without its late orders, and with nothing bought.
@@ -421,14 +423,14 @@ pub spec fn has_right_scrap(
   today: Date,
 ) -> Bool {
   if not is_old(candidate, part) { return outcome.scrap is none }
-  unwanted = left_over(plan, candidate, start, part) - used_again(plan, candidate, part)
+  (expected, kept) = (left_over(plan, candidate, start, part), used_again(plan, candidate, part))
   if outcome.purchase is some(purchase) {
-    return is_scrap(outcome.scrap, part, terms, unwanted + purchase.quantity)
+    return is_scrap(outcome.scrap, part, terms, expected + purchase.quantity - kept)
   }
 
-  any more: Int {
-    orders_change_by(more, plan, candidate, start, part, terms, today)
-      and is_scrap(outcome.scrap, part, terms, unwanted + more)
+  any left: Int {
+    orders_change_by(left - expected, plan, candidate, start, part, terms, today)
+      and is_scrap(outcome.scrap, part, terms, left - kept)
   }
 }
 

@@ -1,0 +1,179 @@
+// How the stock of one part goes, for each batch that a changeover could start with.
+import ./advice
+import ./changeover { extra_per_module }
+import ./factory { Delivery }
+import ./plan { Candidate, Plan, Planned }
+
+// A comparison asks about each of 2,000 starts, so this has only what they share, and the stock
+// for one of them is worked out as it's read.
+pub type Outlook {
+  unchanged: List<Int>,  // the stock after each batch, without the changeover
+  left_unchanged: Int,   // the same, after the last batch and the last delivery
+  // how many more the batches before each position use, if they're changed
+  extra_before: List<Int>,
+} where extra_before.size == unchanged.size + 1
+
+// `first` is the position of the first short batch, and `units` is the most that's ever missing.
+pub data Shortage { first: Size, units: Int }
+
+// The stock after each batch, if the changeover starts with the one at position `start`.
+pub spec fn Outlook.stock(self, start: Int) -> [Int] {
+  range_list(0, @unchanged.size).map(at => @unchanged[at] - @extra_between(start, at + 1))
+}
+
+// The same, after the last batch and the last delivery.
+pub spec fn Outlook.left(self, start: Int) -> Int {
+  @left_unchanged - @extra_between(start, @unchanged.size)
+}
+
+spec fn Outlook.extra_between(self, start: Int, end: Int) -> Int {
+  if 0 <= start < end <= @unchanged.size { @extra_before[end] - @extra_before[start] } else { 0 }
+}
+
+pub spec fn Outlook.is_for(self, plan: Plan, candidate: Candidate, part: Str) -> Bool {
+  every start in 0..plan.batches.size {
+    @stock(start) == advice.levels(plan, candidate, start, part)
+      and @left(start) == advice.left_over(plan, candidate, start, part)
+  }
+}
+
+// Whether it's what becomes of `whole` if these deliveries don't come.
+pub spec fn Outlook.is_without(
+  self,
+  deliveries: [Delivery],
+  whole: Outlook,
+  batches: [Planned],
+) -> Bool {
+  every start in 0..batches.size {
+    @stock(start) == advice.without(deliveries, whole.stock(start), batches)
+      and @left(start) == whole.left(start) - deliveries.sum(delivery => Int(delivery.quantity))
+  }
+}
+
+pub fn Outlook.new(plan: Plan, candidate: Candidate, part: Str) -> Outlook {
+  claim result.is_for(plan, candidate, part)
+
+  spec count = plan.batches.size
+  unchanged = plan.project(part)
+  last = plan.batches.last() else panic("there's a batch to start with")
+  incoming = plan.deliveries_of(part)
+  after_last = incoming.sum(delivery => if delivery.date > last.batch.date {
+    Int(delivery.quantity)
+  } else {
+    0
+  })
+
+  prove incoming.sum(delivery => Int(delivery.quantity))
+    == after_last + advice.arrived_by(plan, part, last.batch.date)
+
+  outlook = Outlook {
+    left_unchanged: unchanged[unchanged.size - 1] + after_last,
+    unchanged,
+    extra_before: extra_before_each(plan, candidate, part),
+  }
+
+  prove every start in 0..count {
+    every end in 0..=count {
+      outlook.extra_between(start, end)
+        == advice.extra_use_before(plan, candidate, start, part, end)
+    }
+  } by {
+    later_start_uses_less(plan, candidate, start, part, end)
+  }
+
+  outlook
+}
+
+fn extra_before_each(plan: Plan, candidate: Candidate, part: Str) -> List<Int> {
+  claim result.size == plan.batches.size + 1
+  claim every end in 0..result.size {
+    result[end] == advice.extra_use_before(plan, candidate, 0, part, end)
+  }
+
+  var totals: List<Int> = [0]
+  for at, planned in plan.batches {
+    invariant totals.size == at + 1
+    invariant every end in 0..=at {
+      totals[end] == advice.extra_use_before(plan, candidate, 0, part, end)
+    }
+
+    extra = planned.batch.quantity * extra_per_module(candidate.changes, planned.batch.module, part)
+    prove totals[at] + extra == advice.extra_use_before(plan, candidate, 0, part, at + 1)
+    totals.push(totals[at] + extra)
+  }
+
+  totals
+}
+
+proof fn later_start_uses_less(plan: Plan, candidate: Candidate, start: Int, part: Str, end: Int) {
+  require start >= 0, end >= 0
+  claim advice.extra_use_before(plan, candidate, start, part, end)
+    == advice.extra_use_before(plan, candidate, 0, part, end)
+      - advice.extra_use_before(plan, candidate, 0, part, min(start, end))
+
+  if end > 0 { later_start_uses_less(plan, candidate, start, part, end - 1) }
+}
+
+pub fn Outlook.without(self, deliveries: [Delivery], batches: [Planned]) -> Outlook {
+  require batches.size == @unchanged.size
+  claim result.is_without(deliveries, self, batches)
+
+  unchanged = List.filled_by(batches.size, at => {
+    date = batches[at].batch.date
+    @unchanged[at]
+      - deliveries.sum(delivery => if delivery.date <= date { Int(delivery.quantity) } else { 0 })
+  })
+
+  prove every at in 0..batches.size {
+    unchanged[at] == @unchanged[at] - advice.due_by(deliveries, advice.day_of(batches, at))
+  }
+
+  Outlook {
+    unchanged,
+    left_unchanged: @left_unchanged - deliveries.sum(delivery => Int(delivery.quantity)),
+    extra_before: @extra_before,
+  }
+}
+
+fn Outlook.level(self, start: Size, at: Size) -> Int {
+  require at < @unchanged.size
+  claim result == @stock(start)[at]
+
+  if at < start { return @unchanged[at] }
+  @unchanged[at] - (@extra_before[at + 1] - @extra_before[start])
+}
+
+pub fn Outlook.levels(self, start: Size) -> List<Int> {
+  claim result == @stock(start)
+
+  List.filled_by(@unchanged.size, at => @level(start, at))
+}
+
+pub fn Outlook.left_over(self, start: Size) -> Int {
+  claim result == @left(start)
+
+  @left_unchanged - (@extra_before[@unchanged.size] - @extra_before[start])
+}
+
+// A ranking calls this for every start and part, so it doesn't build the list of `levels`.
+pub fn Outlook.shortage(self, start: Size) -> Shortage? {
+  spec stock = @stock(start)
+  claim result?.first == stock.find_where(level => level < 0)
+  claim if result is some(found) { found.units > 0 and advice.is_short_by(stock, found.units) }
+
+  var lowest = 0, first_short: Size? = none
+  for at in 0..@unchanged.size {
+    invariant lowest <= 0 and every earlier in 0..at { lowest <= stock[earlier] }
+    invariant lowest == 0 or any earlier in 0..at { lowest == stock[earlier] }
+    invariant (first_short is none) == (lowest == 0)
+    invariant if first_short is some(first) {
+      first < at and stock[first] < 0 and every earlier in 0..first { stock[earlier] >= 0 }
+    }
+
+    level = @level(start, at)
+    if level < 0 and first_short is none { first_short = at }
+    lowest = min(lowest, level)
+  }
+
+  Shortage { first: try first_short, units: -lowest }
+}
