@@ -7,7 +7,7 @@ import ./buying { Need }
 import ./changeover { extra_per_module }
 import ./factory { Code, Delivery, Terms, Units, Yuan }
 import ./outlook { Outlook, Shortage }
-import ./plan { Candidate, Plan }
+import ./plan { Candidate, Plan, Planned }
 
 // `batch` is the first that can't be built, and `units` is how far the stock falls below zero.
 pub data Shortfall is Json { part: Code, batch: Text, units: Int }
@@ -25,67 +25,99 @@ pub data Scrap is Json { part: Code, quantity: Int, value: Yuan }
 
 pub data Outcome { shortfall: Shortfall? = none, purchase: Purchase? = none, scrap: Scrap? = none }
 
+// How the service may make up a shortage of the part.
+type Remedy = final_purchase | new_purchases | only_report
+
+// What's left of a part that the changeover removes is scrap, beyond `used_again`. If another
+// changeover buys the part, the approval works its orders out afresh, from `without_replaceable`.
+data Removal { used_again: Int, without_replaceable: Outlook? }
+
 // All that doesn't depend on the starting batch.
 pub type Supply {
   pub readonly part: Code,
   pub readonly terms: Terms,
-  may_buy: Bool,  // It's removed, and no planned batch would take more of it.
-  may_buy_as_new: Bool,
-  is_removed: Bool,
-  used_again: Int,  // What's left of a removed part is scrap, beyond this many.
-  expected: Outlook,
+  remedy: Remedy,
+  expected: Outlook,       // with every delivery
   without_late: Outlook?,  // It's none if the part has no late order.
-  // It's none unless the part is removed, and another changeover buys it.
-  without_replaceable: Outlook?,
+  removal: Removal?,       // It's none if the part is only added.
 }
 
 pub spec fn Supply.is_for(self, plan: Plan, candidate: Candidate, today: Date) -> Bool {
-  late = advice.late_orders(plan, @part, @terms, today)
-  replaceable = advice.replaceable(plan, @part, @terms, today)
   plan.parts.get(@part)?.terms == @terms
-    and @may_buy == (advice.is_old(candidate, @part) and not advice.is_new(plan, candidate, @part))
-    and @may_buy_as_new == advice.may_buy_as_new(candidate.changes, @part, @terms)
-    and @is_removed == advice.is_old(candidate, @part)
-    and @used_again == advice.used_again(plan, candidate, @part)
+    and is_remedy_for(@remedy, plan, candidate, @part, @terms)
     and @expected.is_for(plan, candidate, @part)
-    and (if @without_replaceable is some(outlook) {
-      @is_removed
-        and advice.has_buyer(candidate, @part)
-        and outlook.is_without(replaceable, @expected, plan.batches)
-    } else {
-      not (@is_removed and advice.has_buyer(candidate, @part))
-    })
-    and if @without_late is some(outlook) {
-      outlook.is_without(late, @expected, plan.batches)
-    } else {
-      every (_, delivery) in plan.deliveries {
-        if delivery.part == @part { not advice.is_late_order(delivery, @terms, today) }
-      }
+    and @knows_late_orders(plan, today)
+    and @knows_removal(plan, candidate, today)
+}
+
+spec fn is_remedy_for(
+  remedy: Remedy,
+  plan: Plan,
+  candidate: Candidate,
+  part: Str,
+  terms: Terms,
+) -> Bool {
+  (remedy is :final_purchase)
+      == (advice.is_old(candidate, part) and not advice.is_new(plan, candidate, part))
+    and (remedy is :new_purchases) == advice.may_buy_as_new(candidate.changes, part, terms)
+}
+
+spec fn Supply.knows_late_orders(self, plan: Plan, today: Date) -> Bool {
+  if @without_late is some(outlook) {
+    outlook.is_without(advice.late_orders(plan, @part, @terms, today), @expected, plan.batches)
+  } else {
+    every (_, delivery) in plan.deliveries {
+      if delivery.part == @part { not advice.is_late_order(delivery, @terms, today) }
+    }
+  }
+}
+
+spec fn Supply.knows_removal(self, plan: Plan, candidate: Candidate, today: Date) -> Bool {
+  removal = @removal else return not advice.is_old(candidate, @part)
+  advice.is_old(candidate, @part)
+    and removal.used_again == advice.used_again(plan, candidate, @part)
+    and (removal.without_replaceable is not none) == advice.has_buyer(candidate, @part)
+    and if removal.without_replaceable is some(outlook) {
+      outlook.is_without(advice.replaceable(plan, @part, @terms, today), @expected, plan.batches)
     }
 }
 
 pub fn Supply.new(plan: Plan, candidate: Candidate, part: Code, today: Date) -> Supply {
   claim result.part == part and result.is_for(plan, candidate, today)
 
-  is_removed = candidate.changes.any(change => change.remove?.part == part)
   terms = plan.parts.get(part)?.terms else panic("a part is never removed")
   expected = Outlook(plan, candidate, part)
   late = late_orders_of(plan, part, terms, today)
+  without_replaceable = if candidate.old_parts_with_buyer.has(part) {
+    some(expected.without(replaceable_of(plan, part, terms, today), plan.batches))
+  } else {
+    none
+  }
+
   Supply {
     part,
     terms,
-    may_buy: is_removed and not takes_more(plan, candidate, part),
-    may_buy_as_new: buying.may_buy_as_new(candidate.changes, part, terms),
-    is_removed,
-    used_again: plan.used_again(part, candidate),
+    remedy: remedy_for(plan, candidate, part, terms),
     without_late: if late.is_empty() { none } else { expected.without(late, plan.batches) },
-    without_replaceable: if is_removed and candidate.old_parts_with_buyer.has(part) {
-      expected.without(replaceable_of(plan, part, terms, today), plan.batches)
+    expected,
+    removal: if removes(candidate, part) {
+      Removal { used_again: plan.used_again(part, candidate), without_replaceable }
     } else {
       none
     },
-    expected,
   }
+}
+
+fn removes(candidate: Candidate, part: Str) -> Bool {
+  candidate.changes.any(change => change.remove?.part == part)
+}
+
+fn remedy_for(plan: Plan, candidate: Candidate, part: Str, terms: Terms) -> Remedy {
+  claim is_remedy_for(result, plan, candidate, part, terms)
+
+  if buying.may_buy_as_new(candidate.changes, part, terms) { return :new_purchases }
+  if removes(candidate, part) and not takes_more(plan, candidate, part) { return :final_purchase }
+  :only_report
 }
 
 // Whether a planned batch would take more of the part if it were changed.
@@ -93,12 +125,6 @@ fn takes_more(plan: Plan, candidate: Candidate, part: Str) -> Bool {
   claim result == advice.is_new(plan, candidate, part)
 
   plan.batches.any(planned => extra_per_module(candidate.changes, planned.batch.module, part) > 0)
-}
-
-fn replaceable_of(plan: Plan, part: Code, terms: Terms, today: Date) -> List<Delivery> {
-  claim identical(result, advice.replaceable(plan, part, terms, today))
-
-  plan.deliveries_of(part).filter(delivery => delivery.is_replaceable(terms, today))
 }
 
 fn late_orders_of(plan: Plan, part: Code, terms: Terms, today: Date) -> List<Delivery> {
@@ -112,6 +138,12 @@ fn late_orders_of(plan: Plan, part: Code, terms: Terms, today: Date) -> List<Del
   plan.deliveries_of(part).filter(delivery => delivery.is_late_order(terms, today))
 }
 
+fn replaceable_of(plan: Plan, part: Code, terms: Terms, today: Date) -> List<Delivery> {
+  claim identical(result, advice.replaceable(plan, part, terms, today))
+
+  plan.deliveries_of(part).filter(delivery => delivery.is_replaceable(terms, today))
+}
+
 pub fn Supply.outcome(self, plan: Plan, start: Size, today: Date) -> Outcome {
   require start < plan.batches.size
   claim every candidate: Candidate {
@@ -120,70 +152,64 @@ pub fn Supply.outcome(self, plan: Plan, start: Size, today: Date) -> Outcome {
     }
   }
 
-  var outcome = Outcome {}
-  if @expected.shortage(start) is some(shortage) {
-    short = plan.batches[shortage.first]
-    outcome.purchase = @final_purchase(shortage.units, short.batch.date, today)
-    is_bought_as_new =
-      @may_buy_as_new and @can_buy(plan, @expected, start, shortage.units, short.batch.date, today)
-    if outcome.purchase is none and not is_bought_as_new {
-      outcome.shortfall = Shortfall { part: @part, batch: short.code, units: shortage.units }
-    }
-  }
-
-  left = if outcome.purchase is some(purchase) {
-    @expected.left_over(start) + purchase.quantity
-  } else {
-    @left_after_replanning(plan, start, today)
-  }
-
-  unwanted = left - @used_again
-  if @is_removed and unwanted > 0 {
-    outcome.scrap = Scrap { part: @part, quantity: unwanted, value: @value_of(unwanted) }
-  }
-
+  var outcome = @meet_shortage(plan, start, today)
+  outcome.scrap = @scrap(plan, start, outcome.purchase, today)
   outcome
 }
 
-// Whether new purchases can make up a shortage of `missing` at its deepest, which begins on `due`.
-fn Supply.can_buy(
+// ## Shortages
+
+// Makes a final purchase, leaves the shortage to `new_purchases`, or else reports it.
+fn Supply.meet_shortage(self, plan: Plan, start: Size, today: Date) -> Outcome {
+  claim if succeeds {
+    advice.meets_shortage(
+      result,
+      plan,
+      @expected.stock(start),
+      @part,
+      @terms,
+      @remedy is :final_purchase,
+      @remedy is :new_purchases,
+      today,
+    )
+  }
+
+  shortage = @expected.shortage(start) else return Outcome {}
+  Planned { code, batch } = plan.batches[shortage.first]
+  match @remedy {
+    :final_purchase => if buying.quantity_for(shortage.units, batch.date, @terms, today)
+        is some(quantity) {
+      return Outcome { purchase: @purchase_for(Need { date: batch.date, quantity }) }
+    }
+    :new_purchases => if @can_make_new_purchases(@expected, shortage, plan, start, today) {
+      return Outcome {}
+    }
+    :only_report => {}
+  }
+
+  Outcome { shortfall: Shortfall { part: @part, batch: code, units: shortage.units } }
+}
+
+// Whether every new purchase that an outlook's shortage calls for can be ordered.
+fn Supply.can_make_new_purchases(
   self,
-  plan: Plan,
   outlook: Outlook,
+  shortage: Shortage,
+  plan: Plan,
   start: Size,
-  missing: Int,
-  due: Date,
   today: Date,
 ) -> Bool {
-  require missing > 0
-  claim if advice.can_order(missing, due, @terms, today) { result }
-  claim if result { advice.arrives(today.day_number(), due, @terms) }
+  require shortage.first < plan.batches.size, shortage.units > 0
+  spec first_day = plan.batches[shortage.first].batch.date
+  claim if advice.can_order(shortage.units, first_day, @terms, today) { result }
+  claim if result { advice.arrives(today.day_number(), first_day, @terms) }
 
+  due = plan.batches[shortage.first].batch.date
   if @terms.is_late(due, today) { return false }
 
   // If it could all be ordered at once, so can each new purchase, and they needn't be worked out.
-  buying.quantity_for(missing, due, @terms, today) is not none
+  buying.quantity_for(shortage.units, due, @terms, today) is not none
     or buying.needs(outlook.levels(start), plan.batches, @terms, today) is not none
-}
-
-// What's left over once an approval has had the part's new purchases worked out afresh. Each is the
-// fewest packs that will do, so together they're the fewest for the deepest shortage.
-fn Supply.left_after_replanning(self, plan: Plan, start: Size, today: Date) -> Int {
-  require start < plan.batches.size
-  claim every candidate: Candidate {
-    if @is_for(plan, candidate, today) {
-      more = result - advice.left_over(plan, candidate, start, @part)
-      advice.orders_change_by(more, plan, candidate, start, @part, @terms, today)
-    }
-  }
-
-  outlook = @without_replaceable else return @expected.left_over(start)
-  Shortage { first, units } = outlook.shortage(start) else return outlook.left_over(start)
-  if @can_buy(plan, outlook, start, units, plan.batches[first].batch.date, today) {
-    outlook.left_over(start) + units.round_up(@terms.pack_size)
-  } else {
-    @expected.left_over(start)
-  }
 }
 
 // Whether the part has late orders, and would be short without them and with nothing bought.
@@ -197,29 +223,50 @@ pub fn Supply.needs_late_orders(self, start: Size) -> Bool {
   @without_late is some(outlook) and outlook.shortage(start) is not none
 }
 
-// Returns none if the part may not be bought, or no order could bring enough in time.
-fn Supply.final_purchase(self, missing: Int, needed_by: Date, today: Date) -> Purchase? {
-  require missing > 0
-  claim if succeeds {
-    (result is not none) == (@may_buy and advice.can_order(missing, needed_by, @terms, today))
+// ## Scrap
+
+fn Supply.scrap(self, plan: Plan, start: Size, purchase: Purchase?, today: Date) -> Scrap? {
+  require start < plan.batches.size
+  claim every candidate: Candidate {
+    if succeeds and @is_for(plan, candidate, today) {
+      outcome = Outcome { purchase, scrap: result }
+      advice.has_right_scrap(outcome, plan, candidate, start, @part, @terms, today)
+    }
   }
 
-  claim if succeeds and result is some(purchase) {
-    purchase.part == @part
-      and purchase.needed_by == needed_by
-      and purchase.quantity % @terms.pack_size == 0
-      and missing <= purchase.quantity < missing + @terms.pack_size
-      and purchase.cost.units == purchase.quantity * @terms.unit_cost.units
+  removal = try @removal
+  left = if purchase is some(bought) {
+    @expected.left_over(start) + bought.quantity
+  } else {
+    @left_after_replanning(plan, start, today)
   }
 
-  claim if succeeds and result is some(purchase) { advice.is_in_time(purchase, @terms, today) }
-
-  if not @may_buy { return none }
-  quantity = try Units.of(missing.round_up(@terms.pack_size))
-  order_by = try @terms.order_by(needed_by)
-  if order_by < today { return none }
-  Purchase { part: @part, quantity, cost: @value_of(quantity), order_by, needed_by }
+  unwanted = left - removal.used_again
+  if unwanted <= 0 { return none }
+  Scrap { part: @part, quantity: unwanted, value: @value_of(unwanted) }
 }
+
+// What's left over once an approval has had the part's new purchases worked out afresh. Each is the
+// fewest packs that will do, so together they're the fewest for the deepest shortage.
+fn Supply.left_after_replanning(self, plan: Plan, start: Size, today: Date) -> Int {
+  require start < plan.batches.size
+  claim every candidate: Candidate {
+    if @is_for(plan, candidate, today) {
+      more = result - advice.left_over(plan, candidate, start, @part)
+      advice.orders_change_by(more, plan, candidate, start, @part, @terms, today)
+    }
+  }
+
+  outlook = @removal?.without_replaceable else return @expected.left_over(start)
+  shortage = outlook.shortage(start) else return outlook.left_over(start)
+  if @can_make_new_purchases(outlook, shortage, plan, start, today) {
+    outlook.left_over(start) + shortage.units.round_up(@terms.pack_size)
+  } else {
+    @expected.left_over(start)
+  }
+}
+
+// ## Purchases
 
 // This is for a part whose `outcome` has no shortfall.
 pub fn Supply.new_purchases(self, plan: Plan, start: Size, today: Date) -> List<Purchase> {
@@ -234,7 +281,7 @@ pub fn Supply.new_purchases(self, plan: Plan, start: Size, today: Date) -> List<
     }
   }
 
-  if not @may_buy_as_new { return [] }
+  if @remedy is not :new_purchases { return [] }
   needs = buying.needs(@expected.levels(start), plan.batches, @terms, today)
     else panic("its outcome would have had a shortfall")
   var purchases = List<Purchase>()
@@ -244,7 +291,7 @@ pub fn Supply.new_purchases(self, plan: Plan, start: Size, today: Date) -> List<
       advice.bought_by(purchases, @part, day) == buying.bought_by(needs[..done], day)
     }
 
-    purchases.push(@new_purchase(need))
+    purchases.push(@purchase_for(need))
   }
 
   purchases
@@ -265,7 +312,7 @@ spec fn Supply.are_for(self, purchases: [Purchase], needs: [Need], today: Date) 
     and every at in 0..needs.size { @is_purchase_for(purchases[at], needs[at], today) }
 }
 
-fn Supply.new_purchase(self, need: Need) -> Purchase {
+fn Supply.purchase_for(self, need: Need) -> Purchase {
   claim every today: Date {
     if succeeds { @is_purchase_for(result, need, today) }
   }
