@@ -4,6 +4,7 @@ import error
 import json { Json }
 import server/http { Request, Response, SignedIn }
 import server/saved_state { Tx }
+import ./breaches
 import ./factory { Code }
 import ./inputs
 import ./roles { Action }
@@ -75,7 +76,7 @@ pub fn write_as_customer(
     response = change(edit state, edit tx, customer)
 
     // A customer isn't shown the breach, which is about the maker's plan.
-    if state.breach_since(before) is not none {
+    if breaches.find(before, state) is not none {
       fail error.conflict(
         "your planned batches rely on that consent, so ask the maker to replan them",
         code: "consent_relied_on",
@@ -129,7 +130,7 @@ fn explaining_breach(
 ) -> Response {
   before = copy state
   response = change(edit state, edit tx)
-  breach = state.breach_since(before) else return response
+  breach = breaches.find(before, state) else return response
   message = "that would break an approved changeover"
   http.json(409, json.encode(Refusal { error: "breaks_changeover", message, breach }))
 }

@@ -6,6 +6,7 @@ import ./changeover { Changeover, Proposal, Signature, alters }
 import ./comparison { Choice, Comparison, Start }
 import ./factory { Code }
 import ./orders
+import ./quotas
 import ./replanning
 import ./shortcut
 import ./state { State }
@@ -93,7 +94,7 @@ pub fn approve_after_answer(edit state: State, edit tx: Tx, id: Str) fails nothi
 
 fn has_room_to_approve(state: State, id: Str, choice: Choice, today: Date) -> Bool {
   count = choice.final_purchases.size + choice.new_purchases.size
-  if state.has_room_for_deliveries(count) { return true }
+  if quotas.allow_more_deliveries(state, count) { return true }
 
   row = state.changeovers.get(id) else panic("it was found to be ready")
   var approved = copy state
@@ -101,7 +102,7 @@ fn has_room_to_approve(state: State, id: Str, choice: Choice, today: Date) -> Bo
   // allow(lost-edit): This is a dry run.
   approved.changeovers.put(id, Changeover { ..row, status: :approved })
   freed = replanning.room_freed(approved, today, parts_to_redo(row, choice))
-  state.has_room_for_deliveries(count - freed)
+  quotas.allow_more_deliveries(state, count - freed)
 }
 
 // The parts that it removes and makes no final purchase of. Another may have been buying them.

@@ -6,6 +6,7 @@ import server/http { Request, Response, SignedIn }
 import server/verbs { Verbs }
 import ./access
 import ./factory { Code, Module, Part, PerModule, Stock, Terms }
+import ./inputs
 import ./listing { Entry, Listing, PageQuery }
 
 const max_parts_in_module = 200
@@ -83,7 +84,7 @@ fn add_module(caller: SignedIn<Text>, request: Request, module: Code, new: NewMo
       )
     }
 
-    for part, _ in design.parts { state.check_part(part, field: "parts.{part}") }
+    for part, _ in design.parts { inputs.check_part(state, part, field: "parts.{part}") }
     if not state.modules.has(module) { state.modules.insert(module, design) }
     if state.modules.get(module) != design {
       fail error.conflict("a module's parts change only by a changeover", code: "needs_changeover")

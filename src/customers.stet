@@ -5,6 +5,7 @@ import server/http { Request, Response, SignedIn }
 import server/verbs { Verbs }
 import ./access
 import ./factory { Code, Contract, Requirement }
+import ./inputs
 import ./listing { Entry, Listing, PageQuery }
 
 pub fn add_routes(edit router: http.Router<Text>) {
@@ -27,7 +28,10 @@ fn put_contract(
   new: NewContract,
 ) -> Response {
   access.administer(request, caller, (state, _) => {
-    for module, _ in new.modules { state.check_module(module, field: "modules.{module}") }
+    for module, _ in new.modules {
+      inputs.check_module(state, module, field: "modules.{module}")
+    }
+
     for row in state.batches.all() {
       batch = row.value()
       if batch.customers.has(customer) and not new.modules.has(batch.module) {

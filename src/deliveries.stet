@@ -25,7 +25,7 @@ data NewDelivery is Json { part: Code, date: Date, quantity: Units }
 
 fn put(caller: SignedIn<Text>, request: Request, delivery: Code, new: NewDelivery) -> Response {
   access.write_as_purchasing(request, caller, (state, _) => {
-    state.check_part(new.part, field: "part")
+    inputs.check_part(state, new.part, field: "part")
     NewDelivery { part, date, quantity } = new
     expected = if state.deliveries.get(delivery) is some(known) {
       Delivery { ..known, part, date, quantity }

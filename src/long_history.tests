@@ -2,6 +2,7 @@
 // are, a request has to fit in the CPU time that it's allowed.
 import tasks
 import server/saved_state
+import ./breaches
 import ./changeover { Changeover, Proposal, Signature }
 import ./comparison { Choice }
 import ./consent { Answer }
@@ -129,8 +130,9 @@ test "each kind of edit is checked in time, with the changeovers at their quota"
   for kind in Edit.all {
     var after = copy before
     make(edit after, kind)
-    breach =
-      tasks.isolated(limits: tasks.Limits { cpu: :total(5s) }, () => { after.breach_since(before) })
+    breach = tasks.isolated(limits: tasks.Limits { cpu: :total(5s) }, () => {
+      breaches.find(before, after)
+    })
 
     expect (breach is not none)
       == (kind is :add_customer_without_consent | :take_consent_back
@@ -169,7 +171,7 @@ test "500 changeovers begin at once in time, in a plan where no two batches shar
   }
 
   expect tasks.isolated(limits: tasks.Limits { cpu: :total(1s) }, () => {
-    after.breach_since(before) is none
+    breaches.find(before, after) is none
   })
 }
 

@@ -29,7 +29,7 @@ data NewBatch is Json { module: Code, date: Date, quantity: BatchSize, customers
 fn put(caller: SignedIn<Text>, request: Request, batch: Code, new: NewBatch) -> Response {
   access.write(request, caller, :plan, (state, tx) => {
     if state.built.has(batch) { fail error.conflict("it has been built", code: "built") }
-    state.check_module(new.module, field: "module")
+    inputs.check_module(state, new.module, field: "module")
     for at, customer in new.customers {
       if not (state.contracts.get(customer) is some(contract)
           and contract.modules.has(new.module)) {

@@ -7,6 +7,7 @@ import ./factory { Code, Delivery }
 import ./forecast { Forecast }
 import ./orders
 import ./plan { Plan }
+import ./quotas
 import ./shortcut
 import ./state { State }
 
@@ -66,7 +67,7 @@ fn reorders_in(state: State, today: Date, only: [Code]?) -> List<Reorder> {
   var reorders = List<Reorder>(), grown = 0
   for (growth, part) in growths.sorted() {
     grown += growth
-    if growth > 0 and not state.has_room_for_deliveries(grown) { break }
+    if growth > 0 and not quotas.allow_more_deliveries(state, grown) { break }
     needs = needs_of(part, forecast, plan, today) else panic("they were counted")
     reorders.push(reorder_for(part, buyer_of[part], replaceable, needs))
   }

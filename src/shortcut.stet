@@ -1,4 +1,4 @@
-// Lemmas: why `State.breach_since` needn't check the plan after some changes.
+// Lemmas: why `breaches.find` needn't check the plan after some changes.
 import ./saved_promises as saved
 import ./state { State }
 

@@ -1,25 +1,22 @@
 // The stored data, and the rules that every change to it has to pass.
 part gathering
 
-import error
 import time { Date }
 import server/saved_state { Tx }
 import server/store
-import ./agreement
+import ./breaches
 import ./buyers
 import ./buying
 import ./changeover { Change, Changeover, Status }
 import ./consent { Answer, Lot }
 import ./factory { Batch, Built, Code, Contract, Delivery, FirstBuilt, Module, Part, Terms }
 import ./faithful
-import ./history
 import ./plan { Candidate, Plan, Planned, Scheduled }
 import ./promises
+import ./quotas
 import ./revisions { account }
 import ./roles { Action, Role }
-import ./safety { Breach }
 import ./saved_promises
-import ./shortcut
 import ./sorting
 import ./tracing
 
@@ -89,12 +86,6 @@ pub State is store.Tables
 pub proof fn new_state_keeps_promises() { claim saved_promises.are_kept(State {}) }
 
 pub const database = saved_state.Database<State>.new()
-
-const max_deliveries = 5_000
-
-pub fn State.has_room_for_deliveries(self, count: Int) -> Bool {
-  @deliveries.size() + count <= max_deliveries
-}
 
 pub fn State.allows(self, member_id: Str, action: Action) -> Bool {
   @roles.get(member_id) is some(role) and roles.may(role, action)
@@ -196,70 +187,6 @@ pub fn State.next_batch(self) -> Text? {
   @batches.all_by(it => it.production_order).limit(1).keys().first()
 }
 
-// Finds a promise that the plan breaks after a change. It isn't searched if none of the tables that
-// it's made from were edited, so that a login, say, is quick. Filling in an old answer doesn't
-// count as an edit: it can only add consent, and the plan may rely on others that are still to be
-// filled in.
-pub fn State.breach_since(self, before: State) -> Breach? {
-  claim if result is not none { not saved_promises.are_kept(self) }
-  claim if result is none
-      and shortcut.is_edit_of(self, before)
-      and saved_promises.are_kept(before) {
-    saved_promises.are_kept(self)
-  }
-
-  State {
-    parts,
-    modules,
-    contracts,
-    batches,
-    deliveries,
-    changeovers,
-    samples,
-    answers,
-    roles: _,
-    built: _,
-    begun_revisions: _,
-    first_built: _,
-  } = self
-
-  is_unchanged = parts.all_changes(before.parts, (_, _, _) => false)
-    and modules.all_changes(before.modules, (_, _, _) => false)
-    and contracts.all_changes(before.contracts, (_, _, _) => false)
-    and batches.all_changes(before.batches, (_, _, _) => false)
-    and deliveries.all_changes(before.deliveries, (_, _, _) => false)
-    and changeovers.all_changes(before.changeovers, (_, _, _) => false)
-    and samples.all_changes(before.samples, (_, _, _) => false)
-    and answers.all_changes(before.answers, (_, was, now) => consent.is_filled_in(was, now))
-  if not is_unchanged { return @find_breach(before) }
-  prove if shortcut.is_edit_of(self, before) { shortcut.has_same_plan(self, before) }
-  prove if shortcut.is_edit_of(self, before) { shortcut.has_same_consent(self, before) }
-  prove if shortcut.is_edit_of(self, before) and saved_promises.are_kept(before) {
-    saved_promises.are_kept(self)
-  } by {
-    shortcut.still_keeps_promises(self, before)
-  }
-
-  none
-}
-
-fn State.find_breach(self, before: State) -> Breach? {
-  claim if result is not none { not saved_promises.are_kept(self) }
-  claim if result is none
-      and shortcut.is_edit_of(self, before)
-      and saved_promises.are_kept(before) {
-    saved_promises.are_kept(self)
-  }
-
-  plan = @plan()
-  proof agreement.same_promises(plan, self)
-  if history.find_missing_consent(before, self, plan.batches) is some(missing) {
-    return :no_consent(missing)
-  }
-
-  safety.find_breach(plan)
-}
-
 // Whether each purchase that the service has just added is in whole packs, can still be ordered in
 // time, and keeps a planned batch from being short.
 fn State.are_purchases_sound(self, before: State, today: Date) -> Bool {
@@ -285,19 +212,6 @@ fn State.are_purchases_sound(self, before: State, today: Date) -> Bool {
   })
 }
 
-// Fails with 400 unless the request's `field` names a part that exists.
-pub fn State.check_part(self, part: Str, field: Str) {
-  if not @parts.has(part) {
-    fail error.with_field(error.bad_request("no such part"), field)
-  }
-}
-
-pub fn State.check_module(self, module: Str, field: Str) {
-  if not @modules.has(module) {
-    fail error.with_field(error.bad_request("no such module"), field)
-  }
-}
-
 pub State is saved_state.Stored {
   keeps_members = true
 
@@ -308,7 +222,7 @@ pub State is saved_state.Stored {
       parts,
       modules,
       contracts,
-      batches,
+      batches: _,
       deliveries,
       changeovers,
       samples,
@@ -480,7 +394,7 @@ pub State is saved_state.Stored {
 
     // An honest edit can break this one, so it's checked. What's proved is that the check is
     // enough.
-    has_no_breach = after.breach_since(before) is none
+    has_no_breach = breaches.find(before, after) is none
     tx.guard_rule("the plan keeps the promises", has_no_breach)
     if not tx.skips_proof {
       proved require if has_no_breach and saved_promises.are_kept(before) {
@@ -493,25 +407,15 @@ pub State is saved_state.Stored {
       after.are_purchases_sound(before, factory.date_at(tx.now)),
     )
 
-    // The time that it takes to check the plan goes by these, so they're counted from the proposal
-    // on. Then the quota can't refuse the answer that completes an approval.
-    in_play = after.with_status(:proposed) + after.with_status(:approved)
     tx.guard_rule(
       "at most 500 changes are proposed or approved",
-      in_play.sum(((_, row)) => row.changes.size) <= 500,
+      quotas.allow_changes_in_play(after),
       message: "Too many changes are waiting to begin.",
     )
 
-    within_quotas = parts.size() <= 20_000
-      and modules.size() <= 2_000
-      and contracts.size() <= 2_000
-      and batches.size() <= 2_000
-      and deliveries.size() <= max_deliveries
-      and built.size() <= 500_000
-      and changeovers.size() <= 20_000
     tx.guard_rule(
       "the tables are within their quotas",
-      within_quotas,
+      quotas.allow_tables(after),
       message: "That table is full.",
     )
   }

@@ -39,8 +39,8 @@ data Submission is Json { title: Title, changes: Changes, after: Dependencies = 
 fn submit(caller: SignedIn<Text>, request: Request, new: Submission) -> Response {
   access.write(request, caller, :design, (state, tx) => {
     for at, change in new.changes {
-      state.check_module(change.module, field: "changes[{at}].module")
-      for part in change.parts() { state.check_part(part, field: "changes[{at}]") }
+      inputs.check_module(state, change.module, field: "changes[{at}].module")
+      for part in change.parts() { inputs.check_part(state, part, field: "changes[{at}]") }
     }
 
     for at, earlier in new.after {
