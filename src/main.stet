@@ -1,5 +1,5 @@
 // A service that approves component changes in sensor modules, and finds the production batch where
-// each can begin. NOTES.md lists what must never happen, and `State.rules` in state.stet stops it,
+// each can begin. NOTES.md lists what must never happen, and `State.rules` in rules.stet stops it,
 // whichever route tries.
 
 import cores
