@@ -1,73 +1,43 @@
 // Fills the parts, modules, customers, batches, deliveries and approved changes to their quotas,
 // after a history of 200 changeovers, and prints how long the heaviest requests take.
-import json
-import ../test/driver { Team, call, day, timed }
+import ../test/driver { Change, Team, Terms, timed }
 
-fn add_batch(team: Team, code: Str, module: Int, date: Str, first_customer: Int) {
-  customers = List.filled_by(20, n => "C{(first_customer + n) % 2_000}")
-  batch = json.object()
-    .put("module", "M{module}")
-    .put("date", date)
-    .put("quantity", 1_000)
-    .put("customers", customers)
-  _ = call(team.planner, "PUT", "/batches/{code}", batch.finish())
-}
+const terms = Terms { unit_cost: 1.5 }
 
-fn swap(module: Int, old_part: Int, new_part: Int) -> Text {
-  json.object()
-    .put("module", "M{module}")
-    .object("remove", json.object().put("part", "P{old_part}").put("quantity", 1))
-    .object("add", json.object().put("part", "P{new_part}").put("quantity", 1))
-    .finish()
-}
+fn customers_from(first: Int) -> List<Text> { List.filled_by(20, n => "C{(first + n) % 2_000}") }
 
-fn submission(changes: [Text]) -> Text { `{"title":"Large","changes":[` + changes.join(",") + "]}" }
-
-fn add_parts(team: Team, from: Int, to: Int) {
-  for part in from..to {
-    _ = call(team.purchasing, "PUT", "/parts/P{part}", `{"unit_cost":1.5,"lead_days":0}`)
-  }
+fn swap(module: Int, old_part: Int, new_part: Int) -> Change {
+  driver.swap("M{module}", "P{old_part}", "P{new_part}")
 }
 
 // Module n has the 200 parts from P(50n), counting round within the first 500.
 fn add_catalog(team: Team) {
-  add_parts(team, 0, 1_000)
   for part in 0..1_000 {
-    stock = if part < 500 { 400_000 } else { 100_000_000 }
-    _ = call(
-      team.purchasing,
-      "PUT",
-      "/parts/P{part}/stock",
-      json.object().put("stock", stock).finish(),
-    )
+    team.put_part("P{part}", terms)
+    team.put_stock("P{part}", if part < 500 { 400_000 } else { 100_000_000 })
   }
 
-  contract = json.object()
-    .put("modules", Map.of_pairs(List.filled_by(100, n => ("M{n}", "notice"))))
-    .finish()
   for module in 0..2_000 {
-    parts = Map.of_pairs(List.filled_by(200, n => ("P{(module * 50 + n) % 500}", 1)))
-    _ = call(team.engineer, "PUT", "/modules/M{module}", json.object().put("parts", parts).finish())
+    team.put_module("M{module}", List.filled_by(200, n => "P{(module * 50 + n) % 500}"))
   }
 
-  for customer in 0..2_000 {
-    _ = call(team.admin, "PUT", "/customers/C{customer}", contract)
-  }
+  sold = List.filled_by(100, n => "M{n}")
+  for customer in 0..2_000 { team.put_contract("C{customer}", sold, "notice") }
 }
 
 // Each of the first ten modules swaps a part out and back again, ten times.
 fn add_history(team: Team) {
   for number in 0..200 {
     module = number % 10
-    add_batch(team, "H{number}", module, day(-1), 0)
+    team.put_batch("H{number}", "M{module}", -1, 1_000, customers_from(0))
     change = if number / 10 % 2 == 0 {
       swap(module, module * 50, 999)
     } else {
       swap(module, 999, module * 50)
     }
 
-    _ = team.approve(submission([change]))
-    _ = call(team.planner, "POST", "/batches/H{number}/build", "")
+    _ = team.approve([change])
+    team.build("H{number}")
   }
 }
 
@@ -76,23 +46,24 @@ fn main() {
   team = driver.hire_team()
   add_catalog(team)
   add_history(team)
-  add_parts(team, 1_000, 20_000)
+  for part in 1_000..20_000 { team.put_part("P{part}", terms) }
   for number in 0..4_500 {
-    delivery = json.object()
-      .put("part", "P{number % 1_000}")
-      .put("date", day(number % 400))
-      .put("quantity", 100)
-    _ = call(team.purchasing, "PUT", "/deliveries/D{number}", delivery.finish())
+    team.put_delivery("D{number}", "P{number % 1_000}", number % 400, 100)
   }
 
   for number in 0..2_000 {
-    add_batch(team, "B{number}", number % 10, day(2 + number / 5), number * 20)
+    team.put_batch(
+      "B{number}",
+      "M{number % 10}",
+      2 + number / 5,
+      1_000,
+      customers_from(number * 20),
+    )
   }
 
   for module in 0..10 {
-    changes =
-      submission(List.filled_by(50, n => swap(module, module * 50 + n, 500 + module * 50 + n)))
-    id = copy call(team.engineer, "POST", "/changeovers", changes).at("id").text()
+    changes = List.filled_by(50, n => swap(module, module * 50 + n, 500 + module * 50 + n))
+    id = team.submit(changes)
     timed("compare starts", () => {
       _ = driver.get(team.planner, "/changeovers/{id}/starts?limit=200")
     })
@@ -100,16 +71,12 @@ fn main() {
     timed("submit, propose and sign twice", () => { _ = team.approve(changes) })
   }
 
-  timed("count stock", () => {
-    _ = call(team.purchasing, "PUT", "/parts/P1/stock", `{"stock":400001}`)
-  })
-
-  for part in 500..1_000 {
-    terms = `{"unit_cost":1.5,"lead_days":0,"cover_days":1}`
-    _ = call(team.purchasing, "PUT", "/parts/P{part}", terms)
-  }
-
-  timed("put a batch, with 500 parts to buy", () => add_batch(team, "B1999", 9, day(402), 0))
+  timed("count stock", () => team.put_stock("P1", 400_001))
+  for part in 500..1_000 { team.put_part("P{part}", Terms { ..terms, cover_days: 1 }) }
+  timed(
+    "put a batch, with 500 parts to buy",
+    () => team.put_batch("B1999", "M9", 402, 1_000, customers_from(0)),
+  )
   timed("instructions", () => { _ = driver.get(team.planner, "/instructions") })
   timed("projection", () => { _ = driver.get(team.planner, "/parts/P1/projection") })
   driver.stop(server)

@@ -2,7 +2,7 @@
 // folder, with the program's path in PROGRAM, a free port in PORT and its address in URL.
 import error
 import exec
-import json
+import json { Json }
 import settings
 import time
 import web
@@ -92,13 +92,86 @@ pub fn hire_team() -> Team {
   }
 }
 
-// Submits a changeover, and has its best start approved. Returns its id.
-pub fn Team.approve(self, submission: Str, proposal: Str = "\{}") -> Text {
-  id = copy call(@engineer, "POST", "/changeovers", submission).at("id").text()
-  proposed = call(@planner, "POST", "/changeovers/{id}/proposal", proposal)
+// ## The catalog and the plan
+
+pub type Yuan = Decimal(4)
+
+pub data Terms is Json {
+  unit_cost: Yuan,
+  lead_days: Int = 0,
+  pack_size: Int = 1,
+  cover_days: Int? = none,
+  last_order_date: Text? = none,
+}
+
+pub fn Team.put_part(self, part: Str, terms: Terms) {
+  _ = call(@purchasing, "PUT", "/parts/{part}", json.encode(terms))
+}
+
+pub fn Team.put_stock(self, part: Str, stock: Int) {
+  _ = call(@purchasing, "PUT", "/parts/{part}/stock", json.object().put("stock", stock).finish())
+}
+
+pub fn Team.put_delivery(self, code: Str, part: Str, on: Int, quantity: Int) {
+  delivery = json.object().put("part", part).put("date", day(on)).put("quantity", quantity)
+  _ = call(@purchasing, "PUT", "/deliveries/{code}", delivery.finish())
+}
+
+// The module takes one of each part.
+pub fn Team.put_module(self, module: Str, parts: [Text]) {
+  design = json.object().put("parts", Map.of(parts, part => (copy part, 1)))
+  _ = call(@engineer, "PUT", "/modules/{module}", design.finish())
+}
+
+pub fn Team.put_contract(self, customer: Str, modules: [Text], requirement: Str) {
+  contract = json.object().put("modules", Map.of(modules, module => (copy module, requirement)))
+  _ = call(@admin, "PUT", "/customers/{customer}", contract.finish())
+}
+
+pub fn Team.put_batch(self, code: Str, module: Str, on: Int, quantity: Int, customers: [Text]) {
+  batch = json.object()
+    .put("module", module)
+    .put("date", day(on))
+    .put("quantity", quantity)
+    .put("customers", customers)
+  _ = call(@planner, "PUT", "/batches/{code}", batch.finish())
+}
+
+pub fn Team.build(self, batch: Str) { _ = call(@planner, "POST", "/batches/{batch}/build", "") }
+
+// ## Changeovers
+
+pub data Fitting { part: Text, quantity: Int = 1 }
+pub data Change is Json { module: Text, remove: Fitting? = none, add: Fitting? = none }
+
+pub fn swap(module: Str, old_part: Str, new_part: Str) -> Change {
+  Change { module, remove: Fitting { part: old_part }, add: Fitting { part: new_part } }
+}
+
+// Returns the changeover's id.
+pub fn Team.submit(self, changes: [Change]) -> Text {
+  submission = json.object().put("title", "New sensor").put("changes", changes)
+  copy call(@engineer, "POST", "/changeovers", submission.finish()).at("id").text()
+}
+
+// Proposes this batch, or else the best, and has both departments sign. Returns the new status.
+pub fn Team.propose_and_sign(self, id: Str, batch: Str? = none) -> Text {
+  start = json.object().put("batch", batch).finish()
+  proposed = call(@planner, "POST", "/changeovers/{id}/proposal", start)
   signature = json.object().put("proposal", proposed.at("proposal").at("id").text()).finish()
   _ = call(@quality, "POST", "/changeovers/{id}/signatures", signature)
-  signed = call(@purchasing, "POST", "/changeovers/{id}/signatures", signature)
-  if signed.at("status").text() != "approved" { panic("it wasn't approved") }
+  copy call(@purchasing, "POST", "/changeovers/{id}/signatures", signature).at("status").text()
+}
+
+// Submits a changeover that needs no customer's consent, and has it approved. Returns its id.
+pub fn Team.approve(self, changes: [Change], batch: Str? = none) -> Text {
+  id = @submit(changes)
+  if @propose_and_sign(id, batch) != "approved" { panic("it wasn't approved") }
   id
+}
+
+// Says yes for a customer, and returns the changeover's status.
+pub fn agree(person: web.Client, id: Str, modules: [Text]) -> Text {
+  yes = json.object().put("agrees", true).put("modules", modules).finish()
+  copy call(person, "PUT", "/notices/{id}/answer", yes).at("status").text()
 }
