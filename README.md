@@ -288,7 +288,7 @@ and then by code. The values of `order_by` and `is_late` are only tested.
 Following the plan uses the same proved calculation as a start's new purchases, and is proved to
 leave the placed deliveries alone. **Only tested:** the stock that it's given, which purchases are
 replaced or kept, whom they're for, and which ones a reopening removes. The random model predicts
-every delivery. What happens when the deliveries have no room is in test/many_orders.stet.
+every delivery. What happens when the deliveries have no room is in test/orders_at_quota.stet.
 
 ### First changed batches
 **Proved** (src/first_promises.stet) of the notice that's found by its id, as it is for an answer:
@@ -335,8 +335,8 @@ With the plan at its quotas (slow/largest.stet), an edit or a comparison took ab
 If all 500 changes are in every batch, and 20 customers have to sign each, an edit took 1.4 s.
 After 2,000 changeovers that 20 customers signed (slow/long_history.stet), an edit took up to 0.2 s,
 and reading all of a customer's notices 0.5 s. The gate runs it with 400 (test/long_history.stet).
-With 700 instructions that each show 700 purchases (test/many_purchases.stet), the list is 75 MB.
-With 50 new parts that are bought daily for 2,000 days (test/many_orders.stet), a comparison took
+With 700 instructions that each show 700 purchases (test/longest_instructions.stet), the list is 75 MB.
+With 50 new parts that are bought daily for 2,000 days (test/orders_at_quota.stet), a comparison took
 up to 2 s, and replacing 5,000 orders 0.2 s. One such start is 10 MB, so ask for few with `limit`.
 If begun changeovers buy 20,000 parts daily (slow/many_begun.stet), putting a batch took 2 s.
 NOTES.md has the open questions about the spec, and the smaller rules.
