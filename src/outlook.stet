@@ -11,6 +11,7 @@ pub type Outlook {
   left_unchanged: Int,   // the same, after the last batch and the last delivery
   // how many more the batches before each position use, if they're changed
   extra_before: List<Int>,
+  pub readonly takes_more: Bool,  // Some batch would use more of the part if it were changed.
 } where extra_before.size == unchanged.size + 1
 
 // `first` is the position of the first short batch, and `units` is the most that's ever missing.
@@ -31,7 +32,7 @@ spec fn Outlook.extra_between(self, start: Int, end: Int) -> Int {
 }
 
 pub spec fn Outlook.is_for(self, plan: Plan, candidate: Candidate, part: Str) -> Bool {
-  every start in 0..plan.batches.size {
+  @takes_more == advice.is_new(plan, candidate, part) and every start in 0..plan.batches.size {
     @stock(start) == advice.levels(plan, candidate, start, part)
       and @left(start) == advice.left_over(plan, candidate, start, part)
   }
@@ -66,10 +67,16 @@ pub fn Outlook.new(plan: Plan, candidate: Candidate, part: Str) -> Outlook {
   prove incoming.sum(delivery => Int(delivery.quantity))
     == after_last + advice.arrived_by(plan, part, last.batch.date)
 
+  extras = plan.batches.map(planned => {
+    planned.batch.quantity * extra_per_module(candidate.changes, planned.batch.module, part)
+  })
+
+  prove every at in 0..count { extras[at] == advice.extra_use(plan, candidate, part, at) }
   outlook = Outlook {
     left_unchanged: unchanged[unchanged.size - 1] + after_last,
     unchanged,
-    extra_before: extra_before_each(plan, candidate, part),
+    extra_before: running_totals(extras),
+    takes_more: extras.any(extra => extra > 0),
   }
 
   prove every start in 0..count {
@@ -78,40 +85,40 @@ pub fn Outlook.new(plan: Plan, candidate: Candidate, part: Str) -> Outlook {
         == advice.extra_use_before(plan, candidate, start, part, end)
     }
   } by {
-    later_start_uses_less(plan, candidate, start, part, end)
+    adds_up_from(extras, plan, candidate, start, part, end)
   }
 
   outlook
 }
 
-fn extra_before_each(plan: Plan, candidate: Candidate, part: Str) -> List<Int> {
-  claim result.size == plan.batches.size + 1
-  claim every end in 0..result.size {
-    result[end] == advice.extra_use_before(plan, candidate, 0, part, end)
-  }
+fn running_totals(amounts: [Int]) -> List<Int> {
+  claim result.size == amounts.size + 1
+  claim every end in 0..result.size { result[end] == amounts[..end].sum() }
 
   var totals: List<Int> = [0]
-  for at, planned in plan.batches {
-    invariant totals.size == at + 1
-    invariant every end in 0..=at {
-      totals[end] == advice.extra_use_before(plan, candidate, 0, part, end)
-    }
+  for at, amount in amounts {
+    invariant totals.size == at + 1 and every end in 0..=at { totals[end] == amounts[..end].sum() }
 
-    extra = planned.batch.quantity * extra_per_module(candidate.changes, planned.batch.module, part)
-    prove totals[at] + extra == advice.extra_use_before(plan, candidate, 0, part, at + 1)
-    totals.push(totals[at] + extra)
+    totals.push(totals[at] + amount)
   }
 
   totals
 }
 
-proof fn later_start_uses_less(plan: Plan, candidate: Candidate, start: Int, part: Str, end: Int) {
-  require start >= 0, end >= 0
+proof fn adds_up_from(
+  extras: [Int],
+  plan: Plan,
+  candidate: Candidate,
+  start: Int,
+  part: Str,
+  end: Int,
+) {
+  require start >= 0, 0 <= end <= extras.size
+  require every at in 0..extras.size { extras[at] == advice.extra_use(plan, candidate, part, at) }
   claim advice.extra_use_before(plan, candidate, start, part, end)
-    == advice.extra_use_before(plan, candidate, 0, part, end)
-      - advice.extra_use_before(plan, candidate, 0, part, min(start, end))
+    == extras[..end].sum() - extras[..min(start, end)].sum()
 
-  if end > 0 { later_start_uses_less(plan, candidate, start, part, end - 1) }
+  if end > 0 { adds_up_from(extras, plan, candidate, start, part, end - 1) }
 }
 
 pub fn Outlook.without(self, deliveries: [Delivery], batches: [Planned]) -> Outlook {
@@ -132,6 +139,7 @@ pub fn Outlook.without(self, deliveries: [Delivery], batches: [Planned]) -> Outl
     unchanged,
     left_unchanged: @left_unchanged - deliveries.sum(delivery => Int(delivery.quantity)),
     extra_before: @extra_before,
+    takes_more: @takes_more,
   }
 }
 
@@ -171,8 +179,9 @@ pub fn Outlook.shortage(self, start: Size) -> Shortage? {
     }
 
     level = @level(start, at)
-    if level < 0 and first_short is none { first_short = at }
-    lowest = min(lowest, level)
+    if level >= lowest { continue }
+    if first_short is none { first_short = at }
+    lowest = level
   }
 
   Shortage { first: try first_short, units: -lowest }

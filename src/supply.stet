@@ -4,7 +4,6 @@ import json { Json }
 import time { Date }
 import ./advice
 import ./buying { Need }
-import ./changeover { extra_per_module }
 import ./factory { Code, Delivery, Terms, Units, Yuan }
 import ./outlook { Outlook, Shortage }
 import ./plan { Candidate, Plan, Planned }
@@ -97,7 +96,7 @@ pub fn Supply.new(plan: Plan, candidate: Candidate, part: Code, today: Date) -> 
   Supply {
     part,
     terms,
-    remedy: remedy_for(plan, candidate, part, terms),
+    remedy: remedy_for(candidate, part, terms, expected.takes_more),
     without_late: if late.is_empty() { none } else { expected.without(late, plan.batches) },
     expected,
     removal: if removes(candidate, part) {
@@ -112,19 +111,9 @@ fn removes(candidate: Candidate, part: Str) -> Bool {
   candidate.changes.any(change => change.remove?.part == part)
 }
 
-fn remedy_for(plan: Plan, candidate: Candidate, part: Str, terms: Terms) -> Remedy {
-  claim is_remedy_for(result, plan, candidate, part, terms)
-
+fn remedy_for(candidate: Candidate, part: Str, terms: Terms, takes_more: Bool) -> Remedy {
   if buying.may_buy_as_new(candidate.changes, part, terms) { return :new_purchases }
-  if removes(candidate, part) and not takes_more(plan, candidate, part) { return :final_purchase }
-  :only_report
-}
-
-// Whether a planned batch would take more of the part if it were changed.
-fn takes_more(plan: Plan, candidate: Candidate, part: Str) -> Bool {
-  claim result == advice.is_new(plan, candidate, part)
-
-  plan.batches.any(planned => extra_per_module(candidate.changes, planned.batch.module, part) > 0)
+  if removes(candidate, part) and not takes_more { :final_purchase } else { :only_report }
 }
 
 fn late_orders_of(plan: Plan, part: Code, terms: Terms, today: Date) -> List<Delivery> {
