@@ -1,7 +1,8 @@
 # Changeover
 
-An HTTP service that approves component changes in sensor modules, and finds the production batch
-where each can begin.
+This is an HTTP service for a maker of sensor modules who wants to replace a component. Old stock
+remains, and some customers have to agree first. The service finds the production batch where the
+change can begin, collects the approvals, and says what to buy.
 
 1. An engineer submits a *changeover*: changes that begin together, and any earlier changeovers
    that they have to follow.
@@ -13,13 +14,17 @@ where each can begin.
    Until that batch is built, an edit that would break the changeover is refused. When it's built,
    the module's parts change for good. The orders of new parts follow the plan, before and after.
 
+This page shows how to run it and use it, and ends with what is proved and what is only tested.
+NOTES.md has the rules that must always hold, the quotas and the smaller rules.
+
 ## Running it
+Build the server and start it:
 
     stet build
     ADMIN_NAME=admin ADMIN_PASSWORD='admin password' tmp/main
 
 It listens on `HOST` and `PORT` (127.0.0.1:8080), and keeps its data in the folder `DATA` (data/).
-This takes one change from start to finish, in a shell with curl:
+In a second shell, this takes one change from its submission to its approval, on an empty server:
 
 ```sh
 call() { curl -s -X "$2" "127.0.0.1:8080$3" -H "Authorization: Bearer $1" ${4:+--json "$4"}; echo; }
@@ -90,96 +95,168 @@ administrator may use every GET but those marked. Lists take `limit`, and a page
 | `GET /notices`, `/notices/:id`, `PUT …/answer` | a customer | `agrees`, `modules`, `samples?` (the lot), `from?` (a date) |
 | `GET /instructions` | | what the planner has to start, or still buy for |
 
-A refusal has an `error` code and a `message`. If it's `breaks_changeover`, its `breach` says where.
+A refusal has an `error` code and a `message`. If the code is `breaks_changeover`, its `breach` says
+which promise the edit would break, and where.
 
-A POST, PUT or DELETE with a body field or a query name that its route doesn't take gets 400, and
-saves nothing. A route that needs no body takes none, or `{}`. Joining, logging in and out, and
-passwords aren't checked in this way.
+A POST, PUT or DELETE gets 400 if it has a body field or a query name that its route doesn't take,
+and saves nothing. A route that needs no body takes none, or `{}`, but a proposal needs at least
+`{}`. Joining, logging in and out, and changing a password aren't checked in this way.
 
+## Comparing starts
+`GET /changeovers/:id/starts` has a start for each planned batch of a changed module. Those that are
+possible rank first. Then the ranking goes by the units short, the value scrapped, the cost of final
+purchases and the earliest batch. Consent that's still awaited doesn't lower a rank.
+
+### Buying old parts
+If a part that the changeover removes would run short, the start has one of `final_purchases` for
+it. That covers the whole shortage in whole packs, and is due on the day of the first batch that
+would be short. If it can't be ordered in time, the shortage is reported and the start is
+impossible.
+
+### Buying new parts
+A changeover may buy a part *as new* if it adds the part and doesn't also remove it, and the part
+has `cover_days` (1 to 3,650). A purchase is due on the day of the first batch that would be short.
+It's the fewest whole packs that prevent a shortage for `cover_days` days, counting that day. That
+repeats until no batch is short. If any of a part's purchases can't be made, none is listed, and its
+whole shortage is reported.
+
+These `new_purchases` have the same form as the final ones, and come by `needed_by` and then by
+part. They're part of the proposal, but their cost counts in neither `purchase_cost` nor the
+ranking.
+
+### Scrap
+A start's `scrap` is of the parts that it removes. **Nobody knows the demand beyond the plan, so the
+service supposes that the planned batches are all built just once more,** with this change and every
+approved one made. Only the leftover beyond what those would use is scrap. So a short plan can show
+scrap that would in time be used, and a module's last batches can hide some that never will.
+
+The leftover includes what's still to arrive. If the approval would have a part's orders worked out
+afresh (see "How orders follow the plan"), they count as they would then be, given room in the
+deliveries.
+
+## Customers' consent
+A customer reads a *notice* of each changeover that touches a module in their contract, and answers
+it. The contract says, for each module, whether they need only the notice, have to sign, or have to
+approve samples too.
+
+### Answers
+Every answer, yes or no, has `modules`. These are the codes of the modules in the notice that the
+customer read, in any order, and repeats don't matter. Unless they're just those that the notice
+shows now, the answer gets 409 `notice_changed`, and nothing is saved. Wherever an answer is shown,
+they're sorted. If another module joins the contract, the customer has to answer again to consent to
+it.
+
+### Samples
+For a module that requires samples, a yes counts only while it names the lot that quality last
+recorded for that customer. Otherwise the customer is awaited, and a changed batch for them is
+refused. A no and a `from` still stand, as does the yes for a module that needs only a signature,
+and the answer is shown as they gave it.
+
+A new lot is refused with `breaks_changeover` if a planned batch with the approved or begun change
+would lose its consent. Recording the current lot again changes nothing.
+
+### Which batches to inspect
+A notice's `first_changed` tells the customer which batches to inspect, and is in the reply to an
+answer too. It's empty unless the changeover is approved or has begun. For each module in the
+notice, by module code, it has the first batch **that names this customer** and has the change, as
+`module`, `batch`, `date` and `is_built`. A module with no such batch has no entry.
+
+Built batches come first, in the order that they were built, and then planned ones in the order of
+production. So an entry follows the plan until its batch is built, and then stays as it is.
+
+## The planner's instructions
+Each approved changeover has an instruction, whose `status` is `"approved"`. Once it's `"begun"`, it
+stays listed until every final purchase made for it has been received or cancelled. It then has the
+built batch's `batch` and `date`, and an empty `first_batches`. The begun ones come first, by date
+and then by batch.
+
+An instruction's `final_purchases` are as they were signed. Its `still_to_arrive` lists each final
+purchase among the deliveries that was made for that changeover, or is of a part that it removes,
+whichever changeover made it. They come by date, and then by code.
+
+## Orders and deliveries
+
+### Placing an order
+An approval adds its purchases to the deliveries, with `final_purchase_for` or `new_purchase_for`.
+Each is an *order*, whose `is_placed` is false until purchasing calls `place`. That returns the
+delivery, and calling it again changes nothing. Editing an order doesn't place it, and it can be
+received either way. A delivery that purchasing enters is placed from the start.
+
+`GET /orders` has every order, as `items` in one reply, by `order_by` and then by code. Each has its
+delivery's fields, an `order_by` from its date and the part's current terms, and `is_late`, which is
+true if that's before today.
+
+**Call `place` before you send an order to the supplier.** Until then, an edit of the plan or an
+approval can replace it. If `place` gets 404, don't send it, and read the list again.
+
+### How orders follow the plan
+When a batch is put or cancelled, or a changeover is reopened, the new purchases are worked out
+afresh for each part that an approved or begun changeover may buy as new. An approval does the same
+for each part that it removes and makes no final purchase of. Reopening also removes the
+changeover's own orders, but its placed deliveries stay.
+
+The fresh purchases replace the part's unplaced new purchases, except late ones. One with the same
+date and quantity is kept as it is. The rest get new codes, and are for the begun changeover with
+the lowest id that may buy the part. If none has begun, they're for the one that starts first, and
+then has the lowest id. No new signatures are needed, and the proposal stays as it was signed.
+
+If a part's purchases can't all be made, or the deliveries have no room for them, its old ones stay.
+The edit is then checked as usual, and a refusal saves nothing. A begun changeover goes on buying a
+part for as long as that has `cover_days`. **If its purchases can't be made, the edit is still
+accepted,** and the shortage shows only in the part's projection.
+
+### Late orders
+A start's `late_orders` has the sorted codes of all the late orders of each part that it removes or
+adds, if that part would run short without them and without the start's own purchases. **A start
+with any is impossible.** Purchasing clears one by placing it, if the supplier will still take it,
+or else by moving or cancelling it.
+
+**A late order counts until purchasing moves or cancels it,** although it can no longer arrive in
+time. It counts in projections, in what's bought or scrapped, and in the check of an edit. If
+purchasing covers it with another delivery, the service counts both, and may drop a later order that
+was in time. Cancelling the late one then gets 409 `breaks_changeover`. The way out is to move it,
+with `PUT /deliveries/:code`, to the day of the batch whose order was dropped.
+
+For example, batches of 100 on days 30, 60 and 90 each have an order. The first order becomes late,
+and purchasing enters 100 more for day 30. The next edit of a batch drops the order for day 60.
+Moving the late order to day 60 puts that right.
+
+### Receiving a delivery
 **`receive` books the whole delivery.** If only 400 of 1,000 arrive:
 1. `place` the delivery, if it's unplaced, and `PUT` the 400 as another, with a new code.
 2. `PUT` the first with the 600 that are still to come and their date, or `DELETE` it if they never
    will. If that gets `breaks_changeover`, reopen that changeover and try again.
 3. `receive` the 400.
 
-Every answer, yes or no, has `modules`: the codes of the modules in the notice that the customer
-read, in any order. Repeats don't matter. Unless they're just those that the notice shows now, it
-gets 409 `notice_changed`, and nothing is saved. Wherever an answer is shown, they're sorted. If
-another module joins the contract, the customer has to answer again to consent to it.
+A received delivery's code can be used again. So repeating its `PUT` enters a new delivery, and
+receiving that adds to the stock a second time.
 
-For a module that requires samples, a yes counts only while it names the lot that quality last
-recorded for that customer. Otherwise they're awaited, and a changed batch is refused. A no and a
-`from` still stand, as does the yes for a module that needs only a signature, and the answer is
-shown as they gave it. A lot is refused with `breaks_changeover` if a planned batch with the
-approved or begun change would lose its consent. Recording the current lot again changes nothing.
+## Limits and speed
+- A body is at most 64 KB (65,536 bytes), and a larger one gets 413.
+- An edit may use 5 s of CPU time. With 500 approved changes, 2,000 batches and 200 customers on
+  samples, it's near that limit. It may then get 422 `over_cpu`, and save nothing.
+- The deliveries hold 5,000. A start with more purchases than they have room for is still shown as
+  possible, and its last signature gets 409.
+- A start with 100,000 new purchases is a reply of 10 MB, so ask for few of those with `limit`.
 
-A notice's `first_changed` tells the customer which batches to inspect, and is in the reply to an
-answer too. It's empty unless the changeover is approved or has begun. It has an entry for each
-module in the notice, by module code: the first batch **that names this customer** and has the
-change, as `module`, `batch`, `date` and `is_built`. A module with no such batch has no entry. Built
-batches come first, in the order that they were built, and then planned ones in the order of
-production. So an entry follows the plan until its batch is built, and then stays as it is.
+These times are for the largest plans, and go by the machine. The scripts print their own.
 
-Each approved changeover has an instruction, whose `status` is `"approved"`. Once it's `"begun"`, it
-stays listed until every final purchase made for it has been received or cancelled, with the built
-batch's `batch` and `date`, and an empty `first_batches`. The begun ones come first, by date and
-then by batch.
-
-An instruction's `final_purchases` are as they were signed. Its `still_to_arrive` lists each final
-purchase among the deliveries that was made for that changeover, or is of a part that it removes,
-whichever changeover made it. They come by date, and then by code.
-
-A start's `scrap` is of the parts that it removes. **Nobody knows the demand beyond the plan, so the
-service supposes that the planned batches are all built just once more,** with this change and every
-approved one made. Only the leftover beyond what those would use is scrap. So a short plan can show
-scrap that would in time be used, and a module's last batches can hide some that never will.
-
-A start's `new_purchases` have the form of its `final_purchases`, and come by `needed_by` and then
-by part. They're of parts with `cover_days` (1 to 3,650) that the changeover adds and doesn't also
-remove. One is due on the day of the first batch that would be short, and is the fewest whole packs
-that prevent a shortage for `cover_days` days, counting that day. That repeats until no batch is
-short. If any of a part's purchases can't be made, none is listed, and its whole shortage is
-reported. Their cost counts in neither `purchase_cost` nor the ranking. They're part of the
-proposal, and approval adds them to the deliveries, with `new_purchase_for`.
-
-Every delivery shows `is_placed`. One that purchasing enters is placed. A purchase that the service
-adds is unplaced until purchasing calls `place`, which returns the delivery. Placing it again
-changes nothing. Editing it doesn't place it, and it can be received either way.
-
-`GET /orders` has every unplaced delivery, as `items` in one reply, by `order_by` and then by code.
-Each has its delivery's fields, an `order_by` from its date and the part's current terms, and
-`is_late`, which is true if that's before today.
-
-**A late order counts until purchasing moves or cancels it,** although it can no longer arrive in
-time. It counts in projections, in what's bought, and in the check of an edit. If purchasing covers
-it with another delivery, the service counts both, and may drop a later order that was in time.
-Cancelling the late one then gets 409 `breaks_changeover`. The way out is to move it, with
-`PUT /deliveries/:code`, to the day of the batch whose order was dropped.
-
-A start's `late_orders` has the sorted codes of the late, unplaced orders of each part that it
-removes or adds, if that part would run short without them and without the start's own purchases.
-**A start with any is impossible.** Purchasing clears one by placing it, if the supplier will still
-take it, or else by moving or cancelling it.
-
-**Purchasing: call `place` before you send an order to the supplier.** Until then, an edit of the
-plan or an approval can replace it. If `place` gets 404, don't send it, and read the list again.
-
-Reopening a changeover removes its unplaced purchases. Placed ones stay. After a reopening, or
-when a batch is put or cancelled, purchases are worked out afresh for each part that an approved
-or begun changeover may buy as new. They replace that part's unplaced new purchases, except late
-ones. One with the same date and quantity is kept as it is. The rest get new codes, and are for the
-begun one of those changeovers with the lowest id. If none has begun, they're for the one that
-starts first, and then has the lowest id. If a part's purchases can't all be made, or the deliveries
-have no room for them, its old ones stay. The edit is then checked as usual, and a refusal saves
-nothing. No new signatures are needed, and the proposal stays as it was signed.
-
-An approval does the same for each part that it removes and makes no final purchase of. A start's
-scrap counts those purchases as they would then be, given room in the deliveries.
-
-A begun changeover goes on buying a part for as long as that has `cover_days`. **If its purchases
-can't be made, the edit is still accepted,** and the shortage shows only in the part's projection.
+| The plan | The request | Time | Script |
+|-|-|-|-|
+| Parts, modules, customers, batches and changes at their quotas | An edit or a comparison | 0.2 s | slow/largest.stet |
+| 500 changes in every batch, each signed by 20 customers | An edit | 1.4 s | None |
+| 2,000 begun changeovers, each signed by 20 customers | An edit | 0.2 s | slow/long_history.stet |
+| The same | Reading all of a customer's notices | 0.5 s | slow/long_history.stet |
+| 50 new parts, bought daily for 2,000 days | A comparison | 1.5 s | test/orders_at_quota.stet |
+| The same | Replacing 5,000 orders | 0.2 s | test/orders_at_quota.stet |
+| 20,000 parts that begun changeovers buy daily | Putting a batch | 2 s | slow/many_begun.stet |
+| 700 instructions that each show 700 purchases | Listing them, in 75 MB | 1.2 s | test/longest_instructions.stet |
 
 ## Upgrading
+**Take a backup first.** An earlier release may refuse the upgraded data, for example once a batch
+has been built or an order added. It doesn't always, so don't count on it to stop a mistaken
+rollback.
+
 **Changeovers that had already begun start buying again,** as soon as a batch is put or cancelled or
 a changeover is reopened. To stop that for a part, take away its `cover_days` first.
 
@@ -202,9 +279,7 @@ that joined while they were reading.
 records another lot for that customer, so a saved plan stays valid. Until then they may be assigned
 a changed module without having approved the lot that they were last sent.
 
-Earlier releases refuse the upgraded data, so take a backup first.
-
-## How sure it is
+## What is proved, and what is only tested
 The proofs take the store's word for how its tables work. They say nothing of a request that panics,
 which saves nothing.
 
@@ -219,7 +294,7 @@ which saves nothing.
 
 A projection is the stock, plus the deliveries so far, less what the batches so far use. **Every
 delivery counts, even one that's overdue, or that was never placed and is now too late to order.**
-So an order that becomes late after an approval breaks no promise, so watch `GET /orders`.
+An order that becomes late after an approval breaks no promise, so watch `GET /orders`.
 
 **Proved** (src/saved_promises.stet): a new store keeps these promises, and the check refuses a
 change exactly when it would break one. Data from an earlier release is assumed to keep them.
@@ -265,7 +340,7 @@ ordered in time, and a planned batch would be short without it.
 - `late_orders` has just the orders described above, by code, and a start with any is impossible.
   That the routes then refuse to propose or approve it is only tested.
 - Each cost and value is the quantity times the unit cost, and the totals are their sums.
-- The ranking has each batch of a changed module once, in the order that NOTES.md gives. The best
+- The ranking has each batch of a changed module once, in the order given above. The best
   start is possible, no possible one scraps less, and there's none only if none is possible.
 
 **Checked on every call:** a new part's purchases can really be made, if no shortage of it is shown.
@@ -320,23 +395,14 @@ or another customer's business, and a customer has to be sent the same bytes in 
 how long a reply takes.
 
 ### Only tested
-- That a valid request is accepted and saves what was sent, that building does make a changeover's
-  changes and take its parts from stock, and that an approval adds the purchases that were signed
-  for. A plain model predicts each refusal while contracts, stock, batches, lots, answers and
-  several changeovers change at random.
-- That the routes pass the proved code the real caller and date, and send what it returns.
-- When a proposal goes stale, who may use each route, and that each edit refuses a field that it
-  doesn't take.
-- The upgrade, on data that four earlier releases saved. Filling in `modules` is tried with crashes.
-- Races, crashes at the last signature and as a batch is added, and a search of 80,000 requests for
-  one that gets a 500.
-
-With the plan at its quotas (slow/largest.stet), an edit or a comparison took about 0.2 s.
-If all 500 changes are in every batch, and 20 customers have to sign each, an edit took 1.4 s.
-After 2,000 changeovers that 20 customers signed (slow/long_history.stet), an edit took up to 0.2 s,
-and reading all of a customer's notices 0.5 s. The gate runs it with 400 (test/long_history.stet).
-With 700 instructions that each show 700 purchases (test/longest_instructions.stet), the list is 75 MB.
-With 50 new parts that are bought daily for 2,000 days (test/orders_at_quota.stet), a comparison took
-up to 2 s, and replacing 5,000 orders 0.2 s. One such start is 10 MB, so ask for few with `limit`.
-If begun changeovers buy 20,000 parts daily (slow/many_begun.stet), putting a batch took 2 s.
-NOTES.md has the open questions about the spec, and the smaller rules.
+- A plain model predicts each refusal while contracts, stock, batches, lots, answers and several
+  changeovers change at random. That tests that a valid request is accepted and saves what was sent,
+  that building makes a changeover's changes and takes its parts from stock, and that an approval
+  adds the purchases that were signed for.
+- Scenes test that the routes pass the proved code the real caller and date, and send what it
+  returns. They also test when a proposal goes stale, who may use each route, and that each edit
+  refuses a field that it doesn't take.
+- The upgrade is tested on data that five earlier releases saved, and filling in `modules` is tried
+  with crashes.
+- Other tests run races, crash the server at the last signature and as a batch is added, and search
+  80,000 requests for one that gets a 500.
