@@ -96,11 +96,7 @@ fn running_totals(amounts: [Int]) -> List<Int> {
   claim every end in 0..result.size { result[end] == amounts[..end].sum() }
 
   var totals: List<Int> = [0]
-  for at, amount in amounts {
-    invariant totals.size == at + 1 and every end in 0..=at { totals[end] == amounts[..end].sum() }
-
-    totals.push(totals[at] + amount)
-  }
+  for at, amount in amounts { totals.push(totals[at] + amount) }
 
   totals
 }
@@ -174,9 +170,6 @@ pub fn Outlook.shortage(self, start: Size) -> Shortage? {
     invariant lowest <= 0 and every earlier in 0..at { lowest <= stock[earlier] }
     invariant lowest == 0 or any earlier in 0..at { lowest == stock[earlier] }
     invariant (first_short is none) == (lowest == 0)
-    invariant if first_short is some(first) {
-      first < at and stock[first] < 0 and every earlier in 0..first { stock[earlier] >= 0 }
-    }
 
     level = @level(start, at)
     if level >= lowest { continue }

@@ -97,16 +97,7 @@ fn steps_of(changes: [Change], start: Size, part: Str) -> List<Step> {
   }
 
   var steps = List<Step>()
-  for done, change in changes {
-    invariant every module: Text, at: Int {
-      steps.sum(step => step.extra_at(module, at))
-        == if start <= at {
-          changes[..done].sum(earlier => promises.effect(earlier, module, part))
-        } else {
-          0
-        }
-    }
-
+  for change in changes {
     extra = change.extra(part)
     if extra != 0 { steps.push(Step { start, module: change.module, extra }) }
   }

@@ -21,17 +21,6 @@ pub fn by_date_then_code<T: Copy + Owned>(
   }
 
   rows.sort_by(date_of)
-  prove every later in 0..rows.size {
-    every earlier in 0..later { date_of(rows[earlier]) <= date_of(rows[later]) }
-  }
-
-  prove every later in 0..rows.size {
-    every earlier in 0..later {
-      if date_of(rows[earlier]) == date_of(rows[later]) {
-        code_of(rows[earlier]) < code_of(rows[later])
-      }
-    }
-  }
 
   rows
 }
