@@ -67,7 +67,7 @@ fn first_approved_adding(state: State) -> Map<Code, Text> {
     }
 
     spec before = firsts
-    added = only_added(row.changes)
+    added = new_parts_of(row.changes)
     for seen, part in added {
       invariant every other: Code {
         firsts.has(other) == (before.has(other) or added[..seen].has(other))
@@ -80,7 +80,7 @@ fn first_approved_adding(state: State) -> Map<Code, Text> {
   firsts
 }
 
-fn only_added(changes: [Change]) -> List<Code> {
+fn new_parts_of(changes: [Change]) -> List<Code> {
   claim every part: Code { result.has(part) == advice.only_adds(changes, part) }
 
   changes.filter_map(change => change.add?.part).filter(part => buying.only_adds(changes, part))

@@ -11,7 +11,7 @@ import ./examples { day }
 import ./factory { Batch, Code, Delivery, Requirement, Units }
 import ./first_changed { FirstChanged }
 import ./ordering
-import ./scenes { Team, build, in_factory, ok, put_batch, sign, submit }
+import ./scenes { Team, in_factory, ok, sign }
 import ./supply { Scrap }
 import ./world { Harm, Made, Said, Submitted, Supplier, World }
 
