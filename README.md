@@ -255,7 +255,7 @@ These times are for the largest plans, and go by the machine. The scripts print 
 ## Upgrading
 **Take a backup first.** An earlier release may refuse the upgraded data, for example once a batch
 has been built or an order added. It doesn't always, so don't count on it to stop a mistaken
-rollback.
+rollback. Each note below applies only to data from a release that lacked the feature that it names.
 
 **Changeovers that had already begun start buying again,** as soon as a batch is put or cancelled or
 a changeover is reopened. To stop that for a part, take away its `cover_days` first.
